@@ -1,0 +1,95 @@
+// The studio's terms: when the breaks fall, and what an hourly rate comes to.
+import json { Json }
+
+pub const minutes_in_a_day = 24 * 60
+
+pub type Money = Decimal(2)
+pub type Rate = Money where 0 <= it <= 100_000, "must be from 0 to 100,000"
+pub type Minutes = Int where 0 <= it <= minutes_in_a_day, "must be from 0 to 1,440 minutes"
+pub type Length = Int where 1 <= it <= minutes_in_a_day, "must be from 1 to 1,440 minutes"
+pub type Percent = Int where 100 <= it <= 500, "must be from 100 to 500"
+
+// Each of these has a hundred cents.
+pub table Currency | code: Str | label: Str {
+  usd              | "USD"     | "US dollars"
+  eur              | "EUR"     | "Euros"
+  gbp              | "GBP"     | "Pounds sterling"
+  cad              | "CAD"     | "Canadian dollars"
+  aud              | "AUD"     | "Australian dollars"
+}
+
+pub data Terms {
+  currency: Currency = :usd,
+  minimum_booking: Minutes = 180,
+  // Time past the minimum booking is paid in whole steps, at this percentage of the rate.
+  overtime_step: Length = 15,
+  overtime_percent: Percent = 150,
+  break_after: Length = 50,
+  break_length: Minutes = 10,
+  breaks_are_paid: Bool = true,
+  // If so, a player is called for their first cue. Otherwise everyone comes at the start.
+  calls_are_staggered: Bool = true,
+  room_rate: Rate = 425.00,
+  room_minimum: Minutes = 180,
+}
+
+pub Terms is Json
+
+// The time at which recording goes on once `recorded` minutes are done, counted from the session's
+// start. A break comes when it's due, between two takes of a cue if need be.
+pub fn Terms.resumes_at(self, recorded: Int) -> Int {
+  require recorded >= 0
+
+  recorded + recorded / @break_after * @break_length
+}
+
+// The time at which `recorded` minutes are done. Nobody stays for a break that falls just then.
+pub fn Terms.finishes_at(self, recorded: Int) -> Int {
+  if recorded <= 0 { 0 } else { @resumes_at(recorded - 1) + 1 }
+}
+
+// Wherever you start counting, a whole break comes before the playing has gone on too long.
+pub proof fn breaks_come_in_time(terms: Terms, recorded: u32) {
+  claim terms.resumes_at(Int(recorded) + terms.break_after) - terms.resumes_at(recorded)
+    == terms.break_after + terms.break_length
+  claim terms.resumes_at(recorded) - terms.finishes_at(recorded)
+    == if recorded > 0 and recorded % terms.break_after == 0 { terms.break_length } else { 0 }
+}
+
+// How much is paid for beyond a minimum, for a stay of this many minutes.
+pub fn Terms.overtime(self, stay: Int, minimum: Minutes) -> Int {
+  claim result >= 0 and result % @overtime_step == 0
+  claim if stay <= minimum { result == 0 } else { 0 <= minimum + result - stay < @overtime_step }
+
+  max(0, stay - minimum).ceil_div(@overtime_step) * @overtime_step
+}
+
+// What a player earns for a stay. A part of a cent goes to the player.
+pub fn Terms.fee(self, rate: Rate, stay: Int) -> Money {
+  // This is in 6,000ths of a cent, since an hour has 60 minutes and a percentage has 100 parts.
+  spec earned =
+    rate.units * (@minimum_booking * 100 + @overtime(stay, @minimum_booking) * @overtime_percent)
+  claim 0 <= result.units * 6000 - earned < 6000
+
+  // Nobody gets less than the minimum booking, or less than their rate for the time they stay.
+  claim result.units * 60 >= rate.units * @minimum_booking
+  claim result.units * 60 >= rate.units * stay
+
+  weighted = @minimum_booking * 100 + @overtime(stay, @minimum_booking) * @overtime_percent
+  Money.units((rate.units * weighted).ceil_div(6000))
+}
+
+// The room is paid for in the same steps as the players, but has no overtime rate. A session with
+// nothing to record can be canceled, and costs nothing.
+pub fn Terms.room_minutes(self, length: Int) -> Int {
+  if length == 0 { 0 } else { @room_minimum + @overtime(length, @room_minimum) }
+}
+
+pub fn Terms.room_fee(self, length: Int) -> Money {
+  claim 0 <= result.units * 60 - @room_rate.units * @room_minutes(length) < 60
+  claim if length > 0 {
+    result.units * 60 >= @room_rate.units * max(length, @room_minimum)
+  }
+
+  Money.units((@room_rate.units * @room_minutes(length)).ceil_div(60))
+}

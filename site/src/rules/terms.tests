@@ -1,0 +1,28 @@
+test "a break follows each fifty minutes, unless the recording ends there" {
+  terms = Terms {}
+  expect [0, 49, 50, 51, 100].map(done => terms.resumes_at(done)) == [0, 49, 60, 61, 120]
+  expect [0, 49, 50, 51, 100].map(done => terms.finishes_at(done)) == [0, 49, 50, 61, 110]
+}
+
+test "a short stay is paid as the minimum booking" {
+  expect Terms {}.fee(100.00, each(1, 8, 179, 180)) == 300.00
+}
+
+test "overtime is paid in whole steps, at its own rate" {
+  terms = Terms {}
+  expect terms.fee(100.00, 181) == 337.50
+  expect terms.fee(100.00, 195) == 337.50
+  expect terms.fee(100.00, 196) == 375.00
+}
+
+test "a part of a cent goes to the player" {
+  // Twenty minutes at $100 an hour is $33.333…
+  expect Terms { minimum_booking: 20 }.fee(100.00, 5) == 33.34
+}
+
+test "the room has its own minimum and no overtime rate, and is free if it isn't used" {
+  terms = Terms { room_rate: 400.00, room_minimum: 120 }
+  expect terms.room_fee(0) == 0.00
+  expect terms.room_fee(10) == 800.00
+  expect terms.room_fee(121) == 900.00
+}
