@@ -1,0 +1,40 @@
+// A small band for the tests, with rates that are easy to work out by hand.
+import time { Date }
+import ./score { Count, Cue, Instrument, Session }
+import ./terms { Length }
+
+pub const horn = Instrument { id: 1, name: "Horn", family: :brass, rate: 100.00 }
+pub const violin = Instrument { id: 2, name: "Violin", family: :strings, rate: 60.00 }
+pub const band: List<Instrument> = [horn, violin]
+
+pub fn march(day: Int) -> Date { Date.of(2027, 3, day) else panic("March has no such day") }
+
+pub fn cue(
+  id: Int,
+  minutes: Length,
+  horns: Count = 0,
+  violins: Count = 0,
+  session: Int? = none,
+  ready: Int = 1,
+) -> Cue {
+  var needs = Map<Int, Count>()
+  if horns > 0 { needs[horn.id] = horns }
+  if violins > 0 { needs[violin.id] = violins }
+  Cue { id, title: "Cue {id}", minutes, needs, parts_ready: march(ready), session }
+}
+
+pub fn session(id: Int, day: Int, length: Length = 240) -> Session {
+  Session { id, name: "Session {id}", date: march(day), start: 10 * 60, length }
+}
+
+// These types keep generated cues small enough to share players and to run into breaks.
+pub type Few = Int where 0 <= it <= 4
+pub type Short = Int where 1 <= it <= 70
+pub data Sketch { minutes: Short, horns: Few, violins: Few }
+
+pub fn cues_from(sketches: [Sketch]) -> List<Cue> {
+  List.filled_by(sketches.size, at => {
+    sketch = sketches[at]
+    cue(100 + at, sketch.minutes, horns: sketch.horns, violins: sketch.violins)
+  })
+}

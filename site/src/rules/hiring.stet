@@ -1,0 +1,140 @@
+// Who a session hires, when each of them comes and goes, and what they're paid. Each function here
+// takes one session's cues, in the order that they're recorded.
+import ./score { Count, Cue, Instrument, total_minutes }
+import ./terms { Money, Terms }
+
+// One player's day. Times are in minutes from the start of the session.
+pub data Booking {
+  // An instrument's chairs count from 1. A cue for three horns uses the first three.
+  chair: Int,
+  call: Int,
+  release: Int,
+  playing: Int,
+  // How long they wait while others record. Breaks don't count.
+  idle: Int,
+  paid_minutes: Int,
+  fee: Money,
+}
+
+// A session hires the largest number of each instrument that any of its cues needs.
+pub fn hired(cues: [Cue], instrument: Int) -> Count {
+  claim every cue in cues { cue.need(instrument) <= result }
+  claim result == 0 or any cue in cues { cue.need(instrument) == result }
+
+  var most: Count = 0
+  for cue in cues { most = max(most, cue.need(instrument)) }
+  most
+}
+
+pub fn start_of(terms: Terms, cues: [Cue], position: Size) -> Int {
+  terms.resumes_at(total_minutes(cues[..position]))
+}
+
+pub fn end_of(terms: Terms, cues: [Cue], position: Size) -> Int {
+  terms.finishes_at(total_minutes(cues[..position + 1]))
+}
+
+// How long the session runs, with its breaks.
+pub fn running_time(terms: Terms, cues: [Cue]) -> Int { terms.finishes_at(total_minutes(cues)) }
+
+pub fn book(terms: Terms, cues: [Cue], instrument: Instrument, chair: Int) -> Booking {
+  proved require any cue in cues { cue.need(instrument.id) >= chair }
+  claim result.chair == chair
+
+  // The player is there for the whole of each cue that needs them, and leaves as one of those ends.
+  claim every at, cue in cues {
+    if cue.need(instrument.id) >= chair {
+      result.call <= start_of(terms, cues, at) and end_of(terms, cues, at) <= result.release
+    }
+  }
+
+  claim any at, cue in cues {
+    cue.need(instrument.id) >= chair and end_of(terms, cues, at) == result.release
+  }
+
+  // They get at least the minimum booking, and aren't left unpaid for any time that counts.
+  claim result.fee.units * 60 >= instrument.rate.units * terms.minimum_booking
+  claim result.fee == terms.fee(
+    instrument.rate,
+    if terms.breaks_are_paid { result.release - result.call } else { result.playing + result.idle },
+  )
+
+  first = cues.find_where(cue => cue.need(instrument.id) >= chair) else panic("a cue needs them")
+  last = cues.find_last_where(cue => cue.need(instrument.id) >= chair) else first
+  from = if terms.calls_are_staggered { total_minutes(cues[..first]) } else { 0 }
+  to = total_minutes(cues[..last + 1])
+  (call, release) = (terms.resumes_at(from), terms.finishes_at(to))
+  playing = cues.sum(cue => if cue.need(instrument.id) >= chair { cue.minutes } else { 0 })
+  stay = if terms.breaks_are_paid { release - call } else { to - from }
+
+  Booking {
+    chair,
+    call,
+    release,
+    playing,
+    idle: to - from - playing,
+    paid_minutes: terms.minimum_booking + terms.overtime(stay, terms.minimum_booking),
+    fee: terms.fee(instrument.rate, stay),
+  }
+}
+
+// All the players of one instrument that a session hires, who may be none.
+pub data Section { instrument: Instrument, bookings: List<Booking> }
+
+pub fn Section.fees(self) -> Money { @bookings.sum(booking => booking.fee) }
+
+pub fn Section.idle(self) -> Int { @bookings.sum(booking => booking.idle) }
+
+pub fn hire(terms: Terms, cues: [Cue], instrument: Instrument) -> Section {
+  claim result.instrument == instrument
+  claim result.bookings.size == hired(cues, instrument.id)
+  claim every at, booking in result.bookings { booking == book(terms, cues, instrument, at + 1) }
+  claim every booking in result.bookings {
+    booking.fee.units * 60 >= instrument.rate.units * terms.minimum_booking
+  }
+
+  count = hired(cues, instrument.id)
+  Section {
+    instrument,
+    bookings: List.filled_by(count, at => book(terms, cues, instrument, at + 1)),
+  }
+}
+
+// Everyone that a session hires, and what it all costs.
+pub type Bill {
+  pub readonly sections: List<Section>,
+  pub readonly running_time: Int,
+  pub readonly room_fee: Money,
+  pub readonly total: Money,
+}
+  // The total is the sum of the lines, to the cent.
+  claim @total.units
+    == @room_fee.units
+      + @sections.sum(section => section.bookings.sum(booking => booking.fee.units))
+
+pub fn Bill.new(terms: Terms, instruments: [Instrument], cues: [Cue]) -> Bill {
+  claim result.sections == instruments.map(instrument => hire(terms, cues, instrument))
+  claim result.running_time == running_time(terms, cues)
+  claim result.room_fee == terms.room_fee(result.running_time)
+
+  // No cue is ever short of a player, and no player gets less than the minimum booking.
+  claim every section in result.sections {
+    every cue in cues { cue.need(section.instrument.id) <= section.bookings.size }
+  }
+
+  claim every section in result.sections {
+    every booking in section.bookings {
+      booking.fee.units * 60 >= section.instrument.rate.units * terms.minimum_booking
+    }
+  }
+
+  sections = instruments.map(instrument => hire(terms, cues, instrument))
+  length = running_time(terms, cues)
+  room_fee = terms.room_fee(length)
+  total = room_fee + sections.sum(section => section.fees())
+  Bill { sections, running_time: length, room_fee, total }
+}
+
+pub fn Bill.players(self) -> Int { @sections.sum(section => section.bookings.size) }
+
+pub fn Bill.idle(self) -> Int { @sections.sum(section => section.idle()) }

@@ -1,0 +1,96 @@
+import ./fixtures { Sketch, band, cue, cues_from, horn, violin }
+
+// With the usual breaks these run from 0:00 to 0:40, 0:40 to 2:40 and 2:40 to 3:20.
+fn morning() -> List<Cue> {
+  [cue(1, 40, horns: 2, violins: 3), cue(2, 100, violins: 5), cue(3, 30, horns: 1)]
+}
+
+test "a session hires the most that any one cue needs, and not their sum" {
+  bill = Bill(Terms {}, band, morning())
+  expect bill.sections.map(section => section.bookings.size) == [2, 5]
+  expect bill.players() == 7
+}
+
+test "a player who waits between two cues is idle, and is paid for it" {
+  expect book(Terms {}, morning(), horn, 1) == Booking {
+    chair: 1,
+    call: 0,
+    release: 200,
+    playing: 70,
+    idle: 100,
+    paid_minutes: 210,
+    fee: 375.00,
+  }
+}
+
+test "a chair is released after its own last cue, and still gets the minimum" {
+  expect book(Terms {}, morning(), horn, 2) == Booking {
+    chair: 2,
+    call: 0,
+    release: 40,
+    playing: 40,
+    idle: 0,
+    paid_minutes: 180,
+    fee: 300.00,
+  }
+}
+
+test "a player is called for their first cue, unless the studio calls everyone at the start" {
+  late = book(Terms {}, morning(), violin, 5)
+  expect (late.call, late.release, late.idle) == (40, 160, 0)
+  early = book(Terms { calls_are_staggered: false }, morning(), violin, 5)
+  expect (early.call, early.release, early.idle) == (0, 160, 40)
+}
+
+test "unpaid breaks don't count toward overtime" {
+  expect book(Terms { breaks_are_paid: false }, morning(), horn, 1).fee == 300.00
+}
+
+test "the total is the players and the room" {
+  // The horns get 375 and 300, five violins get 180 each, and the room is 3½ hours at 425.
+  expect Bill(Terms {}, band, morning()).total == 3062.50
+  expect Bill(Terms {}, band, []).total == 0.00
+}
+
+// What's happening in each minute of a session: a cue, or none in a break.
+fn minute_by_minute(terms: Terms, cues: [Cue]) -> List<Cue?> {
+  var minutes = List<Cue?>(), since_break = 0
+  for playing in cues {
+    for _ in 0..playing.minutes {
+      if since_break == terms.break_after {
+        for _ in 0..terms.break_length { minutes.push(none) }
+        since_break = 0
+      }
+
+      minutes.push(playing)
+      since_break += 1
+    }
+  }
+
+  minutes
+}
+
+test "bookings agree with a session that's played out minute by minute" (
+  terms: Terms,
+  sketches: [Sketch; 4],
+) {
+  cues = cues_from(sketches)
+  minutes = minute_by_minute(terms, cues)
+  bill = Bill(terms, [horn], cues)
+  expect bill.running_time == minutes.size
+
+  for booking in bill.sections[0].bookings {
+    plays = minutes.map(now => now is some(current) and current.need(horn.id) >= booking.chair)
+    call = if terms.calls_are_staggered { plays.find(true) else panic("they play") } else { 0 }
+    release = (plays.find_last_where(it => it) else panic("they play")) + 1
+    at_work = minutes[call..release].count(now => now is not none)
+    expect (booking.call, booking.release) == (call, release)
+    expect booking.playing == plays.count(it => it)
+    expect booking.idle == at_work - booking.playing
+
+    var paid: Int = terms.minimum_booking
+    stay = if terms.breaks_are_paid { release - call } else { at_work }
+    while paid < stay { paid += terms.overtime_step }
+    expect booking.paid_minutes == paid
+  }
+}

@@ -1,0 +1,74 @@
+// The things that a plan is made of: instruments, cues and sessions.
+import json { Json }
+import time { Date }
+import ./terms { Length, Rate, minutes_in_a_day }
+
+pub const max_players = 200
+
+pub type Count = Int where 0 <= it <= max_players, "must be from 0 to 200"
+pub type MinuteOfDay = Int where 0 <= it < minutes_in_a_day
+
+// These are in the order of a score, from the top of the page down.
+pub table Family | label: Str    | section: Str {
+  woodwind       | "Woodwind"    | "woodwind section"
+  brass          | "Brass"       | "brass section"
+  percussion     | "Percussion"  | "percussion section"
+  keys           | "Keys & harp" | "keys and harp section"
+  voices         | "Voices"      | "choir"
+  strings        | "Strings"     | "string section"
+}
+
+pub data Instrument {
+  key id: Int,
+  name: Text,
+  family: Family,
+  rate: Rate,
+  // Who usually plays it, from the first chair down.
+  players: List<Text> = [],
+}
+
+pub Instrument is Json
+
+pub data Cue {
+  key id: Int,
+  // Its number in the film, such as 2m4 for the fourth cue of reel two.
+  slate: Text = "",
+  title: Text,
+  // How long it takes to record, with its rehearsal and all of its takes.
+  minutes: Length,
+  // How many players it needs, by the instrument's id.
+  needs: Map<Int, Count> = Map(),
+  // This is none until the copyist has promised a day.
+  parts_ready: Date? = none,
+  session: Int? = none,
+  is_pinned: Bool = false,
+}
+
+pub Cue is Json
+
+pub data Session {
+  key id: Int,
+  name: Text,
+  date: Date,
+  start: MinuteOfDay,
+  // How long the room is free for.
+  length: Length,
+  is_locked: Bool = false,
+}
+
+pub Session is Json
+
+pub fn Cue.need(self, instrument: Int) -> Count { @needs.get(instrument) else 0 }
+
+pub fn Cue.players(self) -> Int { @needs.values().sum() }
+
+pub fn Cue.name(self) -> Text {
+  if @slate.is_empty() { @title } else { "{@slate} {@title}" }
+}
+
+// Parts that are ready on the day of the session are in time for it.
+pub fn Cue.is_ready_for(self, session: Session) -> Bool {
+  @parts_ready is some(day) and day <= session.date
+}
+
+pub fn total_minutes(cues: [Cue]) -> Int { cues.sum(cue => cue.minutes) }
