@@ -1,7 +1,8 @@
 // A small band for the tests, with rates that are easy to work out by hand.
 import time { Date }
+import ./plan { Plan }
 import ./score { Count, Cue, Instrument, Session }
-import ./terms { Length }
+import ./terms { Length, Terms }
 
 pub const horn = Instrument { id: 1, name: "Horn", family: :brass, rate: 100.00 }
 pub const violin = Instrument { id: 2, name: "Violin", family: :strings, rate: 60.00 }
@@ -26,6 +27,17 @@ pub fn cue(
 pub fn session(id: Int, day: Int, length: Length = 240) -> Session {
   Session { id, name: "Session {id}", date: march(day), start: 10 * 60, length }
 }
+
+// The room is free here, so that the figures are only the players' fees.
+pub fn plan_of(sessions: [Session], cues: [Cue], terms: Terms = Terms { room_rate: 0.00 }) -> Plan {
+  var plan = Plan("Test", terms: terms)
+  for instrument in band { plan.save_instrument(instrument) }
+  for one in sessions { plan.save_session(one) }
+  for one in cues { plan.save_cue(one) }
+  plan
+}
+
+pub fn ids_in(plan: Plan, id: Int?) -> List<Int> { plan.cues_in(id).map(it => it.id) }
 
 // These types keep generated cues small enough to share players and to run into breaks.
 pub type Few = Int where 0 <= it <= 4

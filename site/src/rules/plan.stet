@@ -1,0 +1,153 @@
+// The whole document: a score's cues, the sessions that they're placed in, and the studio's terms.
+import json { Json }
+import ./hiring { Bill }
+import ./score { Cue, Instrument, Session }
+import ./terms { Money, Terms }
+
+pub type Plan {
+  pub title: Text,
+  pub terms: Terms,
+  pub readonly instruments: List<Instrument>,
+  pub readonly sessions: List<Session>,
+  // A session records its cues in the order that they have here.
+  pub readonly cues: List<Cue>,
+}
+  // Nothing is listed twice, so no cue is in two sessions and no player is paid twice. No cue is
+  // lost in a session that has gone, or needs a player who can't be hired.
+  // allow(slow-guard): a score has a few hundred cues at most.
+  claim (every cue in @cues { @cues.count(other => other.id == cue.id) == 1 })
+    and (every session in @sessions { @sessions.count(other => other.id == session.id) == 1 })
+    and (every one in @instruments { @instruments.count(other => other.id == one.id) == 1 })
+    and (every cue in @cues { has_session(@sessions, cue.session) })
+    and (every cue in @cues { has_instruments(@instruments, cue) })
+
+pub Plan is Json
+
+pub type Refusal = no_such_cue | no_such_session | no_such_instrument | instrument_in_use
+
+fn has_session(sessions: [Session], id: Int?) -> Bool {
+  id is none or sessions.any(session => session.id == id)
+}
+
+fn has_instruments(instruments: [Instrument], cue: Cue) -> Bool {
+  cue.needs.all((id, _) => instruments.any(instrument => instrument.id == id))
+}
+
+pub fn Plan.new(title: Str, terms: Terms = Terms {}) -> Plan {
+  Plan { title, terms, instruments: [], sessions: [], cues: [] }
+}
+
+pub fn Plan.cue(self, id: Int) -> read Cue? { @cues.first_where(cue => cue.id == id) }
+
+pub fn Plan.session(self, id: Int?) -> read Session? {
+  @sessions.first_where(session => session.id == id)
+}
+
+// A session's cues in running order, or for none, the cues that haven't been placed.
+pub fn Plan.cues_in(self, session: Int?) -> List<Cue> {
+  @cues.filter(cue => cue.session == session)
+}
+
+pub fn Plan.sessions_by_date(self) -> List<Session> {
+  @sessions.sorted_by(session => (session.date.day_number(), session.start))
+}
+
+pub fn Plan.instruments_in_score_order(self) -> List<Instrument> {
+  claim is_permutation(result, @instruments)
+
+  @instruments.sorted_by(instrument => Int(instrument.family))
+}
+
+pub fn Plan.bill(self, session: Int) -> Bill {
+  Bill(@terms, @instruments_in_score_order(), @cues_in(session))
+}
+
+pub fn Plan.cost_of(self, session: Int) -> Money { @bill(session).total }
+
+pub fn Plan.total(self) -> Money {
+  claim result.units == @sessions.sum(session => @cost_of(session.id).units)
+
+  @sessions.sum(session => @cost_of(session.id))
+}
+
+pub fn Plan.idle(self) -> Int { @sessions.sum(session => @bill(session.id).idle()) }
+
+// An id that no cue, session or instrument has.
+pub fn Plan.unused_id(self) -> Int {
+  ids = @cues.map(it => it.id) + @sessions.map(it => it.id) + @instruments.map(it => it.id)
+  (ids.max() else 0) + 1
+}
+
+// Replaces the cue that has this one's id, or else adds it at the end.
+pub fn Plan.save_cue(edit self, cue: Cue) {
+  claim if fails { identical(self, old self) } else { @cues.has(cue) }
+  claim every other in old @cues { other.id == cue.id or @cues.has(other) }
+
+  if not has_session(@sessions, cue.session) { fail Refusal.no_such_session }
+  if not has_instruments(@instruments, cue) { fail Refusal.no_such_instrument }
+  match @cues.find_where(other => other.id == cue.id) {
+    some(at) => @cues[at] = cue
+    none => @cues.push(cue)
+  }
+}
+
+pub fn Plan.remove_cue(edit self, id: Int) { @cues.retain(cue => cue.id != id) }
+
+spec fn all_but(cues: [Cue], id: Int) -> [Cue] { cues.filter(cue => cue.id != id) }
+
+proof fn removal_keeps_the_rest(cues: [Cue], at: Int, id: Int) {
+  require 0 <= at < cues.size and cues[at].id == id
+  claim identical(all_but(cues[..at] + cues[at + 1..], id), all_but(cues, id))
+
+  prove identical(cues, cues[..at] + [cues[at]] + cues[at + 1..])
+
+  filter_join(cues[..at], cues[at + 1..], cue => cue.id != id)
+  filter_join(cues[..at] + [cues[at]], cues[at + 1..], cue => cue.id != id)
+  filter_join(cues[..at], [cues[at]], cue => cue.id != id)
+}
+
+// Puts a cue in a session, just before another cue or else last.
+pub fn Plan.place(edit self, id: Int, session: Int?, before: Int? = none) {
+  // The other cues are as they were, and in the same order.
+  claim identical(all_but(@cues, id), all_but(old @cues, id))
+  claim if succeeds {
+    every cue in old @cues { cue.id != id or @cues.has(Cue { ..cue, session }) }
+  }
+
+  if not has_session(@sessions, session) { fail Refusal.no_such_session }
+  from = @cues.find_where(cue => cue.id == id) else fail Refusal.no_such_cue
+  moved = Cue { ..@cues.remove(from), session }
+  spec others = @cues
+  proof removal_keeps_the_rest(old @cues, from, id)
+  to = @cues.find_where(cue => cue.id == before) else @cues.size
+  @cues.insert(to, moved)
+  proof removal_keeps_the_rest(@cues, to, id)
+  prove identical(@cues[..to] + @cues[to + 1..], others)
+}
+
+pub fn Plan.save_session(edit self, session: Session) {
+  match @sessions.find_where(other => other.id == session.id) {
+    some(at) => @sessions[at] = session
+    none => @sessions.push(session)
+  }
+}
+
+// Its cues are kept, and wait to be placed again.
+pub fn Plan.remove_session(edit self, id: Int) {
+  claim @cues.map(cue => cue.id) == (old @cues).map(cue => cue.id)
+
+  @cues = @cues.map(cue => if cue.session == id { Cue { ..cue, session: none } } else { cue })
+  @sessions.retain(session => session.id != id)
+}
+
+pub fn Plan.save_instrument(edit self, instrument: Instrument) {
+  match @instruments.find_where(other => other.id == instrument.id) {
+    some(at) => @instruments[at] = instrument
+    none => @instruments.push(instrument)
+  }
+}
+
+pub fn Plan.remove_instrument(edit self, id: Int) {
+  if @cues.any(cue => cue.needs.has(id)) { fail Refusal.instrument_in_use }
+  @instruments.retain(instrument => instrument.id != id)
+}

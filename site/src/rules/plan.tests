@@ -1,0 +1,58 @@
+import ./fixtures { cue, horn, ids_in, plan_of, session, violin }
+
+fn two_days() -> Plan {
+  plan_of(
+    [session(20, day: 9), session(10, day: 8)],
+    [
+      cue(1, 20, horns: 2, session: 10),
+      cue(2, 20, horns: 1, session: 20),
+      cue(3, 20, horns: 3, session: 10),
+      cue(4, 20, horns: 4),
+    ],
+  )
+}
+
+test "the total counts each session's players, and no cue that hasn't been placed" {
+  expect two_days().total() == 1200.00
+}
+
+test "sessions are listed by date" {
+  expect two_days().sessions_by_date().map(it => it.id) == [10, 20]
+}
+
+test "a cue is placed before another, or last, or taken out" {
+  var plan = two_days()
+  plan.place(2, 10, before: 3)
+  plan.place(4, 10)
+  plan.place(1, none)
+  expect (ids_in(plan, 10), ids_in(plan, 20), ids_in(plan, none)) == ([2, 3, 4], [], [1])
+  expect plan.place(1, 99) fails :no_such_session
+  expect plan.place(99, 10) fails :no_such_cue
+}
+
+test "a changed cue keeps its place" {
+  var plan = two_days()
+  plan.save_cue(cue(1, 45, session: 10))
+  expect plan.cues_in(10).map(it => (it.id, it.minutes)) == [(1, 45), (3, 20)]
+  expect plan.unused_id() == 21
+}
+
+test "removing a session keeps its cues" {
+  var plan = two_days()
+  plan.remove_session(10)
+  expect ids_in(plan, none) == [1, 3, 4]
+}
+
+test "an instrument can go only if no cue needs it" {
+  var plan = two_days()
+  expect plan.remove_instrument(horn.id) fails :instrument_in_use
+  plan.remove_instrument(violin.id)
+  expect plan.save_cue(cue(5, 10, violins: 1)) fails :no_such_instrument
+}
+
+test "a saved plan reads back, unless it has been damaged" {
+  saved = json.encode(two_days())
+  expect json.try_decode<Plan>(saved) == two_days()
+  expect json.try_decode<Plan>(saved.replace(`"session":20`, `"session":21`)) is none
+  expect json.try_decode<Plan>(saved.replace(`"id":4`, `"id":3`)) is none
+}
