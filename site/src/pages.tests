@@ -1,0 +1,31 @@
+// What the page tests share.
+import json
+import test_tabs { BrowserTab, css, open_blank_tab }
+import ./rules/fixtures { cue, plan_of, session }
+import ./rules/plan { Plan }
+
+// A brass day and a strings day, on which the short Cue 4 needs four horns. Nobody is on overtime,
+// so each horn costs $300 and each violin $180.
+pub fn two_days() -> Plan {
+  plan_of(
+    [session(10, day: 8), session(20, day: 9)],
+    [
+      cue(1, 40, horns: 4, violins: 2, session: 10),
+      cue(2, 30, horns: 2, session: 10),
+      cue(3, 45, violins: 6, session: 20),
+      cue(4, 5, horns: 4, session: 20),
+      cue(5, 20, violins: 3, session: 20, ready: 9),
+      cue(6, 10, violins: 1),
+    ],
+  )
+}
+
+pub fn open_with(saved: Plan) -> BrowserTab {
+  tab = open_blank_tab()
+  tab.store(:local, "plan", json.encode(saved))
+  tab.visit("/")
+  tab
+}
+
+// The total cost, the player calls, the idle time and the cues placed.
+pub fn figures(tab: BrowserTab) -> List<Text> { tab.texts(css(".summary dd")) }
