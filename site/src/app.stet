@@ -1,14 +1,28 @@
 // Plans the recording sessions for a film score.
+import widgets/shortcuts
+import widgets/tooltips
 import ./desk
 import ./views/board { Board }
-import ./views/summary { Summary }
+import ./views/masthead { Masthead }
+
+type Command = undo | redo
+
+const commands: List<shortcuts.Command<Command>> = [
+  shortcuts.Command { id: Command.undo, label: "Undo", keys: "mod+z" },
+  shortcuts.Command { id: Command.redo, label: "Redo", keys: "mod+shift+z" },
+]
 
 view Page() {
-  <main>
-    <header class="masthead">
-      <h1>{desk.current.title}</h1>
-      <Summary/>
-    </header>
-    <Board/>
-  </main>
+  var listener = shortcuts.Listener()
+
+  <div
+    on.keydown={match @listener.press(event, commands) else return {
+      :undo => desk.undo_change()
+      :redo => desk.redo_change()
+    }}
+  >
+    <Masthead/>
+    <main><Board/></main>
+    <tooltips.Tooltips/>
+  </div>
 }

@@ -2,16 +2,40 @@
 import locale
 import storage
 import time { Date }
+import extra/undo
+import ./rules/agenda { Agenda }
 import ./rules/example
 import ./rules/plan { Plan }
 import ./rules/terms { Money }
 
 pub var today: Date = locale.local_date(Clock.now()) else time.date(Clock.now())
+var history = undo.History<Plan>.new(max_steps: 200)
 
-live store = storage.slot("plan", example.example_plan(@today))
+// Undo would erase what another tab has done, so its history ends there.
+live store = storage.slot("plan", example.example_plan(@today), on.outside_change: @history.clear())
 
 pub live current: Plan = @store.value
 pub live sessions = @current.sessions_by_date()
+pub live agendas = @sessions.map(session => Agenda(@current, session))
+pub live can_undo = @history.can_undo()
+pub live can_redo = @history.can_redo()
+
+// Makes a change, as one step for Undo.
+pub fn change<E>(make_change: pure fn(edit Plan) fails E) fails E {
+  before = copy @current
+  @store.change(plan => make_change(edit plan))
+  if @current != before { @history.record(before) }
+}
+
+pub fn undo_change() {
+  var plan = copy @current
+  if @history.undo(edit plan) { @store.set(plan) }
+}
+
+pub fn redo_change() {
+  var plan = copy @current
+  if @history.redo(edit plan) { @store.set(plan) }
+}
 
 pub fn money(amount: Money) -> Text { locale.money(amount, @current.terms.currency.code) }
 

@@ -29,3 +29,8 @@ pub fn open_with(saved: Plan) -> BrowserTab {
 
 // The total cost, the player calls, the idle time and the cues placed.
 pub fn figures(tab: BrowserTab) -> List<Text> { tab.texts(css(".summary dd")) }
+
+// The titles of a session's cues on the board, in order.
+pub fn titles_in(tab: BrowserTab, name: Str) -> List<Text> {
+  tab.texts(css(`.session[aria-label="` + name + `"] .cue b`))
+}

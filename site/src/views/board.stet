@@ -1,34 +1,49 @@
-// The sessions side by side, each with its cues in running order.
+// The sessions side by side, each with its cues in running order, to be dragged among them.
+import extra/sortable
 import ../desk
-import ../rules/hiring
-import ../rules/score { Cue, Session }
-import ../rules/words
+import ./cue_card { Card, CueCard }
+import ./session_head { SessionHead }
 
-pub view Board() {
-  <div class="sessions">
-    for session in desk.sessions { <SessionColumn session={session}/> }
-  </div>
+// The first list has the cues that aren't placed, and then there's one for each session.
+live lists: List<List<Card>> = [desk.current.cues_in(none).map(cue => Card { cue })]
+  + desk.agendas.map(day => day.slots.map(slot => Card {
+    cue: slot.cue,
+    session: day.session,
+    start: slot.start,
+  }))
+
+fn drop(move: sortable.Move<Int>) {
+  session: Int? = if move.to.list == 0 { none } else { desk.sessions[move.to.list - 1].id }
+  desk.change(plan => plan.place(move.id, session, before: move.before))
 }
 
-view SessionColumn(session: Session) {
-  live bill = desk.current.bill(session.id)
-  live cues = desk.current.cues_in(session.id)
+pub view Board() {
+  live board =
+    sortable.board(@lists, card => card.cue.id, card => card.cue.name(), on.move: drop(value))
 
-  <section class="session" aria-label={session.name}>
-    <h2>{session.name}</h2>
-    <p class="when">
-      "{desk.day(session.date)} · {words.clock(session, 0)}–{words.clock(session, session.length)}"
-    </p>
-    <p class="cost">{desk.money(@bill.total)}</p>
-    <p class="hired">
-      "{@bill.players().with_noun("player", "players")} · {words.length(@bill.idle())} idle"
-    </p>
-    <ul>
-      for at, cue in @cues {
-        <li>
-          "{words.clock(session, hiring.start_of(desk.current.terms, @cues, at))} {cue.name()}"
-        </li>
+  <div class="board">
+    <div class="sessions">
+      for at, day in desk.agendas key day.session.id {
+        <section class="session" aria-label={day.session.name}>
+          <SessionHead day={day}/>
+          <sortable.Column
+            board={@board}
+            index={at + 1}
+            label="Cues in {day.session.name}"
+            class="cues"
+          >
+            view row(card) { <CueCard card={card}/> }
+          </sortable.Column>
+        </section>
       }
-    </ul>
-  </section>
+    </div>
+    <aside>
+      <section class="tray">
+        <h2>"Not placed yet"</h2>
+        <sortable.Column board={@board} index={0} label="Cues not placed yet" class="cues">
+          view row(card) { <CueCard card={card}/> }
+        </sortable.Column>
+      </section>
+    </aside>
+  </div>
 }

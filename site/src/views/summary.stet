@@ -3,12 +3,11 @@ import ../desk
 import ../rules/words
 
 pub view Summary() {
-  live bills = desk.sessions.map(session => desk.current.bill(session.id))
   live cues = desk.current.cues
 
   <dl class="summary">
     <div><dt>"Total cost"</dt><dd>{desk.money(desk.current.total())}</dd></div>
-    <div><dt>"Player calls"</dt><dd>"{@bills.sum(bill => bill.players())}"</dd></div>
+    <div><dt>"Player calls"</dt><dd>"{desk.agendas.sum(agenda => agenda.bill.players())}"</dd></div>
     <div><dt>"Sitting idle"</dt><dd>{words.length(desk.current.idle())}</dd></div>
     <div>
       <dt>"Cues placed"</dt>

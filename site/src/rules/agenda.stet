@@ -1,0 +1,37 @@
+// One session as it will run: its cues with their times, its bill, and what's wrong with it.
+import ./hiring { Bill }
+import ./plan { Plan }
+import ./score { Cue, Session }
+import ./terms { minutes_in_a_day }
+
+// Times are in minutes from the start of the session.
+pub data Slot { cue: Cue, start: Int, end: Int }
+
+pub data Agenda { session: Session, cues: List<Cue>, slots: List<Slot>, bill: Bill }
+
+pub fn Agenda.new(plan: Plan, session: Session) -> Agenda {
+  cues = plan.cues_in(session.id)
+  slots = List.filled_by(cues.size, at => Slot {
+    cue: cues[at],
+    start: hiring.start_of(plan.terms, cues, at),
+    end: hiring.end_of(plan.terms, cues, at),
+  })
+
+  Agenda { session, cues, slots, bill: plan.bill(session.id) }
+}
+
+// This is negative if the cues run past the end of the room's time.
+pub fn Agenda.spare_minutes(self) -> Int { @session.length - @bill.running_time }
+
+// Another session that has the room at the same time.
+pub fn clash(session: Session, sessions: [Session]) -> read Session? {
+  sessions.first_where(other => {
+    other.id != session.id
+      and begins(other) < begins(session) + session.length
+      and begins(session) < begins(other) + other.length
+  })
+}
+
+fn begins(session: Session) -> Int {
+  Int(session.date.day_number()) * minutes_in_a_day + session.start
+}

@@ -1,0 +1,23 @@
+.board { display: grid; grid-template-columns: minmax(0, 1fr) 19rem; gap: 1rem; align-items: start }
+.sessions { display: grid; grid-template-columns: repeat(auto-fit, minmax(13.5rem, 1fr)); gap: 0.6rem }
+aside { display: grid; grid-template-columns: minmax(0, 1fr); gap: 1rem }
+
+.session {
+  display: flex;
+  flex-direction: column;
+  min-width: 0;
+  max-width: 30rem;
+  border: 1px solid var(--border);
+  border-radius: var(--radius);
+  background: var(--card);
+}
+
+.cues { flex: 1; align-content: start; gap: 3px; min-height: 3rem; padding: 0.3rem }
+.cues > :global(li) { gap: 0; padding: 0.25rem 0.4rem 0.3rem 0; border-radius: 5px }
+
+.tray h2 { margin: 0 0 0.35rem; font-size: 1.15rem }
+.tray .cues { max-height: 45vh; overflow-y: auto; border: 1px dashed var(--input); border-radius: var(--radius) }
+
+@media (max-width: 50rem) {
+  .board { grid-template-columns: minmax(0, 1fr) }
+}

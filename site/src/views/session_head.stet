@@ -1,0 +1,36 @@
+// The top of a session's column: when it is, what it costs and how full it is.
+import ../desk
+import ../rules/agenda { Agenda }
+import ../rules/words
+
+pub view SessionHead(day: Agenda) {
+  live session = day.session
+  live bill = day.bill
+  live spare = day.spare_minutes()
+
+  <header>
+    <h2>{@session.name}</h2>
+    <p class="when">
+      "{desk.day(@session.date)} · {words.clock(@session, 0)}–{words.clock(@session, @session.length)}"
+    </p>
+    <p class="cost">{desk.money(@bill.total)}</p>
+    <p class="hired">
+      "{@bill.players().with_noun("player", "players")} · {words.length(@bill.idle())} idle"
+    </p>
+    <div class="gauge" class.over={@spare < 0}>
+      <div style.width="{min(100, @bill.running_time * 100 / @session.length)}%"></div>
+    </div>
+    <p class="room" class.danger={@spare < 0}>
+      if day.cues.is_empty() {
+        "Empty, so it costs nothing"
+      } else if @spare < 0 {
+        "Runs {words.length(-@spare)} over"
+      } else {
+        "Ends {words.clock(@session, @bill.running_time)}, {words.length(@spare)} spare"
+      }
+    </p>
+    if agenda.clash(@session, desk.sessions) is some(other) {
+      <p class="clash danger">"Overlaps {other.name}"</p>
+    }
+  </header>
+}
