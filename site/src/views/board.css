@@ -1,6 +1,7 @@
-.board { display: grid; grid-template-columns: minmax(0, 1fr) 19rem; gap: 1rem; align-items: start }
+.board { display: grid; grid-template-columns: minmax(0, 1fr) 19rem; grid-template-rows: auto 1fr; gap: 0.5rem 1rem; align-items: start }
 .sessions { display: grid; grid-template-columns: repeat(auto-fit, minmax(13.5rem, 1fr)); gap: 0.6rem }
-aside { display: grid; grid-template-columns: minmax(0, 1fr); gap: 1rem }
+.toolbar { display: flex; flex-wrap: wrap; align-items: center; justify-content: space-between; gap: 0.5rem }
+aside { grid-area: 1 / 2 / 3; display: grid; grid-template-columns: minmax(0, 1fr); gap: 1rem }
 
 .session {
   display: flex;
@@ -15,9 +16,12 @@ aside { display: grid; grid-template-columns: minmax(0, 1fr); gap: 1rem }
 .cues { flex: 1; align-content: start; gap: 3px; min-height: 3rem; padding: 0.3rem }
 .cues > :global(li) { gap: 0; padding: 0.25rem 0.4rem 0.3rem 0; border-radius: 5px }
 
+.cues > :global(li:has(.burden)) { border-color: var(--alarm) }
+
 .tray h2 { margin: 0 0 0.35rem; font-size: 1.15rem }
 .tray .cues { max-height: 45vh; overflow-y: auto; border: 1px dashed var(--input); border-radius: var(--radius) }
 
 @media (max-width: 50rem) {
   .board { grid-template-columns: minmax(0, 1fr) }
+  aside { grid-area: auto }
 }

@@ -1,16 +1,25 @@
 // The sessions side by side, each with its cues in running order, to be dragged among them.
 import extra/sortable
 import ../desk
+import ../rules/agenda { Agenda }
+import ../rules/burden { burdens }
+import ./stage { StageKey }
 import ./cue_card { Card, CueCard }
 import ./session_head { SessionHead }
 
 // The first list has the cues that aren't placed, and then there's one for each session.
-live lists: List<List<Card>> = [desk.current.cues_in(none).map(cue => Card { cue })]
-  + desk.agendas.map(day => day.slots.map(slot => Card {
+live lists: List<List<Card>> =
+  [desk.current.cues_in(none).map(cue => Card { cue })] + desk.agendas.map(cards_of)
+
+fn cards_of(day: Agenda) -> List<Card> {
+  found = burdens(day)
+  day.slots.map(slot => Card {
     cue: slot.cue,
     session: day.session,
     start: slot.start,
-  }))
+    extra_players: found.first_where(it => it.cue.id == slot.cue.id)?.players() else 0,
+  })
+}
 
 fn drop(move: sortable.Move<Int>) {
   session: Int? = if move.to.list == 0 { none } else { desk.sessions[move.to.list - 1].id }
@@ -22,6 +31,7 @@ pub view Board() {
     sortable.board(@lists, card => card.cue.id, card => card.cue.name(), on.move: drop(value))
 
   <div class="board">
+    <div class="toolbar"><StageKey/></div>
     <div class="sessions">
       for at, day in desk.agendas key day.session.id {
         <section class="session" aria-label={day.session.name}>

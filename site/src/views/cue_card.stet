@@ -4,20 +4,26 @@ import ../rules/score { Cue, Family, Session }
 import ../rules/words
 
 // `start` means nothing for a cue that has no session.
-pub data Card { cue: Cue, session: Session? = none, start: Int = 0 }
+pub data Card { cue: Cue, session: Session? = none, start: Int = 0, extra_players: Int = 0 }
 
 pub view CueCard(card: Card) {
   live cue = card.cue
+  live problem = parts_problem(card)
 
-  <div class="cue">
+  <div class="cue" class.burden={card.extra_players > 0}>
     <span class="title"><small>{@cue.slate}</small> " " <b>{@cue.title}</b></span>
     <span class="time">
       if card.session is some(session) { "{words.clock(session, card.start)} · " }
       {words.length(@cue.minutes)}
     </span>
     <Forces cue={@cue}/>
-    if parts_problem(card) is some(problem) {
-      <span class="notes"><span class="badge danger">{problem}</span></span>
+    if @problem is not none or card.extra_players > 0 {
+      <span class="notes">
+        if card.extra_players > 0 {
+          <span class="badge warning">"{card.extra_players} hired just for this"</span>
+        }
+        if @problem is some(text) { <span class="badge danger">{text}</span> }
+      </span>
     }
   </div>
 }

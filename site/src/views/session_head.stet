@@ -2,6 +2,7 @@
 import ../desk
 import ../rules/agenda { Agenda }
 import ../rules/words
+import ./stage { Stage }
 
 pub view SessionHead(day: Agenda) {
   live session = day.session
@@ -13,6 +14,7 @@ pub view SessionHead(day: Agenda) {
     <p class="when">
       "{desk.day(@session.date)} · {words.clock(@session, 0)}–{words.clock(@session, @session.length)}"
     </p>
+    <Stage day={day}/>
     <p class="cost">{desk.money(@bill.total)}</p>
     <p class="hired">
       "{@bill.players().with_noun("player", "players")} · {words.length(@bill.idle())} idle"
