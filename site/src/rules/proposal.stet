@@ -1,0 +1,107 @@
+// A change that the page suggests. Every suggestion is a Proposal, and only `propose` can make one,
+// so the searches that come up with them don't have to be trusted.
+import ./hiring { running_time }
+import ./plan { Plan }
+import ./score { Cue, Session }
+import ./terms { Money }
+
+// The ids of the cues that a session would record, in order.
+pub data RunningOrder { session: Int, cues: List<Int> }
+
+pub type Proposal {
+  pub readonly before: Plan,
+  pub readonly after: Plan,
+  // This is negative if the change costs more.
+  pub readonly saving: Money,
+}
+  // No cue is suggested for a session before its written parts are ready.
+  claim every cue in @after.cues {
+    @before.cues.has(cue) or any session in @after.sessions {
+      cue.session == session.id and cue.parts_ready is some(day) and day <= session.date
+    }
+  }
+  // No cue is lost, added or altered, and one that's pinned stays in its session.
+  claim @after.cues.size == @before.cues.size and every cue in @before.cues {
+    any moved in @after.cues {
+      moved == Cue { ..cue, session: moved.session }
+        and (moved.session == cue.session or not cue.is_pinned)
+    }
+  }
+  // A locked session is left alone, and no session is made to run over, or further over.
+  claim every session in @before.sessions {
+    if session.is_locked { @after.cues_in(session.id) == @before.cues_in(session.id) }
+  }
+  claim every session in @before.sessions {
+    time_in(@after, session) <= max(session.length, time_in(@before, session))
+  }
+  // The saving is real, and doesn't come from changing anything but where the cues are.
+  claim @saving.units == @before.total().units - @after.total().units
+  claim @after.sessions == @before.sessions
+    and @after.instruments == @before.instruments
+    and @after.terms == @before.terms
+
+fn time_in(plan: Plan, session: Session) -> Int {
+  running_time(plan.terms, plan.cues_in(session.id))
+}
+
+// Returns none if these running orders would break a rule.
+pub fn propose(plan: Plan, orders: [RunningOrder]) -> Proposal? {
+  claim if result is some(proposal) { proposal.before == plan }
+
+  after = rearranged(plan, orders) catch _ { return none }
+  is_sound = after.cues.size == plan.cues.size
+    and after.cues.all(cue => plan.cues.has(cue) or is_in_time(cue, after.sessions))
+    and plan.cues.all(cue => after.cues.any(moved => is_fair_move(cue, moved)))
+    and plan.sessions.all(session => is_respected(session, plan, after))
+  if not is_sound { return none }
+  saving = plan.total() - after.total()
+  Proposal { before: plan, after, saving }
+}
+
+fn rearranged(plan: Plan, orders: [RunningOrder]) -> Plan {
+  claim if succeeds {
+    result.sessions == plan.sessions
+      and result.instruments == plan.instruments
+      and result.terms == plan.terms
+  }
+
+  var after = plan
+  for order in orders {
+    for id in order.cues { after.place(id, order.session) }
+  }
+
+  after
+}
+
+fn is_in_time(cue: Cue, sessions: [Session]) -> Bool {
+  sessions.any(session => cue.session == session.id and cue.is_ready_for(session))
+}
+
+fn is_fair_move(cue: Cue, moved: Cue) -> Bool {
+  moved.id == cue.id
+    and moved == Cue { ..cue, session: moved.session }
+    and (moved.session == cue.session or not cue.is_pinned)
+}
+
+fn is_respected(session: Session, before: Plan, after: Plan) -> Bool {
+  (not session.is_locked or after.cues_in(session.id) == before.cues_in(session.id))
+    and time_in(after, session) <= max(session.length, time_in(before, session))
+}
+
+pub data Move { cue: Cue, from: Session?, to: Session }
+
+// The cues that change session, which is how a proposal is put into words.
+pub fn Proposal.moves(self) -> List<Move> {
+  claim every move in result { move.cue.parts_ready is some(day) and day <= move.to.date }
+
+  var moves = List<Move>()
+  for cue in @after.cues {
+    if @before.cues.has(cue) { continue }
+    to = @after.session(cue.session) else panic("a cue is only moved into a session")
+    moves.push(Move { cue, from: @before.session(@before.cue(cue.id)?.session), to })
+  }
+
+  moves
+}
+
+pub fn Proposal.idle_saved(self) -> Int { @before.idle() - @after.idle() }

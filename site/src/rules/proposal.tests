@@ -1,0 +1,30 @@
+import ./fixtures { cue, ids_in, plan_of, session }
+
+fn sample(second: Cue, monday: Session = session(10, day: 8)) -> Plan {
+  plan_of([monday, session(20, day: 9)], [cue(1, 40, horns: 4, session: 10), second])
+}
+
+fn to_monday(plan: Plan) -> Proposal? {
+  propose(plan, [RunningOrder { session: 10, cues: [2, 1] }])
+}
+
+test "a proposal says what moves and what that saves" {
+  proposal = to_monday(sample(cue(2, 5, horns: 3, session: 20))) else panic("that's allowed")
+  expect ids_in(proposal.after, 10) == [2, 1]
+  expect proposal.saving == 900.00
+  expect proposal.moves().map(it => (it.cue.id, it.from?.id, it.to.id)) == [(2, some(20), 10)]
+}
+
+test "parts that are ready on the day are in time, but not a day later or with no date" {
+  expect to_monday(sample(cue(2, 5, session: 20, ready: 8))) is not none
+  expect to_monday(sample(cue(2, 5, session: 20, ready: 9))) is none
+  expect to_monday(sample(Cue { ..cue(2, 5), parts_ready: none })) is none
+}
+
+test "a pin, a lock and a full session each refuse a move" {
+  expect to_monday(sample(Cue { ..cue(2, 5, session: 20), is_pinned: true })) is none
+  expect to_monday(sample(cue(2, 5), monday: Session { ..session(10, day: 8), is_locked: true }))
+    is none
+  expect to_monday(sample(cue(2, 10), monday: session(10, day: 8, length: 50))) is not none
+  expect to_monday(sample(cue(2, 11), monday: session(10, day: 8, length: 60))) is none
+}
