@@ -50,3 +50,20 @@ pub fn cues_from(sketches: [Sketch]) -> List<Cue> {
     cue(100 + at, sketch.minutes, horns: sketch.horns, violins: sketch.violins)
   })
 }
+
+// A generated cue, in one of three sessions or in none. Those are on the 1st, 2nd and 3rd of March.
+pub type Day = Int where 0 <= it <= 3
+pub data Placed { sketch: Sketch, home: Day, ready: Day, is_pinned: Bool }
+
+pub fn three_days(placed: [Placed], is_second_locked: Bool) -> Plan {
+  var cues = cues_from(placed.map(it => it.sketch))
+  for at, one in placed {
+    cues[at].session = if one.home == 0 { none } else { 10 * one.home }
+    cues[at].parts_ready = if one.ready == 0 { none } else { march(one.ready) }
+    cues[at].is_pinned = one.is_pinned and at % 3 == 0
+  }
+
+  second = Session { ..session(20, day: 2, length: 150), is_locked: is_second_locked }
+  sessions = [session(30, day: 3, length: 120), second, session(10, day: 1, length: 200)]
+  plan_of(sessions, cues, terms: Terms { minimum_booking: 60, room_minimum: 60 })
+}

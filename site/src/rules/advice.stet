@@ -1,0 +1,162 @@
+// Looks over a plan for what's wrong or wasteful, and finds the best remedy for each.
+import ./agenda { Agenda }
+import ./burden { Burden, burdens }
+import ./layout { Change, Layout, Obstacle, cheapest }
+import ./plan { Plan }
+import ./proposal { Proposal }
+import ./score { Cue, Session }
+
+// There may be dozens of cues to place, and of small savings. Only this many of each are offered.
+const most_of_a_kind = 3
+
+pub type Concern =
+  | burden(Burden, Session)
+  | late_parts(Cue, Session)
+  | overrun(Session, minutes: Int)
+  | not_placed(Cue)
+  | cheaper_elsewhere(Cue, Session)
+  | untidy(Session)
+
+// Why a cue isn't suggested for a session. With no obstacle, it would just save nothing there.
+pub data Excuse { session: Session, obstacle: Obstacle? }
+
+// There are excuses only if there's no remedy.
+pub data Advice { concern: Concern, remedy: Proposal?, excuses: List<Excuse> = [] }
+
+// The most pressing advice comes first.
+pub fn advise(plan: Plan) -> List<Advice> {
+  layout = Layout(plan)
+  agendas = plan.sessions.map(session => Agenda(plan, session))
+  about_burdens = burden_advice(layout, agendas)
+  about_parts = late_parts_advice(layout)
+  about_burdens.filter(it => it.remedy is not none)
+    + about_parts
+    + overrun_advice(layout, agendas)
+    + placing_advice(layout)
+    + about_burdens.filter(it => it.remedy is none)
+    + saving_advice(layout, (about_burdens + about_parts).filter_map(it => it.concern.cue()?.id))
+    + order_advice(layout)
+}
+
+pub fn Concern.cue(self) -> Cue? {
+  match self {
+    :burden(burden, _) => burden.cue
+    :late_parts(cue, _) | :not_placed(cue) | :cheaper_elsewhere(cue, _) => cue
+    :overrun(_, _) | :untidy(_) => none
+  }
+}
+
+// A cue that's pinned or in a locked session is where she wants it, whatever that costs.
+fn burden_advice(layout: Layout, agendas: [Agenda]) -> List<Advice> {
+  var found = List<(Burden, Session)>()
+  for agenda in agendas {
+    for burden in burdens(agenda) {
+      if burden.cue.is_pinned or agenda.session.is_locked { continue }
+      found.push((burden, agenda.session))
+    }
+  }
+
+  found.sort_by(((burden, _)) => -burden.fees().units)
+  found.map(((burden, session)) => {
+    at = position_of(layout, burden.cue)
+    about_cue(layout, :burden(burden, session), at, best_home(layout, at, must_save: true))
+  })
+}
+
+fn late_parts_advice(layout: Layout) -> List<Advice> {
+  var found = List<Advice>()
+  for at, cue in layout.plan.cues {
+    if layout.plan.session(cue.session) is some(session) and not cue.is_ready_for(session) {
+      found.push(about_cue(layout, :late_parts(cue, session), at, best_home(layout, at)))
+    }
+  }
+
+  found
+}
+
+// Offers the move that does most to shorten the session, and the cheapest of those that are enough.
+fn overrun_advice(layout: Layout, agendas: [Agenda]) -> List<Advice> {
+  var found = List<Advice>()
+  for at, agenda in agendas {
+    if agenda.spare_minutes() >= 0 { continue }
+    options = layout.lineups[at].order.filter_map(cue => {
+      cheapest(moves_of(layout, cue))
+        .map(move => (layout.overrun(at, layout.without(at, cue)), move))
+    })
+
+    best: Change? = options.min_by(((left_over, move)) => (left_over, move.extra))?.1
+    found.push(Advice {
+      concern: :overrun(agenda.session, -agenda.spare_minutes()),
+      remedy: vetted(layout, best),
+    })
+  }
+
+  found
+}
+
+fn placing_advice(layout: Layout) -> List<Advice> {
+  var waiting = layout.plan.cues_in(none).filter(cue => not cue.is_pinned)
+  waiting.sort_by(cue => cue.parts_ready is none)
+  waiting.truncate(most_of_a_kind)
+  waiting.map(cue => {
+    at = position_of(layout, cue)
+    about_cue(layout, :not_placed(cue), at, best_home(layout, at))
+  })
+}
+
+fn saving_advice(layout: Layout, already_advised: [Int]) -> List<Advice> {
+  var found = List<(Concern, Change)>()
+  for at, cue in layout.plan.cues {
+    if already_advised.has(cue.id) { continue }
+    session = layout.plan.session(cue.session) else continue
+    move = cheapest(moves_of(layout, at)) else continue
+    if move.extra.cents < 0 { found.push((:cheaper_elsewhere(cue, session), move)) }
+  }
+
+  found.sort_by(((_, move)) => move.extra.cents)
+  found.truncate(most_of_a_kind)
+  found.map(((concern, move)) => Advice { concern, remedy: vetted(layout, move) })
+}
+
+fn order_advice(layout: Layout) -> List<Advice> {
+  layout.lineups.filter_map(lineup => {
+    layout.tidy(lineup.session).map(change => Advice {
+      concern: :untidy(layout.plan.sessions[lineup.session]),
+      remedy: vetted(layout, change),
+    })
+  })
+}
+
+fn moves_of(layout: Layout, cue: Size) -> List<Change> {
+  layout.lineups.filter_map(lineup => layout.move(cue, lineup.session))
+}
+
+// A swap disturbs a second cue, so it's only offered if no plain move will do.
+fn best_home(layout: Layout, cue: Size, must_save: Bool = false) -> Change? {
+  if cheapest(moves_of(layout, cue)) is some(move) and (move.extra.cents < 0 or not must_save) {
+    return move
+  }
+
+  swap = try cheapest(layout.lineups.filter_map(lineup => layout.best_swap(cue, lineup.session)))
+  if swap.extra.cents < 0 or not must_save { swap } else { none }
+}
+
+fn about_cue(layout: Layout, concern: Concern, cue: Size, change: Change?) -> Advice {
+  if vetted(layout, change) is some(remedy) { return Advice { concern, remedy } }
+  var excuses = List<Excuse>()
+  for at, session in layout.plan.sessions {
+    if layout.home_of(cue) != at {
+      excuses.push(Excuse { session, obstacle: layout.obstacle(cue, at) })
+    }
+  }
+
+  Advice { concern, remedy: none, excuses }
+}
+
+fn vetted(layout: Layout, change: read Change?) -> Proposal? {
+  layout.proposal((try change).lineups)
+}
+
+fn position_of(layout: Layout, cue: Cue) -> Size {
+  layout.plan.cues.find_where(other => other.id == cue.id) else panic("the cue is the plan's own")
+}

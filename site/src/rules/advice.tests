@@ -1,0 +1,91 @@
+import ./fixtures { Placed, cue, ids_in, plan_of, session, three_days }
+
+// Two sessions, and a short cue that brings four horns to the strings' day.
+fn with_fanfare(fanfare: Cue, first_length: Int = 240) -> Plan {
+  plan_of(
+    [session(10, day: 8, length: first_length), session(20, day: 9)],
+    [
+      cue(1, 20, horns: 4, violins: 2, session: 10),
+      cue(2, 20, horns: 4, violins: 2, session: 10),
+      cue(3, 30, violins: 2, session: 20, ready: 9),
+      cue(4, 30, violins: 2, session: 20, ready: 9),
+      fanfare,
+    ],
+  )
+}
+
+fn only(plan: Plan) -> Advice {
+  [one] = advise(plan) else panic("there should be one piece of advice")
+  one
+}
+
+test "a short cue that brings in the brass is sent to where they're already hired" {
+  advice = only(with_fanfare(cue(5, 5, horns: 4, session: 20)))
+  expect advice.concern is :burden(_, _) and advice.remedy?.saving == 1200.00
+}
+
+test "if its parts won't be ready by then, it stays, and the reason is given" {
+  advice = only(with_fanfare(cue(5, 5, horns: 4, session: 20, ready: 9)))
+  expect advice.remedy is none
+  expect advice.excuses.map(it => (it.session.id, it.obstacle)) == [(10, some(Obstacle.no_parts))]
+}
+
+test "pinning a cue ends the advice about it" {
+  expect advise(with_fanfare(Cue { ..cue(5, 5, horns: 4, session: 20), is_pinned: true })) == []
+}
+
+test "a cue that's too soon for its parts is moved, even if that costs more" {
+  advice = only(with_fanfare(cue(5, 5, horns: 4, violins: 2, session: 10, ready: 9)))
+  expect advice.concern is :late_parts(_, _) and advice.remedy?.saving == -1200.00
+}
+
+test "a session that runs over loses the cheapest cue that's long enough" {
+  advice = only(with_fanfare(cue(5, 10, violins: 2, session: 10), first_length: 45))
+  expect advice.concern is :overrun(_, 5)
+  expect advice.remedy.map(it => ids_in(it.after, 10)) == [1, 2]
+}
+
+test "a cue that isn't placed goes where it adds least" {
+  advice = only(with_fanfare(cue(5, 5, horns: 2)))
+  expect advice.remedy.map(it => (it.moves()[0].to.id, it.saving.units)) == (10, 0)
+}
+
+test "no advice is given about an empty plan" { expect advise(Plan("Empty")) == [] }
+
+// The least that the plan could cost with this cue in another session, found the slow way.
+fn cheapest_by_hand(plan: Plan, moving: Cue) -> Int? {
+  var totals = List<Int>()
+  for target in plan.sessions {
+    if target.id == moving.session or target.is_locked { continue }
+    if not (moving.parts_ready is some(day) and day <= target.date) { continue }
+    for next in ids_in(plan, target.id).map(id => some(id)) + [none] {
+      var tried = plan
+      tried.place(moving.id, target.id, before: next)
+      if tried.bill(target.id).running_time <= target.length { totals.push(tried.total().units) }
+    }
+  }
+
+  totals.min()
+}
+
+test "a burden's remedy is the best move there is" (placed: [Placed; 8], is_locked: Bool) {
+  plan = three_days(placed, is_locked)
+  for advice in advise(plan) {
+    :burden(burden, _) = advice.concern else continue
+    best = cheapest_by_hand(plan, burden.cue) else plan.total().units
+    if best < plan.total().units { expect advice.remedy?.after.total().units == best }
+    if advice.remedy is some(remedy) { expect remedy.saving > 0.00 }
+  }
+}
+
+test "a saving or a new order always comes with a remedy that helps" (
+  placed: [Placed; 8],
+  is_locked: Bool,
+) {
+  for advice in advise(three_days(placed, is_locked)) {
+    if advice.concern is :cheaper_elsewhere(_, _) | :untidy(_) {
+      remedy = advice.remedy else panic("the search broke a rule")
+      expect (remedy.saving.units, remedy.idle_saved()) > (0, 0)
+    }
+  }
+}
