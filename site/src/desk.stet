@@ -6,6 +6,7 @@ import extra/undo
 import ./rules/agenda { Agenda }
 import ./rules/example
 import ./rules/plan { Plan }
+import ./rules/proposal { Proposal }
 import ./rules/terms { Money }
 
 pub var today: Date = locale.local_date(Clock.now()) else time.date(Clock.now())
@@ -25,6 +26,11 @@ pub fn change<E>(make_change: pure fn(edit Plan) fails E) fails E {
   before = copy @current
   @store.change(plan => make_change(edit plan))
   if @current != before { @history.record(before) }
+}
+
+// A proposal is only good for the plan that it was made from.
+pub fn accept(proposal: Proposal) {
+  change(plan => if plan == proposal.before { plan = copy proposal.after })
 }
 
 pub fn undo_change() {

@@ -38,6 +38,18 @@ pub fn advise(plan: Plan) -> List<Advice> {
     + order_advice(layout)
 }
 
+// Tells a concern from all the others, and stays the same while the plan changes around it.
+pub fn Concern.key(self) -> Text {
+  match self {
+    :burden(burden, session) => "burden {burden.cue.id} {session.id}"
+    :late_parts(cue, _) => "parts {cue.id}"
+    :overrun(session, _) => "overrun {session.id}"
+    :not_placed(cue) => "place {cue.id}"
+    :cheaper_elsewhere(cue, session) => "saving {cue.id} {session.id}"
+    :untidy(session) => "order {session.id}"
+  }
+}
+
 pub fn Concern.cue(self) -> Cue? {
   match self {
     :burden(burden, _) => burden.cue
@@ -74,24 +86,29 @@ fn late_parts_advice(layout: Layout) -> List<Advice> {
   found
 }
 
-// Offers the move that does most to shorten the session, and the cheapest of those that are enough.
 fn overrun_advice(layout: Layout, agendas: [Agenda]) -> List<Advice> {
   var found = List<Advice>()
   for at, agenda in agendas {
-    if agenda.spare_minutes() >= 0 { continue }
-    options = layout.lineups[at].order.filter_map(cue => {
-      cheapest(moves_of(layout, cue))
-        .map(move => (layout.overrun(at, layout.without(at, cue)), move))
-    })
-
-    best: Change? = options.min_by(((left_over, move)) => (left_over, move.extra))?.1
+    over = -agenda.spare_minutes()
+    if over <= 0 { continue }
     found.push(Advice {
-      concern: :overrun(agenda.session, -agenda.spare_minutes()),
-      remedy: vetted(layout, best),
+      concern: :overrun(agenda.session, over),
+      remedy: vetted(layout, relief(layout, at)),
     })
   }
 
   found
+}
+
+// The move that does most to end an overrun, and the cheapest of those that are enough.
+fn relief(layout: Layout, session: Size) -> Change? {
+  var options = layout.lineups[session].order.filter_map(cue => {
+    cheapest(moves_of(layout, cue))
+      .map(move => (layout.overrun(session, layout.without(session, cue)), move))
+  })
+
+  options.sort_by(((left_over, move)) => (left_over, move.extra))
+  (try options.first()).1
 }
 
 fn placing_advice(layout: Layout) -> List<Advice> {

@@ -4,6 +4,7 @@ import ../desk
 import ../rules/agenda { Agenda }
 import ../rules/burden { burdens }
 import ./stage { StageKey }
+import ./suggestions { Suggestions }
 import ./cue_card { Card, CueCard }
 import ./session_head { SessionHead }
 
@@ -54,6 +55,7 @@ pub view Board() {
           view row(card) { <CueCard card={card}/> }
         </sortable.Column>
       </section>
+      <Suggestions/>
     </aside>
   </div>
 }

@@ -1,0 +1,79 @@
+// The sentences in which the page gives its advice.
+import locale
+import ../desk
+import ../rules/advice { Concern }
+import ../rules/burden { Burden }
+import ../rules/layout { Obstacle }
+import ../rules/proposal { Proposal }
+import ../rules/score { Cue }
+import ../rules/terms { Money }
+import ../rules/words
+
+pub fn headline(concern: Concern) -> Text {
+  match concern {
+    :burden(burden, _) => "{burden.cue.name()} brings in {guests(burden)}"
+    :late_parts(cue, _) if cue.parts_ready is none => "{cue.name()} has no date for its parts"
+    :late_parts(cue, _) => "{cue.name()} won't have its parts in time"
+    :overrun(session, minutes) => "{session.name} runs {words.length(minutes)} over"
+    :not_placed(cue) => "{cue.name()} needs a session"
+    :cheaper_elsewhere(cue, _) => "{cue.name()} would cost less elsewhere"
+    :untidy(session) => "{session.name} has a better running order"
+  }
+}
+
+fn guests(burden: Burden) -> Text {
+  if burden.whole_sections.is_empty() { return "{burden.players()} more players" }
+  "the whole {locale.list(burden.whole_sections.map(family => Text(family.section)))}"
+}
+
+pub fn detail(concern: Concern) -> Text {
+  match concern {
+    :burden(burden, session) => {
+      roll = burden.extras.map(extra => "{extra.instrument.name} ×{extra.count}").join(", ")
+      "{session.name} pays {burden.players()} players {desk.money(burden.fees())} for just these {words.length(burden.cue.minutes)}: {roll}."
+    }
+    :late_parts(cue, session) => "{session.name} is on {desk.day(session.date)}. {parts_due(cue)}"
+    :overrun(session, _) => "The room is free until {words.clock(session, session.length)}."
+    :not_placed(cue) => parts_due(cue)
+    :cheaper_elsewhere(_, session) => "It's in {session.name} now."
+    :untidy(_) => "Cues that share players can be closer together."
+  }
+}
+
+fn parts_due(cue: Cue) -> Text {
+  day = cue.parts_ready else return "Its parts have no date yet."
+  "Its parts are ready on {desk.day(day)}."
+}
+
+pub table excuse(obstacle: Obstacle?) -> Str {
+  some(:pinned)        => "the cue is pinned"
+  some(:leaves_locked) => "the cue's session is locked"
+  some(:locked)        => "locked"
+  some(:no_parts)      => "parts not ready"
+  some(:no_room)       => "no room"
+  none                 => "saves nothing"
+}
+
+// What the button that accepts a remedy says.
+pub fn action_label(remedy: Proposal) -> Text {
+  match remedy.moves() {
+    [] => "Reorder"
+    [move] => "{if move.from is none { "Place in" } else { "Move to" }} {move.to.name}"
+    else => "Swap"
+  }
+}
+
+pub fn money_effect(saving: Money) -> Text {
+  if saving > 0.00 { return "Saves {desk.money(saving)}" }
+  if saving < 0.00 { return "Adds {desk.money(saving.abs())}" }
+  "Costs the same"
+}
+
+// Idle time is only mentioned where it's the whole gain.
+pub fn effect(remedy: Proposal) -> Text {
+  if remedy.saving == 0.00 and remedy.idle_saved() > 0 {
+    return "{words.length(remedy.idle_saved())} less idle"
+  }
+
+  money_effect(remedy.saving)
+}

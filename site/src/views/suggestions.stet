@@ -1,0 +1,60 @@
+// The list of suggestions beside the board.
+import icons { Icon }
+import ../desk
+import ../rules/advice { Advice, advise }
+import ../rules/proposal { Proposal }
+import ./phrases
+
+const shown_at_first = 4
+
+pub view Suggestions() {
+  var shows_all = false
+  live all = advise(desk.current)
+
+  <section class="suggestions" tabindex="-1" aria-label="Suggestions">
+    <h2>"Suggestions"</h2>
+    if @all.is_empty() { <p class="muted">"There's nothing to suggest."</p> }
+    for at, one in @all key one.concern.key() {
+      if @shows_all or at < shown_at_first { <Suggestion advice={one}/> }
+    }
+    if @all.size > shown_at_first {
+      <button class="ghost small" on.click={@shows_all = not @shows_all}>
+        if @shows_all { "Show fewer" } else { "Show {@all.size - shown_at_first} more" }
+      </button>
+    }
+  </section>
+}
+
+view Suggestion(advice: Advice) {
+  <article class="suggestion">
+    <h3>
+      match advice.concern {
+        :burden(_, _) => <Icon name={icons.circle}/>
+        :late_parts(_, _) | :overrun(_, _) => <Icon name={icons.triangle_alert}/>
+        else => {}
+      }
+      {phrases.headline(advice.concern)}
+    </h3>
+    <p class="detail">{phrases.detail(advice.concern)}</p>
+    if advice.remedy is some(remedy) {
+      <Remedy remedy={remedy}/>
+    } else if advice.concern is :overrun(_, _) {
+      <p class="excuses">"None of its cues can move. Lengthen it, or add a session."</p>
+    } else if not advice.excuses.is_empty() and advice.concern.cue()?.parts_ready is not none {
+      reasons = advice.excuses.map(it => "{it.session.name}: {phrases.excuse(it.obstacle)}.")
+      <p class="excuses">"There's nowhere better. {reasons.join(" ")}"</p>
+    }
+  </article>
+}
+
+view Remedy(remedy: Proposal) {
+  live moves = remedy.moves()
+
+  if @moves.size > 1 {
+    <p class="swap">{@moves.map(move => "{move.cue.name()} goes to {move.to.name}.").join(" ")}</p>
+  }
+  <footer>
+    <b class.success={remedy.saving > 0.00}>{phrases.effect(remedy)}</b>
+    <button class="small" on.click={desk.accept(remedy)}>{phrases.action_label(remedy)}</button>
+  </footer>
+}

@@ -1,0 +1,65 @@
+import test_tabs { css, in_row, open_tab }
+import ../pages { figures, open_with, titles_in, two_days }
+import ../rules/fixtures { cue, plan_of, session }
+
+with test_tabs
+
+const fanfare = "Cue 4 brings in the whole brass section"
+
+test "the short cue that hires the brass comes first, and moving it saves what it says" {
+  tab = open_with(two_days())
+  expect tab.texts(css(".suggestion h3"))[0] == fanfare
+  expect tab.texts(in_row(fanfare, css(".detail")))
+    == ["Session 20 pays 4 players $1,200.00 for just these 5 min: Horn ×4."]
+  expect tab.texts(in_row(fanfare, css("b"))) == ["Saves $1,200.00"]
+
+  tab.click(in_row(fanfare, "Move to Session 10"))
+  expect figures(tab)[0] == "$2,640.00" and not tab.is_visible(fanfare)
+  expect titles_in(tab, "Session 10") == ["Cue 1", "Cue 4", "Cue 2"]
+  tab.click("Undo")
+  expect figures(tab)[0] == "$3,840.00" and tab.is_visible(fanfare)
+}
+
+test "it isn't offered the earlier session if its parts come later" {
+  var late = two_days()
+  late.save_cue(cue(4, 5, horns: 4, session: 20, ready: 9))
+  tab = open_with(late)
+  expect tab.texts(in_row(fanfare, css(".excuses")))
+    == ["There's nowhere better. Session 10: parts not ready."]
+  expect tab.count(in_row(fanfare, css("button"))) == 0
+}
+
+test "a swap names both of its cues" {
+  cues = [
+    cue(1, 20, horns: 4, session: 10),
+    cue(2, 20, violins: 1, session: 10),
+    cue(3, 30, violins: 1, session: 20, ready: 9),
+    cue(4, 5, horns: 4, session: 20),
+  ]
+  tab = open_with(plan_of([session(10, day: 8, length: 40), session(20, day: 9)], cues))
+  expect tab.texts(in_row(fanfare, css(".swap")))
+    == ["Cue 4 goes to Session 10. Cue 2 goes to Session 20."]
+  tab.click(in_row(fanfare, "Swap"))
+  expect figures(tab)[0] == "$1,380.00"
+}
+
+test "a double click takes one suggestion, and not the next as well" {
+  tab = open_tab("/")
+  tab.double_click(in_row("2m3 A Sail! brings in the whole brass section", css("button")))
+  tab.click("Undo")
+  expect tab.is_disabled("Undo")
+}
+
+test "taking the first suggestion over and over places the example and comes to an end" {
+  set_time_limit(120s)
+  tab = open_tab("/")
+  first = css(".suggestion:nth-child(1 of :has(button)) button")
+  for _ in 0..40 {
+    if tab.count(first) == 0 { break }
+    tab.click(first)
+  }
+
+  expect tab.count(first) == 0
+  expect figures(tab)[3] == "39 of 40"
+  expect tab.texts(css(".cue .badge.danger")) == ["No date for parts"]
+}
