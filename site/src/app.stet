@@ -1,5 +1,6 @@
 // Plans the recording sessions for a film score.
 import widgets/shortcuts
+import widgets/toasts
 import widgets/tooltips
 import ./desk
 import ./views/board { Board }
@@ -23,6 +24,7 @@ view Page() {
   >
     <Masthead/>
     <main><Board/></main>
+    <toasts.ToastList/>
     <tooltips.Tooltips/>
   </div>
 }

@@ -3,6 +3,7 @@ import extra/sortable
 import ../desk
 import ../rules/agenda { Agenda }
 import ../rules/burden { burdens }
+import ./replan { ReplanButton }
 import ./stage { StageKey }
 import ./suggestions { Suggestions }
 import ./cue_card { Card, CueCard }
@@ -32,7 +33,7 @@ pub view Board() {
     sortable.board(@lists, card => card.cue.id, card => card.cue.name(), on.move: drop(value))
 
   <div class="board">
-    <div class="toolbar"><StageKey/></div>
+    <div class="toolbar"><StageKey/><div class="row"><ReplanButton/></div></div>
     <div class="sessions">
       for at, day in desk.agendas key day.session.id {
         <section class="session" aria-label={day.session.name}>

@@ -1,0 +1,40 @@
+import ./advice
+import ./fixtures { Placed, cue, ids_in, plan_of, session, three_days }
+
+test "two brass cues leave together, though neither saves anything alone" {
+  cues = [
+    cue(1, 60, horns: 4, violins: 2, session: 10),
+    cue(2, 60, horns: 4, violins: 2, session: 10),
+    cue(3, 60, violins: 2, session: 20, ready: 9),
+    cue(4, 60, violins: 2, session: 20, ready: 9),
+    cue(5, 5, horns: 4, session: 20),
+    cue(6, 5, horns: 4, session: 20),
+  ]
+  plan = plan_of([session(10, day: 8, length: 170), session(20, day: 9, length: 170)], cues)
+  expect advice.advise(plan) == []
+
+  best = best_plan(plan, steps: 2000) else panic("there's a better plan")
+  expect best.saving == 1200.00
+  expect ids_in(best.after, 20).sorted() == [3, 4]
+  expect best_plan(best.after, steps: 2000) is none
+}
+
+test "a cue is placed if it can be, even though that costs more" {
+  cues = [cue(1, 10, horns: 1), cue(2, 10, horns: 1, ready: 9), cue(3, 300, horns: 1)]
+  best = best_plan(plan_of([session(10, day: 8)], cues), steps: 200) else panic("one cue fits")
+  expect ids_in(best.after, none) == [2, 3] and best.saving == -300.00
+}
+
+test "there's nothing to plan without cues or without sessions" {
+  expect best_plan(plan_of([], [cue(1, 10)])) is none
+  expect best_plan(plan_of([session(10, day: 8)], [])) is none
+}
+
+// A search that broke a rule would be refused, and so would quietly have nothing to offer.
+test "whatever the search finds can be proposed" (placed: [Placed; 8], is_locked: Bool) {
+  start = Layout(three_days(placed, is_locked))
+  var best = anneal(start, 200)
+  send_back_needless_moves(edit best, start)
+  expect best.proposal(best.lineups) is not none
+  expect standing(best).0 <= standing(start).0
+}

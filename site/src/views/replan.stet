@@ -1,0 +1,88 @@
+// The button that rearranges the whole score, and the dialog that shows what would change.
+import icons { Icon }
+import widgets/dialog
+import widgets/toasts
+import ../desk
+import ../rules/planner
+import ../rules/proposal { Proposal }
+import ../rules/words
+import ./phrases
+
+pub view ReplanButton() {
+  var offer: Proposal? = none
+
+  action search() {
+    skip if running
+
+    // The search holds the page up for a moment, so the button is given time to say so.
+    await sleep(50ms)
+    @offer = planner.best_plan(desk.current)
+    if @offer is none { toasts.show("No better plan was found.") }
+  }
+
+  // Another tab may change the plan while the offer is open.
+  task withdraw_offer {
+    restart on desk.current
+
+    @offer = none
+  }
+
+  <button
+    class="primary small"
+    disabled={desk.sessions.is_empty() or desk.current.cues.is_empty()}
+    aria-busy={search.running}
+    on.click={search()}
+  >
+    <Icon name={icons.wand_sparkles}/>
+    if search.running { "Searching…" } else { "Find a better plan" }
+  </button>
+  if @offer is some(proposal) {
+    <Offer proposal={proposal} on.close={@offer = none}/>
+  }
+}
+
+view Offer(proposal: Proposal, on.close) {
+  live moves = proposal.moves()
+  live left_out = proposal.after.cues_in(none)
+
+  fn take_offer() {
+    desk.accept(proposal)
+    on.close()
+  }
+
+  <dialog.Dialog class="stack" aria-label="A better plan" on.close={on.close()}>
+    <h2>"A better plan"</h2>
+    <dl class="gains">
+      <div>
+        <dt>{phrases.money_effect(proposal.saving)}</dt>
+        <dd>"{desk.money(proposal.before.total())} → {desk.money(proposal.after.total())}"</dd>
+      </div>
+      <div>
+        <dt>"Sitting idle"</dt>
+        <dd>"{words.length(proposal.before.idle())} → {words.length(proposal.after.idle())}"</dd>
+      </div>
+    </dl>
+    if @moves.is_empty() {
+      <p>"Only the running orders change."</p>
+    } else {
+      <p>"The running orders may change, and these cues move. Each has its parts in time."</p>
+      <ul class="moves" tabindex="0" aria-label="Moves">
+        for move in @moves key move.cue.id {
+          <li>
+            <b>{move.cue.name()}</b> " "
+            <span>"{move.from?.name else "Not placed"} → {move.to.name}"</span>
+          </li>
+        }
+      </ul>
+    }
+    if not @left_out.is_empty() {
+      <p class="left-out muted">
+        "Still not placed: {@left_out.map(cue => cue.name()).join(", ")}."
+      </p>
+    }
+    <footer>
+      <button on.click={on.close()}>"Keep mine"</button>
+      <button class="primary" autofocus on.click={take_offer()}>"Use this plan"</button>
+    </footer>
+  </dialog.Dialog>
+}
