@@ -2,54 +2,76 @@
 // session together, since neither saves anything alone. So this anneals: it tries random moves and
 // swaps, and at first accepts some that cost more. It finds a good plan, but maybe not the best.
 import random
-import ./layout { Change, Layout }
+import ./layout { Change, Layout, Lineup }
 import ./plan { Plan }
 import ./proposal { Proposal }
 
-// At the start, a step that hires about this many more players is often accepted.
-const starting_players = 4.0
-const final_share_of_heat = 0.005
+// There's a search for each of these. It starts by often accepting a step that hires about this
+// many more players, so the cool searches stay near her plan and the hot ones roam.
+const starting_heats = [0.5, 1.0, 2.0, 4.0]
+const final_heat = 0.01
 
-// Returns none if it finds nothing better. The same plan always gets the same answer.
-pub fn best_plan(plan: Plan, steps: Int = 40_000) -> Proposal? {
-  if plan.cues.is_empty() or plan.sessions.is_empty() { return none }
-  start = Layout(plan)
-  var best = anneal(start, steps)
-  send_back_needless_moves(edit best, start)
-  for session in 0..plan.sessions.size {
-    if best.tidy(session) is some(change) { best.apply(change) }
-  }
-
-  if standing(best) < standing(start) { best.proposal(best.lineups) } else { none }
-}
+// Each cue that changes session is a chore, so it has to save this share of one player's fee.
+// Otherwise a search would as soon turn the chamber session into the orchestra's, and vice versa.
+const chore_share = 0.2
 
 // Less is better. Getting every cue recorded comes before money, and money before idle time.
-fn standing(layout: Layout) -> (Int, Int, Int) {
-  lineups = layout.lineups
-  (
-    lineups.sum(it => trouble(layout, it.session, it.order)),
-    lineups.sum(it => it.price.cents),
-    lineups.sum(it => it.price.idle),
-  )
+data Standing { trouble: Int = 0, cents: Int = 0, idle: Int = 0 }
+Standing is Ordered
+
+// Returns none if it finds nothing better. The same plan always gets the same answer.
+pub fn best_plan(plan: Plan, steps: Int = 25_000) -> Proposal? {
+  if plan.cues.is_empty() or plan.sessions.is_empty() { return none }
+  start = Layout(plan)
+  chore = (chore_share * typical_fee(plan)).to_int() else panic("a fee is a modest number")
+  var best = copy start
+  for heat in starting_heats {
+    var found = anneal(start, steps, heat, chore)
+    for session in 0..plan.sessions.size {
+      if found.tidy(session) is some(change) { found.apply(change) }
+    }
+
+    if standing(found, found.lineups, chore) < standing(best, best.lineups, chore) { best = found }
+  }
+
+  if best.lineups == start.lineups { none } else { best.proposal(best.lineups) }
 }
 
-// Each minute that a session runs over adds one, and each cue that has its parts takes one away.
-fn trouble(layout: Layout, session: Size, order: [Size]) -> Int {
-  ready = order.count(cue => layout.plan.cues[cue].is_ready_for(layout.plan.sessions[session]))
-  layout.overrun(session, order) - ready
+// In cents.
+fn typical_fee(plan: Plan) -> F64 {
+  fees = plan.instruments.sum(one => plan.terms.fee(one.rate, 60).units)
+  F64(fees) / F64(max(1, plan.instruments.size))
 }
 
-fn anneal(start: Layout, steps: Int) -> Layout {
-  var layout = copy start, best = copy start.lineups, best_standing = standing(start)
+// Each minute that a session runs over is trouble, and each cue that has its parts takes some away.
+fn standing(layout: Layout, lineups: [Lineup], chore: Int) -> Standing {
+  var total = Standing {}
+  for lineup in lineups {
+    session = layout.plan.sessions[lineup.session]
+    ready = lineup.order.count(cue => layout.plan.cues[cue].is_ready_for(session))
+    moved = lineup.order.count(cue => layout.plan.cues[cue].session != session.id)
+    total.trouble += layout.overrun(lineup.session, lineup.order) - ready
+    total.cents += lineup.price.cents + moved * chore
+    total.idle += lineup.price.idle
+  }
+
+  total
+}
+
+// Returns the best layout that it passes through.
+fn anneal(start: Layout, steps: Int, first_heat: F64, chore: Int) -> Layout {
+  var layout = copy start
+  var best = copy start.lineups, best_standing = standing(start, start.lineups, chore)
   var dice = random.new(1)
-  first_heat = starting_players * typical_fee(start.plan)
+  fee = typical_fee(start.plan)
   for step in 0..steps {
     change = random_change(layout, edit dice) else continue
-    heat = first_heat * final_share_of_heat.pow(F64(step) / F64(steps))
-    if not is_accepted(layout, change, allowance: -heat * (1.0 - dice.float()).ln()) { continue }
+    heat = first_heat * (final_heat / first_heat).pow(F64(step) / F64(steps))
+    allowance = -fee * heat * (1.0 - dice.float()).ln()
+    if not is_accepted(layout, change, chore, allowance) { continue }
 
     layout.apply(change)
-    now = standing(layout)
+    now = standing(layout, layout.lineups, chore)
     if now < best_standing { (best, best_standing) = (layout.lineups, now) }
   }
 
@@ -57,20 +79,12 @@ fn anneal(start: Layout, steps: Int) -> Layout {
   layout
 }
 
-// In cents.
-fn typical_fee(plan: Plan) -> F64 {
-  F64(plan.instruments.sum(one => plan.terms.fee(one.rate, 60).units))
-    / F64(max(1, plan.instruments.size))
-}
-
 // `allowance` is how many more cents the change may cost, if it's neither more nor less trouble.
-fn is_accepted(layout: Layout, change: Change, allowance: F64 = 0.0) -> Bool {
-  more_trouble = change.lineups.sum(new => {
-    trouble(layout, new.session, new.order)
-      - trouble(layout, new.session, layout.lineups[new.session].order)
-  })
-
-  more_trouble < 0 or (more_trouble == 0 and F64(change.extra.cents) <= allowance)
+fn is_accepted(layout: Layout, change: Change, chore: Int, allowance: F64) -> Bool {
+  before = standing(layout, change.lineups.map(new => layout.lineups[new.session]), chore)
+  after = standing(layout, change.lineups, chore)
+  if after.trouble != before.trouble { return after.trouble < before.trouble }
+  F64(after.cents - before.cents) <= allowance
 }
 
 // Puts some cue at some place. Half the time, the cue that was there goes back in exchange.
@@ -100,14 +114,4 @@ fn random_change(layout: Layout, edit dice: random.Rng) -> Change? {
 fn may_go(layout: Layout, cue: Size, session: Size) -> Bool {
   if layout.home_of(cue) == session { return not layout.plan.sessions[session].is_locked }
   layout.barrier(cue, session) is none
-}
-
-// Annealing shuffles cues that could as well have stayed, and each of those is a chore for someone.
-fn send_back_needless_moves(edit layout: Layout, start: Layout) {
-  for lineup in start.lineups {
-    for cue in lineup.order {
-      change = layout.move(cue, lineup.session) else continue
-      if is_accepted(layout, change) { layout.apply(change) }
-    }
-  }
 }

@@ -1,5 +1,6 @@
 import ./advice
-import ./fixtures { Placed, cue, ids_in, plan_of, session, three_days }
+import ./example
+import ./fixtures { Placed, cue, ids_in, march, plan_of, session, three_days }
 
 test "two brass cues leave together, though neither saves anything alone" {
   cues = [
@@ -25,6 +26,13 @@ test "a cue is placed if it can be, even though that costs more" {
   expect ids_in(best.after, none) == [2, 3] and best.saving == -300.00
 }
 
+test "the example is mended with a few moves, and isn't turned upside down" {
+  set_time_limit(120s)
+  best = best_plan(example.example_plan(march(1))) else panic("the example has mistakes")
+  expect best.saving > 10_000.00 and best.moves().size <= 10
+  expect best.after.cues_in(none).map(it => it.title) == ["Ines Comes Home"]
+}
+
 test "there's nothing to plan without cues or without sessions" {
   expect best_plan(plan_of([], [cue(1, 10)])) is none
   expect best_plan(plan_of([session(10, day: 8)], [])) is none
@@ -33,8 +41,7 @@ test "there's nothing to plan without cues or without sessions" {
 // A search that broke a rule would be refused, and so would quietly have nothing to offer.
 test "whatever the search finds can be proposed" (placed: [Placed; 8], is_locked: Bool) {
   start = Layout(three_days(placed, is_locked))
-  var best = anneal(start, 200)
-  send_back_needless_moves(edit best, start)
+  best = anneal(start, 200, 4.0, 0)
   expect best.proposal(best.lineups) is not none
-  expect standing(best).0 <= standing(start).0
+  expect standing(best, best.lineups, 0) <= standing(start, start.lineups, 0)
 }
