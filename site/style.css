@@ -21,6 +21,7 @@
 [data-family="strings"] { --family: light-dark(#3a62a8, #86abee) }
 
 h2 { font-family: var(--font-heading) }
+dialog h2 { font-size: 1.35rem }
 main { max-width: 110rem; margin: 0 auto; padding: 0.75rem var(--margin) 3rem }
 
 @media screen {

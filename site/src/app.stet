@@ -3,7 +3,9 @@ import widgets/shortcuts
 import widgets/toasts
 import widgets/tooltips
 import ./desk
+import ./editing
 import ./views/board { Board }
+import ./views/cue_editor { CueEditor }
 import ./views/masthead { Masthead }
 
 type Command = undo | redo
@@ -24,7 +26,16 @@ view Page() {
   >
     <Masthead/>
     <main><Board/></main>
+    <OpenEditor/>
     <toasts.ToastList/>
     <tooltips.Tooltips/>
   </div>
+}
+
+view OpenEditor() {
+  subject = editing.subject else return
+
+  match subject {
+    :cue(cue) => <CueEditor key={cue?.id} cue={cue}/>
+  }
 }

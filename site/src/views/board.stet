@@ -1,6 +1,8 @@
 // The sessions side by side, each with its cues in running order, to be dragged among them.
+import icons { Icon }
 import extra/sortable
 import ../desk
+import ../editing
 import ../rules/agenda { Agenda }
 import ../rules/burden { burdens }
 import ./replan { ReplanButton }
@@ -33,7 +35,7 @@ pub view Board() {
     sortable.board(@lists, card => card.cue.id, card => card.cue.name(), on.move: drop(value))
 
   <div class="board">
-    <div class="toolbar"><StageKey/><div class="row"><ReplanButton/></div></div>
+    <Toolbar/>
     <div class="sessions">
       for at, day in desk.agendas key day.session.id {
         <section class="session" aria-label={day.session.name}>
@@ -58,5 +60,17 @@ pub view Board() {
       </section>
       <Suggestions/>
     </aside>
+  </div>
+}
+
+view Toolbar() {
+  <div class="toolbar">
+    <StageKey/>
+    <div class="row">
+      <button class="small" on.click={editing.open(:cue(none))}>
+        <Icon name={icons.plus}/>"Add cue"
+      </button>
+      <ReplanButton/>
+    </div>
   </div>
 }

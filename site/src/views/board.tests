@@ -22,6 +22,7 @@ test "each cue shows its start, its length and its players" {
 test "a cue that's dragged to another session takes its players along, and stays after a reload" {
   tab = open_with(two_days())
   tab.drag(css(".cue b", text: "Cue 4"), css(".cue b", text: "Cue 1"))
+  expect tab.count(css("dialog")) == 0
   tab.reload()
   expect titles_in(tab, "Session 20") == ["Cue 3", "Cue 5"]
   expect figures(tab)[..2] == ["$2,640.00", "12"]

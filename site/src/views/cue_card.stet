@@ -1,5 +1,7 @@
 // One cue on the board.
+import icons { Icon }
 import ../desk
+import ../editing
 import ../rules/score { Cue, Family, Session }
 import ../rules/words
 
@@ -10,8 +12,13 @@ pub view CueCard(card: Card) {
   live cue = card.cue
   live problem = parts_problem(card)
 
-  <div class="cue" class.burden={card.extra_players > 0}>
+  <div class="cue" class.burden={card.extra_players > 0} on.click={editing.open(:cue(@cue))}>
     <span class="title"><small>{@cue.slate}</small> " " <b>{@cue.title}</b></span>
+    if @cue.is_pinned {
+      <span class="pin" role="img" aria-label="Pinned"><Icon name={icons.pin}/></span>
+    }
+    // A click anywhere on the card opens it. This is for the keyboard, and its click bubbles there.
+    <button class="plain open" aria-label="Edit {@cue.name()}"><Icon name={icons.pencil}/></button>
     <span class="time">
       if card.session is some(session) { "{words.clock(session, card.start)} · " }
       {words.length(@cue.minutes)}

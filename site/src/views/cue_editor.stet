@@ -1,0 +1,156 @@
+// The dialog in which a cue is added or changed.
+import time { Date }
+import widgets/toasts
+import ../desk
+import ../editing
+import ../rules/prospects
+import ../rules/score { Count, Cue, Family, Instrument, Session }
+import ../rules/terms { Length }
+import ./editor { Editor }
+import ./phrases
+
+data Need { instrument: Instrument, count: Count? }
+
+fn needs_of(cue: Cue?) -> List<Need> {
+  desk.current.instruments.map(instrument => Need {
+    instrument,
+    count: cue?.needs.get(instrument.id),
+  })
+}
+
+pub view CueEditor(cue: Cue?) {
+  var slate: Text = cue?.slate else ""
+  var title: Text = cue?.title else ""
+  var minutes: Length? = cue?.minutes else 15
+  var parts_ready: Date? = if cue is some(saved) { saved.parts_ready } else { desk.today }
+  var needs = needs_of(cue)
+  var session: Int? = cue?.session
+  var is_pinned = cue?.is_pinned else false
+  var problem: Text? = none
+
+  live draft: Cue? = @minutes.map(length => Cue {
+    id: cue?.id else desk.current.unused_id(),
+    slate: @slate.trim(),
+    title: @title.trim(),
+    minutes: length,
+    needs: Map.of(
+      @needs.filter(it => (it.count else 0) > 0),
+      it => (it.instrument.id, it.count else 0),
+    ),
+    parts_ready: @parts_ready,
+    session: @session,
+    is_pinned: @is_pinned,
+  })
+
+  fn save() {
+    finished = copy (@draft else return)
+    if finished.title.is_empty() {
+      @problem = "Give the cue a title."
+      return
+    }
+
+    desk.change(plan => prospects.save_in_best_place(edit plan, finished)) catch _ {
+      @problem = "Its session or one of its instruments has been removed in another tab."
+      return
+    }
+
+    editing.close()
+  }
+
+  fn remove() {
+    saved = cue else return
+    desk.change(plan => plan.remove_cue(saved.id))
+    toasts.show("Removed {saved.name()}. Undo brings it back.")
+    editing.close()
+  }
+
+  <Editor
+    title={if cue is none { "New cue" } else { "Edit cue" }}
+    problem={@problem}
+    can_remove={cue is not none}
+    is_wide
+    on.save={save()}
+    on.remove={remove()}
+  >
+    <div class="facts">
+      <label>"Number" <input placeholder="2m4" value={edit @slate}/></label>
+      <label>"Title" <input autofocus value={edit @title}/></label>
+      <label>"Minutes to record" <input inputmode="numeric" required value={edit @minutes}/></label>
+      <label>"Parts ready on" <input type="date" value={edit @parts_ready}/></label>
+    </div>
+    <div class="halves">
+      <Players needs={edit @needs}/>
+      <fieldset class="homes">
+        <legend>"Session"</legend>
+        for one in desk.sessions {
+          <Home
+            session={one}
+            draft={@draft}
+            is_chosen={@session == one.id}
+            on.choose={@session = one.id}
+          />
+        }
+        <label>
+          <input type="radio" name="home" checked={@session is none} on.change={@session = none}/>
+          "Not placed yet"
+        </label>
+        <label class="pin">
+          <input type="checkbox" checked={edit @is_pinned}/>"Pin it, so no suggestion moves it"
+        </label>
+      </fieldset>
+    </div>
+  </Editor>
+}
+
+view Players(edit needs: List<Need>) {
+  fn copy_players(id: Str) {
+    if desk.current.cue(id.to_int() else return) is some(other) { @needs = needs_of(other) }
+  }
+
+  <fieldset>
+    <legend>"Players"</legend>
+    for family in Family.all if @needs.any(it => it.instrument.family == family) {
+      <div class="family" data-family={family.name}>
+        for at, need in @needs if need.instrument.family == family key need.instrument.id {
+          <label>
+            {need.instrument.name} <input inputmode="numeric" value={edit @needs[at].count}/>
+          </label>
+        }
+      </div>
+    }
+    if not desk.current.cues.is_empty() {
+      <select aria-label="Copy the players of" value="" on.change={copy_players(value)}>
+        <option value="">"Copy the players of…"</option>
+        for other in desk.current.cues { <option value="{other.id}">{other.name()}</option> }
+      </select>
+    }
+  </fieldset>
+}
+
+view Home(session: Session, draft: Cue?, is_chosen: Bool, on.choose) {
+  <label>
+    <input
+      type="radio"
+      name="home"
+      aria-label={session.name}
+      checked={is_chosen}
+      on.change={on.choose()}
+    />
+    <span>{session.name} <small>{desk.day(session.date)}</small></span>
+    <span class="prospect">
+      match prospect_of(draft, session) {
+        some(:home) => <span class="muted">"here now"</span>
+        some(:open(move)) => <b class.success={move.saving > 0.00}>
+          {phrases.money_effect(move.saving)}
+        </b>
+        some(:blocked(obstacle)) => <span class="danger">{phrases.excuse(obstacle)}</span>
+        none => {}
+      }
+    </span>
+  </label>
+}
+
+// There's none while the form is incomplete, or out of date.
+fn prospect_of(draft: Cue?, session: Session) -> prospects.Prospect? {
+  prospects.prospect(desk.current, try draft, session.id) catch _ { return none }
+}

@@ -1,0 +1,99 @@
+import json
+import test_tabs { css, role }
+import ../pages { figures, open_with, titles_in, two_days }
+
+with test_tabs
+
+test "a new cue is priced in each session as it's typed, and costs what it said" {
+  tab = open_with(two_days())
+  tab.click("Add cue")
+  tab.type("Title", " Chase ")
+  tab.type("Parts ready on", "2027-03-08")
+  tab.type("Violin", "5")
+  expect tab.texts(css(".prospect")) == ["Adds $540.00", "Costs the same"]
+  tab.click(role(:radio, "Session 10"))
+  tab.click("Save")
+  expect titles_in(tab, "Session 10") == ["Chase", "Cue 1", "Cue 2"]
+  expect figures(tab)[0] == "$4,380.00"
+}
+
+test "no saving is shown for a session before the parts are ready, though she may still choose it" {
+  tab = open_with(two_days())
+  tab.click("Edit Cue 4")
+  expect tab.texts(css(".prospect")) == ["Saves $1,200.00", "here now"]
+  tab.type("Parts ready on", "2027-03-09")
+  expect tab.texts(css(".prospect")) == ["parts not ready", "here now"]
+  tab.click(role(:radio, "Session 10"))
+  tab.click("Save")
+  expect titles_in(tab, "Session 10") == ["Cue 1", "Cue 2", "Cue 4"]
+  expect tab.texts(css(".cue .badge.danger")) == ["No parts until Tue, Mar 9"]
+}
+
+test "a changed cue keeps its place, and saving it unchanged is no step for Undo" {
+  tab = open_with(two_days())
+  tab.click(css(".cue b", text: "Cue 4"))
+  tab.click("Save")
+  expect tab.is_disabled("Undo")
+  tab.click("Edit Cue 4")
+  tab.type("Horn", "")
+  tab.click("Save")
+  expect titles_in(tab, "Session 20") == ["Cue 3", "Cue 4", "Cue 5"]
+  expect figures(tab)[0] == "$2,640.00"
+}
+
+test "a cue isn't saved without a title, a length or sensible numbers" {
+  tab = open_with(two_days())
+  (field, text) = each(
+    ("Title", " "),
+    ("Minutes to record", ""),
+    ("Minutes to record", "0"),
+    ("Horn", "-1"),
+    ("Horn", "two"),
+  )
+  tab.click("Edit Cue 4")
+  tab.type(field, text)
+  tab.click("Save")
+  expect tab.is_visible("Edit cue")
+  tab.click("Cancel")
+  expect not tab.is_visible("Edit cue") and tab.is_disabled("Undo")
+}
+
+test "another cue's players can be copied" {
+  tab = open_with(two_days())
+  tab.click("Edit Cue 3")
+  tab.type("Copy the players of", "Cue 2")
+  expect (tab.value("Horn"), tab.value("Violin")) == ("2", "")
+}
+
+test "a pinned cue is left out of the suggestions" {
+  tab = open_with(two_days())
+  expect tab.is_visible("Cue 4 brings in the whole brass section")
+  tab.click("Edit Cue 4")
+  tab.click("Pin it, so no suggestion moves it")
+  tab.click("Save")
+  expect tab.is_visible(role(:img, "Pinned"))
+  expect not tab.is_visible("Cue 4 brings in the whole brass section")
+}
+
+test "a cue is removed, and Undo brings it back" {
+  tab = open_with(two_days())
+  tab.click("Edit Cue 4")
+  tab.click("Remove")
+  expect titles_in(tab, "Session 20") == ["Cue 3", "Cue 5"]
+  tab.click("Undo")
+  expect titles_in(tab, "Session 20") == ["Cue 3", "Cue 4", "Cue 5"]
+}
+
+test "if another tab removes its session meanwhile, the form says so and keeps what was typed" {
+  tab = open_with(two_days())
+  tab.click("Edit Cue 4")
+  tab.type("Title", "Fanfare")
+  var changed = two_days()
+  changed.remove_session(20)
+  tab.store(:local, "plan", json.encode(changed))
+  tab.click("Save")
+  expect tab.has_text(role(:alert), "removed in another tab")
+  tab.click(role(:radio, "Session 10"))
+  tab.click("Save")
+  expect titles_in(tab, "Session 10").has("Fanfare")
+}
