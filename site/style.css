@@ -22,6 +22,7 @@
 
 h2 { font-family: var(--font-heading) }
 dialog h2 { font-size: 1.35rem }
+.pair { display: grid; grid-template-columns: repeat(2, minmax(0, 1fr)); gap: 0.75rem; align-items: start }
 main { max-width: 110rem; margin: 0 auto; padding: 0.75rem var(--margin) 3rem }
 
 @media screen {

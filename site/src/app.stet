@@ -7,6 +7,7 @@ import ./editing
 import ./views/board { Board }
 import ./views/cue_editor { CueEditor }
 import ./views/masthead { Masthead }
+import ./views/session_editor { SessionEditor }
 
 type Command = undo | redo
 
@@ -37,5 +38,6 @@ view OpenEditor() {
 
   match subject {
     :cue(cue) => <CueEditor key={cue?.id} cue={cue}/>
+    :session(session) => <SessionEditor key={session?.id} session={session}/>
   }
 }

@@ -1,7 +1,7 @@
 // Which dialog is open. Each has a copy of what it was opened on, or none to add something new.
-import ./rules/score { Cue }
+import ./rules/score { Cue, Session }
 
-pub type Subject = cue(Cue?)
+pub type Subject = cue(Cue?) | session(Session?)
 
 pub var subject: Subject? = none
 

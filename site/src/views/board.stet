@@ -37,6 +37,11 @@ pub view Board() {
   <div class="board">
     <Toolbar/>
     <div class="sessions">
+      if desk.sessions.is_empty() {
+        <p class="empty">
+          "There are no sessions yet. Add one for each time that you have the studio."
+        </p>
+      }
       for at, day in desk.agendas key day.session.id {
         <section class="session" aria-label={day.session.name}>
           <SessionHead day={day}/>
@@ -69,6 +74,9 @@ view Toolbar() {
     <div class="row">
       <button class="small" on.click={editing.open(:cue(none))}>
         <Icon name={icons.plus}/>"Add cue"
+      </button>
+      <button class="small" on.click={editing.open(:session(none))}>
+        <Icon name={icons.plus}/>"Add session"
       </button>
       <ReplanButton/>
     </div>

@@ -1,5 +1,7 @@
 // The top of a session's column: when it is, what it costs and how full it is.
+import icons { Icon }
 import ../desk
+import ../editing
 import ../rules/agenda { Agenda }
 import ../rules/words
 import ./stage { Stage }
@@ -11,6 +13,14 @@ pub view SessionHead(day: Agenda) {
 
   <header>
     <h2>{@session.name}</h2>
+    <button
+      class="ghost icon small"
+      aria-label="Edit {@session.name}"
+      data-tip={if @session.is_locked { "Locked" } else { "Edit" }}
+      on.click={editing.open(:session(@session))}
+    >
+      <Icon name={if @session.is_locked { icons.lock } else { icons.pencil }}/>
+    </button>
     <p class="when">
       "{desk.day(@session.date)} · {words.clock(@session, 0)}–{words.clock(@session, @session.length)}"
     </p>
