@@ -23,7 +23,13 @@
 h2 { font-family: var(--font-heading) }
 dialog h2 { font-size: 1.35rem }
 .pair { display: grid; grid-template-columns: repeat(2, minmax(0, 1fr)); gap: 0.75rem; align-items: start }
-main { max-width: 110rem; margin: 0 auto; padding: 0.75rem var(--margin) 3rem }
+main { max-width: 110rem; margin: 0 auto; padding: 0.25rem var(--margin) 3rem }
+[role="tabpanel"] { margin: 0; padding-top: 0.75rem }
+.rates { display: grid; grid-template-columns: minmax(0, 28rem) minmax(0, 52rem); gap: 1.5rem; align-items: start }
+
+@media (max-width: 60rem) {
+  .rates { grid-template-columns: minmax(0, 1fr) }
+}
 
 @media screen {
   body { background: var(--paper) }

@@ -1,5 +1,6 @@
 // Plans the recording sessions for a film score.
 import widgets/shortcuts
+import widgets/tabs
 import widgets/toasts
 import widgets/tooltips
 import ./desk
@@ -8,6 +9,12 @@ import ./views/board { Board }
 import ./views/cue_editor { CueEditor }
 import ./views/masthead { Masthead }
 import ./views/session_editor { SessionEditor }
+import ./views/terms_form { TermsForm }
+
+table Screen | label: Str {
+  sessions   | "Sessions"
+  rates      | "Rates & rules"
+}
 
 type Command = undo | redo
 
@@ -17,6 +24,7 @@ const commands: List<shortcuts.Command<Command>> = [
 ]
 
 view Page() {
+  var screen = Screen.sessions
   var listener = shortcuts.Listener()
 
   <div
@@ -26,7 +34,23 @@ view Page() {
     }}
   >
     <Masthead/>
-    <main><Board/></main>
+    <main>
+      <tabs.Tabs
+        id="screens"
+        aria-label="Screens"
+        items={Screen.all}
+        selected={@screen}
+        on.select={@screen = value}
+      >
+        view label(one) { {one.label} }
+      </tabs.Tabs>
+      <tabs.Panel id="screens">
+        match @screen {
+          :sessions => <Board/>
+          :rates => <div class="rates"><TermsForm/></div>
+        }
+      </tabs.Panel>
+    </main>
     <OpenEditor/>
     <toasts.ToastList/>
     <tooltips.Tooltips/>

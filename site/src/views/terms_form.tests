@@ -1,0 +1,68 @@
+import test_tabs { BrowserTab, css }
+import ../pages { figures, open_with, two_days }
+
+with test_tabs
+
+fn open_terms() -> BrowserTab {
+  tab = open_with(two_days())
+  tab.click("Rates & rules")
+  tab
+}
+
+fn enter(tab: BrowserTab, field: Str, text: Str) {
+  tab.type(field, text)
+  tab.press("enter")
+}
+
+// With an hour's minimum, two horns and three violins stay for 80 minutes. The others, six horns
+// and five violins, stay for less than the hour and get $900 among them.
+test "each of the terms of pay changes the total" {
+  tab = open_terms()
+  enter(tab, "Minimum booking", "60")
+  expect figures(tab)[0] == "$1,565.00"
+  enter(tab, "Overtime pays", "200")
+  expect figures(tab)[0] == "$1,660.00"
+  enter(tab, "Extra time is billed by", "20")
+  expect figures(tab)[0] == "$1,533.34"
+  enter(tab, "Extra time is billed by", "5")
+  tab.click("Players are paid for breaks")
+  expect figures(tab)[0] == "$1,406.68"
+}
+
+test "the room is billed for its minimum, or for the time that's used" {
+  tab = open_terms()
+  enter(tab, "Room rate", "100.50")
+  expect figures(tab)[0] == "$4,443.00"
+  enter(tab, "Room minimum", "60")
+  expect figures(tab)[0] == "$4,141.50"
+}
+
+test "the break rule moves the cues, and calling everyone at the start leaves more idle" {
+  tab = open_terms()
+  enter(tab, "Break after every", "30")
+  enter(tab, "A break lasts", "5")
+  tab.click("Call each player for their first cue")
+  expect figures(tab)[2] == "3 h 15 min"
+  tab.click("Sessions")
+  expect tab.texts(css(".session .time"))[..2] == ["10:00 · 40 min", "10:45 · 30 min"]
+}
+
+test "an entry that makes no sense changes nothing" {
+  tab = open_terms()
+  (field, text) = each(
+    ("Break after every", "0"),
+    ("Overtime pays", "50"),
+    ("Room rate", "1.005"),
+    ("Minimum booking", ""),
+    ("Film title", " "),
+  )
+  enter(tab, field, text)
+  expect tab.is_disabled("Undo")
+}
+
+test "the title and the currency are hers to choose" {
+  tab = open_terms()
+  enter(tab, "Film title", "North Light")
+  tab.type("Currency", "Euros")
+  expect tab.texts(css("h1")) == ["North Light"] and figures(tab)[0] == "€3,840.00"
+}
