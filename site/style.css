@@ -25,6 +25,11 @@ dialog h2 { font-size: 1.35rem }
 .pair { display: grid; grid-template-columns: repeat(2, minmax(0, 1fr)); gap: 0.75rem; align-items: start }
 main { max-width: 110rem; margin: 0 auto; padding: 0.25rem var(--margin) 3rem }
 [role="tabpanel"] { margin: 0; padding-top: 0.75rem }
+
+.sheet { --background: var(--card); display: grid; grid-template-columns: minmax(0, 1fr); gap: 0.75rem; padding: 0.9rem 1rem; border: 1px solid var(--border); border-radius: var(--radius); background: var(--card) }
+.sheet > header { display: flex; flex-wrap: wrap; align-items: center; justify-content: space-between; gap: 0.5rem }
+.sheet h2 { margin: 0; font-size: 1.15rem }
+
 .rates { display: grid; grid-template-columns: minmax(0, 28rem) minmax(0, 52rem); gap: 1.5rem; align-items: start }
 
 @media (max-width: 60rem) {

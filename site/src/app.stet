@@ -8,6 +8,8 @@ import ./editing
 import ./views/board { Board }
 import ./views/cue_editor { CueEditor }
 import ./views/masthead { Masthead }
+import ./views/roster { Roster }
+import ./views/instrument_editor { InstrumentEditor }
 import ./views/session_editor { SessionEditor }
 import ./views/terms_form { TermsForm }
 
@@ -47,7 +49,7 @@ view Page() {
       <tabs.Panel id="screens">
         match @screen {
           :sessions => <Board/>
-          :rates => <div class="rates"><TermsForm/></div>
+          :rates => <div class="rates"><TermsForm/><Roster/></div>
         }
       </tabs.Panel>
     </main>
@@ -63,5 +65,6 @@ view OpenEditor() {
   match subject {
     :cue(cue) => <CueEditor key={cue?.id} cue={cue}/>
     :session(session) => <SessionEditor key={session?.id} session={session}/>
+    :instrument(one) => <InstrumentEditor key={one?.id} instrument={one}/>
   }
 }

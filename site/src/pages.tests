@@ -34,3 +34,10 @@ pub fn figures(tab: BrowserTab) -> List<Text> { tab.texts(css(".summary dd")) }
 pub fn titles_in(tab: BrowserTab, name: Str) -> List<Text> {
   tab.texts(css(`.session[aria-label="` + name + `"] .cue b`))
 }
+
+// The rows of the table inside an element, with a bar between the cells.
+pub fn rows_of(tab: BrowserTab, within: Str) -> List<Text> {
+  columns = tab.count(css("{within} thead th"))
+  cells = tab.texts(css("{within} tbody td[data-label]"))
+  List.filled_by(cells.size / columns, at => cells[at * columns..(at + 1) * columns].join("|"))
+}
