@@ -12,9 +12,11 @@ import ./views/roster { Roster }
 import ./views/instrument_editor { InstrumentEditor }
 import ./views/session_editor { SessionEditor }
 import ./views/terms_form { TermsForm }
+import ./views/timeline { Timelines }
 
 table Screen | label: Str {
   sessions   | "Sessions"
+  timeline   | "Who plays when"
   rates      | "Rates & rules"
 }
 
@@ -49,6 +51,7 @@ view Page() {
       <tabs.Panel id="screens">
         match @screen {
           :sessions => <Board/>
+          :timeline => <Timelines/>
           :rates => <div class="rates"><TermsForm/><Roster/></div>
         }
       </tabs.Panel>

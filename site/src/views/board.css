@@ -1,6 +1,5 @@
 .board { display: grid; grid-template-columns: minmax(0, 1fr) 19rem; grid-template-rows: auto 1fr; gap: 0.5rem 1rem; align-items: start }
 .sessions { display: grid; grid-template-columns: repeat(auto-fit, minmax(13.5rem, 1fr)); gap: 0.6rem }
-.toolbar { display: flex; flex-wrap: wrap; align-items: center; justify-content: space-between; gap: 0.5rem }
 aside { grid-area: 1 / 2 / 3; display: grid; grid-template-columns: minmax(0, 1fr); gap: 1rem }
 
 .session {

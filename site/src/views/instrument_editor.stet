@@ -37,7 +37,13 @@ pub view InstrumentEditor(instrument: Instrument?) {
     editing.close()
   }
 
-  <Editor title={if instrument is none { "New instrument" } else { "Edit instrument" }} problem={@problem} can_remove={instrument is not none} on.save={save()} on.remove={remove()}>
+  <Editor
+    title={if instrument is none { "New instrument" } else { "Edit instrument" }}
+    problem={@problem}
+    can_remove={instrument is not none}
+    on.save={save()}
+    on.remove={remove()}
+  >
     <label>"Name" <input autofocus value={edit @name}/></label>
     <div class="pair">
       <label>
@@ -60,6 +66,7 @@ pub view InstrumentEditor(instrument: Instrument?) {
 fn name_problem(name: Str, id: Int) -> Text? {
   if name.is_blank() { return "Give the instrument a name." }
   key = unicode.name_key(name)
-  twin = try desk.current.instruments.first_where(it => it.id != id and unicode.name_key(it.name) == key)
+  twin =
+    try desk.current.instruments.first_where(it => it.id != id and unicode.name_key(it.name) == key)
   "There's already one called {twin.name}."
 }

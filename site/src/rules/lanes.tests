@@ -1,0 +1,32 @@
+import ./fixtures { Sketch, cue, cues_from, plan_of, session }
+import ./score { Cue }
+
+fn agenda_of(cues: [Cue], terms: Terms) -> Agenda {
+  day = session(10, day: 8)
+  Agenda(plan_of([day], cues.map(it => Cue { ..it, session: 10 }), terms: terms), day)
+}
+
+test "chairs with the same day share a lane" {
+  agenda = agenda_of([cue(1, 20, horns: 4), cue(2, 20, violins: 1), cue(3, 5, horns: 2)], Terms {})
+  found = lanes(Terms {}, agenda)
+  expect found.map(lane => lane.name()) == ["Horn 1–2", "Horn 3–4", "Violin 1"]
+  expect found[0].stretches.map(it => (it.activity, it.start, it.end))
+    == [(:playing, 0, 20), (:idle, 20, 40), (:playing, 40, 45), (:released, 45, 180)]
+}
+
+test "the chart shows the minutes that the bill counts" (terms: Terms, sketches: [Sketch; 4]) {
+  agenda = agenda_of(cues_from(sketches), terms)
+  pauses = breaks(terms, agenda)
+  found = lanes(terms, agenda)
+  expect found.sum(lane => lane.last_chair - lane.booking.chair + 1) == agenda.bill.players()
+  for lane in found {
+    var playing = 0, idle = 0
+    for stretch in lane.stretches {
+      paused = pauses.count(start => stretch.start <= start < stretch.end) * terms.break_length
+      if stretch.activity == :playing { playing += stretch.end - stretch.start - paused }
+      if stretch.activity == :idle { idle += stretch.end - stretch.start - paused }
+    }
+
+    expect (playing, idle) == (lane.booking.playing, lane.booking.idle)
+  }
+}
