@@ -31,8 +31,9 @@ main { max-width: 110rem; margin: 0 auto; padding: 0.25rem var(--margin) 3rem }
 .key { display: flex; flex-wrap: wrap; gap: 0.1rem 0.9rem; margin: 0; padding: 0; list-style: none; font-size: 0.75rem; color: var(--muted-foreground) }
 .key li { display: flex; align-items: center; gap: 0.3rem; margin: 0 }
 
-.sheet { --background: var(--card); display: grid; grid-template-columns: minmax(0, 1fr); gap: 0.75rem; padding: 0.9rem 1rem; border: 1px solid var(--border); border-radius: var(--radius); background: var(--card) }
+.sheet { display: grid; grid-template-columns: minmax(0, 1fr); gap: 0.75rem; padding: 0.9rem 1rem; border: 1px solid var(--border); border-radius: var(--radius); background: var(--card) }
 .sheet > header { display: flex; flex-wrap: wrap; align-items: center; justify-content: space-between; gap: 0.5rem }
+.sheet tr { --row-background: var(--card) }
 .sheet h2 { margin: 0; font-size: 1.15rem }
 
 .rates { display: grid; grid-template-columns: minmax(0, 28rem) minmax(0, 52rem); gap: 1.5rem; align-items: start }
@@ -43,4 +44,9 @@ main { max-width: 110rem; margin: 0 auto; padding: 0.25rem var(--margin) 3rem }
 
 @media screen {
   body { background: var(--paper) }
+}
+
+@media print {
+  main, [role="tabpanel"] { padding: 0 }
+  .toolbar, [role="tablist"] { display: none }
 }

@@ -6,6 +6,7 @@ import widgets/tooltips
 import ./desk
 import ./editing
 import ./views/board { Board }
+import ./views/call_lists { CallLists }
 import ./views/cue_editor { CueEditor }
 import ./views/masthead { Masthead }
 import ./views/roster { Roster }
@@ -17,6 +18,7 @@ import ./views/timeline { Timelines }
 table Screen | label: Str {
   sessions   | "Sessions"
   timeline   | "Who plays when"
+  calls      | "Call lists"
   rates      | "Rates & rules"
 }
 
@@ -52,6 +54,7 @@ view Page() {
         match @screen {
           :sessions => <Board/>
           :timeline => <Timelines/>
+          :calls => <CallLists/>
           :rates => <div class="rates"><TermsForm/><Roster/></div>
         }
       </tabs.Panel>

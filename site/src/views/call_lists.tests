@@ -1,0 +1,72 @@
+import test_tabs { BrowserTab, css, open_tab }
+import ../pages { open_with, rows_of }
+import ../rules/fixtures { cue, horn, plan_of, session }
+import ../rules/score { Instrument }
+import ../rules/terms { Terms }
+
+with test_tabs
+
+// The first horn waits through Cue 2 and goes into overtime, and the second leaves early.
+fn open_lists() -> BrowserTab {
+  cues = [
+    cue(1, 40, horns: 2, session: 10),
+    cue(2, 100, violins: 1, session: 10, ready: 9),
+    cue(3, 30, horns: 1, session: 10),
+    cue(4, 10, violins: 1),
+  ]
+  var plan = plan_of([session(10, day: 8), session(20, day: 9)], cues, terms: Terms {})
+  plan.save_instrument(Instrument { ..horn, rate: 100.01, players: ["Ana"] })
+  tab = open_with(plan)
+  tab.click("Call lists")
+  tab
+}
+
+test "a call list has each player's call, release and fee, and they add up" {
+  tab = open_lists()
+  expect tab.texts(css(".call-list .date")) == ["Monday, March 8, 2027, 10:00–13:20"]
+  expect tab.texts(css(".order li"))
+    == ["10:00 Cue 1", "10:40 Cue 2 (parts not ready)", "12:40 Cue 3"]
+  expect rows_of(tab, ".call-list") == [
+    "Horn 1|Ana|10:00|13:20|1 h 10 min|1 h 40 min|3 h 30 min|$375.04",
+    "Horn 2||10:00|10:40|40 min|0 min|3 h|$300.03",
+    "Violin 1||10:40|12:40|1 h 40 min|0 min|3 h|$180.00",
+  ]
+  expect tab.texts(css(".totals > *"))
+    == ["3 players", "$855.07", "Room, 3 h 30 min", "$1,487.50", "Total", "$2,342.57"]
+  expect tab.is_visible("These lists leave out 1 cue that isn't placed yet.")
+}
+
+test "the fees can be left off" {
+  tab = open_lists()
+  expect tab.has_text(css(".call-list"), "$")
+  tab.click("Show fees")
+  expect not tab.has_text(css(".call-list"), "$")
+  expect rows_of(tab, ".call-list")[1] == "Horn 2||10:00|10:40|40 min|0 min"
+}
+
+test "the download has the same figures" {
+  tab = open_lists()
+  tab.click("Download for payroll")
+  expect tab.downloads()[0].text().lines()[1..] == [
+    "Session 10,2027-03-08,Horn 1,Ana,10:00,13:20,100,375.04",
+    "Session 10,2027-03-08,Horn 2,,10:00,10:40,0,300.03",
+    "Session 10,2027-03-08,Violin 1,,10:40,12:40,0,180.00",
+    "Session 10,2027-03-08,Room,,10:00,13:20,,1487.50",
+  ]
+}
+
+test "an empty session has nothing to print" {
+  tab = open_lists()
+  tab.click("Session 20")
+  expect tab.is_disabled("Print") and tab.count(css(".call-list")) == 0
+}
+
+test "a printout has every player of every session, and none of the controls" {
+  tab = open_tab("/")
+  tab.click("Call lists")
+  expect tab.is_visible("Print") and tab.is_visible(css("[role=tablist]"))
+  tab.set_printing(true)
+  expect rows_of(tab, ".call-list:last-child").size == 62
+  expect tab.count(css(".call-list tbody tr:has(td[data-label])")) == 173
+  expect not tab.is_visible("Print") and not tab.is_visible(css("[role=tablist]"))
+}
