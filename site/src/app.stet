@@ -8,6 +8,7 @@ import ./editing
 import ./views/board { Board }
 import ./views/call_lists { CallLists }
 import ./views/cue_editor { CueEditor }
+import ./views/cue_list { CueList }
 import ./views/masthead { Masthead }
 import ./views/roster { Roster }
 import ./views/instrument_editor { InstrumentEditor }
@@ -19,6 +20,7 @@ table Screen | label: Str {
   sessions   | "Sessions"
   timeline   | "Who plays when"
   calls      | "Call lists"
+  cues | "Cues"
   rates      | "Rates & rules"
 }
 
@@ -55,6 +57,7 @@ view Page() {
           :sessions => <Board/>
           :timeline => <Timelines/>
           :calls => <CallLists/>
+          :cues => <CueList/>
           :rates => <div class="rates"><TermsForm/><Roster/></div>
         }
       </tabs.Panel>

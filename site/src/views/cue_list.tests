@@ -1,0 +1,61 @@
+import test_tabs { BrowserTab, css }
+import ../pages { figures, open_with, rows_of, two_days }
+import ../rules/score { Cue }
+
+with test_tabs
+
+fn open_list() -> BrowserTab {
+  tab = open_with(two_days())
+  tab.click("Cues")
+  tab
+}
+
+test "the list has each cue's length, players, parts and session, and can be searched" {
+  tab = open_list()
+  expect rows_of(tab, ".cue-list").size == 6
+  tab.type("Search the cues", "not placed")
+  expect rows_of(tab, ".cue-list") == ["|Cue 6|10|1 1|Mon, Mar 1|Not placed"]
+}
+
+test "cues are listed by their numbers, with 1m10 after 1m9" {
+  var plan = two_days()
+  for at, slate in ["2m1", "1m10", "1m9", "10m1", "3m1", "1m1"] {
+    plan.save_cue(Cue { ..plan.cues[at], slate })
+  }
+
+  tab = open_with(plan)
+  tab.click("Cues")
+  expect tab.texts(css("td[data-label=Number]")) == ["1m1", "1m9", "1m10", "2m1", "3m1", "10m1"]
+}
+
+test "an import says what it will do, and is one step for Undo" {
+  tab = open_list()
+  tab.click("Import a cue sheet")
+  expect tab.is_disabled("Import")
+  tab.paste("Cue sheet", "Title\tMinutes\tHorn\tDuduk\nCue 4\t5\t1\nChase\t20\t2\t1\nHush\t5")
+  expect tab.texts(css("dialog .alert"))[0] == "This adds 2 cues and updates 1."
+  expect tab.has_text(css("dialog .warning"), "It leaves out Duduk.")
+  tab.click("Import")
+  expect (figures(tab)[0], figures(tab)[3]) == ("$2,940.00", "5 of 8")
+  tab.click("Undo")
+  expect figures(tab)[3] == "5 of 6"
+}
+
+test "a sheet with a mistake can't be imported" {
+  tab = open_list()
+  tab.click("Import a cue sheet")
+  tab.paste("Cue sheet", "Title,Minutes\nChase,20\nHush,soon")
+  expect tab.is_visible("Row 3: “soon” isn't a whole number of minutes.")
+    and tab.is_disabled("Import")
+}
+
+test "the sheet that's downloaded can be chosen as a file" {
+  tab = open_list()
+  tab.click("Download the cue sheet")
+  sheet = tab.downloads()[0].text()
+  expect sheet.lines()[1] == ",Cue 1,40,2027-03-01,4,2"
+  tab.add_file("cues.csv", "text/csv", "\u{feff}{sheet}".bytes)
+  tab.click("Import a cue sheet")
+  tab.type(css("dialog input[type=file]"), "cues.csv")
+  expect tab.texts(css("dialog .alert")) == ["This adds 0 cues and updates 6."]
+}
