@@ -23,7 +23,7 @@
 h2 { font-family: var(--font-heading) }
 dialog h2 { font-size: 1.35rem }
 .pair { display: grid; grid-template-columns: repeat(2, minmax(0, 1fr)); gap: 0.75rem; align-items: start }
-main { max-width: 110rem; margin: 0 auto; padding: 0.25rem var(--margin) 3rem }
+main { position: relative; max-width: 110rem; margin: 0 auto; padding: 0.25rem var(--margin) 3rem }
 [role="tabpanel"] { margin: 0; padding-top: 0.75rem }
 
 .screen { display: grid; grid-template-columns: minmax(0, 1fr); gap: 0.75rem }

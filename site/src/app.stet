@@ -1,4 +1,5 @@
 // Plans the recording sessions for a film score.
+import widgets/dialog
 import widgets/shortcuts
 import widgets/tabs
 import widgets/toasts
@@ -10,6 +11,7 @@ import ./views/call_lists { CallLists }
 import ./views/cue_editor { CueEditor }
 import ./views/cue_list { CueList }
 import ./views/masthead { Masthead }
+import ./views/plan_files { Welcome }
 import ./views/roster { Roster }
 import ./views/instrument_editor { InstrumentEditor }
 import ./views/session_editor { SessionEditor }
@@ -20,7 +22,7 @@ table Screen | label: Str {
   sessions   | "Sessions"
   timeline   | "Who plays when"
   calls      | "Call lists"
-  cues | "Cues"
+  cues       | "Cues"
   rates      | "Rates & rules"
 }
 
@@ -43,6 +45,7 @@ view Page() {
   >
     <Masthead/>
     <main>
+      <Welcome/>
       <tabs.Tabs
         id="screens"
         aria-label="Screens"
@@ -63,6 +66,7 @@ view Page() {
       </tabs.Panel>
     </main>
     <OpenEditor/>
+    <dialog.ConfirmDialog/>
     <toasts.ToastList/>
     <tooltips.Tooltips/>
   </div>

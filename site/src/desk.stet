@@ -18,6 +18,8 @@ live store = storage.slot("plan", example.example_plan(@today), on.outside_chang
 pub live current: Plan = @store.value
 pub live sessions = @current.sessions_by_date()
 pub live agendas = @sessions.map(session => Agenda(@current, session))
+pub live is_untouched = @store.found is none
+pub live is_unreadable = @store.is_unreadable
 pub live can_undo = @history.can_undo()
 pub live can_redo = @history.can_redo()
 

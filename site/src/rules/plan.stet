@@ -37,6 +37,11 @@ pub fn Plan.new(title: Str, terms: Terms = Terms {}) -> Plan {
   Plan { title, terms, instruments: [], sessions: [], cues: [] }
 }
 
+// A plan for the next film, at the same studio.
+pub fn Plan.without_score(self, title: Str) -> Plan {
+  Plan { ..self, title, sessions: [], cues: [] }
+}
+
 pub fn Plan.cue(self, id: Int) -> read Cue? { @cues.first_where(cue => cue.id == id) }
 
 pub fn Plan.session(self, id: Int?) -> read Session? {

@@ -1,6 +1,7 @@
 // The bar along the top, with the film's title, its figures and what applies to the whole plan.
 import icons { Icon }
 import ../desk
+import ./plan_files { PlanFiles }
 import ./summary { Summary }
 
 pub view Masthead() {
@@ -29,6 +30,7 @@ pub view Masthead() {
       >
         <Icon name={icons.redo_2}/>
       </button>
+      <PlanFiles/>
     </div>
   </header>
 }

@@ -5,7 +5,8 @@ import widgets/dialog
 import ../desk
 import ../rules/cue_sheet { Import }
 
-const sample = "Number\tTitle\tMinutes\tParts ready\tHorn\tViolin\n1m1\tMain Title\t30\t2027-03-15\t4\t14"
+const sample =
+  "Number\tTitle\tMinutes\tParts ready\tHorn\tViolin\n1m1\tMain Title\t30\t2027-03-15\t4\t14"
 
 type Reading = blank | refused(Text) | understood(Import)
 
@@ -39,16 +40,30 @@ pub view SheetImport(on.close) {
       <p>
         "Paste rows from a spreadsheet, with their headings: Number, Title, Minutes, Parts ready, and one for each instrument. A row updates the cue that has its number, or else adds one."
       </p>
-      <textarea aria-label="Cue sheet" autofocus wrap="off" placeholder={sample} value={edit @text}></textarea>
+      <textarea
+        aria-label="Cue sheet"
+        autofocus
+        wrap="off"
+        placeholder={sample}
+        value={edit @text}
+      ></textarea>
       <div role="status">
         match @reading {
-          :blank => if @is_file_unreadable { <p class="alert danger">"That file isn't UTF-8 text. Save it as CSV UTF-8."</p> }
+          :blank => if @is_file_unreadable {
+            <p class="alert danger">"That file isn't UTF-8 text. Save it as CSV UTF-8."</p>
+          }
           :refused(reason) => <p class="alert danger">{reason}</p>
           :understood(sheet) => <Preview sheet={sheet}/>
         }
       </div>
       <footer>
-        <uploads.FileButton type="button" class="ghost" accept=".csv,.tsv,.txt" multiple={false} on.files={for file in value { load(file) }}>
+        <uploads.FileButton
+          type="button"
+          class="ghost"
+          accept=".csv,.tsv,.txt"
+          multiple={false}
+          on.files={for file in value { load(file) }}
+        >
           "Choose a CSV file"
         </uploads.FileButton>
         <button type="button" on.click={on.close()}>"Cancel"</button>
@@ -59,7 +74,9 @@ pub view SheetImport(on.close) {
 }
 
 view Preview(sheet: Import) {
-  <p class="alert">"This adds {sheet.added.with_noun("cue", "cues")} and updates {sheet.updated}."</p>
+  <p class="alert">
+    "This adds {sheet.added.with_noun("cue", "cues")} and updates {sheet.updated}."
+  </p>
   if not sheet.ignored_columns.is_empty() {
     <p class="alert warning">
       "It leaves out {locale.list(sheet.ignored_columns)}. To use a column of players, first add its instrument under Rates & rules."
