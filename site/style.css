@@ -43,7 +43,12 @@ main { position: relative; max-width: 110rem; margin: 0 auto; padding: 0.25rem v
 }
 
 @media screen {
-  body { background: var(--paper) }
+  html, body { background: var(--paper) }
+}
+
+@media (max-width: 30rem) {
+  [role="tablist"] { justify-content: space-between; gap: 0.5rem }
+  [role="tab"] { font-size: 0.8rem }
 }
 
 @media print {

@@ -1,4 +1,4 @@
-import test_tabs { css, open_tab }
+import test_tabs { css, in_row, open_tab, role }
 import ./pages { figures, open_with, two_days }
 
 with test_tabs
@@ -14,4 +14,27 @@ test "the figures add up the sessions" {
   expect tab.texts(css(".session .cost")) == ["$1,560.00", "$2,280.00"]
   expect tab.texts(css(".session .hired")) == ["6 players · 0 min idle", "10 players · 15 min idle"]
   expect figures(tab) == ["$3,840.00", "16", "15 min", "5 of 6"]
+}
+
+test "every screen fits a phone" {
+  tab = open_tab("/")
+  tab.resize(360, 740)
+  for screen in ["Who plays when", "Call lists", "Cues", "Rates & rules", "Sessions"] {
+    tab.click(role(:tab, screen))
+    expect not tab.overflows_horizontally(css("html"))
+  }
+}
+
+test "clicking and typing at random never breaks the page" {
+  set_time_limit(120s)
+  open_with(two_days()).run_random_steps(80)
+}
+
+test "if the browser can't save, she's told, and can still work and undo" {
+  tab = open_with(two_days())
+  tab.set_storage_full(true)
+  tab.click(in_row("Cue 4 brings in the whole brass section", "Move to Session 10"))
+  expect figures(tab)[0] == "$2,640.00" and tab.has_text(css("#notices"), "save")
+  tab.click("Undo")
+  expect figures(tab)[0] == "$3,840.00"
 }

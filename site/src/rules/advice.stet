@@ -9,6 +9,9 @@ import ./score { Cue, Session }
 // There may be dozens of cues to place, and of small savings. Only this many of each are offered.
 const most_of_a_kind = 3
 
+// A cue that's doing no harm isn't worth moving for small change.
+const least_cents_saved = 1000
+
 pub type Concern =
   | burden(Burden, Session)
   | late_parts(Cue, Session)
@@ -127,7 +130,9 @@ fn saving_advice(layout: Layout, already_advised: [Int]) -> List<Advice> {
     if already_advised.has(cue.id) { continue }
     session = layout.plan.session(cue.session) else continue
     move = cheapest(moves_of(layout, at)) else continue
-    if move.extra.cents < 0 { found.push((:cheaper_elsewhere(cue, session), move)) }
+    if -move.extra.cents >= least_cents_saved {
+      found.push((:cheaper_elsewhere(cue, session), move))
+    }
   }
 
   found.sort_by(((_, move)) => move.extra.cents)

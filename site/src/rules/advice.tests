@@ -1,4 +1,6 @@
-import ./fixtures { Placed, cue, ids_in, plan_of, session, three_days }
+import ./fixtures { Placed, cue, horn, ids_in, plan_of, session, three_days }
+import ./score { Instrument }
+import ./terms { Money }
 
 // Two sessions, and a short cue that brings four horns to the strings' day.
 fn with_fanfare(fanfare: Cue, first_length: Int = 240) -> Plan {
@@ -48,6 +50,18 @@ test "a session that runs over loses the cheapest cue that's long enough" {
 test "a cue that isn't placed goes where it adds least" {
   advice = only(with_fanfare(cue(5, 5, horns: 2)))
   expect advice.remedy.map(it => (it.moves()[0].to.id, it.saving.units)) == (10, 0)
+}
+
+test "a cue isn't moved for small change" {
+  (rate, offers) = each((Money.units(333), 0), (Money.units(334), 1))
+  cues = [
+    cue(1, 10, horns: 1, session: 10),
+    cue(2, 10, horns: 1, session: 20),
+    cue(3, 10, session: 20, ready: 9),
+  ]
+  var plan = plan_of([session(10, day: 8), session(20, day: 9, length: 20)], cues)
+  plan.save_instrument(Instrument { ..horn, rate })
+  expect advise(plan).size == offers
 }
 
 test "no advice is given about an empty plan" { expect advise(Plan("Empty")) == [] }

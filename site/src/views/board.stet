@@ -5,7 +5,6 @@ import ../desk
 import ../editing
 import ../rules/agenda { Agenda }
 import ../rules/burden { burdens }
-import ./replan { ReplanButton }
 import ./stage { StageKey }
 import ./suggestions { Suggestions }
 import ./cue_card { Card, CueCard }
@@ -78,7 +77,6 @@ view Toolbar() {
       <button class="small" on.click={editing.open(:session(none))}>
         <Icon name={icons.plus}/>"Add session"
       </button>
-      <ReplanButton/>
     </div>
   </div>
 }

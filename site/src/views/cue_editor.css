@@ -15,4 +15,5 @@ fieldset { display: grid; gap: 0.4rem; min-width: 0; margin: 0 }
 @media (max-width: 50rem) {
   .facts { grid-template-columns: repeat(2, minmax(0, 1fr)) }
   .halves { grid-template-columns: minmax(0, 1fr) }
+  .family label { width: 4rem }
 }

@@ -45,6 +45,10 @@ view Offer(proposal: Proposal, on.close) {
   live moves = proposal.moves()
   live left_out = proposal.after.cues_in(none)
 
+  live still_late = proposal.after.cues.filter(cue => {
+    proposal.after.session(cue.session) is some(session) and not cue.is_ready_for(session)
+  })
+
   fn take_offer() {
     desk.accept(proposal)
     on.close()
@@ -78,6 +82,11 @@ view Offer(proposal: Proposal, on.close) {
     if not @left_out.is_empty() {
       <p class="left-out muted">
         "Still not placed: {@left_out.map(cue => cue.name()).join(", ")}."
+      </p>
+    }
+    if not @still_late.is_empty() {
+      <p class="danger">
+        "Left where they were, without their parts: {@still_late.map(cue => cue.name()).join(", ")}."
       </p>
     }
     <footer>

@@ -49,3 +49,12 @@ test "the offer is withdrawn if another tab changes the plan" {
   tab.store(:local, "plan", json.encode(two_days()))
   expect not tab.is_visible("Use this plan")
 }
+
+test "the offer names the cues that it couldn't help" {
+  cues = [cue(1, 10, session: 10, ready: 9), cue(2, 10, ready: 9), cue(3, 10)]
+  tab = open_with(plan_of([session(10, day: 8)], cues))
+  search(tab)
+  expect tab.texts(css(".moves li")) == ["Cue 3 Not placed → Session 10"]
+  expect tab.is_visible("Still not placed: Cue 2.")
+  expect tab.is_visible("Left where they were, without their parts: Cue 1.")
+}

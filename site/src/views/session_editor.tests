@@ -53,3 +53,16 @@ test "removing a session keeps its cues" {
   expect tab.texts(css(".tray .cue b")) == ["Cue 1", "Cue 2", "Cue 6"]
   expect figures(tab) == ["$2,280.00", "10", "15 min", "3 of 6"]
 }
+
+test "a session in the past asks to be locked" {
+  reminder = "Its day has passed. Lock it to keep suggestions out."
+  tab = open_with(two_days())
+  tab.click("Edit Session 10")
+  tab.type("Date", "2020-01-06")
+  tab.click("Save")
+  expect tab.is_visible(reminder)
+  tab.click("Edit Session 10")
+  tab.click("Lock it, so no suggestion changes it")
+  tab.click("Save")
+  expect not tab.is_visible(reminder)
+}

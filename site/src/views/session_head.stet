@@ -24,7 +24,7 @@ pub view SessionHead(day: Agenda) {
     <p class="when">
       "{desk.day(@session.date)} · {words.clock(@session, 0)}–{words.clock(@session, @session.length)}"
     </p>
-    <Stage day={day}/>
+    if desk.current.cues.any(cue => cue.players() > 0) { <Stage day={day}/> }
     <p class="cost">{desk.money(@bill.total)}</p>
     <p class="hired">
       "{@bill.players().with_noun("player", "players")} · {words.length(@bill.idle())} idle"
@@ -43,6 +43,9 @@ pub view SessionHead(day: Agenda) {
     </p>
     if agenda.clash(@session, desk.sessions) is some(other) {
       <p class="clash danger">"Overlaps {other.name}"</p>
+    }
+    if @session.date < desk.today and not @session.is_locked {
+      <p class="clash danger">"Its day has passed. Lock it to keep suggestions out."</p>
     }
   </header>
 }

@@ -4,10 +4,13 @@ import ../rules/agenda { Agenda }
 import ../rules/score { Family }
 import ../rules/seating { Chair, Seating }
 
+// A small band is drawn on a stage of this size, so that its seats aren't huge.
+const least_radius = 6
+
 live stage = Seating(desk.current)
 
 pub view Stage(day: Agenda) {
-  live radius = @stage.radius
+  live radius = max(@stage.radius, least_radius)
   live roll = day.bill.sections
     .filter(it => not it.bookings.is_empty())
     .map(it => "{it.instrument.name} {it.bookings.size}")

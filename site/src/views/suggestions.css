@@ -1,4 +1,5 @@
 .suggestions { display: grid; grid-template-columns: minmax(0, 1fr); gap: 0.4rem; outline: none }
+header { display: flex; flex-wrap: wrap; align-items: center; justify-content: space-between; gap: 0.25rem }
 h2 { margin: 0; font-size: 1.15rem }
 
 .suggestion {

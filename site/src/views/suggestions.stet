@@ -4,6 +4,7 @@ import ../desk
 import ../rules/advice { Advice, advise }
 import ../rules/proposal { Proposal }
 import ./phrases
+import ./replan { ReplanButton }
 
 const shown_at_first = 4
 
@@ -12,7 +13,7 @@ pub view Suggestions() {
   live all = advise(desk.current)
 
   <section class="suggestions" tabindex="-1" aria-label="Suggestions">
-    <h2>"Suggestions"</h2>
+    <header><h2>"Suggestions"</h2><ReplanButton/></header>
     if @all.is_empty() { <p class="muted">"There's nothing to suggest."</p> }
     for at, one in @all key one.concern.key() {
       if @shows_all or at < shown_at_first { <Suggestion advice={one}/> }

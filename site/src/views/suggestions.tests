@@ -53,7 +53,7 @@ test "a double click takes one suggestion, and not the next as well" {
 test "taking the first suggestion over and over places the example and comes to an end" {
   set_time_limit(120s)
   tab = open_tab("/")
-  first = css(".suggestion:nth-child(1 of :has(button)) button")
+  first = css(".suggestion:nth-child(1 of .suggestion:has(button)) button")
   for _ in 0..40 {
     if tab.count(first) == 0 { break }
     tab.click(first)

@@ -5,8 +5,8 @@ header p { margin: 0; font-size: 0.85rem }
 .chart { --names: 7.5rem; --figure: 4.75rem; position: relative; min-width: 50rem; font-size: 0.78rem }
 .ruler, .lane { display: grid; grid-template-columns: var(--names) minmax(0, 1fr) var(--figure) var(--figure); align-items: center }
 .lane { height: 1.3rem }
-.lane:hover { background: var(--muted) }
-.name { overflow: hidden; text-overflow: ellipsis; white-space: nowrap }
+.lane:hover, .lane:hover .name { background: var(--muted) }
+.name { position: sticky; left: 0; z-index: 1; background: var(--card); overflow: hidden; text-overflow: ellipsis; white-space: nowrap }
 .figure { text-align: end; white-space: nowrap; font-variant-numeric: tabular-nums }
 .track { position: relative; grid-column: 2; height: 100% }
 
