@@ -64,6 +64,27 @@ pub fn Plan.instruments_in_score_order(self) -> List<Instrument> {
 }
 
 pub fn Plan.bill(self, session: Int) -> Bill {
+  // For each instrument, the session hires enough for every cue in it, and no more than one needs.
+  claim is_permutation(result.sections.map(section => section.instrument), @instruments)
+  claim every section in result.sections {
+    every cue in @cues {
+      cue.session != session or cue.need(section.instrument.id) <= section.bookings.size
+    }
+  }
+
+  claim every section in result.sections {
+    section.bookings.is_empty() or any cue in @cues {
+      cue.session == session and cue.need(section.instrument.id) == section.bookings.size
+    }
+  }
+
+  // Each player gets at least the minimum booking, at this plan's rate for their instrument.
+  claim every section in result.sections {
+    every booking in section.bookings {
+      booking.fee.units * 60 >= section.instrument.rate.units * @terms.minimum_booking
+    }
+  }
+
   Bill(@terms, @instruments_in_score_order(), @cues_in(session))
 }
 

@@ -11,7 +11,7 @@ import ./phrases
 
 data Need { instrument: Instrument, count: Count? }
 
-fn needs_of(cue: Cue?) -> List<Need> {
+fn needs_of(cue: read Cue?) -> List<Need> {
   desk.current.instruments.map(instrument => Need {
     instrument,
     count: cue?.needs.get(instrument.id),
