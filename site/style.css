@@ -43,6 +43,8 @@ main { position: relative; max-width: 110rem; margin: 0 auto; padding: 0.25rem v
 }
 
 @media screen {
+  /* Whatever takes the focus is kept clear of the masthead. */
+  html { scroll-padding-top: 6rem }
   html, body { background: var(--paper) }
 }
 

@@ -17,7 +17,7 @@ aside { grid-area: 1 / 2 / 3; display: grid; grid-template-columns: minmax(0, 1f
 
 .cues > :global(li:has(.burden)) { border-color: var(--alarm) }
 
-.cues:not(:has(li))::before { content: "Drag cues here"; margin: auto; padding: 0.6rem; font-size: 0.8rem; text-align: center; color: var(--muted-foreground) }
+.cues:not(:has(:global(li)))::before { content: "Drag cues here"; margin: auto; padding: 0.6rem; font-size: 0.8rem; text-align: center; color: var(--muted-foreground) }
 
 .tray h2 { margin: 0 0 0.35rem; font-size: 1.15rem }
 .tray .cues { max-height: 45vh; overflow-y: auto; border: 1px dashed var(--input); border-radius: var(--radius) }

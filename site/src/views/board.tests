@@ -38,6 +38,11 @@ test "the keys reorder a session, and Undo and Redo go back and forth" {
   expect titles_in(tab, "Session 20") == ["Cue 4", "Cue 3", "Cue 5"]
 }
 
+test "the hint to drag cues in takes no room in a list that has some" {
+  tab = open_with(two_days())
+  expect tab.bounding_box(css(".tray li")).y - tab.bounding_box(css(".tray ul")).y < 10.0
+}
+
 test "a move that's given up changes nothing" {
   tab = open_with(two_days())
   carry(tab, "Cue 3", ["down", "escape"])
