@@ -30,10 +30,7 @@ pub fn change<E>(make_change: pure fn(edit Plan) fails E) fails E {
   if @current != before { @history.record(before) }
 }
 
-// A proposal is only good for the plan that it was made from.
-pub fn accept(proposal: Proposal) {
-  change(plan => if plan == proposal.before { plan = copy proposal.after })
-}
+pub fn accept(proposal: Proposal) { change(plan => proposal.apply(edit plan)) }
 
 pub fn undo_change() {
   var plan = copy @current

@@ -105,3 +105,10 @@ pub fn Proposal.moves(self) -> List<Move> {
 }
 
 pub fn Proposal.idle_saved(self) -> Int { @before.idle() - @after.idle() }
+
+// A proposal is only good for the plan that it was made from, which another tab may have changed.
+pub fn Proposal.apply(self, edit plan: Plan) {
+  claim plan == if old plan == @before { @after } else { old plan }
+
+  if plan == @before { plan = copy @after }
+}

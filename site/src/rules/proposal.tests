@@ -28,3 +28,11 @@ test "a pin, a lock and a full session each refuse a move" {
   expect to_monday(sample(cue(2, 10), monday: session(10, day: 8, length: 50))) is not none
   expect to_monday(sample(cue(2, 11), monday: session(10, day: 8, length: 60))) is none
 }
+
+test "a proposal doesn't overwrite a plan that has changed since" {
+  var plan = sample(cue(2, 5, session: 20))
+  proposal = to_monday(plan) else panic("that's allowed")
+  plan.remove_cue(1)
+  proposal.apply(edit plan)
+  expect (ids_in(plan, 10), ids_in(plan, 20)) == ([], [2])
+}

@@ -75,3 +75,26 @@ test "two tabs keep each other's moves, and neither can undo the other's" {
 
   expect first.is_disabled("Undo")
 }
+
+test "a cue lands in the session that it's dropped on, when sessions were added out of order" {
+  cues = [cue(1, 10, session: 10), cue(2, 10, session: 20), cue(3, 10)]
+  tab = open_with(plan_of([session(20, day: 9), session(10, day: 8)], cues))
+  tab.drag(css(".cue b", text: "Cue 3"), css(".cue b", text: "Cue 1"))
+  expect titles_in(tab, "Session 10").sorted() == ["Cue 1", "Cue 3"]
+}
+
+test "a cue that's lifted and put back isn't opened" {
+  tab = open_with(two_days())
+  title = css(".cue b", text: "Cue 4")
+  tab.point_at(title, 5.0, 5.0)
+  tab.pointer_down()
+  tab.point_at(title, 25.0, 5.0)
+  tab.pointer_up()
+  expect tab.count(css("dialog")) == 0 and tab.is_disabled("Undo")
+}
+
+test "the gauge shows how much of the room's time is used" {
+  tab = open_with(plan_of([session(10, day: 8, length: 120)], [cue(1, 30, session: 10)]))
+  used = tab.bounding_box(css(".gauge div")).width / tab.bounding_box(css(".gauge")).width
+  expect (used * 100.0).round() == 25.0
+}

@@ -70,3 +70,9 @@ test "a printout has every player of every session, and none of the controls" {
   expect tab.count(css(".call-list tbody tr:has(td[data-label])")) == 173
   expect not tab.is_visible("Print") and not tab.is_visible(css("[role=tablist]"))
 }
+
+test "a list says so if its session runs over" {
+  tab = open_with(plan_of([session(10, day: 8, length: 30)], [cue(1, 40, horns: 1, session: 10)]))
+  tab.click("Call lists")
+  expect tab.is_visible("This runs 10 min past the time that the room is free.")
+}

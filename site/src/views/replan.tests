@@ -16,7 +16,9 @@ test "the offer shows its figures, and changes nothing until it's taken" {
 
   // Everything fits in the second session, with four horns and six violins.
   expect tab.texts(css(".gains dt"))[0] == "Saves $1,560.00"
-  expect tab.texts(css(".gains dd"))[0] == "$3,840.00 → $2,280.00"
+
+  // In the order 6, 5, 3, 1, 4, 2, none of them waits.
+  expect tab.texts(css(".gains dd")) == ["$3,840.00 → $2,280.00", "15 min → 0 min"]
   expect tab.texts(css(".moves li")).sorted() == [
     "Cue 1 Session 10 → Session 20",
     "Cue 2 Session 10 → Session 20",

@@ -63,3 +63,24 @@ test "taking the first suggestion over and over places the example and comes to 
   expect figures(tab)[3] == "39 of 40"
   expect tab.texts(css(".cue .badge.danger")) == ["No date for parts"]
 }
+
+test "an overrun, late parts and a better order each give their figures" {
+  cues = [
+    cue(1, 10, horns: 1, session: 10),
+    cue(2, 25, violins: 1, session: 10, ready: 9),
+    cue(3, 10, horns: 1, session: 10),
+  ]
+  tab = open_with(plan_of([session(10, day: 8, length: 40)], cues))
+  expect tab.texts(css(".suggestion h3")) == [
+    "Cue 2 won't have its parts in time",
+    "Session 10 runs 5 min over",
+    "Session 10 has a better running order",
+  ]
+  expect tab.texts(css(".suggestion .detail"))[..2] == [
+    "Session 10 is on Mon, Mar 8. Its parts are ready on Tue, Mar 9.",
+    "The room is free until 10:40.",
+  ]
+  expect tab.texts(css(".suggestion footer b")) == ["25 min less idle"]
+  tab.click("Reorder")
+  expect figures(tab)[2] == "0 min"
+}

@@ -21,10 +21,19 @@ pub view Timelines() {
   </div>
 }
 
+const most_ticks = 12
+
+fn minutes_across(day: Agenda) -> Int { max(day.session.length, day.bill.running_time) }
+
 // A time as a percentage of the chart's width.
 fn share(day: Agenda, minutes: Int) -> F64 {
-  whole = max(day.session.length, day.bill.running_time)
-  F64(min(minutes, whole)) * 100.0 / F64(whole)
+  F64(min(minutes, minutes_across(day))) * 100.0 / F64(minutes_across(day))
+}
+
+// The ruler marks each hour, or every few if they'd be crowded.
+fn ticks(day: Agenda) -> List<Int> {
+  step = 60 * minutes_across(day).ceil_div(60 * most_ticks)
+  List.filled_by(minutes_across(day).ceil_div(step), at => at * step)
 }
 
 view Timeline(day: Agenda) {
@@ -55,7 +64,7 @@ view Timeline(day: Agenda) {
 view Ruler(day: Agenda) {
   <div class="ruler">
     <div class="track">
-      for minute in 0..max(day.session.length, day.bill.running_time) by 60 {
+      for minute in ticks(day) {
         <time style.left="{share(day, minute)}%">{words.clock(day.session, minute)}</time>
       }
       for slot in day.slots key slot.cue.id {

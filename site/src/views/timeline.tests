@@ -1,5 +1,6 @@
 import test_tabs { BrowserTab, css }
 import ../pages { open_with, two_days }
+import ../rules/fixtures { session }
 
 with test_tabs
 
@@ -42,4 +43,15 @@ test "if the chosen session is removed, the others are shown" {
   tab.click("Remove")
   tab.click("Who plays when")
   expect tab.texts(css(".lane .name")) == ["Horn 1–2", "Horn 3–4", "Violin 1–2"]
+}
+
+test "the time past the end of the room's is shaded" {
+  var plan = two_days()
+  plan.save_session(session(20, day: 9, length: 60))
+  tab = open_with(plan)
+  tab.click("Who plays when")
+  tab.click("Session 20")
+
+  // The chart now spans the 80 minutes that the session runs, and this is the last quarter.
+  expect drawn_minutes(tab, ".overrun") == (180.0, 240.0)
 }
