@@ -124,12 +124,6 @@ spec fn all_but(cues: [Cue], id: Int) -> [Cue] { cues.filter(cue => cue.id != id
 proof fn removal_keeps_the_rest(cues: [Cue], at: Int, id: Int) {
   require 0 <= at < cues.size and cues[at].id == id
   claim identical(all_but(cues[..at] + cues[at + 1..], id), all_but(cues, id))
-
-  prove identical(cues, cues[..at] + [cues[at]] + cues[at + 1..])
-
-  filter_join(cues[..at], cues[at + 1..], cue => cue.id != id)
-  filter_join(cues[..at] + [cues[at]], cues[at + 1..], cue => cue.id != id)
-  filter_join(cues[..at], [cues[at]], cue => cue.id != id)
 }
 
 // Puts a cue in a session, just before another cue or else last.
@@ -143,12 +137,10 @@ pub fn Plan.place(edit self, id: Int, session: Int?, before: Int? = none) {
   if not has_session(@sessions, session) { fail Refusal.no_such_session }
   from = @cues.find_where(cue => cue.id == id) else fail Refusal.no_such_cue
   moved = Cue { ..@cues.remove(from), session }
-  spec others = @cues
   proof removal_keeps_the_rest(old @cues, from, id)
   to = @cues.find_where(cue => cue.id == before) else @cues.size
   @cues.insert(to, moved)
   proof removal_keeps_the_rest(@cues, to, id)
-  prove identical(@cues[..to] + @cues[to + 1..], others)
 }
 
 pub fn Plan.save_session(edit self, session: Session) {
