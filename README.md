@@ -30,13 +30,14 @@ These are proved, for every plan:
 - **Times.** A player is there for the whole of every cue that needs them, and is released as the last of those ends. The session's clock has a full break after each stretch of playing that the studio allows.
 - **Parts.** No suggestion moves a cue to a session that's before its parts are ready, or moves one whose parts have no date.
 - **Suggestions** never lose or alter a cue, move a pinned cue to another session, change a locked session, or make a session run over or further over. The saving that one states is the real difference in the total.
-- **The plan** never has a cue in two sessions, in a session that's gone, or needing an instrument that isn't listed.
+- **The plan** never has a cue in two sessions, in a session that's gone, or needing an instrument that isn't listed. A plan that's read from a file or from the browser is checked for this, and refused if it fails.
 
 The searches themselves aren't proved. Each thing that they find is checked against the rules for parts and suggestions, on every call, and is dropped if it fails. What's proved is that nothing gets past that check.
 
 These are only tested:
 
-- Idle time, and that a player is called no sooner than they need be. Both are compared with a session that's played out minute by minute.
+- Playing and idle time, and that a player is called no sooner than they need be. These are compared with a session that's played out minute by minute. If breaks are unpaid, overtime is counted from them.
+- The time at which each cue starts, and the length of time that the room is billed for.
 - That suggestions are found at all, and that a costly cue's is the cheapest single move, which is compared with trying every move. "Find a better plan" is a random search, so it may miss the best plan.
 - Which cues are pointed out as costly. Only the count of players hired for just one cue is proved.
 - Everything that's drawn or printed, cue sheets, saving and Undo. Page tests read the figures and bars back and compare them with answers worked out by hand.
