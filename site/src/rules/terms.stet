@@ -35,16 +35,43 @@ pub data Terms {
 
 pub Terms is Json
 
+// The studio's clock, as the claims know it. From a session's start, a stretch of recording and a
+// break take turns. The code works the other way, from minutes recorded to the time, and shares
+// nothing with this.
+pub spec fn Terms.is_recording(self, minute: Int) -> Bool {
+  minute % (@break_after + @break_length) < @break_after
+}
+
+// How many minutes have been recorded by this time.
+pub spec fn Terms.recorded_by(self, time: Int) -> Int {
+  turn = @break_after + @break_length
+  time / turn * @break_after + min(time % turn, @break_after)
+}
+
+pub proof fn only_recording_is_counted(terms: Terms, minute: Int) {
+  require minute >= 0
+  claim terms.recorded_by(0) == 0
+  claim terms.recorded_by(minute + 1)
+    == terms.recorded_by(minute) + if terms.is_recording(minute) { 1 } else { 0 }
+}
+
 // The time at which recording goes on once `recorded` minutes are done, counted from the session's
 // start. A break comes when it's due, between two takes of a cue if need be.
 pub fn Terms.resumes_at(self, recorded: Int) -> Int {
   require recorded >= 0
+  claim result >= 0 and @recorded_by(result) == recorded and @is_recording(result)
 
   recorded + recorded / @break_after * @break_length
 }
 
 // The time at which `recorded` minutes are done. Nobody stays for a break that falls just then.
 pub fn Terms.finishes_at(self, recorded: Int) -> Int {
+  claim if recorded <= 0 {
+    result == 0
+  } else {
+    result > 0 and @recorded_by(result) == recorded and @is_recording(result - 1)
+  }
+
   if recorded <= 0 { 0 } else { @resumes_at(recorded - 1) + 1 }
 }
 
@@ -54,6 +81,14 @@ pub proof fn breaks_come_in_time(terms: Terms, recorded: u32) {
     == terms.break_after + terms.break_length
   claim terms.resumes_at(recorded) - terms.finishes_at(recorded)
     == if recorded > 0 and recorded % terms.break_after == 0 { terms.break_length } else { 0 }
+}
+
+// The time that's paid for is the minimum, and then the fewest whole steps that cover the stay.
+pub spec fn Terms.is_paid_time(self, paid: Int, stay: Int, minimum: Int) -> Bool {
+  paid >= minimum
+    and paid >= stay
+    and (paid - minimum) % @overtime_step == 0
+    and (paid == minimum or paid - @overtime_step < stay)
 }
 
 // How much is paid for beyond a minimum, for a stay of this many minutes.
@@ -79,9 +114,16 @@ pub fn Terms.fee(self, rate: Rate, stay: Int) -> Money {
   Money.units((rate.units * weighted).ceil_div(6000))
 }
 
+pub proof fn staying_longer_never_pays_less(terms: Terms, rate: Rate, shorter: u32, longer: u32) {
+  require shorter <= longer
+  claim terms.fee(rate, shorter) <= terms.fee(rate, longer)
+}
+
 // The room is paid for in the same steps as the players, but has no overtime rate. A session with
 // nothing to record can be canceled, and costs nothing.
 pub fn Terms.room_minutes(self, length: Int) -> Int {
+  claim if length == 0 { result == 0 } else { @is_paid_time(result, length, @room_minimum) }
+
   if length == 0 { 0 } else { @room_minimum + @overtime(length, @room_minimum) }
 }
 
