@@ -26,16 +26,31 @@ pub fn hired(cues: [Cue], instrument: Int) -> Count {
   most
 }
 
+// The minutes that the first `count` cues take to record.
+spec fn work_in(cues: [Cue], count: Int) -> Int { cues[..count].sum(cue => cue.minutes) }
+
+// A cue starts in the first minute of recording that the cues before it leave free.
 pub fn start_of(terms: Terms, cues: [Cue], position: Size) -> Int {
+  claim result >= 0 and terms.is_recording(result)
+  claim terms.recorded_by(result) == work_in(cues, position)
+
   terms.resumes_at(total_minutes(cues[..position]))
 }
 
+// It ends with its own last minute, and not after a break that follows.
 pub fn end_of(terms: Terms, cues: [Cue], position: Size) -> Int {
+  claim result > 0 and terms.is_recording(result - 1)
+  claim terms.recorded_by(result) == work_in(cues, position + 1)
+
   terms.finishes_at(total_minutes(cues[..position + 1]))
 }
 
 // How long the session runs, with its breaks.
-pub fn running_time(terms: Terms, cues: [Cue]) -> Int { terms.finishes_at(total_minutes(cues)) }
+pub fn running_time(terms: Terms, cues: [Cue]) -> Int {
+  claim result == if cues.is_empty() { 0 } else { end_of(terms, cues, cues.size - 1) }
+
+  terms.finishes_at(total_minutes(cues))
+}
 
 pub fn book(terms: Terms, cues: [Cue], instrument: Instrument, chair: Int) -> Booking {
   proved require any cue in cues { cue.need(instrument.id) >= chair }
@@ -52,12 +67,38 @@ pub fn book(terms: Terms, cues: [Cue], instrument: Instrument, chair: Int) -> Bo
     cue.need(instrument.id) >= chair and end_of(terms, cues, at) == result.release
   }
 
+  // They're called as one of those starts, unless the studio calls everyone for the start.
+  claim if terms.calls_are_staggered {
+    any at, cue in cues {
+      cue.need(instrument.id) >= chair and start_of(terms, cues, at) == result.call
+    }
+  } else {
+    result.call == 0
+  }
+
+  // They play for all of those cues, and are idle for the rest of the recording while they're
+  // there.
+  claim result.playing
+    == cues.filter(cue => cue.need(instrument.id) >= chair).sum(cue => cue.minutes)
+  claim result.playing + result.idle
+    == terms.recorded_by(result.release) - terms.recorded_by(result.call)
+  claim result.idle >= 0
+  claim result.playing + result.idle <= result.release - result.call
+
   // They get at least the minimum booking, and aren't left unpaid for any time that counts.
+  spec counted = if terms.breaks_are_paid {
+    result.release - result.call
+  } else {
+    result.playing + result.idle
+  }
+
   claim result.fee.units * 60 >= instrument.rate.units * terms.minimum_booking
-  claim result.fee == terms.fee(
-    instrument.rate,
-    if terms.breaks_are_paid { result.release - result.call } else { result.playing + result.idle },
-  )
+  claim result.fee.units * 60 >= instrument.rate.units * result.playing
+  claim result.fee == terms.fee(instrument.rate, counted)
+
+  // The time that they're told they're paid for is the time that the fee is worked out from.
+  claim terms.is_paid_time(result.paid_minutes, counted, terms.minimum_booking)
+  claim terms.is_fee_for(result.fee, instrument.rate, result.paid_minutes)
 
   first = cues.find_where(cue => cue.need(instrument.id) >= chair) else panic("a cue needs them")
   last = cues.find_last_where(cue => cue.need(instrument.id) >= chair) else first
@@ -66,6 +107,10 @@ pub fn book(terms: Terms, cues: [Cue], instrument: Instrument, chair: Int) -> Bo
   (call, release) = (terms.resumes_at(from), terms.finishes_at(to))
   playing = cues.sum(cue => if cue.need(instrument.id) >= chair { cue.minutes } else { 0 })
   stay = if terms.breaks_are_paid { release - call } else { to - from }
+  proof playing_fits_between(cues, instrument.id, chair, first, last)
+  prove every at in first..=last { from <= work_in(cues, at) and work_in(cues, at + 1) <= to }
+  prove playing <= to - from
+  prove to - from <= release - call
 
   Booking {
     chair,
@@ -76,6 +121,20 @@ pub fn book(terms: Terms, cues: [Cue], instrument: Instrument, chair: Int) -> Bo
     paid_minutes: terms.minimum_booking + terms.overtime(stay, terms.minimum_booking),
     fee: terms.fee(instrument.rate, stay),
   }
+}
+
+proof fn playing_fits_between(cues: [Cue], instrument: Int, chair: Int, first: Int, last: Int) {
+  require 0 <= first <= last < cues.size
+  require every at, cue in cues { cue.need(instrument) < chair or first <= at <= last }
+  claim cues.sum(cue => if cue.need(instrument) >= chair { cue.minutes } else { 0 })
+    <= work_in(cues, last + 1) - work_in(cues, first)
+
+  (early, during, late) = (cues[..first], cues[first..last + 1], cues[last + 1..])
+  prove early.sum(cue => if cue.need(instrument) >= chair { cue.minutes } else { 0 }) == 0
+  prove late.sum(cue => if cue.need(instrument) >= chair { cue.minutes } else { 0 }) == 0
+  prove during.sum(cue => if cue.need(instrument) >= chair { cue.minutes } else { 0 })
+    <= during.sum(cue => cue.minutes)
+  prove identical(cues, early + during + late)
 }
 
 // All the players of one instrument that a session hires, who may be none.

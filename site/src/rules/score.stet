@@ -58,7 +58,11 @@ pub data Session {
 
 pub Session is Json
 
-pub fn Cue.need(self, instrument: Int) -> Count { @needs.get(instrument) else 0 }
+pub fn Cue.need(self, instrument: Int) -> Count {
+  claim if @needs.has(instrument) { @needs.get(instrument) == result } else { result == 0 }
+
+  @needs.get(instrument) else 0
+}
 
 pub fn Cue.players(self) -> Int { @needs.values().sum() }
 

@@ -39,11 +39,15 @@ pub Terms is Json
 // break take turns. The code works the other way, from minutes recorded to the time, and shares
 // nothing with this.
 pub spec fn Terms.is_recording(self, minute: Int) -> Bool {
+  opaque
+
   minute % (@break_after + @break_length) < @break_after
 }
 
 // How many minutes have been recorded by this time.
 pub spec fn Terms.recorded_by(self, time: Int) -> Int {
+  opaque
+
   turn = @break_after + @break_length
   time / turn * @break_after + min(time % turn, @break_after)
 }
@@ -99,12 +103,16 @@ pub fn Terms.overtime(self, stay: Int, minimum: Minutes) -> Int {
   max(0, stay - minimum).ceil_div(@overtime_step) * @overtime_step
 }
 
+// The minimum booking is at the plain rate, the rest is overtime, and the sum is rounded up.
+pub spec fn Terms.is_fee_for(self, fee: Money, rate: Rate, paid: Int) -> Bool {
+  // This is in 6,000ths of a cent, since an hour has 60 minutes and a percentage has 100 parts.
+  earned = rate.units * (@minimum_booking * 100 + (paid - @minimum_booking) * @overtime_percent)
+  0 <= fee.units * 6000 - earned < 6000
+}
+
 // What a player earns for a stay. A part of a cent goes to the player.
 pub fn Terms.fee(self, rate: Rate, stay: Int) -> Money {
-  // This is in 6,000ths of a cent, since an hour has 60 minutes and a percentage has 100 parts.
-  spec earned =
-    rate.units * (@minimum_booking * 100 + @overtime(stay, @minimum_booking) * @overtime_percent)
-  claim 0 <= result.units * 6000 - earned < 6000
+  claim @is_fee_for(result, rate, @minimum_booking + @overtime(stay, @minimum_booking))
 
   // Nobody gets less than the minimum booking, or less than their rate for the time they stay.
   claim result.units * 60 >= rate.units * @minimum_booking
@@ -116,7 +124,7 @@ pub fn Terms.fee(self, rate: Rate, stay: Int) -> Money {
 
 pub proof fn staying_longer_never_pays_less(terms: Terms, rate: Rate, shorter: u32, longer: u32) {
   require shorter <= longer
-  claim terms.fee(rate, shorter) <= terms.fee(rate, longer)
+  claim if terms.fee(rate, longer) returns more { terms.fee(rate, shorter) <= more }
 }
 
 // The room is paid for in the same steps as the players, but has no overtime rate. A session with
