@@ -10,6 +10,16 @@ pub data Slot { cue: Cue, start: Int, end: Int }
 pub data Agenda { session: Session, cues: List<Cue>, slots: List<Slot>, bill: Bill }
 
 pub fn Agenda.new(plan: Plan, session: Session) -> Agenda {
+  // The running order and the bill are both this session's, so their times agree.
+  claim result.session == session and result.cues == plan.cues_in(session.id)
+  claim result.bill == plan.bill(session.id)
+  claim result.slots.size == result.cues.size
+  claim every at, slot in result.slots {
+    slot.cue == result.cues[at]
+      and slot.start == hiring.start_of(plan.terms, result.cues, at)
+      and slot.end == hiring.end_of(plan.terms, result.cues, at)
+  }
+
   cues = plan.cues_in(session.id)
   slots = List.filled_by(cues.size, at => Slot {
     cue: cues[at],

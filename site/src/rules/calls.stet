@@ -3,6 +3,7 @@ import csv
 import fields
 import ./agenda { Agenda }
 import ./hiring { Bill, Booking, Section }
+import ./score { Instrument }
 import ./terms { Money }
 import ./words
 
@@ -20,10 +21,31 @@ pub data Call {
 
 pub Call is fields.Fields
 
+// A line names its own chair and that chair's player, and has their booking's figures.
+spec fn is_line_for(line: Call, instrument: Instrument, booking: Booking) -> Bool {
+  names = instrument.players
+  line.chair == "{instrument.name} {booking.chair}"
+    and line.player
+      == (if 1 <= booking.chair <= names.size { names[booking.chair - 1] } else { "" })
+    and (line.call, line.release) == (booking.call, booking.release)
+    and (line.playing, line.idle) == (booking.playing, booking.idle)
+    and (line.paid, line.fee) == (booking.paid_minutes, booking.fee)
+}
+
+spec fn players_in(sections: [Section]) -> Int { sections.sum(section => section.bookings.size) }
+
 pub fn calls(bill: Bill) -> List<Call> {
   // Everyone who's hired has a line, and the lines and the room add up to the total.
   claim result.size == bill.sections.sum(section => section.bookings.size)
+  claim result.size == bill.players()
   claim result.sum(line => line.fee.units) + bill.room_fee.units == bill.total.units
+
+  // The lines go section by section and chair by chair.
+  claim every at, section in bill.sections {
+    every seat, booking in section.bookings {
+      is_line_for(result[players_in(bill.sections[..at]) + seat], section.instrument, booking)
+    }
+  }
 
   var lines = List<Call>()
   for at, section in bill.sections {

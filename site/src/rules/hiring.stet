@@ -196,4 +196,8 @@ pub fn Bill.new(terms: Terms, instruments: [Instrument], cues: [Cue]) -> Bill {
 
 pub fn Bill.players(self) -> Int { @sections.sum(section => section.bookings.size) }
 
-pub fn Bill.idle(self) -> Int { @sections.sum(section => section.idle()) }
+pub fn Bill.idle(self) -> Int {
+  claim result == @sections.sum(section => section.bookings.sum(booking => booking.idle))
+
+  @sections.sum(section => section.idle())
+}

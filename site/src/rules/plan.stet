@@ -1,6 +1,6 @@
 // The whole document: a score's cues, the sessions that they're placed in, and the studio's terms.
 import json { Json }
-import ./hiring { Bill }
+import ./hiring { Bill, hire, running_time }
 import ./score { Cue, Instrument, Session }
 import ./terms { Money, Terms }
 
@@ -50,10 +50,14 @@ pub fn Plan.session(self, id: Int?) -> read Session? {
 
 // A session's cues in running order, or for none, the cues that haven't been placed.
 pub fn Plan.cues_in(self, session: Int?) -> List<Cue> {
+  claim identical(result, @cues.filter(cue => cue.session == session))
+
   @cues.filter(cue => cue.session == session)
 }
 
 pub fn Plan.sessions_by_date(self) -> List<Session> {
+  claim is_permutation(result, @sessions)
+
   @sessions.sorted_by(session => (session.date.day_number(), session.start))
 }
 
@@ -85,10 +89,25 @@ pub fn Plan.bill(self, session: Int) -> Bill {
     }
   }
 
+  // Every time and fee comes from this plan's terms, and this session's cues in their order.
+  claim every section in result.sections {
+    section == hire(@terms, @cues_in(session), section.instrument)
+  }
+
+  claim result.running_time == running_time(@terms, @cues_in(session))
+  claim result.room_fee == @terms.room_fee(result.running_time)
+
   Bill(@terms, @instruments_in_score_order(), @cues_in(session))
 }
 
-pub fn Plan.cost_of(self, session: Int) -> Money { @bill(session).total }
+pub fn Plan.cost_of(self, session: Int) -> Money {
+  spec bill = @bill(session)
+  claim result.units
+    == bill.room_fee.units
+      + bill.sections.sum(section => section.bookings.sum(booking => booking.fee.units))
+
+  @bill(session).total
+}
 
 pub fn Plan.total(self) -> Money {
   claim result.units == @sessions.sum(session => @cost_of(session.id).units)
