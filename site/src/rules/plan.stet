@@ -42,6 +42,16 @@ pub fn Plan.without_score(self, title: Str) -> Plan {
   Plan { ..self, title, sessions: [], cues: [] }
 }
 
+// All but the cues are the same in both.
+pub spec fn Plan.has_setting_of(self, other: Plan) -> Bool {
+  identical((@title, @terms), (other.title, other.terms))
+    and identical(@instruments, other.instruments)
+    and identical(@sessions, other.sessions)
+}
+
+// The other cues, in their order.
+pub spec fn all_but(cues: [Cue], id: Int) -> [Cue] { cues.filter(cue => cue.id != id) }
+
 pub fn Plan.cue(self, id: Int) -> read Cue? { @cues.first_where(cue => cue.id == id) }
 
 pub fn Plan.session(self, id: Int?) -> read Session? {
@@ -119,14 +129,36 @@ pub fn Plan.idle(self) -> Int { @sessions.sum(session => @bill(session.id).idle(
 
 // An id that no cue, session or instrument has.
 pub fn Plan.unused_id(self) -> Int {
+  claim every cue in @cues { cue.id != result }
+  claim every session in @sessions { session.id != result }
+  claim every instrument in @instruments { instrument.id != result }
+
   ids = @cues.map(it => it.id) + @sessions.map(it => it.id) + @instruments.map(it => it.id)
   (ids.max() else 0) + 1
+}
+
+pub spec fn Plan.can_hold(self, cue: Cue) -> Bool {
+  (cue.session is none or any session in @sessions { session.id == cue.session })
+    and every id, _ in cue.needs {
+      any instrument in @instruments { instrument.id == id }
+    }
 }
 
 // Replaces the cue that has this one's id, or else adds it at the end.
 pub fn Plan.save_cue(edit self, cue: Cue) {
   claim if fails { identical(self, old self) } else { @cues.has(cue) }
   claim every other in old @cues { other.id == cue.id or @cues.has(other) }
+  claim succeeds == @can_hold(cue)
+
+  // Nothing else is changed or added, and every cue keeps its place.
+  claim @has_setting_of(old self)
+  claim identical(all_but(@cues, cue.id), all_but(old @cues, cue.id))
+  claim if succeeds {
+    @cues.size == (old @cues).size + if (old @cues).any(it => it.id == cue.id) { 0 } else { 1 }
+      and every at, was in old @cues {
+        identical(@cues[at], if was.id == cue.id { cue } else { was })
+      }
+  }
 
   if not has_session(@sessions, cue.session) { fail Refusal.no_such_session }
   if not has_instruments(@instruments, cue) { fail Refusal.no_such_instrument }
@@ -136,9 +168,11 @@ pub fn Plan.save_cue(edit self, cue: Cue) {
   }
 }
 
-pub fn Plan.remove_cue(edit self, id: Int) { @cues.retain(cue => cue.id != id) }
+pub fn Plan.remove_cue(edit self, id: Int) {
+  claim identical(@cues, all_but(old @cues, id)) and @has_setting_of(old self)
 
-spec fn all_but(cues: [Cue], id: Int) -> [Cue] { cues.filter(cue => cue.id != id) }
+  @cues.retain(cue => cue.id != id)
+}
 
 proof fn removal_keeps_the_rest(cues: [Cue], at: Int, id: Int) {
   require 0 <= at < cues.size and cues[at].id == id
@@ -153,6 +187,20 @@ pub fn Plan.place(edit self, id: Int, session: Int?, before: Int? = none) {
     every cue in old @cues { cue.id != id or @cues.has(Cue { ..cue, session }) }
   }
 
+  claim @has_setting_of(old self)
+  claim if fails { identical(self, old self) }
+  claim succeeds == ((old @cues).any(cue => cue.id == id) and has_session(@sessions, session))
+  claim if succeeds {
+    any at, cue in @cues {
+      cue.id == id
+        and if before != id and (old @cues).any(next => next.id == before) {
+          at + 1 < @cues.size and @cues[at + 1].id == before
+        } else {
+          at + 1 == @cues.size
+        }
+    }
+  }
+
   if not has_session(@sessions, session) { fail Refusal.no_such_session }
   from = @cues.find_where(cue => cue.id == id) else fail Refusal.no_such_cue
   moved = Cue { ..@cues.remove(from), session }
@@ -163,6 +211,11 @@ pub fn Plan.place(edit self, id: Int, session: Int?, before: Int? = none) {
 }
 
 pub fn Plan.save_session(edit self, session: Session) {
+  claim @sessions.has(session)
+  claim every other in old @sessions { other.id == session.id or @sessions.has(other) }
+  claim every other in @sessions { other == session or (old @sessions).has(other) }
+  claim identical(self, Plan { ..old self, sessions: @sessions })
+
   match @sessions.find_where(other => other.id == session.id) {
     some(at) => @sessions[at] = session
     none => @sessions.push(session)
@@ -172,12 +225,23 @@ pub fn Plan.save_session(edit self, session: Session) {
 // Its cues are kept, and wait to be placed again.
 pub fn Plan.remove_session(edit self, id: Int) {
   claim @cues.map(cue => cue.id) == (old @cues).map(cue => cue.id)
+  claim every at, was in old @cues {
+    @cues[at] == Cue { ..was, session: if was.session == id { none } else { was.session } }
+  }
+
+  claim identical(@sessions, (old @sessions).filter(session => session.id != id))
+  claim identical(self, Plan { ..old self, sessions: @sessions, cues: @cues })
 
   @cues = @cues.map(cue => if cue.session == id { Cue { ..cue, session: none } } else { cue })
   @sessions.retain(session => session.id != id)
 }
 
 pub fn Plan.save_instrument(edit self, instrument: Instrument) {
+  claim @instruments.has(instrument)
+  claim every other in old @instruments { other.id == instrument.id or @instruments.has(other) }
+  claim every other in @instruments { other == instrument or (old @instruments).has(other) }
+  claim identical(self, Plan { ..old self, instruments: @instruments })
+
   match @instruments.find_where(other => other.id == instrument.id) {
     some(at) => @instruments[at] = instrument
     none => @instruments.push(instrument)
@@ -185,6 +249,10 @@ pub fn Plan.save_instrument(edit self, instrument: Instrument) {
 }
 
 pub fn Plan.remove_instrument(edit self, id: Int) {
+  claim fails == any cue in old @cues { cue.needs.has(id) }
+  claim identical(@instruments, (old @instruments).filter(one => fails or one.id != id))
+  claim identical(self, Plan { ..old self, instruments: @instruments })
+
   if @cues.any(cue => cue.needs.has(id)) { fail Refusal.instrument_in_use }
   @instruments.retain(instrument => instrument.id != id)
 }
