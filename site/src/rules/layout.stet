@@ -3,6 +3,7 @@
 import ./plan { Plan }
 import ./pricer { Price, Pricer }
 import ./proposal { Proposal, RunningOrder, propose }
+import ./score { Cue, Session }
 
 // Tidying a session stops after this many rounds, which is seldom reached.
 const max_rounds = 6
@@ -62,12 +63,16 @@ pub fn Layout.fits(self, session: Size, order: [Size]) -> Bool {
 }
 
 // What rules a session out for a cue, however much room it has.
-pub fn Layout.barrier(self, cue: Size, session: Size) -> Obstacle? {
-  if @plan.cues[cue].is_pinned { return :pinned }
-  if @plan.session(@plan.cues[cue].session)?.is_locked else false { return :leaves_locked }
-  if @plan.sessions[session].is_locked { return :locked }
-  if not @plan.cues[cue].is_ready_for(@plan.sessions[session]) { return :no_parts }
+pub fn barrier_to(plan: Plan, cue: Cue, session: Session) -> Obstacle? {
+  if cue.is_pinned { return :pinned }
+  if plan.session(cue.session)?.is_locked else false { return :leaves_locked }
+  if session.is_locked { return :locked }
+  if not cue.is_ready_for(session) { return :no_parts }
   none
+}
+
+pub fn Layout.barrier(self, cue: Size, session: Size) -> Obstacle? {
+  barrier_to(@plan, @plan.cues[cue], @plan.sessions[session])
 }
 
 pub fn Layout.obstacle(self, cue: Size, session: Size) -> Obstacle? {

@@ -5,7 +5,7 @@ import ../desk
 import ../editing
 import ../rules/prospects
 import ../rules/score { Count, Cue, Family, Instrument, Session }
-import ../rules/terms { Length }
+import ../rules/terms { Length, Money }
 import ./editor { Editor }
 import ./phrases
 
@@ -49,7 +49,7 @@ pub view CueEditor(cue: Cue?) {
       return
     }
 
-    desk.change(plan => prospects.save_in_best_place(edit plan, finished)) catch _ {
+    desk.change(plan => plan = prospects.with_cue(plan, finished)) catch _ {
       @problem = "Its session or one of its instruments has been removed in another tab."
       return
     }
@@ -139,15 +139,20 @@ view Home(session: Session, draft: Cue?, is_chosen: Bool, on.choose) {
     <span>{session.name} <small>{desk.day(session.date)}</small></span>
     <span class="prospect">
       match prospect_of(draft, session) {
-        some(:home) => <span class="muted">"here now"</span>
-        some(:open(move)) => <b class.success={move.saving > 0.00}>
-          {phrases.money_effect(move.saving)}
-        </b>
+        some(:home(saving)) => <span class="muted">
+          "here now"
+          if saving != 0.00 { " · " <Price saving={saving}/> }
+        </span>
+        some(:open(saving)) => <Price saving={saving}/>
         some(:blocked(obstacle)) => <span class="danger">{phrases.excuse(obstacle)}</span>
         none => {}
       }
     </span>
   </label>
+}
+
+view Price(saving: Money) {
+  <b class.success={saving > 0.00}>{phrases.money_effect(saving)}</b>
 }
 
 // There's none while the form is incomplete, or out of date.

@@ -17,6 +17,19 @@ test "a new cue is priced in each session as it's typed, and costs what it said"
   expect figures(tab)[0] == "$4,380.00"
 }
 
+test "the price of moving a changed cue is what Save does to the total" {
+  tab = open_with(two_days())
+  tab.click("Edit Cue 4")
+  tab.type("Horn", "9")
+
+  // It has four horns of its own now. It would need five more in either session.
+  expect tab.texts(css(".prospect")) == ["Adds $300.00", "here now · Adds $1,500.00"]
+  (home, total) = each(("Session 10", "$4,140.00"), ("Session 20", "$5,340.00"))
+  tab.click(role(:radio, home))
+  tab.click("Save")
+  expect figures(tab)[0] == total
+}
+
 test "no saving is shown for a session before the parts are ready, though she may still choose it" {
   tab = open_with(two_days())
   tab.click("Edit Cue 4")
