@@ -25,9 +25,46 @@ pub fn write(plan: Plan) -> Text {
   out.take_text()
 }
 
+// What no sheet changes in a cue, and what this one has no column for.
+spec fn keeps_the_rest(now: Cue, was: Cue, columns: [Column]) -> Bool {
+  (now.id, now.session, now.is_pinned) == (was.id, was.session, was.is_pinned)
+    and (columns.has(:number) or now.slate == was.slate)
+    and (columns.has(:parts_ready) or now.parts_ready == was.parts_ready)
+    and every id: Int {
+      now.need(id) == was.need(id)
+        or any column in columns { column is :players(one) and one.id == id }
+    }
+}
+
+spec fn is_about(cells: [Text], columns: [Column], cue: Cue) -> Bool {
+  identity(cue.slate, cue.title)
+    == identity(cell_under(:number, columns, cells), cell_under(:title, columns, cells))
+}
+
+// The cues that were there come first and in the same order, and those that were added aren't
+// placed.
+spec fn grew_from(after: Plan, before: Plan, columns: [Column]) -> Bool {
+  after.has_setting_of(before)
+    and after.cues.size >= before.cues.size
+    and (every at, was in before.cues { keeps_the_rest(after.cues[at], was, columns) })
+    and every at in before.cues.size..after.cues.size { after.cues[at].session is none }
+}
+
 // A row updates the cue that has its number, or with no number, its title. That cue keeps its
 // place, and whatever the sheet has no column for. Any other row adds a cue.
 pub fn read(plan: Plan, text: Str) -> Import {
+  spec table = csv.rows(text, csv.guess_separator(text))
+  spec kinds = read_headings(plan, table[0])
+  claim if succeeds { grew_from(result.plan, plan, kinds) }
+  claim if succeeds { result.plan.cues.size == plan.cues.size + result.added }
+
+  // A cue that no row is about is untouched.
+  claim if succeeds {
+    every at, was in plan.cues {
+      identical(result.plan.cues[at], was) or any cells in table { is_about(cells, kinds, was) }
+    }
+  }
+
   rows = csv.rows(text, csv.guess_separator(text)) catch e { fail Unreadable { reason: "{e}" } }
   [headings, ..] = rows else fail Unreadable { reason: "The sheet is empty." }
   columns = read_headings(plan, headings)
@@ -39,6 +76,13 @@ pub fn read(plan: Plan, text: Str) -> Import {
   }
 
   for at, cells in rows {
+    invariant grew_from(sheet.plan, plan, columns)
+    invariant every position, was in plan.cues {
+      identical(sheet.plan.cues[position], was) or any row in rows { is_about(row, columns, was) }
+    }
+
+    invariant sheet.plan.cues.size == plan.cues.size + sheet.added
+
     if at == 0 or cells.all(cell => cell.is_blank()) { continue }
     add_row(edit sheet, edit seen, columns, cells) catch e {
       fail Unreadable { reason: "Row {at + 1}: {e.reason}" }
@@ -83,12 +127,24 @@ fn column_for(plan: Plan, heading: Str) -> Column {
 }
 
 fn add_row(edit sheet: Import, edit seen: Set<(Text, Text)>, columns: [Column], cells: [Text]) {
+  claim if succeeds { grew_from(sheet.plan, old sheet.plan, columns) }
+  claim if succeeds {
+    every at, was in old sheet.plan.cues {
+      identical(sheet.plan.cues[at], was) or is_about(cells, columns, was)
+    }
+  }
+
+  claim if succeeds {
+    sheet.plan.cues.size - sheet.added == old (sheet.plan.cues.size - sheet.added)
+  }
+
   row = filled_in(Cue { id: sheet.plan.unused_id(), title: "", minutes: 1 }, columns, cells)
-  if seen.has(identity(row)) { fail Unreadable { reason: "{row.name()} is listed twice." } }
-  seen.add(identity(row))
+  name = identity(cell_under(:number, columns, cells), cell_under(:title, columns, cells))
+  if seen.has(name) { fail Unreadable { reason: "{row.name()} is listed twice." } }
+  seen.add(name)
 
   var cue = row
-  if sheet.plan.cues.first_where(it => identity(it) == identity(row)) is some(known) {
+  if sheet.plan.cues.first_where(it => identity(it.slate, it.title) == name) is some(known) {
     cue = filled_in(known, columns, cells)
     sheet.updated += 1
   } else {
@@ -98,13 +154,25 @@ fn add_row(edit sheet: Import, edit seen: Set<(Text, Text)>, columns: [Column], 
   sheet.plan.save_cue(cue) catch _ { panic("the columns are the plan's own instruments") }
 }
 
-fn identity(cue: Cue) -> (Text, Text) {
-  (unicode.name_key(cue.slate), if cue.slate.is_empty() { unicode.name_key(cue.title) } else { "" })
+fn identity(slate: Str, title: Str) -> (Text, Text) {
+  (unicode.name_key(slate), if slate.is_empty() { unicode.name_key(title) } else { "" })
+}
+
+// This is blank if the sheet has no such column, or the row ends before it.
+fn cell_under(column: Column, columns: [Column], cells: [Text]) -> Text {
+  plain(cells.get(columns.find(column) else return "") else "")
 }
 
 fn filled_in(take start: Cue, columns: [Column], cells: [Text]) -> Cue {
+  claim if succeeds { keeps_the_rest(result, start, columns) }
+
   var cue = start
-  for at, column in columns { fill(edit cue, column, plain(cells.get(at) else "")) }
+  for at, column in columns {
+    invariant keeps_the_rest(cue, old start, columns)
+
+    fill(edit cue, column, plain(cells.get(at) else ""))
+  }
+
   if cue.title.is_empty() { fail Unreadable { reason: "The cue has no title." } }
   cue
 }

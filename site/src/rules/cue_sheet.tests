@@ -1,5 +1,5 @@
 import ./example
-import ./fixtures { cue, horn, march, plan_of, session }
+import ./fixtures { Placed, cue, horn, march, plan_of, session, three_days }
 import ./orchestra
 
 const empty = plan_of([], []) catch _ { panic("an empty plan is sound") }
@@ -26,6 +26,38 @@ test "a known cue is updated, and keeps its session and what the sheet doesn't m
   expect sheet.updated == 1
   expect sheet.plan.cues
     == [Cue { ..cue(1, 12, violins: 3, session: 10), slate: "1M1", title: "Dawn" }]
+}
+
+test "a row is about the cue that has its number, or with no number, its title" {
+  cues = [
+    Cue { ..cue(1, 10), slate: "1m1", title: "Chase" },
+    Cue { ..cue(2, 10), slate: "1m2", title: "Chase" },
+    Cue { ..cue(3, 10), title: "Chase" },
+    Cue { ..cue(4, 10), title: "Hush" },
+  ]
+  (text, minutes) = each<(Str, List<Int>)>(
+    ("Minutes,Title,Number\n7,Chase, 1M2", [10, 7, 10, 10]),
+    ("Number,Title,Minutes\n1m1,Hush,7", [7, 10, 10, 10]),
+    ("Number,Title,Minutes\n,chase,7", [10, 10, 7, 10]),
+    ("Title,Minutes,Number\nHush,7", [10, 10, 10, 7]),
+    ("Title,Minutes\nChase,7", [10, 10, 7, 10]),
+    ("Number,Title,Minutes\n1m3,Hush,7", [10, 10, 10, 10, 7]),
+    ("Title,Minutes\n1m1,7", [10, 10, 10, 10, 7]),
+  )
+  expect read(plan_of([], cues), text).plan.cues.map(it => Int(it.minutes)) == minutes
+}
+
+test "a sheet brings every cue's length, players and date to another plan" (placed: [Placed; 6]) {
+  plan = three_days(placed, false)
+  sheet = read(empty, write(plan))
+  expect (sheet.added, sheet.updated) == (6, 0)
+  expect sheet.plan.cues.map(it => (it.title, it.minutes, it.needs, it.parts_ready))
+    == plan.cues.map(it => (it.title, it.minutes, it.needs, it.parts_ready))
+}
+
+test "a blank date takes away the one that a cue had" {
+  sheet = read(plan_of([], [cue(1, 10)]), "Title,Minutes,Parts ready\nCue 1,10,")
+  expect sheet.plan.cues.map(it => it.parts_ready) == [none]
 }
 
 test "a mistake is refused, with its row" {
