@@ -23,8 +23,19 @@ pub live is_unreadable = @store.is_unreadable
 pub live can_undo = @history.can_undo()
 pub live can_redo = @history.can_redo()
 
+// A tab that was asleep may not have heard of another's changes. Whatever reads the plan in order
+// to change it has to call this first, or it could erase them.
+pub fn catch_up() { @store.read_again() }
+
+// An id for something that's about to be added.
+pub fn new_id() -> Int {
+  catch_up()
+  @current.unused_id()
+}
+
 // Makes a change, as one step for Undo.
 pub fn change<E>(make_change: pure fn(edit Plan) fails E) fails E {
+  catch_up()
   before = copy @current
   @store.change(plan => make_change(edit plan))
   if @current != before { @history.record(before) }
@@ -33,11 +44,13 @@ pub fn change<E>(make_change: pure fn(edit Plan) fails E) fails E {
 pub fn accept(proposal: Proposal) { change(plan => proposal.apply(edit plan)) }
 
 pub fn undo_change() {
+  catch_up()
   var plan = copy @current
   if @history.undo(edit plan) { @store.set(plan) }
 }
 
 pub fn redo_change() {
+  catch_up()
   var plan = copy @current
   if @history.redo(edit plan) { @store.set(plan) }
 }

@@ -43,7 +43,7 @@ pub view CueEditor(cue: Cue?) {
   })
 
   fn save() {
-    finished = copy (@draft else return)
+    finished = Cue { ..(@draft else return), id: cue?.id else desk.new_id() }
     if finished.title.is_empty() {
       @problem = "Give the cue a title."
       return

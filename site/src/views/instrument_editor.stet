@@ -15,7 +15,7 @@ pub view InstrumentEditor(instrument: Instrument?) {
 
   fn save() {
     hourly = @rate else return
-    id = instrument?.id else desk.current.unused_id()
+    id = instrument?.id else desk.new_id()
     @problem = name_problem(@name, id)
     if @problem is not none { return }
 

@@ -14,6 +14,7 @@ import ../rules/plan { Plan }
 action replace_with(next: Plan) {
   skip if running
 
+  desk.catch_up()
   detail = "It's only kept in this browser. To keep it, save it to a file first."
   if desk.is_untouched
       or await dialog.confirm(
@@ -26,7 +27,10 @@ action replace_with(next: Plan) {
   }
 }
 
-fn start_blank() { replace_with(desk.current.without_score("Untitled film")) }
+fn start_blank() {
+  desk.catch_up()
+  replace_with(desk.current.without_score("Untitled film"))
+}
 
 action open(file: File) {
   queue if running

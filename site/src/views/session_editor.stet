@@ -42,7 +42,7 @@ pub view SessionEditor(session: Session?) {
       return
     }
 
-    id = session?.id else desk.current.unused_id()
+    id = session?.id else desk.new_id()
     finished = Session {
       id,
       name: @name.trim(),

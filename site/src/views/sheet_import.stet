@@ -29,8 +29,10 @@ pub view SheetImport(on.close) {
   }
 
   fn finish() {
-    :understood(sheet) = copy @reading else return
-    desk.change(plan => plan = copy sheet.plan)
+    sheet = copy @text
+
+    // If it can't be read, the dialog stays open, and already says why.
+    desk.change(plan => plan = cue_sheet.read(plan, sheet).plan) catch _ { return }
     on.close()
   }
 

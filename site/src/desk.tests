@@ -1,0 +1,118 @@
+// Two tabs share one saved plan. A tab that was frozen or in the back/forward cache doesn't hear of
+// the other's changes, and mustn't erase them.
+import json
+import test_tabs { BrowserTab, open_tab }
+import ./pages { figures, open_with, two_days }
+import ./rules/fixtures { cue, horn, session }
+import ./rules/score { Instrument }
+
+with test_tabs
+
+fn save_unheard(tab: BrowserTab, changed: Plan) {
+  tab.store(:local, "plan", json.encode(changed), is_heard: false)
+}
+
+fn saved_in(tab: BrowserTab) -> Plan {
+  json.try_decode<Plan>(tab.stored(:local, "plan") else "") else panic("a plan is saved")
+}
+
+fn with_cue_added(take plan: Plan) -> Plan {
+  plan.save_cue(cue(plan.unused_id(), 10))
+  plan
+}
+
+test "a new cue doesn't replace one that another tab has added" {
+  tab = open_with(two_days())
+  tab.click("Add cue")
+  tab.type("Title", "Chase")
+  save_unheard(tab, with_cue_added(two_days()))
+  tab.click("Save")
+  expect saved_in(tab).cues[6..].map(it => it.title) == ["Cue 21", "Chase"]
+}
+
+test "a new session doesn't replace one that another tab has added" {
+  tab = open_with(two_days())
+  tab.click("Add session")
+  var changed = two_days()
+  changed.save_session(session(changed.unused_id(), day: 10))
+  save_unheard(tab, changed)
+  tab.click("Save")
+  expect saved_in(tab).sessions[2..].map(it => it.name) == ["Session 21", "Session 3"]
+}
+
+test "a new instrument doesn't replace one that another tab has added" {
+  tab = open_with(two_days())
+  tab.click("Rates & rules")
+  tab.click("Add instrument")
+  tab.type("Name", "Duduk")
+  tab.type("Hourly rate", "90")
+  var changed = two_days()
+  changed.save_instrument(Instrument { ..horn, id: changed.unused_id(), name: "Tuba" })
+  save_unheard(tab, changed)
+  tab.click("Save")
+  expect saved_in(tab).instruments[2..].map(it => it.name) == ["Tuba", "Duduk"]
+}
+
+test "an import keeps a cue that another tab has added" {
+  tab = open_with(two_days())
+  tab.click("Cues")
+  tab.click("Import a cue sheet")
+  tab.paste("Cue sheet", "Title,Minutes\nChase,20")
+  save_unheard(tab, with_cue_added(two_days()))
+  tab.click("Import")
+  expect saved_in(tab).cues[6..].map(it => it.title) == ["Cue 21", "Chase"]
+}
+
+fn remove_cue_4(tab: BrowserTab) {
+  tab.click("Edit Cue 4")
+  tab.click("Remove")
+}
+
+test "Undo takes back only this tab's change, if another tab's came first" {
+  tab = open_with(two_days())
+  save_unheard(tab, with_cue_added(two_days()))
+  remove_cue_4(tab)
+  tab.click("Undo")
+  expect saved_in(tab) == with_cue_added(two_days())
+}
+
+test "Undo and Redo do nothing, if another tab's change came last" {
+  tab = open_with(two_days())
+  remove_cue_4(tab)
+  button = each("Undo", "Redo")
+  if button == "Redo" { tab.click("Undo") }
+  theirs = with_cue_added(saved_in(tab))
+  save_unheard(tab, theirs)
+  tab.click(button)
+  expect saved_in(tab) == theirs
+}
+
+test "a tab that still shows the example asks before it replaces another tab's plan" {
+  tab = open_tab("/")
+  save_unheard(tab, two_days())
+  tab.click("New plan")
+  tab.click(each("An empty plan, with these rates", "The example"))
+  expect tab.is_visible("Replace “Test”?") and saved_in(tab) == two_days()
+}
+
+test "changes that the browser couldn't save aren't lost at the next one" {
+  tab = open_with(two_days())
+  tab.set_storage_full(true)
+  remove_cue_4(tab)
+  tab.click("Edit Cue 6")
+  tab.click("Remove")
+  expect figures(tab)[3] == "4 of 4"
+  tab.click("Undo")
+  expect figures(tab)[3] == "4 of 5"
+}
+
+test "two tabs that each have a new cue open both get theirs" {
+  tabs = [open_with(two_days()), open_tab("/")]
+  for at, tab in tabs {
+    tab.click("Add cue")
+    tab.type("Title", "From tab {at + 1}")
+  }
+
+  for tab in tabs { tab.click("Save") }
+  expect saved_in(tabs[0]).cues[6..].map(it => it.title) == ["From tab 1", "From tab 2"]
+}
