@@ -68,7 +68,7 @@ pub fn read(plan: Plan, text: Str) -> Import {
   rows = csv.rows(text, csv.guess_separator(text)) catch e { fail Unreadable { reason: "{e}" } }
   [headings, ..] = rows else fail Unreadable { reason: "The sheet is empty." }
   columns = read_headings(plan, headings)
-  var sheet = Import { plan }, seen = Set<(Text, Text)>()
+  var sheet = Import { plan: copy plan }, seen = Set<(Text, Text)>()
   for at, heading in headings {
     if columns[at] == :ignored and not heading.is_blank() {
       sheet.ignored_columns.push(heading.trim())

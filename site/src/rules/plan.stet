@@ -52,9 +52,17 @@ pub spec fn Plan.has_setting_of(self, other: Plan) -> Bool {
 // The other cues, in their order.
 pub spec fn all_but(cues: [Cue], id: Int) -> [Cue] { cues.filter(cue => cue.id != id) }
 
-pub fn Plan.cue(self, id: Int) -> read Cue? { @cues.first_where(cue => cue.id == id) }
+pub fn Plan.cue(self, id: Int) -> read Cue? {
+  claim every cue in @cues { (cue.id == id) == (result == cue) }
+  claim if result is some(found) { @cues.has(found) }
+
+  @cues.first_where(cue => cue.id == id)
+}
 
 pub fn Plan.session(self, id: Int?) -> read Session? {
+  claim every session in @sessions { (session.id == id) == (result == session) }
+  claim if result is some(found) { @sessions.has(found) }
+
   @sessions.first_where(session => session.id == id)
 }
 

@@ -39,6 +39,7 @@ pub type Proposal {
   claim @after.sessions == @before.sessions
     and @after.instruments == @before.instruments
     and @after.terms == @before.terms
+    and @after.title == @before.title
 
 fn time_in(plan: Plan, session: Session) -> Int {
   running_time(plan.terms, plan.cues_in(session.id))
@@ -63,6 +64,7 @@ fn rearranged(plan: Plan, orders: [RunningOrder]) -> Plan {
     result.sessions == plan.sessions
       and result.instruments == plan.instruments
       and result.terms == plan.terms
+      and result.title == plan.title
   }
 
   var after = plan
@@ -93,6 +95,16 @@ pub data Move { cue: Cue, from: Session?, to: Session }
 // The cues that change session, which is how a proposal is put into words.
 pub fn Proposal.moves(self) -> List<Move> {
   claim every move in result { move.cue.parts_ready is some(day) and day <= move.to.date }
+
+  // She's told of every cue that moves, and of no other, and where each comes from and goes.
+  claim result.map(move => move.cue) == @after.cues.filter(cue => not @before.cues.has(cue))
+  claim every move in result {
+    @after.sessions.has(move.to) and move.cue.session == move.to.id
+  }
+
+  claim every move in result {
+    every was in @before.cues { was.id != move.cue.id or was.session == move.from?.id }
+  }
 
   var moves = List<Move>()
   for cue in @after.cues {
