@@ -1,6 +1,6 @@
 import test_tabs { BrowserTab, css, open_tab }
 import ../pages { open_with, rows_of }
-import ../rules/fixtures { cue, horn, plan_of, session }
+import ../rules/fixtures { cue, horn, plan_of, session, violin }
 import ../rules/score { Instrument }
 import ../rules/terms { Terms }
 
@@ -75,4 +75,25 @@ test "a list says so if its session runs over" {
   tab = open_with(plan_of([session(10, day: 8, length: 30)], [cue(1, 40, horns: 1, session: 10)]))
   tab.click("Call lists")
   expect tab.is_visible("This runs 10 min past the time that the room is free.")
+}
+
+test "with unpaid breaks, the time that's paid for is less than the stay, and matches the fee" {
+  terms = Terms { breaks_are_paid: false, minimum_booking: 60, room_minimum: 0, room_rate: 60.00 }
+  tab = open_with(
+    plan_of([session(10, day: 8)], [cue(1, 101, horns: 1, session: 10)], terms: terms)
+  )
+  tab.click("Call lists")
+
+  // That's an hour at $100, and three quarters at $150. The room is billed for its two breaks.
+  expect rows_of(tab, ".call-list") == ["Horn 1|10:00|12:01|1 h 41 min|0 min|1 h 45 min|$212.50"]
+  expect tab.texts(css(".totals > *"))[2..] == ["Room, 2 h 15 min", "$135.00", "Total", "$347.50"]
+}
+
+// The dialog refuses a name that's taken, but a plan from a file may have one twice.
+test "two instruments with one name each have their players listed" {
+  var plan = plan_of([session(10, day: 8)], [cue(1, 40, horns: 1, violins: 1, session: 10)])
+  plan.save_instrument(Instrument { ..violin, name: "Horn" })
+  tab = open_with(plan)
+  tab.click("Call lists")
+  expect tab.texts(css(".call-list td[data-label=Fee]")) == ["$300.00", "$180.00"]
 }
