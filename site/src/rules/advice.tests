@@ -1,4 +1,4 @@
-import ./fixtures { Placed, cue, horn, ids_in, plan_of, session, three_days }
+import ./fixtures { Placed, cue, horn, ids_in, march, plan_of, session, three_days }
 import ./score { Instrument }
 import ./terms { Money }
 
@@ -101,5 +101,64 @@ test "a saving or a new order always comes with a remedy that helps" (
       remedy = advice.remedy else panic("the search broke a rule")
       expect (remedy.saving.units, remedy.idle_saved()) > (0, 0)
     }
+  }
+}
+
+// The proofs would allow advice that never had anything to offer.
+test "each cue that's too soon for its parts is named, and gets the best move if it has any" (
+  placed: [Placed; 8],
+  is_locked: Bool,
+) {
+  plan = three_days(placed, is_locked)
+  advice = advise(plan)
+  for one in plan.cues {
+    home = plan.session(one.session) else continue
+    found = advice.filter(it => it.concern == :late_parts(one, home))
+    is_late = (one.parts_ready else march(31)) > home.date
+    expect found.size == if is_late { 1 } else { 0 }
+    if is_late and not one.is_pinned and not home.is_locked {
+      best = cheapest_by_hand(plan, one) else continue
+      expect found[0].remedy?.after.total().units == best
+    }
+  }
+}
+
+test "a cue that's offered a first session gets the cheapest that it could have" (
+  placed: [Placed; 8],
+  is_locked: Bool,
+) {
+  plan = three_days(placed, is_locked)
+  waiting = advise(plan).filter(it => it.concern is :not_placed(_))
+  expect waiting.size == min(3, plan.cues.count(it => it.session is none and not it.is_pinned))
+  for advice in waiting {
+    one = advice.concern.cue() else panic("it's about a cue")
+    expect advice.remedy?.after.total().units == cheapest_by_hand(plan, one)
+  }
+}
+
+test "each session that runs over is named, and is shortened if any of its cues can move" (
+  placed: [Placed; 8],
+  is_locked: Bool,
+) {
+  plan = three_days(placed, is_locked)
+  advice = advise(plan)
+  for day in plan.sessions {
+    over = plan.bill(day.id).running_time - day.length
+    found = advice.filter(it => it.concern == :overrun(day, over))
+    expect found.size == if over > 0 { 1 } else { 0 }
+    if over <= 0 { continue }
+
+    movable = plan.cues_in(day.id).filter(it => {
+      not it.is_pinned and not day.is_locked and cheapest_by_hand(plan, it) is not none
+    })
+
+    left_over = movable.map(it => {
+      var without = copy plan
+      without.remove_cue(it.id)
+      max(0, without.bill(day.id).running_time - day.length)
+    })
+
+    expect found[0].remedy.map(it => max(0, it.after.bill(day.id).running_time - day.length))
+      == left_over.min()
   }
 }

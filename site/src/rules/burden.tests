@@ -1,4 +1,6 @@
-import ./fixtures { cue, plan_of, session }
+import ./fixtures { Sketch, band, cue, cues_from, plan_of, session }
+import ./hiring { Bill }
+import ./terms { Terms }
 
 fn burdens_of(cues: [Cue]) -> List<Burden> {
   day = session(10, day: 8)
@@ -20,4 +22,29 @@ test "only the chairs that no other cue needs are counted" {
 test "players that two cues share, a single guest and a lone cue aren't pointed out" {
   expect burdens_of([cue(1, 5, horns: 4), cue(2, 5, horns: 4), cue(3, 40, violins: 1)]) == []
   expect burdens_of([cue(1, 5, horns: 4)]) == []
+}
+
+test "a cue is pointed out just if the session would hire two or more fewer without it" (
+  sketches: [Sketch; 4],
+) {
+  cues = cues_from(sketches)
+  found = burdens_of(cues)
+  whole = Bill(Terms {}, band, cues)
+  for at, one in cues {
+    rest = Bill(Terms {}, band, cues[..at] + cues[at + 1..])
+    var spared = List<Money>()
+    for position, section in whole.sections {
+      for booking in section.bookings[rest.sections[position].bookings.size..] {
+        spared.push(booking.fee)
+      }
+    }
+
+    expect found.first_where(it => it.cue.id == one.id).map(it => (it.players(), it.fees()))
+      == if spared.size >= 2 { some((spared.size, spared.sum())) } else { none }
+  }
+}
+
+test "the fees that are given are the top chairs', and not those of a player on overtime" {
+  [found] = burdens_of([cue(1, 200, horns: 1), cue(2, 5, horns: 3)]) else panic("one")
+  expect found.fees() == 600.00
 }

@@ -28,5 +28,17 @@ test "the chart shows the minutes that the bill counts" (terms: Terms, sketches:
     }
 
     expect (playing, idle) == (lane.booking.playing, lane.booking.idle)
+
+    // The time that's paid for after they've gone makes up the rest.
+    gone = lane.stretches.filter(it => it.activity == :released).sum(it => it.end - it.start)
+    rested = pauses.count(start => lane.booking.call <= start < lane.booking.release)
+    paid_rest = if terms.breaks_are_paid { rested * terms.break_length } else { 0 }
+    expect playing + idle + paid_rest + gone == lane.booking.paid_minutes
+
+    section = agenda.bill.sections.first_where(it => it.instrument == lane.instrument)
+      else panic("it's hired")
+    for booking in section.bookings[lane.booking.chair - 1..lane.last_chair] {
+      expect booking == Booking { ..lane.booking, chair: booking.chair }
+    }
   }
 }

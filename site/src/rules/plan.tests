@@ -20,6 +20,12 @@ test "sessions are listed by date" {
   expect two_days().sessions_by_date().map(it => it.id) == [10, 20]
 }
 
+test "sessions on one day are listed by when they start" {
+  evening = Session { ..session(30, day: 8), start: 18 * 60 }
+  plan = plan_of([session(20, day: 9), evening, session(10, day: 8)], [])
+  expect plan.sessions_by_date().map(it => it.id) == [10, 30, 20]
+}
+
 test "a cue is placed before another, or last, or taken out" {
   var plan = two_days()
   plan.place(2, 10, before: 3)

@@ -1,3 +1,4 @@
+import time { Date }
 import ./fixtures { cue, ids_in, plan_of, session }
 
 fn sample(second: Cue, monday: Session = session(10, day: 8)) -> Plan {
@@ -19,6 +20,17 @@ test "parts that are ready on the day are in time, but not a day later or with n
   expect to_monday(sample(cue(2, 5, session: 20, ready: 8))) is not none
   expect to_monday(sample(cue(2, 5, session: 20, ready: 9))) is none
   expect to_monday(sample(Cue { ..cue(2, 5), parts_ready: none })) is none
+}
+
+test "parts are compared by their whole date, and not just by the day of the month" {
+  (ready, is_in_time) = each(("2026-12-31", true), ("2027-04-01", false), ("9999-01-01", false))
+  plan = sample(Cue { ..cue(2, 5, session: 20), parts_ready: Date.parse(ready) })
+  expect (to_monday(plan) is not none) == is_in_time
+}
+
+test "an order that names a cue or a session that's gone is refused" {
+  order = each(RunningOrder { session: 10, cues: [3] }, RunningOrder { session: 30, cues: [2] })
+  expect propose(sample(cue(2, 5)), [order]) is none
 }
 
 test "a pin, a lock and a full session each refuse a move" {
