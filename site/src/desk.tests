@@ -2,7 +2,7 @@
 // the other's changes, and mustn't erase them.
 import json
 import test_tabs { BrowserTab, open_tab }
-import ./pages { figures, open_with, two_days }
+import ./pages { figures, open_with, saved_in, two_days }
 import ./rules/fixtures { cue, horn, session }
 import ./rules/score { Instrument }
 
@@ -10,10 +10,6 @@ with test_tabs
 
 fn save_unheard(tab: BrowserTab, changed: Plan) {
   tab.store(:local, "plan", json.encode(changed), is_heard: false)
-}
-
-fn saved_in(tab: BrowserTab) -> Plan {
-  json.try_decode<Plan>(tab.stored(:local, "plan") else "") else panic("a plan is saved")
 }
 
 fn with_cue_added(take plan: Plan) -> Plan {

@@ -27,6 +27,10 @@ pub fn open_with(saved: Plan) -> BrowserTab {
   tab
 }
 
+pub fn saved_in(tab: BrowserTab) -> Plan {
+  json.try_decode<Plan>(tab.stored(:local, "plan") else "") else panic("a plan is saved")
+}
+
 // The total cost, the player calls, the idle time and the cues placed.
 pub fn figures(tab: BrowserTab) -> List<Text> { tab.texts(css(".summary dd")) }
 

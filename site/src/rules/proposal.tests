@@ -16,6 +16,21 @@ test "a proposal says what moves and what that saves" {
   expect proposal.moves().map(it => (it.cue.id, it.from?.id, it.to.id)) == [(2, some(20), 10)]
 }
 
+test "the idle time that's saved leaves out what's still there" {
+  cues = [
+    cue(1, 10, horns: 1, violins: 1, session: 10),
+    cue(2, 20, session: 10),
+    cue(3, 10, horns: 1, session: 10),
+    cue(4, 10, violins: 1, session: 10),
+  ]
+
+  // The horn waited 20 minutes and the violin 30. Now the violin waits 10.
+  proposal = propose(plan_of([session(10, day: 8)], cues), [
+    RunningOrder { session: 10, cues: [1, 3, 4, 2] },
+  ])
+  expect proposal?.idle_saved() == 40
+}
+
 test "parts that are ready on the day are in time, but not a day later or with no date" {
   expect to_monday(sample(cue(2, 5, session: 20, ready: 8))) is not none
   expect to_monday(sample(cue(2, 5, session: 20, ready: 9))) is none

@@ -1,5 +1,5 @@
 import test_tabs { BrowserTab, css, open_tab }
-import ../pages { open_with, rows_of }
+import ../pages { open_with, rows_of, two_days }
 import ../rules/fixtures { cue, horn, plan_of, session, violin }
 import ../rules/score { Instrument }
 import ../rules/terms { Terms }
@@ -53,6 +53,19 @@ test "the download has the same figures" {
     "Session 10,2027-03-08,Violin 1,,10:40,12:40,0,180.00",
     "Session 10,2027-03-08,Room,,10:00,13:20,,1487.50",
   ]
+}
+
+test "the download has the players of each session that's shown" {
+  tab = open_with(two_days())
+  tab.click("Call lists")
+  (shown, expected) = each(("All", (6, 10)), ("Session 20", (0, 10)))
+  tab.click(shown)
+  tab.click("Download for payroll")
+  lines = tab.downloads()[0].text().lines().filter(it => not it.contains("Room"))
+  expect (
+    lines.count(it => it.starts_with("Session 10")),
+    lines.count(it => it.starts_with("Session 20")),
+  ) == expected
 }
 
 test "an empty session has nothing to print" {

@@ -1,6 +1,7 @@
 import json
 import test_tabs { css, role }
-import ../pages { figures, open_with, titles_in, two_days }
+import ../pages { figures, open_with, saved_in, titles_in, two_days }
+import ../rules/fixtures { cue, march }
 
 with test_tabs
 
@@ -52,6 +53,25 @@ test "a changed cue keeps its place, and saving it unchanged is no step for Undo
   tab.click("Save")
   expect titles_in(tab, "Session 20") == ["Cue 3", "Cue 4", "Cue 5"]
   expect figures(tab)[0] == "$2,640.00"
+}
+
+test "changing a cue's title keeps its number, its pin, its players and its date or lack of one" {
+  parts_ready = each(none, some(march(9)))
+  fanfare = Cue {
+    ..cue(4, 7, horns: 4, violins: 1, session: 20),
+    slate: "2m4",
+    parts_ready,
+    is_pinned: true,
+  }
+
+  var plan = two_days()
+  plan.save_cue(fanfare)
+  tab = open_with(plan)
+  tab.click("Edit 2m4 Cue 4")
+  tab.type("Title", "Fanfare")
+  tab.click("Save")
+  plan.save_cue(Cue { ..fanfare, title: "Fanfare" })
+  expect saved_in(tab) == plan
 }
 
 test "a cue isn't saved without a title, a length or sensible numbers" {

@@ -1,6 +1,8 @@
 import json
 import test_tabs { BrowserTab, css }
-import ../pages { figures, open_with, rows_of, two_days }
+import ../pages { figures, open_with, rows_of, saved_in, two_days }
+import ../rules/fixtures { horn }
+import ../rules/score { Instrument }
 
 with test_tabs
 
@@ -19,6 +21,19 @@ test "a new rate changes the minimum fee and the total" {
   expect rows_of(tab, ".sheet")
     == ["Horn|Brass|$110.01|$330.03|Ana, Bo", "Violin|Strings|$60.00|$180.00|"]
   expect figures(tab)[0] == "$4,080.24"
+}
+
+test "renaming an instrument keeps its family, its rate and each player's chair" {
+  named = Instrument { ..horn, rate: 100.01, players: ["", "Bo", "", "Di"] }
+  var plan = two_days()
+  plan.save_instrument(named)
+  tab = open_with(plan)
+  tab.click("Rates & rules")
+  tab.click("Edit Horn")
+  tab.type("Name", "French horn")
+  tab.click("Save")
+  plan.save_instrument(Instrument { ..named, name: "French horn" })
+  expect saved_in(tab) == plan
 }
 
 test "an instrument of her own can be added and written for" {

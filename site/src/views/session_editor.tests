@@ -1,5 +1,6 @@
 import test_tabs { css }
-import ../pages { figures, open_with, two_days }
+import ../pages { figures, open_with, saved_in, two_days }
+import ../rules/fixtures { session }
 
 with test_tabs
 
@@ -15,6 +16,18 @@ test "a new session takes its place by date, and may run past midnight" {
   expect tab.texts(css(".session h2")) == ["Session 10", "Night", "Session 20"]
   expect tab.texts(css(".when"))[1] == "Mon, Mar 8 · 22:30–01:00+1"
   expect figures(tab)[0] == "$3,840.00"
+}
+
+test "renaming a session keeps its day, its hours and its lock" {
+  night = Session { ..session(20, day: 9, length: 155), start: 22 * 60 + 30, is_locked: true }
+  var plan = two_days()
+  plan.save_session(night)
+  tab = open_with(plan)
+  tab.click("Edit Session 20")
+  tab.type("Name", "Night")
+  tab.click("Save")
+  plan.save_session(Session { ..night, name: "Night" })
+  expect saved_in(tab) == plan
 }
 
 test "a session needs a name, a date and some time" {

@@ -1,6 +1,7 @@
 import test_tabs { css, in_row, open_tab }
 import ../pages { figures, open_with, titles_in, two_days }
 import ../rules/fixtures { cue, plan_of, session }
+import ../rules/score { Cue }
 
 with test_tabs
 
@@ -27,6 +28,30 @@ test "it isn't offered the earlier session if its parts come later" {
   expect tab.texts(in_row(fanfare, css(".excuses")))
     == ["There's nowhere better. Session 10: parts not ready."]
   expect tab.count(in_row(fanfare, css("button"))) == 0
+}
+
+test "it isn't offered a session that's full" {
+  var full = two_days()
+  full.save_session(session(10, day: 8, length: 80))
+  for id in [1, 2] { full.save_cue(Cue { ..full.cues[id - 1], is_pinned: true }) }
+  tab = open_with(full)
+  expect tab.texts(in_row(fanfare, css(".excuses")))
+    == ["There's nowhere better. Session 10: no room."]
+}
+
+test "a cue whose parts have no date is named, and is offered nowhere" {
+  undated = Cue { ..cue(1, 10, horns: 1, session: 10), parts_ready: none }
+  tab = open_with(plan_of([session(10, day: 8), session(20, day: 9)], [undated]))
+  expect tab.texts(css(".suggestion h3")) == ["Cue 1 has no date for its parts"]
+  expect tab.count(css(".suggestion button")) == 0
+}
+
+test "the suggestions past the first four are shown on request" {
+  cues = List.filled_by(6, at => cue(at + 1, 10, session: 10, ready: 9))
+  tab = open_with(plan_of([session(10, day: 8)], cues))
+  expect tab.count(css(".suggestion")) == 4
+  tab.click("Show 2 more")
+  expect tab.count(css(".suggestion")) == 6
 }
 
 test "a swap names both of its cues" {
