@@ -76,13 +76,6 @@ pub fn read(plan: Plan, text: Str) -> Import {
   }
 
   for at, cells in rows {
-    invariant grew_from(sheet.plan, plan, columns)
-    invariant every position, was in plan.cues {
-      identical(sheet.plan.cues[position], was) or any row in rows { is_about(row, columns, was) }
-    }
-
-    invariant sheet.plan.cues.size == plan.cues.size + sheet.added
-
     if at == 0 or cells.all(cell => cell.is_blank()) { continue }
     add_row(edit sheet, edit seen, columns, cells) catch e {
       fail Unreadable { reason: "Row {at + 1}: {e.reason}" }

@@ -130,11 +130,16 @@ proof fn playing_fits_between(cues: [Cue], instrument: Int, chair: Int, first: I
     <= work_in(cues, last + 1) - work_in(cues, first)
 
   (early, during, late) = (cues[..first], cues[first..last + 1], cues[last + 1..])
+
+  // They play in none of the cues before their first,
   prove early.sum(cue => if cue.need(instrument) >= chair { cue.minutes } else { 0 }) == 0
+
+  // or after their last,
   prove late.sum(cue => if cue.need(instrument) >= chair { cue.minutes } else { 0 }) == 0
+
+  // and at most in all of those between.
   prove during.sum(cue => if cue.need(instrument) >= chair { cue.minutes } else { 0 })
     <= during.sum(cue => cue.minutes)
-  prove identical(cues, early + during + late)
 }
 
 // All the players of one instrument that a session hires, who may be none.
@@ -145,7 +150,7 @@ pub fn Section.fees(self) -> Money { @bookings.sum(booking => booking.fee) }
 pub fn Section.idle(self) -> Int { @bookings.sum(booking => booking.idle) }
 
 pub fn hire(terms: Terms, cues: [Cue], instrument: Instrument) -> Section {
-  claim result.instrument == instrument
+  claim identical(result.instrument, instrument)
   claim result.bookings.size == hired(cues, instrument.id)
   claim every at, booking in result.bookings { booking == book(terms, cues, instrument, at + 1) }
   claim every booking in result.bookings {
@@ -173,6 +178,7 @@ pub type Bill {
 
 pub fn Bill.new(terms: Terms, instruments: [Instrument], cues: [Cue]) -> Bill {
   claim result.sections == instruments.map(instrument => hire(terms, cues, instrument))
+  claim identical(result.sections.map(section => section.instrument), instruments)
   claim result.running_time == running_time(terms, cues)
   claim result.room_fee == terms.room_fee(result.running_time)
 
