@@ -61,7 +61,8 @@ pub fn read(plan: Plan, text: Str) -> Import {
   // A cue that no row is about is untouched.
   claim if succeeds {
     every at, was in plan.cues {
-      identical(result.plan.cues[at], was) or any cells in table { is_about(cells, kinds, was) }
+      identical(result.plan.cues[at], was)
+        or any cells in table[1..] { is_about(cells, kinds, was) }
     }
   }
 
