@@ -23,24 +23,36 @@ Pin a cue or lock a session to keep suggestions away from it. Undo (Ctrl+Z) goes
 
 ## The rules that it keeps
 
-These are proved, for every plan:
+### Proved, for every plan
 
 - **Hiring.** A session hires the largest number of each instrument that any of its cues needs, no more and no fewer.
-- **Pay.** Every player gets at least the minimum booking. Time past it is paid in whole steps at the overtime rate, and a fee is rounded up to the cent. A session's total is exactly the fees on its call list plus the room, and the plan's total is the sum of its sessions'.
-- **Times.** A player is there for the whole of every cue that needs them, and is released as the last of those ends. The session's clock has a full break after each stretch of playing that the studio allows.
-- **Parts.** No suggestion moves a cue to a session that's before its parts are ready, or moves one whose parts have no date.
-- **Suggestions** never lose or alter a cue, move a pinned cue to another session, change a locked session, or make a session run over or further over. The saving that one states is the real difference in the total.
-- **The plan** never has a cue in two sessions, in a session that's gone, or needing an instrument that isn't listed. A plan that's read from a file or from the browser is checked for this, and refused if it fails.
+- **The clock.** Stretches of recording and full breaks take turns, by the plan's own terms. Each cue starts as soon as the one before it and any break are over, and the session ends with its last cue.
+- **Times.** A player is called as their first cue starts, or at the session's start if the studio calls everyone then, and is released as their last cue ends. Their playing time is the length of their cues, and their idle time is the rest of the recording while they're there.
+- **Pay.** A player is paid for the minimum booking, and then for the fewest whole steps that cover their stay, with or without its breaks as the terms say. That's the "Paid for" time. The fee is that time at the instrument's rate, with overtime past the minimum, rounded up to the cent. Nobody gets less than the minimum booking or than their rate for the time that they play, and a longer stay never pays less.
+- **Totals.** The room is billed for its minimum, and then for the fewest whole steps that cover the session, rounded up to the cent. A session's total is exactly its players' fees plus the room, and the plan's total is the sum of its sessions'.
+- **Call lists** have one line for each player hired, with that chair's own name, times and fee.
+- **Parts.** No suggestion moves a cue to a session that's before its parts are ready, or moves one whose parts have no date. The cue's dialog shows no price for such a move.
+- **Suggestions** never lose or alter a cue, move a pinned cue to another session, change a locked session, or make a session run over or further over. The saving that one states is the real difference in the total, and the moves that it lists are all that it makes between sessions.
+- **The price** beside a session in the cue's dialog is what saving the cue there does to the total, with any other changes to the cue counted in.
+- **Edits.** Saving, moving or removing a cue leaves the other cues as they were and in their order. Saving or removing a session or an instrument changes nothing else, except that a removed session's cues wait to be placed.
+- **Importing** a sheet leaves a cue untouched unless a row is about it. A cue that's updated keeps its place, its pin and whatever the sheet has no column for. New cues aren't placed, and the sessions, rates and terms don't change.
+- **The plan** never has a cue in two sessions, in a session that's gone, or needing an instrument that isn't listed.
 
-The searches themselves aren't proved. Each thing that they find is checked against the rules for parts and suggestions, on every call, and is dropped if it fails. What's proved is that nothing gets past that check.
+The proofs are about the functions in site/src/rules, and stop at the numbers and plans that those return. They say nothing about a call that panics, as one would if a sum overflowed.
 
-These are only tested:
+### Checked as the page runs
 
-- Playing and idle time, and that a player is called no sooner than they need be. These are compared with a session that's played out minute by minute. If breaks are unpaid, overtime is counted from them.
-- The time at which each cue starts, and the length of time that the room is billed for.
-- That suggestions are found at all, and that a costly cue's is the cheapest single move, which is compared with trying every move. "Find a better plan" is a random search, so it may miss the best plan.
+- The searches aren't proved. Each suggestion that they find is checked against the rules for parts and suggestions, on every call, and is dropped if it fails. What's proved is that nothing gets past that check.
+- A plan that's read from a file or from the browser is checked against the rule for the plan, and refused if it fails.
+
+### Only tested
+
+- That the page hands the rules the right plan and what she typed, and shows what they return. That covers everything that's drawn or printed, how a time is written, and the payroll file. Tests read the figures and bars back, and check that a dialog keeps what she didn't change.
+- That suggestions are found at all. The move for a costly cue, late parts or a cue with no session is compared with trying every move, and so is the place that Save picks in a session. "Find a better plan" is a random search, so it may miss the best plan.
 - Which cues are pointed out as costly. Only the count of players hired for just one cue is proved.
-- Everything that's drawn or printed, cue sheets, saving and Undo. Page tests read the figures and bars back and compare them with answers worked out by hand.
+- The warnings about late parts, overruns and overlaps, the order of the sessions, and idle time for the whole score.
+- How a cue sheet's headings and cells are read and written, and so which cue a row is about.
+- Saving, Undo, starting a new plan, and that one tab doesn't erase another's changes.
 
 ## What was decided where the brief is silent
 
@@ -50,11 +62,12 @@ These are only tested:
 - Idle time is time between a player's call and release in which others are recording. Breaks don't count, and nor does paid time after release.
 - The room is billed for the time that a session runs, with a minimum of its own. An empty session is taken to be canceled, and costs nothing.
 - A cue is pointed out when two or more players are hired for it alone. A cue that's doing no harm is only suggested elsewhere if that saves 10.00 or more.
+- A dialog's Save writes the whole of its cue, session or instrument. If another tab changed the same one while the dialog was open, the later Save wins.
 - Changing the currency changes the symbol, and converts nothing.
 
 ## The code
 
-site/src/rules has the rules and the searches, with no page in them. `terms`, `hiring`, `plan` and `proposal` have most of the claims. site/src/desk.stet holds the open plan, and site/src/views draws it.
+site/src/rules has the rules and the searches, with no page in them. `terms`, `hiring`, `plan`, `proposal`, `prospects` and `cue_sheet` have most of the claims. The spec functions in `terms` state the clock and the pay apart from the code that works them out, and have to stay apart. site/src/desk.stet holds the open plan, and site/src/views draws it.
 
 The page uses Stet's look, data tables, sortable lists, dialogs, tabs, menus, toasts, tooltips, shortcuts, file buttons, icons and undo. It leaves three parts that might have fit:
 
