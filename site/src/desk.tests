@@ -1,9 +1,9 @@
 // Two tabs share one saved plan. A tab that was frozen or in the back/forward cache doesn't hear of
 // the other's changes, and mustn't erase them.
 import json
-import test_tabs { BrowserTab, open_tab }
+import test_tabs { BrowserTab, open_tab, role }
 import ./pages { figures, open_with, saved_in, two_days }
-import ./rules/fixtures { cue, horn, session }
+import ./rules/fixtures { cue, horn, march, session }
 import ./rules/score { Instrument }
 
 with test_tabs
@@ -111,4 +111,40 @@ test "two tabs that each have a new cue open both get theirs" {
 
   for tab in tabs { tab.click("Save") }
   expect saved_in(tabs[0]).cues[6..].map(it => it.title) == ["From tab 1", "From tab 2"]
+}
+
+test "retitling a cue doesn't take back the later date that another tab gave its parts" {
+  (tab, other) = (open_with(two_days()), open_tab("/"))
+  tab.click("Edit Cue 4")
+  other.click("Edit Cue 4")
+  other.type("Parts ready on", "2027-03-09")
+  other.click("Save")
+  tab.type("Title", "Fanfare")
+  tab.click("Save")
+  expect saved_in(tab).cue(4)?.parts_ready == march(9)
+}
+
+test "a dialog doesn't overwrite or remove the new cue that has taken its cue's id" {
+  (tab, other) = (open_with(with_cue_added(two_days())), open_tab("/"))
+  tab.click("Edit Cue 21")
+  other.click("Edit Cue 21")
+  other.click("Remove")
+  other.click("Add cue")
+  other.type("Title", "Finale")
+  other.click("Save")
+  tab.click(each("Save", "Remove"))
+  expect saved_in(tab).cues[6..].map(it => it.title) == ["Finale"]
+}
+
+test "a cue's players don't go to the new instrument that has taken their instrument's id" {
+  var plan = two_days()
+  plan.save_instrument(Instrument { ..horn, id: 21, name: "Duduk" })
+  tab = open_with(plan)
+  tab.click("Edit Cue 4")
+  tab.type("Duduk", "1")
+  plan.remove_instrument(21)
+  plan.save_instrument(Instrument { ..horn, id: plan.unused_id(), name: "Tuba" })
+  save_unheard(tab, plan)
+  tab.click("Save")
+  expect saved_in(tab) == plan and tab.has_text(role(:alert), "in another tab")
 }
