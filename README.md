@@ -62,7 +62,7 @@ The proofs are about the functions in site/src/rules, and stop at the numbers an
 - Idle time is time between a player's call and release in which others are recording. Breaks don't count, and nor does paid time after release.
 - The room is billed for the time that a session runs, with a minimum of its own. An empty session is taken to be canceled, and costs nothing.
 - A cue is pointed out when two or more players are hired for it alone. A cue that's doing no harm is only suggested elsewhere if that saves 10.00 or more.
-- A dialog's Save writes the whole of its cue, session or instrument. If another tab changed the same one while the dialog was open, the later Save wins.
+- If another tab changes or removes a cue, session or instrument while its dialog is open, that dialog says so, and won't save or remove it. The two tabs' edits aren't merged.
 - Changing the currency changes the symbol, and converts nothing.
 
 ## The code

@@ -18,6 +18,11 @@ fn needs_of(cue: read Cue?) -> List<Need> {
   })
 }
 
+// A removed instrument's id may have gone to another, so this goes by the name too.
+fn is_listed(instrument: Instrument) -> Bool {
+  desk.current.instruments.any(one => one.id == instrument.id and one.name == instrument.name)
+}
+
 pub view CueEditor(cue: Cue?) {
   var slate: Text = cue?.slate else ""
   var title: Text = cue?.title else ""
@@ -49,8 +54,14 @@ pub view CueEditor(cue: Cue?) {
       return
     }
 
+    if @needs.first_where(it => (it.count else 0) > 0 and not is_listed(it.instrument))
+        is some(need) {
+      @problem = "{need.instrument.name} has been removed or renamed in another tab."
+      return
+    }
+
     desk.change(plan => plan = prospects.with_cue(plan, finished)) catch _ {
-      @problem = "Its session or one of its instruments has been removed in another tab."
+      @problem = "Its session has been removed in another tab."
       return
     }
 
@@ -157,5 +168,6 @@ view Price(saving: Money) {
 
 // There's none while the form is incomplete, or out of date.
 fn prospect_of(draft: Cue?, session: Session) -> prospects.Prospect? {
+  if editing.is_out_of_date { return none }
   prospects.prospect(desk.current, try draft, session.id) catch _ { return none }
 }

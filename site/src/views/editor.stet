@@ -1,6 +1,12 @@
 // The frame that the dialogs for editing share.
 import widgets/dialog
+import ../desk
 import ../editing
+
+fn may_write() -> Bool {
+  desk.catch_up()
+  not editing.is_out_of_date
+}
 
 pub view Editor(
   title: Str,
@@ -19,13 +25,19 @@ pub view Editor(
     aria-label={title}
     on.close={editing.close()}
   >
-    <form on.submit={on.save()}>
+    <form on.submit={if may_write() { on.save() }}>
       <h2>{title}</h2>
       children()
-      if problem is some(text) { <p class="alert danger" role="alert">{text}</p> }
+      if editing.is_out_of_date {
+        <p class="alert danger" role="alert">
+          "This has been changed or removed in another tab, so it can't be saved. Cancel to see how it is now."
+        </p>
+      } else if problem is some(text) {
+        <p class="alert danger" role="alert">{text}</p>
+      }
       <footer>
         if can_remove {
-          <button type="button" class="ghost remove" on.click={on.remove()}>"Remove"</button>
+          <button type="button" class="ghost remove" on.click={if may_write() { on.remove() }}>"Remove"</button>
         }
         <button type="button" on.click={editing.close()}>"Cancel"</button>
         <button class="primary">"Save"</button>
