@@ -148,3 +148,22 @@ test "a cue's players don't go to the new instrument that has taken their instru
   tab.click("Save")
   expect saved_in(tab) == plan and tab.has_text(role(:alert), "in another tab")
 }
+
+test "the plan that's saved to a file has another tab's changes" {
+  tab = open_with(two_days())
+  save_unheard(tab, with_cue_added(two_days()))
+  tab.click("Save to a file")
+  expect json.try_decode<Plan>(tab.downloads()[0].text()) == with_cue_added(two_days())
+}
+
+test "a sheet that's downloaded has another tab's changes" {
+  (screen, button) =
+    each(("Cues", "Download the cue sheet"), ("Call lists", "Download for payroll"))
+  tab = open_with(two_days())
+  tab.click(role(:tab, screen))
+  var changed = two_days()
+  changed.save_instrument(Instrument { ..horn, name: "Tuba" })
+  save_unheard(tab, changed)
+  tab.click(button)
+  expect tab.downloads()[0].text().contains("Tuba")
+}
