@@ -24,7 +24,7 @@ pub live can_undo = @history.can_undo()
 pub live can_redo = @history.can_redo()
 
 // A tab that was asleep may not have heard of another's changes. Whatever reads the plan in order
-// to change it has to call this first, or it could erase them.
+// to change or download it has to call this first, or they could be lost.
 pub fn catch_up() { @store.read_again() }
 
 // An id for something that's about to be added.

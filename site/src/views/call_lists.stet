@@ -15,6 +15,7 @@ var shows_fees = true
 live agendas = picker.agendas.filter(day => not day.cues.is_empty())
 
 fn download() {
+  desk.catch_up()
   Files.download(File([calls.as_csv(@agendas)], "{desk.current.title} call lists.csv"))
 }
 

@@ -33,6 +33,7 @@ live rows = desk.current.cues.map(cue => Row {
 })
 
 fn download() {
+  desk.catch_up()
   Files.download(File([cue_sheet.write(desk.current)], "{desk.current.title} cues.csv"))
 }
 

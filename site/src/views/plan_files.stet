@@ -43,6 +43,7 @@ action open(file: File) {
 }
 
 fn save() {
+  desk.catch_up()
   Files.download(File([json.encode(desk.current)], "{desk.current.title} plan.json"))
 }
 
