@@ -47,6 +47,29 @@ test "a row is about the cue that has its number, or with no number, its title" 
   expect read(plan_of([], cues), text).plan.cues.map(it => Int(it.minutes)) == minutes
 }
 
+fn two_versions() -> Plan {
+  plan_of(
+    [],
+    [
+      Cue { ..cue(1, 10), slate: "1m1", title: "Chase" },
+      Cue { ..cue(2, 20, horns: 4), slate: "1m1", title: "Chase, brass" },
+    ],
+  )
+}
+
+test "cues that share a number are told apart by their titles" {
+  plan = two_versions()
+  sheet = read(plan, "Number\tTitle\tMinutes\n1m1\tChase, brass\t25")
+  expect sheet.plan.cues == [plan.cues[0], Cue { ..plan.cues[1], minutes: 25 }]
+  expect read(plan, write(plan)).plan == plan
+}
+
+test "a row that could be about either of two cues is refused" {
+  expect read(two_versions(), "Number,Title,Minutes\n1m1,Pursuit,25") fails Unreadable {
+    reason: "Row 2: More than one cue could be 1m1 Pursuit. Give each its own number first.",
+  }
+}
+
 test "a sheet brings every cue's length, players and date to another plan" (placed: [Placed; 6]) {
   plan = three_days(placed, false)
   sheet = read(empty, write(plan))
