@@ -41,6 +41,19 @@ spec fn is_about(cells: [Text], columns: [Column], cue: Cue) -> Bool {
     == identity(cell_under(:number, columns, cells), cell_under(:title, columns, cells))
 }
 
+spec fn has_title_of(cells: [Text], columns: [Column], cue: Cue) -> Bool {
+  unicode.name_key(cue.title) == unicode.name_key(cell_under(:title, columns, cells))
+}
+
+// The row can only mean this cue. If it's about others too, only this one has its title.
+spec fn singles_out(cells: [Text], columns: [Column], cue: Cue, among: [Cue]) -> Bool {
+  is_about(cells, columns, cue) and every other in among {
+    other.id == cue.id
+      or not is_about(cells, columns, other)
+      or (has_title_of(cells, columns, cue) and not has_title_of(cells, columns, other))
+  }
+}
+
 // The cues that were there come first and in the same order, and those that were added aren't
 // placed.
 spec fn grew_from(after: Plan, before: Plan, columns: [Column]) -> Bool {
@@ -58,11 +71,11 @@ pub fn read(plan: Plan, text: Str) -> Import {
   claim if succeeds { grew_from(result.plan, plan, kinds) }
   claim if succeeds { result.plan.cues.size == plan.cues.size + result.added }
 
-  // A cue that no row is about is untouched.
+  // A cue is untouched unless a row is about it, and couldn't just as well be about another.
   claim if succeeds {
     every at, was in plan.cues {
       identical(result.plan.cues[at], was)
-        or any cells in table[1..] { is_about(cells, kinds, was) }
+        or any cells in table[1..] { singles_out(cells, kinds, was, plan.cues) }
     }
   }
 

@@ -37,7 +37,9 @@ pub view Editor(
       }
       <footer>
         if can_remove {
-          <button type="button" class="ghost remove" on.click={if may_write() { on.remove() }}>"Remove"</button>
+          <button type="button" class="ghost remove" on.click={if may_write() { on.remove() }}>
+            "Remove"
+          </button>
         }
         <button type="button" on.click={editing.close()}>"Cancel"</button>
         <button class="primary">"Save"</button>
