@@ -35,7 +35,7 @@ Pin a cue or lock a session to keep suggestions away from it. Undo (Ctrl+Z) goes
 - **Suggestions** never lose or alter a cue, move a pinned cue to another session, change a locked session, or make a session run over or further over. The saving that one states is the real difference in the total, and the moves that it lists are all that it makes between sessions.
 - **The price** beside a session in the cue's dialog is what saving the cue there does to the total, with any other changes to the cue counted in.
 - **Edits.** Saving, moving or removing a cue leaves the other cues as they were and in their order. Saving or removing a session or an instrument changes nothing else, except that a removed session's cues wait to be placed.
-- **Importing** a sheet leaves a cue untouched unless a row is about it. A cue that's updated keeps its place, its pin and whatever the sheet has no column for. New cues aren't placed, and the sessions, rates and terms don't change.
+- **Importing** a sheet leaves a cue untouched unless a row is about it, and couldn't just as well be about another. A cue that's updated keeps its place, its pin and whatever the sheet has no column for. New cues aren't placed, and the sessions, rates and terms don't change.
 - **The plan** never has a cue in two sessions, in a session that's gone, or needing an instrument that isn't listed.
 
 The proofs are about the functions in site/src/rules, and stop at the numbers and plans that those return. They say nothing about a call that panics, as one would if a sum overflowed.
@@ -63,6 +63,7 @@ The proofs are about the functions in site/src/rules, and stop at the numbers an
 - The room is billed for the time that a session runs, with a minimum of its own. An empty session is taken to be canceled, and costs nothing.
 - A cue is pointed out when two or more players are hired for it alone. A cue that's doing no harm is only suggested elsewhere if that saves 10.00 or more.
 - If another tab changes or removes a cue, session or instrument while its dialog is open, that dialog says so, and won't save or remove it. The two tabs' edits aren't merged.
+- An imported row updates the cue that has its number, or if neither has a number, its title. Cues that share a number are told apart by their titles, and if that doesn't settle it, the sheet is refused. So is one that would add two cues with one number.
 - Changing the currency changes the symbol, and converts nothing.
 
 ## The code

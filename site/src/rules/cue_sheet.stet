@@ -82,7 +82,7 @@ pub fn read(plan: Plan, text: Str) -> Import {
   rows = csv.rows(text, csv.guess_separator(text)) catch e { fail Unreadable { reason: "{e}" } }
   [headings, ..] = rows else fail Unreadable { reason: "The sheet is empty." }
   columns = read_headings(plan, headings)
-  var sheet = Import { plan: copy plan }, seen = Set<(Text, Text)>()
+  var sheet = Import { plan: copy plan }, seen = Set<(Size?, (Text, Text))>()
   for at, heading in headings {
     if columns[at] == :ignored and not heading.is_blank() {
       sheet.ignored_columns.push(heading.trim())
@@ -91,7 +91,7 @@ pub fn read(plan: Plan, text: Str) -> Import {
 
   for at, cells in rows {
     if at == 0 or cells.all(cell => cell.is_blank()) { continue }
-    add_row(edit sheet, edit seen, columns, cells) catch e {
+    add_row(edit sheet, edit seen, plan, columns, cells) catch e {
       fail Unreadable { reason: "Row {at + 1}: {e.reason}" }
     }
   }
@@ -133,11 +133,20 @@ fn column_for(plan: Plan, heading: Str) -> Column {
   :ignored
 }
 
-fn add_row(edit sheet: Import, edit seen: Set<(Text, Text)>, columns: [Column], cells: [Text]) {
+// A row is matched with the cues as they were `before` any row had changed them.
+fn add_row(
+  edit sheet: Import,
+  edit seen: Set<(Size?, (Text, Text))>,
+  before: Plan,
+  columns: [Column],
+  cells: [Text],
+) {
+  proved require before.cues.size <= sheet.plan.cues.size
   claim if succeeds { grew_from(sheet.plan, old sheet.plan, columns) }
   claim if succeeds {
-    every at, was in old sheet.plan.cues {
-      identical(sheet.plan.cues[at], was) or is_about(cells, columns, was)
+    every at, was in before.cues {
+      identical(sheet.plan.cues[at], (old sheet.plan.cues)[at])
+        or singles_out(cells, columns, was, before.cues)
     }
   }
 
@@ -146,19 +155,51 @@ fn add_row(edit sheet: Import, edit seen: Set<(Text, Text)>, columns: [Column], 
   }
 
   row = filled_in(Cue { id: sheet.plan.unused_id(), title: "", minutes: 1 }, columns, cells)
-  name = identity(cell_under(:number, columns, cells), cell_under(:title, columns, cells))
+  found = find_cue(before.cues, columns, cells)
+  name = (found, identity(row.slate, row.title))
   if seen.has(name) { fail Unreadable { reason: "{row.name()} is listed twice." } }
   seen.add(name)
 
   var cue = row
-  if sheet.plan.cues.first_where(it => identity(it.slate, it.title) == name) is some(known) {
-    cue = filled_in(known, columns, cells)
+  if found is some(at) {
+    cue = filled_in(sheet.plan.cues[at], columns, cells)
     sheet.updated += 1
   } else {
     sheet.added += 1
   }
 
   sheet.plan.save_cue(cue) catch _ { panic("the columns are the plan's own instruments") }
+}
+
+// Versions of a cue may share its number, and are then told apart by their titles.
+fn find_cue(cues: [Cue], columns: [Column], cells: [Text]) -> Size? {
+  claim if succeeds and result is some(at) {
+    at < cues.size and singles_out(cells, columns, cues[at], cues)
+  }
+
+  claim if succeeds and result is none {
+    every cue in cues { not is_about(cells, columns, cue) }
+  }
+
+  (slate, title) = (cell_under(:number, columns, cells), cell_under(:title, columns, cells))
+  name = identity(slate, title)
+  if not cues.any(cue => identity(cue.slate, cue.title) == name) { return none }
+  if find_only(cues, cue => identity(cue.slate, cue.title) == name) is some(at) { return at }
+
+  key = unicode.name_key(title)
+  titled = find_only(cues, cue => {
+    identity(cue.slate, cue.title) == name and unicode.name_key(cue.title) == key
+  })
+
+  if titled is some(at) { return at }
+  called = "{slate} {title}".trim()
+  fail Unreadable { reason: "More than one cue could be {called}. Give each its own number first." }
+}
+
+// Returns none unless just one cue fits.
+fn find_only(cues: [Cue], fits: pure fn(Cue) -> Bool) -> Size? {
+  first = cues.find_where(fits)
+  if first == cues.find_last_where(fits) { first } else { none }
 }
 
 fn identity(slate: Str, title: Str) -> (Text, Text) {

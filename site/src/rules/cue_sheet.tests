@@ -70,6 +70,22 @@ test "a row that could be about either of two cues is refused" {
   }
 }
 
+test "cues that have the same title and no number can't be updated" {
+  plan = plan_of([], [cue(1, 10), Cue { ..cue(2, 20), title: "cue 1" }])
+  expect read(plan, "Title,Minutes\nCue 1,25") fails Unreadable {
+    reason: "Row 2: More than one cue could be Cue 1. Give each its own number first.",
+  }
+}
+
+test "a row is refused if an earlier one was about the same cue, or added its number" {
+  expect read(two_versions(), "Number,Title,Minutes\n1m1,Chase,5\n1m1,chase,6") fails Unreadable {
+    reason: "Row 3: 1m1 chase is listed twice.",
+  }
+
+  expect reason("Number,Title,Minutes\n1m1,Chase,5\n1m1,Hush,6")
+    == "Row 3: 1m1 Hush is listed twice."
+}
+
 test "a sheet brings every cue's length, players and date to another plan" (placed: [Placed; 6]) {
   plan = three_days(placed, false)
   sheet = read(empty, write(plan))
