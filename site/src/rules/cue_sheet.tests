@@ -122,3 +122,21 @@ test "a sheet that's written reads back" {
 }
 
 test "no text makes the reader panic" (text: Text) { _ = reason("Title,Minutes,Horn\n" + text) }
+
+test "a comma in a title doesn't shift the row's figures into the wrong columns" {
+  expect reason("Title,Minutes,Horn\nChase, 2,20,4")
+    == "Row 2: It has more cells than there are headings. Put quotes round a title that has a comma."
+}
+
+test "a pasted title may have quotation marks" {
+  title = each(`Source: "Moon River"`, `"Moon River" on the radio`, `12" Single`)
+  expect read(empty, "Title\tMinutes\n{title}\t5").plan.cues.map(it => it.title) == [title]
+}
+
+test "a file from Excel for Mac, whose lines end in CR, is read" {
+  expect read(empty, "Title,Minutes\rChase,5\rHush,6").added == 2
+}
+
+test "a mistake's row is counted with the blank lines above it" {
+  expect reason("Title,Minutes\nA,5\n\n\nB,x") == "Row 5: “x” isn't a whole number of minutes."
+}
