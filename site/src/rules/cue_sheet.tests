@@ -140,3 +140,36 @@ test "a file from Excel for Mac, whose lines end in CR, is read" {
 test "a mistake's row is counted with the blank lines above it" {
   expect reason("Title,Minutes\nA,5\n\n\nB,x") == "Row 5: “x” isn't a whole number of minutes."
 }
+
+table Piece | written: Str {
+  word      | "Chase"
+  number    | " 2"
+  comma     | ","
+  semicolon | ";"
+  inches    | ` 12"`
+  song      | ` "Moon River"`
+}
+
+table Ending | written: Str {
+  lf         | "\n"
+  crlf       | "\r\n"
+  cr         | "\r"
+}
+
+test "a sheet with no quoting gives the cues that were meant, or else is refused" (
+  pieces: [[Piece; 3]; 2],
+  ending: Ending,
+) {
+  separator = each("\t", ",", ";")
+  titles = List.filled_by(2, at => "Cue {at}{pieces[at].map(it => Text(it.written)).join("")}")
+  lines = ["Title|Minutes|Horn", "{titles[0]}|20|4", "{titles[1]}|5|1"]
+  text = lines.join(ending.written).replace("|", separator)
+  sheet = read(empty, text) catch _ {
+    // Rows that are pasted from a spreadsheet have tabs, and are always read.
+    expect separator != "\t" and titles.any(it => it.contains(separator) or it.contains(`"`))
+    return
+  }
+
+  expect sheet.plan.cues.map(it => (it.title, it.minutes, it.need(horn.id)))
+    == [(titles[0], 20, 4), (titles[1], 5, 1)]
+}
