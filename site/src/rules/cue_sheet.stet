@@ -12,6 +12,9 @@ pub data Import { plan: Plan, added: Int = 0, updated: Int = 0, ignored_columns:
 
 type Column = number | title | minutes | parts_ready | players(Instrument) | ignored
 
+// `number` is what a spreadsheet shows beside the row.
+data Row { number: Int, cells: List<Text> }
+
 pub fn write(plan: Plan) -> Text {
   instruments = plan.instruments_in_score_order()
   var out = csv.Writer.for_people(',')
@@ -66,8 +69,8 @@ spec fn grew_from(after: Plan, before: Plan, columns: [Column]) -> Bool {
 // A row updates the cue that has its number, or with no number, its title. That cue keeps its
 // place, and whatever the sheet has no column for. Any other row adds a cue.
 pub fn read(plan: Plan, text: Str) -> Import {
-  spec table = csv.rows(text, csv.guess_separator(text))
-  spec kinds = read_headings(plan, table[0])
+  spec table = rows_of(text)
+  spec kinds = read_headings(plan, table[0].cells)
   claim if succeeds { grew_from(result.plan, plan, kinds) }
   claim if succeeds { result.plan.cues.size == plan.cues.size + result.added }
 
@@ -75,12 +78,12 @@ pub fn read(plan: Plan, text: Str) -> Import {
   claim if succeeds {
     every at, was in plan.cues {
       identical(result.plan.cues[at], was)
-        or any cells in table[1..] { singles_out(cells, kinds, was, plan.cues) }
+        or any row in table[1..] { singles_out(row.cells, kinds, was, plan.cues) }
     }
   }
 
-  rows = csv.rows(text, csv.guess_separator(text)) catch e { fail Unreadable { reason: "{e}" } }
-  [headings, ..] = rows else fail Unreadable { reason: "The sheet is empty." }
+  rows = rows_of(text) catch e { fail Unreadable { reason: "{e}" } }
+  headings = rows.first()?.cells else fail Unreadable { reason: "The sheet is empty." }
   columns = read_headings(plan, headings)
   var sheet = Import { plan: copy plan }, seen = Set<(Size?, (Text, Text))>()
   for at, heading in headings {
@@ -89,14 +92,28 @@ pub fn read(plan: Plan, text: Str) -> Import {
     }
   }
 
-  for at, cells in rows {
-    if at == 0 or cells.all(cell => cell.is_blank()) { continue }
-    add_row(edit sheet, edit seen, plan, columns, cells) catch e {
-      fail Unreadable { reason: "Row {at + 1}: {e.reason}" }
+  for at, row in rows {
+    if at == 0 or row.cells.all(cell => cell.is_blank()) { continue }
+    add_row(edit sheet, edit seen, plan, columns, row.cells) catch e {
+      fail Unreadable { reason: "Row {row.number}: {e.reason}" }
     }
   }
 
   sheet
+}
+
+fn rows_of(text: Str) -> List<Row> {
+  separator = csv.guess_separator(text)
+
+  // A spreadsheet copies its rows with tabs between the cells, and leaves their quotes as they are.
+  quotes: csv.QuoteMode = if separator == '\t' { :allow_stray } else { :strict }
+  repaired = csv.repair(text, separator, csv.Leniency { quotes })
+  var reader = csv.reader(repaired, separator), rows = List<Row>()
+  while reader.next() {
+    rows.push(Row { number: reader.row_number, cells: reader.row })
+  }
+
+  rows
 }
 
 fn read_headings(plan: Plan, headings: [Text]) -> List<Column> {
@@ -152,6 +169,12 @@ fn add_row(
 
   claim if succeeds {
     sheet.plan.cues.size - sheet.added == old (sheet.plan.cues.size - sheet.added)
+  }
+
+  if cells.size > columns.size {
+    fail Unreadable {
+      reason: "It has more cells than there are headings. Put quotes round a title that has a comma.",
+    }
   }
 
   row = filled_in(Cue { id: sheet.plan.unused_id(), title: "", minutes: 1 }, columns, cells)
