@@ -173,3 +173,11 @@ test "a sheet with no quoting gives the cues that were meant, or else is refused
   expect sheet.plan.cues.map(it => (it.title, it.minutes, it.need(horn.id)))
     == [(titles[0], 20, 4), (titles[1], 5, 1)]
 }
+
+test "a number or a title that a spreadsheet would change is marked as text, and reads back" {
+  (name, cell) =
+    each(("1.10", "'1.10"), ("01", "'01"), ("3-4", "'3-4"), ("12", "12"), ("2m4", "2m4"))
+  plan = plan_of([], [Cue { ..cue(1, 10), slate: name, title: name }])
+  expect csv.rows(write(plan), ',')[1][..3] == [cell, cell, "10"]
+  expect read(plan, write(plan)).plan == plan
+}

@@ -110,3 +110,9 @@ test "two instruments with one name each have their players listed" {
   tab.click("Call lists")
   expect tab.texts(css(".call-list td[data-label=Fee]")) == ["$300.00", "$180.00"]
 }
+
+test "the download begins with the mark by which Excel knows that it's UTF-8" {
+  tab = open_lists()
+  tab.click("Download for payroll")
+  expect tab.downloads()[0].body.starts_with("\u{feff}Session,")
+}

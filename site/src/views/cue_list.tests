@@ -59,3 +59,9 @@ test "the sheet that's downloaded can be chosen as a file" {
   tab.type(css("dialog input[type=file]"), "cues.csv")
   expect tab.texts(css("dialog .alert")) == ["This adds 0 cues and updates 6."]
 }
+
+test "the download begins with the mark by which Excel knows that it's UTF-8" {
+  tab = open_list()
+  tab.click("Download the cue sheet")
+  expect tab.downloads()[0].body.starts_with("\u{feff}Number,")
+}
