@@ -96,5 +96,6 @@ pub fn as_csv(agendas: [Agenda]) -> Text {
     out.write_row([name, date, "Room", "", start, end, "", "{agenda.bill.room_fee}"])
   }
 
-  out.take_text()
+  // Excel needs this mark, or it garbles accents.
+  "\u{feff}{out.take_text()}"
 }

@@ -17,7 +17,7 @@ data Row { number: Int, cells: List<Text> }
 
 pub fn write(plan: Plan) -> Text {
   instruments = plan.instruments_in_score_order()
-  var out = csv.Writer.for_people(',')
+  var out = csv.Writer.for_people(',', [:words, :words])
   out.write_row(["Number", "Title", "Minutes", "Parts ready"] + instruments.map(one => one.name))
   for cue in plan.cues {
     ready = cue.parts_ready.map(day => "{day}") else ""
@@ -25,7 +25,8 @@ pub fn write(plan: Plan) -> Text {
     out.write_row([cue.slate, cue.title, "{cue.minutes}", ready] + counts)
   }
 
-  out.take_text()
+  // Excel needs this mark, or it garbles accents.
+  "\u{feff}{out.take_text()}"
 }
 
 // What no sheet changes in a cue, and what this one has no column for.

@@ -54,7 +54,7 @@ test "the sheet that's downloaded can be chosen as a file" {
   tab.click("Download the cue sheet")
   sheet = tab.downloads()[0].text()
   expect sheet.lines()[1] == ",Cue 1,40,2027-03-01,4,2"
-  tab.add_file("cues.csv", "text/csv", "\u{feff}{sheet}".bytes)
+  tab.add_file("cues.csv", "text/csv", tab.downloads()[0].body)
   tab.click("Import a cue sheet")
   tab.type(css("dialog input[type=file]"), "cues.csv")
   expect tab.texts(css("dialog .alert")) == ["This adds 0 cues and updates 6."]
