@@ -52,6 +52,12 @@ test "a cue that isn't placed goes where it adds least" {
   expect advice.remedy.map(it => (it.moves()[0].to.id, it.saving.units)) == (10, 0)
 }
 
+test "cues that have nowhere to go don't hide one that could be placed" {
+  cues = [cue(1, 5, ready: 20), cue(2, 5, ready: 20), cue(3, 300), cue(4, 5, horns: 1)]
+  advice = advise(plan_of([session(10, day: 8)], cues))
+  expect advice.filter_map(it => it.remedy.map(remedy => ids_in(remedy.after, 10))) == [[4]]
+}
+
 test "a cue isn't moved for small change" {
   (rate, offers) = each((Money.units(333), 0), (Money.units(334), 1))
   cues = [
