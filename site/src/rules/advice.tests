@@ -142,6 +142,18 @@ test "a cue that's offered a first session gets the cheapest that it could have"
   }
 }
 
+test "as many waiting cues are offered a session as can have one, up to three" (
+  placed: [Placed; 8],
+  is_locked: Bool,
+) {
+  var plan = three_days(placed, is_locked)
+  for at in 0..5 { plan.place(100 + at, none) }
+  placeable =
+    plan.cues_in(none).count(it => not it.is_pinned and cheapest_by_hand(plan, it) is not none)
+  offers = advise(plan).count(it => it.concern is :not_placed(_) and it.remedy is not none)
+  expect offers == min(3, placeable)
+}
+
 test "each session that runs over is named, and is shortened if any of its cues can move" (
   placed: [Placed; 8],
   is_locked: Bool,
