@@ -114,14 +114,14 @@ fn relief(layout: Layout, session: Size) -> Change? {
   (try options.first()).1
 }
 
+// The cues that have somewhere to go come first, or a few that haven't could hide them all.
 fn placing_advice(layout: Layout) -> List<Advice> {
-  var waiting = layout.plan.cues_in(none).filter(cue => not cue.is_pinned)
-  waiting.sort_by(cue => cue.parts_ready is none)
+  var waiting = layout.plan.cues_in(none)
+    .filter(cue => not cue.is_pinned)
+    .map(cue => (cue, best_home(layout, position_of(layout, cue))))
+  waiting.sort_by(((cue, home)) => (home is none, cue.parts_ready is none))
   waiting.truncate(most_of_a_kind)
-  waiting.map(cue => {
-    at = position_of(layout, cue)
-    about_cue(layout, :not_placed(cue), at, best_home(layout, at))
-  })
+  waiting.map(((cue, home)) => about_cue(layout, :not_placed(cue), position_of(layout, cue), home))
 }
 
 fn saving_advice(layout: Layout, already_advised: [Int]) -> List<Advice> {
