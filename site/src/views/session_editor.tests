@@ -1,6 +1,6 @@
-import test_tabs { css }
+import test_tabs { css, wait }
 import ../pages { figures, open_with, saved_in, two_days }
-import ../rules/fixtures { session }
+import ../rules/fixtures { plan_of, session }
 
 with test_tabs
 
@@ -78,4 +78,14 @@ test "a session in the past asks to be locked" {
   tab.click("Lock it, so no suggestion changes it")
   tab.click("Save")
   expect not tab.is_visible(reminder)
+}
+
+test "a page that's left open notices that a session's day has passed" {
+  reminder = "Its day has passed. Lock it to keep suggestions out."
+  tab = open_with(plan_of([session(10, day: 1)], []))
+  expect not tab.is_visible(reminder)
+  wait(24h)
+  expect tab.is_visible(reminder)
+  tab.click("Add cue")
+  expect tab.value("Parts ready on") == "2027-03-02"
 }
