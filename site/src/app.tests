@@ -1,5 +1,7 @@
-import test_tabs { css, in_row, open_tab, role }
+import json
+import test_tabs { css, in_row, open_blank_tab, open_tab, role, wait }
 import ./pages { figures, open_with, two_days }
+import ./rules/fixtures { plan_of, session }
 
 with test_tabs
 
@@ -37,4 +39,16 @@ test "if the browser can't save, she's told, and can still work and undo" {
   expect figures(tab)[0] == "$2,640.00" and tab.has_text(css("#notices"), "save")
   tab.click("Undo")
   expect figures(tab)[0] == "$3,840.00"
+}
+
+test "a page that's been left open shows what it would after a reload" {
+  (zone, hours) = (each("Asia/Tokyo", "America/Los_Angeles"), each(7, 23, 50))
+  tab = open_blank_tab()
+  tab.set_time_zone(zone)
+  tab.store(:local, "plan", json.encode(plan_of([session(10, day: 1), session(20, day: 2)], [])))
+  tab.visit("/")
+  wait(1h * hours + 5m)
+  before = tab.screen()
+  tab.reload()
+  expect tab.screen() == before
 }
