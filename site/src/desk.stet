@@ -9,11 +9,16 @@ import ./rules/plan { Plan }
 import ./rules/proposal { Proposal }
 import ./rules/terms { Money }
 
-pub var today: Date = locale.local_date(Clock.now()) else time.date(Clock.now())
+fn date_now() -> Date { locale.local_date(Clock.now()) else time.date(Clock.now()) }
+
+pub var today = date_now()
+
+// The example keeps the dates that it had when the page was opened.
+var first_plan = example.example_plan(@today)
 var history = undo.History<Plan>.new(max_steps: 200)
 
 // Undo would erase what another tab has done, so its history ends there.
-live store = storage.slot("plan", example.example_plan(@today), on.outside_change: @history.clear())
+live store = storage.slot("plan", @first_plan, on.outside_change: @history.clear())
 
 pub live current: Plan = @store.value
 pub live sessions = @current.sessions_by_date()
@@ -22,6 +27,14 @@ pub live is_untouched = @store.found is none
 pub live is_unreadable = @store.is_unreadable
 pub live can_undo = @history.can_undo()
 pub live can_redo = @history.can_redo()
+
+// This looks every minute, since a timer for midnight would be late if the computer slept.
+task keep_date {
+  loop {
+    await sleep(1m)
+    @today = date_now()
+  }
+}
 
 // A tab that was asleep may not have heard of another's changes. Whatever reads the plan in order
 // to change or download it has to call this first, or they could be lost.
