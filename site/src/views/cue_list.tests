@@ -65,3 +65,11 @@ test "the download begins with the mark by which Excel knows that it's UTF-8" {
   tab.click("Download the cue sheet")
   expect tab.downloads()[0].body.starts_with("\u{feff}Number,")
 }
+
+test "a date for parts that's in another year says so" {
+  tab = open_list()
+  tab.click("Edit Cue 5")
+  tab.type("Parts ready on", "2026-03-09")
+  tab.click("Save")
+  expect tab.texts(css(`td[data-label="Parts ready"]`))[3..5] == ["Mon, Mar 1", "Mon, Mar 9, 2026"]
+}
