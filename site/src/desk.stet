@@ -70,6 +70,8 @@ pub fn redo_change() {
 
 pub fn money(amount: Money) -> Text { locale.money(amount, @current.terms.currency.code) }
 
+// The year is left out only if it's this one, so that a slip in it can be seen.
 pub fn day(date: Date) -> Text {
-  "{locale.weekday_name(date.weekday(), short: true)}, {locale.date(date, :month_and_day)}"
+  written = locale.date(date, if date.year == @today.year { :month_and_day } else { :medium })
+  "{locale.weekday_name(date.weekday(), short: true)}, {written}"
 }

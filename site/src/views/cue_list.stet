@@ -44,7 +44,7 @@ pub view CueList() {
     data_table.column("title", "Title"),
     data_table.column("minutes", "Minutes", width: 110),
     data_table.column("players", "Players", width: 170),
-    data_table.column("ready", "Parts ready", width: 150),
+    data_table.column("ready", "Parts ready", width: 170),
     data_table.column("session", "Session", width: 170),
   ]
   live table =
