@@ -116,3 +116,11 @@ test "the download begins with the mark by which Excel knows that it's UTF-8" {
   tab.click("Download for payroll")
   expect tab.downloads()[0].body.starts_with("\u{feff}Session,")
 }
+
+test "a long name doesn't hide which chair a line is for" {
+  var plan = plan_of([session(10, day: 8)], [cue(1, 40, horns: 1, session: 10)])
+  plan.save_instrument(Instrument { ..horn, name: "Contrabass clarinet in B flat" })
+  tab = open_with(plan)
+  tab.click("Call lists")
+  expect not tab.overflows_horizontally(css("td[data-label=Chair]"))
+}
