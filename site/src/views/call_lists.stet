@@ -86,7 +86,7 @@ view Players(day: Agenda) {
   live lines = calls.calls(day.bill)
   live has_names = @lines.any(line => not line.player.is_empty())
   live columns = [
-    data_table.column("chair", "Chair", sortable: false, width: 120),
+    data_table.column("chair", "Chair", sortable: false, width: 120, cell_class: "wrap"),
     data_table.column("player", "Player", hidden: not @has_names, cell_class: "wrap"),
     data_table.column("call", "Call", width: 80),
     data_table.column("release", "Release", width: 104),
