@@ -1,7 +1,7 @@
 import json
 import test_tabs { css, role }
 import ../pages { figures, open_with, saved_in, titles_in, two_days }
-import ../rules/fixtures { cue, march }
+import ../rules/fixtures { cue, march, plan_of, session }
 
 with test_tabs
 
@@ -106,6 +106,19 @@ test "a pinned cue is left out of the suggestions" {
   tab.click("Save")
   expect tab.is_visible(role(:img, "Pinned"))
   expect not tab.is_visible("Cue 4 brings in the whole brass section")
+}
+
+test "a pin promises to keep a cue in its session, and not at its place in the order" {
+  cues = [
+    cue(1, 10, horns: 1, session: 10),
+    cue(2, 25, violins: 1, session: 10),
+    cue(3, 10, horns: 1, session: 10),
+  ]
+  tab = open_with(plan_of([session(10, day: 8)], cues.map(it => Cue { ..it, is_pinned: true })))
+  tab.click("Reorder")
+  expect titles_in(tab, "Session 10") == ["Cue 2", "Cue 3", "Cue 1"]
+  tab.click("Edit Cue 1")
+  expect tab.is_checked("Pin it, so suggestions keep it in its session")
 }
 
 test "a cue is removed, and Undo brings it back" {
