@@ -19,7 +19,7 @@ It opens on an example of forty cues, with made-up rates. Choose "start your own
 - **Cues** lists the score, and takes it to and from a spreadsheet. Dates there are written as 2027-03-15.
 - **Rates & rules** has the rates, the players' names, the minimum bookings, overtime and breaks.
 
-Pin a cue or lock a session to keep suggestions away from it. Undo (Ctrl+Z) goes back through the changes since the page was opened, or since another tab changed the plan. The buttons at the top save the plan to a file and open one.
+Pin a cue to keep it in its session, or lock a session to keep suggestions away from it. Undo (Ctrl+Z) goes back through the changes since the page was opened, or since another tab changed the plan. The buttons at the top save the plan to a file and open one.
 
 ## The rules that it keeps
 

@@ -106,7 +106,8 @@ pub view CueEditor(cue: Cue?) {
           "Not placed yet"
         </label>
         <label class="pin">
-          <input type="checkbox" checked={edit @is_pinned}/>"Pin it, so no suggestion moves it"
+          <input type="checkbox" checked={edit @is_pinned}/>
+          "Pin it, so suggestions keep it in its session"
         </label>
       </fieldset>
     </div>

@@ -102,7 +102,7 @@ test "a pinned cue is left out of the suggestions" {
   tab = open_with(two_days())
   expect tab.is_visible("Cue 4 brings in the whole brass section")
   tab.click("Edit Cue 4")
-  tab.click("Pin it, so no suggestion moves it")
+  tab.click("Pin it, so suggestions keep it in its session")
   tab.click("Save")
   expect tab.is_visible(role(:img, "Pinned"))
   expect not tab.is_visible("Cue 4 brings in the whole brass section")
