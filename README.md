@@ -9,6 +9,16 @@ There's no server, and the plan is saved in the browser. The page is written in 
     stet prove          # proves the claims
     stet release        # writes the site to site/dist
 
+## Questions for the owner
+
+The brief doesn't settle these. Each says what the page does today.
+
+- **Should suggestions keep out of a session whose day has passed?** They still move cues into and out of it until it's locked. The board asks her to lock it.
+- **Should a new cue start with no date for its parts?** Its dialog fills in today's date, so if she overlooks that, the cue can be suggested before its parts exist. With no date, nothing would be suggested until she gave one, as for an imported cue.
+- **Should a pin also hold a cue's place in the running order?** It only holds its session, so a suggestion can change its time.
+- **Should a sheet with no Number column update numbered cues by their titles?** It adds them again as new cues. The import says how many it will add before it does.
+- **Should the cue sheet's dates be marked as text?** Excel saves plain dates in the computer's own format, which the import refuses until the column is formatted as 2027-03-15. Marked dates would come back as they left, but Excel would show a ' before each.
+
 ## Using it
 
 It opens on an example of forty cues, with made-up rates. Choose "start your own plan" to clear it.
@@ -19,7 +29,7 @@ It opens on an example of forty cues, with made-up rates. Choose "start your own
 - **Cues** lists the score, and takes it to and from a spreadsheet. Dates there are written as 2027-03-15.
 - **Rates & rules** has the rates, the players' names, the minimum bookings, overtime and breaks.
 
-Pin a cue to keep it in its session, or lock a session to keep suggestions away from it. Undo (Ctrl+Z) goes back through the changes since the page was opened, or since another tab changed the plan. The buttons at the top save the plan to a file and open one.
+Pin a cue to keep it in its session, or lock a session to keep suggestions away from it. Undo (Ctrl+Z) goes back through up to 200 changes since the page was opened, or since another tab changed the plan. The buttons at the top save the plan to a file and open one. A browser that crashes may lose the last minute's changes.
 
 ## The rules that it keeps
 
@@ -52,7 +62,7 @@ The proofs are about the functions in site/src/rules, and stop at the numbers an
 - Which cues are pointed out as costly. Only the count of players hired for just one cue is proved.
 - The warnings about late parts, overruns and overlaps, the order of the sessions, and idle time for the whole score.
 - How a cue sheet's headings and cells are read and written, and so which cue a row is about.
-- Saving, Undo, starting a new plan, and that one tab doesn't erase another's changes.
+- Saving, Undo, starting a new plan, and that one tab doesn't erase another's changes, even from a dialog that was already open. Two saves within a few milliseconds can still lose one.
 
 ## What was decided where the brief is silent
 
@@ -64,6 +74,8 @@ The proofs are about the functions in site/src/rules, and stop at the numbers an
 - A cue is pointed out when two or more players are hired for it alone. A cue that's doing no harm is only suggested elsewhere if that saves 10.00 or more.
 - If another tab changes or removes a cue, session or instrument while its dialog is open, that dialog says so, and won't save or remove it. The two tabs' edits aren't merged.
 - An imported row updates the cue that has its number, or if neither has a number, its title. Cues that share a number are told apart by their titles, and if that doesn't settle it, the sheet is refused. So is one that would add two cues with one number.
+- An instrument called Number, Slate, Title, Minutes or Parts ready can't have a column in an imported sheet.
+- At most three waiting cues are suggested at a time, and those that have somewhere to go come first.
 - Changing the currency changes the symbol, and converts nothing.
 
 ## The code
