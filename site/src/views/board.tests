@@ -98,3 +98,12 @@ test "the gauge shows how much of the room's time is used" {
   used = tab.bounding_box(css(".gauge div")).width / tab.bounding_box(css(".gauge")).width
   expect (used * 100.0).round() == 25.0
 }
+
+test "a cue that's just been dragged can be edited, and stays where it was dropped" {
+  tab = open_with(two_days())
+  tab.drag(css(".cue b", text: "Cue 4"), css(".cue b", text: "Cue 1"))
+  tab.click("Edit Cue 4")
+  tab.type("Title", "Fanfare")
+  tab.click("Save")
+  expect titles_in(tab, "Session 10").has("Fanfare")
+}
