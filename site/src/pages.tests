@@ -1,7 +1,8 @@
 // What the page tests share.
 import json
 import test_tabs { BrowserTab, css, open_blank_tab }
-import ./rules/fixtures { cue, plan_of, session }
+import ./rules/example
+import ./rules/fixtures { cue, march, plan_of, session }
 import ./rules/plan { Plan }
 
 // A brass day and a strings day, on which the short Cue 4 needs four horns. Nobody is on overtime,
@@ -19,6 +20,9 @@ pub fn two_days() -> Plan {
     ],
   )
 }
+
+// Orchestra and Strings are on March 15, Chamber is on the 16th, and Finale is on the 18th.
+pub fn salt_road() -> Plan { example.example_plan(march(1)) }
 
 pub fn open_with(saved: Plan) -> BrowserTab {
   tab = open_blank_tab()
