@@ -54,7 +54,10 @@ pub fn change<E>(make_change: pure fn(edit Plan) fails E) fails E {
   if @current != before { @history.record(before) }
 }
 
-pub fn accept(proposal: Proposal) { change(plan => proposal.apply(edit plan)) }
+pub fn accept(proposal: Proposal) {
+  date = copy @today
+  change(plan => proposal.apply(edit plan, date))
+}
 
 pub fn undo_change() {
   catch_up()

@@ -1,4 +1,5 @@
 // Looks over a plan for what's wrong or wasteful, and finds the best remedy for each.
+import time { Date }
 import ./agenda { Agenda }
 import ./burden { Burden, burdens }
 import ./layout { Change, Layout, Obstacle, cheapest }
@@ -27,8 +28,8 @@ pub data Excuse { session: Session, obstacle: Obstacle? }
 pub data Advice { concern: Concern, remedy: Proposal?, excuses: List<Excuse> = [] }
 
 // The most pressing advice comes first.
-pub fn advise(plan: Plan) -> List<Advice> {
-  layout = Layout(plan)
+pub fn advise(plan: Plan, today: Date) -> List<Advice> {
+  layout = Layout(plan, today)
   agendas = plan.sessions.map(session => Agenda(plan, session))
   about_burdens = burden_advice(layout, agendas)
   about_parts = late_parts_advice(layout)

@@ -1,4 +1,6 @@
-import ./fixtures { Placed, cue, horn, ids_in, march, plan_of, session, three_days }
+import ./fixtures {
+  Day, Placed, cue, horn, ids_in, locked_before, march, plan_of, session, three_days,
+}
 import ./score { Instrument }
 import ./terms { Money }
 
@@ -17,7 +19,7 @@ fn with_fanfare(fanfare: Cue, first_length: Int = 240) -> Plan {
 }
 
 fn only(plan: Plan) -> Advice {
-  [one] = advise(plan) else panic("there should be one piece of advice")
+  [one] = advise(plan, march(1)) else panic("there should be one piece of advice")
   one
 }
 
@@ -33,7 +35,8 @@ test "if its parts won't be ready by then, it stays, and the reason is given" {
 }
 
 test "pinning a cue ends the advice about it" {
-  expect advise(with_fanfare(Cue { ..cue(5, 5, horns: 4, session: 20), is_pinned: true })) == []
+  expect advise(with_fanfare(Cue { ..cue(5, 5, horns: 4, session: 20), is_pinned: true }), march(1))
+    == []
 }
 
 test "a cue that's too soon for its parts is moved, even if that costs more" {
@@ -54,7 +57,7 @@ test "a cue that isn't placed goes where it adds least" {
 
 test "cues that have nowhere to go don't hide one that could be placed" {
   cues = [cue(1, 5, ready: 20), cue(2, 5, ready: 20), cue(3, 300), cue(4, 5, horns: 1)]
-  advice = advise(plan_of([session(10, day: 8)], cues))
+  advice = advise(plan_of([session(10, day: 8)], cues), march(1))
   expect advice.filter_map(it => it.remedy.map(remedy => ids_in(remedy.after, 10))) == [[4]]
 }
 
@@ -67,10 +70,10 @@ test "a cue isn't moved for small change" {
   ]
   var plan = plan_of([session(10, day: 8), session(20, day: 9, length: 20)], cues)
   plan.save_instrument(Instrument { ..horn, rate })
-  expect advise(plan).size == offers
+  expect advise(plan, march(1)).size == offers
 }
 
-test "no advice is given about an empty plan" { expect advise(Plan("Empty")) == [] }
+test "no advice is given about an empty plan" { expect advise(Plan("Empty"), march(1)) == [] }
 
 // The least that the plan could cost with this cue in another session, found the slow way.
 fn cheapest_by_hand(plan: Plan, moving: Cue) -> Int? {
@@ -90,7 +93,7 @@ fn cheapest_by_hand(plan: Plan, moving: Cue) -> Int? {
 
 test "a burden's remedy is the best move there is" (placed: [Placed; 8], is_locked: Bool) {
   plan = three_days(placed, is_locked)
-  for advice in advise(plan) {
+  for advice in advise(plan, march(1)) {
     :burden(burden, _) = advice.concern else continue
     best = cheapest_by_hand(plan, burden.cue) else plan.total().units
     if best < plan.total().units { expect advice.remedy?.after.total().units == best }
@@ -102,7 +105,7 @@ test "a saving or a new order always comes with a remedy that helps" (
   placed: [Placed; 8],
   is_locked: Bool,
 ) {
-  for advice in advise(three_days(placed, is_locked)) {
+  for advice in advise(three_days(placed, is_locked), march(1)) {
     if advice.concern is :cheaper_elsewhere(_, _) | :untidy(_) {
       remedy = advice.remedy else panic("the search broke a rule")
       expect (remedy.saving.units, remedy.idle_saved()) > (0, 0)
@@ -116,7 +119,7 @@ test "each cue that's too soon for its parts is named, and gets the best move if
   is_locked: Bool,
 ) {
   plan = three_days(placed, is_locked)
-  advice = advise(plan)
+  advice = advise(plan, march(1))
   for one in plan.cues {
     home = plan.session(one.session) else continue
     found = advice.filter(it => it.concern == :late_parts(one, home))
@@ -134,7 +137,7 @@ test "a cue that's offered a first session gets the cheapest that it could have"
   is_locked: Bool,
 ) {
   plan = three_days(placed, is_locked)
-  waiting = advise(plan).filter(it => it.concern is :not_placed(_))
+  waiting = advise(plan, march(1)).filter(it => it.concern is :not_placed(_))
   expect waiting.size == min(3, plan.cues.count(it => it.session is none and not it.is_pinned))
   for advice in waiting {
     one = advice.concern.cue() else panic("it's about a cue")
@@ -150,7 +153,8 @@ test "as many waiting cues are offered a session as can have one, up to three" (
   for at in 0..5 { plan.place(100 + at, none) }
   placeable =
     plan.cues_in(none).count(it => not it.is_pinned and cheapest_by_hand(plan, it) is not none)
-  offers = advise(plan).count(it => it.concern is :not_placed(_) and it.remedy is not none)
+  offers =
+    advise(plan, march(1)).count(it => it.concern is :not_placed(_) and it.remedy is not none)
   expect offers == min(3, placeable)
 }
 
@@ -159,7 +163,7 @@ test "each session that runs over is named, and is shortened if any of its cues 
   is_locked: Bool,
 ) {
   plan = three_days(placed, is_locked)
-  advice = advise(plan)
+  advice = advise(plan, march(1))
   for day in plan.sessions {
     over = plan.bill(day.id).running_time - day.length
     found = advice.filter(it => it.concern == :overrun(day, over))
@@ -179,4 +183,15 @@ test "each session that runs over is named, and is shortened if any of its cues 
     expect found[0].remedy.map(it => max(0, it.after.bill(day.id).running_time - day.length))
       == left_over.min()
   }
+}
+
+test "a session whose day has passed gets the advice that it would if it were locked" (
+  placed: [Placed; 8],
+  is_locked: Bool,
+  days_gone: Day,
+) {
+  (plan, today) = (three_days(placed, is_locked), march(1 + days_gone))
+  expect advise(plan, today).map(it => (it.concern.key(), it.remedy?.after.cues))
+    == advise(locked_before(plan, today), march(1))
+      .map(it => (it.concern.key(), it.remedy?.after.cues))
 }

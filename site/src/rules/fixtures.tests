@@ -67,3 +67,12 @@ pub fn three_days(placed: [Placed], is_second_locked: Bool) -> Plan {
   sessions = [session(30, day: 3, length: 120), second, session(10, day: 1, length: 200)]
   plan_of(sessions, cues, terms: Terms { minimum_booking: 60, room_minimum: 60 })
 }
+
+// The plan as it would be had she locked each session once its day was over.
+pub fn locked_before(take plan: Plan, today: Date) -> Plan {
+  for one in copy plan.sessions {
+    if one.date < today { plan.save_session(Session { ..one, is_locked: true }) }
+  }
+
+  plan
+}

@@ -1,5 +1,6 @@
 // A plan's running orders in a form that's quick to try changes on. Cues and sessions are known by
 // their positions in the plan's lists.
+import time { Date }
 import ./plan { Plan }
 import ./pricer { Price, Pricer }
 import ./proposal { Proposal, RunningOrder, propose }
@@ -17,10 +18,15 @@ pub data Lineup { session: Size, order: List<Size>, price: Price }
 // New lineups for one or two sessions, and how much more they'd cost.
 pub data Change { lineups: List<Lineup>, extra: Price }
 
-pub type Layout { pub readonly plan: Plan, pub readonly lineups: List<Lineup>, pricer: Pricer }
+pub type Layout {
+  pub readonly plan: Plan,
+  pub readonly today: Date,
+  pub readonly lineups: List<Lineup>,
+  pricer: Pricer,
+}
 
-pub fn Layout.new(plan: Plan) -> Layout {
-  var layout = Layout { plan, lineups: [], pricer: Pricer(plan) }
+pub fn Layout.new(plan: Plan, today: Date) -> Layout {
+  var layout = Layout { plan, today, lineups: [], pricer: Pricer(plan) }
   for at, session in plan.sessions {
     var order = List<Size>()
     for position, cue in plan.cues {
@@ -143,5 +149,5 @@ pub fn Layout.proposal(self, lineups: [Lineup]) -> Proposal? {
     cues: it.order.map(cue => @plan.cues[cue].id),
   })
 
-  propose(@plan, orders)
+  propose(@plan, @today, orders)
 }

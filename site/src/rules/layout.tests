@@ -1,4 +1,4 @@
-import ./fixtures { cue, plan_of, session }
+import ./fixtures { cue, march, plan_of, session }
 import ./score { Cue, Session }
 
 fn orders(change: Change?) -> List<List<Size>> {
@@ -16,7 +16,8 @@ fn sample(length: Int = 240, ready: Int = 1) -> Layout {
         cue(2, 30, violins: 2, session: 20),
         cue(3, 5, horns: 4, session: 20, ready: ready),
       ],
-    )
+    ),
+    march(1),
   )
 }
 
@@ -42,7 +43,7 @@ test "neither cue of a swap goes to a session that's too soon for its parts" {
 test "pins and locks are obstacles" {
   locked = Session { ..session(10, day: 8), is_locked: true }
   cues = [cue(0, 5, session: 10), cue(1, 5), Cue { ..cue(2, 5), is_pinned: true }]
-  layout = Layout(plan_of([locked, session(20, day: 9)], cues))
+  layout = Layout(plan_of([locked, session(20, day: 9)], cues), march(1))
   expect layout.obstacle(0, 1) == :leaves_locked
   expect layout.obstacle(1, 0) == :locked
   expect layout.obstacle(2, 1) == :pinned
@@ -54,7 +55,7 @@ test "tidying brings a section's cues together" {
     cue(1, 150, violins: 1, session: 10),
     cue(2, 20, horns: 4, session: 10),
   ]
-  var layout = Layout(plan_of([session(10, day: 8)], cues))
+  var layout = Layout(plan_of([session(10, day: 8)], cues), march(1))
   change = layout.tidy(0) else panic("the horns are waiting")
 
   // They stayed for 3 h 40, which is 45 minutes of overtime each, at $150 an hour.

@@ -2,6 +2,7 @@
 // session together, since neither saves anything alone. So this anneals: it tries random moves and
 // swaps, and at first accepts some that cost more. It finds a good plan, but maybe not the best.
 import random
+import time { Date }
 import ./layout { Change, Layout, Lineup }
 import ./plan { Plan }
 import ./proposal { Proposal }
@@ -19,10 +20,10 @@ const chore_share = 0.2
 data Standing { trouble: Int = 0, cents: Int = 0, idle: Int = 0 }
 Standing is Ordered
 
-// Returns none if it finds nothing better. The same plan always gets the same answer.
-pub fn best_plan(plan: Plan, steps: Int = 25_000) -> Proposal? {
+// Returns none if it finds nothing better. The same plan and day always get the same answer.
+pub fn best_plan(plan: Plan, today: Date, steps: Int = 25_000) -> Proposal? {
   if plan.cues.is_empty() or plan.sessions.is_empty() { return none }
-  start = Layout(plan)
+  start = Layout(plan, today)
   chore = (chore_share * typical_fee(plan)).to_int() else panic("a fee is a modest number")
   var best = copy start
   for heat in starting_heats {

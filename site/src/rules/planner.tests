@@ -1,6 +1,6 @@
 import ./advice
 import ./example
-import ./fixtures { Placed, cue, ids_in, march, plan_of, session, three_days }
+import ./fixtures { Day, Placed, cue, ids_in, locked_before, march, plan_of, session, three_days }
 
 test "two brass cues leave together, though neither saves anything alone" {
   cues = [
@@ -12,36 +12,47 @@ test "two brass cues leave together, though neither saves anything alone" {
     cue(6, 5, horns: 4, session: 20),
   ]
   plan = plan_of([session(10, day: 8, length: 170), session(20, day: 9, length: 170)], cues)
-  expect advice.advise(plan) == []
+  expect advice.advise(plan, march(1)) == []
 
-  best = best_plan(plan, steps: 2000) else panic("there's a better plan")
+  best = best_plan(plan, march(1), steps: 2000) else panic("there's a better plan")
   expect best.saving == 1200.00
   expect ids_in(best.after, 20).sorted() == [3, 4]
-  expect best_plan(best.after, steps: 2000) is none
+  expect best_plan(best.after, march(1), steps: 2000) is none
 }
 
 test "a cue is placed if it can be, even though that costs more" {
   cues = [cue(1, 10, horns: 1), cue(2, 10, horns: 1, ready: 9), cue(3, 300, horns: 1)]
-  best = best_plan(plan_of([session(10, day: 8)], cues), steps: 200) else panic("one cue fits")
+  best =
+    best_plan(plan_of([session(10, day: 8)], cues), march(1), steps: 200) else panic("one cue fits")
   expect ids_in(best.after, none) == [2, 3] and best.saving == -300.00
 }
 
 test "the example is mended with a few moves, and isn't turned upside down" {
   set_time_limit(120s)
-  best = best_plan(example.example_plan(march(1))) else panic("the example has mistakes")
+  best = best_plan(example.example_plan(march(1)), march(1)) else panic("the example has mistakes")
   expect best.saving > 10_000.00 and best.moves().size <= 10
   expect best.after.cues_in(none).map(it => it.title) == ["Ines Comes Home"]
 }
 
 test "there's nothing to plan without cues or without sessions" {
-  expect best_plan(plan_of([], [cue(1, 10)])) is none
-  expect best_plan(plan_of([session(10, day: 8)], [])) is none
+  expect best_plan(plan_of([], [cue(1, 10)]), march(1)) is none
+  expect best_plan(plan_of([session(10, day: 8)], []), march(1)) is none
 }
 
 // A search that broke a rule would be refused, and so would quietly have nothing to offer.
 test "whatever the search finds can be proposed" (placed: [Placed; 8], is_locked: Bool) {
-  start = Layout(three_days(placed, is_locked))
+  start = Layout(three_days(placed, is_locked), march(1))
   best = anneal(start, 200, 4.0, 0)
   expect best.proposal(best.lineups) is not none
   expect standing(best, best.lineups, 0) <= standing(start, start.lineups, 0)
+}
+
+test "a session whose day has passed is planned round as if it were locked" (
+  placed: [Placed; 8],
+  is_locked: Bool,
+  days_gone: Day,
+) {
+  (plan, today) = (three_days(placed, is_locked), march(1 + days_gone))
+  expect best_plan(plan, today, steps: 50)?.after.cues
+    == best_plan(locked_before(plan, today), march(1), steps: 50)?.after.cues
 }

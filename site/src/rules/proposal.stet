@@ -1,5 +1,6 @@
 // A change that the page suggests. Every suggestion is a Proposal, and only `propose` can make one,
 // so the searches that come up with them don't have to be trusted.
+import time { Date }
 import ./hiring { running_time }
 import ./plan { Plan }
 import ./score { Cue, Session }
@@ -13,6 +14,8 @@ pub type Proposal {
   pub readonly after: Plan,
   // This is negative if the change costs more.
   pub readonly saving: Money,
+  // The day on which it was made.
+  pub readonly today: Date,
 }
   // No cue is suggested for a session before its written parts are ready.
   claim every cue in @after.cues {
@@ -34,6 +37,10 @@ pub type Proposal {
   claim every session in @before.sessions {
     time_in(@after, session) <= max(session.length, time_in(@before, session))
   }
+  // A session whose day has passed keeps its cues, in their order.
+  claim every session in @before.sessions {
+    if session.date < @today { @after.cues_in(session.id) == @before.cues_in(session.id) }
+  }
   // The saving is real, and doesn't come from changing anything but where the cues are.
   claim @saving.units == @before.total().units - @after.total().units
   claim @after.sessions == @before.sessions
@@ -46,8 +53,8 @@ fn time_in(plan: Plan, session: Session) -> Int {
 }
 
 // Returns none if these running orders would break a rule.
-pub fn propose(plan: Plan, orders: [RunningOrder]) -> Proposal? {
-  claim if result is some(proposal) { proposal.before == plan }
+pub fn propose(plan: Plan, today: Date, orders: [RunningOrder]) -> Proposal? {
+  claim if result is some(proposal) { proposal.before == plan and proposal.today == today }
 
   after = rearranged(plan, orders) catch _ { return none }
   is_sound = after.cues.size == plan.cues.size
@@ -56,7 +63,7 @@ pub fn propose(plan: Plan, orders: [RunningOrder]) -> Proposal? {
     and plan.sessions.all(session => is_respected(session, plan, after))
   if not is_sound { return none }
   saving = plan.total() - after.total()
-  Proposal { before: plan, after, saving }
+  Proposal { before: plan, after, saving, today }
 }
 
 fn rearranged(plan: Plan, orders: [RunningOrder]) -> Plan {
@@ -119,8 +126,13 @@ pub fn Proposal.moves(self) -> List<Move> {
 pub fn Proposal.idle_saved(self) -> Int { @before.idle() - @after.idle() }
 
 // A proposal is only good for the plan that it was made from, which another tab may have changed.
-pub fn Proposal.apply(self, edit plan: Plan) {
+pub fn Proposal.apply(self, edit plan: Plan, today: Date) {
   claim plan == if old plan == @before { @after } else { old plan }
+
+  // It may have been on offer since before midnight.
+  claim every session in old plan.sessions {
+    if session.date < today { plan.cues_in(session.id) == (old plan).cues_in(session.id) }
+  }
 
   if plan == @before { plan = copy @after }
 }

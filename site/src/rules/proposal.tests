@@ -1,12 +1,12 @@
 import time { Date }
-import ./fixtures { cue, ids_in, plan_of, session }
+import ./fixtures { cue, ids_in, march, plan_of, session }
 
 fn sample(second: Cue, monday: Session = session(10, day: 8)) -> Plan {
   plan_of([monday, session(20, day: 9)], [cue(1, 40, horns: 4, session: 10), second])
 }
 
 fn to_monday(plan: Plan) -> Proposal? {
-  propose(plan, [RunningOrder { session: 10, cues: [2, 1] }])
+  propose(plan, march(1), [RunningOrder { session: 10, cues: [2, 1] }])
 }
 
 test "a proposal says what moves and what that saves" {
@@ -25,7 +25,7 @@ test "the idle time that's saved leaves out what's still there" {
   ]
 
   // The horn waited 20 minutes and the violin 30. Now the violin waits 10.
-  proposal = propose(plan_of([session(10, day: 8)], cues), [
+  proposal = propose(plan_of([session(10, day: 8)], cues), march(1), [
     RunningOrder { session: 10, cues: [1, 3, 4, 2] },
   ])
   expect proposal?.idle_saved() == 40
@@ -45,7 +45,7 @@ test "parts are compared by their whole date, and not just by the day of the mon
 
 test "an order that names a cue or a session that's gone is refused" {
   order = each(RunningOrder { session: 10, cues: [3] }, RunningOrder { session: 30, cues: [2] })
-  expect propose(sample(cue(2, 5)), [order]) is none
+  expect propose(sample(cue(2, 5)), march(1), [order]) is none
 }
 
 test "a pin, a lock and a full session each refuse a move" {
@@ -60,6 +60,6 @@ test "a proposal doesn't overwrite a plan that has changed since" {
   var plan = sample(cue(2, 5, session: 20))
   proposal = to_monday(plan) else panic("that's allowed")
   plan.remove_cue(1)
-  proposal.apply(edit plan)
+  proposal.apply(edit plan, march(1))
   expect (ids_in(plan, 10), ids_in(plan, 20)) == ([], [2])
 }

@@ -1,4 +1,5 @@
 // What each session would mean for one cue, for choosing among them by hand.
+import time { Date }
 import ./hiring { running_time }
 import ./layout { Layout, Obstacle, barrier_to }
 import ./plan { Plan, Refusal, all_but }
@@ -9,8 +10,8 @@ import ./terms { Money }
 pub type Prospect = home(saving: Money) | open(saving: Money) | blocked(Obstacle)
 
 // The cue may be new or changed, and its price covers those changes as well as the move.
-pub fn prospect(plan: Plan, cue: Cue, session: Int) -> Prospect {
-  spec saved = with_cue(plan, Cue { ..cue, session })
+pub fn prospect(plan: Plan, today: Date, cue: Cue, session: Int) -> Prospect {
+  spec saved = with_cue(plan, today, Cue { ..cue, session })
   spec was_in = plan.cue(cue.id)?.session
   claim succeeds == plan.can_hold(Cue { ..cue, session })
   claim if succeeds and result is :home(saving) | :open(saving) {
@@ -24,13 +25,13 @@ pub fn prospect(plan: Plan, cue: Cue, session: Int) -> Prospect {
       == (plan.session(session) is some(there)
         and cue.parts_ready is some(day)
         and day <= there.date
-        and not there.is_locked
-        and not (plan.session(was_in)?.is_locked else false)
+        and not (there.is_locked or there.date < today)
+        and not (plan.session(was_in) is some(here) and (here.is_locked or here.date < today))
         and running_time(plan.terms, saved.cues_in(session)) <= there.length)
   }
 
   target = plan.session(session) else fail Refusal.no_such_session
-  after = with_cue(plan, Cue { ..cue, session })
+  after = with_cue(plan, today, Cue { ..cue, session })
   before = unmoved(plan, cue)
   if before.session == session { return :home(plan.total() - after.total()) }
   if barrier_to(plan, before, target) is some(obstacle) { return :blocked(obstacle) }
@@ -39,7 +40,7 @@ pub fn prospect(plan: Plan, cue: Cue, session: Int) -> Prospect {
 }
 
 // The plan once a cue is saved. One that changes session takes its best place there.
-pub fn with_cue(plan: Plan, cue: Cue) -> Plan {
+pub fn with_cue(plan: Plan, today: Date, cue: Cue) -> Plan {
   claim succeeds == plan.can_hold(cue)
   claim if succeeds { result.cues.has(cue) and result.has_setting_of(plan) }
 
@@ -57,7 +58,7 @@ pub fn with_cue(plan: Plan, cue: Cue) -> Plan {
   var after = copy plan
   after.save_cue(cue)
   if cue.session is some(target) and plan.cue(cue.id)?.session != target {
-    after.place(cue.id, target, before: next_in_best_order(plan, cue, target))
+    after.place(cue.id, target, before: next_in_best_order(plan, today, cue, target))
   }
 
   after
@@ -65,10 +66,10 @@ pub fn with_cue(plan: Plan, cue: Cue) -> Plan {
 
 // The id of the cue that this one costs least in front of. With none it goes last, as it does in a
 // session that's blocked.
-fn next_in_best_order(plan: Plan, cue: Cue, session: Int) -> Int? {
+fn next_in_best_order(plan: Plan, today: Date, cue: Cue, session: Int) -> Int? {
   var changed = plan
   changed.save_cue(unmoved(plan, cue)) catch _ { panic("the plan can hold the cue") }
-  layout = Layout(changed)
+  layout = Layout(changed, today)
   at = changed.cues.find_where(it => it.id == cue.id) else panic("the cue was just saved")
   to = changed.sessions.find_where(it => it.id == session) else panic("the plan has the session")
   order = (try layout.move(at, to)).lineups[0].order

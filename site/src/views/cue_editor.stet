@@ -60,7 +60,8 @@ pub view CueEditor(cue: Cue?) {
       return
     }
 
-    desk.change(plan => plan = prospects.with_cue(plan, finished)) catch _ {
+    today = copy desk.today
+    desk.change(plan => plan = prospects.with_cue(plan, today, finished)) catch _ {
       @problem = "Its session has been removed in another tab."
       return
     }
@@ -170,5 +171,5 @@ view Price(saving: Money) {
 // There's none while the form is incomplete, or out of date.
 fn prospect_of(draft: Cue?, session: Session) -> prospects.Prospect? {
   if editing.is_out_of_date { return none }
-  prospects.prospect(desk.current, try draft, session.id) catch _ { return none }
+  prospects.prospect(desk.current, desk.today, try draft, session.id) catch _ { return none }
 }

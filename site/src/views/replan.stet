@@ -16,7 +16,7 @@ pub view ReplanButton() {
 
     // The search holds the page up for a moment, so the button is given time to say so.
     await sleep(50ms)
-    @offer = planner.best_plan(desk.current)
+    @offer = planner.best_plan(desk.current, desk.today)
     if @offer is none { toasts.show("No better plan was found.") }
   }
 

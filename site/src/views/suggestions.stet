@@ -10,7 +10,7 @@ const shown_at_first = 4
 
 pub view Suggestions() {
   var shows_all = false
-  live all = advise(desk.current)
+  live all = advise(desk.current, desk.today)
 
   <section class="suggestions" tabindex="-1" aria-label="Suggestions">
     <header><h2>"Suggestions"</h2><ReplanButton/></header>
