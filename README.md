@@ -13,9 +13,7 @@ There's no server, and the plan is saved in the browser. The page is written in 
 
 The brief doesn't settle these. Each says what the page does today.
 
-- **Should suggestions keep out of a session whose day has passed?** They still move cues into and out of it until it's locked. The board asks her to lock it.
 - **Should a new cue start with no date for its parts?** Its dialog fills in today's date, so if she overlooks that, the cue can be suggested before its parts exist. With no date, nothing would be suggested until she gave one, as for an imported cue.
-- **Should a pin also hold a cue's place in the running order?** It only holds its session, so a suggestion can change its time.
 - **Should a sheet with no Number column update numbered cues by their titles?** It adds them again as new cues. The import says how many it will add before it does.
 - **Should the cue sheet's dates be marked as text?** Excel saves plain dates in the computer's own format, which the import refuses until the column is formatted as 2027-03-15. Marked dates would come back as they left, but Excel would show a ' before each.
 
@@ -29,7 +27,9 @@ It opens on an example of forty cues, with made-up rates. Choose "start your own
 - **Cues** lists the score, and takes it to and from a spreadsheet. Dates there are written as 2027-03-15.
 - **Rates & rules** has the rates, the players' names, the minimum bookings, overtime and breaks.
 
-Pin a cue to keep it in its session, or lock a session to keep suggestions away from it. Undo (Ctrl+Z) goes back through up to 200 changes since the page was opened, or since another tab changed the plan. The buttons at the top save the plan to a file and open one. A browser that crashes may lose the last minute's changes.
+Pin a cue to keep it in its session, though its place in the order may change, or lock a session to keep suggestions away from it. A session that's dated before today, by the browser's date, is treated as locked until it's given a later date. Anything can still be changed by hand.
+
+Undo (Ctrl+Z) goes back through up to 200 changes since the page was opened, or since another tab changed the plan. The buttons at the top save the plan to a file and open one. A browser that crashes may lose the last minute's changes.
 
 ## The rules that it keeps
 
@@ -43,6 +43,7 @@ Pin a cue to keep it in its session, or lock a session to keep suggestions away 
 - **Call lists** have one line for each player hired, with that chair's own name, times and fee.
 - **Parts.** No suggestion moves a cue to a session that's before its parts are ready, or moves one whose parts have no date. The cue's dialog shows no price for such a move.
 - **Suggestions** never lose or alter a cue, move a pinned cue to another session, change a locked session, or make a session run over or further over. The saving that one states is the real difference in the total, and the moves that it lists are all that it makes between sessions.
+- **The past.** No suggestion changes the cues of a session that's dated before today, or their order, even if it was offered on an earlier day. The cue's dialog shows no price for a move into or out of such a session.
 - **The price** beside a session in the cue's dialog is what saving the cue there does to the total, with any other changes to the cue counted in.
 - **Edits.** Saving, moving or removing a cue leaves the other cues as they were and in their order. Saving or removing a session or an instrument changes nothing else, except that a removed session's cues wait to be placed.
 - **Importing** a sheet leaves a cue untouched unless a row is about it, and couldn't just as well be about another. A cue that's updated keeps its place, its pin and whatever the sheet has no column for. New cues aren't placed, and the sessions, rates and terms don't change.
@@ -52,12 +53,13 @@ The proofs are about the functions in site/src/rules, and stop at the numbers an
 
 ### Checked as the page runs
 
-- The searches aren't proved. Each suggestion that they find is checked against the rules for parts and suggestions, on every call, and is dropped if it fails. What's proved is that nothing gets past that check.
+- The searches aren't proved. Each suggestion that they find is checked against the rules for parts, suggestions and the past, on every call, and is dropped if it fails. What's proved is that nothing gets past that check.
 - A plan that's read from a file or from the browser is checked against the rule for the plan, and refused if it fails.
 
 ### Only tested
 
 - That the page hands the rules the right plan and what she typed, and shows what they return. That covers everything that's drawn or printed, how a time is written, and the payroll file. Tests read the figures and bars back, and check that a dialog keeps what she didn't change.
+- That "today" is the browser's own date, on a page that's left open past midnight or whose computer has slept.
 - That suggestions are found at all. The move for a costly cue, late parts or a cue with no session is compared with trying every move, and so is the place that Save picks in a session. "Find a better plan" is a random search, so it may miss the best plan.
 - Which cues are pointed out as costly. Only the count of players hired for just one cue is proved.
 - The warnings about late parts, overruns and overlaps, the order of the sessions, and idle time for the whole score.
@@ -67,6 +69,7 @@ The proofs are about the functions in site/src/rules, and stop at the numbers an
 ## What was decided where the brief is silent
 
 - Parts that are ready on a session's day are in time for it. A cue can still be put anywhere by hand, and the page warns if that's too early.
+- A session has passed at midnight after its date, even if it runs on later. An open offer that would change it is then withdrawn. A cue that's moved into or out of one from its dialog goes last in its new session, as with a lock.
 - A cue for three horns uses the first three chairs, so the higher chairs are released first. Nobody doubles on a second instrument, and a principal has the same rate as the section.
 - A break comes when it's due, between two takes of a cue if need be. There's one kind of break, so a day with a lunch hour is two sessions.
 - Idle time is time between a player's call and release in which others are recording. Breaks don't count, and nor does paid time after release.

@@ -18,6 +18,8 @@ import ./views/session_editor { SessionEditor }
 import ./views/terms_form { TermsForm }
 import ./views/timeline { Timelines }
 
+with desk.Calendar = desk.BrowserCalendar {}
+
 table Screen | label: Str {
   sessions   | "Sessions"
   timeline   | "Who plays when"

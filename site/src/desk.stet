@@ -3,15 +3,25 @@ import locale
 import storage
 import time { Date }
 import extra/undo
+import widgets/toasts
 import ./rules/agenda { Agenda }
 import ./rules/example
 import ./rules/plan { Plan }
 import ./rules/proposal { Proposal }
 import ./rules/terms { Money }
 
-fn date_now() -> Date { locale.local_date(Clock.now()) else time.date(Clock.now()) }
+// This is a port so that a test can change the date with no time passing, as sleep does.
+pub port Calendar {
+  today() -> Date
+}
 
-pub var today = date_now()
+pub data BrowserCalendar {}
+
+pub BrowserCalendar is Calendar {
+  fn today(self) -> Date { locale.local_date(Clock.now()) else time.date(Clock.now()) }
+}
+
+pub var today = Calendar.today()
 
 // The example keeps the dates that it had when the page was opened.
 var first_plan = example.example_plan(@today)
@@ -28,13 +38,16 @@ pub live is_unreadable = @store.is_unreadable
 pub live can_undo = @history.can_undo()
 pub live can_redo = @history.can_redo()
 
-// This looks every minute, since a timer for midnight would be late if the computer slept.
+// This looks as each minute begins, since a timer for midnight would be late if the computer slept.
 task keep_date {
   loop {
-    await sleep(1m)
-    @today = date_now()
+    await sleep(1m - Duration.from_ms(Clock.now().ms().floor_mod(1m.ms())))
+    check_date()
   }
 }
+
+// `today` can be wrong for a minute after the computer wakes, unless this is called.
+pub fn check_date() { @today = Calendar.today() }
 
 // A tab that was asleep may not have heard of another's changes. Whatever reads the plan in order
 // to change or download it has to call this first, or they could be lost.
@@ -55,7 +68,12 @@ pub fn change<E>(make_change: pure fn(edit Plan) fails E) fails E {
 }
 
 pub fn accept(proposal: Proposal) {
+  check_date()
   date = copy @today
+  if proposal.changes_the_past(date) {
+    toasts.show("That would change a session whose day has passed, so it wasn't done.")
+  }
+
   change(plan => proposal.apply(edit plan, date))
 }
 

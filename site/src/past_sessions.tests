@@ -1,20 +1,32 @@
 // Suggestions keep out of a session whose day has passed, though she may still change it by hand.
-import clock { FakeClock }
-import test_tabs { BrowserTab, css, in_row, role, wait }
-import ./pages { figures, open_with, salt_road, saved_in, titles_in, two_days }
-import ./rules/fixtures { march }
+import json
+import test_tabs { BrowserTab, css, in_row, open_blank_tab, role, wait }
+import time { Date }
+import ./desk { Calendar }
+import ./pages { figures, salt_road, saved_in, titles_in, two_days }
+import ./rules/fixtures { cue, march, plan_of, session }
+import ./rules/plan { Plan }
 
 with test_tabs
 
 const footprints = "3m7 First Footprints needs a session"
 const sail = "2m3 A Sail! brings in the whole brass section"
 
-// Browsers are in UTC here.
+// This is a day of March, and a time in UTC.
 fn wait_until(day: Int, time: Duration) { wait(march(day).start_of_day() + time - Clock.now()) }
 
-fn open_example(day: Int, time: Duration) -> BrowserTab {
+// The tab is opened before the wait, which its clock would otherwise count twice.
+fn open_on(day: Int, time: Duration, saved: Plan, zone: Str = "UTC") -> BrowserTab {
+  tab = open_blank_tab()
+  tab.set_time_zone(zone)
+  tab.store(:local, "plan", json.encode(saved))
   wait_until(day, time)
-  tab = open_with(salt_road())
+  tab.visit("/")
+  tab
+}
+
+fn open_example(day: Int, time: Duration) -> BrowserTab {
+  tab = open_on(day, time, salt_road())
   tab.click(css(".suggestions > button"))
   tab
 }
@@ -68,8 +80,7 @@ test "a later date opens a session again" {
 
 // Each of these takes cues into or out of Session 10, which is on March 8.
 fn offer_on_the_8th(button: Str) -> BrowserTab {
-  wait_until(8, 23h + 58m)
-  tab = open_with(two_days())
+  tab = open_on(8, 23h + 58m, two_days())
   if button == "Use this plan" {
     tab.click("Find a better plan")
     wait(1s)
@@ -88,12 +99,60 @@ test "an offer that's open at midnight is withdrawn" {
   expect not tab.is_visible(button)
 }
 
-test "an offer from last night can't be taken as the computer wakes" with Clock = FakeClock() {
+shared type FakeCalendar { date: Date = march(8) }
+
+FakeCalendar is Calendar {
+  fn today(self) -> Date { @date }
+}
+
+test "an offer from last night can't be taken as the computer wakes"
+    with Calendar = FakeCalendar {} {
   button = each<Text>("Use this plan", move_fanfare)
   tab = offer_on_the_8th(button)
-  Clock.jump_after(1s, 9h)
-  wait(2s)
+  Calendar.date = march(9)
   tab.click(button)
   expect saved_in(tab) == two_days() and not tab.is_visible(button)
   expect tab.is_visible("That would change a session whose day has passed, so it wasn't done.")
+}
+
+test "a search just after the computer wakes knows what day it is" with Calendar = FakeCalendar {} {
+  tab = offer_on_the_8th("Find a better plan")
+  Calendar.date = march(9)
+  tab.click("Find a better plan")
+  wait(1s)
+  expect tab.texts(css(".moves li")) == ["Cue 6 Not placed → Session 20"]
+}
+
+test "an offer that leaves yesterday's sessions alone is still good after midnight" {
+  cues = [cue(1, 10, session: 10), cue(2, 10, ready: 9)]
+  tab = open_on(8, 23h + 58m, plan_of([session(10, day: 8), session(20, day: 9)], cues))
+  tab.click("Find a better plan")
+  wait_until(9, 5m)
+  tab.click("Use this plan")
+  expect saved_in(tab).cues.map(it => it.session) == [some(10), some(20)]
+}
+
+test "the day is the browser's own, and not that in UTC" {
+  (zone, day, time, label) = each(
+    ("Asia/Tokyo", 8, 16h, "Place in Session 20"),
+    ("America/Los_Angeles", 9, 7h, "Place in Session 10"),
+  )
+  cues = [cue(1, 10, horns: 1, session: 10), cue(2, 10, horns: 1)]
+  tab = open_on(day, time, plan_of([session(10, day: 8), session(20, day: 9)], cues), zone: zone)
+  expect tab.texts(css(".suggestion button")) == [label]
+}
+
+test "each reason that's given for a past session says that its day has passed" {
+  sessions = [session(10, day: 8, length: 5), session(20, day: 9), session(30, day: 10)]
+  cues = [cue(1, 10, session: 10, ready: 9), cue(2, 10, ready: 11)]
+  tab = open_on(9, 9h, plan_of(sessions, cues))
+  stuck = "the cue is in a session whose day has passed"
+  expect tab.texts(css(".excuses")) == [
+    "There's nowhere better. Session 20: {stuck}. Session 30: {stuck}.",
+    "Its day has passed, so no move is suggested.",
+    "There's nowhere better. Session 10: its day has passed. Session 20: parts not ready. Session 30: parts not ready.",
+  ]
+  tab.click("Edit Cue 1")
+  tab.type("Horn", "1")
+  expect tab.texts(css(".prospect")) == ["here now · Adds $300.00", stuck, stuck]
 }

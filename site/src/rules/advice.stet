@@ -62,12 +62,12 @@ pub fn Concern.cue(self) -> Cue? {
   }
 }
 
-// A cue that's pinned or in a locked session is where she wants it, whatever that costs.
+// A cue that's pinned or in a closed session stays where it is, whatever that costs.
 fn burden_advice(layout: Layout, agendas: [Agenda]) -> List<Advice> {
   var found = List<(Burden, Session)>()
   for agenda in agendas {
     for burden in burdens(agenda) {
-      if burden.cue.is_pinned or agenda.session.is_locked { continue }
+      if burden.cue.is_pinned or agenda.session.is_closed(layout.today) { continue }
       found.push((burden, agenda.session))
     }
   }

@@ -10,7 +10,7 @@ import ./score { Cue, Session }
 const max_rounds = 6
 
 // Why a cue can't be suggested for a session.
-pub type Obstacle = pinned | leaves_locked | locked | no_parts | no_room
+pub type Obstacle = passed | pinned | leaves_passed | leaves_locked | locked | no_parts | no_room
 
 // A running order for a session, and what it would cost.
 pub data Lineup { session: Size, order: List<Size>, price: Price }
@@ -69,16 +69,21 @@ pub fn Layout.fits(self, session: Size, order: [Size]) -> Bool {
 }
 
 // What rules a session out for a cue, however much room it has.
-pub fn barrier_to(plan: Plan, cue: Cue, session: Session) -> Obstacle? {
+pub fn barrier_to(plan: Plan, today: Date, cue: Cue, session: Session) -> Obstacle? {
+  if session.has_passed(today) { return :passed }
   if cue.is_pinned { return :pinned }
-  if plan.session(cue.session)?.is_locked else false { return :leaves_locked }
+  if plan.session(cue.session) is some(home) {
+    if home.has_passed(today) { return :leaves_passed }
+    if home.is_locked { return :leaves_locked }
+  }
+
   if session.is_locked { return :locked }
   if not cue.is_ready_for(session) { return :no_parts }
   none
 }
 
 pub fn Layout.barrier(self, cue: Size, session: Size) -> Obstacle? {
-  barrier_to(@plan, @plan.cues[cue], @plan.sessions[session])
+  barrier_to(@plan, @today, @plan.cues[cue], @plan.sessions[session])
 }
 
 pub fn Layout.obstacle(self, cue: Size, session: Size) -> Obstacle? {
@@ -128,7 +133,7 @@ pub fn cheapest(changes: [Change]) -> Change? { changes.min_by(change => change.
 
 // Reorders a session, by moving one cue at a time for as long as that helps.
 pub fn Layout.tidy(self, session: Size) -> Change? {
-  if @plan.sessions[session].is_locked { return none }
+  if @plan.sessions[session].is_closed(@today) { return none }
   var best = @lineups[session]
   for _ in 0..max_rounds {
     before = copy best.price

@@ -111,8 +111,11 @@ fn random_change(layout: Layout, edit dice: random.Rng) -> Change? {
   layout.change(orders.map(((session, order)) => layout.lineup(session, order)))
 }
 
-// Any cue may change places within its own session, unless that's locked.
+// Any cue may change places within its own session, unless that's closed.
 fn may_go(layout: Layout, cue: Size, session: Size) -> Bool {
-  if layout.home_of(cue) == session { return not layout.plan.sessions[session].is_locked }
+  if layout.home_of(cue) == session {
+    return not layout.plan.sessions[session].is_closed(layout.today)
+  }
+
   layout.barrier(cue, session) is none
 }

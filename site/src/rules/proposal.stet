@@ -60,7 +60,7 @@ pub fn propose(plan: Plan, today: Date, orders: [RunningOrder]) -> Proposal? {
   is_sound = after.cues.size == plan.cues.size
     and after.cues.all(cue => plan.cues.has(cue) or is_in_time(cue, after.sessions))
     and plan.cues.all(cue => after.cues.any(moved => is_fair_move(cue, moved)))
-    and plan.sessions.all(session => is_respected(session, plan, after))
+    and plan.sessions.all(session => is_respected(session, today, plan, after))
   if not is_sound { return none }
   saving = plan.total() - after.total()
   Proposal { before: plan, after, saving, today }
@@ -92,8 +92,8 @@ fn is_fair_move(cue: Cue, moved: Cue) -> Bool {
     and (moved.session == cue.session or not cue.is_pinned)
 }
 
-fn is_respected(session: Session, before: Plan, after: Plan) -> Bool {
-  (not session.is_locked or after.cues_in(session.id) == before.cues_in(session.id))
+fn is_respected(session: Session, today: Date, before: Plan, after: Plan) -> Bool {
+  (not session.is_closed(today) or after.cues_in(session.id) == before.cues_in(session.id))
     and time_in(after, session) <= max(session.length, time_in(before, session))
 }
 
@@ -125,14 +125,21 @@ pub fn Proposal.moves(self) -> List<Move> {
 
 pub fn Proposal.idle_saved(self) -> Int { @before.idle() - @after.idle() }
 
+// A proposal may have been on offer since before midnight.
+pub fn Proposal.changes_the_past(self, today: Date) -> Bool {
+  claim if today <= @today { not result }
+
+  @before.sessions.any(session => {
+    session.has_passed(today) and @after.cues_in(session.id) != @before.cues_in(session.id)
+  })
+}
+
 // A proposal is only good for the plan that it was made from, which another tab may have changed.
 pub fn Proposal.apply(self, edit plan: Plan, today: Date) {
-  claim plan == if old plan == @before { @after } else { old plan }
-
-  // It may have been on offer since before midnight.
-  claim every session in old plan.sessions {
-    if session.date < today { plan.cues_in(session.id) == (old plan).cues_in(session.id) }
+  claim plan == if old plan == @before and not @changes_the_past(today) { @after } else { old plan }
+  claim identical(plan, old plan) or every session in @before.sessions {
+    if session.date < today { plan.cues_in(session.id) == @before.cues_in(session.id) }
   }
 
-  if plan == @before { plan = copy @after }
+  if plan == @before and not @changes_the_past(today) { plan = copy @after }
 }

@@ -34,7 +34,7 @@ pub fn prospect(plan: Plan, today: Date, cue: Cue, session: Int) -> Prospect {
   after = with_cue(plan, today, Cue { ..cue, session })
   before = unmoved(plan, cue)
   if before.session == session { return :home(plan.total() - after.total()) }
-  if barrier_to(plan, before, target) is some(obstacle) { return :blocked(obstacle) }
+  if barrier_to(plan, today, before, target) is some(obstacle) { return :blocked(obstacle) }
   if running_time(plan.terms, after.cues_in(session)) > target.length { return :blocked(:no_room) }
   :open(plan.total() - after.total())
 }

@@ -58,6 +58,12 @@ pub data Session {
 
 pub Session is Json
 
+// A session is open all through its own day.
+pub fn Session.has_passed(self, today: Date) -> Bool { @date < today }
+
+// Suggestions leave a session alone if it's closed. She can still change it by hand.
+pub fn Session.is_closed(self, today: Date) -> Bool { @is_locked or @has_passed(today) }
+
 pub fn Cue.need(self, instrument: Int) -> Count {
   claim if @needs.has(instrument) { @needs.get(instrument) == result } else { result == 0 }
 

@@ -46,7 +46,9 @@ fn parts_due(cue: Cue) -> Text {
 }
 
 pub table excuse(obstacle: Obstacle?) -> Str {
+  some(:passed)        => "its day has passed"
   some(:pinned)        => "the cue is pinned"
+  some(:leaves_passed) => "the cue is in a session whose day has passed"
   some(:leaves_locked) => "the cue's session is locked"
   some(:locked)        => "locked"
   some(:no_parts)      => "parts not ready"

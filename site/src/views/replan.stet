@@ -16,6 +16,7 @@ pub view ReplanButton() {
 
     // The search holds the page up for a moment, so the button is given time to say so.
     await sleep(50ms)
+    desk.check_date()
     @offer = planner.best_plan(desk.current, desk.today)
     if @offer is none { toasts.show("No better plan was found.") }
   }
@@ -36,7 +37,7 @@ pub view ReplanButton() {
     <Icon name={icons.wand_sparkles}/>
     if search.running { "Searching…" } else { "Find a better plan" }
   </button>
-  if @offer is some(proposal) {
+  if @offer is some(proposal) and not proposal.changes_the_past(desk.today) {
     <Offer proposal={proposal} on.close={@offer = none}/>
   }
 }

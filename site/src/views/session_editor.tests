@@ -67,25 +67,27 @@ test "removing a session keeps its cues" {
   expect figures(tab) == ["$2,280.00", "10", "15 min", "3 of 6"]
 }
 
-test "a session in the past asks to be locked" {
-  reminder = "Its day has passed. Lock it to keep suggestions out."
+const passed_note = "Its day has passed, so suggestions leave it alone."
+
+test "a session in the past says so, whether or not it's locked" {
   tab = open_with(two_days())
+  expect not tab.is_visible(passed_note)
   tab.click("Edit Session 10")
   tab.type("Date", "2020-01-06")
   tab.click("Save")
-  expect tab.is_visible(reminder)
+  expect tab.is_visible(passed_note)
   tab.click("Edit Session 10")
+  expect not tab.is_checked("Lock it, so no suggestion changes it")
   tab.click("Lock it, so no suggestion changes it")
   tab.click("Save")
-  expect not tab.is_visible(reminder)
+  expect tab.is_visible(passed_note)
 }
 
 test "a page that's left open notices that a session's day has passed" {
-  reminder = "Its day has passed. Lock it to keep suggestions out."
   tab = open_with(plan_of([session(10, day: 1)], []))
-  expect not tab.is_visible(reminder)
+  expect not tab.is_visible(passed_note)
   wait(24h)
-  expect tab.is_visible(reminder)
+  expect tab.is_visible(passed_note)
   tab.click("Add cue")
   expect tab.value("Parts ready on") == "2027-03-02"
 }

@@ -44,8 +44,8 @@ pub view SessionHead(day: Agenda) {
     if agenda.clash(@session, desk.sessions) is some(other) {
       <p class="clash danger">"Overlaps {other.name}"</p>
     }
-    if @session.date < desk.today and not @session.is_locked {
-      <p class="clash danger">"Its day has passed. Lock it to keep suggestions out."</p>
+    if @session.has_passed(desk.today) {
+      <p class="passed">"Its day has passed, so suggestions leave it alone."</p>
     }
   </header>
 }

@@ -39,6 +39,8 @@ view Suggestion(advice: Advice) {
     <p class="detail">{phrases.detail(advice.concern)}</p>
     if advice.remedy is some(remedy) {
       <Remedy remedy={remedy}/>
+    } else if advice.concern is :overrun(session, _) and session.has_passed(desk.today) {
+      <p class="excuses">"Its day has passed, so no move is suggested."</p>
     } else if advice.concern is :overrun(_, _) {
       <p class="excuses">"None of its cues can move. Lengthen it, or add a session."</p>
     } else if not advice.excuses.is_empty() and advice.concern.cue()?.parts_ready is not none {
