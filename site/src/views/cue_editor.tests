@@ -1,6 +1,6 @@
 import json
-import test_tabs { css, role }
-import ../pages { figures, open_with, saved_in, titles_in, two_days }
+import test_tabs { css, in_row, role, wait }
+import ../pages { figures, open_with, salt_road, saved_in, titles_in, two_days }
 import ../rules/fixtures { cue, march, plan_of, session }
 
 with test_tabs
@@ -142,4 +142,22 @@ test "if another tab removes its session meanwhile, the form says so and keeps w
   tab.click(role(:radio, "Session 10"))
   tab.click("Save")
   expect titles_in(tab, "Session 10").has("Fanfare")
+}
+
+test "a new cue whose date is left alone has none, and isn't suggested for a session" {
+  set_time_limit(120s)
+  tab = open_with(salt_road())
+  tab.click("Add cue")
+  tab.type("Title", "Late Idea")
+  tab.type("Horn", "4")
+  tab.click("Save")
+  expect saved_in(tab).cues[40..].map(it => (it.title, it.parts_ready)) == [("Late Idea", none)]
+
+  tab.click(css(".suggestions > button"))
+  expect tab.is_visible("Late Idea needs a session")
+  expect tab.count(in_row("Late Idea needs a session", css("button"))) == 0
+  tab.click("Find a better plan")
+  wait(1s)
+  tab.click("Use this plan")
+  expect tab.texts(css(".tray .cue b")) == ["Ines Comes Home", "Late Idea"]
 }
