@@ -161,3 +161,31 @@ test "a new cue whose date is left alone has none, and isn't suggested for a ses
   tab.click("Use this plan")
   expect tab.texts(css(".tray .cue b")) == ["Ines Comes Home", "Late Idea"]
 }
+
+test "however a cue is added, its parts have the date that she gave, or else none" {
+  set_time_limit(120s)
+  given = each(none, some(march(5)))
+  typed = given.map(day => "{day}") else ""
+  tab = open_with(two_days())
+  way = each("blank", "copied players", "placed", "after another cue", "imported")
+  if way == "imported" {
+    tab.click("Cues")
+    tab.click("Import a cue sheet")
+    tab.paste("Cue sheet", "Title,Minutes,Parts ready\nChase,5,{typed}")
+    tab.click("Import")
+  } else {
+    if way == "after another cue" {
+      tab.click("Edit Cue 5")
+      tab.click("Save")
+    }
+
+    tab.click("Add cue")
+    tab.type("Title", "Chase")
+    if given is not none { tab.type("Parts ready on", typed) }
+    if way == "copied players" { tab.type("Copy the players of", "Cue 2") }
+    if way == "placed" { tab.click(role(:radio, "Session 20")) }
+    tab.click("Save")
+  }
+
+  expect saved_in(tab).cues.filter(it => it.title == "Chase").map(it => it.parts_ready) == [given]
+}
