@@ -13,7 +13,6 @@ There's no server, and the plan is saved in the browser. The page is written in 
 
 The brief doesn't settle these. Each says what the page does today.
 
-- **Should a new cue start with no date for its parts?** Its dialog fills in today's date, so if she overlooks that, the cue can be suggested before its parts exist. With no date, nothing would be suggested until she gave one, as for an imported cue.
 - **Should a sheet with no Number column update numbered cues by their titles?** It adds them again as new cues. The import says how many it will add before it does.
 - **Should the cue sheet's dates be marked as text?** Excel saves plain dates in the computer's own format, which the import refuses until the column is formatted as 2027-03-15. Marked dates would come back as they left, but Excel would show a ' before each.
 
@@ -28,6 +27,8 @@ It opens on an example of forty cues, with made-up rates. Choose "start your own
 - **Rates & rules** has the rates, the players' names, the minimum bookings, overtime and breaks.
 
 Pin a cue to keep it in its session, though its place in the order may change, or lock a session to keep suggestions away from it. A session that's dated before today, by the browser's date, is treated as locked until it's given a later date. Anything can still be changed by hand.
+
+A new cue has no date for its parts, and isn't suggested for a session until it's given one.
 
 Undo (Ctrl+Z) goes back through up to 200 changes since the page was opened, or since another tab changed the plan. The buttons at the top save the plan to a file and open one. A browser that crashes may lose the last minute's changes.
 
@@ -60,6 +61,7 @@ The proofs are about the functions in site/src/rules, and stop at the numbers an
 
 - That the page hands the rules the right plan and what she typed, and shows what they return. That covers everything that's drawn or printed, how a time is written, and the payroll file. Tests read the figures and bars back, and check that a dialog keeps what she didn't change.
 - That "today" is the browser's own date, on a page that's left open past midnight or whose computer has slept.
+- That a cue's parts have no date but the one that she gave.
 - That suggestions are found at all. The move for a costly cue, late parts or a cue with no session is compared with trying every move, and so is the place that Save picks in a session. "Find a better plan" is a random search, so it may miss the best plan.
 - Which cues are pointed out as costly. Only the count of players hired for just one cue is proved.
 - The warnings about late parts, overruns and overlaps, the order of the sessions, and idle time for the whole score.

@@ -1,4 +1,5 @@
 .facts { display: grid; grid-template-columns: 5.5rem minmax(0, 1fr) 8.5rem 10rem; gap: 0.75rem }
+#parts-hint { grid-column: 1 / -1; min-height: 1lh; margin-block: -0.5rem; text-align: end }
 .halves { display: grid; grid-template-columns: minmax(0, 1fr) 21rem; gap: 1rem 2rem; align-items: start }
 fieldset { display: grid; gap: 0.4rem; min-width: 0; margin: 0 }
 

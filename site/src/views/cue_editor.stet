@@ -27,7 +27,7 @@ pub view CueEditor(cue: Cue?) {
   var slate: Text = cue?.slate else ""
   var title: Text = cue?.title else ""
   var minutes: Length? = cue?.minutes else 15
-  var parts_ready: Date? = if cue is some(saved) { saved.parts_ready } else { desk.today }
+  var parts_ready: Date? = cue?.parts_ready
   var needs = needs_of(cue)
   var session: Int? = cue?.session
   var is_pinned = cue?.is_pinned else false
@@ -88,7 +88,13 @@ pub view CueEditor(cue: Cue?) {
       <label>"Number" <input placeholder="2m4" value={edit @slate}/></label>
       <label>"Title" <input autofocus value={edit @title}/></label>
       <label>"Minutes to record" <input inputmode="numeric" required value={edit @minutes}/></label>
-      <label>"Parts ready on" <input type="date" value={edit @parts_ready}/></label>
+      <label>
+        "Parts ready on"
+        <input type="date" aria-describedby="parts-hint" value={edit @parts_ready}/>
+      </label>
+      <small id="parts-hint" class="muted">
+        if @parts_ready is none { "The cue won't be suggested until its parts have a date." }
+      </small>
     </div>
     <div class="halves">
       <Players needs={edit @needs}/>

@@ -189,3 +189,13 @@ test "however a cue is added, its parts have the date that she gave, or else non
 
   expect saved_in(tab).cues.filter(it => it.title == "Chase").map(it => it.parts_ready) == [given]
 }
+
+test "the date starts empty, with a hint that stays until it's filled in" {
+  hint = "The cue won't be suggested until its parts have a date."
+  tab = open_with(two_days())
+  tab.click("Add cue")
+  expect tab.value("Parts ready on") == "" and tab.is_visible(hint)
+  expect tab.texts(css(".prospect")) == ["parts not ready", "parts not ready"]
+  tab.type("Parts ready on", "2027-03-08")
+  expect not tab.is_visible(hint)
+}

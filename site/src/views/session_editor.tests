@@ -88,6 +88,4 @@ test "a page that's left open notices that a session's day has passed" {
   expect not tab.is_visible(passed_note)
   wait(24h)
   expect tab.is_visible(passed_note)
-  tab.click("Add cue")
-  expect tab.value("Parts ready on") == "2027-03-02"
 }
