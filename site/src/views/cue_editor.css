@@ -9,7 +9,7 @@ fieldset { display: grid; gap: 0.4rem; min-width: 0; margin: 0 }
 
 .homes label { display: flex; align-items: center; gap: 0.5rem; width: auto; padding: 0.4rem 0.6rem; border: 1px solid var(--border); border-radius: var(--radius) }
 .homes label:has([type="radio"]:checked) { border-color: var(--foreground) }
-.homes small { display: block }
+.homes small { display: block; white-space: nowrap }
 .homes .pin { border: none }
 .prospect { margin-left: auto; font-size: 0.8rem; text-align: end }
 
