@@ -1,5 +1,6 @@
 import test_tabs { BrowserTab, css }
-import ../pages { figures, open_with, rows_of, two_days }
+import ../pages { figures, open_with, rows_of, salt_road, saved_in, titles_in, two_days }
+import ../rules/plan { Plan }
 import ../rules/score { Cue }
 
 with test_tabs
@@ -72,4 +73,30 @@ test "a date for parts that's in another year says so" {
   tab.type("Parts ready on", "2026-03-09")
   tab.click("Save")
   expect tab.texts(css(`td[data-label="Parts ready"]`))[3..5] == ["Mon, Mar 1", "Mon, Mar 9, 2026"]
+}
+
+fn paste_sheet(text: Str, into: Plan = salt_road()) -> BrowserTab {
+  tab = open_with(into)
+  tab.click("Cues")
+  tab.click("Import a cue sheet")
+  tab.paste("Cue sheet", text)
+  tab
+}
+
+test "a sheet with no Number column updates a numbered cue by its title" {
+  tab = paste_sheet("Title,Minutes\nMain Title,35")
+  expect tab.texts(css("dialog .alert")) == ["This adds 0 cues and updates 1."]
+  tab.click("Import")
+  expect saved_in(tab).cues[0] == Cue { ..salt_road().cues[0], slate: "1m1", minutes: 35 }
+  tab.click("Sessions")
+  expect titles_in(tab, "Orchestra")[0] == "Main Title" and figures(tab)[0] == "$72,949.89"
+}
+
+test "a sheet with no Number column is refused if two cues have a row's title" {
+  var plan = salt_road()
+  plan.save_cue(Cue { id: plan.unused_id(), slate: "1m1a", title: "Main Title", minutes: 15 })
+  tab = paste_sheet("Title,Minutes\nMain Title,35", into: plan)
+  expect tab.texts(css("dialog .alert"))
+    == ["Row 2: More than one cue could be Main Title. Add a Number column to say which."]
+  expect tab.is_disabled("Import")
 }
