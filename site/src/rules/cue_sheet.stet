@@ -15,6 +15,8 @@ type Column = number | title | minutes | parts_ready | players(Instrument) | ign
 // `number` is what a spreadsheet shows beside the row.
 data Row { number: Int, cells: List<Text> }
 
+fn Row.is_blank(self) -> Bool { @cells.all(cell => cell.is_blank()) }
+
 pub fn write(plan: Plan) -> Text {
   instruments = plan.instruments_in_score_order()
   var out = csv.Writer.for_people(',', [:words, :words])
@@ -41,6 +43,7 @@ spec fn keeps_the_rest(now: Cue, was: Cue, columns: [Column]) -> Bool {
 }
 
 spec fn is_about(cells: [Text], columns: [Column], cue: Cue) -> Bool {
+  if not columns.has(:number) { return has_title_of(cells, columns, cue) }
   identity(cue.slate, cue.title)
     == identity(cell_under(:number, columns, cells), cell_under(:title, columns, cells))
 }
@@ -56,6 +59,10 @@ spec fn singles_out(cells: [Text], columns: [Column], cue: Cue, among: [Cue]) ->
       or not is_about(cells, columns, other)
       or (has_title_of(cells, columns, cue) and not has_title_of(cells, columns, other))
   }
+}
+
+spec fn is_new(cells: [Text], columns: [Column], among: [Cue]) -> Bool {
+  every cue in among { not is_about(cells, columns, cue) }
 }
 
 // The cues that were there come first and in the same order, and those that were added aren't
@@ -74,6 +81,12 @@ pub fn read(plan: Plan, text: Str) -> Import {
   spec kinds = read_headings(plan, table[0].cells)
   claim if succeeds { grew_from(result.plan, plan, kinds) }
   claim if succeeds { result.plan.cues.size == plan.cues.size + result.added }
+
+  // A cue is added for each row that's about none of the plan's, and for no other row.
+  claim if succeeds {
+    result.added
+      == table[1..].count(row => not row.is_blank() and is_new(row.cells, kinds, plan.cues))
+  }
 
   // A cue is untouched unless a row is about it, and couldn't just as well be about another.
   claim if succeeds {
@@ -94,7 +107,7 @@ pub fn read(plan: Plan, text: Str) -> Import {
   }
 
   for at, row in rows {
-    if at == 0 or row.cells.all(cell => cell.is_blank()) { continue }
+    if at == 0 or row.is_blank() { continue }
     add_row(edit sheet, edit seen, plan, columns, row.cells) catch e {
       fail Unreadable { reason: "Row {row.number}: {e.reason}" }
     }
@@ -172,6 +185,10 @@ fn add_row(
     sheet.plan.cues.size - sheet.added == old (sheet.plan.cues.size - sheet.added)
   }
 
+  claim if succeeds {
+    sheet.added == old sheet.added + if is_new(cells, columns, before.cues) { 1 } else { 0 }
+  }
+
   if cells.size > columns.size {
     fail Unreadable {
       reason: "It has more cells than there are headings. Put quotes round a title that has a comma.",
@@ -201,9 +218,7 @@ fn find_cue(cues: [Cue], columns: [Column], cells: [Text]) -> Size? {
     at < cues.size and singles_out(cells, columns, cues[at], cues)
   }
 
-  claim if succeeds and result is none {
-    every cue in cues { not is_about(cells, columns, cue) }
-  }
+  claim if succeeds { (result is none) == is_new(cells, columns, cues) }
 
   (slate, title) = (cell_under(:number, columns, cells), cell_under(:title, columns, cells))
   name = identity(slate, title)
