@@ -13,7 +13,6 @@ There's no server, and the plan is saved in the browser. The page is written in 
 
 The brief doesn't settle these. Each says what the page does today.
 
-- **Should a sheet with no Number column update numbered cues by their titles?** It adds them again as new cues. The import says how many it will add before it does.
 - **Should the cue sheet's dates be marked as text?** Excel saves plain dates in the computer's own format, which the import refuses until the column is formatted as 2027-03-15. Marked dates would come back as they left, but Excel would show a ' before each.
 
 ## Using it
@@ -27,6 +26,8 @@ It opens on an example of forty cues, with made-up rates. Choose "start your own
 - **Rates & rules** has the rates, the players' names, the minimum bookings, overtime and breaks.
 
 Pin a cue to keep it in its session, though its place in the order may change, or lock a session to keep suggestions away from it. A session that's dated before today, by the browser's date, is treated as locked until it's given a later date. Anything can still be changed by hand.
+
+In a sheet with no Number column, a row updates the one cue that has its title, and that cue keeps its number. If several have that title, the sheet is refused, and if none has, the row adds a cue.
 
 A new cue has no date for its parts, and isn't suggested for a session until it's given one.
 
@@ -47,7 +48,7 @@ Undo (Ctrl+Z) goes back through up to 200 changes since the page was opened, or 
 - **The past.** No suggestion changes the cues of a session that's dated before today, or their order, even if it was offered on an earlier day. The cue's dialog shows no price for a move into or out of such a session.
 - **The price** beside a session in the cue's dialog is what saving the cue there does to the total, with any other changes to the cue counted in.
 - **Edits.** Saving, moving or removing a cue leaves the other cues as they were and in their order. Saving or removing a session or an instrument changes nothing else, except that a removed session's cues wait to be placed.
-- **Importing** a sheet leaves a cue untouched unless a row is about it, and couldn't just as well be about another. A cue that's updated keeps its place, its pin and whatever the sheet has no column for. New cues aren't placed, and the sessions, rates and terms don't change.
+- **Importing** a sheet leaves a cue untouched unless a row is about it, and couldn't just as well be about another. A cue that's updated keeps its place, its pin and whatever the sheet has no column for. A row adds a cue just if it's about none of the plan's. New cues aren't placed, and the sessions, rates and terms don't change.
 - **The plan** never has a cue in two sessions, in a session that's gone, or needing an instrument that isn't listed.
 
 The proofs are about the functions in site/src/rules, and stop at the numbers and plans that those return. They say nothing about a call that panics, as one would if a sum overflowed.

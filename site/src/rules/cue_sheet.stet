@@ -74,8 +74,9 @@ spec fn grew_from(after: Plan, before: Plan, columns: [Column]) -> Bool {
     and every at in before.cues.size..after.cues.size { after.cues[at].session is none }
 }
 
-// A row updates the cue that has its number, or with no number, its title. That cue keeps its
-// place, and whatever the sheet has no column for. Any other row adds a cue.
+// A row updates the cue that has its number. It goes by the title if neither has a number, or the
+// sheet has no column for one. That cue keeps its place, and whatever the sheet has no column for.
+// Any other row adds a cue.
 pub fn read(plan: Plan, text: Str) -> Import {
   spec table = rows_of(text)
   spec kinds = read_headings(plan, table[0].cells)
@@ -107,6 +108,9 @@ pub fn read(plan: Plan, text: Str) -> Import {
   }
 
   for at, row in rows {
+    invariant sheet.added
+      == rows[1..max(1, at)].count(it => not it.is_blank() and is_new(it.cells, columns, plan.cues))
+
     if at == 0 or row.is_blank() { continue }
     add_row(edit sheet, edit seen, plan, columns, row.cells) catch e {
       fail Unreadable { reason: "Row {row.number}: {e.reason}" }
@@ -221,6 +225,7 @@ fn find_cue(cues: [Cue], columns: [Column], cells: [Text]) -> Size? {
   claim if succeeds { (result is none) == is_new(cells, columns, cues) }
 
   (slate, title) = (cell_under(:number, columns, cells), cell_under(:title, columns, cells))
+  if not columns.has(:number) { return find_by_title(cues, title) }
   name = identity(slate, title)
   if not cues.any(cue => identity(cue.slate, cue.title) == name) { return none }
   if find_only(cues, cue => identity(cue.slate, cue.title) == name) is some(at) { return at }
@@ -231,8 +236,22 @@ fn find_cue(cues: [Cue], columns: [Column], cells: [Text]) -> Size? {
   })
 
   if titled is some(at) { return at }
-  called = "{slate} {title}".trim()
-  fail Unreadable { reason: "More than one cue could be {called}. Give each its own number first." }
+  fail unclear("{slate} {title}".trim())
+}
+
+fn find_by_title(cues: [Cue], title: Str) -> Size? {
+  key = unicode.name_key(title)
+  if not cues.any(cue => unicode.name_key(cue.title) == key) { return none }
+  if find_only(cues, cue => unicode.name_key(cue.title) == key) is some(at) { return at }
+  if cues.any(cue => unicode.name_key(cue.title) == key and not cue.slate.is_empty()) {
+    fail unclear(title, remedy: "Add a Number column to say which.")
+  }
+
+  fail unclear(title)
+}
+
+fn unclear(name: Str, remedy: Str = "Give each its own number first.") -> Unreadable {
+  Unreadable { reason: "More than one cue could be {name}. {remedy}" }
 }
 
 // Returns none unless just one cue fits.

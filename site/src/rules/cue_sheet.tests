@@ -40,11 +40,33 @@ test "a row is about the cue that has its number, or with no number, its title" 
     ("Number,Title,Minutes\n1m1,Hush,7", [7, 10, 10, 10]),
     ("Number,Title,Minutes\n,chase,7", [10, 10, 7, 10]),
     ("Title,Minutes,Number\nHush,7", [10, 10, 10, 7]),
-    ("Title,Minutes\nChase,7", [10, 10, 7, 10]),
+    ("Title,Minutes\nhush,7", [10, 10, 10, 7]),
     ("Number,Title,Minutes\n1m3,Hush,7", [10, 10, 10, 10, 7]),
     ("Title,Minutes\n1m1,7", [10, 10, 10, 10, 7]),
   )
   expect read(plan_of([], cues), text).plan.cues.map(it => Int(it.minutes)) == minutes
+}
+
+test "with no Number column, a row is about the one cue that has its title, numbered or not" {
+  slate = each("", "1m1")
+  plan = plan_of([], [Cue { ..cue(1, 10), slate }, Cue { ..cue(2, 10), slate: "1m2" }])
+  expect read(plan, "Title,Minutes\nCue 1,7").plan.cues
+    == [Cue { ..cue(1, 7), slate }, plan.cues[1]]
+  expect read(plan, "Title,Minutes\nCue 1,7\ncue 1,8") fails Unreadable {
+    reason: "Row 3: cue 1 is listed twice.",
+  }
+}
+
+test "with no Number column, an unnumbered cue isn't preferred to a numbered one" {
+  plan = plan_of([], [cue(1, 10), Cue { ..cue(2, 10), slate: "1m2", title: "Cue 1" }])
+  expect read(plan, "Title,Minutes\nCue 1,7") fails Unreadable {
+    reason: "Row 2: More than one cue could be Cue 1. Add a Number column to say which.",
+  }
+}
+
+test "a blank number doesn't match a numbered cue by its title" {
+  plan = plan_of([], [Cue { ..cue(1, 10), slate: "1m1" }])
+  expect read(plan, "Number,Title,Minutes\n,Cue 1,7").added == 1
 }
 
 fn two_versions() -> Plan {
