@@ -1,5 +1,7 @@
 import test_tabs { BrowserTab, css }
+import time { Date }
 import ../pages { figures, open_with, rows_of, salt_road, saved_in, titles_in, two_days }
+import ../rules/fixtures { march }
 import ../rules/plan { Plan }
 import ../rules/score { Cue }
 
@@ -99,4 +101,44 @@ test "a sheet with no Number column is refused if two cues have a row's title" {
   expect tab.texts(css("dialog .alert"))
     == ["Row 2: More than one cue could be Main Title. Add a Number column to say which."]
   expect tab.is_disabled("Import")
+}
+
+const dated = "Number,Title,Minutes,Parts ready\n"
+
+fn parts_date(tab: BrowserTab, slate: Str) -> Date? {
+  saved_in(tab).cues.first_where(it => it.slate == slate)?.parts_ready
+}
+
+fn is_undecided(tab: BrowserTab) -> Bool {
+  not tab.is_checked("Day first")
+    and not tab.is_checked("Month first")
+    and tab.is_disabled("Import")
+}
+
+test "a date with slashes is read in the order that she chooses, and not before she has" {
+  (order, spelled, date, is_late) = each(
+    ("Month first", "March 12, 2027", "2027-03-12", false),
+    ("Day first", "December 3, 2027", "2027-12-03", true),
+  )
+  tab = paste_sheet(dated + "1m1,Main Title,30,3/12/2027")
+  expect is_undecided(tab)
+  tab.click(order)
+  expect tab.texts(css("dialog .alert"))
+    == ["This adds 0 cues and updates 1.", "“3/12/2027” will be read as {spelled}."]
+  tab.click("Import")
+  expect parts_date(tab, "1m1") == Date.parse(date)
+  tab.click("Sessions")
+  tab.click(css(".suggestions > button"))
+  expect tab.is_visible("1m1 Main Title won't have its parts in time") == is_late
+}
+
+test "a date that doesn't exist in the chosen order refuses the sheet" {
+  tab = paste_sheet(dated + "1m1,Main Title,30,2027-03-10\n1m4,Leaving Harbor,20,14.3.27")
+  tab.click("Month first")
+  expect tab.texts(css("dialog .alert")) == ["Row 3: “14.3.27” isn't a date with its month first."]
+  expect tab.is_disabled("Import") and saved_in(tab) == salt_road()
+  tab.click("Day first")
+  expect tab.is_visible("“14.3.27” will be read as March 14, 2027.")
+  tab.click("Import")
+  expect (parts_date(tab, "1m1"), parts_date(tab, "1m4")) == (some(march(10)), some(march(14)))
 }
