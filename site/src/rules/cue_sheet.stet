@@ -4,6 +4,7 @@ import time { Date }
 import unicode
 import ./plan { Plan }
 import ./score { Count, Cue, Instrument, max_players }
+import ./short_date { DateOrder }
 import ./terms { Length }
 
 pub data Unreadable { reason: Text }
@@ -77,7 +78,7 @@ spec fn grew_from(after: Plan, before: Plan, columns: [Column]) -> Bool {
 // A row updates the cue that has its number. It goes by the title if neither has a number, or the
 // sheet has no column for one. That cue keeps its place, and whatever the sheet has no column for.
 // Any other row adds a cue.
-pub fn read(plan: Plan, text: Str) -> Import {
+pub fn read(plan: Plan, text: Str, order: DateOrder? = none) -> Import {
   spec table = rows_of(text)
   spec kinds = read_headings(plan, table[0].cells)
   claim if succeeds { grew_from(result.plan, plan, kinds) }

@@ -203,3 +203,39 @@ test "a number or a title that a spreadsheet would change is marked as text, and
   expect csv.rows(write(plan), ',')[1][..3] == [cell, cell, "10"]
   expect read(plan, write(plan)).plan == plan
 }
+
+// One of the ways in which a spreadsheet may write a date.
+data Style { has_dots: Bool, pads_day: Bool, pads_month: Bool, has_century: Bool }
+
+fn styled(date: Date, order: DateOrder, style: Style) -> Text {
+  day = Int(date.day).zero_pad(if style.pads_day { 2 } else { 1 })
+  month = Int(date.month).zero_pad(if style.pads_month { 2 } else { 1 })
+  year = Int(date.year).zero_pad(4)
+  written_year = if year.starts_with("20") and not style.has_century { year[2..] } else { year[..] }
+  (first, second) = if order == :day_first { (day, month) } else { (month, day) }
+  mark = if style.has_dots { "." } else { "/" }
+  "{first}{mark}{second}{mark}{written_year}"
+}
+
+// These go from 1999 to 2101, and so past each end of the years that two digits can give.
+type DaysOn = Int where 0 <= it <= 37_500
+
+fn day_at(days: DaysOn) -> Date {
+  Date.of(1999, 1, 1)?.plus_days(days) else panic("the calendar doesn't end this soon")
+}
+
+test "any date is read as it was meant once the order is given, and the order is never guessed" (
+  cells: [(DaysOn, Style?); 3],
+  order: DateOrder,
+) {
+  var text = "Title,Minutes,Parts ready"
+  for at, (days, style) in cells {
+    text.add(
+      "\nCue {at},5,{style.map(it => styled(day_at(days), order, it)) else "{day_at(days)}"}"
+    )
+  }
+
+  expect read(empty, text, order: order).plan.cues.map(it => it.parts_ready)
+    == cells.map(((days, _)) => some(day_at(days)))
+  expect (reason(text) == "It was read.") == cells.all(((_, style)) => style is none)
+}
