@@ -9,12 +9,6 @@ There's no server, and the plan is saved in the browser. The page is written in 
     stet prove          # proves the claims
     stet release        # writes the site to site/dist
 
-## Questions for the owner
-
-The brief doesn't settle these. Each says what the page does today.
-
-- **Should the cue sheet's dates be marked as text?** Excel saves plain dates in the computer's own format, which the import refuses until the column is formatted as 2027-03-15. Marked dates would come back as they left, but Excel would show a ' before each.
-
 ## Using it
 
 It opens on an example of forty cues, with made-up rates. Choose "start your own plan" to clear it.
@@ -22,12 +16,14 @@ It opens on an example of forty cues, with made-up rates. Choose "start your own
 - **Sessions.** Drag cues into order, or lift one by its handle with Space and move it with the arrows. Click a cue to edit it and to see its price in each session. Take the suggestions one at a time, or press "Find a better plan" to rearrange the whole score.
 - **Who plays when** charts each player's playing, waiting and release.
 - **Call lists** prints each player's call, release and fee, or downloads them as CSV.
-- **Cues** lists the score, and takes it to and from a spreadsheet. Dates there are written as 2027-03-15.
+- **Cues** lists the score, and takes it to and from a spreadsheet. Dates are downloaded as 2027-03-15.
 - **Rates & rules** has the rates, the players' names, the minimum bookings, overtime and breaks.
 
 Pin a cue to keep it in its session, though its place in the order may change, or lock a session to keep suggestions away from it. A session that's dated before today, by the browser's date, is treated as locked until it's given a later date. Anything can still be changed by hand.
 
 In a sheet with no Number column, a row updates the one cue that has its title, and that cue keeps its number. If several have that title, the sheet is refused, and if none has, the row adds a cue.
+
+A sheet's dates may also be written as 3/12/2027 or 14.3.27, where a year of two digits is in the 2000s. The order is never guessed. The import asks whether the day or the month is first, and spells out the first such date as it will be read. The answer covers that whole sheet and no other, and a date that doesn't exist in that order refuses it.
 
 A new cue has no date for its parts, and isn't suggested for a session until it's given one.
 
@@ -80,6 +76,7 @@ The proofs are about the functions in site/src/rules, and stop at the numbers an
 - A cue is pointed out when two or more players are hired for it alone. A cue that's doing no harm is only suggested elsewhere if that saves 10.00 or more.
 - If another tab changes or removes a cue, session or instrument while its dialog is open, that dialog says so, and won't save or remove it. The two tabs' edits aren't merged.
 - An imported row updates the cue that has its number, or if neither has a number, its title. Cues that share a number are told apart by their titles, and if that doesn't settle it, the sheet is refused. So is one that would add two cues with one number.
+- The order of a sheet's dates is asked again after a paste or a new file, and is kept while she types a correction.
 - An instrument called Number, Slate, Title, Minutes or Parts ready can't have a column in an imported sheet.
 - At most three waiting cues are suggested at a time, and those that have somewhere to go come first.
 - Changing the currency changes the symbol, and converts nothing.

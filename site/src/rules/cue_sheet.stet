@@ -4,7 +4,7 @@ import time { Date }
 import unicode
 import ./plan { Plan }
 import ./score { Count, Cue, Instrument, max_players }
-import ./short_date { DateOrder }
+import ./short_date { DateOrder, ShortDate }
 import ./terms { Length }
 
 pub data Unreadable { reason: Text }
@@ -77,7 +77,7 @@ spec fn grew_from(after: Plan, before: Plan, columns: [Column]) -> Bool {
 
 // A row updates the cue that has its number. It goes by the title if neither has a number, or the
 // sheet has no column for one. That cue keeps its place, and whatever the sheet has no column for.
-// Any other row adds a cue.
+// Any other row adds a cue. A sheet that has a short date is refused unless its `order` is given.
 pub fn read(plan: Plan, text: Str, order: DateOrder? = none) -> Import {
   spec table = rows_of(text)
   spec kinds = read_headings(plan, table[0].cells)
@@ -113,12 +113,20 @@ pub fn read(plan: Plan, text: Str, order: DateOrder? = none) -> Import {
       == rows[1..max(1, at)].count(it => not it.is_blank() and is_new(it.cells, columns, plan.cues))
 
     if at == 0 or row.is_blank() { continue }
-    add_row(edit sheet, edit seen, plan, columns, row.cells) catch e {
+    add_row(edit sheet, edit seen, plan, columns, row.cells, order) catch e {
       fail Unreadable { reason: "Row {row.number}: {e.reason}" }
     }
   }
 
   sheet
+}
+
+// If there's one, she has to be asked for the order. There's none in a sheet whose rows or headings
+// can't be read, which `read` refuses anyway.
+pub fn first_short_date(plan: Plan, text: Str) -> ShortDate? {
+  rows = rows_of(text) catch _ { return none }
+  columns = read_headings(plan, try rows.first()?.cells) catch _ { return none }
+  rows.filter_map(row => short_date.parse(cell_under(:parts_ready, columns, row.cells))).first()
 }
 
 fn rows_of(text: Str) -> List<Row> {
@@ -176,6 +184,7 @@ fn add_row(
   before: Plan,
   columns: [Column],
   cells: [Text],
+  order: DateOrder?,
 ) {
   proved require before.cues.size <= sheet.plan.cues.size
   claim if succeeds { grew_from(sheet.plan, old sheet.plan, columns) }
@@ -200,7 +209,7 @@ fn add_row(
     }
   }
 
-  row = filled_in(Cue { id: sheet.plan.unused_id(), title: "", minutes: 1 }, columns, cells)
+  row = filled_in(Cue { id: sheet.plan.unused_id(), title: "", minutes: 1 }, columns, cells, order)
   found = find_cue(before.cues, columns, cells)
   name = (found, identity(row.slate, row.title))
   if seen.has(name) { fail Unreadable { reason: "{row.name()} is listed twice." } }
@@ -208,7 +217,7 @@ fn add_row(
 
   var cue = row
   if found is some(at) {
-    cue = filled_in(sheet.plan.cues[at], columns, cells)
+    cue = filled_in(sheet.plan.cues[at], columns, cells, order)
     sheet.updated += 1
   } else {
     sheet.added += 1
@@ -270,34 +279,40 @@ fn cell_under(column: Column, columns: [Column], cells: [Text]) -> Text {
   plain(cells.get(columns.find(column) else return "") else "")
 }
 
-fn filled_in(take start: Cue, columns: [Column], cells: [Text]) -> Cue {
+fn filled_in(take start: Cue, columns: [Column], cells: [Text], order: DateOrder?) -> Cue {
   claim if succeeds { keeps_the_rest(result, start, columns) }
 
   var cue = start
   for at, column in columns {
     invariant keeps_the_rest(cue, old start, columns)
 
-    fill(edit cue, column, plain(cells.get(at) else ""))
+    fill(edit cue, column, plain(cells.get(at) else ""), order)
   }
 
   if cue.title.is_empty() { fail Unreadable { reason: "The cue has no title." } }
   cue
 }
 
-fn fill(edit cue: Cue, column: Column, cell: Str) {
+fn fill(edit cue: Cue, column: Column, cell: Str, order: DateOrder?) {
   match column {
     :number => cue.slate = cell
     :title => cue.title = cell
     :minutes => cue.minutes =
       Length.of(cell.to_int() else 0) else fail misfit(cell, "a whole number of minutes")
     :parts_ready if cell.is_empty() => cue.parts_ready = none
-    :parts_ready =>
-      cue.parts_ready = some(Date.parse(cell) else fail misfit(cell, "a date such as 2027-03-15"))
+    :parts_ready => cue.parts_ready = some(date_in(cell, order))
     :players(one) if cell is "" | "0" => _ = cue.needs.swap_remove(one.id)
     :players(one) => cue.needs[one.id] = Count.of(cell.to_int() else -1)
       else fail misfit(cell, "a number of players up to {max_players}")
     :ignored => {}
   }
+}
+
+fn date_in(cell: Str, order: DateOrder?) -> Date {
+  if Date.parse(cell) is some(date) { return date }
+  short = short_date.parse(cell) else fail misfit(cell, "a date such as 2027-03-15")
+  chosen = order else fail Unreadable { reason: "Say whether “{cell}” has its day or month first." }
+  short.date(chosen) else fail misfit(cell, "a date with its {chosen.leader} first")
 }
 
 fn misfit(cell: Str, expected: Str) -> Unreadable {

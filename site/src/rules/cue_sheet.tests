@@ -130,7 +130,7 @@ test "a mistake is refused, with its row" {
   expect reason("Title,Minutes\n,5") == "Row 2: The cue has no title."
   expect reason("Title,Minutes,Horn\nA,5,-1") == "Row 2: “-1” isn't a number of players up to 200."
   expect reason("Title,Minutes,Parts ready\nA,5,3/4/27")
-    == "Row 2: “3/4/27” isn't a date such as 2027-03-15."
+    == "Row 2: Say whether “3/4/27” has its day or month first."
 }
 
 test "a sheet that's written reads back" {
@@ -238,4 +238,46 @@ test "any date is read as it was meant once the order is given, and the order is
   expect read(empty, text, order: order).plan.cues.map(it => it.parts_ready)
     == cells.map(((days, _)) => some(day_at(days)))
   expect (reason(text) == "It was read.") == cells.all(((_, style)) => style is none)
+  expect first_short_date(empty, text)?.date(order)
+    == cells.first_where(((_, style)) => style is not none).map(((days, _)) => day_at(days))
+}
+
+test "a date in any other form is refused, and brings no question" {
+  cell = each(
+    "3/12",
+    "3/12/",
+    "/12/27",
+    "3/12/7",
+    "3/12/027",
+    "3/12/20271",
+    "003/12/27",
+    "3/012/27",
+    "3/12.27",
+    "3.12/27",
+    "3-12-27",
+    "2027/03/12",
+    "3/12/27/1",
+    "+3/12/27",
+    "3/12/-1",
+    "3/ 1/27",
+  )
+  text = "Title,Minutes,Parts ready\nA,5,{cell}"
+  expect first_short_date(empty, text) is none
+  expect read(empty, text, order: each(DateOrder.all)) fails Unreadable {
+    reason: "Row 2: “{cell}” isn't a date such as 2027-03-15.",
+  }
+}
+
+test "a date that doesn't exist is refused, and isn't tried in the other order" {
+  cell = each("3/14/27", "29/2/27", "31.4.2027", "0/3/27", "3/0/27")
+  expect read(
+    empty,
+    "Title,Minutes,Parts ready\nA,5,1/2/27\nB,5,{cell}",
+    order: :day_first,
+  ) fails Unreadable { reason: "Row 3: “{cell}” isn't a date with its day first." }
+}
+
+test "only the column for parts can bring the question of the order" {
+  text = "Number,Title,Minutes,Notes,Parts ready\n1.2.27,3/4/27,5,5/6/27,2027-03-12"
+  expect first_short_date(empty, text) is none and read(empty, text).added == 1
 }

@@ -142,3 +142,38 @@ test "a date that doesn't exist in the chosen order refuses the sheet" {
   tab.click("Import")
   expect (parts_date(tab, "1m1"), parts_date(tab, "1m4")) == (some(march(10)), some(march(14)))
 }
+
+test "the order isn't remembered for another sheet" {
+  set_time_limit(120s)
+  sheet = "Title,Minutes,Parts ready\nCue 1,5,3/4/27"
+  tab = paste_sheet(sheet, into: two_days())
+  tab.click("Day first")
+  match each("Import", "Cancel", "paste", "type", "file") {
+    "paste" => tab.paste("Cue sheet", "\nCue 2,5,3/5/27")
+    "type" => tab.type("Cue sheet", sheet)
+    "file" => {
+      tab.add_file("cues.csv", "text/csv", sheet.bytes)
+      tab.type(css("dialog input[type=file]"), "cues.csv")
+    }
+    button => {
+      tab.click(button)
+      tab.click("Import a cue sheet")
+      tab.paste("Cue sheet", sheet)
+    }
+  }
+
+  expect is_undecided(tab)
+}
+
+test "the order stays while a row is corrected, and the first short date is the one spelled out" {
+  tab = paste_sheet("Title,Parts ready,Minutes\nA,3/4/27,5\nB,5/6/27,", into: two_days())
+  tab.click("Day first")
+  expect tab.is_disabled("Import")
+  tab.press_in("Cue sheet", "5")
+  expect tab.is_checked("Day first") and tab.is_visible("“3/4/27” will be read as April 3, 2027.")
+}
+
+test "plain dates bring no question" {
+  tab = paste_sheet(dated + "1m1,Main Title,30,2027-03-10")
+  expect not tab.is_visible("Day first") and tab.is_enabled("Import")
+}

@@ -4,21 +4,26 @@ import uploads
 import widgets/dialog
 import ../desk
 import ../rules/cue_sheet { Import }
+import ../rules/short_date { DateOrder, ShortDate }
 
 const sample =
   "Number\tTitle\tMinutes\tParts ready\tHorn\tViolin\n1m1\tMain Title\t30\t2027-03-15\t4\t14"
 
-type Reading = blank | refused(Text) | understood(Import)
+type Reading = blank | needs_order | refused(Text) | understood(Import)
 
-fn reading_of(text: Str) -> Reading {
+fn reading_of(text: Str, order: DateOrder?) -> Reading {
   if text.is_blank() { return :blank }
-  :understood(cue_sheet.read(desk.current, text) catch e { return :refused(e.reason) })
+  :understood(cue_sheet.read(desk.current, text, order: order) catch e { return :refused(e.reason) })
 }
 
 pub view SheetImport(on.close) {
   var text = ""
   var is_file_unreadable = false
-  live reading = reading_of(@text)
+  // This is for one sheet, so it's forgotten when another is pasted, chosen or begun.
+  var order: DateOrder? = none
+  live short = cue_sheet.first_short_date(desk.current, @text)
+  live reading: Reading =
+    if @short is not none and @order is none { :needs_order } else { reading_of(@text, @order) }
 
   action load(file: File) {
     queue if running
@@ -26,13 +31,14 @@ pub view SheetImport(on.close) {
     content = await Files.read_text(file)
     @is_file_unreadable = content is none
     @text = content else ""
+    @order = none
   }
 
   fn finish() {
-    sheet = copy @text
+    (sheet, chosen) = (copy @text, copy @order)
 
     // If it can't be read, the dialog stays open, and already says why.
-    desk.change(plan => plan = cue_sheet.read(plan, sheet).plan) catch _ { return }
+    desk.change(plan => plan = cue_sheet.read(plan, sheet, order: chosen).plan) catch _ { return }
     on.close()
   }
 
@@ -48,14 +54,28 @@ pub view SheetImport(on.close) {
         wrap="off"
         placeholder={sample}
         value={edit @text}
+        on.paste={@order = none}
+        on.input={if @short is none { @order = none }}
       ></textarea>
+      if @short is some(short) {
+        <fieldset>
+          <legend>"Do dates such as {short.written} have the day or the month first?"</legend>
+          for one in DateOrder.all {
+            <label>
+              <input type="radio" name="order" checked={@order == one} on.change={@order = one}/>
+              {one.label}
+            </label>
+          }
+        </fieldset>
+      }
       <div role="status">
         match @reading {
           :blank => if @is_file_unreadable {
             <p class="alert danger">"That file isn't UTF-8 text. Save it as CSV UTF-8."</p>
           }
+          :needs_order => {}
           :refused(reason) => <p class="alert danger">{reason}</p>
-          :understood(sheet) => <Preview sheet={sheet}/>
+          :understood(sheet) => <Preview sheet={sheet} short={@short} order={@order}/>
         }
       </div>
       <footer>
@@ -75,10 +95,13 @@ pub view SheetImport(on.close) {
   </dialog.AlertDialog>
 }
 
-view Preview(sheet: Import) {
+view Preview(sheet: Import, short: ShortDate?, order: DateOrder?) {
   <p class="alert">
     "This adds {sheet.added.with_noun("cue", "cues")} and updates {sheet.updated}."
   </p>
+  if short is some(first) and order is some(chosen) and first.date(chosen) is some(date) {
+    <p class="alert">"“{first.written}” will be read as {locale.date(date, :long)}."</p>
+  }
   if not sheet.ignored_columns.is_empty() {
     <p class="alert warning">
       "It leaves out {locale.list(sheet.ignored_columns)}. To use a column of players, first add its instrument under Rates & rules."
