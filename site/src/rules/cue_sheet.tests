@@ -1,5 +1,5 @@
 import ./example
-import ./fixtures { Placed, cue, horn, march, plan_of, session, three_days }
+import ./fixtures { Placed, Sketch, cue, horn, march, plan_of, session, three_days, violin }
 import ./orchestra
 
 const empty = plan_of([], []) catch _ { panic("an empty plan is sound") }
@@ -280,4 +280,57 @@ test "a date that doesn't exist is refused, and isn't tried in the other order" 
 test "only the column for parts can bring the question of the order" {
   text = "Number,Title,Minutes,Notes,Parts ready\n1.2.27,3/4/27,5,5/6/27,2027-03-12"
   expect first_short_date(empty, text) is none and read(empty, text).added == 1
+}
+
+// What a row says, and how it writes that.
+data Said { sketch: Sketch, ready: DaysOn?, style: Style?, writes_zero: Bool }
+
+// Title and Minutes are always there.
+data Headings { number: Bool, parts: Bool, horn: Bool, violin: Bool, is_reversed: Bool }
+
+fn line_of(cells: [Text; 6], headings: Headings) -> Text {
+  shown = [headings.number, true, true, headings.parts, headings.horn, headings.violin]
+  var kept = List<Text>()
+  for at, cell in cells {
+    if shown[at] { kept.push(cell) }
+  }
+
+  (if headings.is_reversed { kept.reversed() } else { kept }).join(",") + "\n"
+}
+
+// The first four rows are about the plan's four cues, and the others are about new ones.
+test "each cue has what its row says in every column, and the others are untouched" (
+  placed: [Placed; 4],
+  rows: [Said?; 6],
+  headings: Headings,
+  order: DateOrder,
+) {
+  var plan = three_days(placed, false)
+  for one in copy plan.cues { plan.save_cue(Cue { ..one, slate: "1m{one.id}" }) }
+  var text = line_of(["Number", "Title", "Minutes", "Parts ready", "Horn", "Violin"], headings)
+  var expected = copy plan.cues
+  for at, row in rows {
+    said = row else continue
+    var meant = plan.cues.get(at) else Cue { id: 100 + expected.size, title: "", minutes: 1 }
+    (slate, title) = ("1M{100 + at}", "{if headings.number { "Take" } else { "CUE" }} {100 + at}")
+    (meant.title, meant.minutes) = (title, said.sketch.minutes)
+    if headings.number { meant.slate = slate }
+    date = said.ready.map(days => day_at(days))
+    if headings.parts { meant.parts_ready = date }
+    var counts = List<Text>()
+    for (id, count, is_shown) in [
+      (horn.id, said.sketch.horns, headings.horn),
+      (violin.id, said.sketch.violins, headings.violin),
+    ] {
+      counts.push(if count > 0 or said.writes_zero { "{count}" } else { "" })
+      if is_shown { meant.needs.retain((other, _) => other != id) }
+      if is_shown and count > 0 { meant.needs[id] = count }
+    }
+
+    ready = date.map(day => said.style.map(it => styled(day, order, it)) else "{day}") else ""
+    text.add(line_of([slate, title, "{meant.minutes}", ready, counts[0], counts[1]], headings))
+    if at < plan.cues.size { expected[at] = meant } else { expected.push(meant) }
+  }
+
+  expect read(plan, text, order: order).plan.cues == expected
 }

@@ -1,7 +1,8 @@
-import test_tabs { BrowserTab, css }
+import test_tabs { BrowserTab, css, in_row }
 import time { Date }
 import ../pages { figures, open_with, rows_of, salt_road, saved_in, titles_in, two_days }
 import ../rules/fixtures { march }
+import ../rules/orchestra { Standard }
 import ../rules/plan { Plan }
 import ../rules/score { Cue }
 
@@ -176,4 +177,26 @@ test "the order stays while a row is corrected, and the first short date is the 
 test "plain dates bring no question" {
   tab = paste_sheet(dated + "1m1,Main Title,30,2027-03-10")
   expect not tab.is_visible("Day first") and tab.is_enabled("Import")
+}
+
+test "a copyist's delay replaces a cue's date, so it's offered no session that's too soon" {
+  tab = paste_sheet(dated + "2m3,A Sail!,6,2027-03-19")
+  expect parts_date(tab, "2m3") == march(12)
+  tab.click("Import")
+  expect parts_date(tab, "2m3") == march(19)
+  tab.click("Sessions")
+  tab.click(css(".suggestions > button"))
+  expect titles_in(tab, "Strings").has("A Sail!")
+  for headline in ["won't have its parts in time", "brings in the whole brass section"] {
+    expect tab.is_visible("2m3 A Sail! {headline}")
+    expect tab.count(in_row("2m3 A Sail! {headline}", css("button"))) == 0
+  }
+}
+
+test "players who are cut with a 0 aren't hired" {
+  tab = paste_sheet("Number,Title,Minutes,Singer\n4m5,Voices in the Dunes,8,0")
+  tab.click("Import")
+  expect saved_in(tab).cues.first_where(it => it.slate == "4m5")?.needs.keys()
+    == [Standard.piano.id()]
+  expect figures(tab)[..2] == ["$68,568.33", "161"]
 }
