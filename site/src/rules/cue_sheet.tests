@@ -334,3 +334,9 @@ test "each cue has what its row says in every column, and the others are untouch
 
   expect read(plan, text, order: order).plan.cues == expected
 }
+
+test "an instrument is taken out of a cue however its zero is written" {
+  zero = each("", "0", "00", "+0", "-0")
+  sheet = read(plan_of([], [cue(1, 10, horns: 4)]), "Title,Minutes,Horn\nCue 1,10,{zero}")
+  expect sheet.plan.cues == [cue(1, 10)]
+}
