@@ -11,8 +11,8 @@ pub data ShortDate { written: Text, first: Int, second: Int, year: Int }
 
 // This goes by the form alone, so the date may not exist in either order.
 pub fn parse(written: Str) -> ShortDate? {
-  [first, second, year] = written.split(if written.has('/') { '/' } else { '.' }).list()
-    else return none
+  [first, second, year] =
+    written.split(if written.has('/') { '/' } else { '.' }).list() else return none
   if first.size > 2 or second.size > 2 or year.size is not 2 | 4 { return none }
   century = if year.size == 2 { 2000 } else { 0 }
   ShortDate {

@@ -13,17 +13,23 @@ type Reading = blank | needs_order | refused(Text) | understood(Import)
 
 fn reading_of(text: Str, order: DateOrder?) -> Reading {
   if text.is_blank() { return :blank }
-  :understood(cue_sheet.read(desk.current, text, order: order) catch e { return :refused(e.reason) })
+  :understood(cue_sheet.read(desk.current, text, order: order) catch e {
+    return :refused(e.reason)
+  })
 }
 
 pub view SheetImport(on.close) {
   var text = ""
   var is_file_unreadable = false
+
   // This is for one sheet, so it's forgotten when another is pasted, chosen or begun.
   var order: DateOrder? = none
   live short = cue_sheet.first_short_date(desk.current, @text)
-  live reading: Reading =
-    if @short is not none and @order is none { :needs_order } else { reading_of(@text, @order) }
+  live reading: Reading = if @short is not none and @order is none {
+    :needs_order
+  } else {
+    reading_of(@text, @order)
+  }
 
   action load(file: File) {
     queue if running
