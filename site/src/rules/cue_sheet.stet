@@ -66,13 +66,55 @@ spec fn is_new(cells: [Text], columns: [Column], among: [Cue]) -> Bool {
   every cue in among { not is_about(cells, columns, cue) }
 }
 
+spec fn spells(cell: Str, date: Date, order: DateOrder?) -> Bool {
+  Date.parse(cell) == date
+    or (short_date.parse(cell) is some(short) and short.year == date.year and match order {
+      some(:day_first) => short.first == date.day and short.second == date.month
+      some(:month_first) => short.first == date.month and short.second == date.day
+      none => false
+    })
+}
+
+spec fn has_cell(cue: Cue, column: Column, cell: Str, order: DateOrder?) -> Bool {
+  match column {
+    :number => cue.slate == cell
+    :title => cue.title == cell
+    :minutes => cell.to_int() == cue.minutes
+    :parts_ready => match cue.parts_ready {
+      some(date) => spells(cell, date, order)
+      none => cell.is_empty()
+    }
+    :players(one) => match cue.needs.get(one.id) {
+      some(count) => count > 0 and cell.to_int() == count
+      none => cell.is_empty() or cell.to_int() == 0
+    }
+    :ignored => true
+  }
+}
+
+spec fn has_row(cue: Cue, columns: [Column], cells: [Text], order: DateOrder?) -> Bool {
+  every at, column in columns { has_cell(cue, column, cell_at(at, cells), order) }
+}
+
+// The cue at this position is the one that the row updates, or else it's among those added.
+spec fn is_place_for(cells: [Text], columns: [Column], at: Int, before: [Cue]) -> Bool {
+  if 0 <= at < before.size {
+    singles_out(cells, columns, before[at], before)
+  } else {
+    is_new(cells, columns, before)
+  }
+}
+
 // The cues that were there come first and in the same order, and those that were added aren't
-// placed.
+// placed, or given a date that the sheet hasn't.
 spec fn grew_from(after: Plan, before: Plan, columns: [Column]) -> Bool {
   after.has_setting_of(before)
     and after.cues.size >= before.cues.size
     and (every at, was in before.cues { keeps_the_rest(after.cues[at], was, columns) })
-    and every at in before.cues.size..after.cues.size { after.cues[at].session is none }
+    and every at in before.cues.size..after.cues.size {
+      after.cues[at].session is none
+        and (columns.has(:parts_ready) or after.cues[at].parts_ready is none)
+    }
 }
 
 // A row updates the cue that has its number. It goes by the title if neither has a number, or the
@@ -88,6 +130,15 @@ pub fn read(plan: Plan, text: Str, order: DateOrder? = none) -> Import {
   claim if succeeds {
     result.added
       == table[1..].count(row => not row.is_blank() and is_new(row.cells, kinds, plan.cues))
+  }
+
+  // Each row's cue ends up with what every cell of that row says.
+  claim if succeeds {
+    every row in table[1..] {
+      row.is_blank() or any at, cue in result.plan.cues {
+        is_place_for(row.cells, kinds, at, plan.cues) and has_row(cue, kinds, row.cells, order)
+      }
+    }
   }
 
   // A cue is untouched unless a row is about it, and couldn't just as well be about another.
@@ -276,8 +327,10 @@ fn identity(slate: Str, title: Str) -> (Text, Text) {
 
 // This is blank if the sheet has no such column, or the row ends before it.
 fn cell_under(column: Column, columns: [Column], cells: [Text]) -> Text {
-  plain(cells.get(columns.find(column) else return "") else "")
+  cell_at(columns.find(column) else return "", cells)
 }
+
+fn cell_at(at: Int, cells: [Text]) -> Text { plain(cells.get(at) else "") }
 
 fn filled_in(take start: Cue, columns: [Column], cells: [Text], order: DateOrder?) -> Cue {
   claim if succeeds { keeps_the_rest(result, start, columns) }
@@ -286,7 +339,7 @@ fn filled_in(take start: Cue, columns: [Column], cells: [Text], order: DateOrder
   for at, column in columns {
     invariant keeps_the_rest(cue, old start, columns)
 
-    fill(edit cue, column, plain(cells.get(at) else ""), order)
+    fill(edit cue, column, cell_at(at, cells), order)
   }
 
   if cue.title.is_empty() { fail Unreadable { reason: "The cue has no title." } }
@@ -294,6 +347,8 @@ fn filled_in(take start: Cue, columns: [Column], cells: [Text], order: DateOrder
 }
 
 fn fill(edit cue: Cue, column: Column, cell: Str, order: DateOrder?) {
+  claim if succeeds { has_cell(cue, column, cell, order) }
+
   match column {
     :number => cue.slate = cell
     :title => cue.title = cell
