@@ -45,6 +45,7 @@ Undo (Ctrl+Z) goes back through up to 200 changes since the page was opened, or 
 - **The price** beside a session in the cue's dialog is what saving the cue there does to the total, with any other changes to the cue counted in.
 - **Edits.** Saving, moving or removing a cue leaves the other cues as they were and in their order. Saving or removing a session or an instrument changes nothing else, except that a removed session's cues wait to be placed.
 - **Importing** a sheet leaves a cue untouched unless a row is about it, and couldn't just as well be about another. A cue that's updated keeps its place, its pin and whatever the sheet has no column for. A row adds a cue just if it's about none of the plan's. New cues aren't placed, and the sessions, rates and terms don't change.
+- **Imported values.** Each cue that a row adds or updates ends up with that row's number, title, minutes, parts date and players, for every column that the sheet has. A blank takes away a date, and a blank or a zero takes out an instrument. A date such as 3/12/2027 is only taken in the order that's given. A new cue has no parts date unless its row gives one.
 - **The plan** never has a cue in two sessions, in a session that's gone, or needing an instrument that isn't listed.
 
 The proofs are about the functions in site/src/rules, and stop at the numbers and plans that those return. They say nothing about a call that panics, as one would if a sum overflowed.
@@ -58,11 +59,11 @@ The proofs are about the functions in site/src/rules, and stop at the numbers an
 
 - That the page hands the rules the right plan and what she typed, and shows what they return. That covers everything that's drawn or printed, how a time is written, and the payroll file. Tests read the figures and bars back, and check that a dialog keeps what she didn't change.
 - That "today" is the browser's own date, on a page that's left open past midnight or whose computer has slept.
-- That a cue's parts have no date but the one that she gave.
+- That a cue from the dialog has no parts date but the one that she gave.
 - That suggestions are found at all. The move for a costly cue, late parts or a cue with no session is compared with trying every move, and so is the place that Save picks in a session. "Find a better plan" is a random search, so it may miss the best plan.
 - Which cues are pointed out as costly. Only the count of players hired for just one cue is proved.
 - The warnings about late parts, overruns and overlaps, the order of the sessions, and idle time for the whole score.
-- How a cue sheet's headings and cells are read and written, and so which cue a row is about.
+- How a cue sheet is written, how it's split into cells and its headings are recognized, how numbers and titles are compared, and how the three numbers are got from a date such as 3/12/27. That a sound sheet is accepted at all, and when the order of its dates is asked for.
 - Saving, Undo, starting a new plan, and that one tab doesn't erase another's changes, even from a dialog that was already open. Two saves within a few milliseconds can still lose one.
 
 ## What was decided where the brief is silent

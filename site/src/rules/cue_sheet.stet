@@ -13,6 +13,9 @@ pub data Import { plan: Plan, added: Int = 0, updated: Int = 0, ignored_columns:
 
 type Column = number | title | minutes | parts_ready | players(Instrument) | ignored
 
+// What a row is about: the cue at a position in the plan, or a new one with this identity.
+type Subject = known(Size) | new((Text, Text))
+
 // `number` is what a spreadsheet shows beside the row.
 data Row { number: Int, cells: List<Text> }
 
@@ -105,6 +108,26 @@ spec fn is_place_for(cells: [Text], columns: [Column], at: Int, before: [Cue]) -
   }
 }
 
+// No two columns fill in the same part of a cue.
+spec fn are_distinct(columns: [Column]) -> Bool {
+  every later in 0..columns.size {
+    every earlier in 0..later { not overlap(columns[earlier], columns[later]) }
+  }
+}
+
+spec fn overlap(a: Column, b: Column) -> Bool {
+  if a is :players(one) and b is :players(other) {
+    one.id == other.id
+  } else {
+    a == b and a != :ignored
+  }
+}
+
+// No later row can change the cue at this position.
+spec fn is_settled(at: Size, before: [Cue], seen: Set<Subject>) -> Bool {
+  at >= before.size or seen.has(:known(at))
+}
+
 // The cues that were there come first and in the same order, and those that were added aren't
 // placed, or given a date that the sheet hasn't.
 spec fn grew_from(after: Plan, before: Plan, columns: [Column]) -> Bool {
@@ -152,7 +175,7 @@ pub fn read(plan: Plan, text: Str, order: DateOrder? = none) -> Import {
   rows = rows_of(text) catch e { fail Unreadable { reason: "{e}" } }
   headings = rows.first()?.cells else fail Unreadable { reason: "The sheet is empty." }
   columns = read_headings(plan, headings)
-  var sheet = Import { plan: copy plan }, seen = Set<(Size?, (Text, Text))>()
+  var sheet = Import { plan: copy plan }, seen = Set<Subject>()
   for at, heading in headings {
     if columns[at] == :ignored and not heading.is_blank() {
       sheet.ignored_columns.push(heading.trim())
@@ -162,6 +185,14 @@ pub fn read(plan: Plan, text: Str, order: DateOrder? = none) -> Import {
   for at, row in rows {
     invariant sheet.added
       == rows[1..max(1, at)].count(it => not it.is_blank() and is_new(it.cells, columns, plan.cues))
+
+    invariant every done in rows[1..max(1, at)] {
+      done.is_blank() or any place, cue in sheet.plan.cues {
+        is_place_for(done.cells, columns, place, plan.cues)
+          and has_row(cue, columns, done.cells, order)
+          and is_settled(place, plan.cues, seen)
+      }
+    }
 
     if at == 0 or row.is_blank() { continue }
     add_row(edit sheet, edit seen, plan, columns, row.cells, order) catch e {
@@ -195,6 +226,8 @@ fn rows_of(text: Str) -> List<Row> {
 }
 
 fn read_headings(plan: Plan, headings: [Text]) -> List<Column> {
+  claim if succeeds { are_distinct(result) }
+
   columns = headings.map(heading => column_for(plan, plain(heading)))
   if not (columns.has(:title) and columns.has(:minutes)) {
     fail Unreadable { reason: "The first row needs the headings Title and Minutes." }
@@ -210,6 +243,8 @@ fn read_headings(plan: Plan, headings: [Text]) -> List<Column> {
 }
 
 fn column_for(plan: Plan, heading: Str) -> Column {
+  claim if result is :players(one) { plan.instruments.has(one) }
+
   key = unicode.name_key(heading)
   match key {
     "number" | "slate" => return :number
@@ -231,13 +266,13 @@ fn column_for(plan: Plan, heading: Str) -> Column {
 // A row is matched with the cues as they were `before` any row had changed them.
 fn add_row(
   edit sheet: Import,
-  edit seen: Set<(Size?, (Text, Text))>,
+  edit seen: Set<Subject>,
   before: Plan,
   columns: [Column],
   cells: [Text],
   order: DateOrder?,
 ) {
-  proved require before.cues.size <= sheet.plan.cues.size
+  proved require before.cues.size <= sheet.plan.cues.size and are_distinct(columns)
   claim if succeeds { grew_from(sheet.plan, old sheet.plan, columns) }
   claim if succeeds {
     every at, was in before.cues {
@@ -254,6 +289,23 @@ fn add_row(
     sheet.added == old sheet.added + if is_new(cells, columns, before.cues) { 1 } else { 0 }
   }
 
+  // The row's values arrive, and those of the earlier rows stay.
+  claim if succeeds {
+    any at, cue in sheet.plan.cues {
+      is_place_for(cells, columns, at, before.cues)
+        and has_row(cue, columns, cells, order)
+        and is_settled(at, before.cues, seen)
+    }
+  }
+
+  claim if succeeds {
+    every at, was in old sheet.plan.cues {
+      if is_settled(at, before.cues, old seen) {
+        identical(sheet.plan.cues[at], was) and is_settled(at, before.cues, seen)
+      }
+    }
+  }
+
   if cells.size > columns.size {
     fail Unreadable {
       reason: "It has more cells than there are headings. Put quotes round a title that has a comma.",
@@ -262,9 +314,14 @@ fn add_row(
 
   row = filled_in(Cue { id: sheet.plan.unused_id(), title: "", minutes: 1 }, columns, cells, order)
   found = find_cue(before.cues, columns, cells)
-  name = (found, identity(row.slate, row.title))
-  if seen.has(name) { fail Unreadable { reason: "{row.name()} is listed twice." } }
-  seen.add(name)
+  subject: Subject = if found is some(at) {
+    :known(at)
+  } else {
+    :new(identity(row.slate, row.title))
+  }
+
+  if seen.has(subject) { fail Unreadable { reason: "{row.name()} is listed twice." } }
+  seen.add(subject)
 
   var cue = row
   if found is some(at) {
@@ -333,11 +390,14 @@ fn cell_under(column: Column, columns: [Column], cells: [Text]) -> Text {
 fn cell_at(at: Int, cells: [Text]) -> Text { plain(cells.get(at) else "") }
 
 fn filled_in(take start: Cue, columns: [Column], cells: [Text], order: DateOrder?) -> Cue {
+  proved require are_distinct(columns)
   claim if succeeds { keeps_the_rest(result, start, columns) }
+  claim if succeeds { has_row(result, columns, cells, order) }
 
   var cue = start
   for at, column in columns {
     invariant keeps_the_rest(cue, old start, columns)
+    invariant every done in 0..at { has_cell(cue, columns[done], cell_at(done, cells), order) }
 
     fill(edit cue, column, cell_at(at, cells), order)
   }
@@ -356,7 +416,7 @@ fn fill(edit cue: Cue, column: Column, cell: Str, order: DateOrder?) {
       Length.of(cell.to_int() else 0) else fail misfit(cell, "a whole number of minutes")
     :parts_ready if cell.is_empty() => cue.parts_ready = none
     :parts_ready => cue.parts_ready = some(date_in(cell, order))
-    :players(one) if cell is "" | "0" => _ = cue.needs.swap_remove(one.id)
+    :players(one) if cell.is_empty() or cell.to_int() == 0 => _ = cue.needs.swap_remove(one.id)
     :players(one) => cue.needs[one.id] = Count.of(cell.to_int() else -1)
       else fail misfit(cell, "a number of players up to {max_players}")
     :ignored => {}
