@@ -76,7 +76,7 @@ The proofs are about the functions in site/src/rules, and stop at the numbers an
 - The room is billed for the time that a session runs, with a minimum of its own. An empty session is taken to be canceled, and costs nothing.
 - A cue is pointed out when two or more players are hired for it alone. A cue that's doing no harm is only suggested elsewhere if that saves 10.00 or more.
 - If another tab changes or removes a cue, session or instrument while its dialog is open, that dialog says so, and won't save or remove it. The two tabs' edits aren't merged.
-- An imported row updates the cue that has its number, or if neither has a number, its title. Cues that share a number are told apart by their titles, and if that doesn't settle it, the sheet is refused. So is one that would add two cues with one number.
+- In a sheet with a Number column, a row updates the cue that has its number, or if neither has a number, its title. Cues that share a number are told apart by their titles, and if that doesn't settle it, the sheet is refused. So is one that would add two cues with one number.
 - The order of a sheet's dates is asked again after a paste or a new file, and is kept while she types a correction.
 - An instrument called Number, Slate, Title, Minutes or Parts ready can't have a column in an imported sheet.
 - At most three waiting cues are suggested at a time, and those that have somewhere to go come first.
