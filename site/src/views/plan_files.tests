@@ -28,6 +28,7 @@ test "a plan can be made from nothing" {
   tab.click("Save")
   tab.click("Add cue")
   tab.type("Title", "Theme")
+  tab.type("Parts ready on", "2027-03-01")
   tab.type("Harp", "1")
   tab.click("Save")
   tab.click("Place in Session 1")
