@@ -29,6 +29,22 @@ A new cue has no date for its parts, and isn't suggested for a session until it'
 
 Undo (Ctrl+Z) goes back through up to 200 changes since the page was opened, or since another tab changed the plan. The buttons at the top save the plan to a file and open one. A browser that crashes may lose the last minute's changes.
 
+## What a player costs
+
+A player's total for a session has five parts. Every total, saving and price counts them all, and so do the searches and the warning on a costly cue.
+
+- **Fee** is their paid time at the instrument's rate, with any overtime.
+- **Principal.** Chair 1 gets the instrument's premium, from 0 to 200% of their fee, even when playing alone.
+- **Doubling.** A player gets one percentage of their fee for their first double in a session, and another for each further one, however many cues use it. Those are from 0 to 200, and start at 50 and 20.
+- **Cartage** is the instrument's flat sum. Each chair gets it once for each date, in the earliest-starting session that hires the chair, with ties in the board's order. So a suggestion may shift cartage to or from a locked session, while leaving its cues alone.
+- **On-costs** are the studio's percentage, from 0 to 100 with up to two decimals, of the fee, premium and doubling together. They're never charged on cartage or the room.
+
+The premium and the doubling are each worked out from the fee alone, with a player's doubling percentages added first. They and then the on-costs are rounded up to the cent, for each player in each session. The example, and a plan from before there were extras, have no doubles, and no premiums, cartage or on-costs.
+
+An instrument's dialog lists its doubles, whose names can't be blank or repeat, ignoring case. A double that's renamed stays in its cues, and one that a cue uses can't be removed. A cue's dialog takes the chairs that play each double, like `1 2`, and so does a sheet's column headed like `Flute/Piccolo`. A blank or 0 means none, and a sheet without the column leaves that double alone. A save or an import is refused if it would leave a double on a chair that the cue doesn't use.
+
+Call lists name each player's doubles, even with fees hidden. After Fee they give each extra that isn't zero for the whole session, and Total if there's any. The payroll file always has Doubles, all four extras and Total.
+
 ## The rules that it keeps
 
 ### Proved, for every plan
@@ -70,7 +86,7 @@ The proofs are about the functions in site/src/rules, and stop at the numbers an
 
 - Parts that are ready on a session's day are in time for it. A cue can still be put anywhere by hand, and the page warns if that's too early.
 - A session has passed at midnight after its date, even if it runs on later. An open offer that would change it is then withdrawn. A cue that's moved into or out of one from its dialog goes last in its new session, as with a lock.
-- A cue for three horns uses the first three chairs, so the higher chairs are released first. Nobody doubles on a second instrument, and a principal has the same rate as the section.
+- A cue for three horns uses the first three chairs, so the higher chairs are released first.
 - A break comes when it's due, between two takes of a cue if need be. There's one kind of break, so a day with a lunch hour is two sessions.
 - Idle time is time between a player's call and release in which others are recording. Breaks don't count, and nor does paid time after release.
 - The room is billed for the time that a session runs, with a minimum of its own. An empty session is taken to be canceled, and costs nothing.
