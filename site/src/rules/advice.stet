@@ -72,7 +72,7 @@ fn burden_advice(layout: Layout, agendas: [Agenda]) -> List<Advice> {
     }
   }
 
-  found.sort_by(((burden, _)) => -burden.fees().units)
+  found.sort_by(((burden, _)) => -burden.cost().units)
   found.map(((burden, session)) => {
     at = position_of(layout, burden.cue)
     about_cue(layout, :burden(burden, session), at, best_home(layout, at, must_save: true))

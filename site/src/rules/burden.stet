@@ -26,8 +26,8 @@ pub fn hired_only_for(cues: [Cue], at: Size, instrument: Int) -> Count {
   max(0, cues[at].need(instrument) - others)
 }
 
-// `fees` is what these players are paid in all.
-pub data Extra { instrument: Instrument, count: Int, fees: Money }
+// `cost` is what these players cost the session in all.
+pub data Extra { instrument: Instrument, count: Int, cost: Money }
 
 pub data Burden {
   cue: Cue,
@@ -38,7 +38,7 @@ pub data Burden {
 
 pub fn Burden.players(self) -> Int { @extras.sum(extra => extra.count) }
 
-pub fn Burden.fees(self) -> Money { @extras.sum(extra => extra.fees) }
+pub fn Burden.cost(self) -> Money { @extras.sum(extra => extra.cost) }
 
 // The cues that bring in several players by themselves. A session's only cue isn't a burden on it.
 pub fn burdens(agenda: Agenda) -> List<Burden> {
@@ -62,7 +62,7 @@ fn extra_in(section: Section, cues: [Cue], at: Size) -> Extra? {
   count = hired_only_for(cues, at, section.instrument.id)
   if count == 0 { return none }
   top_chairs = section.bookings[section.bookings.size - count..]
-  Extra { instrument: section.instrument, count, fees: top_chairs.sum(booking => booking.fee) }
+  Extra { instrument: section.instrument, count, cost: top_chairs.sum(booking => booking.total()) }
 }
 
 fn family_size(agenda: Agenda, family: Family) -> Int {

@@ -9,13 +9,13 @@ fn burdens_of(cues: [Cue]) -> List<Burden> {
 
 test "one short cue that needs all of the brass is found, with what they cost" {
   [found] = burdens_of([cue(1, 40, violins: 4), cue(2, 5, horns: 4, violins: 4)]) else panic("one")
-  expect (found.cue.id, found.players(), found.fees()) == (2, 4, 1200.00)
+  expect (found.cue.id, found.players(), found.cost()) == (2, 4, 1200.00)
   expect found.whole_sections == [:brass]
 }
 
 test "only the chairs that no other cue needs are counted" {
   [found] = burdens_of([cue(1, 40, horns: 1), cue(2, 5, horns: 4)]) else panic("one")
-  expect (found.players(), found.fees()) == (3, 900.00)
+  expect (found.players(), found.cost()) == (3, 900.00)
   expect found.whole_sections == []
 }
 
@@ -39,12 +39,12 @@ test "a cue is pointed out just if the session would hire two or more fewer with
       }
     }
 
-    expect found.first_where(it => it.cue.id == one.id).map(it => (it.players(), it.fees()))
+    expect found.first_where(it => it.cue.id == one.id).map(it => (it.players(), it.cost()))
       == if spared.size >= 2 { some((spared.size, spared.sum())) } else { none }
   }
 }
 
 test "the fees that are given are the top chairs', and not those of a player on overtime" {
   [found] = burdens_of([cue(1, 200, horns: 1), cue(2, 5, horns: 3)]) else panic("one")
-  expect found.fees() == 600.00
+  expect found.cost() == 600.00
 }

@@ -4,8 +4,13 @@ import fields
 import ./agenda { Agenda }
 import ./hiring { Bill, Booking, Section }
 import ./score { Instrument }
-import ./terms { Money }
+import ./terms { Extras, Money }
 import ./words
+
+const payroll_headings: List<Text> = [
+  "Session", "Date", "Chair", "Player", "Call", "Release", "Minutes idle", "Fee",
+  "Principal", "On-costs", "Total",
+]
 
 // `call` and `release` are in minutes from the session's start, and the lengths are in minutes too.
 pub data Call {
@@ -17,6 +22,8 @@ pub data Call {
   idle: Int,
   paid: Int,
   fee: Money,
+  extras: Extras,
+  total: Money,
 }
 
 pub Call is fields.Fields
@@ -30,6 +37,7 @@ spec fn is_line_for(line: Call, instrument: Instrument, booking: Booking) -> Boo
     and (line.call, line.release) == (booking.call, booking.release)
     and (line.playing, line.idle) == (booking.playing, booking.idle)
     and (line.paid, line.fee) == (booking.paid_minutes, booking.fee)
+    and (line.extras, line.total) == (booking.extras, booking.total())
 }
 
 spec fn players_in(sections: [Section]) -> Int { sections.sum(section => section.bookings.size) }
@@ -38,7 +46,7 @@ pub fn calls(bill: Bill) -> List<Call> {
   // Everyone who's hired has a line, and the lines and the room add up to the total.
   claim result.size == bill.sections.sum(section => section.bookings.size)
   claim result.size == bill.players()
-  claim result.sum(line => line.fee.units) + bill.room_fee.units == bill.total.units
+  claim result.sum(line => line.total.units) + bill.room_fee.units == bill.total.units
 
   // The lines go section by section and chair by chair.
   claim every at, section in bill.sections {
@@ -49,8 +57,8 @@ pub fn calls(bill: Bill) -> List<Call> {
 
   var lines = List<Call>()
   for at, section in bill.sections {
-    invariant lines.sum(line => line.fee.units)
-      == bill.sections[..at].sum(done => done.bookings.sum(booking => booking.fee.units))
+    invariant lines.sum(line => line.total.units)
+      == bill.sections[..at].sum(done => done.bookings.sum(booking => booking.total().units))
 
     lines.append(section.bookings.map(booking => call_for(section, booking)))
   }
@@ -68,13 +76,15 @@ fn call_for(section: Section, booking: Booking) -> Call {
     idle: booking.idle,
     paid: booking.paid_minutes,
     fee: booking.fee,
+    extras: booking.extras,
+    total: booking.total(),
   }
 }
 
-// The room has a line too, so that the fees add up to the total.
+// The room has a line too, so that the Total column adds up to what the sessions cost.
 pub fn as_csv(agendas: [Agenda]) -> Text {
   var out = csv.Writer.for_people(',')
-  out.write_row(["Session", "Date", "Chair", "Player", "Call", "Release", "Minutes idle", "Fee"])
+  out.write_row(payroll_headings)
   for agenda in agendas {
     session = agenda.session
     (name, date) = (session.name, "{session.date}")
@@ -89,11 +99,15 @@ pub fn as_csv(agendas: [Agenda]) -> Text {
         release,
         "{line.idle}",
         "{line.fee}",
+        "{line.extras.premium}",
+        "{line.extras.on_costs}",
+        "{line.total}",
       ])
     }
 
     (start, end) = (words.clock(session, 0), words.clock(session, agenda.bill.running_time))
-    out.write_row([name, date, "Room", "", start, end, "", "{agenda.bill.room_fee}"])
+    fee = "{agenda.bill.room_fee}"
+    out.write_row([name, date, "Room", "", start, end, "", fee, "", "", fee])
   }
 
   // Excel needs this mark, or it garbles accents.

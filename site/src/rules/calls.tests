@@ -1,6 +1,6 @@
 import ./fixtures { Sketch, cues_from, horn, plan_of, session }
 import ./score { MinuteOfDay, Session }
-import ./terms { Terms }
+import ./terms { Share, Terms }
 
 // Reads "00:05+1" back as minutes from the midnight before the session.
 fn minutes_at(clock: Str) -> Int {
@@ -11,8 +11,9 @@ fn minutes_at(clock: Str) -> Int {
 
 fn number(digits: Str) -> Int { digits.to_int() else panic("that's no number") }
 
-test "the payroll file has each player's own figures, and its fees add up to the total" (
+test "the payroll file has each player's own figures, and its totals add up to the total" (
   terms: Terms,
+  premium: Share,
   start: MinuteOfDay,
   morning: [Sketch; 3],
   evening: [Sketch; 2],
@@ -24,9 +25,9 @@ test "the payroll file has each player's own figures, and its fees add up to the
   }
 
   var plan = plan_of(sessions, cues, terms: terms)
-  plan.save_instrument(Instrument { ..horn, players: [`Ana "Nan" Lee, Jr.`, "", "Cy"] })
+  plan.save_instrument(Instrument { ..horn, players: [`Ana "Nan" Lee, Jr.`, "", "Cy"], premium })
   rows = csv.rows(as_csv(sessions.map(day => Agenda(plan, day))), ',')[1..].list()
-  expect rows.sum(row => Money.read(row[7]) else panic("that's no fee")) == plan.total()
+  expect rows.sum(row => Money.read(row[10]) else panic("that's no total")) == plan.total()
 
   for day in sessions {
     bill = plan.bill(day.id)
@@ -36,7 +37,9 @@ test "the payroll file has each player's own figures, and its fees add up to the
       expect own[at][2..4] == [line.chair, line.player]
       expect (minutes_at(own[at][4]), minutes_at(own[at][5]))
         == (day.start + line.call, day.start + line.release)
-      expect own[at][6..] == ["{line.idle}", "{line.fee}"]
+      expect own[at][6..8] == ["{line.idle}", "{line.fee}"]
+      extras = line.extras
+      expect own[at][8..] == [extras.premium, extras.on_costs, line.total].map(it => "{it}")
     }
   }
 }

@@ -1,7 +1,7 @@
 // Who a session hires, when each of them comes and goes, and what they're paid. Each function here
 // takes one session's cues, in the order that they're recorded.
 import ./score { Count, Cue, Instrument, total_minutes }
-import ./terms { Money, Terms }
+import ./terms { Extras, Money, Terms }
 
 // One player's day. Times are in minutes from the start of the session.
 pub data Booking {
@@ -14,6 +14,13 @@ pub data Booking {
   idle: Int,
   paid_minutes: Int,
   fee: Money,
+  extras: Extras = Extras {},
+}
+
+pub fn Booking.total(self) -> Money {
+  claim result.units == @fee.units + @extras.premium.units + @extras.on_costs.units
+
+  @fee + @extras.sum()
 }
 
 // A session hires the largest number of each instrument that any of its cues needs.
@@ -100,6 +107,9 @@ pub fn book(terms: Terms, cues: [Cue], instrument: Instrument, chair: Int) -> Bo
   claim terms.is_paid_time(result.paid_minutes, counted, terms.minimum_booking)
   claim terms.is_fee_for(result.fee, instrument.rate, result.paid_minutes)
 
+  // The first chair is the principal, even when playing alone.
+  claim result.extras == terms.extras(result.fee, if chair == 1 { instrument.premium } else { 0 })
+
   first = cues.find_where(cue => cue.need(instrument.id) >= chair) else panic("a cue needs them")
   last = cues.find_last_where(cue => cue.need(instrument.id) >= chair) else first
   from = if terms.calls_are_staggered { total_minutes(cues[..first]) } else { 0 }
@@ -112,6 +122,7 @@ pub fn book(terms: Terms, cues: [Cue], instrument: Instrument, chair: Int) -> Bo
   prove playing <= to - from
   prove to - from <= release - call
 
+  fee = terms.fee(instrument.rate, stay)
   Booking {
     chair,
     call,
@@ -119,7 +130,8 @@ pub fn book(terms: Terms, cues: [Cue], instrument: Instrument, chair: Int) -> Bo
     playing,
     idle: to - from - playing,
     paid_minutes: terms.minimum_booking + terms.overtime(stay, terms.minimum_booking),
-    fee: terms.fee(instrument.rate, stay),
+    fee,
+    extras: terms.extras(fee, if chair == 1 { instrument.premium } else { 0 }),
   }
 }
 
@@ -145,7 +157,7 @@ proof fn playing_fits_between(cues: [Cue], instrument: Int, chair: Int, first: I
 // All the players of one instrument that a session hires, who may be none.
 pub data Section { instrument: Instrument, bookings: List<Booking> }
 
-pub fn Section.fees(self) -> Money { @bookings.sum(booking => booking.fee) }
+pub fn Section.total(self) -> Money { @bookings.sum(booking => booking.total()) }
 
 pub fn Section.idle(self) -> Int { @bookings.sum(booking => booking.idle) }
 
@@ -174,7 +186,7 @@ pub type Bill {
   // The total is the sum of the lines, to the cent.
   claim @total.units
     == @room_fee.units
-      + @sections.sum(section => section.bookings.sum(booking => booking.fee.units))
+      + @sections.sum(section => section.bookings.sum(booking => booking.total().units))
 
 pub fn Bill.new(terms: Terms, instruments: [Instrument], cues: [Cue]) -> Bill {
   claim result.sections == instruments.map(instrument => hire(terms, cues, instrument))
@@ -196,7 +208,7 @@ pub fn Bill.new(terms: Terms, instruments: [Instrument], cues: [Cue]) -> Bill {
   sections = instruments.map(instrument => hire(terms, cues, instrument))
   length = running_time(terms, cues)
   room_fee = terms.room_fee(length)
-  total = room_fee + sections.sum(section => section.fees())
+  total = room_fee + sections.sum(section => section.total())
   Bill { sections, running_time: length, room_fee, total }
 }
 

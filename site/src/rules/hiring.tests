@@ -94,3 +94,13 @@ test "bookings agree with a session that's played out minute by minute" (
     expect booking.paid_minutes == paid
   }
 }
+
+test "only the first chair gets the premium, on its overtime too, and even when it plays alone" {
+  principal = Instrument { ..horn, premium: 10 }
+  expect hire(Terms {}, morning(), principal).bookings.map(it => it.extras.premium) == [37.50, 0.00]
+  expect hire(Terms {}, [cue(1, 5, horns: 1)], principal).total() == 330.00
+}
+
+test "on-costs are charged on the players, and not on the room" {
+  expect Bill(Terms { on_cost_percent: 10.00 }, band, morning()).total == 3220.00
+}

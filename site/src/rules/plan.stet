@@ -122,7 +122,7 @@ pub fn Plan.cost_of(self, session: Int) -> Money {
   spec bill = @bill(session)
   claim result.units
     == bill.room_fee.units
-      + bill.sections.sum(section => section.bookings.sum(booking => booking.fee.units))
+      + bill.sections.sum(section => section.bookings.sum(booking => booking.total().units))
 
   @bill(session).total
 }

@@ -2,7 +2,7 @@
 // page shows come from `Bill`, and a test holds this to the same answers.
 import ./plan { Plan }
 import ./score { Count }
-import ./terms { Length, Rate, Terms }
+import ./terms { Length, Money, Rate, Share, Terms }
 
 // Money comes first, and idle time settles a tie.
 pub data Price { cents: Int = 0, idle: Int = 0 }
@@ -17,7 +17,7 @@ pub fn Price.minus(self, other: Price) -> Price {
 }
 
 // How many of one instrument each cue needs.
-data Part { rate: Rate, needs: List<Count> }
+data Part { rate: Rate, premium: Share, needs: List<Count> }
 
 // A cue is known here by its position in the plan's list.
 pub type Pricer { terms: Terms, minutes: List<Length>, parts: List<Part> }
@@ -28,6 +28,7 @@ pub fn Pricer.new(plan: Plan) -> Pricer {
     minutes: plan.cues.map(cue => cue.minutes),
     parts: plan.instruments.map(one => Part {
       rate: one.rate,
+      premium: one.premium,
       needs: plan.cues.map(cue => cue.need(one.id)),
     }),
   }
@@ -64,10 +65,17 @@ fn Pricer.price_part(self, part: Part, order: [Size], offsets: [Int]) -> Price {
       to - from
     }
 
-    cents += chairs * @terms.fee(part.rate, stay).units
+    fee = @terms.fee(part.rate, stay)
+    plain = @cents_for(fee, 0)
+    cents += chairs * plain
+    if priced == 0 and part.premium > 0 { cents += @cents_for(fee, part.premium) - plain }
     present += chairs * (to - from)
     priced += chairs
   }
 
   Price { cents, idle: present - order.sum(cue => part.needs[cue] * @minutes[cue]) }
+}
+
+fn Pricer.cents_for(self, fee: Money, premium: Share) -> Int {
+  (fee + @terms.extras(fee, premium).sum()).units
 }

@@ -1,7 +1,7 @@
 // The things that a plan is made of: instruments, cues and sessions.
 import json { Json }
 import time { Date }
-import ./terms { Length, Rate, minutes_in_a_day }
+import ./terms { Length, Rate, Share, minutes_in_a_day }
 
 pub const max_players = 200
 
@@ -25,6 +25,8 @@ pub data Instrument {
   rate: Rate,
   // Who usually plays it, from the first chair down.
   players: List<Text> = [],
+  // What its first chair gets for being the principal.
+  premium: Share = 0,
 }
 
 pub Instrument is Json

@@ -9,6 +9,10 @@ pub type Minutes = Int where 0 <= it <= minutes_in_a_day, "must be from 0 to 1,4
 pub type Length = Int where 1 <= it <= minutes_in_a_day, "must be from 1 to 1,440 minutes"
 pub type Percent = Int where 100 <= it <= 500, "must be from 100 to 500"
 
+// A percentage of a player's fee that's paid on top of it.
+pub type Share = Int where 0 <= it <= 200, "must be from 0 to 200"
+pub type OnCostPercent = Decimal(2) where 0 <= it <= 100, "must be from 0 to 100"
+
 // Each of these has a hundred cents.
 pub table Currency | code: Str | label: Str {
   usd              | "USD"     | "US dollars"
@@ -31,6 +35,8 @@ pub data Terms {
   calls_are_staggered: Bool = true,
   room_rate: Rate = 425.00,
   room_minimum: Minutes = 180,
+  // Pension and payroll charges.
+  on_cost_percent: OnCostPercent = 0.00,
 }
 
 pub Terms is Json
@@ -125,6 +131,26 @@ pub fn Terms.fee(self, rate: Rate, stay: Int) -> Money {
 pub proof fn staying_longer_never_pays_less(terms: Terms, rate: Rate, shorter: u32, longer: u32) {
   require shorter <= longer
   claim if terms.fee(rate, longer) returns more { terms.fee(rate, shorter) <= more }
+}
+
+// What one player costs in one session, besides their fee.
+pub data Extras { premium: Money = 0.00, on_costs: Money = 0.00 }
+
+pub fn Extras.sum(self) -> Money { @premium + @on_costs }
+
+// `part` is this many 10,000ths of `whole` cents, rounded up to the cent.
+pub spec fn is_share(part: Money, whole: Int, ten_thousandths: Int) -> Bool {
+  0 <= part.units * 10_000 - whole * ten_thousandths < 10_000
+}
+
+pub fn Terms.extras(self, fee: Money, premium: Share) -> Extras {
+  claim is_share(result.premium, fee.units, premium * 100)
+  claim is_share(result.on_costs, fee.units + result.premium.units, @on_cost_percent.units)
+
+  principal = Money.units((fee.units * premium).ceil_div(100))
+  wages = fee + principal
+  on_costs = Money.units((wages.units * @on_cost_percent.units).ceil_div(10_000))
+  Extras { premium: principal, on_costs }
 }
 
 // The room is paid for in the same steps as the players, but has no overtime rate. A session with

@@ -26,3 +26,11 @@ test "the room has its own minimum and no overtime rate, and is free if it isn't
   expect terms.room_fee(10) == 800.00
   expect terms.room_fee(121) == 900.00
 }
+
+test "the premium is rounded up, and then the on-costs are, on the fee and the premium together" {
+  // A quarter of $100.01 is $25.0025, and half of $125.02 is $62.51.
+  expect Terms { on_cost_percent: 50.00 }.extras(100.01, 25)
+    == Extras { premium: 25.01, on_costs: 62.51 }
+  expect Terms { on_cost_percent: 0.01 }.extras(0.01, 0) == Extras { on_costs: 0.01 }
+  expect Terms {}.extras(100.01, 0) == Extras {}
+}

@@ -85,6 +85,7 @@ view RunningOrder(day: Agenda) {
 view Players(day: Agenda) {
   live lines = calls.calls(day.bill)
   live has_names = @lines.any(line => not line.player.is_empty())
+  live has_extras = @lines.any(line => line.total != line.fee)
   live columns = [
     data_table.column("chair", "Chair", sortable: false, width: 120, cell_class: "wrap"),
     data_table.column("player", "Player", hidden: not @has_names, cell_class: "wrap"),
@@ -94,6 +95,9 @@ view Players(day: Agenda) {
     data_table.column("idle", "Idle", width: 100),
     data_table.column("paid", "Paid for", hidden: not @shows_fees, width: 100),
     data_table.column("fee", "Fee", hidden: not @shows_fees, width: 100),
+    extra_column("extras.premium", "Principal", @lines.any(line => line.extras.premium > 0.00)),
+    extra_column("extras.on_costs", "On-costs", @lines.any(line => line.extras.on_costs > 0.00)),
+    extra_column("total", "Total", @has_extras),
   ]
   live table = data_table.table(@lines, line => line.chair, @columns, is_paged: false)
 
@@ -107,6 +111,10 @@ view Players(day: Agenda) {
   </data_table.Table>
 }
 
+fn extra_column(field: Str, label: Str, is_used: Bool) -> data_table.Column {
+  data_table.column(field, label, hidden: not (@shows_fees and is_used), width: 100)
+}
+
 fn cell_text(day: Agenda, line: Call, field: Str) -> Text {
   match field {
     "chair" => line.chair
@@ -116,7 +124,10 @@ fn cell_text(day: Agenda, line: Call, field: Str) -> Text {
     "playing" => words.length(line.playing)
     "idle" => words.length(line.idle)
     "paid" => words.length(line.paid)
-    else => desk.money(line.fee)
+    "fee" => desk.money(line.fee)
+    "extras.premium" => desk.money(line.extras.premium)
+    "extras.on_costs" => desk.money(line.extras.on_costs)
+    else => desk.money(line.total)
   }
 }
 

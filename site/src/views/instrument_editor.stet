@@ -3,25 +3,34 @@ import unicode
 import ../desk
 import ../editing
 import ../rules/score { Family, Instrument }
-import ../rules/terms { Rate }
+import ../rules/terms { Rate, Share }
 import ./editor { Editor }
 
 pub view InstrumentEditor(instrument: Instrument?) {
   var name: Text = instrument?.name else ""
   var family: Family = instrument?.family else :woodwind
   var rate: Rate? = instrument?.rate
+  var premium: Share? = instrument?.premium else 0
   var players: Text = instrument?.players.join("\n") else ""
   var problem: Text? = none
 
   fn save() {
-    hourly = @rate else return
+    (some(hourly), some(share)) = (@rate, @premium) else return
     id = instrument?.id else desk.new_id()
     @problem = name_problem(@name, id)
     if @problem is not none { return }
 
     // A blank line keeps a chair open, so that the names below it stay in their own chairs.
     names = @players.trim_end().lines().map(line => Text(line.trim()))
-    finished = Instrument { id, name: @name.trim(), family: @family, rate: hourly, players: names }
+    finished = Instrument {
+      id,
+      name: @name.trim(),
+      family: @family,
+      rate: hourly,
+      players: names,
+      premium: share,
+    }
+
     desk.change(plan => plan.save_instrument(finished))
     editing.close()
   }
@@ -53,6 +62,19 @@ pub view InstrumentEditor(instrument: Instrument?) {
         </select>
       </label>
       <label>"Hourly rate" <input inputmode="decimal" required value={edit @rate}/></label>
+      <label>
+        "Principal's premium"
+        <span class="input">
+          <input
+            inputmode="numeric"
+            aria-label="Principal's premium"
+            required
+            value={edit @premium}
+          />
+          <span>"%"</span>
+        </span>
+        <small>"On top of the first chair's fee."</small>
+      </label>
     </div>
     <label>
       "Players' names"

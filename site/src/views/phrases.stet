@@ -30,7 +30,7 @@ pub fn detail(concern: Concern) -> Text {
   match concern {
     :burden(burden, session) => {
       roll = burden.extras.map(extra => "{extra.instrument.name} ×{extra.count}").join(", ")
-      "{session.name} pays {burden.players()} players {desk.money(burden.fees())} for just these {words.length(burden.cue.minutes)}: {roll}."
+      "{session.name} pays {burden.players()} players {desk.money(burden.cost())} for just these {words.length(burden.cue.minutes)}: {roll}."
     }
     :late_parts(cue, session) => "{session.name} is on {desk.day(session.date)}. {parts_due(cue)}"
     :overrun(session, _) => "The room is free until {words.clock(session, session.length)}."

@@ -24,7 +24,7 @@ test "a new rate changes the minimum fee and the total" {
 }
 
 test "renaming an instrument keeps its family, its rate and each player's chair" {
-  named = Instrument { ..horn, rate: 100.01, players: ["", "Bo", "", "Di"] }
+  named = Instrument { ..horn, rate: 100.01, players: ["", "Bo", "", "Di"], premium: 15 }
   var plan = two_days()
   plan.save_instrument(named)
   tab = open_with(plan)
@@ -47,6 +47,15 @@ test "an instrument of her own can be added and written for" {
   tab.type("Duduk", "1")
   tab.click("Save")
   expect figures(tab)[..2] == ["$4,440.00", "17"]
+}
+
+test "an extra that's out of range is refused" {
+  tab = open_roster()
+  (field, text) = each(("Principal's premium", "201"), ("Principal's premium", "2.5"))
+  tab.click("Edit Horn")
+  tab.type(field, text)
+  tab.click("Save")
+  expect tab.is_visible("Edit instrument") and saved_in(tab) == two_days()
 }
 
 test "two instruments can't share a name" {

@@ -65,6 +65,22 @@ pub view TermsForm() {
       </p>
     </section>
     <section>
+      <h2>"Extras"</h2>
+      <div class="pair">
+        <Field label="On-costs" unit="%">
+          <input
+            inputmode="decimal"
+            aria-label="On-costs"
+            value={@now.on_cost_percent}
+            on.change={set(it => it.on_cost_percent = value)}
+          />
+        </Field>
+      </div>
+      <p>
+        "On-costs are pension and payroll charges, on each player's fee and premium. Each instrument has its own premium."
+      </p>
+    </section>
+    <section>
       <h2>"Breaks"</h2>
       <div class="pair">
         <Field label="Break after every" unit="min">

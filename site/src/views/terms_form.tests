@@ -37,6 +37,12 @@ test "the room is billed for its minimum, or for the time that's used" {
   expect figures(tab)[0] == "$4,141.50"
 }
 
+test "on-costs are added to what the players get" {
+  tab = open_terms()
+  enter(tab, "On-costs", "21.35")
+  expect figures(tab)[0] == "$4,659.84"
+}
+
 test "the break rule moves the cues, and calling everyone at the start leaves more idle" {
   tab = open_terms()
   enter(tab, "Break after every", "30")
@@ -53,6 +59,8 @@ test "an entry that makes no sense changes nothing" {
     ("Break after every", "0"),
     ("Overtime pays", "50"),
     ("Room rate", "1.005"),
+    ("On-costs", "21.355"),
+    ("On-costs", "100.01"),
     ("Minimum booking", ""),
     ("Film title", " "),
   )

@@ -1,0 +1,67 @@
+// What the example costs with premiums, doubling, cartage and on-costs, entered as she would.
+import csv
+import test_tabs { BrowserTab, css, open_tab, role }
+import ./pages { figures, open_with, salt_road, saved_in }
+
+with test_tabs
+
+// This is the example as the page saved it before it knew of any extras.
+const old_file: [u8] = embed "plan_before_extras.json"
+
+fn edit_instrument(tab: BrowserTab, name: Str) {
+  tab.click(role(:tab, "Rates & rules"))
+  tab.click("Edit {name}")
+}
+
+fn give(tab: BrowserTab, instrument: Str, field: Str, text: Str) {
+  edit_instrument(tab, instrument)
+  tab.type(field, text)
+  tab.click("Save")
+}
+
+fn total(tab: BrowserTab) -> Text { figures(tab)[0] }
+
+fn headings(tab: BrowserTab, session: Str) -> Text {
+  tab.click(role(:tab, "Call lists"))
+  tab.texts(css(`.call-list[aria-label="` + session + `"] thead th`)).join("|")
+}
+
+// The chairs that get anything in one column of a session's call list, with what they get.
+fn paid(tab: BrowserTab, session: Str, column: Str) -> List<Text> {
+  tab.click(role(:tab, "Call lists"))
+  cell = `.call-list[aria-label="` + session + `"] td`
+  chairs = tab.texts(css("{cell}[data-label=Chair]"))
+  sums = tab.texts(css("{cell}[data-label={column}]"))
+  List
+    .filled_by(sums.size, at => "{chairs[at]} {sums[at]}")
+    .filter(it => not it.ends_with(" $0.00"))
+}
+
+fn payroll(tab: BrowserTab) -> List<List<Text>> {
+  tab.click(role(:tab, "Call lists"))
+  tab.click("Download for payroll")
+  csv.rows(tab.downloads()[0].text(), ',')
+}
+
+test "the first horn gets a premium in each session, and the other horns get none" {
+  set_time_limit(120s)
+  tab = open_with(salt_road())
+  give(tab, "Horn", "Principal's premium", "25")
+  expect ["Orchestra", "Strings", "Chamber", "Finale"].flat_map(it => paid(tab, it, "Principal"))
+    == ["Horn 1 $128.65", "Horn 1 $93.57", "Horn 1 $105.26"]
+  expect total(tab) == "$72,351.81"
+  expect headings(tab, "Strings") == "Chair|Call|Release|Playing|Idle|Paid for|Fee|Principal|Total"
+  expect headings(tab, "Chamber") == "Chair|Call|Release|Playing|Idle|Paid for|Fee"
+}
+
+test "a file from before there were extras opens as the example does, and costs what it did" {
+  set_time_limit(120s)
+  tab = open_tab("/")
+  tab.add_file("plan.json", "application/json", old_file)
+  tab.type(css(".masthead input[type=file]"), "plan.json")
+  expect saved_in(tab) == salt_road() and total(tab) == "$72,024.33"
+  expect headings(tab, "Orchestra") == "Chair|Call|Release|Playing|Idle|Paid for|Fee"
+  rows = payroll(tab)
+  expect rows[0][7..] == ["Fee", "Principal", "On-costs", "Total"]
+  expect rows.size == 1 + 173 + 4 and rows[1..].all(row => row.last() == row[7])
+}
