@@ -1,12 +1,14 @@
 // What the example costs with premiums, doubling, cartage and on-costs, entered as she would.
 import csv
-import test_tabs { BrowserTab, css, open_tab, role }
+import test_tabs { BrowserTab, css, in_row, open_tab, role }
 import ./pages { figures, open_with, salt_road, saved_in }
 
 with test_tabs
 
 // This is the example as the page saved it before it knew of any extras.
 const old_file: [u8] = embed "plan_before_extras.json"
+
+const sail = "2m3 A Sail! brings in the whole brass section"
 
 fn edit_instrument(tab: BrowserTab, name: Str) {
   tab.click(role(:tab, "Rates & rules"))
@@ -20,6 +22,11 @@ fn give(tab: BrowserTab, instrument: Str, field: Str, text: Str) {
 }
 
 fn total(tab: BrowserTab) -> Text { figures(tab)[0] }
+
+fn cost_of(tab: BrowserTab, session: Str) -> Text {
+  tab.click(role(:tab, "Sessions"))
+  tab.texts(css(`.session[aria-label="` + session + `"] .cost`))[0]
+}
 
 fn headings(tab: BrowserTab, session: Str) -> Text {
   tab.click(role(:tab, "Call lists"))
@@ -54,6 +61,46 @@ test "the first horn gets a premium in each session, and the other horns get non
   expect headings(tab, "Chamber") == "Chair|Call|Release|Playing|Idle|Paid for|Fee"
 }
 
+test "the harp gets its cartage once on a day with two sessions, and twice once they're apart" {
+  set_time_limit(120s)
+  tab = open_with(salt_road())
+  give(tab, "Harp", "Cartage", "150.00")
+  expect (paid(tab, "Orchestra", "Cartage"), paid(tab, "Strings", "Cartage"))
+    == (["Harp 1 $150.00"], [])
+  expect total(tab) == "$72,174.33"
+
+  tab.click(role(:tab, "Sessions"))
+  tab.click("Edit 3m7 First Footprints")
+  prices = tab.texts(css(".prospect"))
+  expect (prices[0], prices[3]) == ("Adds $325.92", "Adds $573.75")
+  tab.click("Cancel")
+
+  tab.click("Edit Strings")
+  tab.type("Date", "2027-03-17")
+  tab.click("Save")
+  expect ["Orchestra", "Strings"].all(it => paid(tab, it, "Cartage") == ["Harp 1 $150.00"])
+  expect total(tab) == "$72,324.33"
+}
+
+test "a move doesn't save cartage that only shifts to a later session, even a locked one" {
+  set_time_limit(120s)
+  tab = open_with(salt_road())
+  give(tab, "Tuba", "Cartage", "60.00")
+  tab.click(role(:tab, "Sessions"))
+  tab.click("Edit Orchestra")
+  tab.type("Starts at", "19:00")
+  tab.type("Room is free until", "23:00")
+  if each(false, true) { tab.click("Lock it, so no suggestion changes it") }
+  tab.click("Save")
+  expect (cost_of(tab, "Strings"), total(tab)) == ("$16,292.37", "$72,144.33")
+
+  expect tab.has_text(in_row(sail, css(".detail")), "Strings pays 11 players $4,176.75 ")
+  expect tab.texts(in_row(sail, css("footer b"))) == ["Saves $4,116.75"]
+  tab.click(in_row(sail, "Move to Finale"))
+  expect cost_of(tab, "Orchestra") == "$24,029.45"
+  expect paid(tab, "Orchestra", "Cartage") == ["Tuba 1 $60.00"]
+}
+
 test "a file from before there were extras opens as the example does, and costs what it did" {
   set_time_limit(120s)
   tab = open_tab("/")
@@ -62,6 +109,6 @@ test "a file from before there were extras opens as the example does, and costs 
   expect saved_in(tab) == salt_road() and total(tab) == "$72,024.33"
   expect headings(tab, "Orchestra") == "Chair|Call|Release|Playing|Idle|Paid for|Fee"
   rows = payroll(tab)
-  expect rows[0][7..] == ["Fee", "Principal", "On-costs", "Total"]
+  expect rows[0][7..] == ["Fee", "Principal", "Cartage", "On-costs", "Total"]
   expect rows.size == 1 + 173 + 4 and rows[1..].all(row => row.last() == row[7])
 }

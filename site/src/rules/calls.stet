@@ -9,7 +9,7 @@ import ./words
 
 const payroll_headings: List<Text> = [
   "Session", "Date", "Chair", "Player", "Call", "Release", "Minutes idle", "Fee",
-  "Principal", "On-costs", "Total",
+  "Principal", "Cartage", "On-costs", "Total",
 ]
 
 // `call` and `release` are in minutes from the session's start, and the lengths are in minutes too.
@@ -100,6 +100,7 @@ pub fn as_csv(agendas: [Agenda]) -> Text {
         "{line.idle}",
         "{line.fee}",
         "{line.extras.premium}",
+        "{line.extras.cartage}",
         "{line.extras.on_costs}",
         "{line.total}",
       ])
@@ -107,7 +108,7 @@ pub fn as_csv(agendas: [Agenda]) -> Text {
 
     (start, end) = (words.clock(session, 0), words.clock(session, agenda.bill.running_time))
     fee = "{agenda.bill.room_fee}"
-    out.write_row([name, date, "Room", "", start, end, "", fee, "", "", fee])
+    out.write_row([name, date, "Room", "", start, end, "", fee, "", "", "", fee])
   }
 
   // Excel needs this mark, or it garbles accents.

@@ -1,6 +1,6 @@
 import ./fixtures { Sketch, cues_from, horn, plan_of, session }
 import ./score { MinuteOfDay, Session }
-import ./terms { Share, Terms }
+import ./terms { Rate, Share, Terms }
 
 // Reads "00:05+1" back as minutes from the midnight before the session.
 fn minutes_at(clock: Str) -> Int {
@@ -14,6 +14,7 @@ fn number(digits: Str) -> Int { digits.to_int() else panic("that's no number") }
 test "the payroll file has each player's own figures, and its totals add up to the total" (
   terms: Terms,
   premium: Share,
+  cartage: Rate,
   start: MinuteOfDay,
   morning: [Sketch; 3],
   evening: [Sketch; 2],
@@ -25,9 +26,15 @@ test "the payroll file has each player's own figures, and its totals add up to t
   }
 
   var plan = plan_of(sessions, cues, terms: terms)
-  plan.save_instrument(Instrument { ..horn, players: [`Ana "Nan" Lee, Jr.`, "", "Cy"], premium })
+  plan.save_instrument(Instrument {
+    ..horn,
+    players: [`Ana "Nan" Lee, Jr.`, "", "Cy"],
+    premium,
+    cartage,
+  })
+
   rows = csv.rows(as_csv(sessions.map(day => Agenda(plan, day))), ',')[1..].list()
-  expect rows.sum(row => Money.read(row[10]) else panic("that's no total")) == plan.total()
+  expect rows.sum(row => Money.read(row[11]) else panic("that's no total")) == plan.total()
 
   for day in sessions {
     bill = plan.bill(day.id)
@@ -39,7 +46,8 @@ test "the payroll file has each player's own figures, and its totals add up to t
         == (day.start + line.call, day.start + line.release)
       expect own[at][6..8] == ["{line.idle}", "{line.fee}"]
       extras = line.extras
-      expect own[at][8..] == [extras.premium, extras.on_costs, line.total].map(it => "{it}")
+      expect own[at][8..]
+        == [extras.premium, extras.cartage, extras.on_costs, line.total].map(it => "{it}")
     }
   }
 }

@@ -2,7 +2,7 @@
 import time { Date }
 import ./plan { Plan }
 import ./score { Count, Cue, Instrument, Session }
-import ./terms { Length, Terms }
+import ./terms { Length, OnCostPercent, Rate, Share, Terms }
 
 pub const horn = Instrument { id: 1, name: "Horn", family: :brass, rate: 100.00 }
 pub const violin = Instrument { id: 2, name: "Violin", family: :strings, rate: 60.00 }
@@ -66,6 +66,35 @@ pub fn three_days(placed: [Placed], is_second_locked: Bool) -> Plan {
   second = Session { ..session(20, day: 2, length: 150), is_locked: is_second_locked }
   sessions = [session(30, day: 3, length: 120), second, session(10, day: 1, length: 200)]
   plan_of(sessions, cues, terms: Terms { minimum_booking: 60, room_minimum: 60 })
+}
+
+// Extras to lay over `three_days`. A session may be put off by a day, so that it shares a date, and
+// then may start before the other, with it or after it.
+pub data Costs {
+  premium: Share,
+  horn_cartage: Few,
+  violin_cartage: Few,
+  on_cost_percent: OnCostPercent,
+  is_put_off: [Bool; 3],
+  hours_later: [Day; 3],
+}
+
+pub fn with_costs(take plan: Plan, costs: Costs) -> Plan {
+  sums: List<Rate> = [0.00, 0.01, 12.50, 150.00, 2000.00]
+  plan.terms.on_cost_percent = costs.on_cost_percent
+  plan.save_instrument(Instrument {
+    ..horn,
+    premium: costs.premium,
+    cartage: sums[costs.horn_cartage],
+  })
+
+  plan.save_instrument(Instrument { ..violin, cartage: sums[costs.violin_cartage] })
+  for at, one in copy plan.sessions {
+    date = march(min(3, one.date.day + if costs.is_put_off[at] { 1 } else { 0 }))
+    plan.save_session(Session { ..one, date, start: one.start + 60 * costs.hours_later[at] })
+  }
+
+  plan
 }
 
 // The plan as it would be had she locked each session once its day was over.

@@ -1,5 +1,6 @@
 // Who a session hires, when each of them comes and goes, and what they're paid. Each function here
-// takes one session's cues, in the order that they're recorded.
+// takes one session's cues, in the order that they're recorded. `earlier` has the cues of the
+// sessions that come before it on the same date, whose players have had their cartage.
 import ./score { Count, Cue, Instrument, total_minutes }
 import ./terms { Extras, Money, Terms }
 
@@ -18,7 +19,8 @@ pub data Booking {
 }
 
 pub fn Booking.total(self) -> Money {
-  claim result.units == @fee.units + @extras.premium.units + @extras.on_costs.units
+  claim result.units
+    == @fee.units + @extras.premium.units + @extras.cartage.units + @extras.on_costs.units
 
   @fee + @extras.sum()
 }
@@ -59,7 +61,13 @@ pub fn running_time(terms: Terms, cues: [Cue]) -> Int {
   terms.finishes_at(total_minutes(cues))
 }
 
-pub fn book(terms: Terms, cues: [Cue], instrument: Instrument, chair: Int) -> Booking {
+pub fn book(
+  terms: Terms,
+  cues: [Cue],
+  instrument: Instrument,
+  chair: Int,
+  earlier: [Cue] = [],
+) -> Booking {
   proved require any cue in cues { cue.need(instrument.id) >= chair }
   claim result.chair == chair
 
@@ -107,8 +115,17 @@ pub fn book(terms: Terms, cues: [Cue], instrument: Instrument, chair: Int) -> Bo
   claim terms.is_paid_time(result.paid_minutes, counted, terms.minimum_booking)
   claim terms.is_fee_for(result.fee, instrument.rate, result.paid_minutes)
 
-  // The first chair is the principal, even when playing alone.
-  claim result.extras == terms.extras(result.fee, if chair == 1 { instrument.premium } else { 0 })
+  // The first chair is the principal, even when playing alone. Cartage goes to a chair that hasn't
+  // been hired earlier in the day.
+  claim result.extras == terms.extras(
+    result.fee,
+    if chair == 1 { instrument.premium } else { 0 },
+    if every cue in earlier { cue.need(instrument.id) < chair } {
+      instrument.cartage
+    } else {
+      0.00
+    },
+  )
 
   first = cues.find_where(cue => cue.need(instrument.id) >= chair) else panic("a cue needs them")
   last = cues.find_last_where(cue => cue.need(instrument.id) >= chair) else first
@@ -123,6 +140,8 @@ pub fn book(terms: Terms, cues: [Cue], instrument: Instrument, chair: Int) -> Bo
   prove to - from <= release - call
 
   fee = terms.fee(instrument.rate, stay)
+  premium = if chair == 1 { instrument.premium } else { 0 }
+  has_been_in = earlier.any(cue => cue.need(instrument.id) >= chair)
   Booking {
     chair,
     call,
@@ -131,7 +150,7 @@ pub fn book(terms: Terms, cues: [Cue], instrument: Instrument, chair: Int) -> Bo
     idle: to - from - playing,
     paid_minutes: terms.minimum_booking + terms.overtime(stay, terms.minimum_booking),
     fee,
-    extras: terms.extras(fee, if chair == 1 { instrument.premium } else { 0 }),
+    extras: terms.extras(fee, premium, if has_been_in { 0.00 } else { instrument.cartage }),
   }
 }
 
@@ -161,10 +180,13 @@ pub fn Section.total(self) -> Money { @bookings.sum(booking => booking.total()) 
 
 pub fn Section.idle(self) -> Int { @bookings.sum(booking => booking.idle) }
 
-pub fn hire(terms: Terms, cues: [Cue], instrument: Instrument) -> Section {
+pub fn hire(terms: Terms, cues: [Cue], instrument: Instrument, earlier: [Cue] = []) -> Section {
   claim identical(result.instrument, instrument)
   claim result.bookings.size == hired(cues, instrument.id)
-  claim every at, booking in result.bookings { booking == book(terms, cues, instrument, at + 1) }
+  claim every at, booking in result.bookings {
+    booking == book(terms, cues, instrument, at + 1, earlier: earlier)
+  }
+
   claim every booking in result.bookings {
     booking.fee.units * 60 >= instrument.rate.units * terms.minimum_booking
   }
@@ -172,7 +194,7 @@ pub fn hire(terms: Terms, cues: [Cue], instrument: Instrument) -> Section {
   count = hired(cues, instrument.id)
   Section {
     instrument,
-    bookings: List.filled_by(count, at => book(terms, cues, instrument, at + 1)),
+    bookings: List.filled_by(count, at => book(terms, cues, instrument, at + 1, earlier: earlier)),
   }
 }
 
@@ -188,8 +210,9 @@ pub type Bill {
     == @room_fee.units
       + @sections.sum(section => section.bookings.sum(booking => booking.total().units))
 
-pub fn Bill.new(terms: Terms, instruments: [Instrument], cues: [Cue]) -> Bill {
-  claim result.sections == instruments.map(instrument => hire(terms, cues, instrument))
+pub fn Bill.new(terms: Terms, instruments: [Instrument], cues: [Cue], earlier: [Cue] = []) -> Bill {
+  claim result.sections
+    == instruments.map(instrument => hire(terms, cues, instrument, earlier: earlier))
   claim identical(result.sections.map(section => section.instrument), instruments)
   claim result.running_time == running_time(terms, cues)
   claim result.room_fee == terms.room_fee(result.running_time)
@@ -205,7 +228,7 @@ pub fn Bill.new(terms: Terms, instruments: [Instrument], cues: [Cue]) -> Bill {
     }
   }
 
-  sections = instruments.map(instrument => hire(terms, cues, instrument))
+  sections = instruments.map(instrument => hire(terms, cues, instrument, earlier: earlier))
   length = running_time(terms, cues)
   room_fee = terms.room_fee(length)
   total = room_fee + sections.sum(section => section.total())

@@ -12,10 +12,10 @@ const max_rounds = 6
 // Why a cue can't be suggested for a session.
 pub type Obstacle = passed | pinned | leaves_passed | leaves_locked | locked | no_parts | no_room
 
-// A running order for a session, and what it would cost.
+// A running order for a session, and what it would cost apart from cartage.
 pub data Lineup { session: Size, order: List<Size>, price: Price }
 
-// New lineups for one or two sessions, and how much more they'd cost.
+// New lineups for one or two sessions, and how much more the whole plan would cost with them.
 pub data Change { lineups: List<Lineup>, extra: Price }
 
 pub type Layout {
@@ -44,12 +44,37 @@ pub fn Layout.lineup(self, session: Size, take order: List<Size>) -> Lineup {
 }
 
 pub fn Layout.change(self, take lineups: List<Lineup>) -> Change {
-  var extra = Price {}
+  var extra = Price {
+    cents: @cartage(lineups) - @cartage(lineups.map(new => @lineups[new.session])),
+  }
+
   for new in lineups {
     extra = extra.plus(new.price.minus(@lineups[new.session].price))
   }
 
   Change { lineups, extra }
+}
+
+// The cartage on these lineups' dates, in cents, if they took the place of their sessions' own.
+pub fn Layout.cartage(self, lineups: [Lineup]) -> Int {
+  if not @pricer.has_cartage() { return 0 }
+  var cents = 0
+  for at, new in lineups {
+    if lineups[..at].any(done => @share_date(done, new)) { continue }
+    var cues = List<Size>()
+    for held in @lineups {
+      if not @share_date(held, new) { continue }
+      cues.extend((lineups.first_where(it => it.session == held.session) else held).order)
+    }
+
+    cents += @pricer.cartage(cues)
+  }
+
+  cents
+}
+
+fn Layout.share_date(self, one: Lineup, other: Lineup) -> Bool {
+  @plan.sessions[one.session].date == @plan.sessions[other.session].date
 }
 
 pub fn Layout.apply(edit self, change: Change) {

@@ -1,4 +1,4 @@
-import ./fixtures { cue, march, plan_of, session }
+import ./fixtures { Costs, Placed, cue, march, plan_of, session, three_days, with_costs }
 import ./score { Cue, Session }
 
 fn orders(change: Change?) -> List<List<Size>> {
@@ -62,4 +62,19 @@ test "tidying brings a section's cues together" {
   expect change.extra == Price { cents: -45_000, idle: -600 }
   layout.apply(change)
   expect layout.tidy(0) is none
+}
+
+test "a move or a swap is priced at what it does to the plan's total, cartage and all" (
+  placed: [Placed; 5],
+  is_locked: Bool,
+  costs: Costs,
+) {
+  layout = Layout(with_costs(three_days(placed, is_locked), costs), march(1))
+  for at in 0..placed.size {
+    for to in 0..layout.lineups.size {
+      for change in [layout.move(at, to), layout.best_swap(at, to)].filter_map(it => it) {
+        expect layout.proposal(change.lineups)?.saving.units == -change.extra.cents
+      }
+    }
+  }
 }

@@ -79,6 +79,19 @@ pub fn Plan.sessions_by_date(self) -> List<Session> {
   @sessions.sorted_by(session => (session.date.day_number(), session.start))
 }
 
+// The cues of the sessions that come before this one on its date. Of two that start together, the
+// one that's listed first comes first, as it does on the board.
+pub fn Plan.cues_earlier_than(self, session: Int) -> List<Cue> {
+  place = @sessions.find_where(it => it.id == session) else return []
+  own = @sessions[place]
+  var earlier = List<Int?>()
+  for at, other in @sessions {
+    if other.date == own.date and (other.start, at) < (own.start, place) { earlier.push(other.id) }
+  }
+
+  @cues.filter(cue => earlier.has(cue.session))
+}
+
 pub fn Plan.instruments_in_score_order(self) -> List<Instrument> {
   claim is_permutation(result, @instruments)
 
@@ -109,13 +122,19 @@ pub fn Plan.bill(self, session: Int) -> Bill {
 
   // Every time and fee comes from this plan's terms, and this session's cues in their order.
   claim every section in result.sections {
-    section == hire(@terms, @cues_in(session), section.instrument)
+    section
+      == hire(@terms, @cues_in(session), section.instrument, earlier: @cues_earlier_than(session))
   }
 
   claim result.running_time == running_time(@terms, @cues_in(session))
   claim result.room_fee == @terms.room_fee(result.running_time)
 
-  Bill(@terms, @instruments_in_score_order(), @cues_in(session))
+  Bill(
+    @terms,
+    @instruments_in_score_order(),
+    @cues_in(session),
+    earlier: @cues_earlier_than(session),
+  )
 }
 
 pub fn Plan.cost_of(self, session: Int) -> Money {

@@ -1,4 +1,6 @@
-import ./fixtures { cue, horn, ids_in, plan_of, session, violin }
+import ./fixtures {
+  Costs, Placed, cue, horn, ids_in, plan_of, session, three_days, violin, with_costs,
+}
 
 fn two_days() -> Plan {
   plan_of(
@@ -61,4 +63,29 @@ test "a saved plan reads back, unless it has been damaged" {
   expect json.try_decode<Plan>(saved) == two_days()
   expect json.try_decode<Plan>(saved.replace(`"session":20`, `"session":21`)) is none
   expect json.try_decode<Plan>(saved.replace(`"id":4`, `"id":3`)) is none
+}
+
+test "a later session pays cartage only for the chairs that it's first to hire" {
+  early = Session { ..session(20, day: 8), start: each(9 * 60, 10 * 60) }
+  cues = [cue(1, 5, horns: 3, session: 10), cue(2, 5, horns: 2, session: 20), cue(3, 5, horns: 4)]
+  var plan = plan_of([early, session(10, day: 8)], cues)
+  plan.save_instrument(Instrument { ..horn, cartage: 7.00 })
+  expect [20, 10].map(id => plan.bill(id).sections[0].bookings.map(it => it.extras.cartage.units))
+    == [[700, 700], [0, 0, 700]]
+}
+
+test "cartage goes to each chair as it's first met on each date, going along the board" (
+  placed: [Placed; 6],
+  costs: Costs,
+) {
+  plan = with_costs(three_days(placed, false), costs)
+  var met = Set<Text>()
+  for day in plan.sessions_by_date() {
+    for section in plan.bill(day.id).sections {
+      for booking in section.bookings {
+        is_first = met.add("{day.date} {section.instrument.name} {booking.chair}")
+        expect booking.extras.cartage == if is_first { section.instrument.cartage } else { 0.00 }
+      }
+    }
+  }
 }

@@ -46,7 +46,7 @@ fn typical_fee(plan: Plan) -> F64 {
 
 // Each minute that a session runs over is trouble, and each cue that has its parts takes some away.
 fn standing(layout: Layout, lineups: [Lineup], chore: Int) -> Standing {
-  var total = Standing {}
+  var total = Standing { cents: layout.cartage(lineups) }
   for lineup in lineups {
     session = layout.plan.sessions[lineup.session]
     ready = lineup.order.count(cue => layout.plan.cues[cue].is_ready_for(session))

@@ -1,6 +1,10 @@
 import ./advice
 import ./example
-import ./fixtures { Day, Placed, cue, ids_in, locked_before, march, plan_of, session, three_days }
+import ./fixtures {
+  Costs, Day, Placed, cue, horn, ids_in, locked_before, march, plan_of, session, three_days,
+  with_costs,
+}
+import ./score { Instrument, Session }
 
 test "two brass cues leave together, though neither saves anything alone" {
   cues = [
@@ -55,4 +59,20 @@ test "a session whose day has passed is planned round as if it were locked" (
   (plan, today) = (three_days(placed, is_locked), march(1 + days_gone))
   expect best_plan(plan, today, steps: 50)?.after.cues
     == best_plan(locked_before(plan, today), march(1), steps: 50)?.after.cues
+}
+
+test "a cue is moved to the day on which a locked session already pays its cartage" {
+  morning = Session { ..session(10, day: 8), start: 6 * 60, is_locked: true }
+  cues = [cue(1, 10, horns: 1, session: 10), cue(2, 10, horns: 1, session: 30)]
+  var plan = plan_of([morning, session(20, day: 8), session(30, day: 9)], cues)
+  expect best_plan(plan, march(1), steps: 200) is none
+  plan.save_instrument(Instrument { ..horn, cartage: 150.00 })
+  for best in [best_plan(plan, march(1), steps: 200), advice.advise(plan, march(1))[0].remedy] {
+    expect best.map(it => (ids_in(it.after, 20), it.saving.units)) == ([2], 15_000)
+  }
+}
+
+test "the search judges a plan by its full cost" (placed: [Placed; 8], costs: Costs) {
+  best = anneal(Layout(with_costs(three_days(placed, false), costs), march(1)), 50, 4.0, 0)
+  expect best.proposal(best.lineups)?.after.total().units == standing(best, best.lineups, 0).cents
 }

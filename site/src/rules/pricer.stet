@@ -17,7 +17,7 @@ pub fn Price.minus(self, other: Price) -> Price {
 }
 
 // How many of one instrument each cue needs.
-data Part { rate: Rate, premium: Share, needs: List<Count> }
+data Part { rate: Rate, premium: Share, cartage: Rate, needs: List<Count> }
 
 // A cue is known here by its position in the plan's list.
 pub type Pricer { terms: Terms, minutes: List<Length>, parts: List<Part> }
@@ -29,6 +29,7 @@ pub fn Pricer.new(plan: Plan) -> Pricer {
     parts: plan.instruments.map(one => Part {
       rate: one.rate,
       premium: one.premium,
+      cartage: one.cartage,
       needs: plan.cues.map(cue => cue.need(one.id)),
     }),
   }
@@ -38,6 +39,23 @@ pub fn Pricer.running_time(self, order: [Size]) -> Int {
   @terms.finishes_at(order.sum(cue => @minutes[cue]))
 }
 
+pub fn Pricer.has_cartage(self) -> Bool { @parts.any(part => part.cartage > 0.00) }
+
+// The cartage for a date on which these cues are recorded, in cents. Whichever sessions they're in,
+// each chair that they need gets it once.
+pub fn Pricer.cartage(self, cues: [Size]) -> Int {
+  var cents = 0
+  for part in @parts {
+    if part.cartage == 0.00 { continue }
+    var chairs: Count = 0
+    for cue in cues { chairs = max(chairs, part.needs[cue]) }
+    cents += chairs * part.cartage.units
+  }
+
+  cents
+}
+
+// This leaves out cartage, which depends on the date's other sessions.
 pub fn Pricer.price(self, order: [Size]) -> Price {
   var offsets: List<Int> = [0]
   for at, cue in order { offsets.push(offsets[at] + @minutes[cue]) }
@@ -77,5 +95,5 @@ fn Pricer.price_part(self, part: Part, order: [Size], offsets: [Int]) -> Price {
 }
 
 fn Pricer.cents_for(self, fee: Money, premium: Share) -> Int {
-  (fee + @terms.extras(fee, premium).sum()).units
+  (fee + @terms.extras(fee, premium, 0.00).sum()).units
 }

@@ -27,6 +27,8 @@ pub data Instrument {
   players: List<Text> = [],
   // What its first chair gets for being the principal.
   premium: Share = 0,
+  // What each chair gets for transport, once for each date.
+  cartage: Rate = 0.00,
 }
 
 pub Instrument is Json

@@ -134,23 +134,24 @@ pub proof fn staying_longer_never_pays_less(terms: Terms, rate: Rate, shorter: u
 }
 
 // What one player costs in one session, besides their fee.
-pub data Extras { premium: Money = 0.00, on_costs: Money = 0.00 }
+pub data Extras { premium: Money = 0.00, cartage: Money = 0.00, on_costs: Money = 0.00 }
 
-pub fn Extras.sum(self) -> Money { @premium + @on_costs }
+pub fn Extras.sum(self) -> Money { @premium + @cartage + @on_costs }
 
 // `part` is this many 10,000ths of `whole` cents, rounded up to the cent.
 pub spec fn is_share(part: Money, whole: Int, ten_thousandths: Int) -> Bool {
   0 <= part.units * 10_000 - whole * ten_thousandths < 10_000
 }
 
-pub fn Terms.extras(self, fee: Money, premium: Share) -> Extras {
+pub fn Terms.extras(self, fee: Money, premium: Share, cartage: Rate) -> Extras {
+  claim result.cartage == cartage
   claim is_share(result.premium, fee.units, premium * 100)
   claim is_share(result.on_costs, fee.units + result.premium.units, @on_cost_percent.units)
 
   principal = Money.units((fee.units * premium).ceil_div(100))
   wages = fee + principal
   on_costs = Money.units((wages.units * @on_cost_percent.units).ceil_div(10_000))
-  Extras { premium: principal, on_costs }
+  Extras { premium: principal, cartage, on_costs }
 }
 
 // The room is paid for in the same steps as the players, but has no overtime rate. A session with

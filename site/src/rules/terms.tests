@@ -29,8 +29,13 @@ test "the room has its own minimum and no overtime rate, and is free if it isn't
 
 test "the premium is rounded up, and then the on-costs are, on the fee and the premium together" {
   // A quarter of $100.01 is $25.0025, and half of $125.02 is $62.51.
-  expect Terms { on_cost_percent: 50.00 }.extras(100.01, 25)
+  expect Terms { on_cost_percent: 50.00 }.extras(100.01, 25, 0.00)
     == Extras { premium: 25.01, on_costs: 62.51 }
-  expect Terms { on_cost_percent: 0.01 }.extras(0.01, 0) == Extras { on_costs: 0.01 }
-  expect Terms {}.extras(100.01, 0) == Extras {}
+  expect Terms { on_cost_percent: 0.01 }.extras(0.01, 0, 0.00) == Extras { on_costs: 0.01 }
+  expect Terms {}.extras(100.01, 0, 0.00) == Extras {}
+}
+
+test "there are no on-costs on cartage" {
+  expect Terms { on_cost_percent: 10.00 }.extras(100.00, 0, 50.00)
+    == Extras { cartage: 50.00, on_costs: 10.00 }
 }

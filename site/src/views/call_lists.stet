@@ -96,6 +96,7 @@ view Players(day: Agenda) {
     data_table.column("paid", "Paid for", hidden: not @shows_fees, width: 100),
     data_table.column("fee", "Fee", hidden: not @shows_fees, width: 100),
     extra_column("extras.premium", "Principal", @lines.any(line => line.extras.premium > 0.00)),
+    extra_column("extras.cartage", "Cartage", @lines.any(line => line.extras.cartage > 0.00)),
     extra_column("extras.on_costs", "On-costs", @lines.any(line => line.extras.on_costs > 0.00)),
     extra_column("total", "Total", @has_extras),
   ]
@@ -126,6 +127,7 @@ fn cell_text(day: Agenda, line: Call, field: Str) -> Text {
     "paid" => words.length(line.paid)
     "fee" => desk.money(line.fee)
     "extras.premium" => desk.money(line.extras.premium)
+    "extras.cartage" => desk.money(line.extras.cartage)
     "extras.on_costs" => desk.money(line.extras.on_costs)
     else => desk.money(line.total)
   }

@@ -11,11 +11,12 @@ pub view InstrumentEditor(instrument: Instrument?) {
   var family: Family = instrument?.family else :woodwind
   var rate: Rate? = instrument?.rate
   var premium: Share? = instrument?.premium else 0
+  var cartage: Rate? = instrument?.cartage else 0.00
   var players: Text = instrument?.players.join("\n") else ""
   var problem: Text? = none
 
   fn save() {
-    (some(hourly), some(share)) = (@rate, @premium) else return
+    (some(hourly), some(share), some(transport)) = (@rate, @premium, @cartage) else return
     id = instrument?.id else desk.new_id()
     @problem = name_problem(@name, id)
     if @problem is not none { return }
@@ -29,6 +30,7 @@ pub view InstrumentEditor(instrument: Instrument?) {
       rate: hourly,
       players: names,
       premium: share,
+      cartage: transport,
     }
 
     desk.change(plan => plan.save_instrument(finished))
@@ -74,6 +76,11 @@ pub view InstrumentEditor(instrument: Instrument?) {
           <span>"%"</span>
         </span>
         <small>"On top of the first chair's fee."</small>
+      </label>
+      <label>
+        "Cartage"
+        <input inputmode="decimal" aria-label="Cartage" required value={edit @cartage}/>
+        <small>"For each chair, once a day."</small>
       </label>
     </div>
     <label>

@@ -24,7 +24,14 @@ test "a new rate changes the minimum fee and the total" {
 }
 
 test "renaming an instrument keeps its family, its rate and each player's chair" {
-  named = Instrument { ..horn, rate: 100.01, players: ["", "Bo", "", "Di"], premium: 15 }
+  named = Instrument {
+    ..horn,
+    rate: 100.01,
+    players: ["", "Bo", "", "Di"],
+    premium: 15,
+    cartage: 12.50,
+  }
+
   var plan = two_days()
   plan.save_instrument(named)
   tab = open_with(plan)
@@ -51,7 +58,12 @@ test "an instrument of her own can be added and written for" {
 
 test "an extra that's out of range is refused" {
   tab = open_roster()
-  (field, text) = each(("Principal's premium", "201"), ("Principal's premium", "2.5"))
+  (field, text) = each(
+    ("Principal's premium", "201"),
+    ("Principal's premium", "2.5"),
+    ("Cartage", "-1"),
+    ("Cartage", "100000.01"),
+  )
   tab.click("Edit Horn")
   tab.type(field, text)
   tab.click("Save")

@@ -77,7 +77,7 @@ pub view TermsForm() {
         </Field>
       </div>
       <p>
-        "On-costs are pension and payroll charges, on each player's fee and premium. Each instrument has its own premium."
+        "On-costs are pension and payroll charges, on each player's fee and premium. Each instrument has its own premium and cartage."
       </p>
     </section>
     <section>
