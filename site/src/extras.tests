@@ -109,6 +109,6 @@ test "a file from before there were extras opens as the example does, and costs 
   expect saved_in(tab) == salt_road() and total(tab) == "$72,024.33"
   expect headings(tab, "Orchestra") == "Chair|Call|Release|Playing|Idle|Paid for|Fee"
   rows = payroll(tab)
-  expect rows[0][7..] == ["Fee", "Principal", "Cartage", "On-costs", "Total"]
+  expect rows[0][7..] == ["Fee", "Doubles", "Principal", "Doubling", "Cartage", "On-costs", "Total"]
   expect rows.size == 1 + 173 + 4 and rows[1..].all(row => row.last() == row[7])
 }

@@ -9,13 +9,14 @@ import ./words
 
 const payroll_headings: List<Text> = [
   "Session", "Date", "Chair", "Player", "Call", "Release", "Minutes idle", "Fee",
-  "Principal", "Cartage", "On-costs", "Total",
+  "Doubles", "Principal", "Doubling", "Cartage", "On-costs", "Total",
 ]
 
 // `call` and `release` are in minutes from the session's start, and the lengths are in minutes too.
 pub data Call {
   chair: Text,
   player: Text,
+  doubles: Text,
   call: Int,
   release: Int,
   playing: Int,
@@ -34,6 +35,7 @@ spec fn is_line_for(line: Call, instrument: Instrument, booking: Booking) -> Boo
   line.chair == "{instrument.name} {booking.chair}"
     and line.player
       == (if 1 <= booking.chair <= names.size { names[booking.chair - 1] } else { "" })
+    and line.doubles == booking.doubles.join(", ")
     and (line.call, line.release) == (booking.call, booking.release)
     and (line.playing, line.idle) == (booking.playing, booking.idle)
     and (line.paid, line.fee) == (booking.paid_minutes, booking.fee)
@@ -70,6 +72,7 @@ fn call_for(section: Section, booking: Booking) -> Call {
   Call {
     chair: "{section.instrument.name} {booking.chair}",
     player: section.instrument.players.get(booking.chair - 1) else "",
+    doubles: booking.doubles.join(", "),
     call: booking.call,
     release: booking.release,
     playing: booking.playing,
@@ -99,7 +102,9 @@ pub fn as_csv(agendas: [Agenda]) -> Text {
         release,
         "{line.idle}",
         "{line.fee}",
+        line.doubles,
         "{line.extras.premium}",
+        "{line.extras.doubling}",
         "{line.extras.cartage}",
         "{line.extras.on_costs}",
         "{line.total}",
@@ -108,7 +113,7 @@ pub fn as_csv(agendas: [Agenda]) -> Text {
 
     (start, end) = (words.clock(session, 0), words.clock(session, agenda.bill.running_time))
     fee = "{agenda.bill.room_fee}"
-    out.write_row([name, date, "Room", "", start, end, "", fee, "", "", "", fee])
+    out.write_row([name, date, "Room", "", start, end, "", fee, "", "", "", "", "", fee])
   }
 
   // Excel needs this mark, or it garbles accents.

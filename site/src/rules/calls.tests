@@ -1,6 +1,6 @@
-import ./fixtures { Sketch, cues_from, horn, plan_of, session }
+import ./fixtures { Costs, Sketch, cues_from, plan_of, session, with_costs }
 import ./score { MinuteOfDay, Session }
-import ./terms { Rate, Share, Terms }
+import ./terms { Terms }
 
 // Reads "00:05+1" back as minutes from the midnight before the session.
 fn minutes_at(clock: Str) -> Int {
@@ -11,30 +11,31 @@ fn minutes_at(clock: Str) -> Int {
 
 fn number(digits: Str) -> Int { digits.to_int() else panic("that's no number") }
 
+fn money(cell: Str) -> Money { Money.read(cell) else panic("that's no sum of money") }
+
 test "the payroll file has each player's own figures, and its totals add up to the total" (
   terms: Terms,
-  premium: Share,
-  cartage: Rate,
+  costs: Costs,
   start: MinuteOfDay,
   morning: [Sketch; 3],
   evening: [Sketch; 2],
 ) {
-  sessions = [Session { ..session(10, day: 8), start }, session(20, day: 9)]
   var cues = cues_from(morning[..] + evening)
   for at in 0..cues.size {
     cues[at].session = if at < morning.size { 10 } else { 20 }
   }
 
-  var plan = plan_of(sessions, cues, terms: terms)
+  var plan =
+    with_costs(plan_of([session(10, day: 1), session(20, day: 2)], cues, terms: terms), costs)
+  plan.save_session(Session { ..plan.sessions[0], start })
   plan.save_instrument(Instrument {
-    ..horn,
+    ..plan.instruments[0],
     players: [`Ana "Nan" Lee, Jr.`, "", "Cy"],
-    premium,
-    cartage,
   })
 
+  sessions = plan.sessions
   rows = csv.rows(as_csv(sessions.map(day => Agenda(plan, day))), ',')[1..].list()
-  expect rows.sum(row => Money.read(row[11]) else panic("that's no total")) == plan.total()
+  expect rows.sum(row => money(row[13])) == plan.total()
 
   for day in sessions {
     bill = plan.bill(day.id)
@@ -44,10 +45,11 @@ test "the payroll file has each player's own figures, and its totals add up to t
       expect own[at][2..4] == [line.chair, line.player]
       expect (minutes_at(own[at][4]), minutes_at(own[at][5]))
         == (day.start + line.call, day.start + line.release)
-      expect own[at][6..8] == ["{line.idle}", "{line.fee}"]
+      expect own[at][6..9] == ["{line.idle}", "{line.fee}", line.doubles]
       extras = line.extras
-      expect own[at][8..]
-        == [extras.premium, extras.cartage, extras.on_costs, line.total].map(it => "{it}")
+      expect own[at][9..13].map(money)
+        == [extras.premium, extras.doubling, extras.cartage, extras.on_costs]
+      expect money(own[at][13]) == line.fee + own[at][9..13].sum(money)
     }
   }
 }

@@ -1,12 +1,25 @@
 // A small band for the tests, with rates that are easy to work out by hand.
 import time { Date }
 import ./plan { Plan }
-import ./score { Count, Cue, Instrument, Session }
+import ./score { Count, Cue, Double, Doubling, Instrument, Session }
 import ./terms { Length, OnCostPercent, Rate, Share, Terms }
 
 pub const horn = Instrument { id: 1, name: "Horn", family: :brass, rate: 100.00 }
 pub const violin = Instrument { id: 2, name: "Violin", family: :strings, rate: 60.00 }
 pub const band: List<Instrument> = [horn, violin]
+
+pub const tuba = Double { id: 1, name: "Wagner tuba" }
+pub const alphorn = Double { id: 2, name: "Alphorn" }
+pub const doubling_horn = Instrument { ..horn, doubles: [tuba, alphorn] }
+
+// The cue with these of its horns on a double.
+pub fn doubled(take one: Cue, double: Double, chairs: [Int]) -> Cue {
+  for chair in chairs {
+    one.doublings.add(Doubling { instrument: horn.id, double: double.id, chair })
+  }
+
+  one
+}
 
 pub fn march(day: Int) -> Date { Date.of(2027, 3, day) else panic("March has no such day") }
 
@@ -75,6 +88,8 @@ pub data Costs {
   horn_cartage: Few,
   violin_cartage: Few,
   on_cost_percent: OnCostPercent,
+  // For the cues in turn, the horn that plays each double, if the cue has that chair.
+  doublers: [(Few, Few); 5],
   is_put_off: [Bool; 3],
   hours_later: [Day; 3],
 }
@@ -83,12 +98,22 @@ pub fn with_costs(take plan: Plan, costs: Costs) -> Plan {
   sums: List<Rate> = [0.00, 0.01, 12.50, 150.00, 2000.00]
   plan.terms.on_cost_percent = costs.on_cost_percent
   plan.save_instrument(Instrument {
-    ..horn,
+    ..doubling_horn,
     premium: costs.premium,
     cartage: sums[costs.horn_cartage],
   })
 
   plan.save_instrument(Instrument { ..violin, cartage: sums[costs.violin_cartage] })
+  for at, one in copy plan.cues {
+    (on_tuba, on_alphorn) = costs.doublers[at % costs.doublers.size]
+    var changed = one
+    for (double, chair) in [(tuba, on_tuba), (alphorn, on_alphorn)] {
+      if 1 <= chair <= one.need(horn.id) { changed = doubled(changed, double, [chair]) }
+    }
+
+    plan.save_cue(changed)
+  }
+
   for at, one in copy plan.sessions {
     date = march(min(3, one.date.day + if costs.is_put_off[at] { 1 } else { 0 }))
     plan.save_session(Session { ..one, date, start: one.start + 60 * costs.hours_later[at] })

@@ -1,7 +1,7 @@
 // Who a session hires, when each of them comes and goes, and what they're paid. Each function here
 // takes one session's cues, in the order that they're recorded. `earlier` has the cues of the
 // sessions that come before it on the same date, whose players have had their cartage.
-import ./score { Count, Cue, Instrument, total_minutes }
+import ./score { Count, Cue, Doubling, Instrument, total_minutes }
 import ./terms { Extras, Money, Terms }
 
 // One player's day. Times are in minutes from the start of the session.
@@ -15,12 +15,18 @@ pub data Booking {
   idle: Int,
   paid_minutes: Int,
   fee: Money,
+  // The names of the doubles that they play.
+  doubles: List<Text> = [],
   extras: Extras = Extras {},
 }
 
 pub fn Booking.total(self) -> Money {
   claim result.units
-    == @fee.units + @extras.premium.units + @extras.cartage.units + @extras.on_costs.units
+    == @fee.units
+      + @extras.premium.units
+      + @extras.doubling.units
+      + @extras.cartage.units
+      + @extras.on_costs.units
 
   @fee + @extras.sum()
 }
@@ -115,11 +121,20 @@ pub fn book(
   claim terms.is_paid_time(result.paid_minutes, counted, terms.minimum_booking)
   claim terms.is_fee_for(result.fee, instrument.rate, result.paid_minutes)
 
+  // They have each double that any cue gives their chair, once however many cues do.
+  claim result.doubles
+    == instrument.doubles
+      .filter(double => any cue in cues {
+        cue.doublings.has(Doubling { instrument: instrument.id, double: double.id, chair })
+      })
+      .map(double => double.name)
+
   // The first chair is the principal, even when playing alone. Cartage goes to a chair that hasn't
   // been hired earlier in the day.
   claim result.extras == terms.extras(
     result.fee,
     if chair == 1 { instrument.premium } else { 0 },
+    result.doubles.size,
     if every cue in earlier { cue.need(instrument.id) < chair } {
       instrument.cartage
     } else {
@@ -141,6 +156,7 @@ pub fn book(
 
   fee = terms.fee(instrument.rate, stay)
   premium = if chair == 1 { instrument.premium } else { 0 }
+  doubles = doubles_played(cues, instrument, chair)
   has_been_in = earlier.any(cue => cue.need(instrument.id) >= chair)
   Booking {
     chair,
@@ -150,8 +166,26 @@ pub fn book(
     idle: to - from - playing,
     paid_minutes: terms.minimum_booking + terms.overtime(stay, terms.minimum_booking),
     fee,
-    extras: terms.extras(fee, premium, if has_been_in { 0.00 } else { instrument.cartage }),
+    extras: terms.extras(
+      fee,
+      premium,
+      doubles.size,
+      if has_been_in { 0.00 } else { instrument.cartage },
+    ),
+    doubles,
   }
+}
+
+fn doubles_played(cues: [Cue], instrument: Instrument, chair: Int) -> List<Text> {
+  played = instrument.doubles.filter(double => {
+    cues.any(cue => cue.doublings.has(Doubling {
+      instrument: instrument.id,
+      double: double.id,
+      chair,
+    }))
+  })
+
+  played.map(double => double.name)
 }
 
 proof fn playing_fits_between(cues: [Cue], instrument: Int, chair: Int, first: Int, last: Int) {

@@ -1,4 +1,6 @@
-import ./fixtures { Sketch, band, cue, cues_from, horn, violin }
+import ./fixtures {
+  Sketch, alphorn, band, cue, cues_from, doubled, doubling_horn, horn, tuba, violin,
+}
 
 // With the usual breaks these run from 0:00 to 0:40, 0:40 to 2:40 and 2:40 to 3:20.
 fn morning() -> List<Cue> {
@@ -99,6 +101,16 @@ test "only the first chair gets the premium, on its overtime too, and even when 
   principal = Instrument { ..horn, premium: 10 }
   expect hire(Terms {}, morning(), principal).bookings.map(it => it.extras.premium) == [37.50, 0.00]
   expect hire(Terms {}, [cue(1, 5, horns: 1)], principal).total() == 330.00
+}
+
+test "a double is paid once for the session, and only to the chairs that play it" {
+  cues = [
+    doubled(doubled(cue(1, 10, horns: 3), alphorn, [1]), tuba, [2]),
+    doubled(cue(2, 10, horns: 2), tuba, [1, 2]),
+  ]
+  expect hire(Terms {}, cues, doubling_horn).bookings
+      .map(it => (it.doubles.join("+"), it.extras.doubling.units))
+    == [("Wagner tuba+Alphorn", 21_000), ("Wagner tuba", 15_000), ("", 0)]
 }
 
 test "on-costs are charged on the players, and not on the room" {

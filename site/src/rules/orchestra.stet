@@ -33,7 +33,9 @@ pub fn blank_plan(title: Str) -> Plan {
       name: one.label,
       family: one.family,
       rate: one.rate,
-    })
+    }) catch _ {
+      panic("the standard instruments have no doubles")
+    }
   }
 
   blank

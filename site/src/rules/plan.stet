@@ -1,7 +1,7 @@
 // The whole document: a score's cues, the sessions that they're placed in, and the studio's terms.
 import json { Json }
 import ./hiring { Bill, hire, running_time }
-import ./score { Cue, Instrument, Session }
+import ./score { Cue, Double, Doubling, Instrument, Session }
 import ./terms { Money, Terms }
 
 pub type Plan {
@@ -20,10 +20,26 @@ pub type Plan {
     and (every one in @instruments { @instruments.count(other => other.id == one.id) == 1 })
     and (every cue in @cues { has_session(@sessions, cue.session) })
     and (every cue in @cues { has_instruments(@instruments, cue) })
+  // No cue has a double on a chair that it doesn't use, or one that its instrument doesn't list.
+  // allow(slow-guard): a score has a few hundred cues at most.
+  claim every cue in @cues { has_doubles(@instruments, cue) }
+  // An instrument's doubles can be told apart.
+  // allow(slow-guard): an instrument has a few doubles at most.
+  claim every one in @instruments {
+    every double in one.doubles { double.stands_out(one.doubles) }
+  }
 
 pub Plan is Json
 
-pub type Refusal = no_such_cue | no_such_session | no_such_instrument | instrument_in_use
+pub type Refusal =
+  | no_such_cue
+  | no_such_session
+  | no_such_instrument
+  | instrument_in_use
+  | no_such_double
+  | misnamed(Double)
+  | double_in_use(Double)
+  | unused_chair(double: Text, chair: Int)
 
 fn has_session(sessions: [Session], id: Int?) -> Bool {
   id is none or sessions.any(session => session.id == id)
@@ -31,6 +47,29 @@ fn has_session(sessions: [Session], id: Int?) -> Bool {
 
 fn has_instruments(instruments: [Instrument], cue: Cue) -> Bool {
   cue.needs.all((id, _) => instruments.any(instrument => instrument.id == id))
+}
+
+fn has_doubles(instruments: [Instrument], cue: Cue) -> Bool {
+  cue.doublings.all(it => {
+    1 <= it.chair <= cue.need(it.instrument) and instruments.any(one => lists(one, it))
+  })
+}
+
+fn lists(instrument: Instrument, doubling: Doubling) -> Bool {
+  instrument.id == doubling.instrument and instrument.doubles.any(it => it.id == doubling.double)
+}
+
+// Says what's wrong with a cue that fails `has_doubles`.
+fn refusal_of_doubles(instruments: [Instrument], cue: Cue) -> Refusal {
+  for one in instruments {
+    for double in one.doubles {
+      chair =
+        cue.chairs_on(one.id, double.id).first_where(it => it > cue.need(one.id)) else continue
+      return :unused_chair(one.heading(double), chair)
+    }
+  }
+
+  :no_such_double
 }
 
 pub fn Plan.new(title: Str, terms: Terms = Terms {}) -> Plan {
@@ -166,8 +205,14 @@ pub fn Plan.unused_id(self) -> Int {
 
 pub spec fn Plan.can_hold(self, cue: Cue) -> Bool {
   (cue.session is none or any session in @sessions { session.id == cue.session })
-    and every id, _ in cue.needs {
+    and (every id, _ in cue.needs {
       any instrument in @instruments { instrument.id == id }
+    })
+    and every it in cue.doublings {
+      1 <= it.chair <= cue.need(it.instrument) and any instrument in @instruments {
+        instrument.id == it.instrument
+          and any double in instrument.doubles { double.id == it.double }
+      }
     }
 }
 
@@ -189,6 +234,7 @@ pub fn Plan.save_cue(edit self, cue: Cue) {
 
   if not has_session(@sessions, cue.session) { fail Refusal.no_such_session }
   if not has_instruments(@instruments, cue) { fail Refusal.no_such_instrument }
+  if not has_doubles(@instruments, cue) { fail refusal_of_doubles(@instruments, cue) }
   match @cues.find_where(other => other.id == cue.id) {
     some(at) => @cues[at] = cue
     none => @cues.push(cue)
@@ -263,14 +309,41 @@ pub fn Plan.remove_session(edit self, id: Int) {
   @sessions.retain(session => session.id != id)
 }
 
+// How many cues give this double to a chair.
+pub fn Plan.uses_of(self, instrument: Int, double: Int) -> Int {
+  @cues.count(cue => cue.doublings.any(it => it.instrument == instrument and it.double == double))
+}
+
 pub fn Plan.save_instrument(edit self, instrument: Instrument) {
-  claim @instruments.has(instrument)
+  // It's refused just if its doubles can't be told apart, or it has lost one that a cue uses.
+  claim succeeds
+    == ((every double in instrument.doubles { double.stands_out(instrument.doubles) })
+      and every cue in old @cues {
+        every it in cue.doublings {
+          it.instrument != instrument.id
+            or any double in instrument.doubles { double.id == it.double }
+        }
+      })
+
+  claim if fails { identical(self, old self) } else { @instruments.has(instrument) }
   claim every other in old @instruments { other.id == instrument.id or @instruments.has(other) }
   claim every other in @instruments { other == instrument or (old @instruments).has(other) }
   claim identical(self, Plan { ..old self, instruments: @instruments })
 
+  if instrument.doubles.first_where(it => not it.stands_out(instrument.doubles)) is some(double) {
+    fail Refusal.misnamed(double)
+  }
+
   match @instruments.find_where(other => other.id == instrument.id) {
-    some(at) => @instruments[at] = instrument
+    some(at) => {
+      lost = @instruments[at].doubles.first_where(double => {
+        not instrument.doubles.any(it => it.id == double.id)
+          and @uses_of(instrument.id, double.id) > 0
+      })
+
+      if lost is some(double) { fail Refusal.double_in_use(double) }
+      @instruments[at] = instrument
+    }
     none => @instruments.push(instrument)
   }
 }

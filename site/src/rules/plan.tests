@@ -1,5 +1,6 @@
 import ./fixtures {
-  Costs, Placed, cue, horn, ids_in, plan_of, session, three_days, violin, with_costs,
+  Costs, Placed, alphorn, cue, doubled, doubling_horn, horn, ids_in, plan_of, session, three_days,
+  tuba, violin, with_costs,
 }
 
 fn two_days() -> Plan {
@@ -88,4 +89,44 @@ test "cartage goes to each chair as it's first met on each date, going along the
       }
     }
   }
+}
+
+fn with_tuba() -> Plan {
+  var plan = two_days()
+  plan.save_instrument(doubling_horn)
+  plan.save_cue(doubled(cue(1, 20, horns: 2, session: 10), tuba, [2]))
+  plan
+}
+
+test "a cue can only give a listed double to a chair that it uses" {
+  var plan = with_tuba()
+  expect plan.save_cue(doubled(cue(5, 20, horns: each(0, 2)), alphorn, [3])) fails :unused_chair(
+    "Horn/Alphorn",
+    3,
+  )
+  expect plan.save_cue(doubled(cue(5, 20, horns: 2), Double { ..tuba, id: 3 }, [
+    1,
+  ])) fails :no_such_double
+  expect plan == with_tuba()
+}
+
+test "a double that a cue uses can be renamed, but not removed" {
+  var plan = with_tuba()
+  expect plan.save_instrument(Instrument { ..horn, doubles: [alphorn] }) fails :double_in_use(tuba)
+  plan.save_instrument(Instrument { ..horn, doubles: [Double { ..tuba, name: "Tuben" }] })
+  expect plan.bill(10).sections[0].bookings.map(it => it.doubles.join("")) == ["", "Tuben", ""]
+}
+
+test "a plan with doubles reads back, unless one is misnamed, unlisted or on a chair that's unused" {
+  saved = json.encode(with_tuba())
+  expect json.try_decode<Plan>(saved) == with_tuba()
+  (sound, damaged) = each(
+    (`"chair":2`, `"chair":3`),
+    (`"chair":2`, `"chair":0`),
+    (`"double":1`, `"double":3`),
+    (`"id":2,"name":"Alphorn"`, `"id":1,"name":"Alphorn"`),
+    ("Alphorn", "WAGNER tuba"),
+    ("Alphorn", " "),
+  )
+  expect json.try_decode<Plan>(saved.replace(sound, damaged)) is none
 }

@@ -1,7 +1,8 @@
 // Prices a running order quickly, for the searches that try thousands of them. The figures that the
 // page shows come from `Bill`, and a test holds this to the same answers.
+import ./hiring { hired }
 import ./plan { Plan }
-import ./score { Count }
+import ./score { Count, Cue, Doubling, Instrument }
 import ./terms { Length, Money, Rate, Share, Terms }
 
 // Money comes first, and idle time settles a tie.
@@ -16,8 +17,31 @@ pub fn Price.minus(self, other: Price) -> Price {
   Price { cents: @cents - other.cents, idle: @idle - other.idle }
 }
 
+// A chair that may earn more than the rest of its section. For each double that it ever plays,
+// `doubles` says whether each cue has it do so.
+data Earner { chair: Int, premium: Share, doubles: List<List<Bool>> }
+
 // How many of one instrument each cue needs.
-data Part { rate: Rate, premium: Share, cartage: Rate, needs: List<Count> }
+data Part { rate: Rate, cartage: Rate, needs: List<Count>, earners: List<Earner> }
+
+fn earners_of(instrument: Instrument, cues: [Cue]) -> List<Earner> {
+  var earners = List<Earner>()
+  for chair in 1..=hired(cues, instrument.id) {
+    premium = if chair == 1 { instrument.premium } else { 0 }
+    var doubles = instrument.doubles.map(double => {
+      cues.map(cue => cue.doublings.has(Doubling {
+        instrument: instrument.id,
+        double: double.id,
+        chair,
+      }))
+    })
+
+    doubles.retain(is_in => is_in.has(true))
+    if premium > 0 or not doubles.is_empty() { earners.push(Earner { chair, premium, doubles }) }
+  }
+
+  earners
+}
 
 // A cue is known here by its position in the plan's list.
 pub type Pricer { terms: Terms, minutes: List<Length>, parts: List<Part> }
@@ -28,9 +52,9 @@ pub fn Pricer.new(plan: Plan) -> Pricer {
     minutes: plan.cues.map(cue => cue.minutes),
     parts: plan.instruments.map(one => Part {
       rate: one.rate,
-      premium: one.premium,
       cartage: one.cartage,
       needs: plan.cues.map(cue => cue.need(one.id)),
+      earners: earners_of(one, plan.cues),
     }),
   }
 }
@@ -84,9 +108,14 @@ fn Pricer.price_part(self, part: Part, order: [Size], offsets: [Int]) -> Price {
     }
 
     fee = @terms.fee(part.rate, stay)
-    plain = @cents_for(fee, 0)
+    plain = @cents_for(fee, 0, 0)
     cents += chairs * plain
-    if priced == 0 and part.premium > 0 { cents += @cents_for(fee, part.premium) - plain }
+    for earner in part.earners {
+      if not (priced < earner.chair <= priced + chairs) { continue }
+      doubles = earner.doubles.count(is_in => order.any(cue => is_in[cue]))
+      cents += @cents_for(fee, earner.premium, doubles) - plain
+    }
+
     present += chairs * (to - from)
     priced += chairs
   }
@@ -94,6 +123,6 @@ fn Pricer.price_part(self, part: Part, order: [Size], offsets: [Int]) -> Price {
   Price { cents, idle: present - order.sum(cue => part.needs[cue] * @minutes[cue]) }
 }
 
-fn Pricer.cents_for(self, fee: Money, premium: Share) -> Int {
-  (fee + @terms.extras(fee, premium, 0.00).sum()).units
+fn Pricer.cents_for(self, fee: Money, premium: Share, doubles: Size) -> Int {
+  (fee + @terms.extras(fee, premium, doubles, 0.00).sum()).units
 }

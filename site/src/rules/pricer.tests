@@ -1,18 +1,11 @@
-import ./fixtures { Sketch, cues_from, horn, plan_of }
+import ./fixtures { Costs, Sketch, cues_from, plan_of, with_costs }
 import ./hiring { Bill }
-import ./score { Instrument }
 
-test "the quick price is the same as the bill" (
-  terms: Terms,
-  premium: Share,
-  cartage: Rate,
-  sketches: [Sketch],
-) {
-  cues = cues_from(sketches)
-  var plan = plan_of([], cues, terms: terms)
-  plan.save_instrument(Instrument { ..horn, premium, cartage })
-  backward: List<Size> = List.filled_by(cues.size, at => cues.size - 1 - at)
-  bill = Bill(terms, plan.instruments, cues.reversed())
+test "the quick price is the same as the bill" (terms: Terms, sketches: [Sketch], costs: Costs?) {
+  var plan = plan_of([], cues_from(sketches), terms: terms)
+  if costs is some(extras) { plan = with_costs(plan, extras) }
+  backward: List<Size> = List.filled_by(sketches.size, at => sketches.size - 1 - at)
+  bill = Bill(plan.terms, plan.instruments, plan.cues.reversed())
   pricer = Pricer(plan)
   expect pricer.price(backward).plus(Price { cents: pricer.cartage(backward) })
     == Price { cents: bill.total.units, idle: bill.idle() }

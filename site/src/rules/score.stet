@@ -1,6 +1,7 @@
 // The things that a plan is made of: instruments, cues and sessions.
 import json { Json }
 import time { Date }
+import unicode
 import ./terms { Length, Rate, Share, minutes_in_a_day }
 
 pub const max_players = 200
@@ -18,6 +19,18 @@ pub table Family | label: Str    | section: Str {
   strings        | "Strings"     | "string section"
 }
 
+// Something else that an instrument's players can be asked to play, such as a flute's piccolo. Cues
+// know it by its id, so it can be renamed.
+pub data Double { key id: Int, name: Text }
+
+pub Double is Json
+
+// A double needs a name, and can't share that, ignoring case, or its id with another of the list.
+pub fn Double.stands_out(self, among: [Double]) -> Bool {
+  key = unicode.name_key(@name)
+  not key.is_empty() and among.count(it => it.id == @id or unicode.name_key(it.name) == key) == 1
+}
+
 pub data Instrument {
   key id: Int,
   name: Text,
@@ -29,9 +42,18 @@ pub data Instrument {
   premium: Share = 0,
   // What each chair gets for transport, once for each date.
   cartage: Rate = 0.00,
+  doubles: List<Double> = [],
 }
 
 pub Instrument is Json
+
+// Two instruments may each have a double of the same name, so this tells them apart.
+pub fn Instrument.heading(self, double: Double) -> Text { "{@name}/{double.name}" }
+
+// One chair of an instrument plays one of that instrument's doubles. Both are given by their ids.
+pub data Doubling { instrument: Int, double: Int, chair: Int }
+
+pub Doubling is Json
 
 pub data Cue {
   key id: Int,
@@ -46,6 +68,7 @@ pub data Cue {
   parts_ready: Date? = none,
   session: Int? = none,
   is_pinned: Bool = false,
+  doublings: Set<Doubling> = Set(),
 }
 
 pub Cue is Json
@@ -72,6 +95,14 @@ pub fn Cue.need(self, instrument: Int) -> Count {
   claim if @needs.has(instrument) { @needs.get(instrument) == result } else { result == 0 }
 
   @needs.get(instrument) else 0
+}
+
+// The chairs that play one of an instrument's doubles, from the first down.
+pub fn Cue.chairs_on(self, instrument: Int, double: Int) -> List<Int> {
+  @doublings
+    .filter(it => it.instrument == instrument and it.double == double)
+    .map(it => it.chair)
+    .sorted()
 }
 
 pub fn Cue.players(self) -> Int { @needs.values().sum() }

@@ -35,6 +35,9 @@ pub data Terms {
   calls_are_staggered: Bool = true,
   room_rate: Rate = 425.00,
   room_minimum: Minutes = 180,
+  // What a player gets for their first double in a session, and for each further one.
+  first_double: Share = 50,
+  further_double: Share = 20,
   // Pension and payroll charges.
   on_cost_percent: OnCostPercent = 0.00,
 }
@@ -134,24 +137,42 @@ pub proof fn staying_longer_never_pays_less(terms: Terms, rate: Rate, shorter: u
 }
 
 // What one player costs in one session, besides their fee.
-pub data Extras { premium: Money = 0.00, cartage: Money = 0.00, on_costs: Money = 0.00 }
+pub data Extras {
+  premium: Money = 0.00,
+  doubling: Money = 0.00,
+  cartage: Money = 0.00,
+  on_costs: Money = 0.00,
+}
 
-pub fn Extras.sum(self) -> Money { @premium + @cartage + @on_costs }
+pub fn Extras.sum(self) -> Money { @premium + @doubling + @cartage + @on_costs }
 
 // `part` is this many 10,000ths of `whole` cents, rounded up to the cent.
 pub spec fn is_share(part: Money, whole: Int, ten_thousandths: Int) -> Bool {
   0 <= part.units * 10_000 - whole * ten_thousandths < 10_000
 }
 
-pub fn Terms.extras(self, fee: Money, premium: Share, cartage: Rate) -> Extras {
+// `doubles` is how many different ones they play in the session.
+pub fn Terms.extras(self, fee: Money, premium: Share, doubles: Size, cartage: Rate) -> Extras {
   claim result.cartage == cartage
   claim is_share(result.premium, fee.units, premium * 100)
-  claim is_share(result.on_costs, fee.units + result.premium.units, @on_cost_percent.units)
+  claim if doubles == 0 {
+    result.doubling == 0.00
+  } else {
+    is_share(result.doubling, fee.units, (@first_double + (doubles - 1) * @further_double) * 100)
+  }
+
+  claim is_share(
+    result.on_costs,
+    fee.units + result.premium.units + result.doubling.units,
+    @on_cost_percent.units,
+  )
 
   principal = Money.units((fee.units * premium).ceil_div(100))
-  wages = fee + principal
+  percent = if doubles == 0 { 0 } else { @first_double + (doubles - 1) * @further_double }
+  doubling = Money.units((fee.units * percent).ceil_div(100))
+  wages = fee + principal + doubling
   on_costs = Money.units((wages.units * @on_cost_percent.units).ceil_div(10_000))
-  Extras { premium: principal, cartage, on_costs }
+  Extras { premium: principal, doubling, cartage, on_costs }
 }
 
 // The room is paid for in the same steps as the players, but has no overtime rate. A session with

@@ -29,13 +29,20 @@ test "the room has its own minimum and no overtime rate, and is free if it isn't
 
 test "the premium is rounded up, and then the on-costs are, on the fee and the premium together" {
   // A quarter of $100.01 is $25.0025, and half of $125.02 is $62.51.
-  expect Terms { on_cost_percent: 50.00 }.extras(100.01, 25, 0.00)
+  expect Terms { on_cost_percent: 50.00 }.extras(100.01, 25, 0, 0.00)
     == Extras { premium: 25.01, on_costs: 62.51 }
-  expect Terms { on_cost_percent: 0.01 }.extras(0.01, 0, 0.00) == Extras { on_costs: 0.01 }
-  expect Terms {}.extras(100.01, 0, 0.00) == Extras {}
+  expect Terms { on_cost_percent: 0.01 }.extras(0.01, 0, 0, 0.00) == Extras { on_costs: 0.01 }
+  expect Terms {}.extras(100.01, 0, 0, 0.00) == Extras {}
 }
 
 test "there are no on-costs on cartage" {
-  expect Terms { on_cost_percent: 10.00 }.extras(100.00, 0, 50.00)
+  expect Terms { on_cost_percent: 10.00 }.extras(100.00, 0, 0, 50.00)
     == Extras { cartage: 50.00, on_costs: 10.00 }
+}
+
+test "doubling is a share of the fee alone, with its percentages added before it's rounded" {
+  // Rounding 50% and each 20% of $100.01 apart would give $70.02 and $90.03.
+  expect [0, 1, 2, 3].map(doubles => Terms {}.extras(100.01, 25, doubles, 0.00).doubling.units)
+    == [0, 5001, 7001, 9001]
+  expect Terms { on_cost_percent: 10.00 }.extras(100.00, 0, 1, 0.00).on_costs == 15.00
 }

@@ -48,10 +48,10 @@ test "the download has the same figures" {
   tab = open_lists()
   tab.click("Download for payroll")
   expect tab.downloads()[0].text().lines()[1..] == [
-    "Session 10,2027-03-08,Horn 1,Ana,10:00,13:20,100,375.04,0.00,0.00,0.00,375.04",
-    "Session 10,2027-03-08,Horn 2,,10:00,10:40,0,300.03,0.00,0.00,0.00,300.03",
-    "Session 10,2027-03-08,Violin 1,,10:40,12:40,0,180.00,0.00,0.00,0.00,180.00",
-    "Session 10,2027-03-08,Room,,10:00,13:20,,1487.50,,,,1487.50",
+    "Session 10,2027-03-08,Horn 1,Ana,10:00,13:20,100,375.04,,0.00,0.00,0.00,0.00,375.04",
+    "Session 10,2027-03-08,Horn 2,,10:00,10:40,0,300.03,,0.00,0.00,0.00,0.00,300.03",
+    "Session 10,2027-03-08,Violin 1,,10:40,12:40,0,180.00,,0.00,0.00,0.00,0.00,180.00",
+    "Session 10,2027-03-08,Room,,10:00,13:20,,1487.50,,,,,,1487.50",
   ]
 }
 

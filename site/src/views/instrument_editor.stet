@@ -31,6 +31,7 @@ pub view InstrumentEditor(instrument: Instrument?) {
       players: names,
       premium: share,
       cartage: transport,
+      doubles: instrument?.doubles else [],
     }
 
     desk.change(plan => plan.save_instrument(finished))
