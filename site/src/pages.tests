@@ -2,7 +2,7 @@
 import json
 import test_tabs { BrowserTab, css, open_blank_tab }
 import ./rules/example
-import ./rules/fixtures { cue, march, plan_of, session }
+import ./rules/fixtures { cue, doubled, doubling_horn, march, plan_of, session, tuba }
 import ./rules/plan { Plan }
 
 // A brass day and a strings day, on which the short Cue 4 needs four horns. Nobody is on overtime,
@@ -19,6 +19,14 @@ pub fn two_days() -> Plan {
       cue(6, 10, violins: 1),
     ],
   )
+}
+
+// The horns can double on Wagner tuba and alphorn, and in Cue 2 the second is on Wagner tuba.
+pub fn with_doubles() -> Plan {
+  var plan = two_days()
+  plan.save_instrument(doubling_horn)
+  plan.save_cue(doubled(plan.cues[1], tuba, [2]))
+  plan
 }
 
 // Orchestra and Strings are on March 15, Chamber is on the 16th, and Finale is on the 18th.

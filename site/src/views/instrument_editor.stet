@@ -1,8 +1,9 @@
 // The dialog in which an instrument is added or changed.
+import icons { Icon }
 import unicode
 import ../desk
 import ../editing
-import ../rules/score { Family, Instrument }
+import ../rules/score { Double, Family, Instrument }
 import ../rules/terms { Rate, Share }
 import ./editor { Editor }
 
@@ -12,6 +13,7 @@ pub view InstrumentEditor(instrument: Instrument?) {
   var rate: Rate? = instrument?.rate
   var premium: Share? = instrument?.premium else 0
   var cartage: Rate? = instrument?.cartage else 0.00
+  var doubles: List<Double> = instrument?.doubles else []
   var players: Text = instrument?.players.join("\n") else ""
   var problem: Text? = none
 
@@ -31,11 +33,38 @@ pub view InstrumentEditor(instrument: Instrument?) {
       players: names,
       premium: share,
       cartage: transport,
-      doubles: instrument?.doubles else [],
+      doubles: @doubles.map(it => Double { ..it, name: unicode.trim(it.name) }),
     }
 
-    desk.change(plan => plan.save_instrument(finished))
+    desk.change(plan => plan.save_instrument(finished)) catch e {
+      @problem = match e {
+        :misnamed(double) if double.name.is_empty() => "Give each double a name."
+        :misnamed(double) => "There's more than one double called {double.name}."
+        :double_in_use(double) => in_use(id, double)
+        else => panic("an instrument is only refused for its doubles")
+      }
+
+      return
+    }
+
     editing.close()
+  }
+
+  // It mustn't take the id of one that she has just removed, or it would pass for that one renamed.
+  fn add_double() {
+    ids = (@doubles + (instrument?.doubles else [])).map(it => it.id)
+    @doubles.push(Double { id: (ids.max() else 0) + 1, name: "" })
+  }
+
+  fn remove_double(id: Int) {
+    desk.catch_up()
+    if instrument is some(saved) and saved.doubles.first_where(it => it.id == id) is some(double) and desk.current.uses_of(saved.id, id) > 0 {
+      @problem = in_use(saved.id, double)
+      return
+    }
+
+    @problem = none
+    @doubles.retain(it => it.id != id)
   }
 
   fn remove() {
@@ -84,12 +113,31 @@ pub view InstrumentEditor(instrument: Instrument?) {
         <small>"For each chair, once a day."</small>
       </label>
     </div>
+    <fieldset class="doubles" tabindex="-1">
+      <legend>"Doubles"</legend>
+      for at, double in @doubles {
+        <div>
+          <input aria-label="Double {at + 1}" autofocus={double.name.is_empty()} value={edit @doubles[at].name}/>
+          <button type="button" class="ghost icon" aria-label="Remove {if double.name.is_blank() { "double {at + 1}" } else { double.name }}" on.click={remove_double(double.id)}>
+            <Icon name={icons.x}/>
+          </button>
+        </div>
+      }
+      <button type="button" class="small" on.click={add_double()}>
+        <Icon name={icons.plus}/>"Add a double"
+      </button>
+    </fieldset>
     <label>
       "Players' names"
       <textarea aria-label="Players' names" rows="3" value={edit @players}></textarea>
       <small>"One on each line, from the first chair down. They go on the call lists."</small>
     </label>
   </Editor>
+}
+
+fn in_use(instrument: Int, double: Double) -> Text {
+  users = desk.current.uses_of(instrument, double.id)
+  "{double.name} can't be removed, since it's played in {users.with_noun("cue", "cues")}."
 }
 
 // Call lists and cue sheets know an instrument by its name, so no two may share one.

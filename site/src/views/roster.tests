@@ -1,13 +1,14 @@
 import json
 import test_tabs { BrowserTab, css }
-import ../pages { figures, open_with, rows_of, saved_in, two_days }
-import ../rules/fixtures { horn }
-import ../rules/score { Instrument }
+import ../pages { figures, open_with, rows_of, saved_in, two_days, with_doubles }
+import ../rules/fixtures { alphorn, doubled, doubling_horn, tuba }
+import ../rules/plan { Plan }
+import ../rules/score { Double, Instrument }
 
 with test_tabs
 
-fn open_roster() -> BrowserTab {
-  tab = open_with(two_days())
+fn open_roster(plan: Plan = two_days()) -> BrowserTab {
+  tab = open_with(plan)
   tab.click("Rates & rules")
   tab
 }
@@ -25,7 +26,7 @@ test "a new rate changes the minimum fee and the total" {
 
 test "renaming an instrument keeps its family, its rate and each player's chair" {
   named = Instrument {
-    ..horn,
+    ..doubling_horn,
     rate: 100.01,
     players: ["", "Bo", "", "Di"],
     premium: 15,
@@ -89,4 +90,54 @@ test "an instrument is only removed if no cue needs it" {
   tab.store(:local, "plan", json.encode(plan))
   tab.click("Remove")
   expect rows_of(tab, ".sheet") == ["Violin|Strings|$60.00|$180.00|"]
+}
+
+test "doubles are added, renamed and removed, and a renamed one stays in its cues" {
+  tab = open_roster(plan: with_doubles())
+  tab.click("Edit Horn")
+  tab.type("Double 1", " Tuben ")
+  tab.click("Remove Alphorn")
+  tab.click("Add a double")
+  tab.type("Double 2", "Shofar")
+  tab.click("Save")
+  expect saved_in(tab).instruments[0].doubles
+    == [Double { ..tuba, name: "Tuben" }, Double { id: 3, name: "Shofar" }]
+  expect saved_in(tab).cues == with_doubles().cues
+}
+
+test "a double's name can't be blank, or repeat in another case" {
+  tab = open_roster(plan: with_doubles())
+  (name, problem) = each(
+    ("\u{a0} ", "Give each double a name."),
+    ("ALPHORN ", "There's more than one double called Alphorn."),
+  )
+  tab.click("Edit Horn")
+  tab.click("Add a double")
+  tab.type("Double 3", name)
+  tab.click("Save")
+  expect tab.texts(css("dialog .alert")) == [problem] and saved_in(tab) == with_doubles()
+}
+
+test "a double that a cue uses can't be removed" {
+  tab = open_roster(plan: with_doubles())
+  tab.click("Edit Horn")
+  tab.click("Remove Wagner tuba")
+  expect tab.texts(css("dialog .alert"))
+    == ["Wagner tuba can't be removed, since it's played in 1 cue."]
+  expect tab.value("Double 1") == "Wagner tuba"
+}
+
+test "if another tab starts to use a double that she has removed, it isn't lost or replaced" {
+  tab = open_roster(plan: with_doubles())
+  tab.click("Edit Horn")
+  tab.click("Remove Alphorn")
+  tab.click("Add a double")
+  tab.type("Double 2", "Shofar")
+  var theirs = with_doubles()
+  theirs.save_cue(doubled(theirs.cues[0], alphorn, [1]))
+  tab.store(:local, "plan", json.encode(theirs), is_heard: each(true, false))
+  tab.click("Save")
+  expect tab.texts(css("dialog .alert"))
+    == ["Alphorn can't be removed, since it's played in 1 cue."]
+  expect saved_in(tab) == theirs
 }

@@ -67,6 +67,22 @@ pub view TermsForm() {
     <section>
       <h2>"Extras"</h2>
       <div class="pair">
+        <Field label="First double pays" unit="%">
+          <input
+            inputmode="numeric"
+            aria-label="First double pays"
+            value={@now.first_double}
+            on.change={set(it => it.first_double = value)}
+          />
+        </Field>
+        <Field label="Each further double pays" unit="%">
+          <input
+            inputmode="numeric"
+            aria-label="Each further double pays"
+            value={@now.further_double}
+            on.change={set(it => it.further_double = value)}
+          />
+        </Field>
         <Field label="On-costs" unit="%">
           <input
             inputmode="decimal"
@@ -77,7 +93,7 @@ pub view TermsForm() {
         </Field>
       </div>
       <p>
-        "On-costs are pension and payroll charges, on each player's fee and premium. Each instrument has its own premium and cartage."
+        "A double pays a share of the player's fee. On-costs are pension and payroll charges, on the fee, premium and doubling. Each instrument has its own premium, cartage and doubles."
       </p>
     </section>
     <section>

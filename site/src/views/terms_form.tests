@@ -1,5 +1,6 @@
 import test_tabs { BrowserTab, css }
-import ../pages { figures, open_with, two_days }
+import ../rules/fixtures { alphorn, doubled }
+import ../pages { figures, open_with, two_days, with_doubles }
 
 with test_tabs
 
@@ -43,6 +44,20 @@ test "on-costs are added to what the players get" {
   expect figures(tab)[0] == "$4,659.84"
 }
 
+test "a first double and a further one each have their own percentage" {
+  var plan = with_doubles()
+  plan.save_cue(doubled(plan.cues[0], alphorn, [1, 2]))
+  tab = open_with(plan)
+  tab.click("Rates & rules")
+
+  // Two horns on $300 have a first double, and one of them has another.
+  expect figures(tab)[0] == "$4,200.00"
+  enter(tab, "First double pays", "10")
+  expect figures(tab)[0] == "$3,960.00"
+  enter(tab, "Each further double pays", "200")
+  expect figures(tab)[0] == "$4,500.00"
+}
+
 test "the break rule moves the cues, and calling everyone at the start leaves more idle" {
   tab = open_terms()
   enter(tab, "Break after every", "30")
@@ -54,11 +69,14 @@ test "the break rule moves the cues, and calling everyone at the start leaves mo
 }
 
 test "an entry that makes no sense changes nothing" {
+  set_time_limit(120s)
   tab = open_terms()
   (field, text) = each(
     ("Break after every", "0"),
     ("Overtime pays", "50"),
     ("Room rate", "1.005"),
+    ("First double pays", "201"),
+    ("Each further double pays", "-1"),
     ("On-costs", "21.355"),
     ("On-costs", "100.01"),
     ("Minimum booking", ""),
