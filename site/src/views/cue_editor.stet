@@ -3,8 +3,9 @@ import time { Date }
 import widgets/toasts
 import ../desk
 import ../editing
+import ../rules/chairs
 import ../rules/prospects
-import ../rules/score { Count, Cue, Family, Instrument, Session }
+import ../rules/score { Count, Cue, Double, Doubling, Family, Instrument, Session }
 import ../rules/terms { Length, Money }
 import ./editor { Editor }
 import ./phrases
@@ -23,31 +24,79 @@ fn is_listed(instrument: Instrument) -> Bool {
   desk.current.instruments.any(one => one.id == instrument.id and one.name == instrument.name)
 }
 
+// `chairs` is as she has typed it.
+data DoubleField { instrument: Instrument, double: Double, chairs: Text }
+
+fn DoubleField.heading(self) -> Text { @instrument.heading(@double) }
+
+// A double's id may have gone to another too.
+fn DoubleField.is_listed(self) -> Bool {
+  desk.current.instruments.any(one => one.id == @instrument.id and one.doubles.has(@double))
+}
+
+fn doubles_of(cue: read Cue?) -> List<DoubleField> {
+  desk.current.instruments_in_score_order().flat_map(instrument => {
+    instrument.doubles.map(double => DoubleField {
+      instrument,
+      double,
+      chairs: chairs.write(cue?.chairs_on(instrument.id, double.id) else []),
+    })
+  })
+}
+
+// Returns none if a field can't be read.
+fn doublings_in(fields: [DoubleField]) -> Set<Doubling>? {
+  var doublings = Set<Doubling>()
+  for field in fields {
+    for chair in try chairs.parse(field.chairs) {
+      doublings.add(Doubling { instrument: field.instrument.id, double: field.double.id, chair })
+    }
+  }
+
+  doublings
+}
+
+fn problem_in(field: DoubleField) -> Text? {
+  typed = chairs.parse(field.chairs)
+    else return "{field.heading()} needs distinct chairs with spaces between, like 1 2."
+  if typed.is_empty() or field.is_listed() { return none }
+  "{field.heading()} has been removed or renamed in another tab."
+}
+
 pub view CueEditor(cue: Cue?) {
   var slate: Text = cue?.slate else ""
   var title: Text = cue?.title else ""
   var minutes: Length? = cue?.minutes else 15
   var parts_ready: Date? = cue?.parts_ready
   var needs = needs_of(cue)
+  var doubles = doubles_of(cue)
   var session: Int? = cue?.session
   var is_pinned = cue?.is_pinned else false
   var problem: Text? = none
 
-  live draft: Cue? = @minutes.map(length => Cue {
-    id: cue?.id else desk.current.unused_id(),
-    slate: @slate.trim(),
-    title: @title.trim(),
-    minutes: length,
-    needs: Map.of(
-      @needs.filter(it => (it.count else 0) > 0),
-      it => (it.instrument.id, it.count else 0),
-    ),
-    parts_ready: @parts_ready,
-    session: @session,
-    is_pinned: @is_pinned,
-  })
+  live draft: Cue? = if @minutes is some(length) and doublings_in(@doubles) is some(doublings) {
+    Cue {
+      id: cue?.id else desk.current.unused_id(),
+      slate: @slate.trim(),
+      title: @title.trim(),
+      minutes: length,
+      needs: Map.of(
+        @needs.filter(it => (it.count else 0) > 0),
+        it => (it.instrument.id, it.count else 0),
+      ),
+      parts_ready: @parts_ready,
+      session: @session,
+      is_pinned: @is_pinned,
+      doublings,
+    }
+  } else {
+    none
+  }
 
   fn save() {
+    @problem = @doubles.filter_map(problem_in).first()
+    if @problem is not none { return }
+
     finished = Cue { ..(@draft else return), id: cue?.id else desk.new_id() }
     if finished.title.is_empty() {
       @problem = "Give the cue a title."
@@ -61,8 +110,12 @@ pub view CueEditor(cue: Cue?) {
     }
 
     today = copy desk.today
-    desk.change(plan => plan = prospects.with_cue(plan, today, finished)) catch _ {
-      @problem = "Its session has been removed in another tab."
+    desk.change(plan => plan = prospects.with_cue(plan, today, finished)) catch e {
+      @problem = match e {
+        :unused_chair(double, chair) => chairs.unused(double, chair)
+        else => "Its session has been removed in another tab."
+      }
+
       return
     }
 
@@ -97,7 +150,7 @@ pub view CueEditor(cue: Cue?) {
       </small>
     </div>
     <div class="halves">
-      <Players needs={edit @needs}/>
+      <Players needs={edit @needs} doubles={edit @doubles}/>
       <fieldset class="homes">
         <legend>"Session"</legend>
         for one in desk.sessions {
@@ -121,9 +174,10 @@ pub view CueEditor(cue: Cue?) {
   </Editor>
 }
 
-view Players(edit needs: List<Need>) {
+view Players(edit needs: List<Need>, edit doubles: List<DoubleField>) {
   fn copy_players(id: Str) {
-    if desk.current.cue(id.to_int() else return) is some(other) { @needs = needs_of(other) }
+    other = desk.current.cue(id.to_int() else return) else return
+    (@needs, @doubles) = (needs_of(other), doubles_of(other))
   }
 
   <fieldset>
@@ -133,6 +187,19 @@ view Players(edit needs: List<Need>) {
         for at, need in @needs if need.instrument.family == family key need.instrument.id {
           <label>
             {need.instrument.name} <input inputmode="numeric" value={edit @needs[at].count}/>
+          </label>
+        }
+      </div>
+    }
+    if not @doubles.is_empty() {
+      <small id="doubles-hint" class="muted">
+        "Which chairs play each double? List them like 1 2."
+      </small>
+      <div class="doubles">
+        for at, field in @doubles key (field.instrument.id, field.double.id) {
+          <label data-family={field.instrument.family.name}>
+            {field.heading()}
+            <input aria-describedby="doubles-hint" value={edit @doubles[at].chairs}/>
           </label>
         }
       </div>

@@ -1,7 +1,8 @@
 import json
 import test_tabs { css, in_row, role, wait }
-import ../pages { figures, open_with, salt_road, saved_in, titles_in, two_days }
-import ../rules/fixtures { cue, march, plan_of, session }
+import ../pages { figures, open_with, salt_road, saved_in, titles_in, two_days, with_doubles }
+import ../rules/fixtures { alphorn, cue, doubled, doubling_horn, march, plan_of, session, tuba }
+import ../rules/score { Double, Instrument }
 
 with test_tabs
 
@@ -198,4 +199,66 @@ test "the date starts empty, with a hint that stays until it's filled in" {
   expect tab.texts(css(".prospect")) == ["parts not ready", "parts not ready"]
   tab.type("Parts ready on", "2027-03-08")
   expect not tab.is_visible(hint)
+}
+
+test "doubles are priced as they're typed, and are saved with the cue" {
+  tab = open_with(with_doubles())
+  tab.click("Edit Cue 4")
+  tab.type("Horn/Wagner tuba", "2 1")
+
+  // In Session 10 the second horn is already paid for that double.
+  expect tab.texts(css(".prospect")) == ["Saves $1,050.00", "here now · Adds $300.00"]
+  tab.click("Save")
+  expect saved_in(tab).cue(4) == doubled(cue(4, 5, horns: 4, session: 20), tuba, [1, 2])
+  tab.click("Edit Cue 4")
+  expect (tab.value("Horn/Wagner tuba"), tab.value("Horn/Alphorn")) == ("1 2", "")
+}
+
+test "a cue keeps its doubles until she takes them off" {
+  tab = open_with(with_doubles())
+  tab.click("Edit Cue 2")
+  tab.click("Save")
+  expect tab.is_disabled("Undo")
+  tab.click("Edit Cue 2")
+  tab.type("Horn/Wagner tuba", each("", "0"))
+  tab.click("Save")
+  expect saved_in(tab).cues == two_days().cues
+}
+
+test "a double on a chair that the cue doesn't use has no price, and is refused by name" {
+  set_time_limit(120s)
+  tab = open_with(with_doubles())
+  (field, text, problem) = each(
+    ("Horn", "1", "Horn/Wagner tuba is on chair 2, which the cue doesn't use."),
+    ("Horn", "", "Horn/Wagner tuba is on chair 2, which the cue doesn't use."),
+    ("Horn/Alphorn", "1 3", "Horn/Alphorn is on chair 3, which the cue doesn't use."),
+    ("Horn/Alphorn", "1,2", "Horn/Alphorn needs distinct chairs with spaces between, like 1 2."),
+  )
+  tab.click("Edit Cue 2")
+  tab.type(field, text)
+  expect tab.texts(css(".prospect")).all(it => it.is_empty())
+  tab.click("Save")
+  expect tab.texts(css("dialog .alert")) == [problem] and saved_in(tab) == with_doubles()
+}
+
+test "copying another cue's players copies its doubles, in place of those that were there" {
+  tab = open_with(with_doubles())
+  tab.click("Edit Cue 1")
+  tab.type("Horn/Alphorn", "4")
+  tab.type("Copy the players of", "Cue 2")
+  tab.click("Save")
+  expect saved_in(tab).cue(1) == doubled(cue(1, 40, horns: 2, session: 10), tuba, [2])
+}
+
+test "a double that another tab has removed isn't saved, even if another has taken its id" {
+  tab = open_with(with_doubles())
+  tab.click("Edit Cue 1")
+  tab.type("Horn/Alphorn", "1")
+  var theirs = with_doubles()
+  doubles = each<List<Double>>([tuba], [tuba, Double { ..alphorn, name: "Shofar" }])
+  theirs.save_instrument(Instrument { ..doubling_horn, doubles })
+  tab.store(:local, "plan", json.encode(theirs), is_heard: false)
+  tab.click("Save")
+  expect tab.has_text(role(:alert), "Horn/Alphorn has been removed or renamed in another tab.")
+  expect saved_in(tab) == theirs
 }
