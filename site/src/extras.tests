@@ -21,6 +21,29 @@ fn give(tab: BrowserTab, instrument: Str, field: Str, text: Str) {
   tab.click("Save")
 }
 
+fn give_doubles(tab: BrowserTab, instrument: Str, names: [Str]) {
+  edit_instrument(tab, instrument)
+  for at, name in names {
+    tab.click("Add a double")
+    tab.type("Double {at + 1}", name)
+  }
+
+  tab.click("Save")
+}
+
+fn edit_cue(tab: BrowserTab, name: Str, field: Str, text: Str) {
+  tab.click(role(:tab, "Sessions"))
+  tab.click("Edit {name}")
+  tab.type(field, text)
+  tab.click("Save")
+}
+
+fn paste_sheet(tab: BrowserTab, text: Str) {
+  tab.click(role(:tab, "Cues"))
+  tab.click("Import a cue sheet")
+  tab.paste("Cue sheet", text)
+}
+
 fn total(tab: BrowserTab) -> Text { figures(tab)[0] }
 
 fn cost_of(tab: BrowserTab, session: Str) -> Text {
@@ -99,6 +122,64 @@ test "a move doesn't save cartage that only shifts to a later session, even a lo
   tab.click(in_row(sail, "Move to Finale"))
   expect cost_of(tab, "Orchestra") == "$24,029.45"
   expect paid(tab, "Orchestra", "Cartage") == ["Tuba 1 $60.00"]
+}
+
+fn open_with_flugelhorns() -> BrowserTab {
+  tab = open_with(salt_road())
+  give_doubles(tab, "Trumpet", ["Flugelhorn"])
+  paste_sheet(tab, "Number,Title,Minutes,Trumpet/Flugelhorn\n2m3,A Sail!,6,1 2 3")
+  tab.click("Import")
+  tab
+}
+
+test "imported doubles are paid for, and importing the downloaded sheet changes nothing" {
+  set_time_limit(120s)
+  tab = open_with_flugelhorns()
+  expect total(tab) == "$72,585.72"
+  expect payroll(tab)
+      .filter(row => not row[8].is_empty())
+      .map(row => "{row[0]} {row[2]} {row[10]}")[1..]
+    == ["Strings Trumpet 1 187.13", "Strings Trumpet 2 187.13", "Strings Trumpet 3 187.13"]
+  tab.click(role(:tab, "Sessions"))
+  expect tab.texts(in_row(sail, css("footer > *"))) == ["Saves $4,046.58", "Move to Finale"]
+
+  before = saved_in(tab)
+  tab.click(role(:tab, "Cues"))
+  tab.click("Download the cue sheet")
+  paste_sheet(tab, tab.downloads()[1].text())
+  expect tab.texts(css("dialog .alert")) == ["This adds 0 cues and updates 40."]
+  tab.click("Import")
+  expect saved_in(tab) == before
+}
+
+test "no sheet, cue or instrument can leave the third trumpet's double behind" {
+  set_time_limit(120s)
+  tab = open_with_flugelhorns()
+  before = saved_in(tab)
+  problem = "Trumpet/Flugelhorn is on chair 3, which the cue doesn't use."
+  paste_sheet(tab, "Number,Title,Minutes,Trumpet\n2m3,A Sail!,6,2")
+  expect tab.is_visible("Row 2: {problem}") and tab.is_disabled("Import")
+  tab.click("Cancel")
+
+  edit_cue(tab, "2m3 A Sail!", "Trumpet", "2")
+  expect tab.is_visible(problem)
+  tab.click("Cancel")
+
+  edit_instrument(tab, "Trumpet")
+  tab.click("Remove Flugelhorn")
+  expect tab.is_visible("Flugelhorn can't be removed, since it's played in 1 cue.")
+  tab.click("Save")
+  expect saved_in(tab) == before
+}
+
+test "a sheet can drop a chair and its double together, with their columns in either order" {
+  set_time_limit(120s)
+  tab = open_with_flugelhorns()
+  (columns, cells) =
+    each(("Trumpet,Trumpet/Flugelhorn", "2,1 2"), ("Trumpet/Flugelhorn,Trumpet", "1 2,2"))
+  paste_sheet(tab, "Number,Title,Minutes,{columns}\n2m3,A Sail!,6,{cells}")
+  tab.click("Import")
+  expect total(tab) == "$72,024.34"
 }
 
 test "a file from before there were extras opens as the example does, and costs what it did" {

@@ -1,9 +1,10 @@
-// Cues as a spreadsheet has them: a row for each cue, and a column for each instrument.
+// Cues as a spreadsheet has them: a row for each cue, and a column for each instrument and double.
 import csv
 import time { Date }
 import unicode
+import ./chairs
 import ./plan { Plan }
-import ./score { Count, Cue, Instrument, max_players }
+import ./score { Count, Cue, Double, Doubling, Instrument, max_players }
 import ./short_date { DateOrder, ShortDate }
 import ./terms { Length }
 
@@ -11,7 +12,14 @@ pub data Unreadable { reason: Text }
 
 pub data Import { plan: Plan, added: Int = 0, updated: Int = 0, ignored_columns: List<Text> = [] }
 
-type Column = number | title | minutes | parts_ready | players(Instrument) | ignored
+type Column =
+  | number
+  | title
+  | minutes
+  | parts_ready
+  | players(Instrument)
+  | double(Instrument, Double)
+  | ignored
 
 // What a row is about: the cue at a position in the plan, or a new one with this identity.
 type Subject = known(Size) | new((Text, Text))
@@ -24,15 +32,21 @@ fn Row.is_blank(self) -> Bool { @cells.all(cell => cell.is_blank()) }
 pub fn write(plan: Plan) -> Text {
   instruments = plan.instruments_in_score_order()
   var out = csv.Writer.for_people(',', [:words, :words])
-  out.write_row(["Number", "Title", "Minutes", "Parts ready"] + instruments.map(one => one.name))
+  names = instruments.flat_map(one => [one.name] + one.doubles.map(double => one.heading(double)))
+  out.write_row(["Number", "Title", "Minutes", "Parts ready"] + names)
   for cue in plan.cues {
     ready = cue.parts_ready.map(day => "{day}") else ""
-    counts = instruments.map(one => if cue.need(one.id) == 0 { "" } else { "{cue.need(one.id)}" })
-    out.write_row([cue.slate, cue.title, "{cue.minutes}", ready] + counts)
+    players = instruments.flat_map(one => cells_for(cue, one))
+    out.write_row([cue.slate, cue.title, "{cue.minutes}", ready] + players)
   }
 
   // Excel needs this mark, or it garbles accents.
   "\u{feff}{out.take_text()}"
+}
+
+fn cells_for(cue: Cue, instrument: Instrument) -> List<Text> {
+  count = if cue.need(instrument.id) == 0 { "" } else { "{cue.need(instrument.id)}" }
+  [count] + instrument.doubles.map(double => chairs.write(cue.chairs_on(instrument.id, double.id)))
 }
 
 // What no sheet changes in a cue, and what this one has no column for.
@@ -40,9 +54,14 @@ spec fn keeps_the_rest(now: Cue, was: Cue, columns: [Column]) -> Bool {
   (now.id, now.session, now.is_pinned) == (was.id, was.session, was.is_pinned)
     and (columns.has(:number) or now.slate == was.slate)
     and (columns.has(:parts_ready) or now.parts_ready == was.parts_ready)
-    and every id: Int {
+    and (every id: Int {
       now.need(id) == was.need(id)
         or any column in columns { column is :players(one) and one.id == id }
+    })
+    and every it: Doubling {
+      now.doublings.has(it) == was.doublings.has(it) or any column in columns {
+        column is :double(one, double) and it.is_of(one.id, double.id)
+      }
     }
 }
 
@@ -91,6 +110,9 @@ spec fn has_cell(cue: Cue, column: Column, cell: Str, order: DateOrder?) -> Bool
       some(count) => count > 0 and cell.to_int() == count
       none => cell.is_empty() or cell.to_int() == 0
     }
+    :double(one, double) => chairs.parse(cell) is some(listed) and every it: Doubling {
+      if it.is_of(one.id, double.id) { cue.doublings.has(it) == listed.has(it.chair) }
+    }
     :ignored => true
   }
 }
@@ -118,6 +140,8 @@ spec fn are_distinct(columns: [Column]) -> Bool {
 spec fn overlap(a: Column, b: Column) -> Bool {
   if a is :players(one) and b is :players(other) {
     one.id == other.id
+  } else if a is :double(one, first) and b is :double(other, second) {
+    one.id == other.id and first.id == second.id
   } else {
     a == b and a != :ignored
   }
@@ -243,7 +267,10 @@ fn read_headings(plan: Plan, headings: [Text]) -> List<Column> {
 }
 
 fn column_for(plan: Plan, heading: Str) -> Column {
-  claim if result is :players(one) { plan.instruments.has(one) }
+  claim if succeeds and result is :players(one) { plan.instruments.has(one) }
+  claim if succeeds and result is :double(one, double) {
+    plan.instruments.has(one) and one.doubles.has(double)
+  }
 
   key = unicode.name_key(heading)
   match key {
@@ -254,6 +281,17 @@ fn column_for(plan: Plan, heading: Str) -> Column {
     else => {}
   }
 
+  for one in plan.instruments {
+    double = one.doubles.first_where(it => unicode.name_key(one.heading(it)) == key) else continue
+    if plan.instruments.any(other => other.id != one.id and has_heading(other, key)) {
+      fail Unreadable {
+        reason: "More than one instrument or double is called {heading}. Rename one first.",
+      }
+    }
+
+    return :double(one, double)
+  }
+
   for ending in ["", "s", "es"] {
     for one in plan.instruments {
       if unicode.name_key("{one.name}{ending}") == key { return :players(one) }
@@ -261,6 +299,12 @@ fn column_for(plan: Plan, heading: Str) -> Column {
   }
 
   :ignored
+}
+
+// An instrument's own name may have a slash, and so may be the heading of another's double.
+fn has_heading(instrument: Instrument, key: Str) -> Bool {
+  unicode.name_key(instrument.name) == key
+    or instrument.doubles.any(double => unicode.name_key(instrument.heading(double)) == key)
 }
 
 // A row is matched with the cues as they were `before` any row had changed them.
@@ -331,7 +375,11 @@ fn add_row(
     sheet.added += 1
   }
 
-  sheet.plan.save_cue(cue) catch _ { panic("the columns are the plan's own instruments") }
+  sheet.plan.save_cue(cue) catch e {
+    :unused_chair(double, chair) =
+      e else panic("the columns are the plan's own instruments and doubles")
+    fail Unreadable { reason: chairs.unused(double, chair) }
+  }
 }
 
 // Versions of a cue may share its number, and are then told apart by their titles.
@@ -419,6 +467,11 @@ fn fill(edit cue: Cue, column: Column, cell: Str, order: DateOrder?) {
     :players(one) if cell.is_empty() or cell.to_int() == 0 => _ = cue.needs.swap_remove(one.id)
     :players(one) => cue.needs[one.id] = Count.of(cell.to_int() else -1)
       else fail misfit(cell, "a number of players up to {max_players}")
+    :double(one, double) => cue.set_chairs(
+      one.id,
+      double.id,
+      chairs.parse(cell) else fail misfit(cell, "a list of distinct chairs, such as 1 2"),
+    )
     :ignored => {}
   }
 }

@@ -1,5 +1,8 @@
 import ./example
-import ./fixtures { Placed, Sketch, cue, horn, march, plan_of, session, three_days, violin }
+import ./fixtures {
+  Costs, Placed, Sketch, alphorn, cue, doubled, doubling_horn, horn, march, plan_of, session,
+  three_days, tuba, violin, with_costs,
+}
 import ./orchestra
 
 const empty = plan_of([], []) catch _ { panic("an empty plan is sound") }
@@ -339,4 +342,76 @@ test "an instrument is taken out of a cue however its zero is written" {
   zero = each("", "0", "00", "+0", "-0")
   sheet = read(plan_of([], [cue(1, 10, horns: 4)]), "Title,Minutes,Horn\nCue 1,10,{zero}")
   expect sheet.plan.cues == [cue(1, 10)]
+}
+
+// Cue 1 has three horns. The first is on alphorn, and the other two are on Wagner tuba.
+fn with_doubles() -> Plan {
+  var plan = plan_of([], [])
+  plan.save_instrument(doubling_horn)
+  plan.save_cue(doubled(doubled(cue(1, 10, horns: 3, violins: 2), tuba, [3, 2]), alphorn, [1]))
+  plan
+}
+
+test "each double has a column after its instrument's" {
+  expect write(with_doubles()).lines() == [
+    "Number,Title,Minutes,Parts ready,Horn,Horn/Wagner tuba,Horn/Alphorn,Violin",
+    ",Cue 1,10,2027-03-01,3,2 3,1,2",
+  ]
+}
+
+test "a double's cell replaces its chairs, and a double that has no column is left alone" {
+  (cell, listed) = each<(Str, List<Int>)>(("2  1", [1, 2]), ("", []), ("0", []))
+  sheet = read(
+    with_doubles(),
+    "Title,Minutes,HORN/wagner tuba,Horn/Shofar,Violin/Alphorn\nCue 1,10,{cell},9,x",
+  )
+  expect sheet.plan.cues
+    == [doubled(doubled(cue(1, 10, horns: 3, violins: 2), tuba, listed), alphorn, [1])]
+  expect sheet.ignored_columns == ["Horn/Shofar", "Violin/Alphorn"]
+}
+
+test "a double that can't be read, or is left on a chair that's unused, refuses the sheet" {
+  (text, why) = each(
+    (
+      "Horn/Alphorn\nA,5\nCue 1,5,1 1",
+      "Row 3: “1 1” isn't a list of distinct chairs, such as 1 2.",
+    ),
+    (
+      "Horn/Alphorn\nCue 1,5,1 201",
+      "Row 2: Horn/Alphorn is on chair 201, which the cue doesn't use.",
+    ),
+    ("Horn/Alphorn\nNew,5,1", "Row 2: Horn/Alphorn is on chair 1, which the cue doesn't use."),
+    ("Horn\nCue 1,5,2", "Row 2: Horn/Wagner tuba is on chair 3, which the cue doesn't use."),
+    ("Horn\nCue 1,5,", "Row 2: Horn/Wagner tuba is on chair 2, which the cue doesn't use."),
+    ("Horn/Alphorn,horn/alphorn\n", "There's more than one column for horn/alphorn."),
+  )
+  expect read(with_doubles(), "Title,Minutes,{text}") fails Unreadable { reason: why }
+}
+
+test "a heading that could be an instrument's or a double's isn't guessed at" {
+  var plan = plan_of([], [])
+  plan.save_instrument(Instrument { ..violin, name: "Horn/Alphorn" })
+  text = "Title,Minutes,Horn,Horn/Alphorn\nA,5,2,1"
+  expect read(plan, text).plan.cues[0].need(violin.id) == 1
+  plan.save_instrument(doubling_horn)
+  expect read(plan, text) fails Unreadable {
+    reason: "More than one instrument or double is called Horn/Alphorn. Rename one first.",
+  }
+}
+
+test "a sheet brings every cue's doubles to a plan that has others" (
+  placed: [Placed; 6],
+  costs: Costs,
+  other_costs: Costs,
+) {
+  plan = with_costs(three_days(placed, false), costs)
+  other = with_costs(three_days(placed.reversed(), false), other_costs)
+  expect read(plan, write(plan)).plan == plan
+  expect read(other, write(plan)).plan.cues.map(it => it.doublings)
+    == plan.cues.map(it => it.doublings)
+}
+
+test "no text in a double's cell makes the reader panic" (text: Text) {
+  sheet = read(with_doubles(), "Title,Minutes,Horn/Alphorn\nCue 1,10," + text) catch _ { return }
+  expect sheet.plan.cues[0].chairs_on(horn.id, tuba.id) == [2, 3]
 }

@@ -311,7 +311,7 @@ pub fn Plan.remove_session(edit self, id: Int) {
 
 // How many cues give this double to a chair.
 pub fn Plan.uses_of(self, instrument: Int, double: Int) -> Int {
-  @cues.count(cue => cue.doublings.any(it => it.instrument == instrument and it.double == double))
+  @cues.count(cue => cue.doublings.any(it => it.is_of(instrument, double)))
 }
 
 pub fn Plan.save_instrument(edit self, instrument: Instrument) {

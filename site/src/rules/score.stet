@@ -55,6 +55,10 @@ pub data Doubling { instrument: Int, double: Int, chair: Int }
 
 pub Doubling is Json
 
+pub fn Doubling.is_of(self, instrument: Int, double: Int) -> Bool {
+  @instrument == instrument and @double == double
+}
+
 pub data Cue {
   key id: Int,
   // Its number in the film, such as 2m4 for the fourth cue of reel two.
@@ -100,9 +104,20 @@ pub fn Cue.need(self, instrument: Int) -> Count {
 // The chairs that play one of an instrument's doubles, from the first down.
 pub fn Cue.chairs_on(self, instrument: Int, double: Int) -> List<Int> {
   @doublings
-    .filter(it => it.instrument == instrument and it.double == double)
+    .filter(it => it.is_of(instrument, double))
     .map(it => it.chair)
     .sorted()
+}
+
+// Puts these chairs on a double, and takes any others off it.
+pub fn Cue.set_chairs(edit self, instrument: Int, double: Int, chairs: [Int]) {
+  claim identical(self, Cue { ..old self, doublings: @doublings })
+  claim every it: Doubling {
+    @doublings.has(it) == if it.is_of(instrument, double) { chairs.has(it.chair) } else { (old @doublings).has(it) }
+  }
+
+  @doublings.retain(it => not it.is_of(instrument, double))
+  for chair in chairs { @doublings.add(Doubling { instrument, double, chair }) }
 }
 
 pub fn Cue.players(self) -> Int { @needs.values().sum() }

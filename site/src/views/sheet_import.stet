@@ -52,7 +52,7 @@ pub view SheetImport(on.close) {
     <form on.submit={finish()}>
       <h2>"Import cues"</h2>
       <p>
-        "Paste rows from a spreadsheet, with their headings: Number, Title, Minutes, Parts ready, and one for each instrument. A row updates the cue that has its number, or its title if there's no Number column, or else adds one."
+        "Paste rows from a spreadsheet, with their headings: Number, Title, Minutes, Parts ready, and one for each instrument. A double's column, such as Flute/Piccolo, lists its chairs, like 1 2. A row updates the cue that has its number, or its title if there's no Number column, or else adds one."
       </p>
       <textarea
         aria-label="Cue sheet"
