@@ -1,7 +1,8 @@
 // What the example costs with premiums, doubling, cartage and on-costs, entered as she would.
 import csv
 import test_tabs { BrowserTab, css, in_row, open_tab, role }
-import ./pages { figures, open_with, salt_road, saved_in }
+import ./rules/terms { Money }
+import ./pages { figures, open_with, rows_of, salt_road, saved_in }
 
 with test_tabs
 
@@ -82,6 +83,35 @@ test "the first horn gets a premium in each session, and the other horns get non
   expect total(tab) == "$72,351.81"
   expect headings(tab, "Strings") == "Chair|Call|Release|Playing|Idle|Paid for|Fee|Principal|Total"
   expect headings(tab, "Chamber") == "Chair|Call|Release|Playing|Idle|Paid for|Fee"
+}
+
+test "the flutes' doubles are paid once a session, and all four extras then add up" {
+  set_time_limit(120s)
+  tab = open_with(salt_road())
+  give_doubles(tab, "Flute", ["Piccolo", "Alto flute"])
+  for name in ["1m1 Main Title", "2m5 The Squall"] { edit_cue(tab, name, "Flute/Piccolo", "2") }
+  expect paid(tab, "Orchestra", "Doubling") == ["Flute 2 $199.80"] and total(tab) == "$72,224.13"
+  edit_cue(tab, "2m1 Open Water", "Flute/Alto flute", "1 2")
+  expect paid(tab, "Orchestra", "Doubling") == ["Flute 1 $199.80", "Flute 2 $279.72"]
+  expect figures(tab)[..2] == ["$72,503.85", "173"]
+
+  give(tab, "Flute", "Principal's premium", "25")
+  give(tab, "Flute", "Cartage", "12.00")
+  tab.type("On-costs", "21.35")
+  tab.press("enter")
+  expect (cost_of(tab, "Orchestra"), total(tab)) == ("$29,474.08", "$87,192.53")
+  expect headings(tab, "Orchestra")
+    == "Chair|Doubles|Call|Release|Playing|Idle|Paid for|Fee|Principal|Doubling|Cartage|On-costs|Total"
+  orchestra = ".call-list[aria-label=Orchestra]"
+  expect rows_of(tab, orchestra)[..2] == [
+    "Flute 1|Alto flute|09:00|12:15|2 h 30 min|15 min|3 h 15 min|$399.60|$99.90|$199.80|$12.00|$149.31|$860.61",
+    "Flute 2|Piccolo, Alto flute|09:00|12:15|2 h 15 min|30 min|3 h 15 min|$399.60|$0.00|$279.72|$12.00|$145.04|$836.36",
+  ]
+  expect tab.texts(css("{orchestra} .totals dd")) == ["$27,880.33", "$1,593.75", "$29,474.08"]
+
+  rows = payroll(tab)
+  expect rows[2][7..].join("|") == "399.60|Piccolo, Alto flute|0.00|279.72|12.00|145.04|836.36"
+  expect rows[1..].sum(row => Money.read(row[13]) else panic("that's no total")) == 87_192.53
 }
 
 test "the harp gets its cartage once on a day with two sessions, and twice once they're apart" {

@@ -85,10 +85,12 @@ view RunningOrder(day: Agenda) {
 view Players(day: Agenda) {
   live lines = calls.calls(day.bill)
   live has_names = @lines.any(line => not line.player.is_empty())
+  live has_doubles = @lines.any(line => not line.doubles.is_empty())
   live has_extras = @lines.any(line => line.total != line.fee)
   live columns = [
     data_table.column("chair", "Chair", sortable: false, width: 120, cell_class: "wrap"),
     data_table.column("player", "Player", hidden: not @has_names, cell_class: "wrap"),
+    data_table.column("doubles", "Doubles", hidden: not @has_doubles, cell_class: "wrap"),
     data_table.column("call", "Call", width: 80),
     data_table.column("release", "Release", width: 104),
     data_table.column("playing", "Playing", width: 100),
@@ -96,6 +98,7 @@ view Players(day: Agenda) {
     data_table.column("paid", "Paid for", hidden: not @shows_fees, width: 100),
     data_table.column("fee", "Fee", hidden: not @shows_fees, width: 100),
     extra_column("extras.premium", "Principal", @lines.any(line => line.extras.premium > 0.00)),
+    extra_column("extras.doubling", "Doubling", @lines.any(line => line.extras.doubling > 0.00)),
     extra_column("extras.cartage", "Cartage", @lines.any(line => line.extras.cartage > 0.00)),
     extra_column("extras.on_costs", "On-costs", @lines.any(line => line.extras.on_costs > 0.00)),
     extra_column("total", "Total", @has_extras),
@@ -120,6 +123,7 @@ fn cell_text(day: Agenda, line: Call, field: Str) -> Text {
   match field {
     "chair" => line.chair
     "player" => line.player
+    "doubles" => line.doubles
     "call" => words.clock(day.session, line.call)
     "release" => words.clock(day.session, line.release)
     "playing" => words.length(line.playing)
@@ -127,6 +131,7 @@ fn cell_text(day: Agenda, line: Call, field: Str) -> Text {
     "paid" => words.length(line.paid)
     "fee" => desk.money(line.fee)
     "extras.premium" => desk.money(line.extras.premium)
+    "extras.doubling" => desk.money(line.extras.doubling)
     "extras.cartage" => desk.money(line.extras.cartage)
     "extras.on_costs" => desk.money(line.extras.on_costs)
     else => desk.money(line.total)

@@ -1,5 +1,5 @@
 import test_tabs { BrowserTab, css, open_tab }
-import ../pages { open_with, rows_of, two_days }
+import ../pages { open_with, rows_of, two_days, with_doubles }
 import ../rules/fixtures { cue, horn, plan_of, session, violin }
 import ../rules/score { Instrument }
 import ../rules/terms { Terms }
@@ -42,6 +42,27 @@ test "the fees can be left off" {
   tab.click("Show fees")
   expect not tab.has_text(css(".call-list"), "$")
   expect rows_of(tab, ".call-list")[1] == "Horn 2||10:00|10:40|40 min|0 min"
+}
+
+test "a list names each player's doubles for its own session, with or without the fees" {
+  tab = open_with(with_doubles())
+  tab.click("Call lists")
+  (first, second) = (`[aria-label="Session 10"]`, `[aria-label="Session 20"]`)
+  expect rows_of(tab, first)[1]
+    == "Horn 2|Wagner tuba|10:00|11:20|1 h 10 min|0 min|3 h|$300.00|$150.00|$450.00"
+  expect rows_of(tab, second)[1] == "Horn 2|10:45|10:50|5 min|0 min|3 h|$300.00"
+  tab.click("Show fees")
+  expect rows_of(tab, first)[..2]
+    == ["Horn 1||10:00|11:20|1 h 10 min|0 min", "Horn 2|Wagner tuba|10:00|11:20|1 h 10 min|0 min"]
+}
+
+test "a double that pays nothing is named, and brings no columns of money" {
+  var plan = with_doubles()
+  plan.terms.first_double = 0
+  tab = open_with(plan)
+  tab.click("Call lists")
+  expect rows_of(tab, `[aria-label="Session 10"]`)[1]
+    == "Horn 2|Wagner tuba|10:00|11:20|1 h 10 min|0 min|3 h|$300.00"
 }
 
 test "the download has the same figures" {
