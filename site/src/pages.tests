@@ -4,6 +4,7 @@ import test_tabs { BrowserTab, css, open_blank_tab }
 import ./rules/example
 import ./rules/fixtures { cue, doubled, doubling_horn, march, plan_of, session, tuba }
 import ./rules/plan { Plan }
+import ./rules/score { Double, Instrument }
 
 // A brass day and a strings day, on which the short Cue 4 needs four horns. Nobody is on overtime,
 // so each horn costs $300 and each violin $180.
@@ -31,6 +32,27 @@ pub fn with_doubles() -> Plan {
 
 // Orchestra and Strings are on March 15, Chamber is on the 16th, and Finale is on the 18th.
 pub fn salt_road() -> Plan { example.example_plan(march(1)) }
+
+// The example with every extra, and with names, so that Orchestra's call list has every column.
+pub fn salt_road_in_full() -> Plan {
+  var plan = salt_road()
+  plan.terms.on_cost_percent = 21.35
+  for one in copy plan.instruments {
+    plan.save_instrument(Instrument { ..one, premium: 100, cartage: 150.00 })
+  }
+
+  plan.save_instrument(Instrument {
+    ..plan.instruments[0],
+    players: ["Alexandra Featherstonehaugh", "Bo Li"],
+    doubles: [Double { id: 1, name: "Piccolo" }, Double { id: 2, name: "Contrabass flute" }],
+  })
+
+  var first = copy plan.cues[0]
+  first.set_chairs(plan.instruments[0].id, 1, [2])
+  first.set_chairs(plan.instruments[0].id, 2, [1, 2])
+  plan.save_cue(first)
+  plan
+}
 
 pub fn open_with(saved: Plan) -> BrowserTab {
   tab = open_blank_tab()

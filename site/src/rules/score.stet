@@ -103,17 +103,15 @@ pub fn Cue.need(self, instrument: Int) -> Count {
 
 // The chairs that play one of an instrument's doubles, from the first down.
 pub fn Cue.chairs_on(self, instrument: Int, double: Int) -> List<Int> {
-  @doublings
-    .filter(it => it.is_of(instrument, double))
-    .map(it => it.chair)
-    .sorted()
+  @doublings.filter(it => it.is_of(instrument, double)).map(it => it.chair).sorted()
 }
 
 // Puts these chairs on a double, and takes any others off it.
 pub fn Cue.set_chairs(edit self, instrument: Int, double: Int, chairs: [Int]) {
   claim identical(self, Cue { ..old self, doublings: @doublings })
   claim every it: Doubling {
-    @doublings.has(it) == if it.is_of(instrument, double) { chairs.has(it.chair) } else { (old @doublings).has(it) }
+    @doublings.has(it)
+      == if it.is_of(instrument, double) { chairs.has(it.chair) } else { (old @doublings).has(it) }
   }
 
   @doublings.retain(it => not it.is_of(instrument, double))

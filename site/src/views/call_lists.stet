@@ -87,6 +87,7 @@ view Players(day: Agenda) {
   live has_names = @lines.any(line => not line.player.is_empty())
   live has_doubles = @lines.any(line => not line.doubles.is_empty())
   live has_extras = @lines.any(line => line.total != line.fee)
+  live is_itemized = @has_doubles or (@shows_fees and @has_extras)
   live columns = [
     data_table.column("chair", "Chair", sortable: false, width: 120, cell_class: "wrap"),
     data_table.column("player", "Player", hidden: not @has_names, cell_class: "wrap"),
@@ -108,7 +109,9 @@ view Players(day: Agenda) {
   <data_table.Table
     table={@table}
     label="Players in {day.session.name}"
-    cards={false}
+    class.itemized={@is_itemized}
+    class.pin-first={@is_itemized}
+    cards={@is_itemized}
     empty="Its cues have no players yet."
   >
     view cell(line, field) { {cell_text(day, line, field)} }
@@ -116,7 +119,7 @@ view Players(day: Agenda) {
 }
 
 fn extra_column(field: Str, label: Str, is_used: Bool) -> data_table.Column {
-  data_table.column(field, label, hidden: not (@shows_fees and is_used), width: 100)
+  data_table.column(field, label, hidden: not (@shows_fees and is_used))
 }
 
 fn cell_text(day: Agenda, line: Call, field: Str) -> Text {

@@ -1,8 +1,8 @@
-import test_tabs { BrowserTab, css, open_tab }
-import ../pages { open_with, rows_of, two_days, with_doubles }
+import test_tabs { BrowserTab, css, open_tab, role }
+import ../pages { open_with, rows_of, salt_road_in_full, two_days, with_doubles }
 import ../rules/fixtures { cue, horn, plan_of, session, violin }
 import ../rules/score { Instrument }
-import ../rules/terms { Terms }
+import ../rules/terms { Currency, Terms }
 
 with test_tabs
 
@@ -144,4 +144,28 @@ test "a long name doesn't hide which chair a line is for" {
   tab = open_with(plan)
   tab.click("Call lists")
   expect not tab.overflows_horizontally(css("td[data-label=Chair]"))
+}
+
+// A sheet of A4 has about 700 pixels between its margins.
+test "a list with every column fits a laptop, a phone and a printed page, and cuts no figure short" {
+  set_time_limit(120s)
+  (width, is_printing, currency) =
+    each<(Int, Bool, Currency)>((1280, false, :usd), (360, false, :cad), (700, true, :cad))
+  var plan = salt_road_in_full()
+  plan.terms.currency = currency
+  tab = open_with(plan)
+  tab.click("Call lists")
+  tab.click(role(:button, "Orchestra"))
+  tab.resize(width, 800)
+  tab.set_printing(is_printing)
+  expect not tab.overflows_horizontally(css("html"))
+  expect not tab.overflows_horizontally(css(".itemized"))
+
+  // The first flute has something in every column.
+  flute = ".itemized tr:nth-child(1 of :has(td[data-label])) td[data-label]"
+  boxes = tab.bounding_boxes(css(flute))
+  expect boxes.size == 14 and boxes.all(box => box.x >= 0.0 and box.x + box.width <= F64(width))
+  for column in 1..=14 {
+    expect not tab.overflows_horizontally(css("{flute}:nth-child({column})"))
+  }
 }

@@ -193,7 +193,7 @@ view Players(edit needs: List<Need>, edit doubles: List<DoubleField>) {
     }
     if not @doubles.is_empty() {
       <small id="doubles-hint" class="muted">
-        "Which chairs play each double? List them like 1 2."
+        "The chairs that play each double, like 1 2"
       </small>
       <div class="doubles">
         for at, field in @doubles key (field.instrument.id, field.double.id) {

@@ -58,7 +58,9 @@ pub view InstrumentEditor(instrument: Instrument?) {
 
   fn remove_double(id: Int) {
     desk.catch_up()
-    if instrument is some(saved) and saved.doubles.first_where(it => it.id == id) is some(double) and desk.current.uses_of(saved.id, id) > 0 {
+    if instrument is some(saved)
+        and saved.doubles.first_where(it => it.id == id) is some(double)
+        and desk.current.uses_of(saved.id, id) > 0 {
       @problem = in_use(saved.id, double)
       return
     }
@@ -117,8 +119,17 @@ pub view InstrumentEditor(instrument: Instrument?) {
       <legend>"Doubles"</legend>
       for at, double in @doubles {
         <div>
-          <input aria-label="Double {at + 1}" autofocus={double.name.is_empty()} value={edit @doubles[at].name}/>
-          <button type="button" class="ghost icon" aria-label="Remove {if double.name.is_blank() { "double {at + 1}" } else { double.name }}" on.click={remove_double(double.id)}>
+          <input
+            aria-label="Double {at + 1}"
+            autofocus={double.name.is_empty()}
+            value={edit @doubles[at].name}
+          />
+          <button
+            type="button"
+            class="ghost icon"
+            aria-label="Remove {if double.name.is_blank() { "double {at + 1}" } else { double.name }}"
+            on.click={remove_double(double.id)}
+          >
             <Icon name={icons.x}/>
           </button>
         </div>
