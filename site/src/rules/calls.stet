@@ -50,6 +50,16 @@ pub fn calls(bill: Bill) -> List<Call> {
   claim result.size == bill.players()
   claim result.sum(line => line.total.units) + bill.room_fee.units == bill.total.units
 
+  // A player's total is exactly its five parts.
+  claim every line in result {
+    line.total.units
+      == line.fee.units
+        + line.extras.premium.units
+        + line.extras.doubling.units
+        + line.extras.cartage.units
+        + line.extras.on_costs.units
+  }
+
   // The lines go section by section and chair by chair.
   claim every at, section in bill.sections {
     every seat, booking in section.bookings {

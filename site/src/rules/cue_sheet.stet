@@ -147,6 +147,19 @@ spec fn overlap(a: Column, b: Column) -> Bool {
   }
 }
 
+spec fn is_listed(column: Column, plan: Plan) -> Bool {
+  match column {
+    :players(one) => plan.instruments.has(one)
+    :double(one, double) => plan.instruments.has(one) and one.doubles.has(double)
+    else => true
+  }
+}
+
+proof fn overlapping_columns_are_equal(plan: Plan, a: Column, b: Column) {
+  require is_listed(a, plan) and is_listed(b, plan)
+  claim if overlap(a, b) { a == b and a != :ignored }
+}
+
 // No later row can change the cue at this position.
 spec fn is_settled(at: Size, before: [Cue], seen: Set<Subject>) -> Bool {
   at >= before.size or seen.has(:known(at))
@@ -257,7 +270,18 @@ fn read_headings(plan: Plan, headings: [Text]) -> List<Column> {
     fail Unreadable { reason: "The first row needs the headings Title and Minutes." }
   }
 
+  prove every column in columns { is_listed(column, plan) }
+  prove every a in columns {
+    every b in columns {
+      if overlap(a, b) { a == b and a != :ignored }
+    }
+  } by {
+    overlapping_columns_are_equal(plan, a, b)
+  }
+
   for at, column in columns {
+    invariant are_distinct(columns[..at])
+
     if column != :ignored and columns[..at].has(column) {
       fail Unreadable { reason: "There's more than one column for {headings[at].trim()}." }
     }
@@ -267,10 +291,7 @@ fn read_headings(plan: Plan, headings: [Text]) -> List<Column> {
 }
 
 fn column_for(plan: Plan, heading: Str) -> Column {
-  claim if succeeds and result is :players(one) { plan.instruments.has(one) }
-  claim if succeeds and result is :double(one, double) {
-    plan.instruments.has(one) and one.doubles.has(double)
-  }
+  claim if succeeds { is_listed(result, plan) }
 
   key = unicode.name_key(heading)
   match key {
@@ -380,6 +401,13 @@ fn add_row(
       e else panic("the columns are the plan's own instruments and doubles")
     fail Unreadable { reason: chairs.unused(double, chair) }
   }
+
+  spec place = found else sheet.plan.cues.size - 1
+  prove has_row(cue, columns, cells, order)
+  prove sheet.plan.cues[place] == cue
+  prove identical(sheet.plan.cues[place], cue)
+  prove has_row(sheet.plan.cues[place], columns, cells, order)
+  prove is_place_for(cells, columns, place, before.cues) and is_settled(place, before.cues, seen)
 }
 
 // Versions of a cue may share its number, and are then told apart by their titles.

@@ -1,7 +1,7 @@
 // Who a session hires, when each of them comes and goes, and what they're paid. Each function here
 // takes one session's cues, in the order that they're recorded. `earlier` has the cues of the
 // sessions that come before it on the same date, whose players have had their cartage.
-import ./score { Count, Cue, Doubling, Instrument, total_minutes }
+import ./score { Count, Cue, Double, Doubling, Instrument, total_minutes }
 import ./terms { Extras, Money, Terms }
 
 // One player's day. Times are in minutes from the start of the session.
@@ -121,13 +121,7 @@ pub fn book(
   claim terms.is_paid_time(result.paid_minutes, counted, terms.minimum_booking)
   claim terms.is_fee_for(result.fee, instrument.rate, result.paid_minutes)
 
-  // They have each double that any cue gives their chair, once however many cues do.
-  claim result.doubles
-    == instrument.doubles
-      .filter(double => any cue in cues {
-        cue.doublings.has(Doubling { instrument: instrument.id, double: double.id, chair })
-      })
-      .map(double => double.name)
+  claim result.doubles == doubles_played(cues, instrument, chair).map(double => double.name)
 
   // The first chair is the principal, even when playing alone. Cartage goes to a chair that hasn't
   // been hired earlier in the day.
@@ -156,7 +150,7 @@ pub fn book(
 
   fee = terms.fee(instrument.rate, stay)
   premium = if chair == 1 { instrument.premium } else { 0 }
-  doubles = doubles_played(cues, instrument, chair)
+  doubles = doubles_played(cues, instrument, chair).map(double => double.name)
   has_been_in = earlier.any(cue => cue.need(instrument.id) >= chair)
   Booking {
     chair,
@@ -176,16 +170,24 @@ pub fn book(
   }
 }
 
-fn doubles_played(cues: [Cue], instrument: Instrument, chair: Int) -> List<Text> {
-  played = instrument.doubles.filter(double => {
+// A player has each double that any cue gives their chair, and has it once however many cues do.
+fn doubles_played(cues: [Cue], instrument: Instrument, chair: Int) -> List<Double> {
+  claim every double: Double {
+    is_given = any cue in cues {
+      cue.doublings.has(Doubling { instrument: instrument.id, double: double.id, chair })
+    }
+
+    result.count(it => it == double)
+      == if is_given { instrument.doubles.count(it => it == double) } else { 0 }
+  }
+
+  instrument.doubles.filter(double => {
     cues.any(cue => cue.doublings.has(Doubling {
       instrument: instrument.id,
       double: double.id,
       chair,
     }))
   })
-
-  played.map(double => double.name)
 }
 
 proof fn playing_fits_between(cues: [Cue], instrument: Int, chair: Int, first: Int, last: Int) {
@@ -223,6 +225,12 @@ pub fn hire(terms: Terms, cues: [Cue], instrument: Instrument, earlier: [Cue] = 
 
   claim every booking in result.bookings {
     booking.fee.units * 60 >= instrument.rate.units * terms.minimum_booking
+  }
+
+  // The chairs that were hired earlier in the day have had their cartage, and the rest get it now.
+  claim every at, booking in result.bookings {
+    booking.extras.cartage
+      == if at < hired(earlier, instrument.id) { 0.00 } else { instrument.cartage }
   }
 
   count = hired(cues, instrument.id)

@@ -23,10 +23,10 @@ pub type Plan {
   // No cue has a double on a chair that it doesn't use, or one that its instrument doesn't list.
   // allow(slow-guard): a score has a few hundred cues at most.
   claim every cue in @cues { has_doubles(@instruments, cue) }
-  // An instrument's doubles can be told apart.
+  // An instrument lists no double twice, so none is paid for twice.
   // allow(slow-guard): an instrument has a few doubles at most.
   claim every one in @instruments {
-    every double in one.doubles { double.stands_out(one.doubles) }
+    every double in one.doubles { one.doubles.count(other => other.id == double.id) == 1 }
   }
 
 pub Plan is Json
@@ -118,13 +118,31 @@ pub fn Plan.sessions_by_date(self) -> List<Session> {
   @sessions.sorted_by(session => (session.date.day_number(), session.start))
 }
 
-// The cues of the sessions that come before this one on its date. Of two that start together, the
-// one that's listed first comes first, as it does on the board.
+// Whether one session comes before another on the same date, given their positions. Of two that
+// start together, the one that's listed first comes first, as it does on the board.
+spec fn Plan.is_earlier(self, at: Int, than: Int) -> Bool {
+  (one, other) = (@sessions[at], @sessions[than])
+  one.date == other.date and (one.start < other.start or (one.start == other.start and at < than))
+}
+
+// The cues of the sessions that come before this one on its date.
 pub fn Plan.cues_earlier_than(self, session: Int) -> List<Cue> {
+  claim every cue in result { @cues.has(cue) }
+  claim every place, own in @sessions {
+    own.id != session or every cue in @cues {
+      result.has(cue)
+        == any at, other in @sessions { cue.session == other.id and @is_earlier(at, place) }
+    }
+  }
+
   place = @sessions.find_where(it => it.id == session) else return []
   own = @sessions[place]
   var earlier = List<Int?>()
   for at, other in @sessions {
+    invariant every id: Int? {
+      earlier.has(id) == any done in 0..at { id == @sessions[done].id and @is_earlier(done, place) }
+    }
+
     if other.date == own.date and (other.start, at) < (own.start, place) { earlier.push(other.id) }
   }
 
@@ -174,6 +192,95 @@ pub fn Plan.bill(self, session: Int) -> Bill {
     @cues_in(session),
     earlier: @cues_earlier_than(session),
   )
+}
+
+// Whether the session at this position hires a chair.
+spec fn Plan.hires(self, at: Int, instrument: Int, chair: Int) -> Bool {
+  any cue in @cues {
+    cue.session == @sessions[at].id and cue.need(instrument) >= chair
+  }
+}
+
+spec fn Plan.is_first_to_hire(self, at: Int, instrument: Int, chair: Int) -> Bool {
+  @hires(at, instrument, chair) and every other in 0..@sessions.size {
+    not (@is_earlier(other, at) and @hires(other, instrument, chair))
+  }
+}
+
+// A chair gets its cartage from the session that's first to hire it on a date, and from no other.
+pub proof fn cartage_is_paid_by_the_first_to_hire(plan: Plan, at: Size) {
+  require at < plan.sessions.size
+  claim every section in plan.bill(plan.sessions[at].id).sections {
+    every seat, booking in section.bookings {
+      booking.extras.cartage
+        == if plan.is_first_to_hire(at, section.instrument.id, seat + 1) {
+          section.instrument.cartage
+        } else {
+          0.00
+        }
+    }
+  }
+
+  id = plan.sessions[at].id
+  earlier = plan.cues_earlier_than(id)
+  prove every section in plan.bill(id).sections {
+    every seat in 0..section.bookings.size { plan.hires(at, section.instrument.id, seat + 1) }
+  }
+
+  prove every section in plan.bill(id).sections {
+    section.bookings
+      == hire(plan.terms, plan.cues_in(id), section.instrument, earlier: earlier).bookings
+  }
+
+  prove every section in plan.bill(id).sections {
+    every seat, booking in section.bookings {
+      booking.extras.cartage
+        == if seat < hiring.hired(earlier, section.instrument.id) {
+          0.00
+        } else {
+          section.instrument.cartage
+        }
+    }
+  }
+
+  prove every instrument: Int {
+    every chair: Int {
+      chair < 1
+        or (hiring.hired(earlier, instrument) < chair) == every other in 0..plan.sessions.size {
+          not (plan.is_earlier(other, at) and plan.hires(other, instrument, chair))
+        }
+    }
+  }
+}
+
+// If any session hires a chair, exactly one on that date is the first to. So nobody goes without
+// their cartage, or gets it twice.
+pub proof fn one_session_is_first_to_hire(plan: Plan, at: Size, instrument: Int, chair: Int) {
+  require at < plan.sessions.size and plan.hires(at, instrument, chair)
+  claim any first, one in plan.sessions {
+    one.date == plan.sessions[at].date and every place, other in plan.sessions {
+      other.date != one.date or plan.is_first_to_hire(place, instrument, chair) == (place == first)
+    }
+  }
+
+  some_session_is_first(plan, at, instrument, chair, plan.sessions.size)
+}
+
+// This goes by induction on how many of the sessions are looked at.
+proof fn some_session_is_first(plan: Plan, at: Size, instrument: Int, chair: Int, count: Int) {
+  require at < plan.sessions.size and plan.hires(at, instrument, chair)
+  require 0 <= count <= plan.sessions.size
+  claim any first, one in plan.sessions {
+    one.date == plan.sessions[at].date
+      and plan.hires(first, instrument, chair)
+      and every other in 0..count {
+        not (plan.is_earlier(other, first) and plan.hires(other, instrument, chair))
+      }
+  }
+
+  if count > 0 {
+    some_session_is_first(plan, at, instrument, chair, count - 1)
+  }
 }
 
 pub fn Plan.cost_of(self, session: Int) -> Money {

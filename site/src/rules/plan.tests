@@ -117,7 +117,7 @@ test "a double that a cue uses can be renamed, but not removed" {
   expect plan.bill(10).sections[0].bookings.map(it => it.doubles.join("")) == ["", "Tuben", ""]
 }
 
-test "a plan with doubles reads back, unless one is misnamed, unlisted or on a chair that's unused" {
+test "a plan with doubles reads back, unless one is listed twice, unlisted or on a chair that's unused" {
   saved = json.encode(with_tuba())
   expect json.try_decode<Plan>(saved) == with_tuba()
   (sound, damaged) = each(
@@ -125,8 +125,13 @@ test "a plan with doubles reads back, unless one is misnamed, unlisted or on a c
     (`"chair":2`, `"chair":0`),
     (`"double":1`, `"double":3`),
     (`"id":2,"name":"Alphorn"`, `"id":1,"name":"Alphorn"`),
-    ("Alphorn", "WAGNER tuba"),
-    ("Alphorn", " "),
   )
   expect json.try_decode<Plan>(saved.replace(sound, damaged)) is none
+}
+
+test "an instrument isn't saved with a double whose name is blank or is another's" {
+  var plan = with_tuba()
+  doubles: List<Double> = [tuba, Double { ..alphorn, name: each(" ", "WAGNER tuba") }]
+  expect plan.save_instrument(Instrument { ..horn, doubles }) fails :misnamed(_)
+  expect plan == with_tuba()
 }

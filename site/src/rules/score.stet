@@ -56,6 +56,8 @@ pub data Doubling { instrument: Int, double: Int, chair: Int }
 pub Doubling is Json
 
 pub fn Doubling.is_of(self, instrument: Int, double: Int) -> Bool {
+  claim result == (self == Doubling { instrument, double, chair: @chair })
+
   @instrument == instrument and @double == double
 }
 

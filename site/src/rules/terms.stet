@@ -167,6 +167,11 @@ pub fn Terms.extras(self, fee: Money, premium: Share, doubles: Size, cartage: Ra
     @on_cost_percent.units,
   )
 
+  // No extra ever takes anything from a player.
+  claim if fee >= 0.00 {
+    result.premium >= 0.00 and result.doubling >= 0.00 and result.on_costs >= 0.00
+  }
+
   principal = Money.units((fee.units * premium).ceil_div(100))
   percent = if doubles == 0 { 0 } else { @first_double + (doubles - 1) * @further_double }
   doubling = Money.units((fee.units * percent).ceil_div(100))

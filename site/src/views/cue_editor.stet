@@ -192,9 +192,7 @@ view Players(edit needs: List<Need>, edit doubles: List<DoubleField>) {
       </div>
     }
     if not @doubles.is_empty() {
-      <small id="doubles-hint" class="muted">
-        "The chairs that play each double, like 1 2"
-      </small>
+      <small id="doubles-hint" class="muted">"The chairs that play each double, like 1 2"</small>
       <div class="doubles">
         for at, field in @doubles key (field.instrument.id, field.double.id) {
           <label data-family={field.instrument.family.name}>
