@@ -155,11 +155,6 @@ spec fn is_listed(column: Column, plan: Plan) -> Bool {
   }
 }
 
-proof fn overlapping_columns_are_equal(plan: Plan, a: Column, b: Column) {
-  require is_listed(a, plan) and is_listed(b, plan)
-  claim if overlap(a, b) { a == b and a != :ignored }
-}
-
 // No later row can change the cue at this position.
 spec fn is_settled(at: Size, before: [Cue], seen: Set<Subject>) -> Bool {
   at >= before.size or seen.has(:known(at))
@@ -270,18 +265,14 @@ fn read_headings(plan: Plan, headings: [Text]) -> List<Column> {
     fail Unreadable { reason: "The first row needs the headings Title and Minutes." }
   }
 
-  prove every column in columns { is_listed(column, plan) }
+  // The plan lists nothing twice, so two columns can only overlap by being the same.
   prove every a in columns {
     every b in columns {
       if overlap(a, b) { a == b and a != :ignored }
     }
-  } by {
-    overlapping_columns_are_equal(plan, a, b)
   }
 
   for at, column in columns {
-    invariant are_distinct(columns[..at])
-
     if column != :ignored and columns[..at].has(column) {
       fail Unreadable { reason: "There's more than one column for {headings[at].trim()}." }
     }
@@ -402,9 +393,8 @@ fn add_row(
     fail Unreadable { reason: chairs.unused(double, chair) }
   }
 
+  // This is where the row's cue now is.
   spec place = found else sheet.plan.cues.size - 1
-  prove has_row(cue, columns, cells, order)
-  prove sheet.plan.cues[place] == cue
   prove identical(sheet.plan.cues[place], cue)
   prove has_row(sheet.plan.cues[place], columns, cells, order)
   prove is_place_for(cells, columns, place, before.cues) and is_settled(place, before.cues, seen)

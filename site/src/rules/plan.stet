@@ -223,10 +223,13 @@ pub proof fn cartage_is_paid_by_the_first_to_hire(plan: Plan, at: Size) {
 
   id = plan.sessions[at].id
   earlier = plan.cues_earlier_than(id)
+
+  // The session hires each chair that it books,
   prove every section in plan.bill(id).sections {
     every seat in 0..section.bookings.size { plan.hires(at, section.instrument.id, seat + 1) }
   }
 
+  // and pays cartage to those above the ones that the earlier cues need,
   prove every section in plan.bill(id).sections {
     section.bookings
       == hire(plan.terms, plan.cues_in(id), section.instrument, earlier: earlier).bookings
@@ -243,6 +246,7 @@ pub proof fn cartage_is_paid_by_the_first_to_hire(plan: Plan, at: Size) {
     }
   }
 
+  // which are just those that no earlier session hires.
   prove every instrument: Int {
     every chair: Int {
       chair < 1
