@@ -1,5 +1,6 @@
 import ./fixtures {
-  Day, Placed, cue, horn, ids_in, locked_before, march, plan_of, session, three_days,
+  Costs, Day, Placed, cue, horn, ids_in, locked_before, march, plan_of, session, three_days,
+  with_costs,
 }
 import ./score { Instrument }
 import ./terms { Money }
@@ -91,8 +92,12 @@ fn cheapest_by_hand(plan: Plan, moving: Cue) -> Int? {
   totals.min()
 }
 
-test "a burden's remedy is the best move there is" (placed: [Placed; 8], is_locked: Bool) {
-  plan = three_days(placed, is_locked)
+test "a burden's remedy is the best move there is" (
+  placed: [Placed; 8],
+  is_locked: Bool,
+  costs: Costs?,
+) {
+  plan = with_costs(three_days(placed, is_locked), costs)
   for advice in advise(plan, march(1)) {
     :burden(burden, _) = advice.concern else continue
     best = cheapest_by_hand(plan, burden.cue) else plan.total().units
@@ -104,8 +109,9 @@ test "a burden's remedy is the best move there is" (placed: [Placed; 8], is_lock
 test "a saving or a new order always comes with a remedy that helps" (
   placed: [Placed; 8],
   is_locked: Bool,
+  costs: Costs?,
 ) {
-  for advice in advise(three_days(placed, is_locked), march(1)) {
+  for advice in advise(with_costs(three_days(placed, is_locked), costs), march(1)) {
     if advice.concern is :cheaper_elsewhere(_, _) | :untidy(_) {
       remedy = advice.remedy else panic("the search broke a rule")
       expect (remedy.saving.units, remedy.idle_saved()) > (0, 0)
@@ -117,8 +123,9 @@ test "a saving or a new order always comes with a remedy that helps" (
 test "each cue that's too soon for its parts is named, and gets the best move if it has any" (
   placed: [Placed; 8],
   is_locked: Bool,
+  costs: Costs?,
 ) {
-  plan = three_days(placed, is_locked)
+  plan = with_costs(three_days(placed, is_locked), costs)
   advice = advise(plan, march(1))
   for one in plan.cues {
     home = plan.session(one.session) else continue
@@ -135,8 +142,9 @@ test "each cue that's too soon for its parts is named, and gets the best move if
 test "a cue that's offered a first session gets the cheapest that it could have" (
   placed: [Placed; 8],
   is_locked: Bool,
+  costs: Costs?,
 ) {
-  plan = three_days(placed, is_locked)
+  plan = with_costs(three_days(placed, is_locked), costs)
   waiting = advise(plan, march(1)).filter(it => it.concern is :not_placed(_))
   expect waiting.size == min(3, plan.cues.count(it => it.session is none and not it.is_pinned))
   for advice in waiting {
@@ -148,8 +156,9 @@ test "a cue that's offered a first session gets the cheapest that it could have"
 test "as many waiting cues are offered a session as can have one, up to three" (
   placed: [Placed; 8],
   is_locked: Bool,
+  costs: Costs?,
 ) {
-  var plan = three_days(placed, is_locked)
+  var plan = with_costs(three_days(placed, is_locked), costs)
   for at in 0..5 { plan.place(100 + at, none) }
   placeable =
     plan.cues_in(none).count(it => not it.is_pinned and cheapest_by_hand(plan, it) is not none)
@@ -161,8 +170,9 @@ test "as many waiting cues are offered a session as can have one, up to three" (
 test "each session that runs over is named, and is shortened if any of its cues can move" (
   placed: [Placed; 8],
   is_locked: Bool,
+  costs: Costs?,
 ) {
-  plan = three_days(placed, is_locked)
+  plan = with_costs(three_days(placed, is_locked), costs)
   advice = advise(plan, march(1))
   for day in plan.sessions {
     over = plan.bill(day.id).running_time - day.length

@@ -1,4 +1,4 @@
-import ./fixtures { Sketch, band, cue, cues_from, plan_of, session }
+import ./fixtures { Sketch, band, cue, cues_from, doubled, doubling_horn, plan_of, session, tuba }
 import ./hiring { Bill }
 import ./terms { Terms }
 
@@ -47,4 +47,15 @@ test "a cue is pointed out just if the session would hire two or more fewer with
 test "the fees that are given are the top chairs', and not those of a player on overtime" {
   [found] = burdens_of([cue(1, 200, horns: 1), cue(2, 5, horns: 3)]) else panic("one")
   expect found.cost() == 600.00
+}
+
+test "the sum counts the premium, doubling, cartage and on-costs of those who are brought in" {
+  day = session(10, day: 8)
+  var plan = plan_of([day], [cue(1, 40, violins: 1, session: 10)])
+  plan.terms.on_cost_percent = 10.00
+  plan.save_instrument(Instrument { ..doubling_horn, premium: 20, cartage: 7.00 })
+  plan.save_cue(doubled(cue(2, 5, horns: 2, session: 10), tuba, [2]))
+
+  // The first horn gets $360 and the second $450, before on-costs and cartage.
+  expect burdens(Agenda(plan, day)).map(it => it.cost()) == [905.00]
 }

@@ -94,7 +94,8 @@ pub data Costs {
   hours_later: [Day; 3],
 }
 
-pub fn with_costs(take plan: Plan, costs: Costs) -> Plan {
+pub fn with_costs(take plan: Plan, given: Costs?) -> Plan {
+  costs = given else return plan
   sums: List<Rate> = [0.00, 0.01, 12.50, 150.00, 2000.00]
   plan.terms.on_cost_percent = costs.on_cost_percent
   plan.save_instrument(Instrument {

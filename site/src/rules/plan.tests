@@ -2,6 +2,7 @@ import ./fixtures {
   Costs, Placed, alphorn, cue, doubled, doubling_horn, horn, ids_in, plan_of, session, three_days,
   tuba, violin, with_costs,
 }
+import ./terms { Share }
 
 fn two_days() -> Plan {
   plan_of(
@@ -134,4 +135,45 @@ test "an instrument isn't saved with a double whose name is blank or is another'
   doubles: List<Double> = [tuba, Double { ..alphorn, name: each(" ", "WAGNER tuba") }]
   expect plan.save_instrument(Instrument { ..horn, doubles }) fails :misnamed(_)
   expect plan == with_tuba()
+}
+
+// A share of a sum, found by counting up the cents.
+fn rounded_up(cents: Int, parts: Int, of: Int) -> Int {
+  var share = cents * parts / of
+  while share * of < cents * parts { share += 1 }
+  share
+}
+
+test "the total is what the extras make of each player's fee, worked out one player at a time" (
+  placed: [Placed; 6],
+  costs: Costs,
+  first_double: Share,
+  further_double: Share,
+) {
+  var plan = with_costs(three_days(placed, false), costs)
+  plan.terms = Terms { ..plan.terms, first_double, further_double }
+  var cents = 0, carted = Set<Text>()
+  for day in plan.sessions {
+    bill = plan.bill(day.id)
+    cents += bill.room_fee.units
+    for section in bill.sections {
+      one = section.instrument
+      for booking in section.bookings {
+        var played = Set<Int>(), percent = 0
+        for it in plan.cues_in(day.id).flat_map(own => own.doublings.keys()) {
+          if it.instrument == one.id and it.chair == booking.chair and played.add(it.double) {
+            percent += if played.size == 1 { first_double } else { further_double }
+          }
+        }
+
+        fee = booking.fee.units
+        premium = if booking.chair == 1 { rounded_up(fee, one.premium, 100) } else { 0 }
+        wages = fee + premium + rounded_up(fee, percent, 100)
+        cents += wages + rounded_up(wages, costs.on_cost_percent.units, 10_000)
+        if carted.add("{day.date} {one.id} {booking.chair}") { cents += one.cartage.units }
+      }
+    }
+  }
+
+  expect plan.total().units == cents
 }

@@ -2,8 +2,7 @@ import ./fixtures { Costs, Sketch, cues_from, plan_of, with_costs }
 import ./hiring { Bill }
 
 test "the quick price is the same as the bill" (terms: Terms, sketches: [Sketch], costs: Costs?) {
-  var plan = plan_of([], cues_from(sketches), terms: terms)
-  if costs is some(extras) { plan = with_costs(plan, extras) }
+  plan = with_costs(plan_of([], cues_from(sketches), terms: terms), costs)
   backward: List<Size> = List.filled_by(sketches.size, at => sketches.size - 1 - at)
   bill = Bill(plan.terms, plan.instruments, plan.cues.reversed())
   pricer = Pricer(plan)

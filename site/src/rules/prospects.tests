@@ -1,4 +1,6 @@
-import ./fixtures { Day, Placed, cue, cues_from, ids_in, march, plan_of, session, three_days }
+import ./fixtures {
+  Costs, Day, Placed, cue, cues_from, ids_in, march, plan_of, session, three_days, with_costs,
+}
 
 // The cue at this position, or a new one if there's none.
 type Position = Int where 0 <= it <= 6
@@ -8,8 +10,9 @@ test "a cue that has a price takes the cheapest place in its new session" (
   edited: Placed,
   position: Position,
   day: Day,
+  costs: Costs?,
 ) {
-  plan = three_days(placed, false)
+  plan = with_costs(three_days(placed, false), costs)
   target = 10 * max(1, day)
   draft = Cue { ..cues_from([edited.sketch])[0], id: 100 + position, session: target }
   :open(saving) = prospect(plan, march(1), draft, target) else return
