@@ -15,9 +15,9 @@ It opens on an example of forty cues, with made-up rates. Choose "start your own
 
 - **Sessions.** Drag cues into order, or lift one by its handle with Space and move it with the arrows. Click a cue to edit it and to see its price in each session. Take the suggestions one at a time, or press "Find a better plan" to rearrange the whole score.
 - **Who plays when** charts each player's playing, waiting and release.
-- **Call lists** prints each player's call, release and fee, or downloads them as CSV.
+- **Call lists** prints each player's call, release, doubles and pay, or downloads them as CSV.
 - **Cues** lists the score, and takes it to and from a spreadsheet. Dates are downloaded as 2027-03-15.
-- **Rates & rules** has the rates, the players' names, the minimum bookings, overtime and breaks.
+- **Rates & rules** has the rates, the extras, each instrument's doubles, the players' names, the minimum bookings, overtime and breaks.
 
 Pin a cue to keep it in its session, though its place in the order may change, or lock a session to keep suggestions away from it. A session that's dated before today, by the browser's date, is treated as locked until it's given a later date. Anything can still be changed by hand.
 
@@ -53,16 +53,18 @@ Call lists name each player's doubles, even with fees hidden. After Fee they giv
 - **The clock.** Stretches of recording and full breaks take turns, by the plan's own terms. Each cue starts as soon as the one before it and any break are over, and the session ends with its last cue.
 - **Times.** A player is called as their first cue starts, or at the session's start if the studio calls everyone then, and is released as their last cue ends. Their playing time is the length of their cues, and their idle time is the rest of the recording while they're there.
 - **Pay.** A player is paid for the minimum booking, and then for the fewest whole steps that cover their stay, with or without its breaks as the terms say. That's the "Paid for" time. The fee is that time at the instrument's rate, with overtime past the minimum, rounded up to the cent. Nobody gets less than the minimum booking or than their rate for the time that they play, and a longer stay never pays less.
-- **Totals.** The room is billed for its minimum, and then for the fewest whole steps that cover the session, rounded up to the cent. A session's total is exactly its players' fees plus the room, and the plan's total is the sum of its sessions'.
-- **Call lists** have one line for each player hired, with that chair's own name, times and fee.
+- **Extras.** Chair 1 gets the premium, and no other chair does. A player has each double that any of the session's cues gives their chair, counted once. The premium, the doubling and the on-costs are the shares that are given above, each rounded up to the cent, and a player's total is exactly its five parts.
+- **Cartage.** Each chair that's hired on a date gets its cartage exactly once that date, in the earliest-starting session that hires it. A tie goes to the session that the plan lists first.
+- **Totals.** The room is billed for its minimum, and then for the fewest whole steps that cover the session, rounded up to the cent. A session's total is exactly its players' totals plus the room, and the plan's total is the sum of its sessions'.
+- **Call lists** have one line for each player hired, with that chair's own name, times, doubles, fee and extras. The lines' totals and the room add up to the session's total.
 - **Parts.** No suggestion moves a cue to a session that's before its parts are ready, or moves one whose parts have no date. The cue's dialog shows no price for such a move.
-- **Suggestions** never lose or alter a cue, move a pinned cue to another session, change a locked session, or make a session run over or further over. The saving that one states is the real difference in the total, and the moves that it lists are all that it makes between sessions.
+- **Suggestions** never lose or alter a cue, move a pinned cue to another session, change a locked session's cues, or make a session run over or further over. The saving that one states is the real difference in the total, and the moves that it lists are all that it makes between sessions.
 - **The past.** No suggestion changes the cues of a session that's dated before today, or their order, even if it was offered on an earlier day. The cue's dialog shows no price for a move into or out of such a session.
 - **The price** beside a session in the cue's dialog is what saving the cue there does to the total, with any other changes to the cue counted in.
 - **Edits.** Saving, moving or removing a cue leaves the other cues as they were and in their order. Saving or removing a session or an instrument changes nothing else, except that a removed session's cues wait to be placed.
 - **Importing** a sheet leaves a cue untouched unless a row is about it, and couldn't just as well be about another. A cue that's updated keeps its place, its pin and whatever the sheet has no column for. A row adds a cue just if it's about none of the plan's. New cues aren't placed, and the sessions, rates and terms don't change.
-- **Imported values.** Each cue that a row adds or updates ends up with that row's number, title, minutes, parts date and players, for every column that the sheet has. A blank takes away a date, and a blank or a zero takes out an instrument. A date such as 3/12/2027 is only taken in the order that's given. A new cue has no parts date unless its row gives one.
-- **The plan** never has a cue in two sessions, in a session that's gone, or needing an instrument that isn't listed.
+- **Imported values.** Each cue that a row adds or updates ends up with that row's number, title, minutes, parts date, players and doubles, for every column that the sheet has. A blank takes away a date, and a blank or a zero takes out an instrument. A date such as 3/12/2027 is only taken in the order that's given. A new cue has no parts date unless its row gives one.
+- **The plan** never has a cue in two sessions, in a session that's gone, or needing an instrument or a double that isn't listed. No cue has a double on a chair that it doesn't use. A cue or an instrument that would break this isn't saved, and the plan stays as it was.
 
 The proofs are about the functions in site/src/rules, and stop at the numbers and plans that those return. They say nothing about a call that panics, as one would if a sum overflowed.
 
@@ -73,13 +75,18 @@ The proofs are about the functions in site/src/rules, and stop at the numbers an
 
 ### Only tested
 
-- That the page hands the rules the right plan and what she typed, and shows what they return. That covers everything that's drawn or printed, how a time is written, and the payroll file. Tests read the figures and bars back, and check that a dialog keeps what she didn't change.
+- That the page hands the rules the right plan and what she typed, and shows what they return. That covers everything that's drawn or printed, how a time is written, and the payroll file, whose Total column adds up to the plan's total. Tests read the figures and bars back, and check that a dialog keeps what she didn't change.
 - That "today" is the browser's own date, on a page that's left open past midnight or whose computer has slept.
 - That a cue from the dialog has no parts date but the one that she gave.
 - That suggestions are found at all. The move for a costly cue, late parts or a cue with no session is compared with trying every move, and so is the place that Save picks in a session. "Find a better plan" is a random search, so it may miss the best plan.
-- Which cues are pointed out as costly. Only the count of players hired for just one cue is proved.
+- That the searches choose by the full cost. Their quick prices, with cartage that shifts between sessions, are compared with the real totals.
+- That the board lists two sessions that start together in the order that settles their cartage.
+- Which names of doubles count as blank or the same, how a list of chairs is read from text, and that a refusal names the right double and chair.
+- That a call list with every column fits a phone and the width of a sheet of A4. That's measured in Chromium, and hasn't been tried on paper.
+- Which cues are pointed out as costly, and the sum in the warning. Only the count of players hired for just one cue is proved.
 - The warnings about late parts, overruns and overlaps, the order of the sessions, and idle time for the whole score.
 - How a cue sheet is written, how it's split into cells and its headings are recognized, how numbers and titles are compared, and how the three numbers are got from a date such as 3/12/27. That a sound sheet is accepted at all, and when the order of its dates is asked for.
+- That a plan from before there were extras costs what it did, by opening a file that the old page saved.
 - Saving, Undo, starting a new plan, and that one tab doesn't erase another's changes, even from a dialog that was already open. Two saves within a few milliseconds can still lose one.
 
 ## What was decided where the brief is silent
@@ -87,6 +94,12 @@ The proofs are about the functions in site/src/rules, and stop at the numbers an
 - Parts that are ready on a session's day are in time for it. A cue can still be put anywhere by hand, and the page warns if that's too early.
 - A session has passed at midnight after its date, even if it runs on later. An open offer that would change it is then withdrawn. A cue that's moved into or out of one from its dialog goes last in its new session, as with a lock.
 - A cue for three horns uses the first three chairs, so the higher chairs are released first.
+- The sum in a costly cue's warning is what its session pays those players. A move saves less if their cartage only shifts to a later session that day.
+- A session's cartage goes by its own date and starting time, even if it runs past midnight or calls a player late.
+- A player's doubles are listed in their instrument's order. In the payroll file, the room's row leaves Doubles and the four extras blank.
+- A double's name is checked when its instrument is saved, and not when a plan's file is opened, as with an instrument's own name.
+- A sheet is refused if one of its headings could be two things, as when Flute has the double Piccolo and another instrument is called Flute/Piccolo.
+- On a phone, a call list with doubles or extras has a card for each player. On paper it's in smaller type if it has more than ten columns, and a long list runs on to a second sheet.
 - A break comes when it's due, between two takes of a cue if need be. There's one kind of break, so a day with a lunch hour is two sessions.
 - Idle time is time between a player's call and release in which others are recording. Breaks don't count, and nor does paid time after release.
 - The room is billed for the time that a session runs, with a minimum of its own. An empty session is taken to be canceled, and costs nothing.
@@ -105,5 +118,5 @@ site/src/rules has the rules and the searches, with no page in them. `terms`, `h
 The page uses Stet's look, data tables, sortable lists, dialogs, tabs, menus, toasts, tooltips, shortcuts, file buttons, icons and undo. It leaves three parts that might have fit:
 
 - extra/data_table for the chart, whose lanes share one clock, with breaks drawn down through all of them.
-- widgets/combobox for "Copy the players of", since a plain select does for one score's cues.
+- widgets/combobox for "Copy the players of", since a plain select does for one score's cues. Nor is its MultiSelect used for a double's chairs, which are typed just as they are in a sheet.
 - extra/panes for the sidebar, which has to drop below the board on a phone.
