@@ -17,7 +17,7 @@ It opens on an example of forty cues, with made-up rates. Choose "start your own
 - **Who plays when** charts each player's playing, waiting and release.
 - **Call lists** prints each player's call, release, doubles and pay, or downloads them as CSV.
 - **Cues** lists the score, and takes it to and from a spreadsheet. Dates are downloaded as 2027-03-15.
-- **Rates & rules** has the rates, the extras, each instrument's doubles, the players' names, the minimum bookings, overtime and breaks.
+- **Rates & rules** has the rates, any agreed fees, the extras, each instrument's doubles, the players' names, the minimum bookings, overtime and breaks.
 
 Pin a cue to keep it in its session, though its place in the order may change, or lock a session to keep suggestions away from it. A session that's dated before today, by the browser's date, is treated as locked until it's given a later date. Anything can still be changed by hand.
 
@@ -33,7 +33,7 @@ Undo (Ctrl+Z) goes back through up to 200 changes since the page was opened, or 
 
 A player's total for a session has five parts. Every total, saving and price counts them all, and so do the searches and the warning on a costly cue.
 
-- **Fee** is their paid time at the instrument's rate, with any overtime.
+- **Fee** is their paid time at the instrument's rate, with any overtime, or else the instrument's agreed fee.
 - **Principal.** Chair 1 gets the instrument's premium, from 0 to 200% of their fee, even when playing alone.
 - **Doubling.** A player gets one percentage of their fee for their first double in a session, and another for each further one, however many cues use it. Those are from 0 to 200, and start at 50 and 20.
 - **Cartage** is the instrument's flat sum. Each chair gets it once for each date, in the earliest-starting session that hires the chair, with ties in the board's order. So a suggestion may shift cartage to or from a locked session, while leaving its cues alone.
@@ -44,6 +44,14 @@ The premium and the doubling are each worked out from the fee alone, with a play
 An instrument's dialog lists its doubles, whose names can't be blank or repeat, ignoring case. A double that's renamed stays in its cues, and one that a cue uses can't be removed. A cue's dialog takes the chairs that play each double, like `1 2`, and so does a sheet's column headed like `Flute/Piccolo`. A blank or 0 means none, and a sheet without the column leaves that double alone. A save or an import is refused if it would leave a double on a chair that the cue doesn't use.
 
 Call lists name each player's doubles, even with fees hidden. After Fee they give each extra that isn't zero for the whole session, and Total if there's any. The payroll file always has Doubles, all four extras and Total.
+
+### Agreed fees
+
+An instrument's dialog takes an optional agreed fee, which like a rate is from 0 to 100,000, in whole cents. Left blank, the instrument is paid by the clock. Filled in, it's the Fee of each chair in each session that hires the chair, with no overtime, and the extras are worked out as from any fee. It changes nobody's hiring, call or release, and no bar in the chart. The example, and a plan from before there were agreed fees, have none.
+
+A call list says "Agreed" under "Paid for" for a player who gets that sum. The list of instruments has an "Agreed fee" column once any instrument has one.
+
+**An agreed fee can't undercut the minimum.** Nobody gets less than the minimum booking, or than their hourly rate for the time that they play. A player whose agreed fee falls short of either is paid for the longer of those two times, at the plain rate and rounded up to the cent, and "Paid for" gives that time. So a harp at $141.25 an hour with an agreed fee of $400.00 gets $423.75, for 3 h. To pay the lower sum, lower the hourly rate too.
 
 ## The rules that it keeps
 
