@@ -1,8 +1,10 @@
 // What the example costs with premiums, doubling, cartage and on-costs, entered as she would.
-import csv
 import test_tabs { BrowserTab, css, in_row, open_tab, role }
 import ./rules/terms { Money }
-import ./pages { figures, open_with, rows_of, salt_road, saved_in }
+import ./pages {
+  cost_of, edit_cue, edit_instrument, figures, give, give_doubles, open_with, paid, payroll,
+  rows_of, salt_road, saved_in, total,
+}
 
 with test_tabs
 
@@ -11,67 +13,15 @@ const old_file: [u8] = embed "plan_before_extras.json"
 
 const sail = "2m3 A Sail! brings in the whole brass section"
 
-fn edit_instrument(tab: BrowserTab, name: Str) {
-  tab.click(role(:tab, "Rates & rules"))
-  tab.click("Edit {name}")
-}
-
-fn give(tab: BrowserTab, instrument: Str, field: Str, text: Str) {
-  edit_instrument(tab, instrument)
-  tab.type(field, text)
-  tab.click("Save")
-}
-
-fn give_doubles(tab: BrowserTab, instrument: Str, names: [Str]) {
-  edit_instrument(tab, instrument)
-  for at, name in names {
-    tab.click("Add a double")
-    tab.type("Double {at + 1}", name)
-  }
-
-  tab.click("Save")
-}
-
-fn edit_cue(tab: BrowserTab, name: Str, field: Str, text: Str) {
-  tab.click(role(:tab, "Sessions"))
-  tab.click("Edit {name}")
-  tab.type(field, text)
-  tab.click("Save")
-}
-
 fn paste_sheet(tab: BrowserTab, text: Str) {
   tab.click(role(:tab, "Cues"))
   tab.click("Import a cue sheet")
   tab.paste("Cue sheet", text)
 }
 
-fn total(tab: BrowserTab) -> Text { figures(tab)[0] }
-
-fn cost_of(tab: BrowserTab, session: Str) -> Text {
-  tab.click(role(:tab, "Sessions"))
-  tab.texts(css(`.session[aria-label="` + session + `"] .cost`))[0]
-}
-
 fn headings(tab: BrowserTab, session: Str) -> Text {
   tab.click(role(:tab, "Call lists"))
   tab.texts(css(`.call-list[aria-label="` + session + `"] thead th`)).join("|")
-}
-
-// The chairs that get anything in one column of a session's call list, with what they get.
-fn paid(tab: BrowserTab, session: Str, column: Str) -> List<Text> {
-  tab.click(role(:tab, "Call lists"))
-  cell = `.call-list[aria-label="` + session + `"] td`
-  chairs = tab.texts(css("{cell}[data-label=Chair]"))
-  sums = tab.texts(css("{cell}[data-label={column}]"))
-  List
-    .filled_by(sums.size, at => "{chairs[at]} {sums[at]}")
-    .filter(it => not it.ends_with(" $0.00"))
-}
-
-fn payroll(tab: BrowserTab) -> List<List<Text>> {
-  tab.click(role(:tab, "Call lists"))
-  tab.click("Download for payroll")
-  csv.rows(tab.downloads()[0].text(), ',')
 }
 
 test "the first horn gets a premium in each session, and the other horns get none" {

@@ -1,6 +1,7 @@
 // What the page tests share.
+import csv
 import json
-import test_tabs { BrowserTab, css, open_blank_tab }
+import test_tabs { BrowserTab, css, open_blank_tab, role }
 import ./rules/example
 import ./rules/fixtures { cue, doubled, doubling_horn, march, plan_of, session, tuba }
 import ./rules/plan { Plan }
@@ -78,4 +79,56 @@ pub fn rows_of(tab: BrowserTab, within: Str) -> List<Text> {
   columns = tab.count(css("{within} thead th"))
   cells = tab.texts(css("{within} tbody td[data-label]"))
   List.filled_by(cells.size / columns, at => cells[at * columns..(at + 1) * columns].join("|"))
+}
+
+pub fn edit_instrument(tab: BrowserTab, name: Str) {
+  tab.click(role(:tab, "Rates & rules"))
+  tab.click("Edit {name}")
+}
+
+pub fn give(tab: BrowserTab, instrument: Str, field: Str, text: Str) {
+  edit_instrument(tab, instrument)
+  tab.type(field, text)
+  tab.click("Save")
+}
+
+pub fn give_doubles(tab: BrowserTab, instrument: Str, names: [Str]) {
+  edit_instrument(tab, instrument)
+  for at, name in names {
+    tab.click("Add a double")
+    tab.type("Double {at + 1}", name)
+  }
+
+  tab.click("Save")
+}
+
+pub fn edit_cue(tab: BrowserTab, name: Str, field: Str, text: Str) {
+  tab.click(role(:tab, "Sessions"))
+  tab.click("Edit {name}")
+  tab.type(field, text)
+  tab.click("Save")
+}
+
+pub fn total(tab: BrowserTab) -> Text { figures(tab)[0] }
+
+pub fn cost_of(tab: BrowserTab, session: Str) -> Text {
+  tab.click(role(:tab, "Sessions"))
+  tab.texts(css(`.session[aria-label="` + session + `"] .cost`))[0]
+}
+
+// The chairs that get anything in one column of a session's call list, with what they get.
+pub fn paid(tab: BrowserTab, session: Str, column: Str) -> List<Text> {
+  tab.click(role(:tab, "Call lists"))
+  cell = `.call-list[aria-label="` + session + `"] td`
+  chairs = tab.texts(css("{cell}[data-label=Chair]"))
+  sums = tab.texts(css(cell + `[data-label="` + column + `"]`))
+  List
+    .filled_by(sums.size, at => "{chairs[at]} {sums[at]}")
+    .filter(it => not it.ends_with(" $0.00"))
+}
+
+pub fn payroll(tab: BrowserTab) -> List<List<Text>> {
+  tab.click(role(:tab, "Call lists"))
+  tab.click("Download for payroll")
+  csv.rows(tab.downloads()[0].text(), ',')
 }
