@@ -81,9 +81,11 @@ pub fn three_days(placed: [Placed], is_second_locked: Bool) -> Plan {
   plan_of(sessions, cues, terms: Terms { minimum_booking: 60, room_minimum: 60 })
 }
 
-// Extras to lay over `three_days`. A session may be put off by a day, so that it shares a date, and
-// then may start before the other, with it or after it.
+// Extras and agreed fees to lay over `three_days`. A session may be put off by a day, so that it
+// shares a date, and then may start before the other, with it or after it.
 pub data Costs {
+  horn_fee: Few?,
+  violin_fee: Few?,
   premium: Share,
   horn_cartage: Few,
   violin_cartage: Few,
@@ -97,14 +99,23 @@ pub data Costs {
 pub fn with_costs(take plan: Plan, given: Costs?) -> Plan {
   costs = given else return plan
   sums: List<Rate> = [0.00, 0.01, 12.50, 150.00, 2000.00]
+
+  // Some of these fall short of the minimum booking, and some only of a long time's playing.
+  fees: List<Rate> = [0.00, 100.00, 130.01, 320.00, 900.00]
   plan.terms.on_cost_percent = costs.on_cost_percent
   plan.save_instrument(Instrument {
     ..doubling_horn,
+    agreed_fee: costs.horn_fee.map(at => fees[at]),
     premium: costs.premium,
     cartage: sums[costs.horn_cartage],
   })
 
-  plan.save_instrument(Instrument { ..violin, cartage: sums[costs.violin_cartage] })
+  plan.save_instrument(Instrument {
+    ..violin,
+    agreed_fee: costs.violin_fee.map(at => fees[at]),
+    cartage: sums[costs.violin_cartage],
+  })
+
   for at, one in copy plan.cues {
     (on_tuba, on_alphorn) = costs.doublers[at % costs.doublers.size]
     var changed = one

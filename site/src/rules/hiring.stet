@@ -2,7 +2,7 @@
 // takes one session's cues, in the order that they're recorded. `earlier` has the cues of the
 // sessions that come before it on the same date, whose players have had their cartage.
 import ./score { Count, Cue, Double, Doubling, Instrument, total_minutes }
-import ./terms { Extras, Money, Terms }
+import ./terms { Basis, Extras, Money, Terms }
 
 // One player's day. Times are in minutes from the start of the session.
 pub data Booking {
@@ -13,8 +13,10 @@ pub data Booking {
   playing: Int,
   // How long they wait while others record. Breaks don't count.
   idle: Int,
+  // The time that the clock would pay them for, which the chart draws whatever their fee's basis.
   paid_minutes: Int,
   fee: Money,
+  basis: Basis = :clock,
   // The names of the doubles that they play.
   doubles: List<Text> = [],
   extras: Extras = Extras {},
@@ -115,11 +117,19 @@ pub fn book(
 
   claim result.fee.units * 60 >= instrument.rate.units * terms.minimum_booking
   claim result.fee.units * 60 >= instrument.rate.units * result.playing
-  claim result.fee == terms.fee(instrument.rate, counted)
+  claim if instrument.agreed_fee is some(agreed) {
+    (result.fee, result.basis) == terms.agreed_pay(instrument.rate, agreed, result.playing)
+  } else {
+    result.fee == terms.fee(instrument.rate, counted) and result.basis == :clock
+  }
 
   // The time that they're told they're paid for is the time that the fee is worked out from.
   claim terms.is_paid_time(result.paid_minutes, counted, terms.minimum_booking)
-  claim terms.is_fee_for(result.fee, instrument.rate, result.paid_minutes)
+  claim match result.basis {
+    :clock => terms.is_fee_for(result.fee, instrument.rate, result.paid_minutes)
+    :agreed => instrument.agreed_fee is some(agreed) and result.fee == agreed
+    :guaranteed(minutes) => 0 <= result.fee.units * 60 - instrument.rate.units * minutes < 60
+  }
 
   claim result.doubles == doubles_played(cues, instrument, chair).map(double => double.name)
 
@@ -148,7 +158,11 @@ pub fn book(
   prove playing <= to - from
   prove to - from <= release - call
 
-  fee = terms.fee(instrument.rate, stay)
+  (fee, basis) = match instrument.agreed_fee {
+    some(agreed) => terms.agreed_pay(instrument.rate, agreed, playing)
+    none => (terms.fee(instrument.rate, stay), Basis.clock)
+  }
+
   premium = if chair == 1 { instrument.premium } else { 0 }
   doubles = doubles_played(cues, instrument, chair).map(double => double.name)
   has_been_in = earlier.any(cue => cue.need(instrument.id) >= chair)
@@ -160,6 +174,7 @@ pub fn book(
     idle: to - from - playing,
     paid_minutes: terms.minimum_booking + terms.overtime(stay, terms.minimum_booking),
     fee,
+    basis,
     extras: terms.extras(
       fee,
       premium,

@@ -116,3 +116,27 @@ test "a double is paid once for the session, and only to the chairs that play it
 test "on-costs are charged on the players, and not on the room" {
   expect Bill(Terms { on_cost_percent: 10.00 }, band, morning()).total == 3220.00
 }
+
+// Each horn's fee in cents, and its basis.
+fn pay_of_horns(cues: [Cue], agreed_fee: Money) -> List<(Int, Basis)> {
+  hire(Terms {}, cues, Instrument { ..horn, agreed_fee }).bookings
+    .map(it => (it.fee.units, it.basis))
+}
+
+test "each chair gets the agreed fee, with no overtime, and a session without them pays nothing" {
+  // By the clock, the first horn would get $375.
+  expect pay_of_horns(morning(), 320.00) == [(32_000, :agreed), (32_000, :agreed)]
+  expect pay_of_horns([cue(1, 40, violins: 1)], 320.00) == []
+}
+
+test "an agreed fee that's below the minimum booking is made up to it, with no overtime" {
+  expect pay_of_horns(morning(), each<Money>(0.00, 299.99))[0] == (30_000, :guaranteed(180))
+  expect pay_of_horns(morning(), 300.00)[0] == (30_000, :agreed)
+}
+
+test "an agreed fee is made up to the plain rate for the time that a chair plays" {
+  // The first horn plays for 200 minutes, which at $100 an hour is $333.333…
+  cues = [cue(1, 20, horns: 2), cue(2, 160, horns: 1), cue(3, 20, horns: 2)]
+  expect pay_of_horns(cues, 333.33) == [(33_334, :guaranteed(200)), (33_333, :agreed)]
+  expect pay_of_horns(cues, 333.34) == [(33_334, :agreed), (33_334, :agreed)]
+}

@@ -166,7 +166,14 @@ test "the total is what the extras make of each player's fee, worked out one pla
           }
         }
 
-        fee = booking.fee.units
+        var fee = booking.fee.units
+        if one.agreed_fee is some(agreed) {
+          own = plan.cues_in(day.id).filter(it => it.need(one.id) >= booking.chair)
+          least = [Int(plan.terms.minimum_booking), own.sum(it => it.minutes)]
+          fee = agreed.units
+          for minutes in least { fee = max(fee, rounded_up(one.rate.units, minutes, 60)) }
+        }
+
         premium = if booking.chair == 1 { rounded_up(fee, one.premium, 100) } else { 0 }
         wages = fee + premium + rounded_up(fee, percent, 100)
         cents += wages + rounded_up(wages, costs.on_cost_percent.units, 10_000)

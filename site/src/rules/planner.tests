@@ -1,10 +1,10 @@
 import ./advice
 import ./example
 import ./fixtures {
-  Costs, Day, Placed, cue, horn, ids_in, locked_before, march, plan_of, session, three_days,
+  Costs, Day, Placed, cue, horn, ids_in, locked_before, march, plan_of, session, three_days, violin,
   with_costs,
 }
-import ./score { Instrument, Session }
+import ./score { Cue, Instrument, Session }
 
 test "two brass cues leave together, though neither saves anything alone" {
   cues = [
@@ -75,4 +75,24 @@ test "a cue is moved to the day on which a locked session already pays its carta
 test "the search judges a plan by its full cost" (placed: [Placed; 8], costs: Costs) {
   best = anneal(Layout(with_costs(three_days(placed, false), costs), march(1)), 50, 4.0, 0)
   expect best.proposal(best.lineups)?.after.total().units == standing(best, best.lineups, 0).cents
+}
+
+test "the searches send a cue to the session that already pays the dearer agreed fee" {
+  cues = [
+    Cue { ..cue(1, 10, horns: 1, session: 10), is_pinned: true },
+    Cue { ..cue(2, 10, violins: 1, session: 20), is_pinned: true },
+    cue(3, 10, horns: 1, violins: 1, session: 10),
+  ]
+  var plan = plan_of([session(10, day: 8), session(20, day: 9)], cues)
+  expect best_plan(plan, march(1), steps: 200) is none
+  plan.save_instrument(Instrument { ..violin, agreed_fee: 900.00 })
+  for best in [best_plan(plan, march(1), steps: 200), advice.advise(plan, march(1))[0].remedy] {
+    expect best.map(it => (ids_in(it.after, 20).sorted(), it.saving.units)) == ([2, 3], 60_000)
+  }
+}
+
+test "the search is scaled by what players are really paid" {
+  var plan = plan_of([], [])
+  plan.save_instrument(Instrument { ..violin, rate: 0.00, agreed_fee: 900.00 })
+  expect typical_fee(plan) == (30_000.0 + 90_000.0) / 2.0
 }

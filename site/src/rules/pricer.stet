@@ -22,7 +22,13 @@ pub fn Price.minus(self, other: Price) -> Price {
 data Earner { chair: Int, premium: Share, doubles: List<List<Bool>> }
 
 // How many of one instrument each cue needs.
-data Part { rate: Rate, cartage: Rate, needs: List<Count>, earners: List<Earner> }
+data Part {
+  rate: Rate,
+  agreed_fee: Rate?,
+  cartage: Rate,
+  needs: List<Count>,
+  earners: List<Earner>,
+}
 
 fn earners_of(instrument: Instrument, cues: [Cue]) -> List<Earner> {
   var earners = List<Earner>()
@@ -52,6 +58,7 @@ pub fn Pricer.new(plan: Plan) -> Pricer {
     minutes: plan.cues.map(cue => cue.minutes),
     parts: plan.instruments.map(one => Part {
       rate: one.rate,
+      agreed_fee: one.agreed_fee,
       cartage: one.cartage,
       needs: plan.cues.map(cue => cue.need(one.id)),
       earners: earners_of(one, plan.cues),
@@ -98,7 +105,7 @@ fn Pricer.price_part(self, part: Part, order: [Size], offsets: [Int]) -> Price {
     if first > last { break }
     while part.needs[order[last]] <= priced { last -= 1 }
 
-    chairs = min(part.needs[order[first]], part.needs[order[last]]) - priced
+    var chairs = min(part.needs[order[first]], part.needs[order[last]]) - priced
     from = if @terms.calls_are_staggered { offsets[first] } else { 0 }
     to = offsets[last + 1]
     stay = if @terms.breaks_are_paid {
@@ -107,7 +114,20 @@ fn Pricer.price_part(self, part: Part, order: [Size], offsets: [Int]) -> Price {
       to - from
     }
 
-    fee = @terms.fee(part.rate, stay)
+    fee = if part.agreed_fee is some(agreed) {
+      // The least that they can get goes by their playing, so these chairs must share every cue.
+      var playing = 0
+      for cue in order[first..last + 1] {
+        if part.needs[cue] <= priced { continue }
+        playing += @minutes[cue]
+        chairs = min(chairs, part.needs[cue] - priced)
+      }
+
+      @terms.agreed_pay(part.rate, agreed, playing).0
+    } else {
+      @terms.fee(part.rate, stay)
+    }
+
     plain = @cents_for(fee, 0, 0)
     cents += chairs * plain
     for earner in part.earners {

@@ -1,4 +1,4 @@
-import ./fixtures { Costs, Sketch, cues_from, plan_of, with_costs }
+import ./fixtures { Costs, Sketch, cue, cues_from, horn, plan_of, with_costs }
 import ./hiring { Bill }
 
 test "the quick price is the same as the bill" (terms: Terms, sketches: [Sketch], costs: Costs?) {
@@ -9,4 +9,10 @@ test "the quick price is the same as the bill" (terms: Terms, sketches: [Sketch]
   expect pricer.price(backward).plus(Price { cents: pricer.cartage(backward) })
     == Price { cents: bill.total.units, idle: bill.idle() }
   expect pricer.running_time(backward) == bill.running_time
+}
+
+test "chairs that come and go together are priced apart if one plays past its agreed fee" {
+  var plan = plan_of([], [cue(1, 20, horns: 2), cue(2, 200, horns: 1), cue(3, 20, horns: 2)])
+  plan.save_instrument(Instrument { ..horn, agreed_fee: 320.00 })
+  expect Pricer(plan).price([0, 1, 2]) == Price { cents: 40_000 + 32_000, idle: 200 }
 }

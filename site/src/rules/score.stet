@@ -36,6 +36,8 @@ pub data Instrument {
   name: Text,
   family: Family,
   rate: Rate,
+  // What each chair gets for a session, in place of pay by the clock.
+  agreed_fee: Rate? = none,
   // Who usually plays it, from the first chair down.
   players: List<Text> = [],
   // What its first chair gets for being the principal.

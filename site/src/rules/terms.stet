@@ -136,6 +136,17 @@ pub proof fn staying_longer_never_pays_less(terms: Terms, rate: Rate, shorter: u
   claim if terms.fee(rate, longer) returns more { terms.fee(rate, shorter) <= more }
 }
 
+// How a fee is arrived at. A player whose agreed fee is too low is `guaranteed` some minutes at
+// their plain rate instead.
+pub type Basis = clock | agreed | guaranteed(minutes: Int)
+
+// What a player with an agreed fee earns for a session in which they play for this many minutes.
+pub fn Terms.agreed_pay(self, rate: Rate, agreed: Rate, playing: Int) -> (Money, Basis) {
+  minutes = max(@minimum_booking, playing)
+  least = Money.units((rate.units * minutes).ceil_div(60))
+  if agreed >= least { (agreed, :agreed) } else { (least, :guaranteed(minutes)) }
+}
+
 // What one player costs in one session, besides their fee.
 pub data Extras {
   premium: Money = 0.00,
