@@ -21,7 +21,8 @@ pub data Call {
   release: Int,
   playing: Int,
   idle: Int,
-  paid: Int,
+  // The time that the fee is for, or none if it's the agreed fee.
+  paid: Int?,
   fee: Money,
   extras: Extras,
   total: Money,
@@ -38,7 +39,12 @@ spec fn is_line_for(line: Call, instrument: Instrument, booking: Booking) -> Boo
     and line.doubles == booking.doubles.join(", ")
     and (line.call, line.release) == (booking.call, booking.release)
     and (line.playing, line.idle) == (booking.playing, booking.idle)
-    and (line.paid, line.fee) == (booking.paid_minutes, booking.fee)
+    and line.fee == booking.fee
+    and (match booking.basis {
+      :clock => line.paid == booking.paid_minutes
+      :agreed => line.paid is none
+      :guaranteed(minutes) => line.paid == minutes
+    })
     and (line.extras, line.total) == (booking.extras, booking.total())
 }
 
@@ -87,7 +93,11 @@ fn call_for(section: Section, booking: Booking) -> Call {
     release: booking.release,
     playing: booking.playing,
     idle: booking.idle,
-    paid: booking.paid_minutes,
+    paid: match booking.basis {
+      :clock => booking.paid_minutes
+      :agreed => none
+      :guaranteed(minutes) => minutes
+    },
     fee: booking.fee,
     extras: booking.extras,
     total: booking.total(),

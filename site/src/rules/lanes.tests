@@ -1,5 +1,6 @@
-import ./fixtures { Sketch, cue, cues_from, plan_of, session }
+import ./fixtures { Sketch, cue, cues_from, horn, plan_of, session }
 import ./score { Cue }
+import ./terms { Rate }
 
 fn agenda_of(cues: [Cue], terms: Terms) -> Agenda {
   day = session(10, day: 8)
@@ -41,4 +42,12 @@ test "the chart shows the minutes that the bill counts" (terms: Terms, sketches:
       expect booking == Booking { ..lane.booking, chair: booking.chair }
     }
   }
+}
+
+test "an agreed fee changes no bar" (terms: Terms, sketches: [Sketch; 4], agreed_fee: Rate) {
+  by_clock = agenda_of(cues_from(sketches), terms)
+  var plan = plan_of([by_clock.session], by_clock.cues, terms: terms)
+  plan.save_instrument(Instrument { ..horn, agreed_fee })
+  expect lanes(terms, Agenda(plan, by_clock.session)).map(it => (it.name(), it.stretches))
+    == lanes(terms, by_clock).map(it => (it.name(), it.stretches))
 }

@@ -131,7 +131,7 @@ fn cell_text(day: Agenda, line: Call, field: Str) -> Text {
     "release" => words.clock(day.session, line.release)
     "playing" => words.length(line.playing)
     "idle" => words.length(line.idle)
-    "paid" => words.length(line.paid)
+    "paid" => line.paid.map(minutes => words.length(minutes)) else "Agreed"
     "fee" => desk.money(line.fee)
     "extras.premium" => desk.money(line.extras.premium)
     "extras.doubling" => desk.money(line.extras.doubling)

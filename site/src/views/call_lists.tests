@@ -2,12 +2,12 @@ import test_tabs { BrowserTab, css, open_tab, role }
 import ../pages { open_with, rows_of, salt_road_in_full, two_days, with_doubles }
 import ../rules/fixtures { cue, horn, plan_of, session, violin }
 import ../rules/score { Instrument }
-import ../rules/terms { Currency, Terms }
+import ../rules/terms { Currency, Rate, Terms }
 
 with test_tabs
 
 // The first horn waits through Cue 2 and goes into overtime, and the second leaves early.
-fn open_lists() -> BrowserTab {
+fn open_lists(agreed_fee: Rate? = none) -> BrowserTab {
   cues = [
     cue(1, 40, horns: 2, session: 10),
     cue(2, 100, violins: 1, session: 10, ready: 9),
@@ -15,7 +15,7 @@ fn open_lists() -> BrowserTab {
     cue(4, 10, violins: 1),
   ]
   var plan = plan_of([session(10, day: 8), session(20, day: 9)], cues, terms: Terms {})
-  plan.save_instrument(Instrument { ..horn, rate: 100.01, players: ["Ana"] })
+  plan.save_instrument(Instrument { ..horn, rate: 100.01, agreed_fee, players: ["Ana"] })
   tab = open_with(plan)
   tab.click("Call lists")
   tab
@@ -34,6 +34,25 @@ test "a call list has each player's call, release and fee, and they add up" {
   expect tab.texts(css(".totals > *"))
     == ["3 players", "$855.07", "Room, 3 h 30 min", "$1,487.50", "Total", "$2,342.57"]
   expect tab.is_visible("These lists leave out 1 cue that isn't placed yet.")
+}
+
+test "a player who gets the agreed fee is paid for no length of time, and the payroll has that fee" {
+  tab = open_lists(agreed_fee: 350.00)
+  expect rows_of(tab, ".call-list") == [
+    "Horn 1|Ana|10:00|13:20|1 h 10 min|1 h 40 min|Agreed|$350.00",
+    "Horn 2||10:00|10:40|40 min|0 min|Agreed|$350.00",
+    "Violin 1||10:40|12:40|1 h 40 min|0 min|3 h|$180.00",
+  ]
+  tab.click("Download for payroll")
+  expect tab.downloads()[0].text().lines()[1]
+    == "Session 10,2027-03-08,Horn 1,Ana,10:00,13:20,100,350.00,,0.00,0.00,0.00,0.00,350.00"
+  tab.click("Show fees")
+  expect not tab.has_text(css(".call-list"), "Agreed")
+}
+
+test "a player whose agreed fee is too low is told the time that they're paid for instead" {
+  expect rows_of(open_lists(agreed_fee: 300.02), ".call-list")[0]
+    == "Horn 1|Ana|10:00|13:20|1 h 10 min|1 h 40 min|3 h|$300.03"
 }
 
 test "the fees can be left off" {
