@@ -1,4 +1,5 @@
 // The dialog in which an instrument is added or changed.
+import editing as drafting { Draft }
 import icons { Icon }
 import unicode
 import ../desk
@@ -11,6 +12,9 @@ pub view InstrumentEditor(instrument: Instrument?) {
   var name: Text = instrument?.name else ""
   var family: Family = instrument?.family else :woodwind
   var rate: Rate? = instrument?.rate
+  // A draft keeps text that isn't an amount. A plain optional would take it for a blank, once a
+  // click elsewhere had cleared the field, and Save would then erase the fee.
+  var agreed_fee = Draft.of(instrument?.agreed_fee)
   var premium: Share? = instrument?.premium else 0
   var cartage: Rate? = instrument?.cartage else 0.00
   var doubles: List<Double> = instrument?.doubles else []
@@ -23,6 +27,11 @@ pub view InstrumentEditor(instrument: Instrument?) {
     @problem = name_problem(@name, id)
     if @problem is not none { return }
 
+    if @agreed_fee.value() is none and not @agreed_fee.text().is_blank() {
+      @problem = "An agreed fee must be blank, or from 0 to 100,000 in whole cents, like 1200.50."
+      return
+    }
+
     // A blank line keeps a chair open, so that the names below it stay in their own chairs.
     names = @players.trim_end().lines().map(line => Text(line.trim()))
     finished = Instrument {
@@ -30,6 +39,7 @@ pub view InstrumentEditor(instrument: Instrument?) {
       name: @name.trim(),
       family: @family,
       rate: hourly,
+      agreed_fee: @agreed_fee.value(),
       players: names,
       premium: share,
       cartage: transport,
@@ -87,15 +97,26 @@ pub view InstrumentEditor(instrument: Instrument?) {
     on.save={save()}
     on.remove={remove()}
   >
-    <label>"Name" <input autofocus value={edit @name}/></label>
     <div class="pair">
+      <label>"Name" <input autofocus value={edit @name}/></label>
       <label>
         "Family"
         <select value={edit @family}>
           for one in Family.all { <option value={one.name}>{one.label}</option> }
         </select>
       </label>
-      <label>"Hourly rate" <input inputmode="decimal" required value={edit @rate}/></label>
+      <label>
+        "Hourly rate"
+        <input inputmode="decimal" aria-label="Hourly rate" required value={edit @rate}/>
+        <small>
+          "Even an agreed fee is made up to this, for the minimum booking or the time played."
+        </small>
+      </label>
+      <label>
+        "Agreed fee"
+        <input inputmode="decimal" aria-label="Agreed fee" value={edit @agreed_fee}/>
+        <small>"For each chair, in each session. Leave it blank to pay by the clock."</small>
+      </label>
       <label>
         "Principal's premium"
         <span class="input">

@@ -6,7 +6,16 @@ import ../desk
 import ../editing
 import ../rules/terms { Money }
 
-data Row { id: Int, name: Text, family: Text, rate: Money, minimum: Money, players: Text }
+data Row {
+  id: Int,
+  name: Text,
+  family: Text,
+  rate: Money,
+  minimum: Money,
+  agreed_fee: Money?,
+  players: Text,
+}
+
 Row is fields.Fields
 
 live rows = desk.current.instruments_in_score_order().map(one => Row {
@@ -15,6 +24,7 @@ live rows = desk.current.instruments_in_score_order().map(one => Row {
   family: one.family.label,
   rate: one.rate,
   minimum: desk.current.terms.fee(one.rate, 0),
+  agreed_fee: one.agreed_fee,
   players: one.players.join(", "),
 })
 
@@ -23,11 +33,13 @@ fn open(id: Int) {
 }
 
 pub view Roster() {
+  live has_agreed_fees = @rows.any(row => row.agreed_fee is not none)
   live columns = [
     data_table.column("name", "Instrument"),
     data_table.column("family", "Family"),
     data_table.column("rate", "An hour"),
     data_table.column("minimum", "Minimum fee"),
+    data_table.column("agreed_fee", "Agreed fee", hidden: not @has_agreed_fees),
     data_table.column("players", "Players", sortable: false, cell_class: "wrap"),
   ]
   live table = data_table.table(@rows, row => "{row.id}", @columns, is_paged: false)
@@ -51,6 +63,7 @@ pub view Roster() {
           </button>
           "rate" => "{desk.money(row.rate)}"
           "minimum" => "{desk.money(row.minimum)}"
+          "agreed_fee" => "{row.agreed_fee.map(fee => desk.money(fee)) else ""}"
           else => "{@table.cell_text(row, field)}"
         }
       }

@@ -1,9 +1,10 @@
 import json
-import test_tabs { BrowserTab, css }
+import test_tabs { BrowserTab, css, open_blank_tab }
 import ../pages { figures, open_with, rows_of, saved_in, two_days, with_doubles }
-import ../rules/fixtures { alphorn, doubled, doubling_horn, tuba }
+import ../rules/fixtures { alphorn, doubled, doubling_horn, horn, tuba }
 import ../rules/plan { Plan }
 import ../rules/score { Double, Instrument }
+import ../rules/terms { Rate }
 
 with test_tabs
 
@@ -28,6 +29,7 @@ test "renaming an instrument keeps its family, its rate and each player's chair"
   named = Instrument {
     ..doubling_horn,
     rate: 100.01,
+    agreed_fee: 450.50,
     players: ["", "Bo", "", "Di"],
     premium: 15,
     cartage: 12.50,
@@ -69,6 +71,51 @@ test "an extra that's out of range is refused" {
   tab.type(field, text)
   tab.click("Save")
   expect tab.is_visible("Edit instrument") and saved_in(tab) == two_days()
+}
+
+test "the list has a column of agreed fees just while some instrument has one" {
+  tab = open_roster()
+  for (typed, rows) in [
+    ("900", ["Horn|Brass|$100.00|$300.00|$900.00|", "Violin|Strings|$60.00|$180.00||"]),
+    ("0", ["Horn|Brass|$100.00|$300.00|$0.00|", "Violin|Strings|$60.00|$180.00||"]),
+    (each("", " "), ["Horn|Brass|$100.00|$300.00|", "Violin|Strings|$60.00|$180.00|"]),
+  ] {
+    tab.click("Edit Horn")
+    tab.type("Agreed fee", typed)
+    tab.click("Save")
+    expect rows_of(tab, ".sheet") == rows.map(row => Text(row))
+  }
+
+  expect saved_in(tab) == two_days()
+}
+
+test "an agreed fee that wouldn't do as a rate is refused, and isn't taken for a blank" {
+  var plan = two_days()
+  plan.save_instrument(Instrument { ..doubling_horn, agreed_fee: each<Rate?>(none, 900.00) })
+  tab = open_roster(plan: plan)
+  tab.click("Edit Horn")
+  tab.type("Agreed fee", each("-1", "900.005", "100000.01", "lots"))
+  tab.click("Save")
+  expect tab.is_visible("Edit instrument") and saved_in(tab) == plan
+  expect tab.texts(css("dialog .alert"))
+    == ["An agreed fee must be blank, or from 0 to 100,000 in whole cents, like 1200.50."]
+
+  // It's still refused after she has changed something else.
+  tab.click("Remove Alphorn")
+  tab.click("Save")
+  expect tab.is_visible("Edit instrument") and saved_in(tab) == plan
+}
+
+test "an agreed fee is typed as a rate is, with the reader's own decimal mark" {
+  tab = open_blank_tab()
+  tab.set_language("de")
+  tab.store(:local, "plan", json.encode(two_days()))
+  tab.visit("/")
+  tab.click("Rates & rules")
+  tab.click("Edit Horn")
+  for field in ["Hourly rate", "Agreed fee"] { tab.type(field, "900,50") }
+  tab.click("Save")
+  expect saved_in(tab).instruments[0] == Instrument { ..horn, rate: 900.50, agreed_fee: 900.50 }
 }
 
 test "two instruments can't share a name" {
