@@ -235,7 +235,8 @@ pub fn hire(terms: Terms, cues: [Cue], instrument: Instrument, earlier: [Cue] = 
   claim identical(result.instrument, instrument)
   claim result.bookings.size == hired(cues, instrument.id)
   claim every at, booking in result.bookings {
-    booking == book(terms, cues, instrument, at + 1, earlier: earlier)
+    book(terms, cues, instrument, at + 1, earlier: earlier) returns _
+      and booking == book(terms, cues, instrument, at + 1, earlier: earlier)
   }
 
   claim every booking in result.bookings {
@@ -253,6 +254,52 @@ pub fn hire(terms: Terms, cues: [Cue], instrument: Instrument, earlier: [Cue] = 
     instrument,
     bookings: List.filled_by(count, at => book(terms, cues, instrument, at + 1, earlier: earlier)),
   }
+}
+
+// An agreed fee never changes who's hired, when they come and go, or the times that the chart
+// draws. The two instruments here may differ in anything but their id.
+pub proof fn pay_changes_nobodys_day(
+  terms: Terms,
+  cues: [Cue],
+  one: Instrument,
+  other: Instrument,
+  earlier: [Cue],
+) {
+  require one.id == other.id
+
+  spec ours = hire(terms, cues, one, earlier: earlier).bookings
+  spec theirs = hire(terms, cues, other, earlier: earlier).bookings
+  claim ours.size == theirs.size
+  claim every at, booking in ours { is_same_day(booking, theirs[at]) }
+
+  prove every at, booking in ours { is_same_day(booking, theirs[at]) } by {
+    prove any cue in cues { cue.need(one.id) >= at + 1 }
+    prove book(terms, cues, one, at + 1, earlier: earlier) returns _
+    prove book(terms, cues, other, at + 1, earlier: earlier) returns _
+    a_chair_has_the_same_day(terms, cues, one, other, at + 1, earlier)
+  }
+}
+
+spec fn is_same_day(one: Booking, other: Booking) -> Bool {
+  one.chair == other.chair
+    and (one.call, one.release) == (other.call, other.release)
+    and (one.playing, one.idle) == (other.playing, other.idle)
+    and one.paid_minutes == other.paid_minutes
+}
+
+proof fn a_chair_has_the_same_day(
+  terms: Terms,
+  cues: [Cue],
+  one: Instrument,
+  other: Instrument,
+  chair: Int,
+  earlier: [Cue],
+) {
+  require one.id == other.id and any cue in cues { cue.need(one.id) >= chair }
+  claim is_same_day(
+    book(terms, cues, one, chair, earlier: earlier),
+    book(terms, cues, other, chair, earlier: earlier),
+  )
 }
 
 // Everyone that a session hires, and what it all costs.

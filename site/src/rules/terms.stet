@@ -142,9 +142,39 @@ pub type Basis = clock | agreed | guaranteed(minutes: Int)
 
 // What a player with an agreed fee earns for a session in which they play for this many minutes.
 pub fn Terms.agreed_pay(self, rate: Rate, agreed: Rate, playing: Int) -> (Money, Basis) {
+  // They get just the agreed sum, unless that's less than their rate for the minimum booking or for
+  // their playing. Then they get their rate for the longer of those, rounded up to the cent.
+  spec is_enough =
+    agreed.units * 60 >= rate.units * @minimum_booking and agreed.units * 60 >= rate.units * playing
+  claim match result.1 {
+    :agreed => is_enough and result.0 == agreed
+    :guaranteed(time) => not is_enough
+      and time == max(@minimum_booking, playing)
+      and 0 <= result.0.units * 60 - rate.units * time < 60
+    :clock => false
+  }
+
+  // Nobody gets less than they agreed to, or than they're guaranteed.
+  claim result.0 >= agreed
+  claim result.0.units * 60 >= rate.units * @minimum_booking
+  claim result.0.units * 60 >= rate.units * playing
+
   minutes = max(@minimum_booking, playing)
   least = Money.units((rate.units * minutes).ceil_div(60))
   if agreed >= least { (agreed, :agreed) } else { (least, :guaranteed(minutes)) }
+}
+
+pub proof fn playing_longer_never_pays_less(
+  terms: Terms,
+  rate: Rate,
+  agreed: Rate,
+  shorter: u32,
+  longer: u32,
+) {
+  require shorter <= longer
+  claim if terms.agreed_pay(rate, agreed, longer) returns more {
+    terms.agreed_pay(rate, agreed, shorter).0 <= more.0
+  }
 }
 
 // What one player costs in one session, besides their fee.

@@ -12,6 +12,7 @@ pub view InstrumentEditor(instrument: Instrument?) {
   var name: Text = instrument?.name else ""
   var family: Family = instrument?.family else :woodwind
   var rate: Rate? = instrument?.rate
+
   // A draft keeps text that isn't an amount. A plain optional would take it for a blank, once a
   // click elsewhere had cleared the field, and Save would then erase the fee.
   var agreed_fee = Draft.of(instrument?.agreed_fee)
