@@ -273,9 +273,6 @@ pub proof fn pay_changes_nobodys_day(
   claim every at, booking in ours { is_same_day(booking, theirs[at]) }
 
   prove every at, booking in ours { is_same_day(booking, theirs[at]) } by {
-    prove any cue in cues { cue.need(one.id) >= at + 1 }
-    prove book(terms, cues, one, at + 1, earlier: earlier) returns _
-    prove book(terms, cues, other, at + 1, earlier: earlier) returns _
     a_chair_has_the_same_day(terms, cues, one, other, at + 1, earlier)
   }
 }
