@@ -36,11 +36,11 @@ pub view Roster() {
   live has_agreed_fees = @rows.any(row => row.agreed_fee is not none)
   live columns = [
     data_table.column("name", "Instrument"),
-    data_table.column("family", "Family"),
-    data_table.column("rate", "An hour"),
+    data_table.column("family", "Family", width: 108),
+    data_table.column("rate", "An hour", width: 108),
     data_table.column("minimum", "Minimum fee"),
     data_table.column("agreed_fee", "Agreed fee", hidden: not @has_agreed_fees),
-    data_table.column("players", "Players", sortable: false, cell_class: "wrap"),
+    data_table.column("players", "Players", sortable: false, width: 152, cell_class: "wrap"),
   ]
   live table = data_table.table(@rows, row => "{row.id}", @columns, is_paged: false)
 
