@@ -60,11 +60,12 @@ A call list says "Agreed" under "Paid for" for a player who gets that sum. The l
 - **Hiring.** A session hires the largest number of each instrument that any of its cues needs, no more and no fewer.
 - **The clock.** Stretches of recording and full breaks take turns, by the plan's own terms. Each cue starts as soon as the one before it and any break are over, and the session ends with its last cue.
 - **Times.** A player is called as their first cue starts, or at the session's start if the studio calls everyone then, and is released as their last cue ends. Their playing time is the length of their cues, and their idle time is the rest of the recording while they're there.
-- **Pay.** A player is paid for the minimum booking, and then for the fewest whole steps that cover their stay, with or without its breaks as the terms say. That's the "Paid for" time. The fee is that time at the instrument's rate, with overtime past the minimum, rounded up to the cent. Nobody gets less than the minimum booking or than their rate for the time that they play, and a longer stay never pays less.
+- **Pay.** A player with no agreed fee is paid for the minimum booking, and then for the fewest whole steps that cover their stay, with or without its breaks as the terms say. That's the "Paid for" time. The fee is that time at the instrument's rate, with overtime past the minimum, rounded up to the cent. A longer stay never pays less. With or without an agreed fee, nobody gets less than the minimum booking or than their rate for the time that they play.
+- **Agreed fees.** Each chair that a session hires gets exactly its instrument's agreed fee, however long they stay, unless that's below one of those two minimums. Then they get the higher minimum, rounded up to the cent. Nobody gets less than the agreed fee, and playing longer never pays less. For a given running order, an agreed fee never changes who's hired, or their call, release, playing or idle time.
 - **Extras.** Chair 1 gets the premium, and no other chair does. A player has each double that any of the session's cues gives their chair, counted once. The premium, the doubling and the on-costs are the shares that are given above, each rounded up to the cent, and a player's total is exactly its five parts.
 - **Cartage.** Each chair that's hired on a date gets its cartage exactly once that date, in the earliest-starting session that hires it. A tie goes to the session that the plan lists first.
 - **Totals.** The room is billed for its minimum, and then for the fewest whole steps that cover the session, rounded up to the cent. A session's total is exactly its players' totals plus the room, and the plan's total is the sum of its sessions'.
-- **Call lists** have one line for each player hired, with that chair's own name, times, doubles, fee and extras. The lines' totals and the room add up to the session's total.
+- **Call lists** have one line for each player hired, with that chair's own name, times, doubles, fee and extras. A line gives the time that its fee is for, or no time just if the player gets the agreed fee. The lines' totals and the room add up to the session's total.
 - **Parts.** No suggestion moves a cue to a session that's before its parts are ready, or moves one whose parts have no date. The cue's dialog shows no price for such a move.
 - **Suggestions** never lose or alter a cue, move a pinned cue to another session, change a locked session's cues, or make a session run over or further over. The saving that one states is the real difference in the total, and the moves that it lists are all that it makes between sessions.
 - **The past.** No suggestion changes the cues of a session that's dated before today, or their order, even if it was offered on an earlier day. The cue's dialog shows no price for a move into or out of such a session.
@@ -87,18 +88,21 @@ The proofs are about the functions in site/src/rules, and stop at the numbers an
 - That "today" is the browser's own date, on a page that's left open past midnight or whose computer has slept.
 - That a cue from the dialog has no parts date but the one that she gave.
 - That suggestions are found at all. The move for a costly cue, late parts or a cue with no session is compared with trying every move, and so is the place that Save picks in a session. "Find a better plan" is a random search, so it may miss the best plan.
-- That the searches choose by the full cost. Their quick prices, with cartage that shifts between sessions, are compared with the real totals.
+- That the searches choose by the full cost. Their quick prices, with agreed fees and with cartage that shifts between sessions, are compared with the real totals.
 - That the board lists two sessions that start together in the order that settles their cartage.
 - Which names of doubles count as blank or the same, how a list of chairs is read from text, and that a refusal names the right double and chair.
 - That a call list with every column fits a phone and the width of a sheet of A4. That's measured in Chromium, and hasn't been tried on paper.
 - Which cues are pointed out as costly, and the sum in the warning. Only the count of players hired for just one cue is proved.
 - The warnings about late parts, overruns and overlaps, the order of the sessions, and idle time for the whole score.
 - How a cue sheet is written, how it's split into cells and its headings are recognized, how numbers and titles are compared, and how the three numbers are got from a date such as 3/12/27. That a sound sheet is accepted at all, and when the order of its dates is asked for.
-- That a plan from before there were extras costs what it did, by opening a file that the old page saved.
+- That a plan from before there were extras, or agreed fees, costs what it did, by opening files that the old pages saved.
+- That the dialog refuses an agreed fee that wouldn't do as a rate, and that an agreed fee changes no bar in the chart.
 - Saving, Undo, starting a new plan, and that one tab doesn't erase another's changes, even from a dialog that was already open. Two saves within a few milliseconds can still lose one.
 
 ## What was decided where the brief is silent
 
+- **A question for the owner:** may an agreed fee be less than the minimum booking, or than the hourly rate for the time played? The request for agreed fees doesn't say, and those minimums have always held, so for now a lower fee is made up to them.
+- An agreed fee of 0 isn't a blank. Like any low fee it's made up to the minimum, with no overtime.
 - Parts that are ready on a session's day are in time for it. A cue can still be put anywhere by hand, and the page warns if that's too early.
 - A session has passed at midnight after its date, even if it runs on later. An open offer that would change it is then withdrawn. A cue that's moved into or out of one from its dialog goes last in its new session, as with a lock.
 - A cue for three horns uses the first three chairs, so the higher chairs are released first.
