@@ -60,20 +60,23 @@ A call list says "Agreed" under "Paid for" for a player who gets that sum. The l
 - **Hiring.** A session hires the largest number of each instrument that any of its cues needs, no more and no fewer.
 - **The clock.** Stretches of recording and full breaks take turns, by the plan's own terms. Each cue starts as soon as the one before it and any break are over, and the session ends with its last cue.
 - **Times.** A player is called as their first cue starts, or at the session's start if the studio calls everyone then, and is released as their last cue ends. Their playing time is the length of their cues, and their idle time is the rest of the recording while they're there.
-- **Pay.** A player with no agreed fee is paid for the minimum booking, and then for the fewest whole steps that cover their stay, with or without its breaks as the terms say. That's the "Paid for" time. The fee is that time at the instrument's rate, with overtime past the minimum, rounded up to the cent. A longer stay never pays less. With or without an agreed fee, nobody gets less than the minimum booking or than their rate for the time that they play.
-- **Agreed fees.** Each chair that a session hires gets exactly its instrument's agreed fee, however long they stay, unless that's below one of those two minimums. Then they get the higher minimum, rounded up to the cent. Nobody gets less than the agreed fee, and playing longer never pays less. For a given running order, an agreed fee never changes who's hired, or their call, release, playing or idle time.
+- **Pay.** A player with no agreed fee is paid for the minimum booking, and then for the fewest whole steps that cover their stay, with or without its breaks as the terms say. That's the "Paid for" time. The fee is that time at the instrument's rate, with overtime past the minimum, rounded up to the cent. A longer stay never pays less.
+- **The least pay.** With or without an agreed fee, nobody gets less than their hourly rate for the minimum booking, or for the time that they play if that's longer.
+- **Agreed fees.** Each chair that a session hires gets exactly its instrument's agreed fee, however long they stay, unless that's below their least pay. Then they get the least pay, rounded up to the cent. Nobody gets less than the agreed fee, and playing longer never pays less. For a given running order, an agreed fee never changes who's hired, or their call, release, playing or idle time.
 - **Extras.** Chair 1 gets the premium, and no other chair does. A player has each double that any of the session's cues gives their chair, counted once. The premium, the doubling and the on-costs are the shares that are given above, each rounded up to the cent, and a player's total is exactly its five parts.
 - **Cartage.** Each chair that's hired on a date gets its cartage exactly once that date, in the earliest-starting session that hires it. A tie goes to the session that the plan lists first.
-- **Totals.** The room is billed for its minimum, and then for the fewest whole steps that cover the session, rounded up to the cent. A session's total is exactly its players' totals plus the room, and the plan's total is the sum of its sessions'.
-- **Call lists** have one line for each player hired, with that chair's own name, times, doubles, fee and extras. A line gives the time that its fee is for, or no time just if the player gets the agreed fee. The lines' totals and the room add up to the session's total.
+- **Totals.** The room is billed for its minimum, and then for the fewest whole steps that cover the session, rounded up to the cent. An empty session costs nothing. A session's total is exactly its players' totals plus the room, and the plan's total is the sum of its sessions'.
+- **Call lists** have one line for each player hired, with that chair's own name, times, doubles, fee and extras. A line gives the time that its fee is for, unless the player gets the agreed fee. The lines' totals and the room add up to the session's total.
 - **Parts.** No suggestion moves a cue to a session that's before its parts are ready, or moves one whose parts have no date. The cue's dialog shows no price for such a move.
-- **Suggestions** never lose or alter a cue, move a pinned cue to another session, change a locked session's cues, or make a session run over or further over. The saving that one states is the real difference in the total, and the moves that it lists are all that it makes between sessions.
+- **Suggestions** never lose or alter a cue, move a pinned cue to another session, change a locked session's cues, or make a session run over or further over. The saving that one states is the real difference in the total. A swap or a better plan lists every cue that changes session. The suggestion for a session that runs over doesn't name the cue that it moves.
 - **The past.** No suggestion changes the cues of a session that's dated before today, or their order, even if it was offered on an earlier day. The cue's dialog shows no price for a move into or out of such a session.
 - **The price** beside a session in the cue's dialog is what saving the cue there does to the total, with any other changes to the cue counted in.
 - **Edits.** Saving, moving or removing a cue leaves the other cues as they were and in their order. Saving or removing a session or an instrument changes nothing else, except that a removed session's cues wait to be placed.
-- **Importing** a sheet leaves a cue untouched unless a row is about it, and couldn't just as well be about another. A cue that's updated keeps its place, its pin and whatever the sheet has no column for. A row adds a cue just if it's about none of the plan's. New cues aren't placed, and the sessions, rates and terms don't change.
-- **Imported values.** Each cue that a row adds or updates ends up with that row's number, title, minutes, parts date, players and doubles, for every column that the sheet has. A blank takes away a date, and a blank or a zero takes out an instrument. A date such as 3/12/2027 is only taken in the order that's given. A new cue has no parts date unless its row gives one.
+- **Importing** a sheet changes a cue only if a row matches it, by number or title, and couldn't mean another cue. A cue that's updated keeps its place, its pin and whatever the sheet has no column for. Each row that matches no cue adds one, and no other row does. New cues aren't placed, and the sessions, rates and terms don't change.
+- **Imported values.** Each cue that a row adds or updates ends up with that row's number, title, minutes, parts date, players and doubles, for every column that the sheet has. A blank takes away a date, and a blank or a zero takes out an instrument. If a row stops short, its missing cells count as blanks. A date such as 3/12/2027 is only taken in the order that's given. A new cue has no parts date unless its row gives one.
 - **The plan** never has a cue in two sessions, in a session that's gone, or needing an instrument or a double that isn't listed. No cue has a double on a chair that it doesn't use. A cue or an instrument that would break this isn't saved, and the plan stays as it was.
+
+Both rules for imports start from the rows and columns that were found in the sheet. Finding those is only tested, and a row can be missed: in a pasted sheet, a ditto mark (`"`) can hide the row below it. So check the preview's count of cues.
 
 The proofs are about the functions in site/src/rules, and stop at the numbers and plans that those return. They say nothing about a call that panics, as one would if a sum overflowed.
 
@@ -94,7 +97,7 @@ The proofs are about the functions in site/src/rules, and stop at the numbers an
 - That a call list with every column fits a phone and the width of a sheet of A4. That's measured in Chromium, and hasn't been tried on paper.
 - Which cues are pointed out as costly, and the sum in the warning. Only the count of players hired for just one cue is proved.
 - The warnings about late parts, overruns and overlaps, the order of the sessions, and idle time for the whole score.
-- How a cue sheet is written, how it's split into cells and its headings are recognized, how numbers and titles are compared, and how the three numbers are got from a date such as 3/12/27. That a sound sheet is accepted at all, and when the order of its dates is asked for.
+- How a cue sheet is written, how it's split into rows and cells and its headings are recognized, how numbers and titles are compared, and how the three numbers are got from a date such as 3/12/27. That a sound sheet is accepted at all, and when the order of its dates is asked for.
 - That a plan from before there were extras, or agreed fees, costs what it did, by opening files that the old pages saved.
 - That the dialog refuses an agreed fee that wouldn't do as a rate, and that an agreed fee changes no bar in the chart.
 - Saving, Undo, starting a new plan, and that one tab doesn't erase another's changes, even from a dialog that was already open. Two saves within a few milliseconds can still lose one.
