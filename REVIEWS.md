@@ -35,3 +35,32 @@ I drove the released page in Chromium. Each case below starts from the example a
 3. **"Find a better plan" can miss by thousands.** With Singer at an agreed 900 it offers $73,265.99, and a second press saves $5,135.92 more. An instrument that no cue uses changes its answer too. Add a Soloist with a rate of 0 and an agreed fee of 5000, and it saves $6,102.34 in place of $11,238.23. At 25000, take its plan and press again: it says "No better plan was found", beside a suggestion that saves $325.92.
 4. **Two short cues that bring in a section together get no warning.** Give 2m2 the same brass as 2m3. Strings still hires 11 brass players for those 21 minutes, and neither cue has a warning or a suggestion.
 5. **A mistyped count is priced as no players.** Type `14+2` for Violin in 1m1's dialog, and it says "here now · Saves $570.50". The field turns red and Save is refused, so nothing is lost.
+
+## 2027-01-09, second review, of f519e90
+
+The code is the same as above, so those two bugs are still open. I drove the released page in Chromium with real clicks and keys. Each case starts from the same example.
+
+**Tried, and found right.** Dragging by mouse, keyboard and touch, and undoing 52 such moves. Double clicks on suggestions, Save and Remove, and Ctrl+Z in a dialog, in a field and during a drag. Call lists printed to PDF on Letter and A4, in dark mode and with fees hidden, and sessions of up to 267 players, who were all on the paper. Long call lists on a phone, sorting and searching, a session past midnight, six time zones, mistyped terms, and a tab that was frozen or reached by Back. About thirty odd sheets, with semicolons, quotes, formulas, other encodings and two tables in one. Placing the whole score from nothing, by suggestions and by "Find a better plan". About 1,300 random actions in two tabs raised no error, and the tabs' totals agreed at each check. I didn't check the pay against a model again.
+
+### Bugs
+
+**1. An import drops a filled column that has no heading, with no warning.**
+
+- Input: paste this into "Import a cue sheet", with a tab for each `→`. It's how a spreadsheet copies a Violin heading that's merged over the firsts and seconds.
+
+      Number→Title→Minutes→Violin→→Viola
+      6m5→Ines Comes Home→15→8→6→6
+
+- Right: the preview says that it leaves out the fifth column, or the sheet is refused. It warns of any other column that it leaves out, and refuses a row with more cells than headings.
+- Seen: it says only "This adds 0 cues and updates 1". The cue goes from 14 violins to 8, so it's priced and hired six players short.
+- A blank corner above the cue numbers is lost in the same way. Paste `→Title→Minutes→Horn`, `7m1→Main Title→5→2` and `7m2→Epilogue→10→4`, and there's no warning. Epilogue arrives with no number, and the row for 7m1 overwrites 1m1, which goes from 30 minutes to 5 and from 4 horns to 2.
+
+### For the owner to decide
+
+1. **The advice for a session that runs over can mislead.** This is apart from its unnamed cue.
+   - It doesn't say when its move isn't enough. Take the better plan, and then set Finale's "Room is free until" to 13:10. For the 23 minutes over, it offers "Adds $6,609.14 · Move to Chamber". That leaves 3 minutes over, and the next offer adds $3,068.48. "Find a better plan" ends the overrun for $7,770.10, but its dialog shows only more cost and more idle time, and never says what they buy.
+   - It can send her to book more time that she doesn't need. End the four sessions at 12:30, 17:15, 13:00 and 13:15. Orchestra's card says "None of its cues can move. Lengthen it, or add a session." Yet "Find a better plan" moves two of them, ends the overrun and saves $6,127.09.
+2. **Renumbering cues in a sheet swaps their players and parts dates.** Import `Number,Title,Minutes`, `6m6,Ines Comes Home,15` and `6m5,The Salt Road,20`. Rows go by number, as README.md says, so Ines Comes Home, whose parts had no date, is now in Finale with 62 players and a date. The preview says only "updates 2". Should it list the cues whose titles change?
+3. **Call lists don't say that two sessions overlap.** Start Strings at 10:00. The board says "Overlaps Orchestra", but the call lists have Violin 1 in both, at 09:00–12:15 and 10:00–13:11, with no warning. They do warn of overruns and late parts.
+4. **A call list's second sheet has no session or date.** On A4, the example's Orchestra and Finale each run on to a sheet that has neither. On Letter, Strings' total is also alone on such a sheet.
+5. **A pinned cue whose session is removed gets no suggestion.** Pin 1m3, remove Chamber and add a session. "Find a better plan" places Chamber's other cues, and lists 1m3 as still not placed, with 1 h 35 min spare in the new session. Nothing says that the pin is why.
