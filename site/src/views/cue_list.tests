@@ -200,3 +200,45 @@ test "players who are cut with a 0 aren't hired" {
     == [Standard.piano.id()]
   expect figures(tab)[..2] == ["$68,568.33", "161"]
 }
+
+// A sheet of three delayed cues, with these notes.
+fn delays(notes: [Str; 3]) -> Text {
+  [
+    "Number\tTitle\tMinutes\tParts ready\tNotes",
+    "1m1\tMain Title\t30\t2027-03-22\t{notes[0]}",
+    "1m4\tLeaving Harbor\t20\t2027-03-22\t{notes[1]}",
+    "2m3\tA Sail!\t6\t2027-03-22\t{notes[2]}",
+  ].join("\n")
+}
+
+test "a sheet with ditto marks is refused, pasted or from a file, and the first is named" {
+  set_time_limit(120s)
+  sheet = delays(["copyist ill", `"`, `"`]).replace("\t", each("\t", ","))
+  is_file = each(false, true)
+  tab = paste_sheet(if is_file { "" } else { sheet })
+  if is_file {
+    tab.add_file("cues.csv", "text/csv", sheet.bytes)
+    tab.type(css("dialog input[type=file]"), "cues.csv")
+  }
+
+  expect tab.texts(css("dialog .alert"))
+    == [`Row 3: It has a ditto mark ("). Write out what that stands for.`]
+  expect tab.is_disabled("Import") and saved_in(tab) == salt_road()
+}
+
+test "a quoted note of two lines loses no row" {
+  set_time_limit(120s)
+  tab = paste_sheet(delays(["\"copyist ill\nback on Monday\"", "", ""]))
+  expect tab.texts(css("dialog .alert")) == [
+    "This adds 0 cues and updates 3.",
+    "It leaves out Notes. To use a column of players, first add its instrument under Rates & rules.",
+  ]
+  tab.click("Import")
+  expect ["1m1", "1m4", "2m3"].all(slate => parts_date(tab, slate) == march(22))
+  tab.click("Sessions")
+  tab.click(css(".suggestions > button"))
+  for name in ["1m1 Main Title", "1m4 Leaving Harbor", "2m3 A Sail!"] {
+    expect tab.is_visible("{name} won't have its parts in time")
+    expect not tab.texts(css(".suggestion:has(button)")).any(card => card.contains(name))
+  }
+}
