@@ -199,6 +199,45 @@ test "a sheet with no quoting gives the cues that were meant, or else is refused
     == [(titles[0], 20, 4), (titles[1], 5, 1)]
 }
 
+// A note, as it stands in the sheet's text. A bar stands for the separator.
+table Note   | written: Str {
+  word       | "ill"
+  ditto      | `"`
+  padded     | ` " `
+  trailing   | `" `
+  two_lines  | "\"ill|\nback on \"\"Monday\"\"\""
+  line_ended | "\"ill\n\""
+  split      | `"|or so"`
+  quoted     | `""""`
+}
+
+fn Note.is_ditto(self) -> Bool { self is :ditto | :padded | :trailing }
+
+// Each row has a note first, in the middle and last, and may come after a blank line.
+test "a sheet gives every row's cue, unless it has a ditto mark, and then the first is named" (
+  rows: [([Note?; 3], Bool); 3],
+  ending: Ending,
+) {
+  separator = each("\t", ",", ";")
+  var lines: List<Text> = ["Reel|Title|Notes|Minutes|Horn|More"], first_ditto: Int? = none
+  for at, (notes, is_after_gap) in rows {
+    if is_after_gap { lines.push("") }
+    cells = notes.map(note => Text(note?.written else ""))
+    lines.push("{cells[0]}|Cue {at}|{cells[1]}|{10 + at}|{1 + at}|{cells[2]}")
+    if first_ditto is none and notes.any(note => note?.is_ditto() == true) {
+      first_ditto = lines.size
+    }
+  }
+
+  text = lines.join(ending.written).replace("|", separator)
+  if first_ditto is some(row) {
+    expect reason(text).starts_with("Row {row}: ") and reason(text).contains("ditto mark")
+  } else {
+    expect read(empty, text).plan.cues.map(it => (it.title, it.minutes, it.need(horn.id)))
+      == [("Cue 0", 10, 1), ("Cue 1", 11, 2), ("Cue 2", 12, 3)]
+  }
+}
+
 test "a number or a title that a spreadsheet would change is marked as text, and reads back" {
   (name, cell) =
     each(("1.10", "'1.10"), ("01", "'01"), ("3-4", "'3-4"), ("12", "12"), ("2m4", "2m4"))
