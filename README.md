@@ -23,6 +23,8 @@ Pin a cue to keep it in its session, though its place in the order may change, o
 
 In a sheet with no Number column, a row updates the one cue that has its title, and that cue keeps its number. If several have that title, the sheet is refused, and if none has, the row adds a cue.
 
+A sheet with a ditto mark, which is a `"` alone in a cell, is refused, and the first row that has one is named. A note of several lines still imports if it's quoted as a spreadsheet quotes it. The text can't always say which is meant, so the rule is that an opening quote with nothing after it in its cell is a ditto mark. Its limit is that a quoted cell which begins with a line break is refused as one too. So is one that begins with the sheet's tab or comma, unless it's on one line and its row has all its cells. A mark that's itself quoted, as `""""`, hides nothing, and is read as plain text.
+
 A sheet's dates may also be written as 3/12/2027 or 14.3.27, where a year of two digits is in the 2000s. The order is never guessed. The import asks whether the day or the month is first, and spells out the first such date as it will be read. The answer covers that whole sheet and no other, and a date that doesn't exist in that order refuses it.
 
 A new cue has no date for its parts, and isn't suggested for a session until it's given one.
@@ -76,7 +78,7 @@ A call list says "Agreed" under "Paid for" for a player who gets that sum. The l
 - **Imported values.** Each cue that a row adds or updates ends up with that row's number, title, minutes, parts date, players and doubles, for every column that the sheet has. A blank takes away a date, and a blank or a zero takes out an instrument. If a row stops short, its missing cells count as blanks. A date such as 3/12/2027 is only taken in the order that's given. A new cue has no parts date unless its row gives one.
 - **The plan** never has a cue in two sessions, in a session that's gone, or needing an instrument or a double that isn't listed. No cue has a double on a chair that it doesn't use. A cue or an instrument that would break this isn't saved, and the plan stays as it was.
 
-Both rules for imports start from the rows and columns that were found in the sheet. Finding those is only tested, and a row can be missed: in a pasted sheet, a ditto mark (`"`) can hide the row below it. So check the preview's count of cues.
+Both rules for imports start from the rows and columns that were found in the sheet. Finding those is only tested.
 
 The proofs are about the functions in site/src/rules, and stop at the numbers and plans that those return. They say nothing about a call that panics, as one would if a sum overflowed.
 
@@ -97,7 +99,7 @@ The proofs are about the functions in site/src/rules, and stop at the numbers an
 - That a call list with every column fits a phone and the width of a sheet of A4. That's measured in Chromium, and hasn't been tried on paper.
 - Which cues are pointed out as costly, and the sum in the warning. Only the count of players hired for just one cue is proved.
 - The warnings about late parts, overruns and overlaps, the order of the sessions, and idle time for the whole score.
-- How a cue sheet is written, how it's split into rows and cells and its headings are recognized, how numbers and titles are compared, and how the three numbers are got from a date such as 3/12/27. That a sound sheet is accepted at all, and when the order of its dates is asked for.
+- How a cue sheet is written, how it's split into rows and cells and its headings and ditto marks are recognized, how numbers and titles are compared, and how the three numbers are got from a date such as 3/12/27. That a sound sheet is accepted at all, and when the order of its dates is asked for.
 - That a plan from before there were extras, or agreed fees, costs what it did, by opening files that the old pages saved.
 - That the dialog refuses an agreed fee that wouldn't do as a rate, and that an agreed fee changes no bar in the chart.
 - Saving, Undo, starting a new plan, and that one tab doesn't erase another's changes, even from a dialog that was already open. Two saves within a few milliseconds can still lose one.

@@ -204,7 +204,7 @@ pub fn read(plan: Plan, text: Str, order: DateOrder? = none) -> Import {
     }
   }
 
-  rows = rows_of(text) catch e { fail Unreadable { reason: "{e}" } }
+  rows = rows_of(text)
   headings = rows.first()?.cells else fail Unreadable { reason: "The sheet is empty." }
   columns = read_headings(plan, headings)
   var sheet = Import { plan: copy plan }, seen = Set<Subject>()
@@ -250,11 +250,38 @@ fn rows_of(text: Str) -> List<Row> {
   quotes: csv.QuoteMode = if separator == '\t' { :allow_stray } else { :strict }
   repaired = csv.repair(text, separator, csv.Leniency { quotes })
   var reader = csv.reader(repaired, separator), rows = List<Row>()
-  while reader.next() {
-    rows.push(Row { number: reader.row_number, cells: reader.row })
+  while (reader.next() catch e { fail unsplit(reader.row_number, e) }) {
+    row = Row { number: reader.row_number, cells: reader.row }
+    is_full = rows.first() is some(headings) and row.cells.size >= headings.cells.size
+    if row.cells.any(cell => begins_with_ditto(cell, separator, is_full)) {
+      fail Unreadable {
+        reason: "Row {row.number}: It has a ditto mark (\"). Write out what that stands for.",
+      }
+    }
+
+    rows.push(row)
   }
 
   rows
+}
+
+// The reader takes a ditto mark for an opening quote, and whatever follows it, up to the next mark,
+// for one cell. So that cell begins with the end of the mark's own. If it's all on one line, and
+// its row `is_full` all the same, it has swallowed nothing, and just begins with a comma or the
+// like.
+fn begins_with_ditto(cell: Str, separator: csv.Separator, is_full: Bool) -> Bool {
+  end = cell.bytes.find_where(byte => byte == separator or byte is '\r' | '\n') else return false
+  unicode.trim(cell[..end]) is "" | "\"" and (has_line_break(cell) or not is_full)
+}
+
+fn has_line_break(cell: Str) -> Bool { cell.has('\r') or cell.has('\n') }
+
+// A ditto mark that has no other to pair with stops the reader.
+fn unsplit(row: Int, error: csv.ParseError) -> Unreadable {
+  if error.kind == :bare_cr { return Unreadable { reason: "{error}" } }
+  Unreadable {
+    reason: "Row {row}: It has a ditto mark or a stray quote (\"). Write out what a ditto stands for, and take out a stray one.",
+  }
 }
 
 fn read_headings(plan: Plan, headings: [Text]) -> List<Column> {
