@@ -242,3 +242,11 @@ test "a quoted note of two lines loses no row" {
     expect not tab.texts(css(".suggestion:has(button)")).any(card => card.contains(name))
   }
 }
+
+test "if a stray quote runs rows together, she's told" {
+  tab = paste_sheet(delays(["copyist ill", `"as above`, `"`]))
+  expect tab.texts(css("dialog .alert"))[..2] == [
+    "This adds 0 cues and updates 2.",
+    "In row 3, all that's between two quotes is read as one cell. If it's meant as several cells or rows, take out the quotes.",
+  ]
+}
