@@ -10,7 +10,14 @@ import ./terms { Length }
 
 pub data Unreadable { reason: Text }
 
-pub data Import { plan: Plan, added: Int = 0, updated: Int = 0, ignored_columns: List<Text> = [] }
+pub data Import {
+  plan: Plan,
+  added: Int = 0,
+  updated: Int = 0,
+  ignored_columns: List<Text> = [],
+  // The rows in which two stray quotes may have run several cells or rows into one.
+  doubtful_rows: List<Int> = [],
+}
 
 type Column =
   | number

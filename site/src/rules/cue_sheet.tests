@@ -238,6 +238,28 @@ test "a sheet gives every row's cue, unless it has a ditto mark, and then the fi
   }
 }
 
+table Stray | written: Str {
+  opening   | `"ill`
+  closing   | `12"`
+  inside    | `12" single`
+  ditto     | `"`
+}
+
+test "wherever stray quotes are, no row or cell is lost without a refusal or a warning" (
+  rows: [[Stray?; 2]; 3],
+  ending: Ending,
+) {
+  separator = each("\t", ",", ";")
+  var lines: List<Text> = ["Title|Minutes|Notes|Horn|More"]
+  for at, notes in rows {
+    lines.push("Cue {at}|5|{notes[0]?.written else ""}|{1 + at}|{notes[1]?.written else ""}")
+  }
+
+  sheet = read(empty, lines.join(ending.written).replace("|", separator)) catch _ { return }
+  is_whole = sheet.plan.cues.map(it => it.need(horn.id)) == [1, 2, 3]
+  expect sheet.doubtful_rows.is_empty() == is_whole
+}
+
 test "a number or a title that a spreadsheet would change is marked as text, and reads back" {
   (name, cell) =
     each(("1.10", "'1.10"), ("01", "'01"), ("3-4", "'3-4"), ("12", "12"), ("2m4", "2m4"))
