@@ -25,6 +25,8 @@ In a sheet with no Number column, a row updates the one cue that has its title, 
 
 A sheet with a ditto mark, which is a `"` alone in a cell, is refused, and the first row that has one is named. A note of several lines still imports if it's quoted as a spreadsheet quotes it. The text can't always say which is meant, so the rule is that an opening quote with nothing after it in its cell is a ditto mark. Its limit is that a quoted cell which begins with a line break is refused as one too. So is one that begins with the sheet's tab or comma, unless it's on one line and its row has all its cells. A mark that's itself quoted, as `""""`, hides nothing, and is read as plain text.
 
+Two stray quotes, as in `"as above` and `12"`, can't be told from a quoted note either, and all that's between them is read as one cell. The preview warns of each row where that may have happened: one with a cell that holds the sheet's tab or comma, if that cell has several lines or the row is short.
+
 A sheet's dates may also be written as 3/12/2027 or 14.3.27, where a year of two digits is in the 2000s. The order is never guessed. The import asks whether the day or the month is first, and spells out the first such date as it will be read. The answer covers that whole sheet and no other, and a date that doesn't exist in that order refuses it.
 
 A new cue has no date for its parts, and isn't suggested for a session until it's given one.

@@ -32,7 +32,7 @@ type Column =
 type Subject = known(Size) | new((Text, Text))
 
 // `number` is what a spreadsheet shows beside the row.
-data Row { number: Int, cells: List<Text> }
+data Row { number: Int, cells: List<Text>, is_doubtful: Bool }
 
 fn Row.is_blank(self) -> Bool { @cells.all(cell => cell.is_blank()) }
 
@@ -214,7 +214,8 @@ pub fn read(plan: Plan, text: Str, order: DateOrder? = none) -> Import {
   rows = rows_of(text)
   headings = rows.first()?.cells else fail Unreadable { reason: "The sheet is empty." }
   columns = read_headings(plan, headings)
-  var sheet = Import { plan: copy plan }, seen = Set<Subject>()
+  doubtful_rows = rows.filter(row => row.is_doubtful).map(row => row.number)
+  var sheet = Import { plan: copy plan, doubtful_rows }, seen = Set<Subject>()
   for at, heading in headings {
     if columns[at] == :ignored and not heading.is_blank() {
       sheet.ignored_columns.push(heading.trim())
@@ -258,27 +259,28 @@ fn rows_of(text: Str) -> List<Row> {
   repaired = csv.repair(text, separator, csv.Leniency { quotes })
   var reader = csv.reader(repaired, separator), rows = List<Row>()
   while (reader.next() catch e { fail unsplit(reader.row_number, e) }) {
-    row = Row { number: reader.row_number, cells: reader.row }
-    is_full = rows.first() is some(headings) and row.cells.size >= headings.cells.size
-    if row.cells.any(cell => begins_with_ditto(cell, separator, is_full)) {
+    (number, cells) = (reader.row_number, reader.row)
+
+    // A cell that has swallowed others has several lines, or else has left its row short.
+    is_short = rows.first() is some(headings) and cells.size < headings.cells.size
+    suspects = cells.filter(cell => is_short or has_line_break(cell))
+    if (if rows.is_empty() { cells } else { suspects }).any(it => is_ditto(it, separator)) {
       fail Unreadable {
-        reason: "Row {row.number}: It has a ditto mark (\"). Write out what that stands for.",
+        reason: "Row {number}: It has a ditto mark (\"). Write out what that stands for.",
       }
     }
 
-    rows.push(row)
+    rows.push(Row { number, cells, is_doubtful: suspects.any(cell => cell.has(separator)) })
   }
 
   rows
 }
 
-// The reader takes a ditto mark for an opening quote, and whatever follows it, up to the next mark,
-// for one cell. So that cell begins with the end of the mark's own. If it's all on one line, and
-// its row `is_full` all the same, it has swallowed nothing, and just begins with a comma or the
-// like.
-fn begins_with_ditto(cell: Str, separator: csv.Separator, is_full: Bool) -> Bool {
+// The reader takes a ditto mark for an opening quote, and all that follows it, up to the next
+// quote, for one cell. So that cell begins where the mark's own ends.
+fn is_ditto(cell: Str, separator: csv.Separator) -> Bool {
   end = cell.bytes.find_where(byte => byte == separator or byte is '\r' | '\n') else return false
-  unicode.trim(cell[..end]) is "" | "\"" and (has_line_break(cell) or not is_full)
+  unicode.trim(cell[..end]) is "" | "\""
 }
 
 fn has_line_break(cell: Str) -> Bool { cell.has('\r') or cell.has('\n') }

@@ -108,6 +108,12 @@ view Preview(sheet: Import, short: ShortDate?, order: DateOrder?) {
   if short is some(first) and order is some(chosen) and first.date(chosen) is some(date) {
     <p class="alert">"“{first.written}” will be read as {locale.date(date, :long)}."</p>
   }
+  if not sheet.doubtful_rows.is_empty() {
+    rows = locale.list(sheet.doubtful_rows.map(number => "row {number}"))
+    <p class="alert warning">
+      "In {rows}, all that's between two quotes is read as one cell. If it's meant as several cells or rows, take out the quotes."
+    </p>
+  }
   if not sheet.ignored_columns.is_empty() {
     <p class="alert warning">
       "It leaves out {locale.list(sheet.ignored_columns)}. To use a column of players, first add its instrument under Rates & rules."
