@@ -250,3 +250,27 @@ test "if a stray quote runs rows together, she's told" {
     "In row 3, all that's between two quotes is read as one cell. If it's meant as several cells or rows, take out the quotes.",
   ]
 }
+
+test "a sheet with anything under a blank heading is refused, and the column is named" {
+  set_time_limit(120s)
+  (sheet, why) = each(
+    (
+      "Number\tTitle\tMinutes\tViolin\t\tViola\n6m5\tInes Comes Home\t15\t8\t6\t6",
+      "Column 5 has no heading, but has “6” in it. Give it a heading, or clear it.",
+    ),
+    (
+      "\tTitle\tMinutes\tHorn\n7m1\tMain Title\t5\t2\n7m2\tEpilogue\t10\t4",
+      "Column 1 has no heading, but has “7m1” in it. Give it a heading, or clear it.",
+    ),
+  )
+  tab = paste_sheet(sheet)
+  expect tab.texts(css("dialog .alert")) == [why]
+  expect tab.is_disabled("Import") and saved_in(tab) == salt_road()
+}
+
+test "a column that's blank all the way down is ignored" {
+  tab = paste_sheet("Number\tTitle\tMinutes\t\tViola\t\n6m5\tInes Comes Home\t15\t\t4\t")
+  expect tab.texts(css("dialog .alert")) == ["This adds 0 cues and updates 1."]
+  tab.click("Import")
+  expect saved_in(tab).cues.first_where(it => it.slate == "6m5")?.need(Standard.viola.id()) == 4
+}
