@@ -128,6 +128,20 @@ spec fn has_row(cue: Cue, columns: [Column], cells: [Text], order: DateOrder?) -
   every at, column in columns { has_cell(cue, column, cell_at(at, cells), order) }
 }
 
+// Each filled cell is in a column that's read, or under a heading that's named as `left_out`.
+spec fn is_accounted_for(
+  cells: [Text],
+  headings: [Text],
+  columns: [Column],
+  left_out: [Text],
+) -> Bool {
+  every at, heading in headings {
+    cell_at(at, cells).is_empty()
+      or (at < columns.size and columns[at] != :ignored)
+      or (not plain(heading).is_empty() and left_out.has(heading.trim()))
+  }
+}
+
 // The cue at this position is the one that the row updates, or else it's among those added.
 spec fn is_place_for(cells: [Text], columns: [Column], at: Int, before: [Cue]) -> Bool {
   if 0 <= at < before.size {
@@ -200,6 +214,15 @@ pub fn read(plan: Plan, text: Str, order: DateOrder? = none) -> Import {
       row.is_blank() or any at, cue in result.plan.cues {
         is_place_for(row.cells, kinds, at, plan.cues) and has_row(cue, kinds, row.cells, order)
       }
+    }
+  }
+
+  // No filled cell is dropped without her being told.
+  claim if succeeds {
+    every row in table[1..] {
+      row.is_blank()
+        or (row.cells.size <= table[0].cells.size
+          and is_accounted_for(row.cells, table[0].cells, kinds, result.ignored_columns))
     }
   }
 
