@@ -23,6 +23,8 @@ Pin a cue to keep it in its session, though its place in the order may change, o
 
 In a sheet with no Number column, a row updates the one cue that has its title, and that cue keeps its number. If several have that title, the sheet is refused, and if none has, the row adds a cue.
 
+A sheet that has anything under a blank heading is refused, and the first such column is named, counting from 1. A column that's blank all the way down is ignored.
+
 A sheet with a ditto mark, which is a `"` alone in a cell, is refused, and the first row that has one is named. A note of several lines still imports if it's quoted as a spreadsheet quotes it. The text can't always say which is meant, so the rule is that an opening quote with nothing after it in its cell is a ditto mark. Its limit is that a quoted cell which begins with a line break is refused as one too. So is one that begins with the sheet's tab or comma, unless it's on one line and its row has all its cells. A mark that's itself quoted, as `""""`, hides nothing, and is read as plain text.
 
 Two stray quotes, as in `"as above` and `12"`, can't be told from a quoted note either, and all that's between them is read as one cell. The preview warns of each row where that may have happened: one with a cell that holds the sheet's tab or comma, if that cell has several lines or the row is short.
@@ -78,9 +80,10 @@ A call list says "Agreed" under "Paid for" for a player who gets that sum. The l
 - **Edits.** Saving, moving or removing a cue leaves the other cues as they were and in their order. Saving or removing a session or an instrument changes nothing else, except that a removed session's cues wait to be placed.
 - **Importing** a sheet changes a cue only if a row matches it, by number or title, and couldn't mean another cue. A cue that's updated keeps its place, its pin and whatever the sheet has no column for. Each row that matches no cue adds one, and no other row does. New cues aren't placed, and the sessions, rates and terms don't change.
 - **Imported values.** Each cue that a row adds or updates ends up with that row's number, title, minutes, parts date, players and doubles, for every column that the sheet has. A blank takes away a date, and a blank or a zero takes out an instrument. If a row stops short, its missing cells count as blanks. A date such as 3/12/2027 is only taken in the order that's given. A new cue has no parts date unless its row gives one.
+- **Nothing is dropped unsaid.** Each filled cell of a sheet that's accepted is in a column that's read, or under a heading that's listed as left out.
 - **The plan** never has a cue in two sessions, in a session that's gone, or needing an instrument or a double that isn't listed. No cue has a double on a chair that it doesn't use. A cue or an instrument that would break this isn't saved, and the plan stays as it was.
 
-Both rules for imports start from the rows and columns that were found in the sheet. Finding those is only tested.
+The three rules for imports start from the rows and columns that were found in the sheet. Finding those is only tested.
 
 The proofs are about the functions in site/src/rules, and stop at the numbers and plans that those return. They say nothing about a call that panics, as one would if a sum overflowed.
 

@@ -238,13 +238,8 @@ pub fn read(plan: Plan, text: Str, order: DateOrder? = none) -> Import {
   headings = rows.first()?.cells else fail Unreadable { reason: "The sheet is empty." }
   columns = read_headings(plan, headings)
   doubtful_rows = rows.filter(row => row.is_doubtful).map(row => row.number)
-  var sheet = Import { plan: copy plan, doubtful_rows }, seen = Set<Subject>()
-  for at, heading in headings {
-    if columns[at] == :ignored and not heading.is_blank() {
-      sheet.ignored_columns.push(heading.trim())
-    }
-  }
-
+  ignored_columns = left_out(headings, columns, rows[1..])
+  var sheet = Import { plan: copy plan, ignored_columns, doubtful_rows }, seen = Set<Subject>()
   for at, row in rows {
     invariant sheet.added
       == rows[1..max(1, at)].count(it => not it.is_blank() and is_new(it.cells, columns, plan.cues))
@@ -255,6 +250,10 @@ pub fn read(plan: Plan, text: Str, order: DateOrder? = none) -> Import {
           and has_row(cue, columns, done.cells, order)
           and is_settled(place, plan.cues, seen)
       }
+    }
+
+    invariant every done in rows[1..max(1, at)] {
+      done.is_blank() or done.cells.size <= columns.size
     }
 
     if at == 0 or row.is_blank() { continue }
@@ -317,7 +316,7 @@ fn unsplit(row: Int, error: csv.ParseError) -> Unreadable {
 }
 
 fn read_headings(plan: Plan, headings: [Text]) -> List<Column> {
-  claim if succeeds { are_distinct(result) }
+  claim if succeeds { result.size == headings.size and are_distinct(result) }
 
   columns = headings.map(heading => column_for(plan, plain(heading)))
   if not (columns.has(:title) and columns.has(:minutes)) {
@@ -338,6 +337,31 @@ fn read_headings(plan: Plan, headings: [Text]) -> List<Column> {
   }
 
   columns
+}
+
+// The headings of the columns that aren't read. She couldn't be told of one that has no heading, so
+// that has to be blank all the way down.
+fn left_out(headings: [Text], columns: [Column], rows: [Row]) -> List<Text> {
+  proved require columns.size == headings.size
+  claim if succeeds {
+    every row in rows { is_accounted_for(row.cells, headings, columns, result) }
+  }
+
+  var names = List<Text>()
+  for at, heading in headings {
+    invariant every row in rows { is_accounted_for(row.cells, headings[..at], columns, names) }
+
+    if columns[at] != :ignored { continue }
+    if not plain(heading).is_empty() {
+      names.push(heading.trim())
+    } else if rows.first_where(row => not cell_at(at, row.cells).is_empty()) is some(row) {
+      fail Unreadable {
+        reason: "Column {at + 1} has no heading, but has “{cell_at(at, row.cells)}” in it. Give it a heading, or clear it.",
+      }
+    }
+  }
+
+  names
 }
 
 fn column_for(plan: Plan, heading: Str) -> Column {
