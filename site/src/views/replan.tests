@@ -1,7 +1,10 @@
 import json
-import test_tabs { BrowserTab, css, wait }
-import ../pages { figures, open_with, two_days }
+import test_tabs { BrowserTab, css, role, wait }
+import ../pages { edit_cue, figures, give, open_with, salt_road, saved_in, total, two_days }
 import ../rules/fixtures { cue, plan_of, session }
+import ../rules/plan { Plan }
+import ../rules/score { Instrument }
+import ../rules/terms { Rate }
 
 with test_tabs
 
@@ -59,4 +62,62 @@ test "the offer names the cues that it couldn't help" {
   expect tab.texts(css(".moves li")) == ["Cue 3 Not placed → Session 10"]
   expect tab.is_visible("Still not placed: Cue 2.")
   expect tab.is_visible("Left where they were, without their parts: Cue 1.")
+}
+
+fn take_better_plan(tab: BrowserTab) {
+  search(tab)
+  tab.click("Use this plan")
+}
+
+fn finds_nothing(tab: BrowserTab) -> Bool {
+  search(tab)
+  tab.is_visible("No better plan was found.")
+}
+
+// The example with an instrument that no cue uses.
+fn with_soloist(agreed_fee: Rate) -> Plan {
+  var plan = salt_road()
+  plan.save_instrument(Instrument {
+    id: plan.unused_id(),
+    name: "Soloist",
+    family: :voices,
+    rate: 0.00,
+    agreed_fee,
+  })
+
+  plan
+}
+
+test "one press saves all that a second would" {
+  set_time_limit(120s)
+  tab = open_with(salt_road())
+  give(tab, "Singer", "Agreed fee", "900")
+  expect total(tab) == "$86,712.33"
+  tab.click(role(:tab, "Sessions"))
+  take_better_plan(tab)
+  expect saved_in(tab).total() <= 68_130.07 and figures(tab)[3] == "39 of 40"
+  expect finds_nothing(tab)
+}
+
+test "an instrument that no cue uses makes no difference to the offer" {
+  set_time_limit(120s)
+  plain = open_with(salt_road())
+  take_better_plan(plain)
+  expected = saved_in(plain)
+  expect expected.total() <= 60_786.10 and figures(plain)[3] == "39 of 40"
+  plain.close()
+
+  tab = open_with(with_soloist(each<Rate>(5000.00, 25_000.00)))
+  take_better_plan(tab)
+  expect saved_in(tab).cues == expected.cues
+}
+
+test "a costly soloist doesn't hide the smaller savings" {
+  set_time_limit(120s)
+  tab = open_with(with_soloist(25_000.00))
+  edit_cue(tab, "6m7 End Credits", "Soloist", "1")
+  expect total(tab) == "$97,024.33"
+  take_better_plan(tab)
+  expect tab.count(css(".suggestion button")) == 0
+  expect finds_nothing(tab)
 }
