@@ -3,6 +3,7 @@
 // swaps, and at first accepts some that cost more. It finds a good plan, but maybe not the best.
 import random
 import time { Date }
+import ./advice { advise }
 import ./layout { Change, Layout, Lineup }
 import ./plan { Plan }
 import ./proposal { Proposal }
@@ -22,6 +23,11 @@ Standing is Ordered
 
 // Returns none if it finds nothing better. The same plan and day always get the same answer.
 pub fn best_plan(plan: Plan, today: Date, steps: Int = 25_000) -> Proposal? {
+  // It never comes back with nothing while there's a suggestion to take.
+  claim if result is none {
+    every one in advise(plan, today) { one.remedy is none }
+  }
+
   if plan.cues.is_empty() or plan.sessions.is_empty() { return none }
   start = Layout(plan, today)
   chore = (chore_share * typical_fee(plan)).to_int() else panic("a fee is a modest number")

@@ -5,6 +5,7 @@ import ./fixtures {
   with_costs,
 }
 import ./score { Cue, Instrument, Session }
+import ./terms { Rate }
 
 test "two brass cues leave together, though neither saves anything alone" {
   cues = [
@@ -95,4 +96,30 @@ test "the search is scaled by what players are really paid" {
   var plan = plan_of([], [])
   plan.save_instrument(Instrument { ..violin, rate: 0.00, agreed_fee: 900.00 })
   expect typical_fee(plan) == (30_000.0 + 90_000.0) / 2.0
+}
+
+test "an instrument that no cue uses changes nothing that's found" (
+  placed: [Placed; 8],
+  costs: Costs?,
+  rate: Rate,
+  agreed_fee: Rate?,
+  cartage: Rate,
+) {
+  plan = with_costs(three_days(placed, false), costs)
+  var other = copy plan
+  other.save_instrument(Instrument { ..horn, id: 3, name: "Unused", rate, agreed_fee, cartage })
+  expect best_plan(other, march(1), steps: 50)?.after.cues
+    == best_plan(plan, march(1), steps: 50)?.after.cues
+}
+
+// With so few steps, each search misses a lot.
+test "once the answer is taken, there's no better plan and no suggestion to take" (
+  placed: [Placed; 8],
+  is_locked: Bool,
+  costs: Costs?,
+) {
+  plan = with_costs(three_days(placed, is_locked), costs)
+  taken = best_plan(plan, march(1), steps: 5)?.after else plan
+  expect best_plan(taken, march(1), steps: 5) is none
+  expect advice.advise(taken, march(1)).all(it => it.remedy is none)
 }
