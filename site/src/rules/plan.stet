@@ -155,6 +155,10 @@ pub fn Plan.instruments_in_score_order(self) -> List<Instrument> {
   @instruments.sorted_by(instrument => Int(instrument.family))
 }
 
+pub fn Plan.instruments_in_use(self) -> List<Instrument> {
+  @instruments.filter(instrument => @cues.any(cue => cue.need(instrument.id) > 0))
+}
+
 pub fn Plan.bill(self, session: Int) -> Bill {
   // For each instrument, the session hires enough for every cue in it, and no more than one needs.
   claim is_permutation(result.sections.map(section => section.instrument), @instruments)

@@ -46,12 +46,13 @@ pub fn best_plan(plan: Plan, today: Date, steps: Int = 25_000) -> Proposal? {
 
 // In cents.
 fn typical_fee(plan: Plan) -> F64 {
-  fees = plan.instruments.sum(one => match one.agreed_fee {
+  instruments = plan.instruments_in_use()
+  fees = instruments.sum(one => match one.agreed_fee {
     some(agreed) => plan.terms.agreed_pay(one.rate, agreed, 60).0.units
     none => plan.terms.fee(one.rate, 60).units
   })
 
-  F64(fees) / F64(max(1, plan.instruments.size))
+  F64(fees) / F64(max(1, instruments.size))
 }
 
 // Each minute that a session runs over is trouble, and each cue that has its parts takes some away.

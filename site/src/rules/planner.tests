@@ -93,7 +93,7 @@ test "the searches send a cue to the session that already pays the dearer agreed
 }
 
 test "the search is scaled by what players are really paid" {
-  var plan = plan_of([], [])
+  var plan = plan_of([], [cue(1, 10, horns: 1, violins: 1)])
   plan.save_instrument(Instrument { ..violin, rate: 0.00, agreed_fee: 900.00 })
   expect typical_fee(plan) == (30_000.0 + 90_000.0) / 2.0
 }

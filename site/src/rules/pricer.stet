@@ -56,7 +56,7 @@ pub fn Pricer.new(plan: Plan) -> Pricer {
   Pricer {
     terms: plan.terms,
     minutes: plan.cues.map(cue => cue.minutes),
-    parts: plan.instruments.map(one => Part {
+    parts: plan.instruments_in_use().map(one => Part {
       rate: one.rate,
       agreed_fee: one.agreed_fee,
       cartage: one.cartage,
