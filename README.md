@@ -19,6 +19,8 @@ It opens on an example of forty cues, with made-up rates. Choose "start your own
 - **Cues** lists the score, and takes it to and from a spreadsheet. Dates are downloaded as 2027-03-15.
 - **Rates & rules** has the rates, any agreed fees, the extras, each instrument's doubles, the players' names, the minimum bookings, overtime and breaks.
 
+"Find a better plan" needn't find the best plan, but it never says that there's none while a suggestion has something to offer, and an instrument that no cue uses makes no difference to it. On a score of up to 50 cues it searches until it finds nothing more, so a second press finds nothing either. On a larger score it stops after one search, and another press may save more.
+
 Pin a cue to keep it in its session, though its place in the order may change, or lock a session to keep suggestions away from it. A session that's dated before today, by the browser's date, is treated as locked until it's given a later date. Anything can still be changed by hand.
 
 In a sheet with no Number column, a row updates the one cue that has its title, and that cue keeps its number. If several have that title, the sheet is refused, and if none has, the row adds a cue.
@@ -76,6 +78,7 @@ A call list says "Agreed" under "Paid for" for a player who gets that sum. The l
 - **Parts.** No suggestion moves a cue to a session that's before its parts are ready, or moves one whose parts have no date. The cue's dialog shows no price for such a move.
 - **Suggestions** never lose or alter a cue, move a pinned cue to another session, change a locked session's cues, or make a session run over or further over. The saving that one states is the real difference in the total. A swap or a better plan lists every cue that changes session. The suggestion for a session that runs over doesn't name the cue that it moves.
 - **The past.** No suggestion changes the cues of a session that's dated before today, or their order, even if it was offered on an earlier day. The cue's dialog shows no price for a move into or out of such a session.
+- **A better plan.** The search only comes back with nothing if no suggestion has a move or a new order to offer. On a score of up to 50 cues, searching again that day from the plan that it gave finds nothing.
 - **The price** beside a session in the cue's dialog is what saving the cue there does to the total, with any other changes to the cue counted in.
 - **Edits.** Saving, moving or removing a cue leaves the other cues as they were and in their order. Saving or removing a session or an instrument changes nothing else, except that a removed session's cues wait to be placed.
 - **Importing** a sheet changes a cue only if a row matches it, by number or title, and couldn't mean another cue. A cue that's updated keeps its place, its pin and whatever the sheet has no column for. Each row that matches no cue adds one, and no other row does. New cues aren't placed, and the sessions, rates and terms don't change.
@@ -97,7 +100,7 @@ The proofs are about the functions in site/src/rules, and stop at the numbers an
 - That the page hands the rules the right plan and what she typed, and shows what they return. That covers everything that's drawn or printed, how a time is written, and the payroll file, whose Total column adds up to the plan's total. Tests read the figures and bars back, and check that a dialog keeps what she didn't change.
 - That "today" is the browser's own date, on a page that's left open past midnight or whose computer has slept.
 - That a cue from the dialog has no parts date but the one that she gave.
-- That suggestions are found at all. The move for a costly cue, late parts or a cue with no session is compared with trying every move, and so is the place that Save picks in a session. "Find a better plan" is a random search, so it may miss the best plan.
+- That suggestions are found at all. The move for a costly cue, late parts or a cue with no session is compared with trying every move, and so is the place that Save picks in a session. "Find a better plan" is a random search, so it may miss the best plan. How much it saves, that it comes to an end, and that an unused instrument makes no difference to it are only tested.
 - That the searches choose by the full cost. Their quick prices, with agreed fees and with cartage that shifts between sessions, are compared with the real totals.
 - That the board lists two sessions that start together in the order that settles their cartage.
 - Which names of doubles count as blank or the same, how a list of chairs is read from text, and that a refusal names the right double and chair.

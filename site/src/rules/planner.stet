@@ -6,7 +6,7 @@ import time { Date }
 import ./advice { advise }
 import ./layout { Change, Layout, Lineup }
 import ./plan { Plan }
-import ./proposal { Proposal }
+import ./proposal { Proposal, RunningOrder, propose }
 
 // There's a search for each of these. It starts by often accepting a step that hires about this
 // many more players, so the cool searches stay near her plan and the hot ones roam.
@@ -16,6 +16,9 @@ const final_heat = 0.01
 // Each cue that changes session is a chore, so it has to save this share of one player's fee.
 // Otherwise a search would as soon turn the chamber session into the orchestra's, and vice versa.
 const chore_share = 0.2
+
+// A score of up to this many cues is searched again and again, until nothing more is found.
+const small_score = 50
 
 // Less is better. Getting every cue recorded comes before money, and money before idle time.
 data Standing { trouble: Int = 0, cents: Int = 0, idle: Int = 0 }
@@ -28,6 +31,43 @@ pub fn best_plan(plan: Plan, today: Date, steps: Int = 25_000) -> Proposal? {
     every one in advise(plan, today) { one.remedy is none }
   }
 
+  claim (result is none) == (improvement(plan, today, steps) is none)
+  claim if result is some(found) { found.before == plan and found.today == today }
+  claim if result is some(found) and plan.cues.size <= small_score {
+    improvement(found.after, today, steps) is none
+  }
+
+  var latest = try improvement(plan, today, steps)
+  loop {
+    found =
+      propose(plan, today, running_orders(latest.after)) else panic("each step kept the rules")
+    if plan.cues.size > small_score { return found }
+    latest = improvement(found.after, today, steps) else return found
+  }
+}
+
+// On a small score, once she has taken the better plan, a second press finds nothing.
+pub proof fn one_press_is_enough(plan: Plan, today: Date, steps: Int) {
+  require plan.cues.size <= small_score
+  claim if best_plan(plan, today, steps: steps) returns some(found) {
+    best_plan(found.after, today, steps: steps) is none
+  }
+}
+
+fn running_orders(plan: Plan) -> List<RunningOrder> {
+  plan.sessions.map(session => RunningOrder {
+    session: session.id,
+    cues: plan.cues_in(session.id).map(cue => cue.id),
+  })
+}
+
+// The search can miss a saving that's small beside the fees, and that a suggestion still finds.
+fn improvement(plan: Plan, today: Date, steps: Int) -> Proposal? {
+  if search(plan, today, steps) is some(found) { return found }
+  (try advise(plan, today).first_where(one => one.remedy is not none)).remedy
+}
+
+fn search(plan: Plan, today: Date, steps: Int) -> Proposal? {
   if plan.cues.is_empty() or plan.sessions.is_empty() { return none }
   start = Layout(plan, today)
   chore = (chore_share * typical_fee(plan)).to_int() else panic("a fee is a modest number")
