@@ -121,3 +121,11 @@ test "a costly soloist doesn't hide the smaller savings" {
   expect tab.count(css(".suggestion button")) == 0
   expect finds_nothing(tab)
 }
+
+test "it stops saying that there's no better plan once the plan changes" {
+  tab = open_with(two_days())
+  take_better_plan(tab)
+  expect finds_nothing(tab)
+  tab.click("Undo")
+  expect tab.is_visible("Saves $1,200.00") and not tab.is_visible("No better plan was found.")
+}
