@@ -18,14 +18,22 @@ pub view ReplanButton() {
     await sleep(50ms)
     desk.check_date()
     @offer = planner.best_plan(desk.current, desk.today)
-    if @offer is none { toasts.show("No better plan was found.") }
+    if @offer is none { say_none_found() }
   }
 
-  // Another tab may change the plan while the offer is open.
-  task withdraw_offer {
+  // Only a toast that has a button can be withdrawn.
+  action say_none_found() {
+    restart if running
+
+    _ = await toasts.show_with_button("No better plan was found.", "OK", duration: 5s)
+  }
+
+  // Either answer is only true of the plan that was searched, which she or another tab may change.
+  task withdraw_answer {
     restart on desk.current
 
     @offer = none
+    say_none_found.stop()
   }
 
   <button
