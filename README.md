@@ -5,7 +5,7 @@ A page for a composer's assistant. It places a score's cues in recording session
 There's no server, and the plan is saved in the browser. The page is written in Stet, whose pages are experimental. It has been tried only in Chromium.
 
     stet run --watch    # serves it at http://127.0.0.1:8080
-    stet test           # runs the tests
+    stet test           # runs the tests, and with --scripts times a large score
     stet prove          # proves the claims
     stet release        # writes the site to site/dist
 
@@ -19,7 +19,7 @@ It opens on an example of forty cues, with made-up rates. Choose "start your own
 - **Cues** lists the score, and takes it to and from a spreadsheet. Dates are downloaded as 2027-03-15.
 - **Rates & rules** has the rates, any agreed fees, the extras, each instrument's doubles, the players' names, the minimum bookings, overtime and breaks.
 
-"Find a better plan" needn't find the best plan, but it never says that there's none while a suggestion has something to offer, and an instrument that no cue uses makes no difference to it. On a score of up to 50 cues it searches until it finds nothing more, so a second press finds nothing either. On a larger score it stops after one search, and another press may save more.
+"Find a better plan" needn't find the best plan, but it never says that there's none while a suggestion has something to offer, and an instrument that no cue uses makes no difference to it. On a score of up to 50 cues it searches until it finds nothing more, so a second press finds nothing either. On a larger score it stops after one search, which is cut short if the sessions are very long, so another press may save more. With 200 cues a press takes from one to five seconds.
 
 Pin a cue to keep it in its session, though its place in the order may change, or lock a session to keep suggestions away from it. A session that's dated before today, by the browser's date, is treated as locked until it's given a later date. Anything can still be changed by hand.
 
@@ -101,6 +101,7 @@ The proofs are about the functions in site/src/rules, and stop at the numbers an
 - That "today" is the browser's own date, on a page that's left open past midnight or whose computer has slept.
 - That a cue from the dialog has no parts date but the one that she gave.
 - That suggestions are found at all. The move for a costly cue, late parts or a cue with no session is compared with trying every move, and so is the place that Save picks in a session. "Find a better plan" is a random search, so it may miss the best plan. How much it saves, that it comes to an end, and that an unused instrument makes no difference to it are only tested.
+- That a press of "Find a better plan" takes under ten seconds with 200 cues, in 4 to 20 sessions. test/large_score.py times it in Chromium.
 - That the searches choose by the full cost. Their quick prices, with agreed fees and with cartage that shifts between sessions, are compared with the real totals.
 - That the board lists two sessions that start together in the order that settles their cartage.
 - Which names of doubles count as blank or the same, how a list of chairs is read from text, and that a refusal names the right double and chair.

@@ -43,6 +43,8 @@ pub fn Layout.lineup(self, session: Size, take order: List<Size>) -> Lineup {
   Lineup { session, price: @pricer.price(order), order }
 }
 
+pub fn Layout.effort(self, lineup: Lineup) -> Int { @pricer.effort(lineup.order.size) }
+
 pub fn Layout.change(self, take lineups: List<Lineup>) -> Change {
   var extra = Price {
     cents: @cartage(lineups) - @cartage(lineups.map(new => @lineups[new.session])),

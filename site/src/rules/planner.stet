@@ -20,6 +20,12 @@ const chore_share = 0.2
 // A score of up to this many cues is searched again and again, until nothing more is found.
 const small_score = 50
 
+// Very long sessions would hold the page up. So a step that takes several times this `effort` to
+// price counts as several steps, and a session that takes too much is left for a suggestion to
+// tidy.
+const effort_in_a_step = 900
+const most_effort_to_tidy = 1700
+
 // Less is better. Getting every cue recorded comes before money, and money before idle time.
 data Standing { trouble: Int = 0, cents: Int = 0, idle: Int = 0 }
 Standing is Ordered
@@ -74,14 +80,20 @@ fn search(plan: Plan, today: Date, steps: Int) -> Proposal? {
   var best = copy start
   for heat in starting_heats {
     var found = anneal(start, steps, heat, chore)
-    for session in 0..plan.sessions.size {
-      if found.tidy(session) is some(change) { found.apply(change) }
-    }
-
+    if plan.cues.size <= small_score { tidy(edit found) }
     if standing(found, found.lineups, chore) < standing(best, best.lineups, chore) { best = found }
   }
 
+  // On a large score, there's only time to tidy the best.
+  if plan.cues.size > small_score { tidy(edit best) }
   if best.lineups == start.lineups { none } else { best.proposal(best.lineups) }
+}
+
+fn tidy(edit layout: Layout) {
+  for session in 0..layout.lineups.size {
+    if layout.effort(layout.lineups[session]) > most_effort_to_tidy { continue }
+    if layout.tidy(session) is some(change) { layout.apply(change) }
+  }
 }
 
 // In cents.
@@ -116,9 +128,14 @@ fn anneal(start: Layout, steps: Int, first_heat: F64, chore: Int) -> Layout {
   var best = copy start.lineups, best_standing = standing(start, start.lineups, chore)
   var dice = random.new(1)
   fee = typical_fee(start.plan)
-  for step in 0..steps {
-    change = random_change(layout, edit dice) else continue
-    heat = first_heat * (final_heat / first_heat).pow(F64(step) / F64(steps))
+  var steps_taken = 0
+  while steps_taken < steps {
+    progress = F64(steps_taken) / F64(steps)
+    tried = random_change(layout, edit dice)
+    effort = tried?.lineups.sum(lineup => layout.effort(lineup)) else 0
+    steps_taken += max(1, effort / effort_in_a_step)
+    change = tried else continue
+    heat = first_heat * (final_heat / first_heat).pow(progress)
     allowance = -fee * heat * (1.0 - dice.float()).ln()
     if not is_accepted(layout, change, chore, allowance) { continue }
 

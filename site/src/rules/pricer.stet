@@ -70,6 +70,14 @@ pub fn Pricer.running_time(self, order: [Size]) -> Int {
   @terms.finishes_at(order.sum(cue => @minutes[cue]))
 }
 
+// Roughly how much work it is to price this many cues. One plain instrument in one cue counts as 1.
+pub fn Pricer.effort(self, cues: Size) -> Int {
+  cues * @parts.sum(part => {
+    is_plain = part.agreed_fee is none and part.cartage == 0.00 and part.earners.is_empty()
+    if is_plain { 1 } else { 4 }
+  })
+}
+
 pub fn Pricer.has_cartage(self) -> Bool { @parts.any(part => part.cartage > 0.00) }
 
 // The cartage for a date on which these cues are recorded, in cents. Whichever sessions they're in,
