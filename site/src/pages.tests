@@ -132,3 +132,9 @@ pub fn payroll(tab: BrowserTab) -> List<List<Text>> {
   tab.click("Download for payroll")
   csv.rows(tab.downloads()[0].text(), ',')
 }
+
+pub fn end_at(tab: BrowserTab, session: Str, time: Str) {
+  tab.click("Edit {session}")
+  tab.type("Room is free until", time)
+  tab.click("Save")
+}

@@ -1,5 +1,5 @@
-import test_tabs { css, in_row, open_tab }
-import ../pages { figures, open_with, titles_in, two_days }
+import test_tabs { BrowserTab, css, in_row, open_tab, wait }
+import ../pages { end_at, figures, open_with, salt_road, titles_in, two_days }
 import ../rules/fixtures { cue, plan_of, session }
 import ../rules/score { Cue }
 
@@ -108,4 +108,59 @@ test "an overrun, late parts and a better order each give their figures" {
   expect tab.texts(css(".suggestion footer b")) == ["25 min less idle"]
   tab.click("Reorder")
   expect figures(tab)[2] == "0 min"
+}
+
+// All that the card for Orchestra's overrun says, from top to bottom.
+fn overrun_card(tab: BrowserTab, minutes: Int) -> List<Text> {
+  tab.click(css(".suggestions > button"))
+  tab.texts(in_row("Orchestra runs {minutes} min over", css("p, footer > *")))
+}
+
+test "an overrun's move says how far over it leaves the session, if it isn't enough" {
+  set_time_limit(120s)
+  tab = open_with(salt_road())
+  end_at(tab, "Orchestra", "11:45")
+  expect overrun_card(tab, 50) == [
+    "The room is free until 11:45.",
+    "Orchestra would still be 20 min over.",
+    "Adds $873.28",
+    "Move to Finale",
+  ]
+}
+
+test "if no single move helps an overrun, she's pointed to a better plan, which ends it" {
+  set_time_limit(120s)
+  tab = open_with(salt_road())
+  for (name, time) in [
+    ("Orchestra", "12:30"),
+    ("Strings", "17:15"),
+    ("Chamber", "13:00"),
+    ("Finale", "13:15"),
+  ] {
+    end_at(tab, name, time)
+  }
+
+  expect overrun_card(tab, 5)[1..]
+    == ["No single move helps. Try “Find a better plan” before you book more room time."]
+  tab.click("Find a better plan")
+  wait(1s)
+  expect tab.texts(css(".overrun")) == ["This ends Orchestra's overrun."]
+  tab.click("Use this plan")
+  expect tab.count(css(".gauge")) == 4 and tab.count(css(".gauge.over")) == 0
+}
+
+test "a locked session's overrun is put down to the lock, and a better plan says that it stays" {
+  set_time_limit(120s)
+  tab = open_with(salt_road())
+  end_at(tab, "Orchestra", "12:15")
+  tab.click("Edit Orchestra")
+  tab.click("Lock it, so no suggestion changes it")
+  tab.click("Save")
+  expect overrun_card(tab, 20)[1..] == ["It's locked, so no move is suggested."]
+  before = titles_in(tab, "Orchestra")
+  tab.click("Find a better plan")
+  wait(1s)
+  expect tab.texts(css(".overrun")) == ["Orchestra is still 20 min over."]
+  tab.click("Use this plan")
+  expect titles_in(tab, "Orchestra") == before
 }
