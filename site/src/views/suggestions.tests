@@ -1,7 +1,9 @@
 import test_tabs { BrowserTab, css, in_row, open_tab, wait }
-import ../pages { end_at, figures, open_with, salt_road, titles_in, two_days }
-import ../rules/fixtures { cue, plan_of, session }
-import ../rules/score { Cue }
+import ../pages { end_at, figures, open_with, salt_road, saved_in, titles_in, two_days }
+import ../rules/fixtures { Placed, Short, cue, plan_of, session, three_days }
+import ../rules/plan { Plan }
+import ../rules/score { Cue, Session }
+import ../rules/words
 
 with test_tabs
 
@@ -163,4 +165,72 @@ test "a locked session's overrun is put down to the lock, and a better plan says
   expect tab.texts(css(".overrun")) == ["Orchestra is still 20 min over."]
   tab.click("Use this plan")
   expect titles_in(tab, "Orchestra") == before
+}
+
+// Two of the three sessions are short enough that they often run over.
+fn crowded(placed: [Placed], is_locked: Bool, length: Short) -> Plan {
+  var plan = three_days(placed, is_locked)
+  for one in copy plan.sessions {
+    if one.id != 10 { plan.save_session(Session { ..one, length }) }
+  }
+
+  plan
+}
+
+fn minutes_over(plan: Plan, one: Session) -> Int { plan.bill(one.id).running_time - one.length }
+
+fn open_in_full(plan: Plan) -> BrowserTab {
+  tab = open_with(plan)
+  if tab.count(css(".suggestions > button")) > 0 { tab.click(css(".suggestions > button")) }
+  tab
+}
+
+test "each overrun's card says what its move really leaves, or why it has none" (
+  placed: [Placed; 5],
+  is_locked: Bool,
+  length: Short,
+) {
+  set_time_limit(120s)
+  plan = crowded(placed, is_locked, length)
+  tab = open_in_full(plan)
+  for one in plan.sessions.filter(it => minutes_over(plan, it) > 0) {
+    card = "{one.name} runs {words.length(minutes_over(plan, one))} over"
+    said = tab.texts(in_row(card, css(".excuses, .still-over"))).join(" ")
+    if tab.count(in_row(card, css("button"))) == 0 {
+      expect said.starts_with(if one.is_locked { "It's locked" } else { "No single move helps." })
+      continue
+    }
+
+    tab.click(in_row(card, css("button")))
+    left = minutes_over(saved_in(tab), one)
+    expect said
+      == if left > 0 { "{one.name} would still be {words.length(left)} over." } else { "" }
+    tab.click("Undo")
+  }
+}
+
+test "a better plan names each overrun that it ends or leaves, and no other" (
+  placed: [Placed; 5],
+  is_locked: Bool,
+  length: Short,
+) {
+  set_time_limit(120s)
+  plan = crowded(placed, is_locked, length)
+  tab = open_with(plan)
+  tab.click("Find a better plan")
+  wait(1s)
+  if tab.is_visible("No better plan was found.") { return }
+  said = tab.texts(css(".overrun"))
+  tab.click("Use this plan")
+  var expected = List<Text>()
+  for one in plan.sessions_by_date() {
+    left = minutes_over(saved_in(tab), one)
+    if left > 0 {
+      expected.push("{one.name} is still {words.length(left)} over.")
+    } else if minutes_over(plan, one) > 0 {
+      expected.push("This ends {one.name}'s overrun.")
+    }
+  }
+
+  expect said == expected
 }
