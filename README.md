@@ -21,6 +21,8 @@ It opens on an example of forty cues, with made-up rates. Choose "start your own
 
 "Find a better plan" needn't find the best plan, but it never says that there's none while a suggestion has something to offer, and an instrument that no cue uses makes no difference to it. On a score of up to 50 cues it searches until it finds nothing more, so a second press finds nothing either. On a larger score it stops after one search, which is cut short if the sessions are very long, so another press may save more. With 200 cues a press takes from one to five seconds.
 
+For a session that runs over, the suggestion is the one move that does most to end that, and it says how far over the session would still be. If no single move helps, it points to "Find a better plan", unless the session is locked or past, and then it says so. A better plan names each session whose overrun it ends, and each that's still over, with its minutes.
+
 Pin a cue to keep it in its session, though its place in the order may change, or lock a session to keep suggestions away from it. A session that's dated before today, by the browser's date, is treated as locked until it's given a later date. Anything can still be changed by hand.
 
 In a sheet with no Number column, a row updates the one cue that has its title, and that cue keeps its number. If several have that title, the sheet is refused, and if none has, the row adds a cue.
@@ -79,6 +81,7 @@ A call list says "Agreed" under "Paid for" for a player who gets that sum. The l
 - **Suggestions** never lose or alter a cue, move a pinned cue to another session, change a locked session's cues, or make a session run over or further over. The saving that one states is the real difference in the total. A swap or a better plan lists every cue that changes session. The suggestion for a session that runs over doesn't name the cue that it moves.
 - **The past.** No suggestion changes the cues of a session that's dated before today, or their order, even if it was offered on an earlier day. The cue's dialog shows no price for a move into or out of such a session.
 - **A better plan.** The search only comes back with nothing if no suggestion has a move or a new order to offer. On a score of up to 50 cues, searching again that day from the plan that it gave finds nothing.
+- **Overruns.** The minutes that a suggestion would leave a session over are its real running time less its room time. A better plan lists every session that runs over before it or after it.
 - **The price** beside a session in the cue's dialog is what saving the cue there does to the total, with any other changes to the cue counted in.
 - **Edits.** Saving, moving or removing a cue leaves the other cues as they were and in their order. Saving or removing a session or an instrument changes nothing else, except that a removed session's cues wait to be placed.
 - **Importing** a sheet changes a cue only if a row matches it, by number or title, and couldn't mean another cue. A cue that's updated keeps its place, its pin and whatever the sheet has no column for. Each row that matches no cue adds one, and no other row does. New cues aren't placed, and the sessions, rates and terms don't change.

@@ -125,6 +125,25 @@ pub fn Proposal.moves(self) -> List<Move> {
 
 pub fn Proposal.idle_saved(self) -> Int { @before.idle() - @after.idle() }
 
+// The minutes by which a session would still run over.
+pub fn Proposal.left_over(self, session: Session) -> Int {
+  claim result == max(0, @after.bill(session.id).running_time - session.length)
+
+  max(0, time_in(@after, session) - session.length)
+}
+
+// The sessions that run over now, by date.
+pub fn Proposal.overruns(self) -> List<Session> {
+  claim every session in @before.sessions {
+    result.has(session) == (@before.bill(session.id).running_time > session.length)
+  }
+
+  // So none that would run over afterward goes unmentioned.
+  claim every session in @after.sessions { result.has(session) or @left_over(session) == 0 }
+
+  @before.sessions_by_date().filter(session => time_in(@before, session) > session.length)
+}
+
 // A proposal may have been on offer since before midnight.
 pub fn Proposal.changes_the_past(self, today: Date) -> Bool {
   claim if today <= @today { not result }

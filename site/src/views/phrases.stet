@@ -5,7 +5,7 @@ import ../rules/advice { Concern }
 import ../rules/burden { Burden }
 import ../rules/layout { Obstacle }
 import ../rules/proposal { Proposal }
-import ../rules/score { Cue }
+import ../rules/score { Cue, Session }
 import ../rules/terms { Money }
 import ../rules/words
 
@@ -54,6 +54,13 @@ pub table excuse(obstacle: Obstacle?) -> Str {
   some(:no_parts)      => "parts not ready"
   some(:no_room)       => "no room"
   none                 => "saves nothing"
+}
+
+// Why no move is suggested for a session that runs over.
+pub fn no_relief(session: Session) -> Str {
+  if session.has_passed(desk.today) { return "Its day has passed, so no move is suggested." }
+  if session.is_locked { return "It's locked, so no move is suggested." }
+  "No single move helps. Try “Find a better plan” before you book more room time."
 }
 
 // What the button that accepts a remedy says.

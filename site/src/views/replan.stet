@@ -75,6 +75,14 @@ view Offer(proposal: Proposal, on.close) {
         <dd>"{words.length(proposal.before.idle())} → {words.length(proposal.after.idle())}"</dd>
       </div>
     </dl>
+    for session in proposal.overruns() {
+      minutes = proposal.left_over(session)
+      if minutes == 0 {
+        <p class="overrun success">"This ends {session.name}'s overrun."</p>
+      } else {
+        <p class="overrun danger">"{session.name} is still {words.length(minutes)} over."</p>
+      }
+    }
     if @moves.is_empty() {
       <p>"Only the running orders change."</p>
     } else {

@@ -102,7 +102,9 @@ test "one press saves all that a second would" {
 test "an instrument that no cue uses makes no difference to the offer" {
   set_time_limit(120s)
   plain = open_with(salt_road())
-  take_better_plan(plain)
+  search(plain)
+  expect plain.count(css(".overrun")) == 0
+  plain.click("Use this plan")
   expected = saved_in(plain)
   expect expected.total() <= 60_786.10 and figures(plain)[3] == "39 of 40"
   plain.close()

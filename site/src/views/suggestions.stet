@@ -1,8 +1,9 @@
 // The list of suggestions beside the board.
 import icons { Icon }
 import ../desk
-import ../rules/advice { Advice, advise }
+import ../rules/advice { Advice, Concern, advise }
 import ../rules/proposal { Proposal }
+import ../rules/words
 import ./phrases
 import ./replan { ReplanButton }
 
@@ -38,11 +39,9 @@ view Suggestion(advice: Advice) {
     </h3>
     <p class="detail">{phrases.detail(advice.concern)}</p>
     if advice.remedy is some(remedy) {
-      <Remedy remedy={remedy}/>
-    } else if advice.concern is :overrun(session, _) and session.has_passed(desk.today) {
-      <p class="excuses">"Its day has passed, so no move is suggested."</p>
-    } else if advice.concern is :overrun(_, _) {
-      <p class="excuses">"None of its cues can move. Lengthen it, or add a session."</p>
+      <Remedy concern={advice.concern} remedy={remedy}/>
+    } else if advice.concern is :overrun(session, _) {
+      <p class="excuses">{phrases.no_relief(session)}</p>
     } else if not advice.excuses.is_empty() and advice.concern.cue()?.parts_ready is not none {
       reasons = advice.excuses.map(it => "{it.session.name}: {phrases.excuse(it.obstacle)}.")
       <p class="excuses">"There's nowhere better. {reasons.join(" ")}"</p>
@@ -50,11 +49,16 @@ view Suggestion(advice: Advice) {
   </article>
 }
 
-view Remedy(remedy: Proposal) {
+view Remedy(concern: Concern, remedy: Proposal) {
   live moves = remedy.moves()
 
   if @moves.size > 1 {
     <p class="swap">{@moves.map(move => "{move.cue.name()} goes to {move.to.name}.").join(" ")}</p>
+  }
+  if concern is :overrun(session, _) and remedy.left_over(session) > 0 {
+    <p class="still-over danger">
+      "{session.name} would still be {words.length(remedy.left_over(session))} over."
+    </p>
   }
   <footer>
     <b class.success={remedy.saving > 0.00}>{phrases.effect(remedy)}</b>
