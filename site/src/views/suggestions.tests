@@ -118,12 +118,25 @@ fn overrun_card(tab: BrowserTab, minutes: Int) -> List<Text> {
   tab.texts(in_row("Orchestra runs {minutes} min over", css("p, footer > *")))
 }
 
+test "an overrun's move names its cue" {
+  set_time_limit(120s)
+  tab = open_with(salt_road())
+  end_at(tab, "Orchestra", "12:15")
+  expect overrun_card(tab, 20) == [
+    "The room is free until 12:15.",
+    "4m4 Caravan goes to Finale.",
+    "Saves $1,859.32",
+    "Move to Finale",
+  ]
+}
+
 test "an overrun's move says how far over it leaves the session, if it isn't enough" {
   set_time_limit(120s)
   tab = open_with(salt_road())
   end_at(tab, "Orchestra", "11:45")
   expect overrun_card(tab, 50) == [
     "The room is free until 11:45.",
+    "1m1 Main Title goes to Finale.",
     "Orchestra would still be 20 min over.",
     "Adds $873.28",
     "Move to Finale",
