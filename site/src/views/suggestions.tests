@@ -247,3 +247,19 @@ test "a better plan names each overrun that it ends or leaves, and no other" (
 
   expect said == expected
 }
+
+test "every suggestion names each cue that taking it moves to another session" (
+  placed: [Placed; 5],
+  length: Short,
+) {
+  set_time_limit(120s)
+  plan = crowded(placed, false, length)
+  tab = open_in_full(plan)
+  for card in tab.texts(css(".suggestion:has(button) h3")) {
+    said = tab.texts(in_row(card, css("h3, p"))).join(" ")
+    tab.click(in_row(card, css("button")))
+    moved = saved_in(tab).cues.filter(it => it.session != plan.cue(it.id)?.session)
+    expect moved.map(it => it.name()).filter(name => not said.contains(name)) == []
+    tab.click("Undo")
+  }
+}
