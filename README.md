@@ -78,7 +78,7 @@ A call list says "Agreed" under "Paid for" for a player who gets that sum. The l
 - **Totals.** The room is billed for its minimum, and then for the fewest whole steps that cover the session, rounded up to the cent. An empty session costs nothing. A session's total is exactly its players' totals plus the room, and the plan's total is the sum of its sessions'.
 - **Call lists** have one line for each player hired, with that chair's own name, times, doubles, fee and extras. A line gives the time that its fee is for, unless the player gets the agreed fee. The lines' totals and the room add up to the session's total.
 - **Parts.** No suggestion moves a cue to a session that's before its parts are ready, or moves one whose parts have no date. The cue's dialog shows no price for such a move.
-- **Suggestions** never lose or alter a cue, move a pinned cue to another session, change a locked session's cues, or make a session run over or further over. The saving that one states is the real difference in the total. A swap or a better plan lists every cue that changes session. The suggestion for a session that runs over doesn't name the cue that it moves.
+- **Suggestions** never lose or alter a cue, move a pinned cue to another session, change a locked session's cues, or make a session run over or further over. The saving that one states is the real difference in the total. The list of its moves has every cue that changes session, and no other.
 - **The past.** No suggestion changes the cues of a session that's dated before today, or their order, even if it was offered on an earlier day. The cue's dialog shows no price for a move into or out of such a session.
 - **A better plan.** The search only comes back with nothing if no suggestion has a move or a new order to offer. On a score of up to 50 cues, searching again that day from the plan that it gave finds nothing.
 - **Overruns.** The minutes that a suggestion would leave a session over are its real running time less its room time. A better plan lists every session that runs over before it or after it.
@@ -105,6 +105,7 @@ The proofs are about the functions in site/src/rules, and stop at the numbers an
 - That a cue from the dialog has no parts date but the one that she gave.
 - That suggestions are found at all. The move for a costly cue, late parts or a cue with no session is compared with trying every move, and so is the place that Save picks in a session. "Find a better plan" is a random search, so it may miss the best plan. How much it saves, that it comes to an end, and that an unused instrument makes no difference to it are only tested.
 - That a press of "Find a better plan" takes under ten seconds with 200 cues, in 4 to 20 sessions. test/large_score.py times it in Chromium.
+- That every suggestion's card names each cue that it moves to another session, and that the cards and the better plan's dialog say what's left of an overrun. Tests read them, take them and compare.
 - That the searches choose by the full cost. Their quick prices, with agreed fees and with cartage that shifts between sessions, are compared with the real totals.
 - That the board lists two sessions that start together in the order that settles their cartage.
 - Which names of doubles count as blank or the same, how a list of chairs is read from text, and that a refusal names the right double and chair.

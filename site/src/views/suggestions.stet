@@ -52,7 +52,8 @@ view Suggestion(advice: Advice) {
 view Remedy(concern: Concern, remedy: Proposal) {
   live moves = remedy.moves()
 
-  if @moves.size > 1 {
+  // The headline has already named the cue that the concern is about.
+  if @moves.any(move => move.cue.id != concern.cue()?.id) {
     <p class="swap">{@moves.map(move => "{move.cue.name()} goes to {move.to.name}.").join(" ")}</p>
   }
   if concern is :overrun(session, _) and remedy.left_over(session) > 0 {
