@@ -117,9 +117,18 @@ The proofs are about the functions in site/src/rules, and stop at the numbers an
 - That the dialog refuses an agreed fee that wouldn't do as a rate, and that an agreed fee changes no bar in the chart.
 - Saving, Undo, starting a new plan, and that one tab doesn't erase another's changes, even from a dialog that was already open. Two saves within a few milliseconds can still lose one.
 
+## Limits
+
+- **Short rows.** A sheet's row that stops short has its missing cells taken as blanks, with no warning. That takes away the cue's parts date or players in those columns.
+- **Renumbered cues.** Rows go by number, so two cues whose numbers are swapped in a sheet trade titles, and each title gets the other's session and whatever the sheet has no column for, such as its players and parts date. The preview gives only a count.
+- **Two cues that bring in a section together** get no warning and no suggestion, since neither saves anything by leaving alone. "Find a better plan" can move both.
+- **A mistyped count's price.** While a count in a cue's dialog can't be read, as with `14+2`, the prices take it as no players. Save is refused until it's mended.
+- **Overlaps on call lists.** The board warns that two sessions overlap, but their call lists don't, even if they call the same chair.
+- **A printout's second sheet.** A call list that runs on to a second sheet doesn't repeat its session or date there.
+- **A pinned cue with no session,** as when its session was removed, gets no suggestion, and a better plan leaves it unplaced without saying that the pin is why. Unpin it, or place it by hand.
+
 ## What was decided where the brief is silent
 
-- **A question for the owner:** may an agreed fee be less than the minimum booking, or than the hourly rate for the time played? The request for agreed fees doesn't say, and those minimums have always held, so for now a lower fee is made up to them.
 - An agreed fee of 0 isn't a blank. Like any low fee it's made up to the minimum, with no overtime.
 - Parts that are ready on a session's day are in time for it. A cue can still be put anywhere by hand, and the page warns if that's too early.
 - A session has passed at midnight after its date, even if it runs on later. An open offer that would change it is then withdrawn. A cue that's moved into or out of one from its dialog goes last in its new session, as with a lock.
