@@ -19,7 +19,7 @@ It opens on an example of forty cues, with made-up rates. Choose "start your own
 - **Cues** lists the score, and takes it to and from a spreadsheet. Dates are downloaded as 2027-03-15.
 - **Rates & rules** has the rates, any agreed fees, the extras, each instrument's doubles, the players' names, the minimum bookings, overtime and breaks.
 
-"Find a better plan" needn't find the best plan, but it never says that there's none while a suggestion has something to offer, and an instrument that no cue uses makes no difference to it. On a score of up to 50 cues it searches until it finds nothing more, so a second press finds nothing either. On a larger score it stops after one search, which is cut short if the sessions are very long, so another press may save more. With 200 cues a press takes from one to five seconds.
+"Find a better plan" needn't find the best plan, but it never says that there's none while a suggestion has something to offer, and an instrument that no cue uses makes no difference to it. On a score of up to 50 cues it searches until it finds nothing more, so a second press finds nothing either. On a larger score it stops after one search, which is cut short if the sessions are very long, so another press may save more. A press took about a second on the example, and from one to six with 200 cues. A small score has no time limit, and one of 50 cues with every extra and no two cues alike took up to eleven.
 
 For a session that runs over, the suggestion is the one move that does most to end that, and it says how far over the session would still be. If no single move helps, it points to "Find a better plan", unless the session is locked or past, and then it says so. A better plan names each session whose overrun it ends, and each that's still over, with its minutes.
 
@@ -29,9 +29,9 @@ In a sheet with no Number column, a row updates the one cue that has its title, 
 
 A sheet that has anything under a blank heading is refused, and the first such column is named, counting from 1. A column that's blank all the way down is ignored.
 
-A sheet with a ditto mark, which is a `"` alone in a cell, is refused, and the first row that has one is named. A note of several lines still imports if it's quoted as a spreadsheet quotes it. The text can't always say which is meant, so the rule is that an opening quote with nothing after it in its cell is a ditto mark. Its limit is that a quoted cell which begins with a line break is refused as one too. So is one that begins with the sheet's tab or comma, unless it's on one line and its row has all its cells. A mark that's itself quoted, as `""""`, hides nothing, and is read as plain text.
+A sheet with a ditto mark, which is a `"` alone in a cell, is refused, and the first row that has one is named. A note of several lines still imports if it's quoted as a spreadsheet quotes it. The text can't always say which is meant, so the rule is that an opening quote with nothing after it in its cell is a ditto mark. Its limit is that a quoted cell which begins with a line break is refused as one too. So is one that begins with the sheet's separator, such as its tab or comma, unless it's on one line and its row has all its cells. A mark that's itself quoted, as `""""`, hides nothing, and is read as plain text.
 
-Two stray quotes, as in `"as above` and `12"`, can't be told from a quoted note either, and all that's between them is read as one cell. The preview warns of each row where that may have happened: one with a cell that holds the sheet's tab or comma, if that cell has several lines or the row is short.
+Two stray quotes, as in `"as above` and `12"`, can't be told from a quoted note either, and all that's between them is read as one cell. The preview warns of each row where that may have happened: one with a cell that holds the sheet's separator, if that cell has several lines or the row is short.
 
 A sheet's dates may also be written as 3/12/2027 or 14.3.27, where a year of two digits is in the 2000s. The order is never guessed. The import asks whether the day or the month is first, and spells out the first such date as it will be read. The answer covers that whole sheet and no other, and a date that doesn't exist in that order refuses it.
 
@@ -89,7 +89,7 @@ A call list says "Agreed" under "Paid for" for a player who gets that sum. The l
 - **Nothing is dropped unsaid.** Each filled cell of a sheet that's accepted is in a column that's read, or under a heading that's listed as left out.
 - **The plan** never has a cue in two sessions, in a session that's gone, or needing an instrument or a double that isn't listed. No cue has a double on a chair that it doesn't use. A cue or an instrument that would break this isn't saved, and the plan stays as it was.
 
-The three rules for imports start from the rows and columns that were found in the sheet. Finding those is only tested.
+The three rules for imports start from the rows and columns that were found in the sheet. Finding those is only tested, as are the refusal of ditto marks and the warning about stray quotes.
 
 The proofs are about the functions in site/src/rules, and stop at the numbers and plans that those return. They say nothing about a call that panics, as one would if a sum overflowed.
 
@@ -112,7 +112,7 @@ The proofs are about the functions in site/src/rules, and stop at the numbers an
 - That a call list with every column fits a phone and the width of a sheet of A4. That's measured in Chromium, and hasn't been tried on paper.
 - Which cues are pointed out as costly, and the sum in the warning. Only the count of players hired for just one cue is proved.
 - The warnings about late parts, overruns and overlaps, the order of the sessions, and idle time for the whole score.
-- How a cue sheet is written, how it's split into rows and cells and its headings and ditto marks are recognized, how numbers and titles are compared, and how the three numbers are got from a date such as 3/12/27. That a sound sheet is accepted at all, and when the order of its dates is asked for.
+- How a cue sheet is written, how it's split into rows and cells and its headings are recognized, how numbers and titles are compared, and how the three numbers are got from a date such as 3/12/27. That a sound sheet is accepted at all, and when the order of its dates is asked for.
 - That a plan from before there were extras, or agreed fees, costs what it did, by opening files that the old pages saved.
 - That the dialog refuses an agreed fee that wouldn't do as a rate, and that an agreed fee changes no bar in the chart.
 - Saving, Undo, starting a new plan, and that one tab doesn't erase another's changes, even from a dialog that was already open. Two saves within a few milliseconds can still lose one.
