@@ -1,8 +1,8 @@
 // What a plan costs with agreed fees, entered as she would.
 import test_tabs { BrowserTab, css, in_row, open_tab, role }
 import ./pages {
-  cost_of, edit_cue, figures, give, give_doubles, open_with, paid, payroll, rows_of, salt_road,
-  saved_in, total,
+  cost_of, edit_cue, enter, figures, give, give_doubles, open_file, open_with, paid, payroll,
+  rows_of, salt_road, saved_in, total,
 }
 import ./rules/terms { Money }
 
@@ -10,13 +10,6 @@ with test_tabs
 
 // The page saved this before it knew of agreed fees. It has overtime and every extra.
 const old_file: [u8] = embed "plan_before_agreed_fees.json"
-
-fn open_file(bytes: [u8]) -> BrowserTab {
-  tab = open_tab("/", browser: "laptop")
-  tab.add_file("plan.json", "application/json", bytes)
-  tab.type(css(".masthead input[type=file]"), "plan.json")
-  tab
-}
 
 fn open_with_fee(instrument: Str, fee: Str) -> BrowserTab {
   tab = open_with(salt_road())
@@ -58,8 +51,7 @@ test "the premium and on-costs are worked out from an agreed fee, and cartage is
   tab = open_with_fee("Harp", "900")
   give(tab, "Harp", "Principal's premium", "25")
   give(tab, "Harp", "Cartage", "150.00")
-  tab.type("On-costs", "21.35")
-  tab.press("enter")
+  enter(tab, "On-costs", "21.35")
   expect pay_line(tab, "Orchestra", "Harp 1", 6)
     == "Agreed|$900.00|$225.00|$150.00|$240.19|$1,515.19"
   expect pay_line(tab, "Strings", "Harp 1", 5) == "Agreed|$900.00|$225.00|$240.19|$1,365.19"
@@ -115,7 +107,9 @@ test "an agreed fee outlasts a reload and a file, and Undo brings it back once i
   tab.reload()
   expect total(tab) == "$72,976.83"
   tab.click("Save to a file")
-  expect total(open_file(tab.downloads()[0].body)) == "$72,976.83"
+  elsewhere = open_tab("/", browser: "laptop")
+  open_file(elsewhere, tab.downloads()[0].body)
+  expect total(elsewhere) == "$72,976.83"
 
   give(tab, "Harp", "Agreed fee", "")
   expect total(tab) == "$72,024.33" and saved_in(tab) == salt_road()
@@ -136,7 +130,8 @@ test "an agreed fee that's below the minimum booking stands only once the rate i
 // These figures are the ones that the old page gave.
 test "a file from before there were agreed fees has the same total, call lists and payroll" {
   set_time_limit(120s)
-  tab = open_file(old_file)
+  tab = open_tab("/")
+  open_file(tab, old_file)
   expect total(tab) == "$7,345.25"
   expect payroll(tab).map(row => row.join(","))[1..] == [
     "Session 10,2027-03-08,Horn 1,Ana,10:00,13:30,0,375.04,,93.76,0.00,12.50,100.09,581.39",

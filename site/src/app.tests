@@ -1,6 +1,5 @@
-import json
 import test_tabs { css, in_row, open_blank_tab, open_tab, role, wait }
-import ./pages { figures, open_with, two_days }
+import ./pages { figures, open_with, two_days, visit_with }
 import ./rules/fixtures { plan_of, session }
 
 with test_tabs
@@ -45,8 +44,7 @@ test "a page that's been left open shows what it would after a reload" {
   (zone, hours) = (each("Asia/Tokyo", "America/Los_Angeles"), each(7, 23, 50))
   tab = open_blank_tab()
   tab.set_time_zone(zone)
-  tab.store(:local, "plan", json.encode(plan_of([session(10, day: 1), session(20, day: 2)], [])))
-  tab.visit("/")
+  visit_with(tab, plan_of([session(10, day: 1), session(20, day: 2)], []))
   wait(1h * hours + 5m)
   before = tab.screen()
   tab.reload()

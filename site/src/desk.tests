@@ -2,15 +2,11 @@
 // the other's changes, and mustn't erase them.
 import json
 import test_tabs { BrowserTab, open_tab, role }
-import ./pages { figures, open_with, saved_in, two_days }
+import ./pages { figures, open_with, paste_sheet, save_from_another_tab, saved_in, two_days }
 import ./rules/fixtures { cue, horn, march, session }
 import ./rules/score { Instrument }
 
 with test_tabs
-
-fn save_unheard(tab: BrowserTab, changed: Plan) {
-  tab.store(:local, "plan", json.encode(changed), is_heard: false)
-}
 
 fn with_cue_added(take plan: Plan) -> Plan {
   plan.save_cue(cue(plan.unused_id(), 10))
@@ -21,7 +17,7 @@ test "a new cue doesn't replace one that another tab has added" {
   tab = open_with(two_days())
   tab.click("Add cue")
   tab.type("Title", "Chase")
-  save_unheard(tab, with_cue_added(two_days()))
+  save_from_another_tab(tab, with_cue_added(two_days()), is_heard: false)
   tab.click("Save")
   expect saved_in(tab).cues[6..].map(it => it.title) == ["Cue 21", "Chase"]
 }
@@ -31,7 +27,7 @@ test "a new session doesn't replace one that another tab has added" {
   tab.click("Add session")
   var changed = two_days()
   changed.save_session(session(changed.unused_id(), day: 10))
-  save_unheard(tab, changed)
+  save_from_another_tab(tab, changed, is_heard: false)
   tab.click("Save")
   expect saved_in(tab).sessions[2..].map(it => it.name) == ["Session 21", "Session 3"]
 }
@@ -44,17 +40,15 @@ test "a new instrument doesn't replace one that another tab has added" {
   tab.type("Hourly rate", "90")
   var changed = two_days()
   changed.save_instrument(Instrument { ..horn, id: changed.unused_id(), name: "Tuba" })
-  save_unheard(tab, changed)
+  save_from_another_tab(tab, changed, is_heard: false)
   tab.click("Save")
   expect saved_in(tab).instruments[2..].map(it => it.name) == ["Tuba", "Duduk"]
 }
 
 test "an import keeps a cue that another tab has added" {
   tab = open_with(two_days())
-  tab.click("Cues")
-  tab.click("Import a cue sheet")
-  tab.paste("Cue sheet", "Title,Minutes\nChase,20")
-  save_unheard(tab, with_cue_added(two_days()))
+  paste_sheet(tab, "Title,Minutes\nChase,20")
+  save_from_another_tab(tab, with_cue_added(two_days()), is_heard: false)
   tab.click("Import")
   expect saved_in(tab).cues[6..].map(it => it.title) == ["Cue 21", "Chase"]
 }
@@ -66,7 +60,7 @@ fn remove_cue_4(tab: BrowserTab) {
 
 test "Undo takes back only this tab's change, if another tab's came first" {
   tab = open_with(two_days())
-  save_unheard(tab, with_cue_added(two_days()))
+  save_from_another_tab(tab, with_cue_added(two_days()), is_heard: false)
   remove_cue_4(tab)
   tab.click("Undo")
   expect saved_in(tab) == with_cue_added(two_days())
@@ -78,14 +72,14 @@ test "Undo and Redo do nothing, if another tab's change came last" {
   button = each("Undo", "Redo")
   if button == "Redo" { tab.click("Undo") }
   theirs = with_cue_added(saved_in(tab))
-  save_unheard(tab, theirs)
+  save_from_another_tab(tab, theirs, is_heard: false)
   tab.click(button)
   expect saved_in(tab) == theirs
 }
 
 test "a tab that still shows the example asks before it replaces another tab's plan" {
   tab = open_tab("/")
-  save_unheard(tab, two_days())
+  save_from_another_tab(tab, two_days(), is_heard: false)
   tab.click("New plan")
   tab.click(each("An empty plan, with these rates", "The example"))
   expect tab.is_visible("Replace “Test”?") and saved_in(tab) == two_days()
@@ -144,14 +138,14 @@ test "a cue's players don't go to the new instrument that has taken their instru
   tab.type("Duduk", "1")
   plan.remove_instrument(21)
   plan.save_instrument(Instrument { ..horn, id: plan.unused_id(), name: "Tuba" })
-  save_unheard(tab, plan)
+  save_from_another_tab(tab, plan, is_heard: false)
   tab.click("Save")
   expect saved_in(tab) == plan and tab.has_text(role(:alert), "in another tab")
 }
 
 test "the plan that's saved to a file has another tab's changes" {
   tab = open_with(two_days())
-  save_unheard(tab, with_cue_added(two_days()))
+  save_from_another_tab(tab, with_cue_added(two_days()), is_heard: false)
   tab.click("Save to a file")
   expect json.try_decode<Plan>(tab.downloads()[0].text()) == with_cue_added(two_days())
 }
@@ -163,7 +157,7 @@ test "a sheet that's downloaded has another tab's changes" {
   tab.click(role(:tab, screen))
   var changed = two_days()
   changed.save_instrument(Instrument { ..horn, name: "Tuba" })
-  save_unheard(tab, changed)
+  save_from_another_tab(tab, changed, is_heard: false)
   tab.click(button)
   expect tab.downloads()[0].text().contains("Tuba")
 }

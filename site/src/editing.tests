@@ -1,7 +1,6 @@
 // Whatever another tab does while a dialog is open, that dialog mustn't undo it.
-import json
 import test_tabs { BrowserTab, role }
-import ./pages { open_with, saved_in, two_days }
+import ./pages { open_with, save_from_another_tab, saved_in, two_days }
 import ./rules/fixtures { cue, horn, march, session }
 import ./rules/plan { Plan }
 
@@ -68,7 +67,7 @@ test "a dialog whose item another tab has changed says so, and loses neither's w
   meddling = each(Meddling.all)
   tab = open_dialog(meddling.touches)
   theirs = meddled(saved_in(tab), meddling)
-  tab.store(:local, "plan", json.encode(theirs), is_heard: each(true, false))
+  save_from_another_tab(tab, theirs, is_heard: each(true, false))
   tab.click(each("Save", "Remove"))
   expect saved_in(tab) == theirs
   expect tab.has_text(role(:alert), "in another tab")
@@ -81,7 +80,7 @@ test "a dialog still works if another tab has changed something else, and keeps 
   if meddling.touches == dialog { return }
   tab = open_dialog(dialog)
   theirs = meddled(saved_in(tab), meddling)
-  tab.store(:local, "plan", json.encode(theirs), is_heard: false)
+  save_from_another_tab(tab, theirs, is_heard: false)
   tab.click(button)
   expect saved_in(tab) == with_her_change(theirs, dialog, button)
 }

@@ -2,8 +2,8 @@
 import test_tabs { BrowserTab, css, in_row, open_tab, role }
 import ./rules/terms { Money }
 import ./pages {
-  cost_of, edit_cue, edit_instrument, figures, give, give_doubles, open_with, paid, payroll,
-  rows_of, salt_road, saved_in, total,
+  cost_of, edit_cue, edit_instrument, enter, figures, give, give_doubles, open_file, open_with,
+  paid, paste_sheet, payroll, rows_of, salt_road, saved_in, total,
 }
 
 with test_tabs
@@ -12,12 +12,6 @@ with test_tabs
 const old_file: [u8] = embed "plan_before_extras.json"
 
 const sail = "2m3 A Sail! brings in the whole brass section"
-
-fn paste_sheet(tab: BrowserTab, text: Str) {
-  tab.click(role(:tab, "Cues"))
-  tab.click("Import a cue sheet")
-  tab.paste("Cue sheet", text)
-}
 
 fn headings(tab: BrowserTab, session: Str) -> Text {
   tab.click(role(:tab, "Call lists"))
@@ -47,8 +41,7 @@ test "the flutes' doubles are paid once a session, and all four extras then add 
 
   give(tab, "Flute", "Principal's premium", "25")
   give(tab, "Flute", "Cartage", "12.00")
-  tab.type("On-costs", "21.35")
-  tab.press("enter")
+  enter(tab, "On-costs", "21.35")
   expect (cost_of(tab, "Orchestra"), total(tab)) == ("$29,474.08", "$87,192.53")
   expect headings(tab, "Orchestra")
     == "Chair|Doubles|Call|Release|Playing|Idle|Paid for|Fee|Principal|Doubling|Cartage|On-costs|Total"
@@ -165,8 +158,7 @@ test "a sheet can drop a chair and its double together, with their columns in ei
 test "a file from before there were extras opens as the example does, and costs what it did" {
   set_time_limit(120s)
   tab = open_tab("/")
-  tab.add_file("plan.json", "application/json", old_file)
-  tab.type(css(".masthead input[type=file]"), "plan.json")
+  open_file(tab, old_file)
   expect saved_in(tab) == salt_road() and total(tab) == "$72,024.33"
   expect headings(tab, "Orchestra") == "Chair|Call|Release|Playing|Idle|Paid for|Fee"
   rows = payroll(tab)

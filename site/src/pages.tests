@@ -1,7 +1,7 @@
 // What the page tests share.
 import csv
 import json
-import test_tabs { BrowserTab, css, open_blank_tab, role }
+import test_tabs { BrowserTab, css, open_blank_tab, role, wait }
 import ./rules/example
 import ./rules/fixtures { cue, doubled, doubling_horn, march, plan_of, session, tuba }
 import ./rules/plan { Plan }
@@ -57,9 +57,24 @@ pub fn salt_road_in_full() -> Plan {
 
 pub fn open_with(saved: Plan) -> BrowserTab {
   tab = open_blank_tab()
+  visit_with(tab, saved)
+  tab
+}
+
+// This is for a blank tab that has first been given a language or a time zone.
+pub fn visit_with(tab: BrowserTab, saved: Plan) {
   tab.store(:local, "plan", json.encode(saved))
   tab.visit("/")
-  tab
+}
+
+// A tab that's asleep doesn't hear of it.
+pub fn save_from_another_tab(tab: BrowserTab, theirs: Plan, is_heard: Bool = true) {
+  tab.store(:local, "plan", json.encode(theirs), is_heard: is_heard)
+}
+
+pub fn open_file(tab: BrowserTab, contents: [u8]) {
+  tab.add_file("plan.json", "application/json", contents)
+  tab.type(css(".masthead input[type=file]"), "plan.json")
 }
 
 pub fn saved_in(tab: BrowserTab) -> Plan {
@@ -137,4 +152,40 @@ pub fn end_at(tab: BrowserTab, session: Str, time: Str) {
   tab.click("Edit {session}")
   tab.type("Room is free until", time)
   tab.click("Save")
+}
+
+// Opens the import dialog, and leaves the sheet in it.
+pub fn paste_sheet(tab: BrowserTab, text: Str) {
+  tab.click(role(:tab, "Cues"))
+  tab.click("Import a cue sheet")
+  tab.paste("Cue sheet", text)
+}
+
+// The import dialog has to be open.
+pub fn choose_sheet(tab: BrowserTab, contents: [u8]) {
+  tab.add_file("cues.csv", "text/csv", contents)
+  tab.type(css("dialog input[type=file]"), "cues.csv")
+}
+
+// A field of the studio's terms takes effect at Enter.
+pub fn enter(tab: BrowserTab, field: Str, text: Str) {
+  tab.type(field, text)
+  tab.press("enter")
+}
+
+const show_more = css(".suggestions > button")
+
+pub fn has_hidden_suggestions(tab: BrowserTab) -> Bool { tab.count(show_more) > 0 }
+
+pub fn show_hidden_suggestions(tab: BrowserTab) { tab.click(show_more) }
+
+// The search begins a moment after the press.
+pub fn find_better_plan(tab: BrowserTab) {
+  tab.click("Find a better plan")
+  wait(1s)
+}
+
+pub fn take_better_plan(tab: BrowserTab) {
+  find_better_plan(tab)
+  tab.click("Use this plan")
 }

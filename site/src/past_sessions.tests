@@ -1,9 +1,11 @@
 // Suggestions keep out of a session whose day has passed, though she may still change it by hand.
-import json
 import test_tabs { BrowserTab, css, in_row, open_blank_tab, role, wait }
 import time { Date }
 import ./desk { Calendar }
-import ./pages { figures, salt_road, saved_in, titles_in, two_days }
+import ./pages {
+  figures, find_better_plan, salt_road, saved_in, show_hidden_suggestions, take_better_plan,
+  titles_in, two_days, visit_with,
+}
 import ./rules/fixtures { cue, march, plan_of, session }
 import ./rules/plan { Plan }
 
@@ -19,15 +21,14 @@ fn wait_until(day: Int, time: Duration) { wait(march(day).start_of_day() + time 
 fn open_on(day: Int, time: Duration, saved: Plan, zone: Str = "UTC") -> BrowserTab {
   tab = open_blank_tab()
   tab.set_time_zone(zone)
-  tab.store(:local, "plan", json.encode(saved))
   wait_until(day, time)
-  tab.visit("/")
+  visit_with(tab, saved)
   tab
 }
 
 fn open_example(day: Int, time: Duration) -> BrowserTab {
   tab = open_on(day, time, salt_road())
-  tab.click(css(".suggestions > button"))
+  show_hidden_suggestions(tab)
   tab
 }
 
@@ -51,9 +52,7 @@ test "a better plan leaves yesterday's sessions as they are" {
   set_time_limit(120s)
   tab = open_example(16, 9h)
   before = (titles_in(tab, "Orchestra"), titles_in(tab, "Strings"))
-  tab.click("Find a better plan")
-  wait(1s)
-  tab.click("Use this plan")
+  take_better_plan(tab)
   expect (titles_in(tab, "Orchestra"), titles_in(tab, "Strings")) == before
   expect figures(tab)[3] == "39 of 40" and saved_in(tab).sessions == salt_road().sessions
 }
@@ -81,11 +80,7 @@ test "a later date opens a session again" {
 // Each of these takes cues into or out of Session 10, which is on March 8.
 fn offer_on_the_8th(button: Str) -> BrowserTab {
   tab = open_on(8, 23h + 58m, two_days())
-  if button == "Use this plan" {
-    tab.click("Find a better plan")
-    wait(1s)
-  }
-
+  if button == "Use this plan" { find_better_plan(tab) }
   expect tab.is_visible(button)
   tab
 }
@@ -118,15 +113,14 @@ test "an offer from last night can't be taken as the computer wakes"
 test "a search just after the computer wakes knows what day it is" with Calendar = FakeCalendar {} {
   tab = offer_on_the_8th("Find a better plan")
   Calendar.date = march(9)
-  tab.click("Find a better plan")
-  wait(1s)
+  find_better_plan(tab)
   expect tab.texts(css(".moves li")) == ["Cue 6 Not placed → Session 20"]
 }
 
 test "an offer that leaves yesterday's sessions alone is still good after midnight" {
   cues = [cue(1, 10, session: 10), cue(2, 10, ready: 9)]
   tab = open_on(8, 23h + 58m, plan_of([session(10, day: 8), session(20, day: 9)], cues))
-  tab.click("Find a better plan")
+  find_better_plan(tab)
   wait_until(9, 5m)
   tab.click("Use this plan")
   expect saved_in(tab).cues.map(it => it.session) == [some(10), some(20)]

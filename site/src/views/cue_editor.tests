@@ -1,6 +1,8 @@
-import json
 import test_tabs { css, in_row, role, wait }
-import ../pages { figures, open_with, salt_road, saved_in, titles_in, two_days, with_doubles }
+import ../pages {
+  figures, open_with, paste_sheet, salt_road, save_from_another_tab, saved_in,
+  show_hidden_suggestions, take_better_plan, titles_in, two_days, with_doubles,
+}
 import ../rules/fixtures { alphorn, cue, doubled, doubling_horn, march, plan_of, session, tuba }
 import ../rules/score { Double, Instrument }
 
@@ -137,7 +139,7 @@ test "if another tab removes its session meanwhile, the form says so and keeps w
   tab.type("Title", "Fanfare")
   var changed = two_days()
   changed.remove_session(20)
-  tab.store(:local, "plan", json.encode(changed))
+  save_from_another_tab(tab, changed)
   tab.click("Save")
   expect tab.has_text(role(:alert), "removed in another tab")
   tab.click(role(:radio, "Session 10"))
@@ -154,12 +156,10 @@ test "a new cue whose date is left alone has none, and isn't suggested for a ses
   tab.click("Save")
   expect saved_in(tab).cues[40..].map(it => (it.title, it.parts_ready)) == [("Late Idea", none)]
 
-  tab.click(css(".suggestions > button"))
+  show_hidden_suggestions(tab)
   expect tab.is_visible("Late Idea needs a session")
   expect tab.count(in_row("Late Idea needs a session", css("button"))) == 0
-  tab.click("Find a better plan")
-  wait(1s)
-  tab.click("Use this plan")
+  take_better_plan(tab)
   expect tab.texts(css(".tray .cue b")) == ["Ines Comes Home", "Late Idea"]
 }
 
@@ -170,9 +170,7 @@ test "however a cue is added, its parts have the date that she gave, or else non
   tab = open_with(two_days())
   way = each("blank", "copied players", "placed", "after another cue", "imported")
   if way == "imported" {
-    tab.click("Cues")
-    tab.click("Import a cue sheet")
-    tab.paste("Cue sheet", "Title,Minutes,Parts ready\nChase,5,{typed}")
+    paste_sheet(tab, "Title,Minutes,Parts ready\nChase,5,{typed}")
     tab.click("Import")
   } else {
     if way == "after another cue" {
@@ -257,7 +255,7 @@ test "a double that another tab has removed isn't saved, even if another has tak
   var theirs = with_doubles()
   doubles = each<List<Double>>([tuba], [tuba, Double { ..alphorn, name: "Shofar" }])
   theirs.save_instrument(Instrument { ..doubling_horn, doubles })
-  tab.store(:local, "plan", json.encode(theirs), is_heard: false)
+  save_from_another_tab(tab, theirs, is_heard: false)
   tab.click("Save")
   expect tab.has_text(role(:alert), "Horn/Alphorn has been removed or renamed in another tab.")
   expect saved_in(tab) == theirs

@@ -1,9 +1,11 @@
 import test_tabs { BrowserTab, css, in_row }
 import time { Date }
-import ../pages { figures, open_with, rows_of, salt_road, saved_in, titles_in, two_days }
+import ../pages {
+  choose_sheet, figures, open_with, paste_sheet, rows_of, salt_road, saved_in,
+  show_hidden_suggestions, titles_in, two_days,
+}
 import ../rules/fixtures { march }
 import ../rules/orchestra { Standard }
-import ../rules/plan { Plan }
 import ../rules/score { Cue }
 
 with test_tabs
@@ -46,9 +48,8 @@ test "an import says what it will do, and is one step for Undo" {
 }
 
 test "a sheet with a mistake can't be imported" {
-  tab = open_list()
-  tab.click("Import a cue sheet")
-  tab.paste("Cue sheet", "Title,Minutes\nChase,20\nHush,soon")
+  tab = open_with(two_days())
+  paste_sheet(tab, "Title,Minutes\nChase,20\nHush,soon")
   expect tab.is_visible("Row 3: “soon” isn't a whole number of minutes.")
     and tab.is_disabled("Import")
 }
@@ -58,9 +59,8 @@ test "the sheet that's downloaded can be chosen as a file" {
   tab.click("Download the cue sheet")
   sheet = tab.downloads()[0].text()
   expect sheet.lines()[1] == ",Cue 1,40,2027-03-01,4,2"
-  tab.add_file("cues.csv", "text/csv", tab.downloads()[0].body)
   tab.click("Import a cue sheet")
-  tab.type(css("dialog input[type=file]"), "cues.csv")
+  choose_sheet(tab, tab.downloads()[0].body)
   expect tab.texts(css("dialog .alert")) == ["This adds 0 cues and updates 6."]
 }
 
@@ -78,16 +78,9 @@ test "a date for parts that's in another year says so" {
   expect tab.texts(css(`td[data-label="Parts ready"]`))[3..5] == ["Mon, Mar 1", "Mon, Mar 9, 2026"]
 }
 
-fn paste_sheet(text: Str, into: Plan = salt_road()) -> BrowserTab {
-  tab = open_with(into)
-  tab.click("Cues")
-  tab.click("Import a cue sheet")
-  tab.paste("Cue sheet", text)
-  tab
-}
-
 test "a sheet with no Number column updates a numbered cue by its title" {
-  tab = paste_sheet("Title,Minutes\nMain Title,35")
+  tab = open_with(salt_road())
+  paste_sheet(tab, "Title,Minutes\nMain Title,35")
   expect tab.texts(css("dialog .alert")) == ["This adds 0 cues and updates 1."]
   tab.click("Import")
   expect saved_in(tab).cues[0] == Cue { ..salt_road().cues[0], slate: "1m1", minutes: 35 }
@@ -98,7 +91,8 @@ test "a sheet with no Number column updates a numbered cue by its title" {
 test "a sheet with no Number column is refused if two cues have a row's title" {
   var plan = salt_road()
   plan.save_cue(Cue { id: plan.unused_id(), slate: "1m1a", title: "Main Title", minutes: 15 })
-  tab = paste_sheet("Title,Minutes\nMain Title,35", into: plan)
+  tab = open_with(plan)
+  paste_sheet(tab, "Title,Minutes\nMain Title,35")
   expect tab.texts(css("dialog .alert"))
     == ["Row 2: More than one cue could be Main Title. Add a Number column to say which."]
   expect tab.is_disabled("Import")
@@ -121,7 +115,8 @@ test "a date with slashes is read in the order that she chooses, and not before 
     ("Month first", "March 12, 2027", "2027-03-12", false),
     ("Day first", "December 3, 2027", "2027-12-03", true),
   )
-  tab = paste_sheet(dated + "1m1,Main Title,30,3/12/2027")
+  tab = open_with(salt_road())
+  paste_sheet(tab, dated + "1m1,Main Title,30,3/12/2027")
   expect is_undecided(tab)
   tab.click(order)
   expect tab.texts(css("dialog .alert"))
@@ -129,12 +124,13 @@ test "a date with slashes is read in the order that she chooses, and not before 
   tab.click("Import")
   expect parts_date(tab, "1m1") == Date.parse(date)
   tab.click("Sessions")
-  tab.click(css(".suggestions > button"))
+  show_hidden_suggestions(tab)
   expect tab.is_visible("1m1 Main Title won't have its parts in time") == is_late
 }
 
 test "a date that doesn't exist in the chosen order refuses the sheet" {
-  tab = paste_sheet(dated + "1m1,Main Title,30,2027-03-10\n1m4,Leaving Harbor,20,14.3.27")
+  tab = open_with(salt_road())
+  paste_sheet(tab, dated + "1m1,Main Title,30,2027-03-10\n1m4,Leaving Harbor,20,14.3.27")
   tab.click("Month first")
   expect tab.texts(css("dialog .alert")) == ["Row 3: “14.3.27” isn't a date with its month first."]
   expect tab.is_disabled("Import") and saved_in(tab) == salt_road()
@@ -147,19 +143,16 @@ test "a date that doesn't exist in the chosen order refuses the sheet" {
 test "the order isn't remembered for another sheet" {
   set_time_limit(120s)
   sheet = "Title,Minutes,Parts ready\nCue 1,5,3/4/27"
-  tab = paste_sheet(sheet, into: two_days())
+  tab = open_with(two_days())
+  paste_sheet(tab, sheet)
   tab.click("Day first")
   match each("Import", "Cancel", "paste", "type", "file") {
     "paste" => tab.paste("Cue sheet", "\nCue 2,5,3/5/27")
     "type" => tab.type("Cue sheet", sheet)
-    "file" => {
-      tab.add_file("cues.csv", "text/csv", sheet.bytes)
-      tab.type(css("dialog input[type=file]"), "cues.csv")
-    }
+    "file" => choose_sheet(tab, sheet.bytes)
     button => {
       tab.click(button)
-      tab.click("Import a cue sheet")
-      tab.paste("Cue sheet", sheet)
+      paste_sheet(tab, sheet)
     }
   }
 
@@ -167,7 +160,8 @@ test "the order isn't remembered for another sheet" {
 }
 
 test "the order stays while a row is corrected, and the first short date is the one spelled out" {
-  tab = paste_sheet("Title,Parts ready,Minutes\nA,3/4/27,5\nB,5/6/27,", into: two_days())
+  tab = open_with(two_days())
+  paste_sheet(tab, "Title,Parts ready,Minutes\nA,3/4/27,5\nB,5/6/27,")
   tab.click("Day first")
   expect tab.is_disabled("Import")
   tab.press_in("Cue sheet", "5")
@@ -175,17 +169,19 @@ test "the order stays while a row is corrected, and the first short date is the 
 }
 
 test "plain dates bring no question" {
-  tab = paste_sheet(dated + "1m1,Main Title,30,2027-03-10")
+  tab = open_with(salt_road())
+  paste_sheet(tab, dated + "1m1,Main Title,30,2027-03-10")
   expect not tab.is_visible("Day first") and tab.is_enabled("Import")
 }
 
 test "a copyist's delay replaces a cue's date, so it's offered no session that's too soon" {
-  tab = paste_sheet(dated + "2m3,A Sail!,6,2027-03-19")
+  tab = open_with(salt_road())
+  paste_sheet(tab, dated + "2m3,A Sail!,6,2027-03-19")
   expect parts_date(tab, "2m3") == march(12)
   tab.click("Import")
   expect parts_date(tab, "2m3") == march(19)
   tab.click("Sessions")
-  tab.click(css(".suggestions > button"))
+  show_hidden_suggestions(tab)
   expect titles_in(tab, "Strings").has("A Sail!")
   for headline in ["won't have its parts in time", "brings in the whole brass section"] {
     expect tab.is_visible("2m3 A Sail! {headline}")
@@ -194,7 +190,8 @@ test "a copyist's delay replaces a cue's date, so it's offered no session that's
 }
 
 test "players who are cut with a 0 aren't hired" {
-  tab = paste_sheet("Number,Title,Minutes,Singer\n4m5,Voices in the Dunes,8,0")
+  tab = open_with(salt_road())
+  paste_sheet(tab, "Number,Title,Minutes,Singer\n4m5,Voices in the Dunes,8,0")
   tab.click("Import")
   expect saved_in(tab).cues.first_where(it => it.slate == "4m5")?.needs.keys()
     == [Standard.piano.id()]
@@ -215,12 +212,9 @@ test "a sheet with ditto marks is refused, pasted or from a file, and the first 
   set_time_limit(120s)
   sheet = delays(["copyist ill", `"`, `"`]).replace("\t", each("\t", ","))
   is_file = each(false, true)
-  tab = paste_sheet(if is_file { "" } else { sheet })
-  if is_file {
-    tab.add_file("cues.csv", "text/csv", sheet.bytes)
-    tab.type(css("dialog input[type=file]"), "cues.csv")
-  }
-
+  tab = open_with(salt_road())
+  paste_sheet(tab, if is_file { "" } else { sheet })
+  if is_file { choose_sheet(tab, sheet.bytes) }
   expect tab.texts(css("dialog .alert"))
     == [`Row 3: It has a ditto mark ("). Write out what that stands for.`]
   expect tab.is_disabled("Import") and saved_in(tab) == salt_road()
@@ -228,7 +222,8 @@ test "a sheet with ditto marks is refused, pasted or from a file, and the first 
 
 test "a quoted note of two lines loses no row" {
   set_time_limit(120s)
-  tab = paste_sheet(delays(["\"copyist ill\nback on Monday\"", "", ""]))
+  tab = open_with(salt_road())
+  paste_sheet(tab, delays(["\"copyist ill\nback on Monday\"", "", ""]))
   expect tab.texts(css("dialog .alert")) == [
     "This adds 0 cues and updates 3.",
     "It leaves out Notes. To use a column of players, first add its instrument under Rates & rules.",
@@ -236,7 +231,7 @@ test "a quoted note of two lines loses no row" {
   tab.click("Import")
   expect ["1m1", "1m4", "2m3"].all(slate => parts_date(tab, slate) == march(22))
   tab.click("Sessions")
-  tab.click(css(".suggestions > button"))
+  show_hidden_suggestions(tab)
   for name in ["1m1 Main Title", "1m4 Leaving Harbor", "2m3 A Sail!"] {
     expect tab.is_visible("{name} won't have its parts in time")
     expect not tab.texts(css(".suggestion:has(button)")).any(card => card.contains(name))
@@ -244,7 +239,8 @@ test "a quoted note of two lines loses no row" {
 }
 
 test "if a stray quote runs rows together, she's told" {
-  tab = paste_sheet(delays(["copyist ill", `"as above`, `"`]))
+  tab = open_with(salt_road())
+  paste_sheet(tab, delays(["copyist ill", `"as above`, `"`]))
   expect tab.texts(css("dialog .alert"))[..2] == [
     "This adds 0 cues and updates 2.",
     "In row 3, all that's between two quotes is read as one cell. If it's meant as several cells or rows, take out the quotes.",
@@ -263,13 +259,15 @@ test "a sheet with anything under a blank heading is refused, and the column is 
       "Column 1 has no heading, but has “7m1” in it. Give it a heading, or clear it.",
     ),
   )
-  tab = paste_sheet(sheet)
+  tab = open_with(salt_road())
+  paste_sheet(tab, sheet)
   expect tab.texts(css("dialog .alert")) == [why]
   expect tab.is_disabled("Import") and saved_in(tab) == salt_road()
 }
 
 test "a column that's blank all the way down is ignored" {
-  tab = paste_sheet("Number\tTitle\tMinutes\t\tViola\t\n6m5\tInes Comes Home\t15\t\t4\t")
+  tab = open_with(salt_road())
+  paste_sheet(tab, "Number\tTitle\tMinutes\t\tViola\t\n6m5\tInes Comes Home\t15\t\t4\t")
   expect tab.texts(css("dialog .alert")) == ["This adds 0 cues and updates 1."]
   tab.click("Import")
   expect saved_in(tab).cues.first_where(it => it.slate == "6m5")?.need(Standard.viola.id()) == 4

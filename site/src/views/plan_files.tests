@@ -1,13 +1,8 @@
 import json
 import test_tabs { BrowserTab, css, open_blank_tab, open_tab, role }
-import ../pages { figures, open_with, two_days }
+import ../pages { figures, open_file, open_with, two_days }
 
 with test_tabs
-
-fn open_file(tab: BrowserTab, text: Str) {
-  tab.add_file("plan.json", "application/json", text.bytes)
-  tab.type(css(".masthead input[type=file]"), "plan.json")
-}
 
 test "a plan can be made from nothing" {
   tab = open_tab("/")
@@ -54,7 +49,7 @@ test "a plan that's saved to a file opens in another browser" {
   tab = open_with(two_days())
   tab.click("Save to a file")
   elsewhere = open_tab("/", browser: "laptop")
-  open_file(elsewhere, tab.downloads()[0].text())
+  open_file(elsewhere, tab.downloads()[0].body)
   expect figures(elsewhere) == figures(tab)
 }
 

@@ -1,6 +1,8 @@
-import json
 import test_tabs { BrowserTab, css, role, wait }
-import ../pages { edit_cue, figures, give, open_with, salt_road, saved_in, total, two_days }
+import ../pages {
+  edit_cue, figures, find_better_plan, give, open_with, salt_road, save_from_another_tab, saved_in,
+  take_better_plan, total, two_days,
+}
 import ../rules/fixtures { cue, plan_of, session }
 import ../rules/plan { Plan }
 import ../rules/score { Instrument }
@@ -8,14 +10,9 @@ import ../rules/terms { Rate }
 
 with test_tabs
 
-fn search(tab: BrowserTab) {
-  tab.click("Find a better plan")
-  wait(1s)
-}
-
 test "the offer shows its figures, and changes nothing until it's taken" {
   tab = open_with(two_days())
-  search(tab)
+  find_better_plan(tab)
 
   // Everything fits in the second session, with four horns and six violins.
   expect tab.texts(css(".gains dt"))[0] == "Saves $1,560.00"
@@ -30,8 +27,7 @@ test "the offer shows its figures, and changes nothing until it's taken" {
   tab.click("Keep mine")
   expect figures(tab)[0] == "$3,840.00"
 
-  search(tab)
-  tab.click("Use this plan")
+  take_better_plan(tab)
   expect (figures(tab)[0], figures(tab)[3]) == ("$2,280.00", "6 of 6")
   tab.click("Undo")
   expect figures(tab)[0] == "$3,840.00" and not tab.is_visible("Use this plan")
@@ -39,38 +35,33 @@ test "the offer shows its figures, and changes nothing until it's taken" {
 
 test "it says so if there's nothing better" {
   tab = open_with(plan_of([session(10, day: 8)], [cue(1, 10, horns: 1, session: 10)]))
-  search(tab)
+  find_better_plan(tab)
   expect tab.is_visible("No better plan was found.")
 }
 
 test "the offer is withdrawn if another tab changes the plan" {
   tab = open_with(two_days())
-  search(tab)
+  find_better_plan(tab)
   expect tab.is_visible("Use this plan")
   var changed = two_days()
   changed.remove_cue(6)
-  tab.store(:local, "plan", json.encode(changed))
+  save_from_another_tab(tab, changed)
   expect not tab.is_visible("Use this plan")
-  tab.store(:local, "plan", json.encode(two_days()))
+  save_from_another_tab(tab, two_days())
   expect not tab.is_visible("Use this plan")
 }
 
 test "the offer names the cues that it couldn't help" {
   cues = [cue(1, 10, session: 10, ready: 9), cue(2, 10, ready: 9), cue(3, 10)]
   tab = open_with(plan_of([session(10, day: 8)], cues))
-  search(tab)
+  find_better_plan(tab)
   expect tab.texts(css(".moves li")) == ["Cue 3 Not placed → Session 10"]
   expect tab.is_visible("Still not placed: Cue 2.")
   expect tab.is_visible("Left where they were, without their parts: Cue 1.")
 }
 
-fn take_better_plan(tab: BrowserTab) {
-  search(tab)
-  tab.click("Use this plan")
-}
-
 fn finds_nothing(tab: BrowserTab) -> Bool {
-  search(tab)
+  find_better_plan(tab)
   tab.is_visible("No better plan was found.")
 }
 
@@ -102,7 +93,7 @@ test "one press saves all that a second would" {
 test "an instrument that no cue uses makes no difference to the offer" {
   set_time_limit(120s)
   plain = open_with(salt_road())
-  search(plain)
+  find_better_plan(plain)
   expect plain.count(css(".overrun")) == 0
   plain.click("Use this plan")
   expected = saved_in(plain)

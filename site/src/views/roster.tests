@@ -1,6 +1,7 @@
-import json
 import test_tabs { BrowserTab, css, open_blank_tab }
-import ../pages { figures, open_with, rows_of, saved_in, two_days, with_doubles }
+import ../pages {
+  figures, open_with, rows_of, save_from_another_tab, saved_in, two_days, visit_with, with_doubles,
+}
 import ../rules/fixtures { alphorn, doubled, doubling_horn, horn, tuba }
 import ../rules/plan { Plan }
 import ../rules/score { Double, Instrument }
@@ -109,8 +110,7 @@ test "an agreed fee that wouldn't do as a rate is refused, and isn't taken for a
 test "an agreed fee is typed as a rate is, with the reader's own decimal mark" {
   tab = open_blank_tab()
   tab.set_language("de")
-  tab.store(:local, "plan", json.encode(two_days()))
-  tab.visit("/")
+  visit_with(tab, two_days())
   tab.click("Rates & rules")
   tab.click("Edit Horn")
   for field in ["Hourly rate", "Agreed fee"] { tab.type(field, "900,50") }
@@ -134,7 +134,7 @@ test "an instrument is only removed if no cue needs it" {
 
   var plan = two_days()
   for id in [1, 2, 4] { plan.remove_cue(id) }
-  tab.store(:local, "plan", json.encode(plan))
+  save_from_another_tab(tab, plan)
   tab.click("Remove")
   expect rows_of(tab, ".sheet") == ["Violin|Strings|$60.00|$180.00|"]
 }
@@ -182,7 +182,7 @@ test "if another tab starts to use a double that she has removed, it isn't lost 
   tab.type("Double 2", "Shofar")
   var theirs = with_doubles()
   theirs.save_cue(doubled(theirs.cues[0], alphorn, [1]))
-  tab.store(:local, "plan", json.encode(theirs), is_heard: each(true, false))
+  save_from_another_tab(tab, theirs, is_heard: each(true, false))
   tab.click("Save")
   expect tab.texts(css("dialog .alert"))
     == ["Alphorn can't be removed, since it's played in 1 cue."]

@@ -1,5 +1,8 @@
 import test_tabs { BrowserTab, css, in_row, open_tab, wait }
-import ../pages { end_at, figures, open_with, salt_road, saved_in, titles_in, two_days }
+import ../pages {
+  end_at, figures, find_better_plan, has_hidden_suggestions, open_with, salt_road, saved_in,
+  show_hidden_suggestions, titles_in, two_days,
+}
 import ../rules/fixtures { Placed, Short, cue, plan_of, session, three_days }
 import ../rules/plan { Plan }
 import ../rules/score { Cue, Session }
@@ -114,7 +117,7 @@ test "an overrun, late parts and a better order each give their figures" {
 
 // All that the card for Orchestra's overrun says, from top to bottom.
 fn overrun_card(tab: BrowserTab, minutes: Int) -> List<Text> {
-  tab.click(css(".suggestions > button"))
+  show_hidden_suggestions(tab)
   tab.texts(in_row("Orchestra runs {minutes} min over", css("p, footer > *")))
 }
 
@@ -157,8 +160,7 @@ test "if no single move helps an overrun, she's pointed to a better plan, which 
 
   expect overrun_card(tab, 5)[1..]
     == ["No single move helps. Try “Find a better plan” before you book more room time."]
-  tab.click("Find a better plan")
-  wait(1s)
+  find_better_plan(tab)
   expect tab.texts(css(".overrun")) == ["This ends Orchestra's overrun."]
   tab.click("Use this plan")
   expect tab.count(css(".gauge")) == 4 and tab.count(css(".gauge.over")) == 0
@@ -173,8 +175,7 @@ test "a locked session's overrun is put down to the lock, and a better plan says
   tab.click("Save")
   expect overrun_card(tab, 20)[1..] == ["It's locked, so no move is suggested."]
   before = titles_in(tab, "Orchestra")
-  tab.click("Find a better plan")
-  wait(1s)
+  find_better_plan(tab)
   expect tab.texts(css(".overrun")) == ["Orchestra is still 20 min over."]
   tab.click("Use this plan")
   expect titles_in(tab, "Orchestra") == before
@@ -192,12 +193,6 @@ fn crowded(placed: [Placed], is_locked: Bool, length: Short) -> Plan {
 
 fn minutes_over(plan: Plan, one: Session) -> Int { plan.bill(one.id).running_time - one.length }
 
-fn open_in_full(plan: Plan) -> BrowserTab {
-  tab = open_with(plan)
-  if tab.count(css(".suggestions > button")) > 0 { tab.click(css(".suggestions > button")) }
-  tab
-}
-
 test "each overrun's card says what its move really leaves, or why it has none" (
   placed: [Placed; 5],
   is_locked: Bool,
@@ -205,7 +200,8 @@ test "each overrun's card says what its move really leaves, or why it has none" 
 ) {
   set_time_limit(120s)
   plan = crowded(placed, is_locked, length)
-  tab = open_in_full(plan)
+  tab = open_with(plan)
+  if has_hidden_suggestions(tab) { show_hidden_suggestions(tab) }
   for one in plan.sessions.filter(it => minutes_over(plan, it) > 0) {
     card = "{one.name} runs {words.length(minutes_over(plan, one))} over"
     said = tab.texts(in_row(card, css(".excuses, .still-over"))).join(" ")
@@ -230,8 +226,7 @@ test "a better plan names each overrun that it ends or leaves, and no other" (
   set_time_limit(120s)
   plan = crowded(placed, is_locked, length)
   tab = open_with(plan)
-  tab.click("Find a better plan")
-  wait(1s)
+  find_better_plan(tab)
   if tab.is_visible("No better plan was found.") { return }
   said = tab.texts(css(".overrun"))
   tab.click("Use this plan")
@@ -254,7 +249,8 @@ test "every suggestion names each cue that taking it moves to another session" (
 ) {
   set_time_limit(120s)
   plan = crowded(placed, false, length)
-  tab = open_in_full(plan)
+  tab = open_with(plan)
+  if has_hidden_suggestions(tab) { show_hidden_suggestions(tab) }
   for card in tab.texts(css(".suggestion:has(button) h3")) {
     said = tab.texts(in_row(card, css("h3, p"))).join(" ")
     tab.click(in_row(card, css("button")))

@@ -1,6 +1,6 @@
 import test_tabs { BrowserTab, css }
 import ../rules/fixtures { alphorn, doubled }
-import ../pages { figures, open_with, two_days, with_doubles }
+import ../pages { enter, figures, open_with, two_days, with_doubles }
 
 with test_tabs
 
@@ -8,11 +8,6 @@ fn open_terms() -> BrowserTab {
   tab = open_with(two_days())
   tab.click("Rates & rules")
   tab
-}
-
-fn enter(tab: BrowserTab, field: Str, text: Str) {
-  tab.type(field, text)
-  tab.press("enter")
 }
 
 // With an hour's minimum, two horns and three violins stay for 80 minutes. The others, six horns
