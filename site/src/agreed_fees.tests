@@ -2,7 +2,7 @@
 import test_tabs { BrowserTab, css, in_row, open_tab, role }
 import ./pages {
   cost_of, edit_cue, enter, figures, give, give_doubles, open_file, open_with, paid, payroll,
-  rows_of, salt_road, saved_in, total,
+  rows_of, sail, salt_road, saved_in, total,
 }
 import ./rules/terms { Money }
 
@@ -87,7 +87,6 @@ test "the horns get their agreed fee with no overtime, and come and go as before
     == 4
   expect figures(tab)[..3] == ["$72,784.77", "173", "82 h 52 min"]
   tab.click(role(:tab, "Sessions"))
-  sail = "2m3 A Sail! brings in the whole brass section"
   expect tab.texts(in_row(sail, css("footer > *"))) == ["Saves $4,619.75", "Move to Finale"]
 }
 

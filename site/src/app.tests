@@ -1,5 +1,5 @@
 import test_tabs { css, in_row, open_blank_tab, open_tab, role, wait }
-import ./pages { figures, open_with, two_days, visit_with }
+import ./pages { cues_placed, fanfare, figures, open_with, total, two_days, visit_with }
 import ./rules/fixtures { plan_of, session }
 
 with test_tabs
@@ -7,7 +7,7 @@ with test_tabs
 test "a first visit opens the example" {
   tab = open_tab("/")
   expect tab.texts(css(".session h2")) == ["Orchestra", "Strings", "Chamber", "Finale"]
-  expect figures(tab)[3] == "38 of 40"
+  expect cues_placed(tab) == "38 of 40"
 }
 
 test "the figures add up the sessions" {
@@ -34,10 +34,10 @@ test "clicking and typing at random never breaks the page" {
 test "if the browser can't save, she's told, and can still work and undo" {
   tab = open_with(two_days())
   tab.set_storage_full(true)
-  tab.click(in_row("Cue 4 brings in the whole brass section", "Move to Session 10"))
-  expect figures(tab)[0] == "$2,640.00" and tab.has_text(css("#notices"), "save")
+  tab.click(in_row(fanfare, "Move to Session 10"))
+  expect total(tab) == "$2,640.00" and tab.has_text(css("#notices"), "save")
   tab.click("Undo")
-  expect figures(tab)[0] == "$3,840.00"
+  expect total(tab) == "$3,840.00"
 }
 
 test "a page that's been left open shows what it would after a reload" {

@@ -2,7 +2,7 @@
 // the other's changes, and mustn't erase them.
 import json
 import test_tabs { BrowserTab, open_tab, role }
-import ./pages { figures, open_with, paste_sheet, save_from_another_tab, saved_in, two_days }
+import ./pages { cues_placed, open_with, paste_sheet, save_from_another_tab, saved_in, two_days }
 import ./rules/fixtures { cue, horn, march, session }
 import ./rules/score { Instrument }
 
@@ -91,9 +91,9 @@ test "changes that the browser couldn't save aren't lost at the next one" {
   remove_cue_4(tab)
   tab.click("Edit Cue 6")
   tab.click("Remove")
-  expect figures(tab)[3] == "4 of 4"
+  expect cues_placed(tab) == "4 of 4"
   tab.click("Undo")
-  expect figures(tab)[3] == "4 of 5"
+  expect cues_placed(tab) == "4 of 5"
 }
 
 test "two tabs that each have a new cue open both get theirs" {

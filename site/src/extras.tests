@@ -3,15 +3,13 @@ import test_tabs { BrowserTab, css, in_row, open_tab, role }
 import ./rules/terms { Money }
 import ./pages {
   cost_of, edit_cue, edit_instrument, enter, figures, give, give_doubles, open_file, open_with,
-  paid, paste_sheet, payroll, rows_of, salt_road, saved_in, total,
+  paid, paste_sheet, payroll, rows_of, sail, salt_road, saved_in, total,
 }
 
 with test_tabs
 
 // This is the example as the page saved it before it knew of any extras.
 const old_file: [u8] = embed "plan_before_extras.json"
-
-const sail = "2m3 A Sail! brings in the whole brass section"
 
 fn headings(tab: BrowserTab, session: Str) -> Text {
   tab.click(role(:tab, "Call lists"))

@@ -23,6 +23,9 @@ pub fn two_days() -> Plan {
   )
 }
 
+// The headline of the first suggestion for `two_days`.
+pub const fanfare = "Cue 4 brings in the whole brass section"
+
 // The horns can double on Wagner tuba and alphorn, and in Cue 2 the second is on Wagner tuba.
 pub fn with_doubles() -> Plan {
   var plan = two_days()
@@ -33,6 +36,9 @@ pub fn with_doubles() -> Plan {
 
 // Orchestra and Strings are on March 15, Chamber is on the 16th, and Finale is on the 18th.
 pub fn salt_road() -> Plan { example.example_plan(march(1)) }
+
+// The headline of the example's suggestion for its costliest cue.
+pub const sail = "2m3 A Sail! brings in the whole brass section"
 
 // The example with every extra, and with names, so that Orchestra's call list has every column.
 pub fn salt_road_in_full() -> Plan {
@@ -84,6 +90,10 @@ pub fn saved_in(tab: BrowserTab) -> Plan {
 // The total cost, the player calls, the idle time and the cues placed.
 pub fn figures(tab: BrowserTab) -> List<Text> { tab.texts(css(".summary dd")) }
 
+pub fn total(tab: BrowserTab) -> Text { figures(tab)[0] }
+
+pub fn cues_placed(tab: BrowserTab) -> Text { figures(tab)[3] }
+
 // The titles of a session's cues on the board, in order.
 pub fn titles_in(tab: BrowserTab, name: Str) -> List<Text> {
   tab.texts(css(`.session[aria-label="` + name + `"] .cue b`))
@@ -123,8 +133,6 @@ pub fn edit_cue(tab: BrowserTab, name: Str, field: Str, text: Str) {
   tab.type(field, text)
   tab.click("Save")
 }
-
-pub fn total(tab: BrowserTab) -> Text { figures(tab)[0] }
 
 pub fn cost_of(tab: BrowserTab, session: Str) -> Text {
   tab.click(role(:tab, "Sessions"))

@@ -3,8 +3,8 @@ import test_tabs { BrowserTab, css, in_row, open_blank_tab, role, wait }
 import time { Date }
 import ./desk { Calendar }
 import ./pages {
-  figures, find_better_plan, salt_road, saved_in, show_hidden_suggestions, take_better_plan,
-  titles_in, two_days, visit_with,
+  cues_placed, fanfare, find_better_plan, sail, salt_road, saved_in, show_hidden_suggestions,
+  take_better_plan, titles_in, two_days, visit_with,
 }
 import ./rules/fixtures { cue, march, plan_of, session }
 import ./rules/plan { Plan }
@@ -12,7 +12,6 @@ import ./rules/plan { Plan }
 with test_tabs
 
 const footprints = "3m7 First Footprints needs a session"
-const sail = "2m3 A Sail! brings in the whole brass section"
 
 // This is a day of March, and a time in UTC.
 fn wait_until(day: Int, time: Duration) { wait(march(day).start_of_day() + time - Clock.now()) }
@@ -54,7 +53,7 @@ test "a better plan leaves yesterday's sessions as they are" {
   before = (titles_in(tab, "Orchestra"), titles_in(tab, "Strings"))
   take_better_plan(tab)
   expect (titles_in(tab, "Orchestra"), titles_in(tab, "Strings")) == before
-  expect figures(tab)[3] == "39 of 40" and saved_in(tab).sessions == salt_road().sessions
+  expect cues_placed(tab) == "39 of 40" and saved_in(tab).sessions == salt_road().sessions
 }
 
 test "a cue's dialog has no price for yesterday's sessions, though she may still choose one" {
@@ -85,7 +84,7 @@ fn offer_on_the_8th(button: Str) -> BrowserTab {
   tab
 }
 
-const move_fanfare = in_row("Cue 4 brings in the whole brass section", "Move to Session 10")
+const move_fanfare = in_row(fanfare, "Move to Session 10")
 
 test "an offer that's open at midnight is withdrawn" {
   button = each<Text>("Use this plan", move_fanfare)

@@ -406,7 +406,7 @@ test "an instrument is taken out of a cue however its zero is written" {
 }
 
 // Cue 1 has three horns. The first is on alphorn, and the other two are on Wagner tuba.
-fn with_doubles() -> Plan {
+fn doubled_trio() -> Plan {
   var plan = plan_of([], [])
   plan.save_instrument(doubling_horn)
   plan.save_cue(doubled(doubled(cue(1, 10, horns: 3, violins: 2), tuba, [3, 2]), alphorn, [1]))
@@ -414,7 +414,7 @@ fn with_doubles() -> Plan {
 }
 
 test "each double has a column after its instrument's" {
-  expect write(with_doubles()).lines() == [
+  expect write(doubled_trio()).lines() == [
     "Number,Title,Minutes,Parts ready,Horn,Horn/Wagner tuba,Horn/Alphorn,Violin",
     ",Cue 1,10,2027-03-01,3,2 3,1,2",
   ]
@@ -423,7 +423,7 @@ test "each double has a column after its instrument's" {
 test "a double's cell replaces its chairs, and a double that has no column is left alone" {
   (cell, listed) = each<(Str, List<Int>)>(("2  1", [1, 2]), ("", []), ("0", []))
   sheet = read(
-    with_doubles(),
+    doubled_trio(),
     "Title,Minutes,HORN/wagner tuba,Horn/Shofar,Violin/Alphorn\nCue 1,10,{cell},9,x",
   )
   expect sheet.plan.cues
@@ -446,7 +446,7 @@ test "a double that can't be read, or is left on a chair that's unused, refuses 
     ("Horn\nCue 1,5,", "Row 2: Horn/Wagner tuba is on chair 2, which the cue doesn't use."),
     ("Horn/Alphorn,horn/alphorn\n", "There's more than one column for horn/alphorn."),
   )
-  expect read(with_doubles(), "Title,Minutes,{text}") fails Unreadable { reason: why }
+  expect read(doubled_trio(), "Title,Minutes,{text}") fails Unreadable { reason: why }
 }
 
 test "a heading that could be an instrument's or a double's isn't guessed at" {
@@ -473,6 +473,6 @@ test "a sheet brings every cue's doubles to a plan that has others" (
 }
 
 test "no text in a double's cell makes the reader panic" (text: Text) {
-  sheet = read(with_doubles(), "Title,Minutes,Horn/Alphorn\nCue 1,10," + text) catch _ { return }
+  sheet = read(doubled_trio(), "Title,Minutes,Horn/Alphorn\nCue 1,10," + text) catch _ { return }
   expect sheet.plan.cues[0].chairs_on(horn.id, tuba.id) == [2, 3]
 }

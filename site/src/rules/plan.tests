@@ -4,7 +4,8 @@ import ./fixtures {
 }
 import ./terms { Share }
 
-fn two_days() -> Plan {
+// Its sessions aren't listed by date, and Cue 4 is in neither.
+fn four_horn_cues() -> Plan {
   plan_of(
     [session(20, day: 9), session(10, day: 8)],
     [
@@ -17,11 +18,11 @@ fn two_days() -> Plan {
 }
 
 test "the total counts each session's players, and no cue that hasn't been placed" {
-  expect two_days().total() == 1200.00
+  expect four_horn_cues().total() == 1200.00
 }
 
 test "sessions are listed by date" {
-  expect two_days().sessions_by_date().map(it => it.id) == [10, 20]
+  expect four_horn_cues().sessions_by_date().map(it => it.id) == [10, 20]
 }
 
 test "sessions on one day are listed by when they start" {
@@ -31,7 +32,7 @@ test "sessions on one day are listed by when they start" {
 }
 
 test "a cue is placed before another, or last, or taken out" {
-  var plan = two_days()
+  var plan = four_horn_cues()
   plan.place(2, 10, before: 3)
   plan.place(4, 10)
   plan.place(1, none)
@@ -41,28 +42,28 @@ test "a cue is placed before another, or last, or taken out" {
 }
 
 test "a changed cue keeps its place" {
-  var plan = two_days()
+  var plan = four_horn_cues()
   plan.save_cue(cue(1, 45, session: 10))
   expect plan.cues_in(10).map(it => (it.id, it.minutes)) == [(1, 45), (3, 20)]
   expect plan.unused_id() == 21
 }
 
 test "removing a session keeps its cues" {
-  var plan = two_days()
+  var plan = four_horn_cues()
   plan.remove_session(10)
   expect ids_in(plan, none) == [1, 3, 4]
 }
 
 test "an instrument can go only if no cue needs it" {
-  var plan = two_days()
+  var plan = four_horn_cues()
   expect plan.remove_instrument(horn.id) fails :instrument_in_use
   plan.remove_instrument(violin.id)
   expect plan.save_cue(cue(5, 10, violins: 1)) fails :no_such_instrument
 }
 
 test "a saved plan reads back, unless it has been damaged" {
-  saved = json.encode(two_days())
-  expect json.try_decode<Plan>(saved) == two_days()
+  saved = json.encode(four_horn_cues())
+  expect json.try_decode<Plan>(saved) == four_horn_cues()
   expect json.try_decode<Plan>(saved.replace(`"session":20`, `"session":21`)) is none
   expect json.try_decode<Plan>(saved.replace(`"id":4`, `"id":3`)) is none
 }
@@ -93,7 +94,7 @@ test "cartage goes to each chair as it's first met on each date, going along the
 }
 
 fn with_tuba() -> Plan {
-  var plan = two_days()
+  var plan = four_horn_cues()
   plan.save_instrument(doubling_horn)
   plan.save_cue(doubled(cue(1, 20, horns: 2, session: 10), tuba, [2]))
   plan

@@ -1,7 +1,7 @@
 import test_tabs { css, in_row, role, wait }
 import ../pages {
-  figures, open_with, paste_sheet, salt_road, save_from_another_tab, saved_in,
-  show_hidden_suggestions, take_better_plan, titles_in, two_days, with_doubles,
+  fanfare, open_with, paste_sheet, salt_road, save_from_another_tab, saved_in,
+  show_hidden_suggestions, take_better_plan, titles_in, total, two_days, with_doubles,
 }
 import ../rules/fixtures { alphorn, cue, doubled, doubling_horn, march, plan_of, session, tuba }
 import ../rules/score { Double, Instrument }
@@ -18,7 +18,7 @@ test "a new cue is priced in each session as it's typed, and costs what it said"
   tab.click(role(:radio, "Session 10"))
   tab.click("Save")
   expect titles_in(tab, "Session 10") == ["Chase", "Cue 1", "Cue 2"]
-  expect figures(tab)[0] == "$4,380.00"
+  expect total(tab) == "$4,380.00"
 }
 
 test "the price of moving a changed cue is what Save does to the total" {
@@ -28,10 +28,10 @@ test "the price of moving a changed cue is what Save does to the total" {
 
   // It has four horns of its own now. It would need five more in either session.
   expect tab.texts(css(".prospect")) == ["Adds $300.00", "here now · Adds $1,500.00"]
-  (home, total) = each(("Session 10", "$4,140.00"), ("Session 20", "$5,340.00"))
+  (home, expected) = each(("Session 10", "$4,140.00"), ("Session 20", "$5,340.00"))
   tab.click(role(:radio, home))
   tab.click("Save")
-  expect figures(tab)[0] == total
+  expect total(tab) == expected
 }
 
 test "no saving is shown for a session before the parts are ready, though she may still choose it" {
@@ -55,12 +55,12 @@ test "a changed cue keeps its place, and saving it unchanged is no step for Undo
   tab.type("Horn", "")
   tab.click("Save")
   expect titles_in(tab, "Session 20") == ["Cue 3", "Cue 4", "Cue 5"]
-  expect figures(tab)[0] == "$2,640.00"
+  expect total(tab) == "$2,640.00"
 }
 
 test "changing a cue's title keeps its number, its pin, its players and its date or lack of one" {
   parts_ready = each(none, some(march(9)))
-  fanfare = Cue {
+  pinned = Cue {
     ..cue(4, 7, horns: 4, violins: 1, session: 20),
     slate: "2m4",
     parts_ready,
@@ -68,12 +68,12 @@ test "changing a cue's title keeps its number, its pin, its players and its date
   }
 
   var plan = two_days()
-  plan.save_cue(fanfare)
+  plan.save_cue(pinned)
   tab = open_with(plan)
   tab.click("Edit 2m4 Cue 4")
   tab.type("Title", "Fanfare")
   tab.click("Save")
-  plan.save_cue(Cue { ..fanfare, title: "Fanfare" })
+  plan.save_cue(Cue { ..pinned, title: "Fanfare" })
   expect saved_in(tab) == plan
 }
 
@@ -103,12 +103,12 @@ test "another cue's players can be copied" {
 
 test "a pinned cue is left out of the suggestions" {
   tab = open_with(two_days())
-  expect tab.is_visible("Cue 4 brings in the whole brass section")
+  expect tab.is_visible(fanfare)
   tab.click("Edit Cue 4")
   tab.click("Pin it, so suggestions keep it in its session")
   tab.click("Save")
   expect tab.is_visible(role(:img, "Pinned"))
-  expect not tab.is_visible("Cue 4 brings in the whole brass section")
+  expect not tab.is_visible(fanfare)
 }
 
 test "a pin promises to keep a cue in its session, and not at its place in the order" {

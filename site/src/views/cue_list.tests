@@ -1,8 +1,8 @@
 import test_tabs { BrowserTab, css, in_row }
 import time { Date }
 import ../pages {
-  choose_sheet, figures, open_with, paste_sheet, rows_of, salt_road, saved_in,
-  show_hidden_suggestions, titles_in, two_days,
+  choose_sheet, cues_placed, figures, open_with, paste_sheet, rows_of, salt_road, saved_in,
+  show_hidden_suggestions, titles_in, total, two_days,
 }
 import ../rules/fixtures { march }
 import ../rules/orchestra { Standard }
@@ -42,9 +42,9 @@ test "an import says what it will do, and is one step for Undo" {
   expect tab.texts(css("dialog .alert"))[0] == "This adds 2 cues and updates 1."
   expect tab.has_text(css("dialog .warning"), "It leaves out Duduk.")
   tab.click("Import")
-  expect (figures(tab)[0], figures(tab)[3]) == ("$2,940.00", "5 of 8")
+  expect (total(tab), cues_placed(tab)) == ("$2,940.00", "5 of 8")
   tab.click("Undo")
-  expect figures(tab)[3] == "5 of 6"
+  expect cues_placed(tab) == "5 of 6"
 }
 
 test "a sheet with a mistake can't be imported" {
@@ -85,7 +85,7 @@ test "a sheet with no Number column updates a numbered cue by its title" {
   tab.click("Import")
   expect saved_in(tab).cues[0] == Cue { ..salt_road().cues[0], slate: "1m1", minutes: 35 }
   tab.click("Sessions")
-  expect titles_in(tab, "Orchestra")[0] == "Main Title" and figures(tab)[0] == "$72,949.89"
+  expect titles_in(tab, "Orchestra")[0] == "Main Title" and total(tab) == "$72,949.89"
 }
 
 test "a sheet with no Number column is refused if two cues have a row's title" {

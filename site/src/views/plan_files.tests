@@ -1,6 +1,6 @@
 import json
 import test_tabs { BrowserTab, css, open_blank_tab, open_tab, role }
-import ../pages { figures, open_file, open_with, two_days }
+import ../pages { cues_placed, figures, open_file, open_with, two_days }
 
 with test_tabs
 
@@ -38,7 +38,7 @@ test "her own plan is only replaced once she agrees, and her rates are kept" {
     tab.click("New plan")
     tab.click("An empty plan, with these rates")
     tab.click(answer)
-    expect figures(tab)[3] == placed
+    expect cues_placed(tab) == placed
   }
 
   tab.click("Rates & rules")

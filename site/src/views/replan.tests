@@ -1,7 +1,7 @@
 import test_tabs { BrowserTab, css, role, wait }
 import ../pages {
-  edit_cue, figures, find_better_plan, give, open_with, salt_road, save_from_another_tab, saved_in,
-  take_better_plan, total, two_days,
+  cues_placed, edit_cue, find_better_plan, give, open_with, salt_road, save_from_another_tab,
+  saved_in, take_better_plan, total, two_days,
 }
 import ../rules/fixtures { cue, plan_of, session }
 import ../rules/plan { Plan }
@@ -25,12 +25,12 @@ test "the offer shows its figures, and changes nothing until it's taken" {
     "Cue 6 Not placed → Session 20",
   ]
   tab.click("Keep mine")
-  expect figures(tab)[0] == "$3,840.00"
+  expect total(tab) == "$3,840.00"
 
   take_better_plan(tab)
-  expect (figures(tab)[0], figures(tab)[3]) == ("$2,280.00", "6 of 6")
+  expect (total(tab), cues_placed(tab)) == ("$2,280.00", "6 of 6")
   tab.click("Undo")
-  expect figures(tab)[0] == "$3,840.00" and not tab.is_visible("Use this plan")
+  expect total(tab) == "$3,840.00" and not tab.is_visible("Use this plan")
 }
 
 test "it says so if there's nothing better" {
@@ -86,7 +86,7 @@ test "one press saves all that a second would" {
   expect total(tab) == "$86,712.33"
   tab.click(role(:tab, "Sessions"))
   take_better_plan(tab)
-  expect saved_in(tab).total() <= 68_130.07 and figures(tab)[3] == "39 of 40"
+  expect saved_in(tab).total() <= 68_130.07 and cues_placed(tab) == "39 of 40"
   expect finds_nothing(tab)
 }
 
@@ -97,7 +97,7 @@ test "an instrument that no cue uses makes no difference to the offer" {
   expect plain.count(css(".overrun")) == 0
   plain.click("Use this plan")
   expected = saved_in(plain)
-  expect expected.total() <= 60_786.10 and figures(plain)[3] == "39 of 40"
+  expect expected.total() <= 60_786.10 and cues_placed(plain) == "39 of 40"
   plain.close()
 
   tab = open_with(with_soloist(each<Rate>(5000.00, 25_000.00)))

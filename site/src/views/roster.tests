@@ -1,6 +1,7 @@
 import test_tabs { BrowserTab, css, open_blank_tab }
 import ../pages {
-  figures, open_with, rows_of, save_from_another_tab, saved_in, two_days, visit_with, with_doubles,
+  figures, open_with, rows_of, save_from_another_tab, saved_in, total, two_days, visit_with,
+  with_doubles,
 }
 import ../rules/fixtures { alphorn, doubled, doubling_horn, horn, tuba }
 import ../rules/plan { Plan }
@@ -23,7 +24,7 @@ test "a new rate changes the minimum fee and the total" {
   tab.click("Save")
   expect rows_of(tab, ".sheet")
     == ["Horn|Brass|$110.01|$330.03|Ana, Bo", "Violin|Strings|$60.00|$180.00|"]
-  expect figures(tab)[0] == "$4,080.24"
+  expect total(tab) == "$4,080.24"
 }
 
 test "renaming an instrument keeps its family, its rate and each player's chair" {

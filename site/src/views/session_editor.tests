@@ -1,5 +1,5 @@
 import test_tabs { css, wait }
-import ../pages { figures, open_with, saved_in, two_days }
+import ../pages { figures, open_with, saved_in, total, two_days }
 import ../rules/fixtures { plan_of, session }
 
 with test_tabs
@@ -15,7 +15,7 @@ test "a new session takes its place by date, and may run past midnight" {
   tab.click("Save")
   expect tab.texts(css(".session h2")) == ["Session 10", "Night", "Session 20"]
   expect tab.texts(css(".when"))[1] == "Mon, Mar 8 · 22:30–01:00+1"
-  expect figures(tab)[0] == "$3,840.00"
+  expect total(tab) == "$3,840.00"
 }
 
 test "renaming a session keeps its day, its hours and its lock" {

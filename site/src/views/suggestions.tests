@@ -1,7 +1,7 @@
 import test_tabs { BrowserTab, css, in_row, open_tab, wait }
 import ../pages {
-  end_at, figures, find_better_plan, has_hidden_suggestions, open_with, salt_road, saved_in,
-  show_hidden_suggestions, titles_in, two_days,
+  cues_placed, end_at, fanfare, figures, find_better_plan, has_hidden_suggestions, open_with, sail,
+  salt_road, saved_in, show_hidden_suggestions, titles_in, total, two_days,
 }
 import ../rules/fixtures { Placed, Short, cue, plan_of, session, three_days }
 import ../rules/plan { Plan }
@@ -9,8 +9,6 @@ import ../rules/score { Cue, Session }
 import ../rules/words
 
 with test_tabs
-
-const fanfare = "Cue 4 brings in the whole brass section"
 
 test "the short cue that hires the brass comes first, and moving it saves what it says" {
   tab = open_with(two_days())
@@ -20,10 +18,10 @@ test "the short cue that hires the brass comes first, and moving it saves what i
   expect tab.texts(in_row(fanfare, css("b"))) == ["Saves $1,200.00"]
 
   tab.click(in_row(fanfare, "Move to Session 10"))
-  expect figures(tab)[0] == "$2,640.00" and not tab.is_visible(fanfare)
+  expect total(tab) == "$2,640.00" and not tab.is_visible(fanfare)
   expect titles_in(tab, "Session 10") == ["Cue 1", "Cue 4", "Cue 2"]
   tab.click("Undo")
-  expect figures(tab)[0] == "$3,840.00" and tab.is_visible(fanfare)
+  expect total(tab) == "$3,840.00" and tab.is_visible(fanfare)
 }
 
 test "it isn't offered the earlier session if its parts come later" {
@@ -70,12 +68,12 @@ test "a swap names both of its cues" {
   expect tab.texts(in_row(fanfare, css(".swap")))
     == ["Cue 4 goes to Session 10. Cue 2 goes to Session 20."]
   tab.click(in_row(fanfare, "Swap"))
-  expect figures(tab)[0] == "$1,380.00"
+  expect total(tab) == "$1,380.00"
 }
 
 test "a double click takes one suggestion, and not the next as well" {
   tab = open_tab("/")
-  tab.double_click(in_row("2m3 A Sail! brings in the whole brass section", css("button")))
+  tab.double_click(in_row(sail, css("button")))
   tab.click("Undo")
   expect tab.is_disabled("Undo")
 }
@@ -90,7 +88,7 @@ test "taking the first suggestion over and over places the example and comes to 
   }
 
   expect tab.count(first) == 0
-  expect figures(tab)[3] == "39 of 40"
+  expect cues_placed(tab) == "39 of 40"
   expect tab.texts(css(".cue .badge.danger")) == ["No date for parts"]
 }
 

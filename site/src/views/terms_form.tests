@@ -1,6 +1,6 @@
 import test_tabs { BrowserTab, css }
 import ../rules/fixtures { alphorn, doubled }
-import ../pages { enter, figures, open_with, two_days, with_doubles }
+import ../pages { enter, figures, open_with, total, two_days, with_doubles }
 
 with test_tabs
 
@@ -15,28 +15,28 @@ fn open_terms() -> BrowserTab {
 test "each of the terms of pay changes the total" {
   tab = open_terms()
   enter(tab, "Minimum booking", "60")
-  expect figures(tab)[0] == "$1,565.00"
+  expect total(tab) == "$1,565.00"
   enter(tab, "Overtime pays", "200")
-  expect figures(tab)[0] == "$1,660.00"
+  expect total(tab) == "$1,660.00"
   enter(tab, "Extra time is billed by", "20")
-  expect figures(tab)[0] == "$1,533.34"
+  expect total(tab) == "$1,533.34"
   enter(tab, "Extra time is billed by", "5")
   tab.click("Players are paid for breaks")
-  expect figures(tab)[0] == "$1,406.68"
+  expect total(tab) == "$1,406.68"
 }
 
 test "the room is billed for its minimum, or for the time that's used" {
   tab = open_terms()
   enter(tab, "Room rate", "100.50")
-  expect figures(tab)[0] == "$4,443.00"
+  expect total(tab) == "$4,443.00"
   enter(tab, "Room minimum", "60")
-  expect figures(tab)[0] == "$4,141.50"
+  expect total(tab) == "$4,141.50"
 }
 
 test "on-costs are added to what the players get" {
   tab = open_terms()
   enter(tab, "On-costs", "21.35")
-  expect figures(tab)[0] == "$4,659.84"
+  expect total(tab) == "$4,659.84"
 }
 
 test "a first double and a further one each have their own percentage" {
@@ -46,11 +46,11 @@ test "a first double and a further one each have their own percentage" {
   tab.click("Rates & rules")
 
   // Two horns on $300 have a first double, and one of them has another.
-  expect figures(tab)[0] == "$4,200.00"
+  expect total(tab) == "$4,200.00"
   enter(tab, "First double pays", "10")
-  expect figures(tab)[0] == "$3,960.00"
+  expect total(tab) == "$3,960.00"
   enter(tab, "Each further double pays", "200")
-  expect figures(tab)[0] == "$4,500.00"
+  expect total(tab) == "$4,500.00"
 }
 
 test "the break rule moves the cues, and calling everyone at the start leaves more idle" {
@@ -85,5 +85,5 @@ test "the title and the currency are hers to choose" {
   tab = open_terms()
   enter(tab, "Film title", "North Light")
   tab.type("Currency", "Euros")
-  expect tab.texts(css("h1")) == ["North Light"] and figures(tab)[0] == "€3,840.00"
+  expect tab.texts(css("h1")) == ["North Light"] and total(tab) == "€3,840.00"
 }
