@@ -106,6 +106,12 @@ pub fn rows_of(tab: BrowserTab, within: Str) -> List<Text> {
   List.filled_by(cells.size / columns, at => cells[at * columns..(at + 1) * columns].join("|"))
 }
 
+pub fn open_rates(saved: Plan) -> BrowserTab {
+  tab = open_with(saved)
+  tab.click(role(:tab, "Rates & rules"))
+  tab
+}
+
 pub fn edit_instrument(tab: BrowserTab, name: Str) {
   tab.click(role(:tab, "Rates & rules"))
   tab.click("Edit {name}")

@@ -1,5 +1,5 @@
 import json
-import test_tabs { BrowserTab, css, open_blank_tab, open_tab, role }
+import test_tabs { css, open_blank_tab, open_tab, role }
 import ../pages { cues_placed, figures, open_file, open_with, two_days }
 
 with test_tabs

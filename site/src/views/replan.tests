@@ -1,4 +1,4 @@
-import test_tabs { BrowserTab, css, role, wait }
+import test_tabs { BrowserTab, css, role }
 import ../pages {
   cues_placed, edit_cue, find_better_plan, give, open_with, salt_road, save_from_another_tab,
   saved_in, take_better_plan, total, two_days,

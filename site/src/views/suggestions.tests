@@ -1,4 +1,4 @@
-import test_tabs { BrowserTab, css, in_row, open_tab, wait }
+import test_tabs { BrowserTab, css, in_row, open_tab }
 import ../pages {
   cues_placed, end_at, fanfare, figures, find_better_plan, has_hidden_suggestions, open_with, sail,
   salt_road, saved_in, show_hidden_suggestions, titles_in, total, two_days,

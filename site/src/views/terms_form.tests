@@ -1,19 +1,13 @@
-import test_tabs { BrowserTab, css }
+import test_tabs { css }
 import ../rules/fixtures { alphorn, doubled }
-import ../pages { enter, figures, open_with, total, two_days, with_doubles }
+import ../pages { enter, figures, open_rates, total, two_days, with_doubles }
 
 with test_tabs
-
-fn open_terms() -> BrowserTab {
-  tab = open_with(two_days())
-  tab.click("Rates & rules")
-  tab
-}
 
 // With an hour's minimum, two horns and three violins stay for 80 minutes. The others, six horns
 // and five violins, stay for less than the hour and get $900 among them.
 test "each of the terms of pay changes the total" {
-  tab = open_terms()
+  tab = open_rates(two_days())
   enter(tab, "Minimum booking", "60")
   expect total(tab) == "$1,565.00"
   enter(tab, "Overtime pays", "200")
@@ -26,7 +20,7 @@ test "each of the terms of pay changes the total" {
 }
 
 test "the room is billed for its minimum, or for the time that's used" {
-  tab = open_terms()
+  tab = open_rates(two_days())
   enter(tab, "Room rate", "100.50")
   expect total(tab) == "$4,443.00"
   enter(tab, "Room minimum", "60")
@@ -34,7 +28,7 @@ test "the room is billed for its minimum, or for the time that's used" {
 }
 
 test "on-costs are added to what the players get" {
-  tab = open_terms()
+  tab = open_rates(two_days())
   enter(tab, "On-costs", "21.35")
   expect total(tab) == "$4,659.84"
 }
@@ -42,8 +36,7 @@ test "on-costs are added to what the players get" {
 test "a first double and a further one each have their own percentage" {
   var plan = with_doubles()
   plan.save_cue(doubled(plan.cues[0], alphorn, [1, 2]))
-  tab = open_with(plan)
-  tab.click("Rates & rules")
+  tab = open_rates(plan)
 
   // Two horns on $300 have a first double, and one of them has another.
   expect total(tab) == "$4,200.00"
@@ -54,7 +47,7 @@ test "a first double and a further one each have their own percentage" {
 }
 
 test "the break rule moves the cues, and calling everyone at the start leaves more idle" {
-  tab = open_terms()
+  tab = open_rates(two_days())
   enter(tab, "Break after every", "30")
   enter(tab, "A break lasts", "5")
   tab.click("Call each player for their first cue")
@@ -65,7 +58,7 @@ test "the break rule moves the cues, and calling everyone at the start leaves mo
 
 test "an entry that makes no sense changes nothing" {
   set_time_limit(120s)
-  tab = open_terms()
+  tab = open_rates(two_days())
   (field, text) = each(
     ("Break after every", "0"),
     ("Overtime pays", "50"),
@@ -82,7 +75,7 @@ test "an entry that makes no sense changes nothing" {
 }
 
 test "the title and the currency are hers to choose" {
-  tab = open_terms()
+  tab = open_rates(two_days())
   enter(tab, "Film title", "North Light")
   tab.type("Currency", "Euros")
   expect tab.texts(css("h1")) == ["North Light"] and total(tab) == "€3,840.00"
