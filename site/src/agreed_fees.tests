@@ -1,9 +1,6 @@
 // What a plan costs with agreed fees, entered as she would.
 import test_tabs { BrowserTab, css, in_row, open_tab, role }
-import ./pages {
-  cost_of, edit_cue, enter, figures, give, give_doubles, open_file, open_with, paid, payroll,
-  rows_of, sail, salt_road, saved_in, total,
-}
+import ./pages { cost_of, edit_cue, enter, figures, give, give_doubles, open_file, open_with, paid, payroll, rows_of, sail, salt_road, saved_in, total }
 import ./rules/terms { Money }
 
 with test_tabs

@@ -1,10 +1,7 @@
 // What the example costs with premiums, doubling, cartage and on-costs, entered as she would.
 import test_tabs { BrowserTab, css, in_row, open_tab, role }
 import ./rules/terms { Money }
-import ./pages {
-  cost_of, edit_cue, edit_instrument, enter, figures, give, give_doubles, open_file, open_with,
-  paid, paste_sheet, payroll, rows_of, sail, salt_road, saved_in, total,
-}
+import ./pages { cost_of, edit_cue, edit_instrument, enter, figures, give, give_doubles, open_file, open_with, paid, paste_sheet, payroll, rows_of, sail, salt_road, saved_in, total }
 
 with test_tabs
 

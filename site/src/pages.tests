@@ -162,6 +162,12 @@ pub fn payroll(tab: BrowserTab) -> List<List<Text>> {
   csv.rows(tab.downloads()[0].text(), ',')
 }
 
+pub fn lock(tab: BrowserTab, session: Str) {
+  tab.click("Edit {session}")
+  tab.click("Lock it, so no suggestion changes it")
+  tab.click("Save")
+}
+
 pub fn end_at(tab: BrowserTab, session: Str, time: Str) {
   tab.click("Edit {session}")
   tab.type("Room is free until", time)
@@ -202,4 +208,12 @@ pub fn find_better_plan(tab: BrowserTab) {
 pub fn take_better_plan(tab: BrowserTab) {
   find_better_plan(tab)
   tab.click("Use this plan")
+}
+
+// In the example, this puts Orchestra 5 minutes over, and leaves no session room for any of its cues.
+pub fn end_every_session_early(tab: BrowserTab) {
+  end_at(tab, "Orchestra", "12:30")
+  end_at(tab, "Strings", "17:15")
+  end_at(tab, "Chamber", "13:00")
+  end_at(tab, "Finale", "13:15")
 }

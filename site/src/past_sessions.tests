@@ -2,10 +2,7 @@
 import test_tabs { BrowserTab, css, in_row, open_blank_tab, role, wait }
 import time { Date }
 import ./desk { Calendar }
-import ./pages {
-  cues_placed, fanfare, find_better_plan, sail, salt_road, saved_in, show_hidden_suggestions,
-  take_better_plan, titles_in, two_days, visit_with,
-}
+import ./pages { cues_placed, fanfare, find_better_plan, sail, salt_road, saved_in, show_hidden_suggestions, take_better_plan, titles_in, two_days, visit_with }
 import ./rules/fixtures { cue, march, plan_of, session }
 import ./rules/plan { Plan }
 

@@ -81,6 +81,19 @@ pub fn three_days(placed: [Placed], is_second_locked: Bool) -> Plan {
   plan_of(sessions, cues, terms: Terms { minimum_booking: 60, room_minimum: 60 })
 }
 
+// Two of the three sessions are short enough that they often run over.
+pub fn crowded(placed: [Placed], is_locked: Bool, length: Short) -> Plan {
+  var plan = three_days(placed, is_locked)
+  for one in copy plan.sessions {
+    if one.id != 10 { plan.save_session(Session { ..one, length }) }
+  }
+
+  plan
+}
+
+// This is worked out from the bill, apart from the page's own sums, and is negative with time to spare.
+pub fn minutes_over(plan: Plan, one: Session) -> Int { plan.bill(one.id).running_time - one.length }
+
 // Extras and agreed fees to lay over `three_days`. A session may be put off by a day, so that it
 // shares a date, and then may start before the other, with it or after it.
 pub data Costs {

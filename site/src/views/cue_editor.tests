@@ -1,8 +1,5 @@
 import test_tabs { css, in_row, role }
-import ../pages {
-  fanfare, open_with, paste_sheet, salt_road, save_from_another_tab, saved_in,
-  show_hidden_suggestions, take_better_plan, titles_in, total, two_days, with_doubles,
-}
+import ../pages { fanfare, open_with, paste_sheet, salt_road, save_from_another_tab, saved_in, show_hidden_suggestions, take_better_plan, titles_in, total, two_days, with_doubles }
 import ../rules/fixtures { alphorn, cue, doubled, doubling_horn, march, plan_of, session, tuba }
 import ../rules/score { Double, Instrument }
 

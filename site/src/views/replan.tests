@@ -1,9 +1,9 @@
 import test_tabs { BrowserTab, css, role }
 import ../pages {
-  cues_placed, edit_cue, find_better_plan, give, open_with, salt_road, save_from_another_tab,
-  saved_in, take_better_plan, total, two_days,
+  cues_placed, edit_cue, end_at, end_every_session_early, find_better_plan, give, lock, open_with,
+  salt_road, save_from_another_tab, saved_in, take_better_plan, titles_in, total, two_days,
 }
-import ../rules/fixtures { cue, plan_of, session }
+import ../rules/fixtures { Placed, Short, crowded, cue, minutes_over, plan_of, session }
 import ../rules/plan { Plan }
 import ../rules/score { Instrument }
 import ../rules/terms { Rate }
@@ -121,4 +121,51 @@ test "it stops saying that there's no better plan once the plan changes" {
   expect finds_nothing(tab)
   tab.click("Undo")
   expect tab.is_visible("Saves $1,200.00") and not tab.is_visible("No better plan was found.")
+}
+
+test "a better plan ends an overrun that no single move helps, and says so" {
+  set_time_limit(120s)
+  tab = open_with(salt_road())
+  end_every_session_early(tab)
+  find_better_plan(tab)
+  expect tab.texts(css(".overrun")) == ["This ends Orchestra's overrun."]
+  tab.click("Use this plan")
+  expect tab.count(css(".gauge")) == 4 and tab.count(css(".gauge.over")) == 0
+}
+
+test "a better plan says that a locked session's overrun stays" {
+  set_time_limit(120s)
+  tab = open_with(salt_road())
+  end_at(tab, "Orchestra", "12:15")
+  lock(tab, "Orchestra")
+  before = titles_in(tab, "Orchestra")
+  find_better_plan(tab)
+  expect tab.texts(css(".overrun")) == ["Orchestra is still 20 min over."]
+  tab.click("Use this plan")
+  expect titles_in(tab, "Orchestra") == before
+}
+
+test "a better plan names each overrun that it ends or leaves, and no other" (
+  placed: [Placed; 5],
+  is_locked: Bool,
+  length: Short,
+) {
+  set_time_limit(120s)
+  plan = crowded(placed, is_locked, length)
+  tab = open_with(plan)
+  find_better_plan(tab)
+  if tab.is_visible("No better plan was found.") { return }
+  said = tab.texts(css(".overrun"))
+  tab.click("Use this plan")
+  var expected = List<Text>()
+  for one in plan.sessions_by_date() {
+    left = minutes_over(saved_in(tab), one)
+    if left > 0 {
+      expected.push("{one.name} is still {words.length(left)} over.")
+    } else if minutes_over(plan, one) > 0 {
+      expected.push("This ends {one.name}'s overrun.")
+    }
+  }
+
+  expect said == expected
 }

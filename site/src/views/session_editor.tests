@@ -1,5 +1,5 @@
 import test_tabs { css, wait }
-import ../pages { figures, open_with, saved_in, total, two_days }
+import ../pages { figures, lock, open_with, saved_in, total, two_days }
 import ../rules/fixtures { plan_of, session }
 
 with test_tabs
@@ -52,9 +52,7 @@ test "bringing a session forward shows which parts will be late" {
 
 test "nothing is suggested for a locked session" {
   tab = open_with(two_days())
-  tab.click("Edit Session 10")
-  tab.click("Lock it, so no suggestion changes it")
-  tab.click("Save")
+  lock(tab, "Session 10")
   expect tab.texts(css(".excuses")).has("There's nowhere better. Session 10: locked.")
   expect tab.texts(css(".suggestion button")).all(label => not label.contains("Session 10"))
 }

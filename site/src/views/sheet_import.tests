@@ -1,9 +1,6 @@
 import test_tabs { BrowserTab, css, in_row }
 import time { Date }
-import ../pages {
-  choose_sheet, cues_placed, figures, open_with, paste_sheet, salt_road, saved_in,
-  show_hidden_suggestions, titles_in, total, two_days,
-}
+import ../pages { choose_sheet, cues_placed, figures, open_with, paste_sheet, salt_road, saved_in, show_hidden_suggestions, titles_in, total, two_days }
 import ../rules/fixtures { march }
 import ../rules/orchestra { Standard }
 import ../rules/score { Cue }

@@ -1,10 +1,10 @@
 import test_tabs { BrowserTab, css, in_row, open_tab }
 import ../pages {
-  cues_placed, end_at, fanfare, figures, find_better_plan, has_hidden_suggestions, open_with, sail,
-  salt_road, saved_in, show_hidden_suggestions, titles_in, total, two_days,
+  cues_placed, end_at, end_every_session_early, fanfare, figures, has_hidden_suggestions, lock,
+  open_with, sail, salt_road, saved_in, show_hidden_suggestions, titles_in, total, two_days,
 }
-import ../rules/fixtures { Placed, Short, cue, plan_of, session, three_days }
-import ../rules/plan { Plan }
+import ../rules/fixtures { Placed, Short, crowded, cue, minutes_over, plan_of, session }
+import ../rules/plan
 import ../rules/score { Cue, Session }
 import ../rules/words
 
@@ -144,52 +144,21 @@ test "an overrun's move says how far over it leaves the session, if it isn't eno
   ]
 }
 
-test "if no single move helps an overrun, she's pointed to a better plan, which ends it" {
+test "if no single move helps an overrun, she's pointed to a better plan" {
   set_time_limit(120s)
   tab = open_with(salt_road())
-  for (name, time) in [
-    ("Orchestra", "12:30"),
-    ("Strings", "17:15"),
-    ("Chamber", "13:00"),
-    ("Finale", "13:15"),
-  ] {
-    end_at(tab, name, time)
-  }
-
+  end_every_session_early(tab)
   expect overrun_card(tab, 5)[1..]
     == ["No single move helps. Try “Find a better plan” before you book more room time."]
-  find_better_plan(tab)
-  expect tab.texts(css(".overrun")) == ["This ends Orchestra's overrun."]
-  tab.click("Use this plan")
-  expect tab.count(css(".gauge")) == 4 and tab.count(css(".gauge.over")) == 0
 }
 
-test "a locked session's overrun is put down to the lock, and a better plan says that it stays" {
+test "a locked session's overrun is put down to the lock" {
   set_time_limit(120s)
   tab = open_with(salt_road())
   end_at(tab, "Orchestra", "12:15")
-  tab.click("Edit Orchestra")
-  tab.click("Lock it, so no suggestion changes it")
-  tab.click("Save")
+  lock(tab, "Orchestra")
   expect overrun_card(tab, 20)[1..] == ["It's locked, so no move is suggested."]
-  before = titles_in(tab, "Orchestra")
-  find_better_plan(tab)
-  expect tab.texts(css(".overrun")) == ["Orchestra is still 20 min over."]
-  tab.click("Use this plan")
-  expect titles_in(tab, "Orchestra") == before
 }
-
-// Two of the three sessions are short enough that they often run over.
-fn crowded(placed: [Placed], is_locked: Bool, length: Short) -> Plan {
-  var plan = three_days(placed, is_locked)
-  for one in copy plan.sessions {
-    if one.id != 10 { plan.save_session(Session { ..one, length }) }
-  }
-
-  plan
-}
-
-fn minutes_over(plan: Plan, one: Session) -> Int { plan.bill(one.id).running_time - one.length }
 
 test "each overrun's card says what its move really leaves, or why it has none" (
   placed: [Placed; 5],
@@ -214,31 +183,6 @@ test "each overrun's card says what its move really leaves, or why it has none" 
       == if left > 0 { "{one.name} would still be {words.length(left)} over." } else { "" }
     tab.click("Undo")
   }
-}
-
-test "a better plan names each overrun that it ends or leaves, and no other" (
-  placed: [Placed; 5],
-  is_locked: Bool,
-  length: Short,
-) {
-  set_time_limit(120s)
-  plan = crowded(placed, is_locked, length)
-  tab = open_with(plan)
-  find_better_plan(tab)
-  if tab.is_visible("No better plan was found.") { return }
-  said = tab.texts(css(".overrun"))
-  tab.click("Use this plan")
-  var expected = List<Text>()
-  for one in plan.sessions_by_date() {
-    left = minutes_over(saved_in(tab), one)
-    if left > 0 {
-      expected.push("{one.name} is still {words.length(left)} over.")
-    } else if minutes_over(plan, one) > 0 {
-      expected.push("This ends {one.name}'s overrun.")
-    }
-  }
-
-  expect said == expected
 }
 
 test "every suggestion names each cue that taking it moves to another session" (
