@@ -162,6 +162,12 @@ pub fn payroll(tab: BrowserTab) -> List<List<Text>> {
   csv.rows(tab.downloads()[0].text(), ',')
 }
 
+pub fn pin(tab: BrowserTab, cue_name: Str) {
+  tab.click("Edit {cue_name}")
+  tab.click("Pin it, so suggestions keep it in its session")
+  tab.click("Save")
+}
+
 pub fn lock(tab: BrowserTab, session: Str) {
   tab.click("Edit {session}")
   tab.click("Lock it, so no suggestion changes it")

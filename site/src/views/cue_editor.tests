@@ -1,5 +1,8 @@
 import test_tabs { css, in_row, role }
-import ../pages { fanfare, open_with, paste_sheet, salt_road, save_from_another_tab, saved_in, show_hidden_suggestions, take_better_plan, titles_in, total, two_days, with_doubles }
+import ../pages {
+  fanfare, open_with, paste_sheet, pin, salt_road, save_from_another_tab, saved_in,
+  show_hidden_suggestions, take_better_plan, titles_in, total, two_days, with_doubles,
+}
 import ../rules/fixtures { alphorn, cue, doubled, doubling_horn, march, plan_of, session, tuba }
 import ../rules/score { Double, Instrument }
 
@@ -101,9 +104,7 @@ test "another cue's players can be copied" {
 test "a pinned cue is left out of the suggestions" {
   tab = open_with(two_days())
   expect tab.is_visible(fanfare)
-  tab.click("Edit Cue 4")
-  tab.click("Pin it, so suggestions keep it in its session")
-  tab.click("Save")
+  pin(tab, "Cue 4")
   expect tab.is_visible(role(:img, "Pinned"))
   expect not tab.is_visible(fanfare)
 }
@@ -256,4 +257,14 @@ test "a double that another tab has removed isn't saved, even if another has tak
   tab.click("Save")
   expect tab.has_text(role(:alert), "Horn/Alphorn has been removed or renamed in another tab.")
   expect saved_in(tab) == theirs
+}
+
+test "a count that can't be read is priced as no players, and stays in the dialog at Save" {
+  tab = open_with(salt_road())
+  tab.click("Edit 2m3 A Sail!")
+  tab.type("Horn", "2+2")
+  expect tab.texts(css(".prospect"))[1] == "here now · Saves $1,497.00"
+  if each(false, true) { tab.click(role(:radio, "Finale")) }
+  tab.click("Save")
+  expect tab.is_visible("Edit cue") and tab.value("Horn") == "2+2" and saved_in(tab) == salt_road()
 }

@@ -1,7 +1,8 @@
 import test_tabs { BrowserTab, css, role }
 import ../pages {
   cues_placed, edit_cue, end_at, end_every_session_early, find_better_plan, give, lock, open_with,
-  salt_road, save_from_another_tab, saved_in, take_better_plan, titles_in, total, two_days,
+  paste_sheet, pin, salt_road, save_from_another_tab, saved_in, take_better_plan, titles_in, total,
+  two_days,
 }
 import ../rules/fixtures { Placed, Short, crowded, cue, minutes_over, plan_of, session }
 import ../rules/plan { Plan }
@@ -168,4 +169,40 @@ test "a better plan names each overrun that it ends or leaves, and no other" (
   }
 
   expect said == expected
+}
+
+test "a pinned cue that has no session is left unplaced" {
+  set_time_limit(120s)
+  tab = open_with(salt_road())
+  pin(tab, "3m7 First Footprints")
+  find_better_plan(tab)
+  expect tab.texts(css(".gains dd"))[0] == "$72,024.33 → $60,352.26"
+  expect tab.is_visible("Still not placed: 3m7 First Footprints, 6m5 Ines Comes Home.")
+}
+
+// The example's forty cues, and this many more.
+fn open_with_tags(count: Size) -> BrowserTab {
+  tab = open_with(salt_road())
+  rows = List.filled_by(count, at => "Tag {at + 1},3,2027-03-01,2,4")
+  paste_sheet(tab, "Title,Minutes,Parts ready,Horn,Violin\n" + rows.join("\n"))
+  tab.click("Import")
+  tab.click(role(:tab, "Sessions"))
+  tab
+}
+
+test "with 50 cues, a second press finds nothing" {
+  set_time_limit(120s)
+  tab = open_with_tags(10)
+  take_better_plan(tab)
+  expect (total(tab), cues_placed(tab)) == ("$62,760.04", "49 of 50")
+  expect finds_nothing(tab)
+}
+
+test "with 51 cues, a press makes one search, so a second may save more" {
+  set_time_limit(120s)
+  tab = open_with_tags(11)
+  take_better_plan(tab)
+  expect (total(tab), cues_placed(tab)) == ("$66,964.49", "50 of 51")
+  find_better_plan(tab)
+  expect tab.texts(css(".gains dd"))[0] == "$66,964.49 → $66,882.99"
 }

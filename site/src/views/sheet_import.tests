@@ -1,6 +1,9 @@
 import test_tabs { BrowserTab, css, in_row }
 import time { Date }
-import ../pages { choose_sheet, cues_placed, figures, open_with, paste_sheet, salt_road, saved_in, show_hidden_suggestions, titles_in, total, two_days }
+import ../pages {
+  choose_sheet, cues_placed, figures, open_with, paste_sheet, salt_road, saved_in,
+  show_hidden_suggestions, titles_in, total, two_days,
+}
 import ../rules/fixtures { march }
 import ../rules/orchestra { Standard }
 import ../rules/score { Cue }
@@ -61,9 +64,11 @@ test "a sheet with no Number column is refused if two cues have a row's title" {
 
 const dated = "Number,Title,Minutes,Parts ready\n"
 
-fn parts_date(tab: BrowserTab, slate: Str) -> Date? {
-  saved_in(tab).cues.first_where(it => it.slate == slate)?.parts_ready
+fn slated(tab: BrowserTab, slate: Str) -> Cue {
+  saved_in(tab).cues.first_where(it => it.slate == slate) else panic("a cue has that number")
 }
+
+fn parts_date(tab: BrowserTab, slate: Str) -> Date? { slated(tab, slate).parts_ready }
 
 fn is_undecided(tab: BrowserTab) -> Bool {
   not tab.is_checked("Day first")
@@ -154,8 +159,7 @@ test "players who are cut with a 0 aren't hired" {
   tab = open_with(salt_road())
   paste_sheet(tab, "Number,Title,Minutes,Singer\n4m5,Voices in the Dunes,8,0")
   tab.click("Import")
-  expect saved_in(tab).cues.first_where(it => it.slate == "4m5")?.needs.keys()
-    == [Standard.piano.id()]
+  expect slated(tab, "4m5").needs.keys() == [Standard.piano.id()]
   expect figures(tab)[..2] == ["$68,568.33", "161"]
 }
 
@@ -231,5 +235,34 @@ test "a column that's blank all the way down is ignored" {
   paste_sheet(tab, "Number\tTitle\tMinutes\t\tViola\t\n6m5\tInes Comes Home\t15\t\t4\t")
   expect tab.texts(css("dialog .alert")) == ["This adds 0 cues and updates 1."]
   tab.click("Import")
-  expect saved_in(tab).cues.first_where(it => it.slate == "6m5")?.need(Standard.viola.id()) == 4
+  expect slated(tab, "6m5").need(Standard.viola.id()) == 4
+}
+
+test "a sheet may have semicolons, Slate for Number, and an instrument in the plural" {
+  tab = open_with(salt_road())
+  expect figures(tab)[..2] == ["$72,024.33", "173"]
+  paste_sheet(tab, "Slate;Title;Minutes;Basses\n1m1;Main Title;30;5")
+  expect tab.texts(css("dialog .alert")) == ["This adds 0 cues and updates 1."]
+  tab.click("Import")
+  expect slated(tab, "1m1").need(Standard.bass.id()) == 5
+  expect figures(tab)[..2] == ["$72,701.73", "175"]
+}
+
+test "a row that stops short blanks its last columns with no warning, and leaves the rest" {
+  tab = open_with(salt_road())
+  paste_sheet(tab, "Number,Title,Minutes,Parts ready,Horn\n2m3,A Sail!,6")
+  expect tab.texts(css("dialog .alert")) == ["This adds 0 cues and updates 1."]
+  tab.click("Import")
+  updated = slated(tab, "2m3")
+  expect saved_in(tab).session(updated.session)?.name == "Strings" and updated.parts_ready is none
+  expect (updated.need(Standard.trumpet.id()), updated.need(Standard.horn.id())) == (3, 0)
+  expect figures(tab)[..2] == ["$70,527.33", "169"]
+}
+
+test "a file that isn't UTF-8 is refused" {
+  tab = open_with(salt_road())
+  paste_sheet(tab, "")
+  choose_sheet(tab, [0xFF, 0xFE, 0x54, 0x00])
+  expect tab.texts(css("dialog .alert")) == ["That file isn't UTF-8 text. Save it as CSV UTF-8."]
+  expect tab.is_disabled("Import") and saved_in(tab) == salt_road()
 }

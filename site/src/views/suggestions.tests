@@ -1,7 +1,8 @@
 import test_tabs { BrowserTab, css, in_row, open_tab }
 import ../pages {
-  cues_placed, end_at, end_every_session_early, fanfare, figures, has_hidden_suggestions, lock,
-  open_with, sail, salt_road, saved_in, show_hidden_suggestions, titles_in, total, two_days,
+  cues_placed, edit_cue, end_at, end_every_session_early, fanfare, figures, has_hidden_suggestions,
+  lock, open_with, pin, sail, salt_road, saved_in, show_hidden_suggestions, titles_in, total,
+  two_days,
 }
 import ../rules/fixtures { Placed, Short, crowded, cue, minutes_over, plan_of, session }
 import ../rules/plan
@@ -200,4 +201,33 @@ test "every suggestion names each cue that taking it moves to another session" (
     expect moved.map(it => it.name()).filter(name => not said.contains(name)) == []
     tab.click("Undo")
   }
+}
+
+test "a costly cue that would cost as much anywhere gives its players, and has no button" {
+  tab = open_with(salt_road())
+  edit_cue(tab, "1m1 Main Title", "Horn", "6")
+  expect total(tab) == "$72,772.83"
+  show_hidden_suggestions(tab)
+  expect tab.texts(in_row("1m1 Main Title brings in 2 more players", css("p, button"))) == [
+    "Orchestra pays 2 players $748.50 for just these 30 min: Horn ×2.",
+    "There's nowhere better. Strings: saves nothing. Chamber: saves nothing. Finale: saves nothing.",
+  ]
+}
+
+test "late parts get no move if the cue is pinned or its session is locked, and it says which" {
+  tab = open_with(salt_road())
+  (is_pinned, why) = each((true, "the cue is pinned"), (false, "the cue's session is locked"))
+  if is_pinned { pin(tab, "5m2 Tomas Falls") } else { lock(tab, "Strings") }
+  show_hidden_suggestions(tab)
+  card = "5m2 Tomas Falls won't have its parts in time"
+  expect tab.texts(in_row(card, css(".excuses, button")))
+    == ["There's nowhere better. Orchestra: {why}. Chamber: {why}. Finale: {why}."]
+}
+
+test "no suggestion names a pinned cue that has no session" {
+  tab = open_with(salt_road())
+  show_hidden_suggestions(tab)
+  expect tab.has_text(css(".suggestions"), "3m7 First Footprints")
+  pin(tab, "3m7 First Footprints")
+  expect tab.is_visible("Show fewer") and not tab.has_text(css(".suggestions"), "First Footprints")
 }
