@@ -1,6 +1,9 @@
 // What a plan costs with agreed fees, entered as she would.
 import test_tabs { BrowserTab, css, in_row, open_tab, role }
-import ./pages { cost_of, edit_cue, enter, figures, give, give_doubles, open_file, open_with, paid, payroll, rows_of, sail, salt_road, saved_in, total }
+import ./pages {
+  cost_of, edit_cue, enter, figures, give, give_doubles, open_file, open_with, paid, payroll,
+  rows_of, sail, salt_road, saved_in, total,
+}
 import ./rules/terms { Money }
 
 with test_tabs
@@ -30,7 +33,6 @@ fn pay_line(tab: BrowserTab, session: Str, chair: Str, columns: Int) -> Text {
 }
 
 test "the harp gets her agreed fee in both of a day's sessions, and a cue's prices count it" {
-  set_time_limit(120s)
   tab = open_with_fee("Harp", "900")
   expect rows_of(tab, ".sheet").filter(it => it.contains("$900.00"))
     == ["Harp|Keys & harp|$141.25|$423.75|$900.00|"]
@@ -44,7 +46,6 @@ test "the harp gets her agreed fee in both of a day's sessions, and a cue's pric
 }
 
 test "the premium and on-costs are worked out from an agreed fee, and cartage is paid once" {
-  set_time_limit(120s)
   tab = open_with_fee("Harp", "900")
   give(tab, "Harp", "Principal's premium", "25")
   give(tab, "Harp", "Cartage", "150.00")
@@ -58,7 +59,6 @@ test "the premium and on-costs are worked out from an agreed fee, and cartage is
 }
 
 test "each singer gets the agreed fee, and the warning on their cue counts it" {
-  set_time_limit(120s)
   tab = open_with_fee("Singer", "450")
   for session in ["Chamber", "Finale"] {
     expect cells(tab, session, "Singer", "Fee")
@@ -73,7 +73,6 @@ test "each singer gets the agreed fee, and the warning on their cue counts it" {
 }
 
 test "the horns get their agreed fee with no overtime, and come and go as before" {
-  set_time_limit(120s)
   tab = open_with_fee("Horn", "500")
   for session in ["Orchestra", "Strings", "Finale"] {
     expect cells(tab, session, "Horn", "Fee") == List.filled_by(4, at => "Horn {at + 1} $500.00")
@@ -88,7 +87,6 @@ test "the horns get their agreed fee with no overtime, and come and go as before
 }
 
 test "a double is a share of the agreed fee, and a chair that isn't hired gets nothing" {
-  set_time_limit(120s)
   tab = open_with_fee("Flute", "600.01")
   give_doubles(tab, "Flute", ["Piccolo"])
   edit_cue(tab, "1m1 Main Title", "Flute/Piccolo", "2")
@@ -98,7 +96,6 @@ test "a double is a share of the agreed fee, and a chair that isn't hired gets n
 }
 
 test "an agreed fee outlasts a reload and a file, and Undo brings it back once it's blanked" {
-  set_time_limit(120s)
   tab = open_with_fee("Harp", "900")
   tab.reload()
   expect total(tab) == "$72,976.83"
@@ -116,7 +113,6 @@ test "an agreed fee outlasts a reload and a file, and Undo brings it back once i
 }
 
 test "an agreed fee that's below the minimum booking stands only once the rate is lowered too" {
-  set_time_limit(120s)
   tab = open_with_fee("Harp", "400")
   expect pay_line(tab, "Orchestra", "Harp 1", 2) == "3 h|$423.75" and total(tab) == "$72,024.33"
   give(tab, "Harp", "Hourly rate", "0")
@@ -125,7 +121,6 @@ test "an agreed fee that's below the minimum booking stands only once the rate i
 
 // These figures are the ones that the old page gave.
 test "a file from before there were agreed fees has the same total, call lists and payroll" {
-  set_time_limit(120s)
   tab = open_tab("/")
   open_file(tab, old_file)
   expect total(tab) == "$7,345.25"

@@ -27,7 +27,7 @@ test "every screen fits a phone" {
 }
 
 test "clicking and typing at random never breaks the page" {
-  set_time_limit(120s)
+  set_time_limit(120s)  // It takes 80 steps.
   open_with(two_days()).run_random_steps(80)
 }
 

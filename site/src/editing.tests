@@ -63,7 +63,6 @@ fn open_dialog(dialog: Dialog) -> BrowserTab {
 }
 
 test "a dialog whose item another tab has changed says so, and loses neither's work" {
-  set_time_limit(120s)
   meddling = each(Meddling.all)
   tab = open_dialog(meddling.touches)
   theirs = meddled(saved_in(tab), meddling)
@@ -75,7 +74,6 @@ test "a dialog whose item another tab has changed says so, and loses neither's w
 }
 
 test "a dialog still works if another tab has changed something else, and keeps that change" {
-  set_time_limit(120s)
   (dialog, meddling, button) = (each(Dialog.all), each(Meddling.all), each("Save", "Remove"))
   if meddling.touches == dialog { return }
   tab = open_dialog(dialog)

@@ -1,7 +1,10 @@
 // What the example costs with premiums, doubling, cartage and on-costs, entered as she would.
 import test_tabs { BrowserTab, css, in_row, open_tab, role }
 import ./rules/terms { Money }
-import ./pages { cost_of, edit_cue, edit_instrument, enter, figures, give, give_doubles, open_file, open_with, paid, paste_sheet, payroll, rows_of, sail, salt_road, saved_in, total }
+import ./pages {
+  cost_of, edit_cue, edit_instrument, enter, figures, give, give_doubles, open_file, open_with,
+  paid, paste_sheet, payroll, rows_of, sail, salt_road, saved_in, total,
+}
 
 with test_tabs
 
@@ -14,7 +17,6 @@ fn headings(tab: BrowserTab, session: Str) -> Text {
 }
 
 test "the first horn gets a premium in each session, and the other horns get none" {
-  set_time_limit(120s)
   tab = open_with(salt_road())
   give(tab, "Horn", "Principal's premium", "25")
   expect ["Orchestra", "Strings", "Chamber", "Finale"].flat_map(it => paid(tab, it, "Principal"))
@@ -25,7 +27,7 @@ test "the first horn gets a premium in each session, and the other horns get non
 }
 
 test "the flutes' doubles are paid once a session, and all four extras then add up" {
-  set_time_limit(120s)
+  set_time_limit(120s)  // It takes some forty steps on a full score, in Chromium.
   tab = open_with(salt_road())
   give_doubles(tab, "Flute", ["Piccolo", "Alto flute"])
   for name in ["1m1 Main Title", "2m5 The Squall"] { edit_cue(tab, name, "Flute/Piccolo", "2") }
@@ -53,7 +55,6 @@ test "the flutes' doubles are paid once a session, and all four extras then add 
 }
 
 test "the harp gets its cartage once on a day with two sessions, and twice once they're apart" {
-  set_time_limit(120s)
   tab = open_with(salt_road())
   give(tab, "Harp", "Cartage", "150.00")
   expect (paid(tab, "Orchestra", "Cartage"), paid(tab, "Strings", "Cartage"))
@@ -74,7 +75,6 @@ test "the harp gets its cartage once on a day with two sessions, and twice once 
 }
 
 test "a move doesn't save cartage that only shifts to a later session, even a locked one" {
-  set_time_limit(120s)
   tab = open_with(salt_road())
   give(tab, "Tuba", "Cartage", "60.00")
   tab.click(role(:tab, "Sessions"))
@@ -101,7 +101,6 @@ fn open_with_flugelhorns() -> BrowserTab {
 }
 
 test "imported doubles are paid for, and importing the downloaded sheet changes nothing" {
-  set_time_limit(120s)
   tab = open_with_flugelhorns()
   expect total(tab) == "$72,585.72"
   expect payroll(tab)
@@ -121,7 +120,6 @@ test "imported doubles are paid for, and importing the downloaded sheet changes 
 }
 
 test "no sheet, cue or instrument can leave the third trumpet's double behind" {
-  set_time_limit(120s)
   tab = open_with_flugelhorns()
   before = saved_in(tab)
   problem = "Trumpet/Flugelhorn is on chair 3, which the cue doesn't use."
@@ -141,7 +139,6 @@ test "no sheet, cue or instrument can leave the third trumpet's double behind" {
 }
 
 test "a sheet can drop a chair and its double together, with their columns in either order" {
-  set_time_limit(120s)
   tab = open_with_flugelhorns()
   (columns, cells) =
     each(("Trumpet,Trumpet/Flugelhorn", "2,1 2"), ("Trumpet/Flugelhorn,Trumpet", "1 2,2"))
@@ -151,7 +148,6 @@ test "a sheet can drop a chair and its double together, with their columns in ei
 }
 
 test "a file from before there were extras opens as the example does, and costs what it did" {
-  set_time_limit(120s)
   tab = open_tab("/")
   open_file(tab, old_file)
   expect saved_in(tab) == salt_road() and total(tab) == "$72,024.33"

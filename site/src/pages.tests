@@ -1,4 +1,8 @@
 // What the page tests share.
+//
+// Each run of a test gets 30 seconds, and most need only a few. Those that can take ten, as a
+// search of a full score can, ask for more with `set_time_limit`, in case the machine is slow or
+// busy. Stet only takes that line in the test itself, so no helper here can say it for them.
 import csv
 import json
 import test_tabs { BrowserTab, css, open_blank_tab, role, wait }

@@ -2,7 +2,10 @@
 import test_tabs { BrowserTab, css, in_row, open_blank_tab, role, wait }
 import time { Date }
 import ./desk { Calendar }
-import ./pages { cues_placed, fanfare, find_better_plan, sail, salt_road, saved_in, show_hidden_suggestions, take_better_plan, titles_in, two_days, visit_with }
+import ./pages {
+  cues_placed, fanfare, find_better_plan, sail, salt_road, saved_in, show_hidden_suggestions,
+  take_better_plan, titles_in, two_days, visit_with,
+}
 import ./rules/fixtures { cue, march, plan_of, session }
 import ./rules/plan { Plan }
 
@@ -33,7 +36,6 @@ fn offer(tab: BrowserTab, headline: Str) -> List<Text> {
 }
 
 test "a session is suggested all through its day, and not once midnight has come" {
-  set_time_limit(120s)
   tab = open_example(15, 23h + 30s)
   expect offer(tab, footprints) == ["Adds $325.92", "Place in Orchestra"]
   wait_until(15, 24h - 1s)
@@ -45,7 +47,7 @@ test "a session is suggested all through its day, and not once midnight has come
 }
 
 test "a better plan leaves yesterday's sessions as they are" {
-  set_time_limit(120s)
+  set_time_limit(120s)  // It searches a full score.
   tab = open_example(16, 9h)
   before = (titles_in(tab, "Orchestra"), titles_in(tab, "Strings"))
   take_better_plan(tab)

@@ -33,7 +33,7 @@ test "a cue is placed if it can be, even though that costs more" {
 }
 
 test "the example is mended with a few moves, and isn't turned upside down" {
-  set_time_limit(120s)
+  set_time_limit(120s)  // It searches a full score.
   best = best_plan(example.example_plan(march(1)), march(1)) else panic("the example has mistakes")
   expect best.saving > 10_000.00 and best.moves().size <= 10
   expect best.after.cues_in(none).map(it => it.title) == ["Ines Comes Home"]

@@ -167,7 +167,6 @@ test "a long name doesn't hide which chair a line is for" {
 
 // A sheet of A4 has about 700 pixels between its margins.
 test "a list with every column fits a laptop, a phone and a printed page, and cuts no figure short" {
-  set_time_limit(120s)
   (width, is_printing, currency) =
     each<(Int, Bool, Currency)>((1280, false, :usd), (360, false, :cad), (700, true, :cad))
   var plan = salt_road_in_full()

@@ -146,7 +146,7 @@ test "if another tab removes its session meanwhile, the form says so and keeps w
 }
 
 test "a new cue whose date is left alone has none, and isn't suggested for a session" {
-  set_time_limit(120s)
+  set_time_limit(120s)  // It searches a full score.
   tab = open_with(salt_road())
   tab.click("Add cue")
   tab.type("Title", "Late Idea")
@@ -162,7 +162,6 @@ test "a new cue whose date is left alone has none, and isn't suggested for a ses
 }
 
 test "however a cue is added, its parts have the date that she gave, or else none" {
-  set_time_limit(120s)
   given = each(none, some(march(5)))
   typed = given.map(day => "{day}") else ""
   tab = open_with(two_days())
@@ -222,7 +221,6 @@ test "a cue keeps its doubles until she takes them off" {
 }
 
 test "a double on a chair that the cue doesn't use has no price, and is refused by name" {
-  set_time_limit(120s)
   tab = open_with(with_doubles())
   (field, text, problem) = each(
     ("Horn", "1", "Horn/Wagner tuba is on chair 2, which the cue doesn't use."),

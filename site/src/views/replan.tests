@@ -81,7 +81,7 @@ fn with_soloist(agreed_fee: Rate) -> Plan {
 }
 
 test "one press saves all that a second would" {
-  set_time_limit(120s)
+  set_time_limit(120s)  // It searches a full score.
   tab = open_with(salt_road())
   give(tab, "Singer", "Agreed fee", "900")
   expect total(tab) == "$86,712.33"
@@ -92,7 +92,7 @@ test "one press saves all that a second would" {
 }
 
 test "an instrument that no cue uses makes no difference to the offer" {
-  set_time_limit(120s)
+  set_time_limit(120s)  // It searches a full score.
   plain = open_with(salt_road())
   find_better_plan(plain)
   expect plain.count(css(".overrun")) == 0
@@ -107,7 +107,7 @@ test "an instrument that no cue uses makes no difference to the offer" {
 }
 
 test "a costly soloist doesn't hide the smaller savings" {
-  set_time_limit(120s)
+  set_time_limit(120s)  // It searches a full score.
   tab = open_with(with_soloist(25_000.00))
   edit_cue(tab, "6m7 End Credits", "Soloist", "1")
   expect total(tab) == "$97,024.33"
@@ -125,7 +125,7 @@ test "it stops saying that there's no better plan once the plan changes" {
 }
 
 test "a better plan ends an overrun that no single move helps, and says so" {
-  set_time_limit(120s)
+  set_time_limit(120s)  // It searches a full score.
   tab = open_with(salt_road())
   end_every_session_early(tab)
   find_better_plan(tab)
@@ -135,7 +135,7 @@ test "a better plan ends an overrun that no single move helps, and says so" {
 }
 
 test "a better plan says that a locked session's overrun stays" {
-  set_time_limit(120s)
+  set_time_limit(120s)  // It searches a full score.
   tab = open_with(salt_road())
   end_at(tab, "Orchestra", "12:15")
   lock(tab, "Orchestra")
@@ -151,7 +151,6 @@ test "a better plan names each overrun that it ends or leaves, and no other" (
   is_locked: Bool,
   length: Short,
 ) {
-  set_time_limit(120s)
   plan = crowded(placed, is_locked, length)
   tab = open_with(plan)
   find_better_plan(tab)
@@ -172,7 +171,7 @@ test "a better plan names each overrun that it ends or leaves, and no other" (
 }
 
 test "a pinned cue that has no session is left unplaced" {
-  set_time_limit(120s)
+  set_time_limit(120s)  // It searches a full score.
   tab = open_with(salt_road())
   pin(tab, "3m7 First Footprints")
   find_better_plan(tab)
@@ -191,7 +190,7 @@ fn open_with_tags(count: Size) -> BrowserTab {
 }
 
 test "with 50 cues, a second press finds nothing" {
-  set_time_limit(120s)
+  set_time_limit(120s)  // It searches a full score.
   tab = open_with_tags(10)
   take_better_plan(tab)
   expect (total(tab), cues_placed(tab)) == ("$62,760.04", "49 of 50")
@@ -199,7 +198,7 @@ test "with 50 cues, a second press finds nothing" {
 }
 
 test "with 51 cues, a press makes one search, so a second may save more" {
-  set_time_limit(120s)
+  set_time_limit(120s)  // It searches a full score.
   tab = open_with_tags(11)
   take_better_plan(tab)
   expect (total(tab), cues_placed(tab)) == ("$66,964.49", "50 of 51")

@@ -107,7 +107,6 @@ test "a date that doesn't exist in the chosen order refuses the sheet" {
 }
 
 test "the order isn't remembered for another sheet" {
-  set_time_limit(120s)
   sheet = "Title,Minutes,Parts ready\nCue 1,5,3/4/27"
   tab = open_with(two_days())
   paste_sheet(tab, sheet)
@@ -174,7 +173,6 @@ fn delays(notes: [Str; 3]) -> Text {
 }
 
 test "a sheet with ditto marks is refused, pasted or from a file, and the first is named" {
-  set_time_limit(120s)
   sheet = delays(["copyist ill", `"`, `"`]).replace("\t", each("\t", ","))
   is_file = each(false, true)
   tab = open_with(salt_road())
@@ -186,7 +184,6 @@ test "a sheet with ditto marks is refused, pasted or from a file, and the first 
 }
 
 test "a quoted note of two lines loses no row" {
-  set_time_limit(120s)
   tab = open_with(salt_road())
   paste_sheet(tab, delays(["\"copyist ill\nback on Monday\"", "", ""]))
   expect tab.texts(css("dialog .alert")) == [
@@ -213,7 +210,6 @@ test "if a stray quote runs rows together, she's told" {
 }
 
 test "a sheet with anything under a blank heading is refused, and the column is named" {
-  set_time_limit(120s)
   (sheet, why) = each(
     (
       "Number\tTitle\tMinutes\tViolin\t\tViola\n6m5\tInes Comes Home\t15\t8\t6\t6",

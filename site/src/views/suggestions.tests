@@ -5,7 +5,6 @@ import ../pages {
   two_days,
 }
 import ../rules/fixtures { Placed, Short, crowded, cue, minutes_over, plan_of, session }
-import ../rules/plan
 import ../rules/score { Cue, Session }
 import ../rules/words
 
@@ -80,7 +79,7 @@ test "a double click takes one suggestion, and not the next as well" {
 }
 
 test "taking the first suggestion over and over places the example and comes to an end" {
-  set_time_limit(120s)
+  set_time_limit(120s)  // It advises on a full score up to 40 times.
   tab = open_tab("/")
   first = css(".suggestion:nth-child(1 of .suggestion:has(button)) button")
   for _ in 0..40 {
@@ -121,7 +120,6 @@ fn overrun_card(tab: BrowserTab, minutes: Int) -> List<Text> {
 }
 
 test "an overrun's move names its cue" {
-  set_time_limit(120s)
   tab = open_with(salt_road())
   end_at(tab, "Orchestra", "12:15")
   expect overrun_card(tab, 20) == [
@@ -133,7 +131,6 @@ test "an overrun's move names its cue" {
 }
 
 test "an overrun's move says how far over it leaves the session, if it isn't enough" {
-  set_time_limit(120s)
   tab = open_with(salt_road())
   end_at(tab, "Orchestra", "11:45")
   expect overrun_card(tab, 50) == [
@@ -146,7 +143,6 @@ test "an overrun's move says how far over it leaves the session, if it isn't eno
 }
 
 test "if no single move helps an overrun, she's pointed to a better plan" {
-  set_time_limit(120s)
   tab = open_with(salt_road())
   end_every_session_early(tab)
   expect overrun_card(tab, 5)[1..]
@@ -154,7 +150,6 @@ test "if no single move helps an overrun, she's pointed to a better plan" {
 }
 
 test "a locked session's overrun is put down to the lock" {
-  set_time_limit(120s)
   tab = open_with(salt_road())
   end_at(tab, "Orchestra", "12:15")
   lock(tab, "Orchestra")
@@ -166,7 +161,6 @@ test "each overrun's card says what its move really leaves, or why it has none" 
   is_locked: Bool,
   length: Short,
 ) {
-  set_time_limit(120s)
   plan = crowded(placed, is_locked, length)
   tab = open_with(plan)
   if has_hidden_suggestions(tab) { show_hidden_suggestions(tab) }
@@ -190,7 +184,6 @@ test "every suggestion names each cue that taking it moves to another session" (
   placed: [Placed; 5],
   length: Short,
 ) {
-  set_time_limit(120s)
   plan = crowded(placed, false, length)
   tab = open_with(plan)
   if has_hidden_suggestions(tab) { show_hidden_suggestions(tab) }

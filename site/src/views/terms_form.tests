@@ -57,7 +57,6 @@ test "the break rule moves the cues, and calling everyone at the start leaves mo
 }
 
 test "an entry that makes no sense changes nothing" {
-  set_time_limit(120s)
   tab = open_rates(two_days())
   (field, text) = each(
     ("Break after every", "0"),
