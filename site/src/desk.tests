@@ -2,7 +2,9 @@
 // the other's changes, and mustn't erase them.
 import json
 import test_tabs { BrowserTab, open_tab, role }
-import ./pages { cues_placed, open_rates, open_with, paste_sheet, save_from_another_tab, saved_in, two_days }
+import ./pages {
+  cues_placed, open_rates, open_with, paste_sheet, save_from_another_tab, saved_in, two_days,
+}
 import ./rules/fixtures { cue, horn, march, session }
 import ./rules/score { Instrument }
 

@@ -220,7 +220,7 @@ pub fn take_better_plan(tab: BrowserTab) {
   tab.click("Use this plan")
 }
 
-// In the example, this puts Orchestra 5 minutes over, and leaves no session room for any of its cues.
+// In the example, this puts Orchestra 5 minutes over, and no other session has room for its cues.
 pub fn end_every_session_early(tab: BrowserTab) {
   end_at(tab, "Orchestra", "12:30")
   end_at(tab, "Strings", "17:15")

@@ -91,7 +91,7 @@ pub fn crowded(placed: [Placed], is_locked: Bool, length: Short) -> Plan {
   plan
 }
 
-// This is worked out from the bill, apart from the page's own sums, and is negative with time to spare.
+// The tests' own reckoning, which is negative if there's time to spare.
 pub fn minutes_over(plan: Plan, one: Session) -> Int { plan.bill(one.id).running_time - one.length }
 
 // Extras and agreed fees to lay over `three_days`. A session may be put off by a day, so that it

@@ -1,5 +1,7 @@
 import test_tabs { css, open_blank_tab }
-import ../pages { figures, open_rates, rows_of, save_from_another_tab, saved_in, two_days, visit_with, with_doubles }
+import ../pages {
+  figures, open_rates, rows_of, save_from_another_tab, saved_in, two_days, visit_with, with_doubles,
+}
 import ../rules/fixtures { alphorn, doubled, doubling_horn, horn, tuba }
 import ../rules/score { Double, Instrument }
 import ../rules/terms { Rate }
