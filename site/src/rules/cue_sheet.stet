@@ -1,14 +1,12 @@
 // Cues as a spreadsheet has them: a row for each cue, and a column for each instrument and double.
-import csv
 import time { Date }
 import unicode
 import ./chairs
 import ./plan { Plan }
 import ./score { Count, Cue, Double, Doubling, Instrument, max_players }
+import ./sheet/rows { Row, Unreadable, cell_at, plain, split_rows }
 import ./short_date { DateOrder, ShortDate }
 import ./terms { Length }
-
-pub data Unreadable { reason: Text }
 
 pub data Import {
   plan: Plan,
@@ -30,31 +28,6 @@ type Column =
 
 // What a row is about: the cue at a position in the plan, or a new one with this identity.
 type Subject = known(Size) | new((Text, Text))
-
-// `number` is what a spreadsheet shows beside the row.
-data Row { number: Int, cells: List<Text>, is_doubtful: Bool }
-
-fn Row.is_blank(self) -> Bool { @cells.all(cell => cell.is_blank()) }
-
-pub fn write(plan: Plan) -> Text {
-  instruments = plan.instruments_in_score_order()
-  var out = csv.Writer.for_people(',', [:words, :words])
-  names = instruments.flat_map(one => [one.name] + one.doubles.map(double => one.heading(double)))
-  out.write_row(["Number", "Title", "Minutes", "Parts ready"] + names)
-  for cue in plan.cues {
-    ready = cue.parts_ready.map(day => "{day}") else ""
-    players = instruments.flat_map(one => cells_for(cue, one))
-    out.write_row([cue.slate, cue.title, "{cue.minutes}", ready] + players)
-  }
-
-  // Excel needs this mark, or it garbles accents.
-  "\u{feff}{out.take_text()}"
-}
-
-fn cells_for(cue: Cue, instrument: Instrument) -> List<Text> {
-  count = if cue.need(instrument.id) == 0 { "" } else { "{cue.need(instrument.id)}" }
-  [count] + instrument.doubles.map(double => chairs.write(cue.chairs_on(instrument.id, double.id)))
-}
 
 // What no sheet changes in a cue, and what this one has no column for.
 spec fn keeps_the_rest(now: Cue, was: Cue, columns: [Column]) -> Bool {
@@ -197,7 +170,7 @@ spec fn grew_from(after: Plan, before: Plan, columns: [Column]) -> Bool {
 // sheet has no column for one. That cue keeps its place, and whatever the sheet has no column for.
 // Any other row adds a cue. A sheet that has a short date is refused unless its `order` is given.
 pub fn read(plan: Plan, text: Str, order: DateOrder? = none) -> Import {
-  spec table = rows_of(text)
+  spec table = split_rows(text)
   spec kinds = read_headings(plan, table[0].cells)
   claim if succeeds { grew_from(result.plan, plan, kinds) }
   claim if succeeds { result.plan.cues.size == plan.cues.size + result.added }
@@ -234,7 +207,7 @@ pub fn read(plan: Plan, text: Str, order: DateOrder? = none) -> Import {
     }
   }
 
-  rows = rows_of(text)
+  rows = split_rows(text)
   headings = rows.first()?.cells else fail Unreadable { reason: "The sheet is empty." }
   columns = read_headings(plan, headings)
   doubtful_rows = rows.filter(row => row.is_doubtful).map(row => row.number)
@@ -268,51 +241,9 @@ pub fn read(plan: Plan, text: Str, order: DateOrder? = none) -> Import {
 // If there's one, she has to be asked for the order. There's none in a sheet whose rows or headings
 // can't be read, which `read` refuses anyway.
 pub fn first_short_date(plan: Plan, text: Str) -> ShortDate? {
-  rows = rows_of(text) catch _ { return none }
+  rows = split_rows(text) catch _ { return none }
   columns = read_headings(plan, try rows.first()?.cells) catch _ { return none }
   rows.filter_map(row => short_date.parse(cell_under(:parts_ready, columns, row.cells))).first()
-}
-
-fn rows_of(text: Str) -> List<Row> {
-  separator = csv.guess_separator(text)
-
-  // A spreadsheet copies its rows with tabs between the cells, and leaves their quotes as they are.
-  quotes: csv.QuoteMode = if separator == '\t' { :allow_stray } else { :strict }
-  repaired = csv.repair(text, separator, csv.Leniency { quotes })
-  var reader = csv.reader(repaired, separator), rows = List<Row>()
-  while (reader.next() catch e { fail unsplit(reader.row_number, e) }) {
-    (number, cells) = (reader.row_number, reader.row)
-
-    // A cell that has swallowed others has several lines, or else has left its row short.
-    is_short = rows.first() is some(headings) and cells.size < headings.cells.size
-    suspects = cells.filter(cell => is_short or has_line_break(cell))
-    if (if rows.is_empty() { cells } else { suspects }).any(it => is_ditto(it, separator)) {
-      fail Unreadable {
-        reason: "Row {number}: It has a ditto mark (\"). Write out what that stands for.",
-      }
-    }
-
-    rows.push(Row { number, cells, is_doubtful: suspects.any(cell => cell.has(separator)) })
-  }
-
-  rows
-}
-
-// The reader takes a ditto mark for an opening quote, and all that follows it, up to the next
-// quote, for one cell. So that cell begins where the mark's own ends.
-fn is_ditto(cell: Str, separator: csv.Separator) -> Bool {
-  end = cell.bytes.find_where(byte => byte == separator or byte is '\r' | '\n') else return false
-  unicode.trim(cell[..end]) is "" | "\""
-}
-
-fn has_line_break(cell: Str) -> Bool { cell.has('\r') or cell.has('\n') }
-
-// A ditto mark that has no other to pair with stops the reader.
-fn unsplit(row: Int, error: csv.ParseError) -> Unreadable {
-  if error.kind == :bare_cr { return Unreadable { reason: "{error}" } }
-  Unreadable {
-    reason: "Row {row}: It has a ditto mark or a stray quote (\"). Write out what a ditto stands for, and take out a stray one.",
-  }
 }
 
 fn read_headings(plan: Plan, headings: [Text]) -> List<Column> {
@@ -536,8 +467,6 @@ fn cell_under(column: Column, columns: [Column], cells: [Text]) -> Text {
   cell_at(columns.find(column) else return "", cells)
 }
 
-fn cell_at(at: Int, cells: [Text]) -> Text { plain(cells.get(at) else "") }
-
 fn filled_in(take start: Cue, columns: [Column], cells: [Text], order: DateOrder?) -> Cue {
   proved require are_distinct(columns)
   claim if succeeds { keeps_the_rest(result, start, columns) }
@@ -587,5 +516,3 @@ fn date_in(cell: Str, order: DateOrder?) -> Date {
 fn misfit(cell: Str, expected: Str) -> Unreadable {
   Unreadable { reason: "“{cell}” isn't {expected}." }
 }
-
-fn plain(cell: Str) -> Text { unicode.trim(csv.unescape_formula(cell)) }

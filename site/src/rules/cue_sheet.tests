@@ -1,15 +1,23 @@
-import ./example
 import ./fixtures {
-  Costs, Placed, Sketch, alphorn, cue, doubled, doubling_horn, horn, march, plan_of, session,
-  three_days, tuba, violin, with_costs,
+  Placed, Sketch, alphorn, cue, doubled, doubling_horn, horn, march, plan_of, session, three_days,
+  tuba, violin,
 }
-import ./orchestra
+import ./sheet/writing { write_sheet }
 
-const empty = plan_of([], []) catch _ { panic("an empty plan is sound") }
+// The tests in sheet/ share these.
+pub const empty = plan_of([], []) catch _ { panic("an empty plan is sound") }
 
-fn reason(text: Str) -> Text {
+pub fn reason(text: Str) -> Text {
   _ = read(empty, text) catch e { return e.reason }
   "It was read."
+}
+
+// Cue 1 has three horns. The first is on alphorn, and the other two are on Wagner tuba.
+pub fn doubled_trio() -> Plan {
+  var plan = plan_of([], [])
+  plan.save_instrument(doubling_horn)
+  plan.save_cue(doubled(doubled(cue(1, 10, horns: 3, violins: 2), tuba, [3, 2]), alphorn, [1]))
+  plan
 }
 
 test "rows pasted from a spreadsheet become cues" {
@@ -86,7 +94,7 @@ test "cues that share a number are told apart by their titles" {
   plan = two_versions()
   sheet = read(plan, "Number\tTitle\tMinutes\n1m1\tChase, brass\t25")
   expect sheet.plan.cues == [plan.cues[0], Cue { ..plan.cues[1], minutes: 25 }]
-  expect read(plan, write(plan)).plan == plan
+  expect read(plan, write_sheet(plan)).plan == plan
 }
 
 test "a row that could be about either of two cues is refused" {
@@ -111,14 +119,6 @@ test "a row is refused if an earlier one was about the same cue, or added its nu
     == "Row 3: 1m1 Hush is listed twice."
 }
 
-test "a sheet brings every cue's length, players and date to another plan" (placed: [Placed; 6]) {
-  plan = three_days(placed, false)
-  sheet = read(empty, write(plan))
-  expect (sheet.added, sheet.updated) == (6, 0)
-  expect sheet.plan.cues.map(it => (it.title, it.minutes, it.needs, it.parts_ready))
-    == plan.cues.map(it => (it.title, it.minutes, it.needs, it.parts_ready))
-}
-
 test "a blank date takes away the one that a cue had" {
   sheet = read(plan_of([], [cue(1, 10)]), "Title,Minutes,Parts ready\nCue 1,10,")
   expect sheet.plan.cues.map(it => it.parts_ready) == [none]
@@ -134,138 +134,6 @@ test "a mistake is refused, with its row" {
   expect reason("Title,Minutes,Horn\nA,5,-1") == "Row 2: “-1” isn't a number of players up to 200."
   expect reason("Title,Minutes,Parts ready\nA,5,3/4/27")
     == "Row 2: Say whether “3/4/27” has its day or month first."
-}
-
-test "a sheet that's written reads back" {
-  var plan = example.example_plan(march(1))
-  plan.save_cue(Cue { ..plan.cues[0], title: `=Main "Title"; again` })
-  expect read(plan, write(plan)).plan == plan
-
-  fresh = read(orchestra.blank_plan(""), write(plan)).plan
-  expect fresh.cues.map(it => Cue { ..it, id: 0 })
-    == plan.cues.map(it => Cue { ..it, id: 0, session: none })
-}
-
-test "no text makes the reader panic" (text: Text) { _ = reason("Title,Minutes,Horn\n" + text) }
-
-test "a comma in a title doesn't shift the row's figures into the wrong columns" {
-  expect reason("Title,Minutes,Horn\nChase, 2,20,4")
-    == "Row 2: It has more cells than there are headings. Put quotes round a title that has a comma."
-}
-
-test "a pasted title may have quotation marks" {
-  title = each(`Source: "Moon River"`, `"Moon River" on the radio`, `12" Single`)
-  expect read(empty, "Title\tMinutes\n{title}\t5").plan.cues.map(it => it.title) == [title]
-}
-
-test "a file from Excel for Mac, whose lines end in CR, is read" {
-  expect read(empty, "Title,Minutes\rChase,5\rHush,6").added == 2
-}
-
-test "a mistake's row is counted with the blank lines above it" {
-  expect reason("Title,Minutes\nA,5\n\n\nB,x") == "Row 5: “x” isn't a whole number of minutes."
-}
-
-table Piece | written: Str {
-  word      | "Chase"
-  number    | " 2"
-  comma     | ","
-  semicolon | ";"
-  inches    | ` 12"`
-  song      | ` "Moon River"`
-}
-
-table Ending | written: Str {
-  lf         | "\n"
-  crlf       | "\r\n"
-  cr         | "\r"
-}
-
-test "a sheet with no quoting gives the cues that were meant, or else is refused" (
-  pieces: [[Piece; 3]; 2],
-  ending: Ending,
-) {
-  separator = each("\t", ",", ";")
-  titles = List.filled_by(2, at => "Cue {at}{pieces[at].map(it => Text(it.written)).join("")}")
-  lines = ["Title|Minutes|Horn", "{titles[0]}|20|4", "{titles[1]}|5|1"]
-  text = lines.join(ending.written).replace("|", separator)
-  sheet = read(empty, text) catch _ {
-    // Rows that are pasted from a spreadsheet have tabs, and are always read.
-    expect separator != "\t" and titles.any(it => it.contains(separator) or it.contains(`"`))
-    return
-  }
-
-  expect sheet.plan.cues.map(it => (it.title, it.minutes, it.need(horn.id)))
-    == [(titles[0], 20, 4), (titles[1], 5, 1)]
-}
-
-// A note, as it stands in the sheet's text. A bar stands for the separator.
-table Note   | written: Str {
-  word       | "ill"
-  ditto      | `"`
-  padded     | ` " `
-  trailing   | `" `
-  two_lines  | "\"ill|\nback on \"\"Monday\"\"\""
-  line_ended | "\"ill\n\""
-  split      | `"|or so"`
-  quoted     | `""""`
-}
-
-fn Note.is_ditto(self) -> Bool { self is :ditto | :padded | :trailing }
-
-// Each row has a note first, in the middle and last, and may come after a blank line.
-test "a sheet gives every row's cue, unless it has a ditto mark, and then the first is named" (
-  rows: [([Note?; 3], Bool); 3],
-  ending: Ending,
-) {
-  separator = each("\t", ",", ";")
-  var lines: List<Text> = ["Reel|Title|Notes|Minutes|Horn|More"], first_ditto: Int? = none
-  for at, (notes, is_after_gap) in rows {
-    if is_after_gap { lines.push("") }
-    cells = notes.map(note => Text(note?.written else ""))
-    lines.push("{cells[0]}|Cue {at}|{cells[1]}|{10 + at}|{1 + at}|{cells[2]}")
-    if first_ditto is none and notes.any(note => note?.is_ditto() == true) {
-      first_ditto = lines.size
-    }
-  }
-
-  text = lines.join(ending.written).replace("|", separator)
-  if first_ditto is some(row) {
-    expect reason(text).starts_with("Row {row}: ") and reason(text).contains("ditto mark")
-  } else {
-    expect read(empty, text).plan.cues.map(it => (it.title, it.minutes, it.need(horn.id)))
-      == [("Cue 0", 10, 1), ("Cue 1", 11, 2), ("Cue 2", 12, 3)]
-  }
-}
-
-table Stray | written: Str {
-  opening   | `"ill`
-  closing   | `12"`
-  inside    | `12" single`
-  ditto     | `"`
-}
-
-test "wherever stray quotes are, no row or cell is lost without a refusal or a warning" (
-  rows: [[Stray?; 2]; 3],
-  ending: Ending,
-) {
-  separator = each("\t", ",", ";")
-  var lines: List<Text> = ["Title|Minutes|Notes|Horn|More"]
-  for at, notes in rows {
-    lines.push("Cue {at}|5|{notes[0]?.written else ""}|{1 + at}|{notes[1]?.written else ""}")
-  }
-
-  sheet = read(empty, lines.join(ending.written).replace("|", separator)) catch _ { return }
-  is_whole = sheet.plan.cues.map(it => it.need(horn.id)) == [1, 2, 3]
-  expect sheet.doubtful_rows.is_empty() == is_whole
-}
-
-test "a number or a title that a spreadsheet would change is marked as text, and reads back" {
-  (name, cell) =
-    each(("1.10", "'1.10"), ("01", "'01"), ("3-4", "'3-4"), ("12", "12"), ("2m4", "2m4"))
-  plan = plan_of([], [Cue { ..cue(1, 10), slate: name, title: name }])
-  expect csv.rows(write(plan), ',')[1][..3] == [cell, cell, "10"]
-  expect read(plan, write(plan)).plan == plan
 }
 
 // One of the ways in which a spreadsheet may write a date.
@@ -405,21 +273,6 @@ test "an instrument is taken out of a cue however its zero is written" {
   expect sheet.plan.cues == [cue(1, 10)]
 }
 
-// Cue 1 has three horns. The first is on alphorn, and the other two are on Wagner tuba.
-fn doubled_trio() -> Plan {
-  var plan = plan_of([], [])
-  plan.save_instrument(doubling_horn)
-  plan.save_cue(doubled(doubled(cue(1, 10, horns: 3, violins: 2), tuba, [3, 2]), alphorn, [1]))
-  plan
-}
-
-test "each double has a column after its instrument's" {
-  expect write(doubled_trio()).lines() == [
-    "Number,Title,Minutes,Parts ready,Horn,Horn/Wagner tuba,Horn/Alphorn,Violin",
-    ",Cue 1,10,2027-03-01,3,2 3,1,2",
-  ]
-}
-
 test "a double's cell replaces its chairs, and a double that has no column is left alone" {
   (cell, listed) = each<(Str, List<Int>)>(("2  1", [1, 2]), ("", []), ("0", []))
   sheet = read(
@@ -458,18 +311,6 @@ test "a heading that could be an instrument's or a double's isn't guessed at" {
   expect read(plan, text) fails Unreadable {
     reason: "More than one instrument or double is called Horn/Alphorn. Rename one first.",
   }
-}
-
-test "a sheet brings every cue's doubles to a plan that has others" (
-  placed: [Placed; 6],
-  costs: Costs,
-  other_costs: Costs,
-) {
-  plan = with_costs(three_days(placed, false), costs)
-  other = with_costs(three_days(placed.reversed(), false), other_costs)
-  expect read(plan, write(plan)).plan == plan
-  expect read(other, write(plan)).plan.cues.map(it => it.doublings)
-    == plan.cues.map(it => it.doublings)
 }
 
 test "no text in a double's cell makes the reader panic" (text: Text) {

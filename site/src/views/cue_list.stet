@@ -6,7 +6,7 @@ import time { Date }
 import extra/data_table
 import ../desk
 import ../editing
-import ../rules/cue_sheet
+import ../rules/sheet/writing
 import ./cue_card { Forces }
 import ./sheet_import { SheetImport }
 
@@ -34,7 +34,7 @@ live rows = desk.current.cues.map(cue => Row {
 
 fn download() {
   desk.catch_up()
-  Files.download(File([cue_sheet.write(desk.current)], "{desk.current.title} cues.csv"))
+  Files.download(File([writing.write_sheet(desk.current)], "{desk.current.title} cues.csv"))
 }
 
 pub view CueList() {
