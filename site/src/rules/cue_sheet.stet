@@ -3,8 +3,10 @@ import time { Date }
 import unicode
 import ./chairs
 import ./plan { Plan }
-import ./score { Count, Cue, Double, Doubling, Instrument, max_players }
-import ./sheet/rows { Row, Unreadable, cell_at, plain, split_rows }
+import ./score { Count, Cue, Doubling, max_players }
+import ./sheet/columns { Column, are_distinct, cell_under, read_headings }
+import ./sheet/rows { Row, Unreadable, cell_at, split_rows }
+import ./sheet/unread { ignored_headings, is_accounted_for, refuse_cells_with_no_heading }
 import ./short_date { DateOrder, ShortDate }
 import ./terms { Length }
 
@@ -16,15 +18,6 @@ pub data Import {
   // The rows in which two stray quotes may have run several cells or rows into one.
   doubtful_rows: List<Int> = [],
 }
-
-type Column =
-  | number
-  | title
-  | minutes
-  | parts_ready
-  | players(Instrument)
-  | double(Instrument, Double)
-  | ignored
 
 // What a row is about: the cue at a position in the plan, or a new one with this identity.
 type Subject = known(Size) | new((Text, Text))
@@ -101,51 +94,12 @@ spec fn has_row(cue: Cue, columns: [Column], cells: [Text], order: DateOrder?) -
   every at, column in columns { has_cell(cue, column, cell_at(at, cells), order) }
 }
 
-// Each filled cell is in a column that's read, or under a heading that's named as `left_out`.
-spec fn is_accounted_for(
-  cells: [Text],
-  headings: [Text],
-  columns: [Column],
-  left_out: [Text],
-) -> Bool {
-  every at, heading in headings {
-    cell_at(at, cells).is_empty()
-      or (at < columns.size and columns[at] != :ignored)
-      or (not plain(heading).is_empty() and left_out.has(heading.trim()))
-  }
-}
-
 // The cue at this position is the one that the row updates, or else it's among those added.
 spec fn is_place_for(cells: [Text], columns: [Column], at: Int, before: [Cue]) -> Bool {
   if 0 <= at < before.size {
     singles_out(cells, columns, before[at], before)
   } else {
     is_new(cells, columns, before)
-  }
-}
-
-// No two columns fill in the same part of a cue.
-spec fn are_distinct(columns: [Column]) -> Bool {
-  every later in 0..columns.size {
-    every earlier in 0..later { not overlap(columns[earlier], columns[later]) }
-  }
-}
-
-spec fn overlap(a: Column, b: Column) -> Bool {
-  if a is :players(one) and b is :players(other) {
-    one.id == other.id
-  } else if a is :double(one, first) and b is :double(other, second) {
-    one.id == other.id and first.id == second.id
-  } else {
-    a == b and a != :ignored
-  }
-}
-
-spec fn is_listed(column: Column, plan: Plan) -> Bool {
-  match column {
-    :players(one) => plan.instruments.has(one)
-    :double(one, double) => plan.instruments.has(one) and one.doubles.has(double)
-    else => true
   }
 }
 
@@ -210,8 +164,9 @@ pub fn read(plan: Plan, text: Str, order: DateOrder? = none) -> Import {
   rows = split_rows(text)
   headings = rows.first()?.cells else fail Unreadable { reason: "The sheet is empty." }
   columns = read_headings(plan, headings)
+  refuse_cells_with_no_heading(headings, columns, rows[1..])
+  ignored_columns = ignored_headings(headings, columns)
   doubtful_rows = rows.filter(row => row.is_doubtful).map(row => row.number)
-  ignored_columns = left_out(headings, columns, rows[1..])
   var sheet = Import { plan: copy plan, ignored_columns, doubtful_rows }, seen = Set<Subject>()
   for at, row in rows {
     invariant sheet.added
@@ -244,93 +199,6 @@ pub fn first_short_date(plan: Plan, text: Str) -> ShortDate? {
   rows = split_rows(text) catch _ { return none }
   columns = read_headings(plan, try rows.first()?.cells) catch _ { return none }
   rows.filter_map(row => short_date.parse(cell_under(:parts_ready, columns, row.cells))).first()
-}
-
-fn read_headings(plan: Plan, headings: [Text]) -> List<Column> {
-  claim if succeeds { result.size == headings.size and are_distinct(result) }
-
-  columns = headings.map(heading => column_for(plan, plain(heading)))
-  if not (columns.has(:title) and columns.has(:minutes)) {
-    fail Unreadable { reason: "The first row needs the headings Title and Minutes." }
-  }
-
-  // The plan lists nothing twice, so two columns can only overlap by being the same.
-  prove every a in columns {
-    every b in columns {
-      if overlap(a, b) { a == b and a != :ignored }
-    }
-  }
-
-  for at, column in columns {
-    if column != :ignored and columns[..at].has(column) {
-      fail Unreadable { reason: "There's more than one column for {headings[at].trim()}." }
-    }
-  }
-
-  columns
-}
-
-// The headings of the columns that aren't read. She couldn't be told of one that has no heading, so
-// that has to be blank all the way down.
-fn left_out(headings: [Text], columns: [Column], rows: [Row]) -> List<Text> {
-  proved require columns.size == headings.size
-  claim if succeeds {
-    every row in rows { is_accounted_for(row.cells, headings, columns, result) }
-  }
-
-  var names = List<Text>()
-  for at, heading in headings {
-    invariant every row in rows { is_accounted_for(row.cells, headings[..at], columns, names) }
-
-    if columns[at] != :ignored { continue }
-    if not plain(heading).is_empty() {
-      names.push(heading.trim())
-    } else if rows.first_where(row => not cell_at(at, row.cells).is_empty()) is some(row) {
-      fail Unreadable {
-        reason: "Column {at + 1} has no heading, but has “{cell_at(at, row.cells)}” in it. Give it a heading, or clear it.",
-      }
-    }
-  }
-
-  names
-}
-
-fn column_for(plan: Plan, heading: Str) -> Column {
-  claim if succeeds { is_listed(result, plan) }
-
-  key = unicode.name_key(heading)
-  match key {
-    "number" | "slate" => return :number
-    "title" => return :title
-    "minutes" => return :minutes
-    "parts ready" => return :parts_ready
-    else => {}
-  }
-
-  for one in plan.instruments {
-    double = one.doubles.first_where(it => unicode.name_key(one.heading(it)) == key) else continue
-    if plan.instruments.any(other => other.id != one.id and has_heading(other, key)) {
-      fail Unreadable {
-        reason: "More than one instrument or double is called {heading}. Rename one first.",
-      }
-    }
-
-    return :double(one, double)
-  }
-
-  for ending in ["", "s", "es"] {
-    for one in plan.instruments {
-      if unicode.name_key("{one.name}{ending}") == key { return :players(one) }
-    }
-  }
-
-  :ignored
-}
-
-// An instrument's own name may have a slash, and so may be the heading of another's double.
-fn has_heading(instrument: Instrument, key: Str) -> Bool {
-  unicode.name_key(instrument.name) == key
-    or instrument.doubles.any(double => unicode.name_key(instrument.heading(double)) == key)
 }
 
 // A row is matched with the cues as they were `before` any row had changed them.
@@ -460,11 +328,6 @@ fn find_only(cues: [Cue], fits: pure fn(Cue) -> Bool) -> Size? {
 
 fn identity(slate: Str, title: Str) -> (Text, Text) {
   (unicode.name_key(slate), if slate.is_empty() { unicode.name_key(title) } else { "" })
-}
-
-// This is blank if the sheet has no such column, or the row ends before it.
-fn cell_under(column: Column, columns: [Column], cells: [Text]) -> Text {
-  cell_at(columns.find(column) else return "", cells)
 }
 
 fn filled_in(take start: Cue, columns: [Column], cells: [Text], order: DateOrder?) -> Cue {

@@ -302,17 +302,6 @@ test "a double that can't be read, or is left on a chair that's unused, refuses 
   expect read(doubled_trio(), "Title,Minutes,{text}") fails Unreadable { reason: why }
 }
 
-test "a heading that could be an instrument's or a double's isn't guessed at" {
-  var plan = plan_of([], [])
-  plan.save_instrument(Instrument { ..violin, name: "Horn/Alphorn" })
-  text = "Title,Minutes,Horn,Horn/Alphorn\nA,5,2,1"
-  expect read(plan, text).plan.cues[0].need(violin.id) == 1
-  plan.save_instrument(doubling_horn)
-  expect read(plan, text) fails Unreadable {
-    reason: "More than one instrument or double is called Horn/Alphorn. Rename one first.",
-  }
-}
-
 test "no text in a double's cell makes the reader panic" (text: Text) {
   sheet = read(doubled_trio(), "Title,Minutes,Horn/Alphorn\nCue 1,10," + text) catch _ { return }
   expect sheet.plan.cues[0].chairs_on(horn.id, tuba.id) == [2, 3]
