@@ -1,10 +1,14 @@
-// Cues as a spreadsheet has them: a row for each cue, and a column for each instrument and double.
-import unicode
+// Imports cues from a spreadsheet, which has a row for each cue, and a column for each instrument
+// and double. The steps are in sheet/.
+//
+// Finding the `rows` and recognizing the `columns` are only tested. The proofs begin from those
+// two, and cover the `unread` columns, `matching` each row to a cue and filling in its `cells`.
 import ./chairs
 import ./plan { Plan }
 import ./score { Cue }
 import ./sheet/cells { filled_in, has_row, keeps_the_rest }
 import ./sheet/columns { Column, are_distinct, cell_under, read_headings }
+import ./sheet/matching { find_cue, identity, is_new, singles_out }
 import ./sheet/rows { Row, Unreadable, split_rows }
 import ./sheet/unread { ignored_headings, is_accounted_for, refuse_cells_with_no_heading }
 import ./short_date { DateOrder, ShortDate }
@@ -20,29 +24,6 @@ pub data Import {
 
 // What a row is about: the cue at a position in the plan, or a new one with this identity.
 type Subject = known(Size) | new((Text, Text))
-
-spec fn is_about(cells: [Text], columns: [Column], cue: Cue) -> Bool {
-  if not columns.has(:number) { return has_title_of(cells, columns, cue) }
-  identity(cue.slate, cue.title)
-    == identity(cell_under(:number, columns, cells), cell_under(:title, columns, cells))
-}
-
-spec fn has_title_of(cells: [Text], columns: [Column], cue: Cue) -> Bool {
-  unicode.name_key(cue.title) == unicode.name_key(cell_under(:title, columns, cells))
-}
-
-// The row can only mean this cue. If it's about others too, only this one has its title.
-spec fn singles_out(cells: [Text], columns: [Column], cue: Cue, among: [Cue]) -> Bool {
-  is_about(cells, columns, cue) and every other in among {
-    other.id == cue.id
-      or not is_about(cells, columns, other)
-      or (has_title_of(cells, columns, cue) and not has_title_of(cells, columns, other))
-  }
-}
-
-spec fn is_new(cells: [Text], columns: [Column], among: [Cue]) -> Bool {
-  every cue in among { not is_about(cells, columns, cue) }
-}
 
 // The cue at this position is the one that the row updates, or else it's among those added.
 spec fn is_place_for(cells: [Text], columns: [Column], at: Int, before: [Cue]) -> Bool {
@@ -230,52 +211,4 @@ fn add_row(
   prove identical(sheet.plan.cues[place], cue)
   prove has_row(sheet.plan.cues[place], columns, cells, order)
   prove is_place_for(cells, columns, place, before.cues) and is_settled(place, before.cues, seen)
-}
-
-// Versions of a cue may share its number, and are then told apart by their titles.
-fn find_cue(cues: [Cue], columns: [Column], cells: [Text]) -> Size? {
-  claim if succeeds and result is some(at) {
-    at < cues.size and singles_out(cells, columns, cues[at], cues)
-  }
-
-  claim if succeeds { (result is none) == is_new(cells, columns, cues) }
-
-  (slate, title) = (cell_under(:number, columns, cells), cell_under(:title, columns, cells))
-  if not columns.has(:number) { return find_by_title(cues, title) }
-  name = identity(slate, title)
-  if not cues.any(cue => identity(cue.slate, cue.title) == name) { return none }
-  if find_only(cues, cue => identity(cue.slate, cue.title) == name) is some(at) { return at }
-
-  key = unicode.name_key(title)
-  titled = find_only(cues, cue => {
-    identity(cue.slate, cue.title) == name and unicode.name_key(cue.title) == key
-  })
-
-  if titled is some(at) { return at }
-  fail unclear("{slate} {title}".trim())
-}
-
-fn find_by_title(cues: [Cue], title: Str) -> Size? {
-  key = unicode.name_key(title)
-  if not cues.any(cue => unicode.name_key(cue.title) == key) { return none }
-  if find_only(cues, cue => unicode.name_key(cue.title) == key) is some(at) { return at }
-  if cues.any(cue => unicode.name_key(cue.title) == key and not cue.slate.is_empty()) {
-    fail unclear(title, remedy: "Add a Number column to say which.")
-  }
-
-  fail unclear(title)
-}
-
-fn unclear(name: Str, remedy: Str = "Give each its own number first.") -> Unreadable {
-  Unreadable { reason: "More than one cue could be {name}. {remedy}" }
-}
-
-// Returns none unless just one cue fits.
-fn find_only(cues: [Cue], fits: pure fn(Cue) -> Bool) -> Size? {
-  first = cues.find_where(fits)
-  if first == cues.find_last_where(fits) { first } else { none }
-}
-
-fn identity(slate: Str, title: Str) -> (Text, Text) {
-  (unicode.name_key(slate), if slate.is_empty() { unicode.name_key(title) } else { "" })
 }
