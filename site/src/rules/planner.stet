@@ -8,8 +8,8 @@ import ./layout { Change, Layout, Lineup }
 import ./plan { Plan }
 import ./proposal { Proposal, RunningOrder, propose }
 
-// There's a search for each of these. It starts by often accepting a step that hires about this
-// many more players, so the cool searches stay near her plan and the hot ones roam.
+// A search makes an annealing run for each of these. A run starts by often accepting a step that
+// hires about this many more players, so the cool runs stay near her plan and the hot ones roam.
 const starting_heats = [0.5, 1.0, 2.0, 4.0]
 const final_heat = 0.01
 
@@ -17,46 +17,70 @@ const final_heat = 0.01
 // Otherwise a search would as soon turn the chamber session into the orchestra's, and vice versa.
 const chore_share = 0.2
 
-// A score of up to this many cues is searched again and again, until nothing more is found.
+// A small score has up to this many cues, which leaves room above the example's forty.
 const small_score = 50
 
-// Very long sessions would hold the page up. So a step that takes several times this `effort` to
-// price counts as several steps, and a session that takes too much is left for a suggestion to
-// tidy.
+// This is all that depends on the size of the score. A small one has every annealing run tidied
+// before they're compared, and is searched again until nothing more is found. A large one only has
+// time for its best run to be tidied, and for one search.
+table Strategy | tidies_every_run: Bool | searches_again: Bool {
+  thorough     | true                   | true
+  quick        | false                  | false
+}
+
+fn strategy_for(plan: Plan) -> Strategy {
+  if plan.cues.size <= small_score { :thorough } else { :quick }
+}
+
+// Very long sessions would hold the page up, in a score of any size, so two limits go by
+// `Pricer.effort`. Both were tuned to keep a press within the ten seconds that test/large_score.py
+// allows, where a cue's effort is 68. Changing either changes the plans that are offered.
+//
+// A step counts once for each time that this goes into the effort of the sessions that it prices.
+// In that script, a step between two sessions counts once if they have 10 cues each, and 7 times if
+// they have 50.
 const effort_in_a_step = 900
+
+// A session that takes more than this is left for a suggestion to tidy. That's 25 of the script's
+// cues, or 100 in a score with the example's 17 plain instruments.
 const most_effort_to_tidy = 1700
+
+// The typical fee is for this much playing. Under the usual terms, any time up to the minimum
+// booking gives the same fee, and an hour still gives one where there's no minimum.
+const typical_minutes = 60
 
 // Less is better. Getting every cue recorded comes before money, and money before idle time.
 data Standing { trouble: Int = 0, cents: Int = 0, idle: Int = 0 }
 Standing is Ordered
 
-// Returns none if it finds nothing better. The same plan and day always get the same answer.
-pub fn best_plan(plan: Plan, today: Date, steps: Int = 25_000) -> Proposal? {
+// This is what one press of the button offers, or none if it finds nothing better. The same plan
+// and day always get the same answer.
+pub fn better_plan(plan: Plan, today: Date, steps: Int = 25_000) -> Proposal? {
   // It never comes back with nothing while there's a suggestion to take.
   claim if result is none {
     every one in advise(plan, today) { one.remedy is none }
   }
 
-  claim (result is none) == (improvement(plan, today, steps) is none)
+  claim (result is none) == (search_or_suggest(plan, today, steps) is none)
   claim if result is some(found) { found.before == plan and found.today == today }
   claim if result is some(found) and plan.cues.size <= small_score {
-    improvement(found.after, today, steps) is none
+    search_or_suggest(found.after, today, steps) is none
   }
 
-  var latest = try improvement(plan, today, steps)
+  var latest = try search_or_suggest(plan, today, steps)
   loop {
     found =
       propose(plan, today, running_orders(latest.after)) else panic("each step kept the rules")
-    if plan.cues.size > small_score { return found }
-    latest = improvement(found.after, today, steps) else return found
+    if not strategy_for(plan).searches_again { return found }
+    latest = search_or_suggest(found.after, today, steps) else return found
   }
 }
 
 // On a small score, once she has taken the better plan, a second press finds nothing.
 pub proof fn one_press_is_enough(plan: Plan, today: Date, steps: Int) {
   require plan.cues.size <= small_score
-  claim if best_plan(plan, today, steps: steps) returns some(found) {
-    best_plan(found.after, today, steps: steps) is none
+  claim if better_plan(plan, today, steps: steps) returns some(found) {
+    better_plan(found.after, today, steps: steps) is none
   }
 }
 
@@ -68,40 +92,50 @@ fn running_orders(plan: Plan) -> List<RunningOrder> {
 }
 
 // The search can miss a saving that's small beside the fees, and that a suggestion still finds.
-fn improvement(plan: Plan, today: Date, steps: Int) -> Proposal? {
-  if search(plan, today, steps) is some(found) { return found }
+fn search_or_suggest(plan: Plan, today: Date, steps: Int) -> Proposal? {
+  if search_once(plan, today, steps) is some(found) { return found }
   (try advise(plan, today).first_where(one => one.remedy is not none)).remedy
 }
 
-fn search(plan: Plan, today: Date, steps: Int) -> Proposal? {
+fn search_once(plan: Plan, today: Date, steps: Int) -> Proposal? {
   if plan.cues.is_empty() or plan.sessions.is_empty() { return none }
   start = Layout(plan, today)
   chore = (chore_share * typical_fee(plan)).to_int() else panic("a fee is a modest number")
-  var best = copy start
-  for heat in starting_heats {
-    var found = anneal(start, steps, heat, chore)
-    if plan.cues.size <= small_score { tidy(edit found) }
-    if standing(found, found.lineups, chore) < standing(best, best.lineups, chore) { best = found }
+  runs = starting_heats.map(heat => anneal(start, steps, heat, chore))
+  best = if strategy_for(plan).tidies_every_run {
+    best_of(start, runs.map(run => with_short_sessions_tidied(run)), chore)
+  } else {
+    with_short_sessions_tidied(best_of(start, runs, chore))
   }
 
-  // On a large score, there's only time to tidy the best.
-  if plan.cues.size > small_score { tidy(edit best) }
   if best.lineups == start.lineups { none } else { best.proposal(best.lineups) }
 }
 
-fn tidy(edit layout: Layout) {
+// Her own layout wins a tie, and after that the earlier run does.
+fn best_of(start: Layout, runs: [Layout], chore: Int) -> Layout {
+  var best = copy start
+  for run in runs {
+    if standing(run, run.lineups, chore) < standing(best, best.lineups, chore) { best = run }
+  }
+
+  best
+}
+
+fn with_short_sessions_tidied(take layout: Layout) -> Layout {
   for session in 0..layout.lineups.size {
     if layout.effort(layout.lineups[session]) > most_effort_to_tidy { continue }
     if layout.tidy(session) is some(change) { layout.apply(change) }
   }
+
+  layout
 }
 
-// In cents.
+// In cents. The heats and the chore are shares of this, so that they suit any rates.
 fn typical_fee(plan: Plan) -> F64 {
   instruments = plan.instruments_in_use()
   fees = instruments.sum(one => match one.agreed_fee {
-    some(agreed) => plan.terms.agreed_pay(one.rate, agreed, 60).0.units
-    none => plan.terms.fee(one.rate, 60).units
+    some(agreed) => plan.terms.agreed_pay(one.rate, agreed, typical_minutes).0.units
+    none => plan.terms.fee(one.rate, typical_minutes).units
   })
 
   F64(fees) / F64(max(1, instruments.size))

@@ -19,29 +19,30 @@ test "two brass cues leave together, though neither saves anything alone" {
   plan = plan_of([session(10, day: 8, length: 170), session(20, day: 9, length: 170)], cues)
   expect advice.advise(plan, march(1)) == []
 
-  best = best_plan(plan, march(1), steps: 2000) else panic("there's a better plan")
+  best = better_plan(plan, march(1), steps: 2000) else panic("there's a better plan")
   expect best.saving == 1200.00
   expect ids_in(best.after, 20).sorted() == [3, 4]
-  expect best_plan(best.after, march(1), steps: 2000) is none
+  expect better_plan(best.after, march(1), steps: 2000) is none
 }
 
 test "a cue is placed if it can be, even though that costs more" {
   cues = [cue(1, 10, horns: 1), cue(2, 10, horns: 1, ready: 9), cue(3, 300, horns: 1)]
-  best =
-    best_plan(plan_of([session(10, day: 8)], cues), march(1), steps: 200) else panic("one cue fits")
+  best = better_plan(plan_of([session(10, day: 8)], cues), march(1), steps: 200)
+    else panic("one cue fits")
   expect ids_in(best.after, none) == [2, 3] and best.saving == -300.00
 }
 
 test "the example is mended with a few moves, and isn't turned upside down" {
   set_time_limit(120s)  // It searches a full score.
-  best = best_plan(example.example_plan(march(1)), march(1)) else panic("the example has mistakes")
+  best =
+    better_plan(example.example_plan(march(1)), march(1)) else panic("the example has mistakes")
   expect best.saving > 10_000.00 and best.moves().size <= 10
   expect best.after.cues_in(none).map(it => it.title) == ["Ines Comes Home"]
 }
 
 test "there's nothing to plan without cues or without sessions" {
-  expect best_plan(plan_of([], [cue(1, 10)]), march(1)) is none
-  expect best_plan(plan_of([session(10, day: 8)], []), march(1)) is none
+  expect better_plan(plan_of([], [cue(1, 10)]), march(1)) is none
+  expect better_plan(plan_of([session(10, day: 8)], []), march(1)) is none
 }
 
 // A search that broke a rule would be refused, and so would quietly have nothing to offer.
@@ -58,17 +59,17 @@ test "a session whose day has passed is planned round as if it were locked" (
   days_gone: Day,
 ) {
   (plan, today) = (three_days(placed, is_locked), march(1 + days_gone))
-  expect best_plan(plan, today, steps: 50)?.after.cues
-    == best_plan(locked_before(plan, today), march(1), steps: 50)?.after.cues
+  expect better_plan(plan, today, steps: 50)?.after.cues
+    == better_plan(locked_before(plan, today), march(1), steps: 50)?.after.cues
 }
 
 test "a cue is moved to the day on which a locked session already pays its cartage" {
   morning = Session { ..session(10, day: 8), start: 6 * 60, is_locked: true }
   cues = [cue(1, 10, horns: 1, session: 10), cue(2, 10, horns: 1, session: 30)]
   var plan = plan_of([morning, session(20, day: 8), session(30, day: 9)], cues)
-  expect best_plan(plan, march(1), steps: 200) is none
+  expect better_plan(plan, march(1), steps: 200) is none
   plan.save_instrument(Instrument { ..horn, cartage: 150.00 })
-  for best in [best_plan(plan, march(1), steps: 200), advice.advise(plan, march(1))[0].remedy] {
+  for best in [better_plan(plan, march(1), steps: 200), advice.advise(plan, march(1))[0].remedy] {
     expect best.map(it => (ids_in(it.after, 20), it.saving.units)) == ([2], 15_000)
   }
 }
@@ -85,9 +86,9 @@ test "the searches send a cue to the session that already pays the dearer agreed
     cue(3, 10, horns: 1, violins: 1, session: 10),
   ]
   var plan = plan_of([session(10, day: 8), session(20, day: 9)], cues)
-  expect best_plan(plan, march(1), steps: 200) is none
+  expect better_plan(plan, march(1), steps: 200) is none
   plan.save_instrument(Instrument { ..violin, agreed_fee: 900.00 })
-  for best in [best_plan(plan, march(1), steps: 200), advice.advise(plan, march(1))[0].remedy] {
+  for best in [better_plan(plan, march(1), steps: 200), advice.advise(plan, march(1))[0].remedy] {
     expect best.map(it => (ids_in(it.after, 20).sorted(), it.saving.units)) == ([2, 3], 60_000)
   }
 }
@@ -108,8 +109,8 @@ test "an instrument that no cue uses changes nothing that's found" (
   plan = with_costs(three_days(placed, false), costs)
   var other = copy plan
   other.save_instrument(Instrument { ..horn, id: 3, name: "Unused", rate, agreed_fee, cartage })
-  expect best_plan(other, march(1), steps: 50)?.after.cues
-    == best_plan(plan, march(1), steps: 50)?.after.cues
+  expect better_plan(other, march(1), steps: 50)?.after.cues
+    == better_plan(plan, march(1), steps: 50)?.after.cues
 }
 
 // With so few steps, each search misses a lot.
@@ -119,7 +120,7 @@ test "once the answer is taken, there's no better plan and no suggestion to take
   costs: Costs?,
 ) {
   plan = with_costs(three_days(placed, is_locked), costs)
-  taken = best_plan(plan, march(1), steps: 5)?.after else plan
-  expect best_plan(taken, march(1), steps: 5) is none
+  taken = better_plan(plan, march(1), steps: 5)?.after else plan
+  expect better_plan(taken, march(1), steps: 5) is none
   expect advice.advise(taken, march(1)).all(it => it.remedy is none)
 }

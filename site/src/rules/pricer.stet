@@ -70,11 +70,17 @@ pub fn Pricer.running_time(self, order: [Size]) -> Int {
   @terms.finishes_at(order.sum(cue => @minutes[cue]))
 }
 
-// Roughly how much work it is to price this many cues. One plain instrument in one cue counts as 1.
+// An instrument with an agreed fee, cartage, a premium or a double counts as this many plain ones.
+// It's a generous round figure: giving the first three to every instrument of the example a little
+// more than doubles a search's work. The planner's limits were tuned with it as it is.
+const effort_if_not_plain = 4
+
+// Roughly how much work it is to price this many cues. Each instrument that the score uses counts
+// for each of them, and a plain one counts as 1.
 pub fn Pricer.effort(self, cues: Size) -> Int {
   cues * @parts.sum(part => {
     is_plain = part.agreed_fee is none and part.cartage == 0.00 and part.earners.is_empty()
-    if is_plain { 1 } else { 4 }
+    if is_plain { 1 } else { effort_if_not_plain }
   })
 }
 

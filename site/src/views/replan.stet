@@ -17,7 +17,7 @@ pub view ReplanButton() {
     // The search holds the page up for a moment, so the button is given time to say so.
     await sleep(50ms)
     desk.check_date()
-    @offer = planner.best_plan(desk.current, desk.today)
+    @offer = planner.better_plan(desk.current, desk.today)
     if @offer is none { say_none_found() }
   }
 
