@@ -93,10 +93,9 @@ fn late_parts_advice(layout: Layout) -> List<Advice> {
 fn overrun_advice(layout: Layout, agendas: [Agenda]) -> List<Advice> {
   var found = List<Advice>()
   for at, agenda in agendas {
-    over = -agenda.spare_minutes()
-    if over <= 0 { continue }
+    if agenda.minutes_over() == 0 { continue }
     found.push(Advice {
-      concern: :overrun(agenda.session, over),
+      concern: :overrun(agenda.session, agenda.minutes_over()),
       remedy: vetted(layout, relief(layout, at)),
     })
   }
@@ -108,10 +107,10 @@ fn overrun_advice(layout: Layout, agendas: [Agenda]) -> List<Advice> {
 fn relief(layout: Layout, session: Size) -> Change? {
   var options = layout.lineups[session].order.filter_map(cue => {
     cheapest(moves_of(layout, cue))
-      .map(move => (layout.overrun(session, layout.without(session, cue)), move))
+      .map(move => (layout.minutes_over(session, layout.without(session, cue)), move))
   })
 
-  options.sort_by(((left_over, move)) => (left_over, move.extra))
+  options.sort_by(((minutes_over, move)) => (minutes_over, move.extra))
   (try options.first()).1
 }
 

@@ -184,14 +184,14 @@ test "each session that runs over is named, and is shortened if any of its cues 
       not it.is_pinned and not day.is_locked and cheapest_by_hand(plan, it) is not none
     })
 
-    left_over = movable.map(it => {
+    minutes_over = movable.map(it => {
       var without = copy plan
       without.remove_cue(it.id)
       max(0, without.bill(day.id).running_time - day.length)
     })
 
     expect found[0].remedy.map(it => max(0, it.after.bill(day.id).running_time - day.length))
-      == left_over.min()
+      == minutes_over.min()
   }
 }
 

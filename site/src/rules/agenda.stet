@@ -30,8 +30,10 @@ pub fn Agenda.new(plan: Plan, session: Session) -> Agenda {
   Agenda { session, cues, slots, bill: plan.bill(session.id) }
 }
 
-// This is negative if the cues run past the end of the room's time.
-pub fn Agenda.spare_minutes(self) -> Int { @session.length - @bill.running_time }
+pub fn Agenda.minutes_over(self) -> Int { @session.minutes_over(@bill.running_time) }
+
+// The room's time that's left after the last cue, or 0 if the session runs over.
+pub fn Agenda.spare_minutes(self) -> Int { max(0, @session.length - @bill.running_time) }
 
 // Another session that has the room at the same time.
 pub fn clash(session: Session, sessions: [Session]) -> read Session? {

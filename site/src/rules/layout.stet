@@ -85,14 +85,13 @@ pub fn Layout.apply(edit self, change: Change) {
 
 pub fn Layout.home_of(self, cue: Size) -> Size? { @lineups.find_where(it => it.order.has(cue)) }
 
-// The minutes by which these cues would run past the end of the session.
-pub fn Layout.overrun(self, session: Size, order: [Size]) -> Int {
-  max(0, @pricer.running_time(order) - @plan.sessions[session].length)
+pub fn Layout.minutes_over(self, session: Size, order: [Size]) -> Int {
+  @plan.sessions[session].minutes_over(@pricer.running_time(order))
 }
 
 // A session that already runs over may still change, so long as it gets no longer.
 pub fn Layout.fits(self, session: Size, order: [Size]) -> Bool {
-  @overrun(session, order) <= @overrun(session, @lineups[session].order)
+  @minutes_over(session, order) <= @minutes_over(session, @lineups[session].order)
 }
 
 // What rules a session out for a cue, however much room it has.

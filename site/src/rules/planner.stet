@@ -148,7 +148,7 @@ fn standing(layout: Layout, lineups: [Lineup], chore: Int) -> Standing {
     session = layout.plan.sessions[lineup.session]
     ready = lineup.order.count(cue => layout.plan.cues[cue].is_ready_for(session))
     moved = lineup.order.count(cue => layout.plan.cues[cue].session != session.id)
-    total.trouble += layout.overrun(lineup.session, lineup.order) - ready
+    total.trouble += layout.minutes_over(lineup.session, lineup.order) - ready
     total.cents += lineup.price.cents + moved * chore
     total.idle += lineup.price.idle
   }

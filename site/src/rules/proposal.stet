@@ -125,11 +125,10 @@ pub fn Proposal.moves(self) -> List<Move> {
 
 pub fn Proposal.idle_saved(self) -> Int { @before.idle() - @after.idle() }
 
-// The minutes by which a session would still run over.
-pub fn Proposal.left_over(self, session: Session) -> Int {
+pub fn Proposal.minutes_over_after(self, session: Session) -> Int {
   claim result == max(0, @after.bill(session.id).running_time - session.length)
 
-  max(0, time_in(@after, session) - session.length)
+  session.minutes_over(time_in(@after, session))
 }
 
 // The sessions that run over now, by date.
@@ -139,7 +138,9 @@ pub fn Proposal.overruns(self) -> List<Session> {
   }
 
   // So none that would run over afterward goes unmentioned.
-  claim every session in @after.sessions { result.has(session) or @left_over(session) == 0 }
+  claim every session in @after.sessions {
+    result.has(session) or @minutes_over_after(session) == 0
+  }
 
   @before.sessions_by_date().filter(session => time_in(@before, session) > session.length)
 }

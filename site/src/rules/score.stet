@@ -99,6 +99,9 @@ pub fn Session.has_passed(self, today: Date) -> Bool { @date < today }
 // Suggestions leave a session alone if it's closed. She can still change it by hand.
 pub fn Session.is_closed(self, today: Date) -> Bool { @is_locked or @has_passed(today) }
 
+// The minutes by which it would run past the end of the room's time, or 0 if it wouldn't.
+pub fn Session.minutes_over(self, running_time: Int) -> Int { max(0, running_time - @length) }
+
 pub fn Cue.need(self, instrument: Int) -> Count {
   claim if @needs.has(instrument) { @needs.get(instrument) == result } else { result == 0 }
 

@@ -57,9 +57,9 @@ view CallList(day: Agenda) {
         "{locale.date(day.session.date, :full)}, {words.clock(day.session, 0)}–{words.clock(day.session, day.bill.running_time)}"
       </p>
     </header>
-    if day.spare_minutes() < 0 {
+    if day.minutes_over() > 0 {
       <p class="danger">
-        "This runs {words.length(-day.spare_minutes())} past the time that the room is free."
+        "This runs {words.length(day.minutes_over())} past the time that the room is free."
       </p>
     }
     <RunningOrder day={day}/>

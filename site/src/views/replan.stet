@@ -76,7 +76,7 @@ view Offer(proposal: Proposal, on.close) {
       </div>
     </dl>
     for session in proposal.overruns() {
-      minutes = proposal.left_over(session)
+      minutes = proposal.minutes_over_after(session)
       if minutes == 0 {
         <p class="overrun success">"This ends {session.name}'s overrun."</p>
       } else {

@@ -9,7 +9,7 @@ import ./stage { Stage }
 pub view SessionHead(day: Agenda) {
   live session = day.session
   live bill = day.bill
-  live spare = day.spare_minutes()
+  live is_over = day.minutes_over() > 0
 
   <header>
     <h2>{@session.name}</h2>
@@ -29,16 +29,16 @@ pub view SessionHead(day: Agenda) {
     <p class="hired">
       "{@bill.players().with_noun("player", "players")} · {words.length(@bill.idle())} idle"
     </p>
-    <div class="gauge" class.over={@spare < 0}>
+    <div class="gauge" class.over={@is_over}>
       <div style.width="{min(100, @bill.running_time * 100 / @session.length)}%"></div>
     </div>
-    <p class="room" class.danger={@spare < 0}>
+    <p class="room" class.danger={@is_over}>
       if day.cues.is_empty() {
         "Empty, so it costs nothing"
-      } else if @spare < 0 {
-        "Runs {words.length(-@spare)} over"
+      } else if @is_over {
+        "Runs {words.length(day.minutes_over())} over"
       } else {
-        "Ends {words.clock(@session, @bill.running_time)}, {words.length(@spare)} spare"
+        "Ends {words.clock(@session, @bill.running_time)}, {words.length(day.spare_minutes())} spare"
       }
     </p>
     if agenda.clash(@session, desk.sessions) is some(other) {

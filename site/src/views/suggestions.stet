@@ -56,9 +56,9 @@ view Remedy(concern: Concern, remedy: Proposal) {
   if @moves.any(move => move.cue.id != concern.cue()?.id) {
     <p class="swap">{@moves.map(move => "{move.cue.name()} goes to {move.to.name}.").join(" ")}</p>
   }
-  if concern is :overrun(session, _) and remedy.left_over(session) > 0 {
+  if concern is :overrun(session, _) and remedy.minutes_over_after(session) > 0 {
     <p class="still-over danger">
-      "{session.name} would still be {words.length(remedy.left_over(session))} over."
+      "{session.name} would still be {words.length(remedy.minutes_over_after(session))} over."
     </p>
   }
   <footer>

@@ -115,7 +115,7 @@ view Backdrop(day: Agenda) {
         ""
       </Span>
     }
-    if day.spare_minutes() < 0 {
+    if day.minutes_over() > 0 {
       <Span day={day} start={day.session.length} end={day.bill.running_time} class="overrun">
         ""
       </Span>
