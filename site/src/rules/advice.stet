@@ -110,7 +110,7 @@ fn relief(layout: Layout, session: Size) -> Change? {
       .map(move => (layout.minutes_over(session, layout.without(session, cue)), move))
   })
 
-  options.sort_by(((minutes_over, move)) => (minutes_over, move.extra))
+  options.sort_by(((minutes_over, move)) => (minutes_over, move.price_rise))
   (try options.first()).1
 }
 
@@ -130,12 +130,12 @@ fn saving_advice(layout: Layout, already_advised: [Int]) -> List<Advice> {
     if already_advised.has(cue.id) { continue }
     session = layout.plan.session(cue.session) else continue
     move = cheapest(moves_of(layout, at)) else continue
-    if -move.extra.cents >= least_cents_saved {
+    if -move.price_rise.cents >= least_cents_saved {
       found.push((:cheaper_elsewhere(cue, session), move))
     }
   }
 
-  found.sort_by(((_, move)) => move.extra.cents)
+  found.sort_by(((_, move)) => move.price_rise.cents)
   found.truncate(most_of_a_kind)
   found.map(((concern, move)) => Advice { concern, remedy: vetted(layout, move) })
 }
@@ -155,12 +155,13 @@ fn moves_of(layout: Layout, cue: Size) -> List<Change> {
 
 // A swap disturbs a second cue, so it's only offered if no plain move will do.
 fn best_home(layout: Layout, cue: Size, must_save: Bool = false) -> Change? {
-  if cheapest(moves_of(layout, cue)) is some(move) and (move.extra.cents < 0 or not must_save) {
+  if cheapest(moves_of(layout, cue)) is some(move)
+      and (move.price_rise.cents < 0 or not must_save) {
     return move
   }
 
   swap = try cheapest(layout.lineups.filter_map(lineup => layout.best_swap(cue, lineup.session)))
-  if swap.extra.cents < 0 or not must_save { swap } else { none }
+  if swap.price_rise.cents < 0 or not must_save { swap } else { none }
 }
 
 fn about_cue(layout: Layout, concern: Concern, cue: Size, change: Change?) -> Advice {

@@ -26,19 +26,19 @@ pub fn hired_only_for(cues: [Cue], at: Size, instrument: Int) -> Count {
   max(0, cues[at].need(instrument) - others)
 }
 
-// `cost` is what these players cost the session in all.
-pub data Extra { instrument: Instrument, count: Int, cost: Money }
+// The players of one instrument who are hired for just one cue, and what they cost in all.
+pub data Guests { instrument: Instrument, count: Int, cost: Money }
 
 pub data Burden {
   cue: Cue,
-  extras: List<Extra>,
+  guests: List<Guests>,
   // The families that wouldn't be in the session at all without this cue.
   whole_sections: List<Family>,
 }
 
-pub fn Burden.players(self) -> Int { @extras.sum(extra => extra.count) }
+pub fn Burden.players(self) -> Int { @guests.sum(it => it.count) }
 
-pub fn Burden.cost(self) -> Money { @extras.sum(extra => extra.cost) }
+pub fn Burden.cost(self) -> Money { @guests.sum(it => it.cost) }
 
 // The cues that bring in several players by themselves. A session's only cue isn't a burden on it.
 pub fn burdens(agenda: Agenda) -> List<Burden> {
@@ -49,20 +49,20 @@ pub fn burdens(agenda: Agenda) -> List<Burden> {
 }
 
 fn burden_of(agenda: Agenda, at: Size) -> Burden {
-  extras = agenda.bill.sections.filter_map(section => extra_in(section, agenda.cues, at))
+  guests = agenda.bill.sections.filter_map(section => guests_in(section, agenda.cues, at))
   whole_sections = Family.all.filter(family => {
-    count = extras.sum(extra => if extra.instrument.family == family { extra.count } else { 0 })
+    count = guests.sum(it => if it.instrument.family == family { it.count } else { 0 })
     count >= notable_players and count == family_size(agenda, family)
   })
 
-  Burden { cue: agenda.cues[at], extras, whole_sections }
+  Burden { cue: agenda.cues[at], guests, whole_sections }
 }
 
-fn extra_in(section: Section, cues: [Cue], at: Size) -> Extra? {
+fn guests_in(section: Section, cues: [Cue], at: Size) -> Guests? {
   count = hired_only_for(cues, at, section.instrument.id)
   if count == 0 { return none }
   top_chairs = section.bookings[section.bookings.size - count..]
-  Extra { instrument: section.instrument, count, cost: top_chairs.sum(booking => booking.total()) }
+  Guests { instrument: section.instrument, count, cost: top_chairs.sum(booking => booking.total()) }
 }
 
 fn family_size(agenda: Agenda, family: Family) -> Int {

@@ -41,7 +41,7 @@ spec fn is_line_for(line: Call, instrument: Instrument, booking: Booking) -> Boo
     and (line.playing, line.idle) == (booking.playing, booking.idle)
     and line.fee == booking.fee
     and (match booking.basis {
-      :clock => line.paid == booking.paid_minutes
+      :clock => line.paid == booking.minutes_by_clock
       :agreed => line.paid is none
       :guaranteed(minutes) => line.paid == minutes
     })
@@ -94,7 +94,7 @@ fn call_for(section: Section, booking: Booking) -> Call {
     playing: booking.playing,
     idle: booking.idle,
     paid: match booking.basis {
-      :clock => booking.paid_minutes
+      :clock => booking.minutes_by_clock
       :agreed => none
       :guaranteed(minutes) => minutes
     },

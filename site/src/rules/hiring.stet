@@ -14,7 +14,8 @@ pub data Booking {
   // How long they wait while others record. Breaks don't count.
   idle: Int,
   // The time that the clock would pay them for, which the chart draws whatever their fee's basis.
-  paid_minutes: Int,
+  // The time that their fee is really for is `Call.paid`.
+  minutes_by_clock: Int,
   fee: Money,
   basis: Basis = :clock,
   // The names of the doubles that they play.
@@ -124,9 +125,9 @@ pub fn book(
   }
 
   // The time that they're told they're paid for is the time that the fee is worked out from.
-  claim terms.is_paid_time(result.paid_minutes, counted, terms.minimum_booking)
+  claim terms.is_paid_time(result.minutes_by_clock, counted, terms.minimum_booking)
   claim match result.basis {
-    :clock => terms.is_fee_for(result.fee, instrument.rate, result.paid_minutes)
+    :clock => terms.is_fee_for(result.fee, instrument.rate, result.minutes_by_clock)
     :agreed => instrument.agreed_fee is some(agreed) and result.fee == agreed
     :guaranteed(minutes) => 0 <= result.fee.units * 60 - instrument.rate.units * minutes < 60
   }
@@ -172,7 +173,7 @@ pub fn book(
     release,
     playing,
     idle: to - from - playing,
-    paid_minutes: terms.minimum_booking + terms.overtime(stay, terms.minimum_booking),
+    minutes_by_clock: terms.minimum_booking + terms.overtime(stay, terms.minimum_booking),
     fee,
     basis,
     extras: terms.extras(
@@ -281,7 +282,7 @@ spec fn is_same_day(one: Booking, other: Booking) -> Bool {
   one.chair == other.chair
     and (one.call, one.release) == (other.call, other.release)
     and (one.playing, one.idle) == (other.playing, other.idle)
-    and one.paid_minutes == other.paid_minutes
+    and one.minutes_by_clock == other.minutes_by_clock
 }
 
 proof fn a_chair_has_the_same_day(

@@ -20,7 +20,7 @@ test "a player who waits between two cues is idle, and is paid for it" {
     release: 200,
     playing: 70,
     idle: 100,
-    paid_minutes: 210,
+    minutes_by_clock: 210,
     fee: 375.00,
   }
 }
@@ -32,7 +32,7 @@ test "a chair is released after its own last cue, and still gets the minimum" {
     release: 40,
     playing: 40,
     idle: 0,
-    paid_minutes: 180,
+    minutes_by_clock: 180,
     fee: 300.00,
   }
 }
@@ -93,7 +93,7 @@ test "bookings agree with a session that's played out minute by minute" (
     var paid: Int = terms.minimum_booking
     stay = if terms.breaks_are_paid { release - call } else { at_work }
     while paid < stay { paid += terms.overtime_step }
-    expect booking.paid_minutes == paid
+    expect booking.minutes_by_clock == paid
   }
 }
 

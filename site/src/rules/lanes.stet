@@ -70,7 +70,7 @@ fn stretches(
     booking.playing + booking.idle
   }
 
-  unused = booking.paid_minutes - stay
+  unused = booking.minutes_by_clock - stay
   if unused > 0 {
     found.push(Stretch {
       activity: :released,

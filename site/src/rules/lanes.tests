@@ -34,7 +34,7 @@ test "the chart shows the minutes that the bill counts" (terms: Terms, sketches:
     gone = lane.stretches.filter(it => it.activity == :released).sum(it => it.end - it.start)
     rested = pauses.count(start => lane.booking.call <= start < lane.booking.release)
     paid_rest = if terms.breaks_are_paid { rested * terms.break_length } else { 0 }
-    expect playing + idle + paid_rest + gone == lane.booking.paid_minutes
+    expect playing + idle + paid_rest + gone == lane.booking.minutes_by_clock
 
     section = agenda.bill.sections.first_where(it => it.instrument == lane.instrument)
       else panic("it's hired")

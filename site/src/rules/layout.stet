@@ -16,7 +16,7 @@ pub type Obstacle = passed | pinned | leaves_passed | leaves_locked | locked | n
 pub data Lineup { session: Size, order: List<Size>, price: Price }
 
 // New lineups for one or two sessions, and how much more the whole plan would cost with them.
-pub data Change { lineups: List<Lineup>, extra: Price }
+pub data Change { lineups: List<Lineup>, price_rise: Price }
 
 pub type Layout {
   pub readonly plan: Plan,
@@ -46,15 +46,15 @@ pub fn Layout.lineup(self, session: Size, take order: List<Size>) -> Lineup {
 pub fn Layout.effort(self, lineup: Lineup) -> Int { @pricer.effort(lineup.order.size) }
 
 pub fn Layout.change(self, take lineups: List<Lineup>) -> Change {
-  var extra = Price {
+  var price_rise = Price {
     cents: @cartage(lineups) - @cartage(lineups.map(new => @lineups[new.session])),
   }
 
   for new in lineups {
-    extra = extra.plus(new.price.minus(@lineups[new.session].price))
+    price_rise = price_rise.plus(new.price.minus(@lineups[new.session].price))
   }
 
-  Change { lineups, extra }
+  Change { lineups, price_rise }
 }
 
 // The cartage on these lineups' dates, in cents, if they took the place of their sessions' own.
@@ -155,7 +155,7 @@ fn Layout.swap(self, cue: Size, from: Size, other: Size, to: Size) -> Change? {
   @change([@best_insertion(to, hosts, cue), @best_insertion(from, staying, other)])
 }
 
-pub fn cheapest(changes: [Change]) -> Change? { changes.min_by(change => change.extra) }
+pub fn cheapest(changes: [Change]) -> Change? { changes.min_by(change => change.price_rise) }
 
 // Reorders a session, by moving one cue at a time for as long as that helps.
 pub fn Layout.tidy(self, session: Size) -> Change? {

@@ -24,7 +24,7 @@ fn sample(length: Int = 240, ready: Int = 1) -> Layout {
 test "a cue moves in next to those that share its players" {
   change = sample().move(3, 0)
   expect orders(change) == [[0, 3, 1], [2]]
-  expect change?.extra == Price { cents: -120_000 }
+  expect change?.price_rise == Price { cents: -120_000 }
 }
 
 test "if there's no room, a cue can swap with one that suits its own session" {
@@ -59,7 +59,7 @@ test "tidying brings a section's cues together" {
   change = layout.tidy(0) else panic("the horns are waiting")
 
   // They stayed for 3 h 40, which is 45 minutes of overtime each, at $150 an hour.
-  expect change.extra == Price { cents: -45_000, idle: -600 }
+  expect change.price_rise == Price { cents: -45_000, idle: -600 }
   layout.apply(change)
   expect layout.tidy(0) is none
 }
@@ -73,7 +73,7 @@ test "a move or a swap is priced at what it does to the plan's total, cartage an
   for at in 0..placed.size {
     for to in 0..layout.lineups.size {
       for change in [layout.move(at, to), layout.best_swap(at, to)].filter_map(it => it) {
-        expect layout.proposal(change.lineups)?.saving.units == -change.extra.cents
+        expect layout.proposal(change.lineups)?.saving.units == -change.price_rise.cents
       }
     }
   }

@@ -20,7 +20,7 @@ fn cards_of(day: Agenda) -> List<Card> {
     cue: slot.cue,
     session: day.session,
     start: slot.start,
-    extra_players: found.first_where(it => it.cue.id == slot.cue.id)?.players() else 0,
+    guest_count: found.first_where(it => it.cue.id == slot.cue.id)?.players() else 0,
   })
 }
 

@@ -6,13 +6,13 @@ import ../rules/score { Cue, Family, Session }
 import ../rules/words
 
 // `start` means nothing for a cue that has no session.
-pub data Card { cue: Cue, session: Session? = none, start: Int = 0, extra_players: Int = 0 }
+pub data Card { cue: Cue, session: Session? = none, start: Int = 0, guest_count: Int = 0 }
 
 pub view CueCard(card: Card) {
   live cue = card.cue
   live problem = parts_problem(card)
 
-  <div class="cue" class.burden={card.extra_players > 0} on.click={editing.open(:cue(@cue))}>
+  <div class="cue" class.burden={card.guest_count > 0} on.click={editing.open(:cue(@cue))}>
     <span class="title"><small>{@cue.slate}</small> " " <b>{@cue.title}</b></span>
     if @cue.is_pinned {
       <span class="pin" role="img" aria-label="Pinned"><Icon name={icons.pin}/></span>
@@ -24,10 +24,10 @@ pub view CueCard(card: Card) {
       {words.length(@cue.minutes)}
     </span>
     <Forces cue={@cue}/>
-    if @problem is not none or card.extra_players > 0 {
+    if @problem is not none or card.guest_count > 0 {
       <span class="notes">
-        if card.extra_players > 0 {
-          <span class="badge warning">"{card.extra_players} hired just for this"</span>
+        if card.guest_count > 0 {
+          <span class="badge warning">"{card.guest_count} hired just for this"</span>
         }
         if @problem is some(text) { <span class="badge danger">{text}</span> }
       </span>

@@ -11,7 +11,7 @@ import ../rules/words
 
 pub fn headline(concern: Concern) -> Text {
   match concern {
-    :burden(burden, _) => "{burden.cue.name()} brings in {guests(burden)}"
+    :burden(burden, _) => "{burden.cue.name()} brings in {who_is_brought_in(burden)}"
     :late_parts(cue, _) if cue.parts_ready is none => "{cue.name()} has no date for its parts"
     :late_parts(cue, _) => "{cue.name()} won't have its parts in time"
     :overrun(session, minutes) => "{session.name} runs {words.length(minutes)} over"
@@ -21,7 +21,7 @@ pub fn headline(concern: Concern) -> Text {
   }
 }
 
-fn guests(burden: Burden) -> Text {
+fn who_is_brought_in(burden: Burden) -> Text {
   if burden.whole_sections.is_empty() { return "{burden.players()} more players" }
   "the whole {locale.list(burden.whole_sections.map(family => Text(family.section)))}"
 }
@@ -29,7 +29,7 @@ fn guests(burden: Burden) -> Text {
 pub fn detail(concern: Concern) -> Text {
   match concern {
     :burden(burden, session) => {
-      roll = burden.extras.map(extra => "{extra.instrument.name} ×{extra.count}").join(", ")
+      roll = burden.guests.map(it => "{it.instrument.name} ×{it.count}").join(", ")
       "{session.name} pays {burden.players()} players {desk.money(burden.cost())} for just these {words.length(burden.cue.minutes)}: {roll}."
     }
     :late_parts(cue, session) => "{session.name} is on {desk.day(session.date)}. {parts_due(cue)}"
