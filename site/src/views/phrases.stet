@@ -1,10 +1,11 @@
-// The sentences in which the page gives its advice.
+// The sentences in which the page gives its advice: on a suggestion's card, in the better plan's
+// dialog, and beside each session in a cue's dialog.
 import locale
 import ../desk
-import ../rules/advice { Concern }
+import ../rules/advice { Concern, Excuse }
 import ../rules/burden { Burden }
 import ../rules/layout { Obstacle }
-import ../rules/proposal { Proposal }
+import ../rules/proposal { Move, Proposal }
 import ../rules/score { Cue, Session }
 import ../rules/terms { Money }
 import ../rules/words
@@ -56,11 +57,24 @@ pub table excuse(obstacle: Obstacle?) -> Str {
   none                 => "saves nothing"
 }
 
+pub fn nowhere_better(excuses: [Excuse]) -> Text {
+  reasons = excuses.map(it => "{it.session.name}: {excuse(it.obstacle)}.")
+  "There's nowhere better. {reasons.join(" ")}"
+}
+
 // Why no move is suggested for a session that runs over.
 pub fn no_relief(session: Session) -> Str {
   if session.has_passed(desk.today) { return "Its day has passed, so no move is suggested." }
   if session.is_locked { return "It's locked, so no move is suggested." }
   "No single move helps. Try “Find a better plan” before you book more room time."
+}
+
+pub fn destinations(moves: [Move]) -> Text {
+  moves.map(move => "{move.cue.name()} goes to {move.to.name}.").join(" ")
+}
+
+pub fn would_still_be_over(session: Session, minutes: Int) -> Text {
+  "{session.name} would still be {words.length(minutes)} over."
 }
 
 // What the button that accepts a remedy says.
@@ -86,3 +100,28 @@ pub fn effect(remedy: Proposal) -> Text {
 
   money_effect(remedy.saving)
 }
+
+// The rest are for a better plan.
+
+pub const no_better_plan = "No better plan was found."
+
+// `minutes` is how far over the better plan leaves a session that runs over now.
+pub fn overrun_outcome(session: Session, minutes: Int) -> Text {
+  if minutes == 0 { return "This ends {session.name}'s overrun." }
+  "{session.name} is still {words.length(minutes)} over."
+}
+
+pub fn what_changes(moves: [Move]) -> Str {
+  if moves.is_empty() { return "Only the running orders change." }
+  "The running orders may change, and these cues move. Each has its parts in time."
+}
+
+pub fn route(move: Move) -> Text { "{move.from?.name else "Not placed"} → {move.to.name}" }
+
+pub fn still_not_placed(cues: [Cue]) -> Text { "Still not placed: {names_of(cues)}." }
+
+pub fn still_without_parts(cues: [Cue]) -> Text {
+  "Left where they were, without their parts: {names_of(cues)}."
+}
+
+fn names_of(cues: [Cue]) -> Text { cues.map(cue => cue.name()).join(", ") }

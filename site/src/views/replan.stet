@@ -25,7 +25,7 @@ pub view ReplanButton() {
   action say_none_found() {
     restart if running
 
-    _ = await toasts.show_with_button("No better plan was found.", "OK", duration: 5s)
+    _ = await toasts.show_with_button(phrases.no_better_plan, "OK", duration: 5s)
   }
 
   // Either answer is only true of the plan that was searched, which she or another tab may change.
@@ -52,7 +52,7 @@ pub view ReplanButton() {
 
 view Offer(proposal: Proposal, on.close) {
   live moves = proposal.moves()
-  live left_out = proposal.after.cues_in(none)
+  live not_placed = proposal.after.cues_in(none)
 
   live still_late = proposal.after.cues.filter(cue => {
     proposal.after.session(cue.session) is some(session) and not cue.is_ready_for(session)
@@ -77,34 +77,23 @@ view Offer(proposal: Proposal, on.close) {
     </dl>
     for session in proposal.overruns() {
       minutes = proposal.minutes_over_after(session)
-      if minutes == 0 {
-        <p class="overrun success">"This ends {session.name}'s overrun."</p>
-      } else {
-        <p class="overrun danger">"{session.name} is still {words.length(minutes)} over."</p>
-      }
+      <p class="overrun" class.success={minutes == 0} class.danger={minutes > 0}>
+        {phrases.overrun_outcome(session, minutes)}
+      </p>
     }
-    if @moves.is_empty() {
-      <p>"Only the running orders change."</p>
-    } else {
-      <p>"The running orders may change, and these cues move. Each has its parts in time."</p>
+    <p>{phrases.what_changes(@moves)}</p>
+    if not @moves.is_empty() {
       <ul class="moves" tabindex="0" aria-label="Moves">
         for move in @moves key move.cue.id {
-          <li>
-            <b>{move.cue.name()}</b> " "
-            <span>"{move.from?.name else "Not placed"} → {move.to.name}"</span>
-          </li>
+          <li><b>{move.cue.name()}</b> " " <span>{phrases.route(move)}</span></li>
         }
       </ul>
     }
-    if not @left_out.is_empty() {
-      <p class="left-out muted">
-        "Still not placed: {@left_out.map(cue => cue.name()).join(", ")}."
-      </p>
+    if not @not_placed.is_empty() {
+      <p class="left-out muted">{phrases.still_not_placed(@not_placed)}</p>
     }
     if not @still_late.is_empty() {
-      <p class="danger">
-        "Left where they were, without their parts: {@still_late.map(cue => cue.name()).join(", ")}."
-      </p>
+      <p class="danger">{phrases.still_without_parts(@still_late)}</p>
     }
     <footer>
       <button on.click={on.close()}>"Keep mine"</button>

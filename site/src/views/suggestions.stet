@@ -3,7 +3,6 @@ import icons { Icon }
 import ../desk
 import ../rules/advice { Advice, Concern, advise }
 import ../rules/proposal { Proposal }
-import ../rules/words
 import ./phrases
 import ./replan { ReplanButton }
 
@@ -43,8 +42,7 @@ view Suggestion(advice: Advice) {
     } else if advice.concern is :overrun(session, _) {
       <p class="excuses">{phrases.no_relief(session)}</p>
     } else if not advice.excuses.is_empty() and advice.concern.cue()?.parts_ready is not none {
-      reasons = advice.excuses.map(it => "{it.session.name}: {phrases.excuse(it.obstacle)}.")
-      <p class="excuses">"There's nowhere better. {reasons.join(" ")}"</p>
+      <p class="excuses">{phrases.nowhere_better(advice.excuses)}</p>
     }
   </article>
 }
@@ -54,12 +52,13 @@ view Remedy(concern: Concern, remedy: Proposal) {
 
   // The headline has already named the cue that the concern is about.
   if @moves.any(move => move.cue.id != concern.cue()?.id) {
-    <p class="swap">{@moves.map(move => "{move.cue.name()} goes to {move.to.name}.").join(" ")}</p>
+    <p class="moves">{phrases.destinations(@moves)}</p>
   }
-  if concern is :overrun(session, _) and remedy.minutes_over_after(session) > 0 {
-    <p class="still-over danger">
-      "{session.name} would still be {words.length(remedy.minutes_over_after(session))} over."
-    </p>
+  if concern is :overrun(session, _) {
+    minutes = remedy.minutes_over_after(session)
+    if minutes > 0 {
+      <p class="still-over danger">{phrases.would_still_be_over(session, minutes)}</p>
+    }
   }
   <footer>
     <b class.success={remedy.saving > 0.00}>{phrases.effect(remedy)}</b>

@@ -65,7 +65,7 @@ test "a swap names both of its cues" {
     cue(4, 5, horns: 4, session: 20),
   ]
   tab = open_with(plan_of([session(10, day: 8, length: 40), session(20, day: 9)], cues))
-  expect tab.texts(in_row(fanfare, css(".swap")))
+  expect tab.texts(in_row(fanfare, css(".moves")))
     == ["Cue 4 goes to Session 10. Cue 2 goes to Session 20."]
   tab.click(in_row(fanfare, "Swap"))
   expect total(tab) == "$1,380.00"
