@@ -27,30 +27,24 @@ pub view TermsForm() {
     <section>
       <h2>"Players' pay"</h2>
       <div class="pair">
-        <Field label="Minimum booking" unit="min">
-          <input
-            inputmode="numeric"
-            aria-label="Minimum booking"
-            value={@now.minimum_booking}
-            on.change={set(it => it.minimum_booking = value)}
-          />
-        </Field>
-        <Field label="Overtime pays" unit="%">
-          <input
-            inputmode="numeric"
-            aria-label="Overtime pays"
-            value={@now.overtime_percent}
-            on.change={set(it => it.overtime_percent = value)}
-          />
-        </Field>
-        <Field label="Extra time is billed by" unit="min">
-          <input
-            inputmode="numeric"
-            aria-label="Extra time is billed by"
-            value={@now.overtime_step}
-            on.change={set(it => it.overtime_step = value)}
-          />
-        </Field>
+        <NumberField
+          label="Minimum booking"
+          unit="min"
+          value={@now.minimum_booking}
+          on.change={set(it => it.minimum_booking = value)}
+        />
+        <NumberField
+          label="Overtime pays"
+          unit="%"
+          value={@now.overtime_percent}
+          on.change={set(it => it.overtime_percent = value)}
+        />
+        <NumberField
+          label="Extra time is billed by"
+          unit="min"
+          value={@now.overtime_step}
+          on.change={set(it => it.overtime_step = value)}
+        />
       </div>
       <label>
         <input
@@ -67,30 +61,25 @@ pub view TermsForm() {
     <section>
       <h2>"Extras"</h2>
       <div class="pair">
-        <Field label="First double pays" unit="%">
-          <input
-            inputmode="numeric"
-            aria-label="First double pays"
-            value={@now.first_double}
-            on.change={set(it => it.first_double = value)}
-          />
-        </Field>
-        <Field label="Each further double pays" unit="%">
-          <input
-            inputmode="numeric"
-            aria-label="Each further double pays"
-            value={@now.further_double}
-            on.change={set(it => it.further_double = value)}
-          />
-        </Field>
-        <Field label="On-costs" unit="%">
-          <input
-            inputmode="decimal"
-            aria-label="On-costs"
-            value={@now.on_cost_percent}
-            on.change={set(it => it.on_cost_percent = value)}
-          />
-        </Field>
+        <NumberField
+          label="First double pays"
+          unit="%"
+          value={@now.first_double}
+          on.change={set(it => it.first_double = value)}
+        />
+        <NumberField
+          label="Each further double pays"
+          unit="%"
+          value={@now.further_double}
+          on.change={set(it => it.further_double = value)}
+        />
+        <NumberField
+          label="On-costs"
+          unit="%"
+          has_decimals
+          value={@now.on_cost_percent}
+          on.change={set(it => it.on_cost_percent = value)}
+        />
       </div>
       <p>
         "A double pays a share of the player's fee. On-costs are pension and payroll charges, on the fee, premium and doubling. Each instrument has its own premium, cartage and doubles."
@@ -99,22 +88,18 @@ pub view TermsForm() {
     <section>
       <h2>"Breaks"</h2>
       <div class="pair">
-        <Field label="Break after every" unit="min">
-          <input
-            inputmode="numeric"
-            aria-label="Break after every"
-            value={@now.break_after}
-            on.change={set(it => it.break_after = value)}
-          />
-        </Field>
-        <Field label="A break lasts" unit="min">
-          <input
-            inputmode="numeric"
-            aria-label="A break lasts"
-            value={@now.break_length}
-            on.change={set(it => it.break_length = value)}
-          />
-        </Field>
+        <NumberField
+          label="Break after every"
+          unit="min"
+          value={@now.break_after}
+          on.change={set(it => it.break_after = value)}
+        />
+        <NumberField
+          label="A break lasts"
+          unit="min"
+          value={@now.break_length}
+          on.change={set(it => it.break_length = value)}
+        />
       </div>
       <label>
         <input
@@ -128,28 +113,32 @@ pub view TermsForm() {
     <section>
       <h2>"The room"</h2>
       <div class="pair">
-        <Field label="Room rate" unit="an hour">
-          <input
-            inputmode="decimal"
-            aria-label="Room rate"
-            value={@now.room_rate}
-            on.change={set(it => it.room_rate = value)}
-          />
-        </Field>
-        <Field label="Room minimum" unit="min">
-          <input
-            inputmode="numeric"
-            aria-label="Room minimum"
-            value={@now.room_minimum}
-            on.change={set(it => it.room_minimum = value)}
-          />
-        </Field>
+        <NumberField
+          label="Room rate"
+          unit="an hour"
+          has_decimals
+          value={@now.room_rate}
+          on.change={set(it => it.room_rate = value)}
+        />
+        <NumberField
+          label="Room minimum"
+          unit="min"
+          value={@now.room_minimum}
+          on.change={set(it => it.room_minimum = value)}
+        />
       </div>
       <p>"The room is billed for the time that a session runs. An empty session costs nothing."</p>
     </section>
   </div>
 }
 
-view Field(label: Str, unit: Str, children: view()) {
-  <label>{label} <span class="input">children() <span>{unit}</span></span></label>
+// The field has a label of its own, or its unit would be read out as part of its name.
+view NumberField(label: Str, unit: Str, has_decimals: Bool = false, ...input) {
+  <label>
+    {label}
+    <span class="input">
+      <input inputmode={if has_decimals { "decimal" } else { "numeric" }} aria-label={label} .../>
+      <span>{unit}</span>
+    </span>
+  </label>
 }
