@@ -12,6 +12,8 @@ import ./phrases
 
 data Need { instrument: Instrument, count: Count? }
 
+fn Need.is_filled(self) -> Bool { (@count else 0) > 0 }
+
 fn needs_of(cue: read Cue?) -> List<Need> {
   desk.current.instruments.map(instrument => Need {
     instrument,
@@ -19,20 +21,10 @@ fn needs_of(cue: read Cue?) -> List<Need> {
   })
 }
 
-// A removed instrument's id may have gone to another, so this goes by the name too.
-fn is_listed(instrument: Instrument) -> Bool {
-  desk.current.instruments.any(one => one.id == instrument.id and one.name == instrument.name)
-}
-
 // `chairs` is as she has typed it.
 data DoubleField { instrument: Instrument, double: Double, chairs: Text }
 
 fn DoubleField.heading(self) -> Text { @instrument.heading(@double) }
-
-// A double's id may have gone to another too.
-fn DoubleField.is_listed(self) -> Bool {
-  desk.current.instruments.any(one => one.id == @instrument.id and one.doubles.has(@double))
-}
 
 fn doubles_of(cue: read Cue?) -> List<DoubleField> {
   desk.current.instruments_in_score_order().flat_map(instrument => {
@@ -56,11 +48,31 @@ fn doublings_in(fields: [DoubleField]) -> Set<Doubling>? {
   doublings
 }
 
-fn problem_in(field: DoubleField) -> Text? {
-  typed = chairs.parse(field.chairs)
-    else return "{field.heading()} needs distinct chairs with spaces between, like 1 2."
-  if typed.is_empty() or field.is_listed() { return none }
-  "{field.heading()} has been removed or renamed in another tab."
+// Says so if the plan no longer has an instrument, or this double of it, as the dialog shows it. A
+// removed one's id may have gone to another, so this goes by its name too.
+fn problem_if_gone(instrument: Instrument, double: Double? = none) -> Text? {
+  is_listed = desk.current.instruments.any(
+    one => one.id == instrument.id and match double {
+      some(played) => one.doubles.has(played)
+      none => one.name == instrument.name
+    }
+  )
+
+  name = double.map(played => instrument.heading(played)) else instrument.name
+  if is_listed { none } else { "{name} has been removed or renamed in another tab." }
+}
+
+// The first thing that she has to mend before the cue can be saved.
+fn first_problem(draft: Cue?, needs: [Need], doubles: [DoubleField]) -> Text? {
+  for field in doubles {
+    typed = chairs.parse(field.chairs)
+      else return "{field.heading()} needs distinct chairs with spaces between, like 1 2."
+    if typed.is_empty() { continue }
+    if problem_if_gone(field.instrument, double: field.double) is some(problem) { return problem }
+  }
+
+  if (try draft).title.is_empty() { return "Give the cue a title." }
+  needs.filter(it => it.is_filled()).filter_map(it => problem_if_gone(it.instrument)).first()
 }
 
 pub view CueEditor(cue: Cue?) {
@@ -80,10 +92,7 @@ pub view CueEditor(cue: Cue?) {
       slate: @slate.trim(),
       title: @title.trim(),
       minutes: length,
-      needs: Map.of(
-        @needs.filter(it => (it.count else 0) > 0),
-        it => (it.instrument.id, it.count else 0),
-      ),
+      needs: Map.of(@needs.filter(it => it.is_filled()), it => (it.instrument.id, it.count else 0)),
       parts_ready: @parts_ready,
       session: @session,
       is_pinned: @is_pinned,
@@ -94,26 +103,19 @@ pub view CueEditor(cue: Cue?) {
   }
 
   fn save() {
-    @problem = @doubles.filter_map(problem_in).first()
+    @problem = first_problem(@draft, @needs, @doubles)
     if @problem is not none { return }
 
     finished = Cue { ..(@draft else return), id: cue?.id else desk.new_id() }
-    if finished.title.is_empty() {
-      @problem = "Give the cue a title."
-      return
-    }
-
-    if @needs.first_where(it => (it.count else 0) > 0 and not is_listed(it.instrument))
-        is some(need) {
-      @problem = "{need.instrument.name} has been removed or renamed in another tab."
-      return
-    }
-
     today = copy desk.today
     desk.change(plan => plan = prospects.with_cue(plan, today, finished)) catch e {
       @problem = match e {
         :unused_chair(double, chair) => chairs.unused(double, chair)
-        else => "Its session has been removed in another tab."
+        :no_such_session => "Its session has been removed in another tab."
+
+        // The plan only refuses a cue for its session, its instruments or its doubles. The dialog
+        // has just caught up with other tabs, and `first_problem` has found the last two listed.
+        else => panic("the cue's instruments and doubles are the plan's own")
       }
 
       return

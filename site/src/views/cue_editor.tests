@@ -266,3 +266,30 @@ test "a count that can't be read is priced as no players, and stays in the dialo
   tab.click("Save")
   expect tab.is_visible("Edit cue") and tab.value("Horn") == "2+2" and saved_in(tab) == salt_road()
 }
+
+// Another tab has renamed the horns and their alphorn. Each step mends what the dialog last said.
+test "a cue's problems are given one at a time: its doubles, its title and then its players" {
+  tab = open_with(with_doubles())
+  tab.click("Edit Cue 2")
+  tab.type("Title", "")
+  tab.type("Horn/Alphorn", "x")
+  var theirs = with_doubles()
+  doubles: List<Double> = [tuba, Double { ..alphorn, name: "Shofar" }]
+  theirs.save_instrument(Instrument { ..doubling_horn, name: "Corno", doubles })
+  save_from_another_tab(tab, theirs, is_heard: false)
+  for (problem, field, text) in [
+    ("Horn/Alphorn needs distinct chairs with spaces between, like 1 2.", "Horn/Alphorn", "1"),
+    ("Horn/Alphorn has been removed or renamed in another tab.", "Horn/Alphorn", ""),
+    ("Give the cue a title.", "Title", "Chase"),
+    ("Horn has been removed or renamed in another tab.", "Horn", ""),
+  ] {
+    tab.click("Save")
+    expect tab.texts(css("dialog .alert")) == [problem]
+    tab.type(field, text)
+  }
+
+  tab.click("Save")
+  expect tab.texts(css("dialog .alert"))
+    == ["Corno/Wagner tuba is on chair 2, which the cue doesn't use."]
+  expect saved_in(tab) == theirs
+}
