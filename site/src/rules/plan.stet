@@ -1,8 +1,11 @@
 // The whole document: a score's cues, the sessions that they're placed in, and the studio's terms.
+// The ways to look things up come first, then the edits, and then what it all costs.
 import json { Json }
 import ./hiring { Bill, hire, running_time }
 import ./score { Cue, Double, Doubling, Instrument, Session }
 import ./terms { Money, Terms }
+
+part plan_cartage
 
 pub type Plan {
   pub title: Text,
@@ -118,37 +121,6 @@ pub fn Plan.sessions_by_date(self) -> List<Session> {
   @sessions.sorted_by(session => (session.date.day_number(), session.start))
 }
 
-// Whether one session comes before another on the same date, given their positions. Of two that
-// start together, the one that's listed first comes first, as it does on the board.
-spec fn Plan.is_earlier(self, at: Int, than: Int) -> Bool {
-  (one, other) = (@sessions[at], @sessions[than])
-  one.date == other.date and (one.start < other.start or (one.start == other.start and at < than))
-}
-
-// The cues of the sessions that come before this one on its date.
-pub fn Plan.cues_earlier_than(self, session: Int) -> List<Cue> {
-  claim every cue in result { @cues.has(cue) }
-  claim every place, own in @sessions {
-    own.id != session or every cue in @cues {
-      result.has(cue)
-        == any at, other in @sessions { cue.session == other.id and @is_earlier(at, place) }
-    }
-  }
-
-  place = @sessions.find_where(it => it.id == session) else return []
-  own = @sessions[place]
-  var earlier = List<Int?>()
-  for at, other in @sessions {
-    invariant every id: Int? {
-      earlier.has(id) == any done in 0..at { id == @sessions[done].id and @is_earlier(done, place) }
-    }
-
-    if other.date == own.date and (other.start, at) < (own.start, place) { earlier.push(other.id) }
-  }
-
-  @cues.filter(cue => earlier.has(cue.session))
-}
-
 pub fn Plan.instruments_in_score_order(self) -> List<Instrument> {
   claim is_permutation(result, @instruments)
 
@@ -158,155 +130,6 @@ pub fn Plan.instruments_in_score_order(self) -> List<Instrument> {
 pub fn Plan.instruments_in_use(self) -> List<Instrument> {
   @instruments.filter(instrument => @cues.any(cue => cue.need(instrument.id) > 0))
 }
-
-pub fn Plan.bill(self, session: Int) -> Bill {
-  // For each instrument, the session hires enough for every cue in it, and no more than one needs.
-  claim is_permutation(result.sections.map(section => section.instrument), @instruments)
-  claim every section in result.sections {
-    every cue in @cues {
-      cue.session != session or cue.need(section.instrument.id) <= section.bookings.size
-    }
-  }
-
-  claim every section in result.sections {
-    section.bookings.is_empty() or any cue in @cues {
-      cue.session == session and cue.need(section.instrument.id) == section.bookings.size
-    }
-  }
-
-  // Each player gets at least the minimum booking, at this plan's rate for their instrument.
-  claim every section in result.sections {
-    every booking in section.bookings {
-      booking.fee.units * 60 >= section.instrument.rate.units * @terms.minimum_booking
-    }
-  }
-
-  // Every time and fee comes from this plan's terms, and this session's cues in their order.
-  claim every section in result.sections {
-    section
-      == hire(@terms, @cues_in(session), section.instrument, earlier: @cues_earlier_than(session))
-  }
-
-  claim result.running_time == running_time(@terms, @cues_in(session))
-  claim result.room_fee == @terms.room_fee(result.running_time)
-
-  Bill(
-    @terms,
-    @instruments_in_score_order(),
-    @cues_in(session),
-    earlier: @cues_earlier_than(session),
-  )
-}
-
-// Whether the session at this position hires a chair.
-spec fn Plan.hires(self, at: Int, instrument: Int, chair: Int) -> Bool {
-  any cue in @cues {
-    cue.session == @sessions[at].id and cue.need(instrument) >= chair
-  }
-}
-
-spec fn Plan.is_first_to_hire(self, at: Int, instrument: Int, chair: Int) -> Bool {
-  @hires(at, instrument, chair) and every other in 0..@sessions.size {
-    not (@is_earlier(other, at) and @hires(other, instrument, chair))
-  }
-}
-
-// A chair gets its cartage from the session that's first to hire it on a date, and from no other.
-pub proof fn cartage_is_paid_by_the_first_to_hire(plan: Plan, at: Size) {
-  require at < plan.sessions.size
-  claim every section in plan.bill(plan.sessions[at].id).sections {
-    every seat, booking in section.bookings {
-      booking.extras.cartage
-        == if plan.is_first_to_hire(at, section.instrument.id, seat + 1) {
-          section.instrument.cartage
-        } else {
-          0.00
-        }
-    }
-  }
-
-  id = plan.sessions[at].id
-  earlier = plan.cues_earlier_than(id)
-
-  // The session hires each chair that it books,
-  prove every section in plan.bill(id).sections {
-    every seat in 0..section.bookings.size { plan.hires(at, section.instrument.id, seat + 1) }
-  }
-
-  // and pays cartage to those above the ones that the earlier cues need,
-  prove every section in plan.bill(id).sections {
-    section.bookings
-      == hire(plan.terms, plan.cues_in(id), section.instrument, earlier: earlier).bookings
-  }
-
-  prove every section in plan.bill(id).sections {
-    every seat, booking in section.bookings {
-      booking.extras.cartage
-        == if seat < hiring.hired(earlier, section.instrument.id) {
-          0.00
-        } else {
-          section.instrument.cartage
-        }
-    }
-  }
-
-  // which are just those that no earlier session hires.
-  prove every instrument: Int {
-    every chair: Int {
-      chair < 1
-        or (hiring.hired(earlier, instrument) < chair) == every other in 0..plan.sessions.size {
-          not (plan.is_earlier(other, at) and plan.hires(other, instrument, chair))
-        }
-    }
-  }
-}
-
-// If any session hires a chair, exactly one on that date is the first to. So nobody goes without
-// their cartage, or gets it twice.
-pub proof fn one_session_is_first_to_hire(plan: Plan, at: Size, instrument: Int, chair: Int) {
-  require at < plan.sessions.size and plan.hires(at, instrument, chair)
-  claim any first, one in plan.sessions {
-    one.date == plan.sessions[at].date and every place, other in plan.sessions {
-      other.date != one.date or plan.is_first_to_hire(place, instrument, chair) == (place == first)
-    }
-  }
-
-  some_session_is_first(plan, at, instrument, chair, plan.sessions.size)
-}
-
-// This goes by induction on how many of the sessions are looked at.
-proof fn some_session_is_first(plan: Plan, at: Size, instrument: Int, chair: Int, count: Int) {
-  require at < plan.sessions.size and plan.hires(at, instrument, chair)
-  require 0 <= count <= plan.sessions.size
-  claim any first, one in plan.sessions {
-    one.date == plan.sessions[at].date
-      and plan.hires(first, instrument, chair)
-      and every other in 0..count {
-        not (plan.is_earlier(other, first) and plan.hires(other, instrument, chair))
-      }
-  }
-
-  if count > 0 {
-    some_session_is_first(plan, at, instrument, chair, count - 1)
-  }
-}
-
-pub fn Plan.cost_of(self, session: Int) -> Money {
-  spec bill = @bill(session)
-  claim result.units
-    == bill.room_fee.units
-      + bill.sections.sum(section => section.bookings.sum(booking => booking.total().units))
-
-  @bill(session).total
-}
-
-pub fn Plan.total(self) -> Money {
-  claim result.units == @sessions.sum(session => @cost_of(session.id).units)
-
-  @sessions.sum(session => @cost_of(session.id))
-}
-
-pub fn Plan.idle(self) -> Int { @sessions.sum(session => @bill(session.id).idle()) }
 
 // An id that no cue, session or instrument has.
 pub fn Plan.unused_id(self) -> Int {
@@ -471,3 +294,90 @@ pub fn Plan.remove_instrument(edit self, id: Int) {
   if @cues.any(cue => cue.needs.has(id)) { fail Refusal.instrument_in_use }
   @instruments.retain(instrument => instrument.id != id)
 }
+
+// Whether one session comes before another on the same date, given their positions. Of two that
+// start together, the one that's listed first comes first, as it does on the board.
+spec fn Plan.is_earlier(self, at: Int, than: Int) -> Bool {
+  (one, other) = (@sessions[at], @sessions[than])
+  one.date == other.date and (one.start < other.start or (one.start == other.start and at < than))
+}
+
+// The cues of the sessions that come before this one on its date.
+pub fn Plan.cues_earlier_than(self, session: Int) -> List<Cue> {
+  claim every cue in result { @cues.has(cue) }
+  claim every place, own in @sessions {
+    own.id != session or every cue in @cues {
+      result.has(cue)
+        == any at, other in @sessions { cue.session == other.id and @is_earlier(at, place) }
+    }
+  }
+
+  place = @sessions.find_where(it => it.id == session) else return []
+  own = @sessions[place]
+  var earlier = List<Int?>()
+  for at, other in @sessions {
+    invariant every id: Int? {
+      earlier.has(id) == any done in 0..at { id == @sessions[done].id and @is_earlier(done, place) }
+    }
+
+    if other.date == own.date and (other.start, at) < (own.start, place) { earlier.push(other.id) }
+  }
+
+  @cues.filter(cue => earlier.has(cue.session))
+}
+
+pub fn Plan.bill(self, session: Int) -> Bill {
+  // For each instrument, the session hires enough for every cue in it, and no more than one needs.
+  claim is_permutation(result.sections.map(section => section.instrument), @instruments)
+  claim every section in result.sections {
+    every cue in @cues {
+      cue.session != session or cue.need(section.instrument.id) <= section.bookings.size
+    }
+  }
+
+  claim every section in result.sections {
+    section.bookings.is_empty() or any cue in @cues {
+      cue.session == session and cue.need(section.instrument.id) == section.bookings.size
+    }
+  }
+
+  // Each player gets at least the minimum booking, at this plan's rate for their instrument.
+  claim every section in result.sections {
+    every booking in section.bookings {
+      booking.fee.units * 60 >= section.instrument.rate.units * @terms.minimum_booking
+    }
+  }
+
+  // Every time and fee comes from this plan's terms, and this session's cues in their order.
+  claim every section in result.sections {
+    section
+      == hire(@terms, @cues_in(session), section.instrument, earlier: @cues_earlier_than(session))
+  }
+
+  claim result.running_time == running_time(@terms, @cues_in(session))
+  claim result.room_fee == @terms.room_fee(result.running_time)
+
+  Bill(
+    @terms,
+    @instruments_in_score_order(),
+    @cues_in(session),
+    earlier: @cues_earlier_than(session),
+  )
+}
+
+pub fn Plan.cost_of(self, session: Int) -> Money {
+  spec bill = @bill(session)
+  claim result.units
+    == bill.room_fee.units
+      + bill.sections.sum(section => section.bookings.sum(booking => booking.total().units))
+
+  @bill(session).total
+}
+
+pub fn Plan.total(self) -> Money {
+  claim result.units == @sessions.sum(session => @cost_of(session.id).units)
+
+  @sessions.sum(session => @cost_of(session.id))
+}
+
+pub fn Plan.idle(self) -> Int { @sessions.sum(session => @bill(session.id).idle()) }
