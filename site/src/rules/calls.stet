@@ -51,9 +51,12 @@ spec fn is_line_for(line: Call, instrument: Instrument, booking: Booking) -> Boo
 spec fn players_in(sections: [Section]) -> Int { sections.sum(section => section.bookings.size) }
 
 pub fn calls(bill: Bill) -> List<Call> {
-  // Everyone who's hired has a line, and the lines and the room add up to the total.
+  // Everyone who's hired has a line, so the page's count of players is the number of lines. These
+  // two say the same, but the prover needs the sum spelled out, to follow it through the loop.
   claim result.size == bill.sections.sum(section => section.bookings.size)
   claim result.size == bill.players()
+
+  // The lines and the room add up to the total.
   claim result.sum(line => line.total.units) + bill.room_fee.units == bill.total.units
 
   // A player's total is exactly its five parts.

@@ -157,7 +157,6 @@ pub spec fn Plan.can_hold(self, cue: Cue) -> Bool {
 // Replaces the cue that has this one's id, or else adds it at the end.
 pub fn Plan.save_cue(edit self, cue: Cue) {
   claim if fails { identical(self, old self) } else { @cues.has(cue) }
-  claim every other in old @cues { other.id == cue.id or @cues.has(other) }
   claim succeeds == @can_hold(cue)
 
   // Nothing else is changed or added, and every cue keeps its place.
