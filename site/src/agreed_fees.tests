@@ -9,7 +9,7 @@ import ./rules/terms { Money }
 with test_tabs
 
 // The page saved this before it knew of agreed fees. It has overtime and every extra.
-const old_file: [u8] = embed "plan_before_agreed_fees.json"
+const file_before_agreed_fees: [u8] = embed "plan_before_agreed_fees.json"
 
 fn open_with_fee(instrument: Str, fee: Str) -> BrowserTab {
   tab = open_with(salt_road())
@@ -122,7 +122,7 @@ test "an agreed fee that's below the minimum booking stands only once the rate i
 // These figures are the ones that the old page gave.
 test "a file from before there were agreed fees has the same total, call lists and payroll" {
   tab = open_tab("/")
-  open_file(tab, old_file)
+  open_file(tab, file_before_agreed_fees)
   expect total(tab) == "$7,345.25"
   expect payroll(tab).map(row => row.join(","))[1..] == [
     "Session 10,2027-03-08,Horn 1,Ana,10:00,13:30,0,375.04,,93.76,0.00,12.50,100.09,581.39",

@@ -9,7 +9,7 @@ import ./pages {
 with test_tabs
 
 // This is the example as the page saved it before it knew of any extras.
-const old_file: [u8] = embed "plan_before_extras.json"
+const file_before_extras: [u8] = embed "plan_before_extras.json"
 
 fn headings(tab: BrowserTab, session: Str) -> Text {
   tab.click(role(:tab, "Call lists"))
@@ -149,7 +149,7 @@ test "a sheet can drop a chair and its double together, with their columns in ei
 
 test "a file from before there were extras opens as the example does, and costs what it did" {
   tab = open_tab("/")
-  open_file(tab, old_file)
+  open_file(tab, file_before_extras)
   expect saved_in(tab) == salt_road() and total(tab) == "$72,024.33"
   expect headings(tab, "Orchestra") == "Chair|Call|Release|Playing|Idle|Paid for|Fee"
   rows = payroll(tab)

@@ -6,7 +6,7 @@ fn orders(change: Change?) -> List<List<Size>> {
 }
 
 // Each cue's id is its position. The second session has a short cue that needs four horns.
-fn sample(length: Int = 240, ready: Int = 1) -> Layout {
+fn four_cue_layout(length: Int = 240, ready: Int = 1) -> Layout {
   Layout(
     plan_of(
       [session(10, day: 8, length: length), session(20, day: 9)],
@@ -22,19 +22,19 @@ fn sample(length: Int = 240, ready: Int = 1) -> Layout {
 }
 
 test "a cue moves in next to those that share its players" {
-  change = sample().move(3, 0)
+  change = four_cue_layout().move(3, 0)
   expect orders(change) == [[0, 3, 1], [2]]
   expect change?.price_rise == Price { cents: -120_000 }
 }
 
 test "if there's no room, a cue can swap with one that suits its own session" {
-  full = sample(length: 44)
+  full = four_cue_layout(length: 44)
   expect full.obstacle(3, 0) == :no_room and full.move(3, 0) is none
   expect orders(full.best_swap(3, 0)) == [[0, 3], [2, 1]]
 }
 
 test "neither cue of a swap goes to a session that's too soon for its parts" {
-  late = sample(ready: 9)
+  late = four_cue_layout(ready: 9)
   expect late.obstacle(3, 0) == :no_parts
   expect late.move(3, 0) is none and late.best_swap(3, 0) is none
   expect orders(late.best_swap(1, 1)) == [[3, 1], [0, 2]]
